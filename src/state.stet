@@ -2,6 +2,7 @@
 // synced to a log on disk before the reply is sent.
 import unicode
 import server/members
+import server/private_rows { Private }
 import server/saved_state
 import server/store
 import ../share/guarantee { Guarantee }
@@ -24,10 +25,25 @@ pub BatchIndexes is store.Indexes<Text, Batch> {
   fn add_keys(edit self, _id: Text, batch: Batch) { @code.add_unique(unicode.name_key(batch.code)) }
 }
 
+pub type Region = Text where it.char_count() <= 100, "Enter a region of up to 100 characters."
+
+pub data Nursery { name: Name, region: Region }
+
+pub data NurseryIndexes { name: store.Index<Text> }
+
+pub NurseryIndexes is store.Indexes<Text, Private<Nursery>> {
+  fn add_keys(edit self, _id: Text, stored: Private<Nursery>) {
+    @name.add_unique(unicode.name_key(stored.read_for_index(@name).name))
+  }
+}
+
+// Each private row's owner is the id of its nursery. Only access.stet can look inside one.
 pub type State {
   // By user id. Show these to others, and not email addresses.
   pub names: store.Table<Text, Name> = store.Table(),
   pub batches: store.Table<Text, Batch, store.InMemory, BatchIndexes> = store.Table(),
+  pub nurseries: store.Table<Text, Private<Nursery>, store.InMemory, NurseryIndexes> =
+    store.Table(),
 }
 
 pub State is store.Tables
@@ -51,16 +67,16 @@ pub State is saved_state.Stored {
   // This runs after every change, whichever mutation or job made it. If a rule is broken, nothing
   // is saved. A rule that has a `proved require` is also proved of every mutation.
   fn rules(before: State, after: State, edit tx: saved_state.Tx) {
-    State { names, batches } = after
+    State { names, batches, nurseries } = after
     is_staff = roles.is_staff(tx.role)
 
     only_own_name = names.all_changes(before.names, (user_id, _, _) => user_id == tx.user_id)
     tx.guard_rule("only staff can set someone else's name", only_own_name or is_staff)
 
-    staff_keep_records = tx.keeps_rule(
-      "only staff keep the garden's records",
-      is_staff or batches.all_changes(before.batches, (_, _, _) => false),
-    )
+    same_records = batches.all_changes(before.batches, (_, _, _) => false)
+      and nurseries.all_changes(before.nurseries, (_, _, _) => false)
+    staff_keep_records =
+      tx.keeps_rule("only staff keep the garden's records", is_staff or same_records)
     proved require staff_keep_records
   }
 }

@@ -30,4 +30,8 @@ test "only staff keep the garden's records" {
   other = Batch { ..batch, code: "B2" }
   expect broken_rule(each("clerk", "manager"), db => db.batches.put("b2", other)) == ""
   expect broken_rule("ann", db => db.batches.put(each("b1", "b2"), other)) == rule
+
+  nursery = Private("east", Nursery { name: "East", region: "" })
+  expect broken_rule("clerk", db => db.nurseries.put("east", nursery)) == ""
+  expect broken_rule("ann", db => db.nurseries.put("east", nursery)) == rule
 }

@@ -6,6 +6,8 @@ import ./layout { Layout, Welcome }
 import ./account_screen
 import ./batches_screen
 import ./home_screen
+import ./nurseries_screen
+import ./nursery_screen
 import ./people_screen
 import ./reset_screens
 import ./sign_in { SignInForm }

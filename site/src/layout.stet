@@ -36,6 +36,7 @@ pub view Shell(children: view()) in Layout {
       <nav>
         if @me.role is not :buyer {
           <NavLink section="batches" icon={icons.boxes}>"Batches"</NavLink>
+          <NavLink section="nurseries" icon={icons.tree_palm}>"Nurseries"</NavLink>
           <NavLink section="people" icon={icons.users}>"People"</NavLink>
         }
       </nav>
