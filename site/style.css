@@ -7,6 +7,7 @@
 
 .me { flex-wrap: nowrap; justify-content: space-between }
 .me > a { display: flex; align-items: center; gap: 0.5rem; min-width: 0; color: inherit; text-decoration: none }
+.short-form { max-width: 28rem }
 .form-dialog { width: 28rem }
 .form-dialog > h2 { margin-bottom: 1rem }
 
@@ -24,4 +25,4 @@
 .sign-in-again[open] { display: grid; gap: 1rem }
 .sign-in-again > .row { order: -1 }
 .sign-in-again::backdrop { background: var(--background) }
-fieldset[name=code] { display: contents }
+fieldset[name=code], fieldset[name=nursery_id] { display: contents }

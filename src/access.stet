@@ -4,6 +4,7 @@ import calls
 import server/backend { Staff, User }
 import server/private_rows { Private }
 import ./roles
+import ./roles { Role }
 import ./state { Nursery, State }
 
 // ## What each role may do
@@ -22,17 +23,30 @@ pub fn check_may_appoint(staff: Staff) {
 
 // ## Private rows
 
+// Whether the user is one of this nursery's buyers.
+pub fn buys_for(db: State, user: User, nursery_id: Str) -> Bool {
+  db.buyers.get(user.id) is some(own_id) and own_id == nursery_id
+}
+
 // This is the only way for a query or a mutation to look inside a private row.
-pub fn open<T>(user: User, stored: Private<T>) -> read T? {
+pub fn open<T>(db: State, user: User, stored: Private<T>) -> read T? {
   from stored
 
-  claim (result is not none) == roles.is_staff(user.role)
+  // A row opens for the garden's staff and its own nursery's buyers, and for nobody else.
+  claim (result is not none)
+    == (user.role >= Role.clerk.rank() or db.buyers.row(user.id) == some(stored.owner))
 
-  if not roles.is_staff(user.role) { return none }
+  if not roles.is_staff(user.role) and not buys_for(db, user, stored.owner) { return none }
   stored.read(private_rows.read_as(stored.owner))
 }
 
 pub fn nursery(db: State, user: User, id: Str) -> Nursery {
   stored = db.nurseries.get(id) else fail calls.not_found()
-  open(user, stored) else fail calls.not_found()
+  open(db, user, stored) else fail calls.not_found()
+}
+
+// Returns the name of the nursery that someone buys for, or none if they aren't a buyer.
+pub fn workplace(db: State, user: User, person_id: Str) -> Text? {
+  stored = try db.nurseries.get(try db.buyers.get(person_id))
+  open(db, user, stored)?.name
 }

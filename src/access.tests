@@ -24,8 +24,8 @@ test "only staff can tell what a member's email address is" with scenarios {
     _ = worlds.secretly_either(
       owner: manager,
       outsiders: [bo, anonymous()],
-      () => manager.post_call(Server.people.invite("Ann", "ann@example.com", :buyer)),
-      () => manager.post_call(Server.people.invite("Ann", "amy@example.com", :buyer)),
+      () => manager.post_call(Server.people.invite(:clerk, none, "Ann", "ann@example.com")),
+      () => manager.post_call(Server.people.invite(:clerk, none, "Ann", "amy@example.com")),
     )
   })
 }

@@ -1,7 +1,8 @@
 // Joining, signing in, and a user's own account.
-import calls
+import calls { Edit }
 import server/backend { Password, Session, User }
 import ../share/joining { anyone_may_join }
+import ./access
 import ./account_mail
 import ./roles
 import ./roles { Role }
@@ -9,10 +10,25 @@ import ./state { database, Name, State }
 
 pub fn name_of(db: State, user_id: Str) -> Text { db.names.get(user_id) else "" }
 
-pub data Me { name: Text, role: Role }
+fn own_name(db: State, user: User) -> Name {
+  db.names.get(user.id) else panic("every account is given a name")
+}
+
+// `nursery` is the name of a buyer's nursery.
+pub data Me { name: Name, role: Role, nursery: Text? }
 
 export query me(user: User, db: State) -> Me {
-  Me { name: name_of(db, user.id), role: roles.with_rank(user.role) }
+  Me {
+    name: own_name(db, user),
+    role: roles.with_rank(user.role),
+    nursery: access.workplace(db, user, user.id),
+  }
+}
+
+export mutation rename(user: User, edit db: State, change: Edit<Name>) -> Name {
+  name = change.over(own_name(db, user))
+  db.names.put(user.id, name)
+  name
 }
 
 // The page calls this twice: the first call mails a code, and the second brings it. Without that, a

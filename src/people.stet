@@ -4,7 +4,8 @@
 //
 // Nothing here sets a password or an address, since whoever can do that can sign in as anyone, and
 // read what's private to them. People choose their own passwords, by a link that's mailed to them.
-import server/backend { After, Staff, Tx }
+import calls
+import server/backend { After, Staff, Tx, User }
 import server/members
 import server/password_reset
 import ./access
@@ -31,17 +32,22 @@ pub data Person {
   name: Text,
   email: Text,
   role: Role,
+  nursery_id: Text?,
+  nursery: Text?,
   is_invited: Bool,
   is_disabled: Bool,
   may_change: Bool,
 }
 
 export query list(staff: Staff) -> List<Person> {
+  (db, user) = (database.state(), User.of_staff(staff))
   database.members().list().items.map(member => Person {
     id: member.id,
-    name: account.name_of(database.state(), member.id),
+    name: account.name_of(db, member.id),
     email: member.name,
     role: roles.with_rank(member.role),
+    nursery_id: db.buyers.get(member.id),
+    nursery: access.workplace(db, user, member.id),
     is_invited: member.invited,
     is_disabled: member.disabled,
     may_change: member.role < staff.role
@@ -54,12 +60,18 @@ export query list(staff: Staff) -> List<Person> {
 // Adds a member, and mails them a link. Until they've used it, inviting them again sends a new one.
 // Checking the mail settings needs a port, which a transaction can't use. So this returns `After`,
 // and Invitation's `save` is the transaction.
-export mutation invite(_: Staff, name: Name, email: Text, role: Role) -> After<Invitation, ()> {
+export mutation invite(
+  _: Staff,
+  role: Role,
+  nursery_id: Text?,
+  name: Name,
+  email: Text,
+) -> After<Invitation, ()> {
   account_mail.check_can_send()
-  After(Invitation { name, email, role })
+  After(Invitation { name, email, role, nursery_id })
 }
 
-data Invitation { name: Name, email: Text, role: Role }
+data Invitation { name: Name, email: Text, role: Role, nursery_id: Text? }
 
 Invitation is backend.Change {
   fn save(self, staff: Staff, edit db: State, edit tx: Tx) {
@@ -67,18 +79,50 @@ Invitation is backend.Change {
     member = password_reset.invite(edit tx, @email, members.as_staff(staff), database)
     members.set_role(edit tx, member.id, @role.rank(), members.as_staff(staff), database)
     db.names.put(member.id, @name)
+    if @role is :buyer {
+      place_buyer(edit db, member.id, @nursery_id else "")
+    } else {
+      db.buyers.remove(member.id)
+    }
   }
+}
+
+fn place_buyer(edit db: State, id: Str, nursery_id: Str) {
+  if not db.nurseries.has(nursery_id) {
+    fail calls.invalid("Choose the buyer's nursery.", field: "nursery_id")
+  }
+
+  db.buyers.put(id, nursery_id)
 }
 
 // Removes someone who hasn't accepted, which ends their link and frees their address.
 export mutation withdraw(staff: Staff, edit db: State, edit tx: Tx, id: Text) {
   members.withdraw_invitation(edit tx, id, members.as_staff(staff), database)
   db.names.remove(id)
+  db.buyers.remove(id)
 }
 
+// A buyer who became a manager could confirm their own claim, so nobody changes sides.
 export mutation set_role(staff: Staff, edit _db: State, edit tx: Tx, id: Text, role: Role) {
   access.check_may_appoint(staff)
+  if role is :buyer or role_of(tx, id) is :buyer { fail calls.invalid(changing_sides) }
   members.set_role(edit tx, id, role.rank(), members.as_staff(staff), database)
+}
+
+export mutation move_buyer(staff: Staff, edit db: State, edit tx: Tx, id: Text, nursery_id: Text) {
+  access.check_may_appoint(staff)
+  if role_of(tx, id) is not :buyer { fail calls.invalid(changing_sides) }
+  place_buyer(edit db, id, nursery_id)
+
+  // Replies are kept in case a call is repeated, and theirs are about the nursery that they've
+  // left.
+  tx.withhold_stored_responses(id)
+}
+
+const changing_sides = "An account is either a buyer's or the garden's, and can't change sides."
+
+fn role_of(tx: Tx, id: Str) -> Role {
+  roles.with_rank(tx.members.get(id)?.role else fail calls.not_found())
 }
 
 // For someone who has left. They're signed out and can't sign in, and their rows stay.

@@ -1,15 +1,23 @@
-import test_tabs { open_tab }
+import test_tabs { css, open_tab }
 import server/scenarios { TestClient, anonymous, checkpoint }
 import ./account { mailed_code, signed_in }
 import ./main { play }
+import ./nurseries { add_nursery }
 import ./people
 import ./reset
 import ./roles { Role }
 
-// Returns someone whom the manager has invited, and their account's id.
-pub fn invited(name: Str, role: Role = :buyer) -> (TestClient, Text) {
+// Returns someone whom the manager has invited, and their account's id. Unless a buyer is given a
+// nursery, they get a new one that's named after them.
+pub fn invited(name: Str, role: Role = :buyer, nursery_id: Text? = none) -> (TestClient, Text) {
   (manager, since) = (signed_in("manager"), checkpoint())
-  manager.send(Server.people.invite(name, "{name}@example.com", role))
+  workplace = if role is :buyer and nursery_id is none {
+    some(add_nursery(manager, "{name}'s nursery"))
+  } else {
+    nursery_id
+  }
+
+  manager.send(Server.people.invite(role, workplace, name, "{name}@example.com"))
   anonymous().send(Server.reset.set_password(mailed_code(name, since), "a-password"))
   (signed_in(name), id_of(manager, name))
 }
@@ -19,22 +27,25 @@ fn id_of(staff: TestClient, name: Str) -> Text {
   copy (everyone.first_where(it => it.email == "{name}@example.com") else panic("not listed")).id
 }
 
-test "a manager invites someone as a clerk, demotes them, and disables them"
+test "a manager invites someone as a clerk, promotes them, and disables them"
     with scenarios, test_tabs {
   play(() => {
     (office, since) = (signed_in("manager").open_tab("/account"), checkpoint())
     office.click("People")
+    office.click("Invite someone")
     office.type("Their name", "ann")
     office.type("Their email", "ann@example.com")
     office.type("Their role", "clerk")
-    office.click("Invite")
+    office.click("Send invitation")
     anonymous().send(Server.reset.set_password(mailed_code("ann", since), "a-password"))
 
     ann = signed_in("ann")
     expect ann.send(Server.people.list()).size == 2
-    office.click("Make ann@example.com buyer")
-    expect ann.send(Server.people.list()) fails e and e.kind is :forbidden
-    office.click("Disable ann@example.com")
+    office.click("Change ann@example.com")
+    office.click("Make manager")
+    expect ann.send(Server.account.me()).role is :manager
+    office.click("Change ann@example.com")
+    office.click("Disable")
     expect ann.send(Server.people.list()) fails e and e.kind is :signed_out
   })
 }
@@ -42,7 +53,7 @@ test "a manager invites someone as a clerk, demotes them, and disables them"
 test "a clerk can't give a role, or change their equals or a manager" with scenarios {
   play(() => {
     ((ann, _), _) = (invited("ann", :clerk), invited("bo", :clerk))
-    inviting = Server.people.invite("cy", "cy@example.com", :clerk)
+    inviting = Server.people.invite(:clerk, none, "cy", "cy@example.com")
     expect ann.send(inviting) fails e and e.kind is :forbidden
     for person in ann.send(Server.people.list()) {
       expect ann.send(Server.people.set_disabled(person.id, true)) fails e and e.kind is :forbidden
@@ -56,5 +67,53 @@ test "a manager can disable another, even the first, but not themselves" with sc
     ann.send(Server.people.set_disabled(id_of(ann, "manager"), true))
     expect first.send(Server.people.list()) fails e and e.kind is :signed_out
     expect ann.send(Server.people.set_disabled(ann_id, true)) fails e and e.kind is :forbidden
+  })
+}
+
+test "a buyer is invited from their nursery's page, and a manager moves them to another"
+    with scenarios, test_tabs {
+  play(() => {
+    (manager, since) = (signed_in("manager"), checkpoint())
+    (east, _) = (add_nursery(manager, "East"), add_nursery(manager, "West"))
+    office = manager.open_tab("/nurseries/{east}")
+    office.click("Invite a buyer")
+    office.type("Their name", "Ann")
+    office.type("Their email", "ann@example.com")
+    office.click("Send invitation")
+    expect office.has_text(css(".buyers"), "ann@example.com")
+    anonymous().send(Server.reset.set_password(mailed_code("ann", since), "a-password"))
+    ann = signed_in("ann")
+    expect ann.send(Server.account.me()).nursery == "East"
+
+    office.click("People")
+    office.click("Change ann@example.com")
+    office.click("Move to another nursery")
+    office.type("Their nursery", "We")
+    office.click("West")
+    office.click("Move")
+    expect ann.send(Server.account.me()).nursery == "West"
+  })
+}
+
+test "a buyer needs a nursery, a clerk can't move one, and nobody changes sides" with scenarios {
+  play(() => {
+    (manager, (ann, ann_id), (clerk, clerk_id)) =
+      (signed_in("manager"), invited("ann"), invited("cy", :clerk))
+    west = add_nursery(manager, "West")
+    expect clerk.send(Server.people.invite(:buyer, none, "Bo", "bo@example.com")) fails e
+      and e.message == "Choose the buyer's nursery."
+    expect clerk.send(Server.people.move_buyer(ann_id, west)) fails e and e.kind is :forbidden
+    expect clerk.send(Server.people.invite(:buyer, west, "Ann", "ann@example.com")) fails _
+    expect manager.send(Server.people.invite(:manager, none, "Ann", "ann@example.com")) fails _
+    for call in [
+      Server.people.set_role(ann_id, :manager),
+      Server.people.set_role(clerk_id, :buyer),
+      Server.people.move_buyer(clerk_id, west),
+    ] {
+      expect manager.send(call) fails e and e.message == changing_sides
+    }
+
+    expect ann.send(Server.account.me())
+      == account.Me { name: "ann", role: :buyer, nursery: "ann's nursery" }
   })
 }

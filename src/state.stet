@@ -41,6 +41,7 @@ pub NurseryIndexes is store.Indexes<Text, Private<Nursery>> {
 pub type State {
   // By user id. Show these to others, and not email addresses.
   pub names: store.Table<Text, Name> = store.Table(),
+  pub buyers: store.Table<Text, Text> = store.Table(),  // Each buyer's nursery, by user id.
   pub batches: store.Table<Text, Batch, store.InMemory, BatchIndexes> = store.Table(),
   pub nurseries: store.Table<Text, Private<Nursery>, store.InMemory, NurseryIndexes> =
     store.Table(),
@@ -67,13 +68,14 @@ pub State is saved_state.Stored {
   // This runs after every change, whichever mutation or job made it. If a rule is broken, nothing
   // is saved. A rule that has a `proved require` is also proved of every mutation.
   fn rules(before: State, after: State, edit tx: saved_state.Tx) {
-    State { names, batches, nurseries } = after
+    State { names, buyers, batches, nurseries } = after
     is_staff = roles.is_staff(tx.role)
 
     only_own_name = names.all_changes(before.names, (user_id, _, _) => user_id == tx.user_id)
     tx.guard_rule("only staff can set someone else's name", only_own_name or is_staff)
 
-    same_records = batches.all_changes(before.batches, (_, _, _) => false)
+    same_records = buyers.all_changes(before.buyers, (_, _, _) => false)
+      and batches.all_changes(before.batches, (_, _, _) => false)
       and nurseries.all_changes(before.nurseries, (_, _, _) => false)
     staff_keep_records =
       tx.keeps_rule("only staff keep the garden's records", is_staff or same_records)

@@ -34,4 +34,5 @@ test "only staff keep the garden's records" {
   nursery = Private("east", Nursery { name: "East", region: "" })
   expect broken_rule("clerk", db => db.nurseries.put("east", nursery)) == ""
   expect broken_rule("ann", db => db.nurseries.put("east", nursery)) == rule
+  expect broken_rule("ann", db => db.buyers.put("ann", "west")) == rule
 }

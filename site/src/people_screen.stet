@@ -1,78 +1,99 @@
 // The staff's list of accounts. For anyone else the query is refused, and they get the error page.
+import fields
+import icons { Icon }
+import extra/data_table { DataTable, column }
+import widgets/menus { Menu, MenuItem }
 import ../../src/account
 import ../../src/people { Person }
 import ../../src/roles { Role }
-import ./forms { Field }
 import ./layout { Shell }
+import ./people_forms { InviteDialog, MoveBuyerDialog, role_label }
+
+data PersonRow { person: Person, role: Text, workplace: Text }
+
+PersonRow is fields.Fields
+
+fn PersonRow.new(person: Person) -> PersonRow {
+  PersonRow {
+    person,
+    role: role_label(person.role),
+    workplace: person.nursery else "The seed garden",
+  }
+}
 
 view PeopleScreen() at "/people" in Shell {
   live everyone = await Server.people.list()
   live me = await Server.account.me()
   live is_manager = @me.role is :manager
+  live columns = [
+    column("person.name", "Name"),
+    column("person.email", "Email"),
+    column("role", "Role", filter: true),
+    column("workplace", "Works at"),
+    data_table.actions_column("Actions"),
+  ]
+  live table = data_table.table(
+    @everyone.map(it => PersonRow(it)),
+    row => row.person.id,
+    @columns,
+    default_sort: "person.name",
+  )
+  var is_inviting = false
+  var moving: Person? = none
 
   <title>"People"</title>
-  <h1>"People"</h1>
-  <ul class="list">
-    for person in @everyone { <PersonRow person={person} is_manager={@is_manager}/> }
-  </ul>
-  <h2>"Invite someone"</h2>
-  <form
-    class="card"
-    on.submit={
-      await Server.people.invite(form)
-      form.reset()
+  <header>
+    <hgroup><h1>"People"</h1><p>"Everyone who can sign in."</p></hgroup>
+    <button class="primary" on.click={@is_inviting = true}>"Invite someone"</button>
+  </header>
+  <DataTable table={@table} label="People">
+    view cell(row, field) {
+      match field {
+        "person.name" => <span>"{row.person.name} "<AccountBadge person={row.person}/></span>
+        "actions" => <PersonMenu
+          person={row.person}
+          is_manager={@is_manager}
+          on.move={@moving = row.person}
+        />
+        else => "{@table.cell_text(row, field)}"
+      }
     }
-  >
-    <Field label="Their name" name="name" required autocomplete="off"/>
-    <Field label="Their email" name="email" type="email" required autocomplete="off"/>
-    <label>
-      "Their role"
-      <select name="role">
-        for role in Role.all.filter(it => @is_manager or it is :buyer) key role {
-          <option value={role}>{role.name}</option>
-        }
-      </select>
-    </label>
-    if @is_manager {
-      <p class="muted">"A manager can demote or disable any other manager, including you."</p>
-    }
-    <button class="primary">"Invite"</button>
-  </form>
+  </DataTable>
+  if @is_inviting {
+    <InviteDialog is_manager={@is_manager} on.close={@is_inviting = false}/>
+  }
+  if @moving is some(buyer) {
+    <MoveBuyerDialog buyer={buyer} on.close={@moving = none}/>
+  }
 }
 
-view PersonRow(person: Person, is_manager: Bool) {
-  <li tabindex="-1">
-    <div>
-      "{person.name} ({person.email})"
-      <small>
-        {person.role.name}
-        if person.is_invited { ", invited" }
-      </small>
-    </div>
-    if person.may_change {
-      for role in Role.all.filter(it => is_manager and it != person.role) key role {
-        <button
-          aria-label="Make {person.email} {role.name}"
-          on.click={await Server.people.set_role(person.id, role)}
-        >
-          "Make {role.name}"
-        </button>
-      }
-      verb = if person.is_disabled { "Enable" } else { "Disable" }
-      <button
-        aria-label="{verb} {person.email}"
-        on.click={await Server.people.set_disabled(person.id, not person.is_disabled)}
-      >
-        {verb}
-      </button>
-      if person.is_invited {
-        <button
-          aria-label="Delete {person.email}"
-          on.click={await Server.people.withdraw(person.id)}
-        >
-          "Delete"
-        </button>
-      }
+pub view AccountBadge(person: Person) {
+  if person.is_disabled {
+    <span class="badge danger">"Disabled"</span>
+  } else if person.is_invited {
+    <span class="badge">"Invited"</span>
+  }
+}
+
+view PersonMenu(person: Person, is_manager: Bool, on.move) {
+  if not person.may_change { return }
+  <Menu aria-label="Change {person.email}" class="ghost icon small">
+    view label() { <Icon name={icons.ellipsis}/> }
+    if is_manager and person.role is :buyer {
+      <MenuItem on.click={on.move()}>"Move to another nursery"</MenuItem>
+    } else if is_manager {
+      other: Role = if person.role is :clerk { :manager } else { :clerk }
+      <MenuItem on.click={await Server.people.set_role(person.id, other)}>
+        "Make {other.name}"
+      </MenuItem>
     }
-  </li>
+    <MenuItem on.click={await Server.people.set_disabled(person.id, not person.is_disabled)}>
+      if person.is_disabled { "Enable" } else { "Disable" }
+    </MenuItem>
+    if person.is_invited {
+      <MenuItem on.click={await Server.people.withdraw(person.id)}>
+        "Withdraw the invitation"
+      </MenuItem>
+    }
+  </Menu>
 }
