@@ -3,6 +3,7 @@
 import calls
 import server/backend { Staff, User }
 import server/private_rows { Private }
+import ./delivery { Delivery, DeliveryId }
 import ./roles
 import ./roles { Role }
 import ./state { Nursery, State }
@@ -49,4 +50,17 @@ pub fn nursery(db: State, user: User, id: Str) -> Nursery {
 pub fn workplace(db: State, user: User, person_id: Str) -> Text? {
   stored = try db.nurseries.get(try db.buyers.get(person_id))
   open(db, user, stored)?.name
+}
+
+// Another nursery's delivery gets the same refusal as one that doesn't exist.
+pub fn delivery(db: State, user: User, id: DeliveryId) -> Delivery {
+  stored = db.deliveries.get(id.key()) else fail calls.not_found(no_such_delivery)
+  open(db, user, stored) else fail calls.not_found(no_such_delivery)
+}
+
+const no_such_delivery = "There's no such delivery. The garden may have removed it."
+
+pub fn delivery_for_staff(db: State, user: User, id: DeliveryId) -> Delivery {
+  check_staff(user)
+  delivery(db, user, id)
 }

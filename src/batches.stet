@@ -25,15 +25,15 @@ export query list(user: User, db: State) -> List<BatchSummary> {
 export mutation add(user: User, edit db: State, edit tx: Tx, details: BatchDetails) -> Text {
   access.check_staff(user)
   id = tx.new_id()
-  save(edit db, id, details)
+  db.batches.insert(id, checked(db, id, details))
   id
 }
 
-fn save(edit db: State, id: Str, details: BatchDetails) {
+fn checked(db: State, id: Str, details: BatchDetails) -> Batch {
   BatchDetails { code, variety, guarantee } = details
   if db.batches.find(it => it.code, unicode.name_key(code)) is some((other, _)) and other != id {
     fail calls.invalid("Another batch has that code.", field: "code")
   }
 
-  db.batches.put(id, Batch { code, variety, guarantee })
+  Batch { code, variety, guarantee }
 }

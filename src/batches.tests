@@ -1,7 +1,11 @@
 import test_tabs { css }
-import server/scenarios
+import server/scenarios { TestClient }
 import ./account { joined, signed_in }
 import ./main { play }
+
+pub fn add_batch(staff: TestClient, code: BatchCode, guarantee: Guarantee = 85) -> Text {
+  staff.send(Server.batches.add(BatchDetails { code, variety: "Deli × AVROS", guarantee }))
+}
 
 test "staff add batches, and no two share a code" with scenarios, test_tabs {
   play(() => {

@@ -6,8 +6,10 @@ import server/private_rows { Private }
 import server/saved_state
 import server/store
 import ../share/guarantee { Guarantee }
+import ./delivery { Delivery, DeliveryId, DeliveryKey, Event, Step }
 import ./roles
 import ./roles { Role }
+import ./rules
 
 // A form shows the message that follows each `where`.
 pub type Name = Text
@@ -37,6 +39,14 @@ pub NurseryIndexes is store.Indexes<Text, Private<Nursery>> {
   }
 }
 
+pub data DeliveryIndexes { nursery: store.Index<Text> }
+
+pub DeliveryIndexes is store.Indexes<DeliveryKey, Private<Delivery>> {
+  fn add_keys(edit self, _key: DeliveryKey, stored: Private<Delivery>) {
+    @nursery.add(stored.owner)
+  }
+}
+
 // Each private row's owner is the id of its nursery. Only access.stet can look inside one.
 pub type State {
   // By user id. Show these to others, and not email addresses.
@@ -45,6 +55,11 @@ pub type State {
   pub batches: store.Table<Text, Batch, store.InMemory, BatchIndexes> = store.Table(),
   pub nurseries: store.Table<Text, Private<Nursery>, store.InMemory, NurseryIndexes> =
     store.Table(),
+  pub deliveries: store.Table<DeliveryKey, Private<Delivery>, store.InMemory, DeliveryIndexes> =
+    store.Table(),
+
+  // By batch, nursery and number. Each delivery's events are numbered from 0.
+  pub history: store.Table<(Text, Text, Int), Private<Event>> = store.Table(),
 }
 
 pub State is store.Tables
@@ -68,7 +83,7 @@ pub State is saved_state.Stored {
   // This runs after every change, whichever mutation or job made it. If a rule is broken, nothing
   // is saved. A rule that has a `proved require` is also proved of every mutation.
   fn rules(before: State, after: State, edit tx: saved_state.Tx) {
-    State { names, buyers, batches, nurseries } = after
+    State { names, buyers, batches, nurseries, deliveries: _, history: _ } = after
     is_staff = roles.is_staff(tx.role)
 
     only_own_name = names.all_changes(before.names, (user_id, _, _) => user_id == tx.user_id)
@@ -77,8 +92,61 @@ pub State is saved_state.Stored {
     same_records = buyers.all_changes(before.buyers, (_, _, _) => false)
       and batches.all_changes(before.batches, (_, _, _) => false)
       and nurseries.all_changes(before.nurseries, (_, _, _) => false)
+      and rules.what_was_sent_is_unchanged(before, after)
     staff_keep_records =
       tx.keeps_rule("only staff keep the garden's records", is_staff or same_records)
     proved require staff_keep_records
+
+    rows_have_owners = tx.keeps_rule(
+      "a private row belongs to its own nursery",
+      rules.rows_belong_to_their_nursery(before, after),
+    )
+    proved require rows_have_owners
+
+    guarantee_is_kept = tx.keeps_rule(
+      "the guarantee doesn't change once seed has been sent",
+      rules.guarantee_is_kept(before, after),
+    )
+    proved require guarantee_is_kept
+
+    history_is_complete = tx.keeps_rule(
+      "every change to a delivery stays in its history",
+      rules.history_is_complete(before, after),
+    )
+    proved require history_is_complete
   }
+}
+
+// ## Deliveries
+
+pub fn State.deliveries_of_batch(self, batch_id: Str) -> List<DeliveryId> {
+  @deliveries.all().under(batch_id).keys().map(key => DeliveryId(key))
+}
+
+pub fn State.deliveries_to(self, nursery_id: Str) -> List<DeliveryId> {
+  @deliveries.all_with_key(it => it.nursery, nursery_id).keys().map(key => DeliveryId(key))
+}
+
+pub fn State.save_delivery(
+  edit self,
+  tx: saved_state.Tx,
+  id: DeliveryId,
+  delivery: Delivery,
+  step: Step,
+) {
+  @deliveries.put(id.key(), Private(id.nursery, delivery))
+  @add_event(tx, id, step)
+}
+
+pub fn State.remove_delivery(edit self, tx: saved_state.Tx, id: DeliveryId) {
+  @deliveries.remove(id.key())
+  @add_event(tx, id, :removed)
+}
+
+fn State.add_event(edit self, tx: saved_state.Tx, id: DeliveryId, step: Step) {
+  event = Event { at: tx.now, user_id: tx.user_id, step }
+  @history.insert(
+    (id.batch, id.nursery, @history.count_under(id.key())),
+    Private(id.nursery, event),
+  )
 }

@@ -1,12 +1,29 @@
 // These tests break each rule in `State.rules` on purpose. The mutations never do, so nothing else
 // would notice if a rule were weakened or removed.
+import time
 
 const batch = Batch { code: "B1", variety: "Deli × AVROS", guarantee: 90 }
 
+const east = DeliveryId { batch: "b1", nursery: "east" }
+
+const sent = Delivery {
+  sent_on: time.Date { year: 2027, month: 1, day: 4 },
+  seeds: 1_000,
+  guarantee: 90,
+}
+
+// Ann buys for the nursery East, which has been sent 1,000 seeds.
 fn sample_state() -> State {
   var sample = State {}
+  sample.buyers.insert("ann", "east")
+  force(edit sample, east, sent)
   sample.batches.insert("b1", batch)
   sample
+}
+
+// Saves a delivery without any of a mutation's checks.
+fn force(edit db: State, id: DeliveryId, delivery: Delivery) {
+  db.save_delivery(saved_state.fake_tx("", Moment.epoch()), id, delivery, :removed)
 }
 
 // Returns the rule that stops this user from making an edit, or "" if none does.
@@ -35,4 +52,26 @@ test "only staff keep the garden's records" {
   expect broken_rule("clerk", db => db.nurseries.put("east", nursery)) == ""
   expect broken_rule("ann", db => db.nurseries.put("east", nursery)) == rule
   expect broken_rule("ann", db => db.buyers.put("ann", "west")) == rule
+  expect broken_rule("clerk", db => force(edit db, east, Delivery { ..sent, seeds: 2_000 })) == ""
+  expect broken_rule("ann", db => force(edit db, east, Delivery { ..sent, seeds: 2_000 })) == rule
+}
+
+test "a private row belongs to its own nursery" {
+  expect broken_rule("clerk", db => db.deliveries.put(east.key(), Private("west", sent)))
+    == "a private row belongs to its own nursery"
+}
+
+test "the guarantee doesn't change once seed has been sent" {
+  rule = "the guarantee doesn't change once seed has been sent"
+  id = each(east, DeliveryId { ..east, nursery: "west" })
+  expect broken_rule("manager", db => force(edit db, id, Delivery { ..sent, guarantee: 80 }))
+    == rule
+  expect broken_rule("manager", db => db.batches.put("b1", Batch { ..batch, guarantee: 80 }))
+    == rule
+}
+
+test "every change to a delivery stays in its history" {
+  rule = "every change to a delivery stays in its history"
+  expect broken_rule("manager", db => db.deliveries.remove(east.key())) == rule
+  expect broken_rule("manager", db => db.history.remove(("b1", "east", 0))) == rule
 }

@@ -1,0 +1,86 @@
+// The garden's record of which batch went to which nursery.
+import calls { Edit, Seen }
+import time
+import server/backend { Tx, User }
+import ../share/guarantee { Seeds }
+import ./access
+import ./delivery { Delivery, DeliveryId }
+import ./shown
+import ./shown { Figures, ShownDelivery }
+import ./state { State }
+
+pub data Sending { seeds: Seeds, sent_on: time.Date }
+
+export query of_batch(user: User, db: State, batch_id: Text) -> List<ShownDelivery> {
+  access.check_staff(user)
+  shown.several(db, user, db.deliveries_of_batch(batch_id))
+}
+
+export query of_nursery(user: User, db: State, nursery_id: Text) -> List<ShownDelivery> {
+  access.check_staff(user)
+  shown.several(db, user, db.deliveries_to(nursery_id))
+}
+
+export mutation record(
+  user: User,
+  edit db: State,
+  edit tx: Tx,
+  batch_id: Text,
+  nursery_id: Text,
+  sending: Sending,
+) {
+  access.check_staff(user)
+  batch = db.batches.get(batch_id) else fail calls.not_found()
+  if not db.nurseries.has(nursery_id) {
+    fail calls.invalid("Choose a nursery.", field: "nursery_id")
+  }
+
+  id = DeliveryId { batch: batch_id, nursery: nursery_id }
+  if db.deliveries.has(id.key()) {
+    fail calls.invalid(
+      "That nursery already has a delivery of this batch. Correct that one.",
+      field: "nursery_id",
+    )
+  }
+
+  Sending { seeds, sent_on } = sending
+  check_has_come(sent_on, tx.now)
+  db.save_delivery(
+    tx,
+    id,
+    Delivery { sent_on, seeds, guarantee: batch.guarantee },
+    :recorded(seeds, sent_on),
+  )
+}
+
+export mutation correct(
+  user: User,
+  edit db: State,
+  edit tx: Tx,
+  id: DeliveryId,
+  change: Edit<Sending>,
+) -> Sending {
+  saved = access.delivery_for_staff(db, user, id)
+  was = Sending { seeds: saved.seeds, sent_on: saved.sent_on }
+  sending = change.over(was)
+  if sending == was { return was }
+
+  Sending { seeds, sent_on } = sending
+  check_has_come(sent_on, tx.now)
+  db.save_delivery(tx, id, Delivery { ..saved, seeds, sent_on }, :corrected(seeds, sent_on))
+  sending
+}
+
+export mutation remove(user: User, edit db: State, edit tx: Tx, seen: Seen<Figures>) {
+  id = seen.value.id
+  saved = access.delivery_for_staff(db, user, id)
+  seen.check_unchanged(shown.figures(id, saved))
+  db.remove_delivery(tx, id)
+}
+
+// The server doesn't know the garden's time zone, so it accepts a day that has begun anywhere.
+fn check_has_come(day: time.Date, now: Moment) {
+  if day > time.date(now + 14h) {
+    fail calls.invalid("That day hasn't come yet.", field: "sent_on")
+  }
+}

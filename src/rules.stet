@@ -1,0 +1,62 @@
+// What `State.rules` asks of each change to a delivery.
+import server/private_rows { Private }
+import ./delivery { Delivery, DeliveryId }
+import ./state { State }
+
+// Only `State.rules` may reach this, as main.stet claims.
+fn opened(stored: Private<Delivery>?) -> Delivery? {
+  row = try stored
+  row.read(private_rows.read_as(row.owner))
+}
+
+// Whether `rule` is true of each delivery that changed, as it was and as it is now. It's none
+// before it's recorded, and after it's removed.
+fn each_change(
+  before: State,
+  after: State,
+  rule: fn(DeliveryId, Delivery?, Delivery?) -> Bool,
+) -> Bool {
+  after.deliveries.all_changes(
+    before.deliveries,
+    (key, was, now) => rule(DeliveryId(key), opened(was), opened(now)),
+  )
+}
+
+pub fn rows_belong_to_their_nursery(before: State, after: State) -> Bool {
+  after.nurseries.all_changes(before.nurseries, (id, _, row) => row?.owner == id)
+    and after.deliveries.all_changes(
+      before.deliveries,
+      (key, _, row) => row is none or row?.owner == key.1,
+    )
+    and after.history.all_changes(
+      before.history,
+      (key, _, row) => row is none or row?.owner == key.1,
+    )
+}
+
+pub fn what_was_sent_is_unchanged(before: State, after: State) -> Bool {
+  each_change(
+    before,
+    after,
+    (_, was, now) => was?.seeds == now?.seeds and was?.sent_on == now?.sent_on,
+  )
+}
+
+pub fn guarantee_is_kept(before: State, after: State) -> Bool {
+  each_change(before, after, (id, was, now) => {
+    now is none
+      or now?.guarantee == (was?.guarantee else after.batches.get(id.batch)?.guarantee else 0)
+  })
+    and after.batches.all_changes(before.batches, (id, was, now) => {
+      was is none or was?.guarantee == now?.guarantee or before.deliveries.count_under(id) == 0
+    })
+}
+
+pub fn history_is_complete(before: State, after: State) -> Bool {
+  after.history.all_old_rows(before.history, _ => false)
+    and each_change(
+      before,
+      after,
+      (id, _, _) => after.history.count_under(id.key()) > before.history.count_under(id.key()),
+    )
+}

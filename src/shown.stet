@@ -1,0 +1,41 @@
+// Deliveries as the page is sent them.
+import time
+import server/backend { User }
+import ../share/guarantee { Guarantee, Seeds }
+import ./access
+import ./delivery { DeliveryId }
+import ./state { State }
+
+// The numbers that a decision about a delivery rests on. A screen may be out of date, so the page
+// passes these back in place of an id, and the call is refused if they've changed.
+pub data Figures { id: DeliveryId, seeds: Seeds, guarantee: Guarantee }
+
+pub data ShownDelivery {
+  figures: Figures,
+  batch_code: Text,
+  variety: Text,
+  nursery_name: Text,
+  sent_on: time.Date,
+}
+
+pub fn figures(id: DeliveryId, saved: delivery.Delivery) -> Figures {
+  Figures { id, seeds: saved.seeds, guarantee: saved.guarantee }
+}
+
+// Fails unless the user may see it.
+pub fn one(db: State, user: User, id: DeliveryId) -> ShownDelivery {
+  saved = access.delivery(db, user, id)
+  batch = db.batches.get(id.batch) else panic("a batch is never removed")
+  ShownDelivery {
+    figures: figures(id, saved),
+    batch_code: batch.code,
+    variety: batch.variety,
+    nursery_name: access.nursery(db, user, id.nursery).name,
+    sent_on: saved.sent_on,
+  }
+}
+
+// The one that was sent last comes first.
+pub fn several(db: State, user: User, ids: [DeliveryId]) -> List<ShownDelivery> {
+  ids.map(id => one(db, user, id)).sorted_by(it => -it.sent_on.day_number())
+}
