@@ -1,25 +1,32 @@
 // The garden's batches of sprouted seed.
-import calls
+import calls { Edit }
 import unicode
 import server/backend { Tx, User }
 import ../share/guarantee { Guarantee }
 import ./access
+import ./shown
+import ./shown { Totals }
 import ./state { Batch, BatchCode, Name, State }
 
 pub data BatchDetails { code: BatchCode, variety: Name, guarantee: Guarantee }
 
-pub data BatchSummary { key id: Text, details: BatchDetails }
+pub data BatchSummary { key id: Text, details: BatchDetails, totals: Totals }
 
-fn details_of(batch: Batch) -> BatchDetails {
-  BatchDetails { code: batch.code, variety: batch.variety, guarantee: batch.guarantee }
+fn summary(db: State, user: User, id: Str) -> BatchSummary {
+  Batch { code, variety, guarantee } = db.batches.get(id) else fail calls.not_found()
+  totals = shown.totals(db, user, db.deliveries_of_batch(id))
+  BatchSummary { id, details: BatchDetails { code, variety, guarantee }, totals }
 }
 
 // The newest is first.
 export query list(user: User, db: State) -> List<BatchSummary> {
   access.check_staff(user)
-  db.batches.all()
-    .reversed()
-    .map(row => BatchSummary { id: row.key(), details: details_of(row.value()) })
+  db.batches.all().reversed().keys().map(id => summary(db, user, id))
+}
+
+export query one(user: User, db: State, id: Text) -> BatchSummary {
+  access.check_staff(user)
+  summary(db, user, id)
 }
 
 export mutation add(user: User, edit db: State, edit tx: Tx, details: BatchDetails) -> Text {
@@ -27,6 +34,26 @@ export mutation add(user: User, edit db: State, edit tx: Tx, details: BatchDetai
   id = tx.new_id()
   db.batches.insert(id, checked(db, id, details))
   id
+}
+
+export mutation update(
+  user: User,
+  edit db: State,
+  id: Text,
+  change: Edit<BatchDetails>,
+) -> BatchDetails {
+  access.check_staff(user)
+  Batch { code, variety, guarantee } = db.batches.get(id) else fail calls.not_found()
+  details = change.over(BatchDetails { code, variety, guarantee })
+  if details.guarantee != guarantee and db.deliveries.count_under(id) > 0 {
+    fail calls.invalid(
+      "Seed has been sent with a guarantee of {guarantee}%, so that can't change.",
+      field: "guarantee",
+    )
+  }
+
+  db.batches.put(id, checked(db, id, details))
+  details
 }
 
 fn checked(db: State, id: Str, details: BatchDetails) -> Batch {

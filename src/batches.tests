@@ -1,7 +1,9 @@
 import test_tabs { css }
 import server/scenarios { TestClient }
 import ./account { joined, signed_in }
+import ./deliveries { send_seeds }
 import ./main { play }
+import ./nurseries { add_nursery }
 
 pub fn add_batch(staff: TestClient, code: BatchCode, guarantee: Guarantee = 85) -> Text {
   staff.send(Server.batches.add(BatchDetails { code, variety: "Deli × AVROS", guarantee }))
@@ -12,15 +14,16 @@ test "staff add batches, and no two share a code" with scenarios, test_tabs {
     tab = signed_in("manager").open_tab("/batches")
     expect tab.has_text(css("main"), "No batches yet")
     for code in ["SG-1", "sg-1 "] {
+      tab.click("Batches")
       tab.click("Add a batch")
       tab.type("Code", code)
       tab.type("Variety", "Deli × AVROS")
-      tab.type("Guarantee", "85")
+      tab.type("Guarantee (%)", "85")
       tab.click("Add batch")
     }
 
     expect tab.is_visible("Another batch has that code.")
-    expect tab.texts(css("tbody td")) == ["SG-1", "Deli × AVROS", "85%"]
+    expect tab.texts(css("tbody td")) == ["SG-1", "Deli × AVROS", "85%", "0", "0"]
   })
 }
 
@@ -31,5 +34,56 @@ test "a buyer can't list or add batches" with scenarios {
     expect ann.send(Server.batches.list()) fails e and e.kind is :forbidden
     expect ann.send(Server.batches.add(details)) fails e
       and e.message == "That's only for the seed garden's staff."
+  })
+}
+
+test "a clerk records where a batch went, and is warned while it's too few to compare"
+    with scenarios, test_tabs {
+  play(() => {
+    manager = signed_in("manager")
+    batch = add_batch(manager, "SG-1")
+    _ = send_seeds(manager, batch, add_nursery(manager, "East"), 1_500)
+    _ = send_seeds(manager, batch, add_nursery(manager, "West"), 200, "2027-02-01")
+    _ = send_seeds(manager, add_batch(manager, "SG-2"), add_nursery(manager, "North"), 70)
+    tab = manager.open_tab("/batches/{batch}")
+    expect tab.has_text(css("main"), "can't be decided")
+
+    tab.click("Record a delivery")
+    tab.type("Sent to", "t")
+    expect tab.texts(css("[role=option]")) == ["North"]
+    tab.click(css("[role=option]"))
+    tab.type("Number of seeds", "3000")
+    tab.click("Record delivery")
+    expect tab.texts(css("tbody td:nth-child(-n+3)")) == [
+      "North", "Mar 1, 2027", "3,000", "West", "Feb 1, 2027", "200", "East", "Jan 4, 2027", "1,500",
+    ]
+    expect not tab.has_text(css("main"), "can't be decided")
+
+    tab.click("Batches")
+    expect tab.texts(css("tbody td:nth-child(5)")) == ["70", "4,700"]
+  })
+}
+
+test "a batch's guarantee can be edited only until seed is sent" with scenarios, test_tabs {
+  play(() => {
+    manager = signed_in("manager")
+    batch = add_batch(manager, "SG-1")
+    tab = manager.open_tab("/batches/{batch}")
+    tab.click("Edit")
+    tab.type("Guarantee (%)", "90")
+    tab.click("Save")
+    expect tab.is_visible("Deli × AVROS · 90% guaranteed")
+
+    _ = send_seeds(manager, batch, add_nursery(manager, "East"), 500)
+    was = manager.send(Server.batches.one(batch)).details
+    expect manager.send(Server.batches.update(batch, Edit.of(was, BatchDetails {
+      ..was,
+      guarantee: 50,
+    }))) fails e
+      and e.message == "Seed has been sent with a guarantee of 90%, so that can't change."
+    _ = manager.send(Server.batches.update(batch, Edit.of(was, BatchDetails {
+      ..was,
+      code: "SG-9",
+    })))
   })
 }

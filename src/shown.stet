@@ -39,3 +39,17 @@ pub fn one(db: State, user: User, id: DeliveryId) -> ShownDelivery {
 pub fn several(db: State, user: User, ids: [DeliveryId]) -> List<ShownDelivery> {
   ids.map(id => one(db, user, id)).sorted_by(it => -it.sent_on.day_number())
 }
+
+// Several deliveries, added up.
+pub data Totals { deliveries: Int = 0, seeds: Int = 0 }
+
+pub fn totals(db: State, user: User, ids: [DeliveryId]) -> Totals {
+  var sum = Totals {}
+  for id in ids {
+    saved = access.delivery(db, user, id)
+    sum.deliveries += 1
+    sum.seeds += saved.seeds
+  }
+
+  sum
+}

@@ -4,6 +4,7 @@ import calls { CallError }
 import site
 import ./layout { Layout, Welcome }
 import ./account_screen
+import ./batch_screen
 import ./batches_screen
 import ./home_screen
 import ./nurseries_screen

@@ -2,10 +2,11 @@
 import fields
 import extra/data_table { DataTable, column }
 import ../../src/batches { BatchSummary }
-import ./forms { Field, FormButtons, FormDialog }
+import ../../src/shown { Totals }
+import ./batch_forms { NewBatchDialog }
 import ./layout { Shell }
 
-data BatchRow { id: Text, code: Text, variety: Text, guarantee: Int }
+data BatchRow { id: Text, code: Text, variety: Text, guarantee: Int, totals: Totals }
 
 BatchRow is fields.Fields
 
@@ -16,6 +17,7 @@ fn BatchRow.new(batch: BatchSummary) -> BatchRow {
     code: details.code,
     variety: details.variety,
     guarantee: details.guarantee,
+    totals: batch.totals,
   }
 }
 
@@ -25,6 +27,8 @@ view BatchesScreen() at "/batches" in Shell {
     column("code", "Batch"),
     column("variety", "Variety", filter: true),
     column("guarantee", "Guarantee"),
+    column("totals.deliveries", "Nurseries"),
+    column("totals.seeds", "Seeds sent"),
   ]
   live table = data_table.table(@batches.map(it => BatchRow(it)), row => row.id, @columns)
   var is_adding = false
@@ -37,26 +41,12 @@ view BatchesScreen() at "/batches" in Shell {
   <DataTable table={@table} label="Batches" empty="No batches yet. Add the first one.">
     view cell(row, field) {
       match field {
+        "code" => <a class="row-link" href="/batches/{row.id}">{row.code}</a>
         "guarantee" => "{row.guarantee}%"
+        "totals.seeds" => "{row.totals.seeds.with_commas()}"
         else => "{@table.cell_text(row, field)}"
       }
     }
   </DataTable>
   if @is_adding { <NewBatchDialog on.close={@is_adding = false}/> }
-}
-
-view NewBatchDialog(on.close) {
-  <FormDialog title="Add a batch" on.close={on.close()}>
-    <form
-      on.submit={
-        _ = await Server.batches.add(form)
-        on.close()
-      }
-    >
-      <Field label="Code" name="code" required autofocus/>
-      <Field label="Variety" name="variety" required/>
-      <Field label="Guarantee" name="guarantee" inputmode="numeric" required/>
-      <FormButtons submit="Add batch" on.cancel={on.close()}/>
-    </form>
-  </FormDialog>
 }

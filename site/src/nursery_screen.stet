@@ -1,6 +1,8 @@
 // One nursery, as the garden's staff see it.
+import ../../src/deliveries
 import ../../src/nurseries
 import ../../src/people
+import ./delivery_table { DeliveryTable }
 import ./layout { Shell }
 import ./nursery_forms { EditNurseryDialog }
 import ./people_forms { InviteBuyerDialog }
@@ -8,6 +10,7 @@ import ./people_screen { AccountBadge }
 
 view NurseryScreen(id: Text) at "/nurseries/{id}" in Shell {
   live nursery = await Server.nurseries.one(id)
+  live sent = await Server.deliveries.of_nursery(id)
   live everyone = await Server.people.list()
   live buyers = @everyone.filter(person => person.nursery_id == id)
   var is_editing = false
@@ -18,6 +21,14 @@ view NurseryScreen(id: Text) at "/nurseries/{id}" in Shell {
     <hgroup><h1>{@nursery.details.name}</h1><p>{@nursery.details.region}</p></hgroup>
     <button on.click={@is_editing = true}>"Edit"</button>
   </header>
+  <section>
+    <h2>"Deliveries"</h2>
+    <DeliveryTable
+      deliveries={@sent}
+      naming={:batch}
+      empty="Nothing has been sent here yet. Open a batch to record a delivery."
+    />
+  </section>
   <section class="buyers">
     <header>
       <h2>"Buyers"</h2><button on.click={@is_inviting = true}>"Invite a buyer"</button>

@@ -1,0 +1,49 @@
+// One batch, and the nurseries that it went to.
+import ../../share/guarantee { reports_needed }
+import ../../src/batches
+import ../../src/deliveries
+import ./batch_forms { EditBatchDialog }
+import ./delivery_forms { RecordDeliveryDialog }
+import ./delivery_table { DeliveryTable }
+import ./layout { Shell }
+
+view BatchScreen(id: Text) at "/batches/{id}" in Shell {
+  live batch = await Server.batches.one(id)
+  live sent = await Server.deliveries.of_batch(id)
+  var is_editing = false
+  var is_recording = false
+
+  <title>"Batch {@batch.details.code}"</title>
+  <header>
+    <hgroup>
+      <h1>"Batch {@batch.details.code}"</h1>
+      <p>"{@batch.details.variety} · {@batch.details.guarantee}% guaranteed"</p>
+    </hgroup>
+    <button on.click={@is_editing = true}>"Edit"</button>
+    <button class="primary" on.click={@is_recording = true}>"Record a delivery"</button>
+  </header>
+  if 0 < @sent.size <= reports_needed {
+    <p class="alert warning">
+      "A claim on this batch can't be decided unless it has gone to at least {reports_needed + 1} nurseries, so that there are {reports_needed} others to compare with."
+    </p>
+  }
+  <section>
+    <h2>"Deliveries"</h2>
+    <DeliveryTable
+      deliveries={@sent}
+      naming={:nursery}
+      empty="None of this batch has been sent yet."
+    />
+  </section>
+
+  if @is_editing {
+    <EditBatchDialog batch={@batch} on.close={@is_editing = false}/>
+  }
+  if @is_recording {
+    <RecordDeliveryDialog
+      batch_id={id}
+      served={@sent.map(it => it.figures.id.nursery)}
+      on.close={@is_recording = false}
+    />
+  }
+}

@@ -1,0 +1,51 @@
+// A table of deliveries, each of which opens its own screen.
+import fields
+import locale
+import time
+import extra/data_table { Column, DataTable, column }
+import ../../src/shown { ShownDelivery }
+
+// What tells one row from another: a batch's page names the nurseries, and the other way round.
+pub type Naming = batch | nursery
+
+data DeliveryRow { address: Text, batch: Text, nursery: Text, sent_on: time.Date, seeds: Int }
+
+DeliveryRow is fields.Fields
+
+fn DeliveryRow.new(delivery: ShownDelivery) -> DeliveryRow {
+  figures = delivery.figures
+  DeliveryRow {
+    address: "{figures.id.batch}/{figures.id.nursery}",
+    batch: delivery.batch_code,
+    nursery: delivery.nursery_name,
+    sent_on: delivery.sent_on,
+    seeds: figures.seeds,
+  }
+}
+
+fn columns_for(naming: Naming) -> List<Column> {
+  [
+    if naming is :batch { column("batch", "Batch") } else { column("nursery", "Nursery") },
+    column("sent_on", "Sent"),
+    column("seeds", "Seeds"),
+  ]
+}
+
+pub view DeliveryTable(deliveries: List<ShownDelivery>, naming: Naming, empty: Str) {
+  live columns = columns_for(naming)
+  live table = data_table.table(deliveries.map(it => DeliveryRow(it)), row => row.address, @columns)
+
+  if deliveries.is_empty() {
+    <p class="empty">{empty}</p>
+    return
+  }
+  <DataTable table={@table} label="Deliveries">
+    view cell(row, field) {
+      match field {
+        "sent_on" => "{locale.date(row.sent_on)}"
+        "seeds" => "{row.seeds.with_commas()}"
+        else => "{@table.cell_text(row, field)}"
+      }
+    }
+  </DataTable>
+}
