@@ -7,6 +7,7 @@
 
 .me { flex-wrap: nowrap; justify-content: space-between }
 .me > a { display: flex; align-items: center; gap: 0.5rem; min-width: 0; color: inherit; text-decoration: none }
+h1 a { color: inherit; text-decoration-color: var(--border) }
 .short-form { max-width: 28rem }
 .form-dialog { width: 28rem }
 .form-dialog > h2 { margin-bottom: 1rem }

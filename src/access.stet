@@ -3,7 +3,7 @@
 import calls
 import server/backend { Staff, User }
 import server/private_rows { Private }
-import ./delivery { Delivery, DeliveryId }
+import ./delivery { Delivery, DeliveryId, Event }
 import ./roles
 import ./roles { Role }
 import ./state { Nursery, State }
@@ -63,4 +63,13 @@ const no_such_delivery = "There's no such delivery. The garden may have removed 
 pub fn delivery_for_staff(db: State, user: User, id: DeliveryId) -> Delivery {
   check_staff(user)
   delivery(db, user, id)
+}
+
+pub fn own_deliveries(db: State, user: User) -> List<DeliveryId> {
+  db.deliveries_to(db.buyers.get(user.id) else return [])
+}
+
+// The oldest event is first.
+pub fn history(db: State, user: User, id: DeliveryId) -> List<Event> {
+  db.history.all().under(id.key()).values().filter_map(stored => copy open(db, user, stored))
 }

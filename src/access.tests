@@ -2,6 +2,8 @@ import server/access_test { Customer }
 import server/scenarios { anonymous }
 import server/two_worlds
 import ./account { joined, signed_in }
+import ./batches { add_batch }
+import ./helpers { Garden }
 import ./main { play }
 import ./people { invited }
 
@@ -39,15 +41,19 @@ const only_for_managers = """
 // This is called for each of two users, on one server. If the test can't make an export work, it
 // prints a line to add here, and a release waits for that.
 fn set_up_users(name: Str) -> Customer {
-  (user, signed_out, manager) = (joined(name), joined("old-{name}"), signed_in("manager"))
+  (signed_out, manager) = (joined("old-{name}"), signed_in("manager"))
+  buyer = Garden { manager, batch: add_batch(manager, "batch-{name}") }.sell(name)
   expect signed_out.post("/_calls/sign_out", "").status() == 204
   ((clerk, _), (leaver, leaver_id)) =
     (invited("clerk-{name}", :clerk), invited("left-{name}", :clerk))
   Customer {
-    people: [user],
+    people: [buyer.client],
     staff: [copy manager, copy clerk],  // They may see every user's data.
     staff_only: [
-      "/_calls/people/*", "/_calls/batches/*", "/_calls/nurseries/*", "/_calls/deliveries/*",
+      "/_calls/people/*",
+      "/_calls/batches/*",
+      "/_calls/nurseries/*",
+      "/_calls/deliveries/* except /_calls/deliveries/one /_calls/deliveries/mine",
     ],
     refused: [(signed_out, "/_calls/account/me"), (clerk, only_for_managers)],
     leavers: [(leaver, manager.new_call(Server.people.set_disabled(leaver_id, true)))],

@@ -4,12 +4,30 @@ import time
 import server/backend { Tx, User }
 import ../share/guarantee { Seeds }
 import ./access
-import ./delivery { Delivery, DeliveryId }
+import ./account
+import ./delivery { Delivery, DeliveryId, Step }
 import ./shown
 import ./shown { Figures, ShownDelivery }
 import ./state { State }
 
 pub data Sending { seeds: Seeds, sent_on: time.Date }
+
+pub data ShownEvent { at: Moment, by: Text, step: Step }
+pub data DeliveryPage { delivery: ShownDelivery, history: List<ShownEvent> }
+
+export query one(user: User, db: State, id: DeliveryId) -> DeliveryPage {
+  delivery = shown.one(db, user, id)
+  history = access.history(db, user, id).map(event => {
+    ShownEvent { at: event.at, by: account.name_of(db, event.user_id), step: event.step }
+  })
+
+  DeliveryPage { delivery, history }
+}
+
+// A buyer's own deliveries.
+export query mine(user: User, db: State) -> List<ShownDelivery> {
+  shown.several(db, user, access.own_deliveries(db, user))
+}
 
 export query of_batch(user: User, db: State, batch_id: Text) -> List<ShownDelivery> {
   access.check_staff(user)

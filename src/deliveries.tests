@@ -1,6 +1,8 @@
+import test_tabs { css }
 import server/scenarios { TestClient }
 import ./account { joined, signed_in }
 import ./batches { add_batch }
+import ./helpers { Garden, open_delivery }
 import ./main { play }
 import ./nurseries { add_nursery }
 
@@ -59,5 +61,52 @@ test "a buyer can't record a delivery, or list a batch's" {
     expect send_seeds(ann, batch, east, 500) fails e and e.kind is :forbidden
     expect ann.send(Server.deliveries.of_batch(batch)) fails e and e.kind is :forbidden
     expect ann.send(Server.deliveries.of_nursery(east)) fails e and e.kind is :forbidden
+  })
+}
+
+test "a buyer sees their own delivery, and another's is as if it didn't exist" with test_tabs {
+  play(() => {
+    garden = Garden()
+    (ann, bo) = (garden.sell("ann", 1_001), garden.sell("bo", 777))
+    tab = ann.client.open_tab("/")
+    expect tab.texts(css("tbody td:nth-child(-n+3)")) == ["SG-1", "Jan 4, 2027", "1,001"]
+    tab.click("SG-1")
+    expect tab.texts(css(".stats > :nth-child(-n+2) dd")) == ["1,001", "851", "85%"]
+    expect not tab.is_visible("Correct")
+
+    for id in [bo.id, DeliveryId { ..bo.id, nursery: "nowhere" }] {
+      expect ann.client.send(Server.deliveries.one(id)) fails e
+        and e.message == "There's no such delivery. The garden may have removed it."
+    }
+
+    expect ann.client.send(Server.deliveries.remove(Seen.of(ann.sees().figures))) fails e
+      and e.kind is :forbidden
+    was = Sending { seeds: 1_001, sent_on: day("2027-01-04") }
+    expect ann.client.send(Server.deliveries.correct(ann.id, Edit.of(was, Sending {
+      ..was,
+      seeds: 9_000,
+    }))) fails e and e.kind is :forbidden
+  })
+}
+
+test "staff correct a delivery, which its history shows, and then remove it" with test_tabs {
+  play(() => {
+    garden = Garden()
+    tab = open_delivery(garden.manager, garden.sell("ann").id)
+    tab.click("Correct")
+    tab.type("Number of seeds", "1200")
+    tab.type("Sent on", "2027-04-01")
+    tab.click("Save")
+    expect tab.is_visible("That day hasn't come yet.")
+    tab.type("Sent on", "2027-01-05")
+    tab.click("Save")
+    expect tab.texts(css(".history p")) == [
+      "Recorded 1,000 seeds, sent on Jan 4, 2027",
+      "Corrected to 1,200 seeds, sent on Jan 5, 2027",
+    ]
+
+    tab.click("Remove")
+    tab.click("Remove it")
+    expect tab.is_visible("None of this batch has been sent yet.")
   })
 }

@@ -1,5 +1,6 @@
 // One nursery's share of one batch, and the steps that it goes through. Who may take each step is
 // up to access.stet.
+import json { Json }
 import time
 import ../share/guarantee { Guarantee, Seeds }
 
@@ -23,5 +24,7 @@ pub type Step =
   | recorded(seeds: Seeds, sent_on: time.Date)
   | corrected(seeds: Seeds, sent_on: time.Date)
   | removed
+
+pub Step is Json
 
 pub data Event { at: Moment, user_id: Text, step: Step }

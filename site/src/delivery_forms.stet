@@ -1,7 +1,9 @@
-// The dialogs in which the garden records a delivery.
+// The dialogs in which the garden records a delivery and corrects one.
+import editing { Draft }
 import locale
 import widgets/toasts
-import ../../src/deliveries
+import ../../src/deliveries { Sending }
+import ../../src/shown { ShownDelivery }
 import ./forms { Field, FormButtons, FormDialog, NurseryPicker }
 
 // `served` has the ids of the nurseries that already have this batch.
@@ -21,6 +23,31 @@ pub view RecordDeliveryDialog(batch_id: Text, served: List<Text>, on.close) {
       <Field label="Number of seeds" name="seeds" inputmode="numeric" required/>
       <Field label="Sent on" name="sent_on" type="date" value={@today} required/>
       <FormButtons submit="Record delivery" on.cancel={on.close()}/>
+    </form>
+  </FormDialog>
+}
+
+pub view CorrectDeliveryDialog(delivery: ShownDelivery, on.close) {
+  var draft = Draft.of(Sending { seeds: delivery.figures.seeds, sent_on: delivery.sent_on })
+
+  <FormDialog title="Correct the delivery" on.close={on.close()}>
+    <form
+      edits={edit @draft}
+      key={delivery.figures.id}
+      on.submit={
+        await Server.deliveries.correct(delivery.figures.id, form)
+        on.close()
+      }
+    >
+      <Field
+        label="Number of seeds"
+        value={edit @draft.seeds}
+        inputmode="numeric"
+        required
+        autofocus
+      />
+      <Field label="Sent on" value={edit @draft.sent_on} type="date" required/>
+      <FormButtons submit="Save" on.cancel={on.close()}/>
     </form>
   </FormDialog>
 }

@@ -3,25 +3,28 @@ import fields
 import locale
 import time
 import extra/data_table { Column, DataTable, column }
+import ../../src/delivery { DeliveryId }
 import ../../src/shown { ShownDelivery }
 
 // What tells one row from another: a batch's page names the nurseries, and the other way round.
 pub type Naming = batch | nursery
 
-data DeliveryRow { address: Text, batch: Text, nursery: Text, sent_on: time.Date, seeds: Int }
+data DeliveryRow { id: DeliveryId, batch: Text, nursery: Text, sent_on: time.Date, seeds: Int }
 
 DeliveryRow is fields.Fields
 
 fn DeliveryRow.new(delivery: ShownDelivery) -> DeliveryRow {
   figures = delivery.figures
   DeliveryRow {
-    address: "{figures.id.batch}/{figures.id.nursery}",
+    id: figures.id,
     batch: delivery.batch_code,
     nursery: delivery.nursery_name,
     sent_on: delivery.sent_on,
     seeds: figures.seeds,
   }
 }
+
+pub fn address_of(id: DeliveryId) -> Href { "/deliveries/{id.batch}/{id.nursery}" }
 
 fn columns_for(naming: Naming) -> List<Column> {
   [
@@ -33,7 +36,11 @@ fn columns_for(naming: Naming) -> List<Column> {
 
 pub view DeliveryTable(deliveries: List<ShownDelivery>, naming: Naming, empty: Str) {
   live columns = columns_for(naming)
-  live table = data_table.table(deliveries.map(it => DeliveryRow(it)), row => row.address, @columns)
+  live table = data_table.table(
+    deliveries.map(it => DeliveryRow(it)),
+    row => "{row.id.batch}/{row.id.nursery}",
+    @columns,
+  )
 
   if deliveries.is_empty() {
     <p class="empty">{empty}</p>
@@ -42,6 +49,9 @@ pub view DeliveryTable(deliveries: List<ShownDelivery>, naming: Naming, empty: S
   <DataTable table={@table} label="Deliveries">
     view cell(row, field) {
       match field {
+        "batch" | "nursery" => <a class="row-link" href={address_of(row.id)}>
+          {@table.cell_text(row, field)}
+        </a>
         "sent_on" => "{locale.date(row.sent_on)}"
         "seeds" => "{row.seeds.with_commas()}"
         else => "{@table.cell_text(row, field)}"

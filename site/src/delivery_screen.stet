@@ -1,0 +1,58 @@
+// One delivery, as its nursery's buyers and the garden's staff see it.
+import locale
+import ../../share/guarantee { guaranteed }
+import ../../src/account
+import ../../src/deliveries
+import ../../src/delivery { DeliveryId }
+import ../../src/shown { ShownDelivery }
+import ./garden_steps { GardenSteps }
+import ./history { History }
+import ./layout { Shell }
+
+view DeliveryScreen(batch: Text, nursery: Text) at "/deliveries/{batch}/{nursery}" in Shell {
+  live page = await Server.deliveries.one(DeliveryId { batch, nursery })
+  live me = await Server.account.me()
+  live delivery = @page.delivery
+
+  <title>"{@delivery.batch_code} at {@delivery.nursery_name}"</title>
+  <Heading delivery={@delivery} has_links={@me.role is not :buyer}/>
+  <Numbers delivery={@delivery}/>
+  <div class="columns">
+    <div class="wide stack">
+      if @me.role is not :buyer { <GardenSteps delivery={@delivery}/> }
+    </div>
+    <History events={@page.history}/>
+  </div>
+}
+
+view Heading(delivery: ShownDelivery, has_links: Bool) {
+  live id = delivery.figures.id
+
+  <header>
+    <hgroup>
+      <h1>
+        if has_links {
+          <a href="/batches/{@id.batch}">{delivery.batch_code}</a>
+          " at "
+          <a href="/nurseries/{@id.nursery}">{delivery.nursery_name}</a>
+        } else {
+          "{delivery.batch_code} at {delivery.nursery_name}"
+        }
+      </h1>
+      <p>"{delivery.variety} · sent {locale.date(delivery.sent_on)}"</p>
+    </hgroup>
+  </header>
+}
+
+view Numbers(delivery: ShownDelivery) {
+  live figures = delivery.figures
+
+  <dl class="stats">
+    <div><dt>"Seeds sent"</dt><dd>{@figures.seeds.with_commas()}</dd></div>
+    <div>
+      <dt>"Guaranteed to come up"</dt>
+      <dd>{guaranteed(@figures.seeds, @figures.guarantee).with_commas()}</dd>
+      <dd>"{@figures.guarantee}%"</dd>
+    </div>
+  </dl>
+}

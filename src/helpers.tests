@@ -1,0 +1,35 @@
+// The garden that most scenes start from.
+import test_tabs { BrowserTab }
+import server/scenarios { TestClient }
+import ../share/guarantee { Seeds }
+import ./account { signed_in }
+import ./batches { add_batch }
+import ./deliveries { send_seeds }
+import ./delivery { DeliveryId }
+import ./nurseries { add_nursery }
+import ./people { invited }
+import ./shown { ShownDelivery }
+
+// It has one batch, SG-1, which is guaranteed at 85%.
+pub data Garden { manager: TestClient, batch: Text }
+
+pub fn Garden.new() -> Garden {
+  manager = signed_in("manager")
+  Garden { batch: add_batch(manager, "SG-1"), manager }
+}
+
+// A buyer, and their nursery's delivery of the batch.
+pub data Buyer { client: TestClient, id: DeliveryId }
+
+// Adds a nursery such as "ann's nursery", invites its buyer, and sends them seed.
+pub fn Garden.sell(self, name: Str, seeds: Seeds = 1_000) -> Buyer {
+  nursery = add_nursery(@manager, "{name}'s nursery")
+  (client, _) = invited(name, nursery_id: nursery)
+  Buyer { client, id: send_seeds(@manager, @batch, nursery, seeds) }
+}
+
+pub fn Buyer.sees(self) -> ShownDelivery { @client.send(Server.deliveries.one(@id)).delivery }
+
+pub fn open_delivery(client: TestClient, id: DeliveryId) -> BrowserTab {
+  client.open_tab("/deliveries/{id.batch}/{id.nursery}")
+}
