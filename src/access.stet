@@ -73,3 +73,12 @@ pub fn own_deliveries(db: State, user: User) -> List<DeliveryId> {
 pub fn history(db: State, user: User, id: DeliveryId) -> List<Event> {
   db.history.all().under(id.key()).values().filter_map(stored => copy open(db, user, stored))
 }
+
+pub fn delivery_for_buyer(db: State, user: User, id: DeliveryId) -> Delivery {
+  saved = delivery(db, user, id)
+  if not buys_for(db, user, id.nursery) {
+    fail calls.forbidden("Only the nursery's own buyers can do that.")
+  }
+
+  saved
+}

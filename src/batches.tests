@@ -23,7 +23,7 @@ test "staff add batches, and no two share a code" with scenarios, test_tabs {
     }
 
     expect tab.is_visible("Another batch has that code.")
-    expect tab.texts(css("tbody td")) == ["SG-1", "Deli × AVROS", "85%", "0", "0"]
+    expect tab.texts(css("tbody td")) == ["SG-1", "Deli × AVROS", "85%", "0 of 0", "0", "–"]
   })
 }
 

@@ -79,6 +79,7 @@ export mutation correct(
   change: Edit<Sending>,
 ) -> Sending {
   saved = access.delivery_for_staff(db, user, id)
+  saved.check_not_counted()
   was = Sending { seeds: saved.seeds, sent_on: saved.sent_on }
   sending = change.over(was)
   if sending == was { return was }
@@ -92,6 +93,7 @@ export mutation correct(
 export mutation remove(user: User, edit db: State, edit tx: Tx, seen: Seen<Figures>) {
   id = seen.value.id
   saved = access.delivery_for_staff(db, user, id)
+  saved.check_not_counted()
   seen.check_unchanged(shown.figures(id, saved))
   db.remove_delivery(tx, id)
 }

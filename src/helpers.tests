@@ -1,14 +1,16 @@
 // The garden that most scenes start from.
+import calls { Seen }
 import test_tabs { BrowserTab }
 import server/scenarios { TestClient }
-import ../share/guarantee { Seeds }
+import ../share/guarantee { Seedlings, Seeds }
 import ./account { signed_in }
 import ./batches { add_batch }
+import ./counts
 import ./deliveries { send_seeds }
 import ./delivery { DeliveryId }
 import ./nurseries { add_nursery }
 import ./people { invited }
-import ./shown { ShownDelivery }
+import ./shown { Figures, ShownDelivery }
 
 // It has one batch, SG-1, which is guaranteed at 85%.
 pub data Garden { manager: TestClient, batch: Text }
@@ -29,6 +31,12 @@ pub fn Garden.sell(self, name: Str, seeds: Seeds = 1_000) -> Buyer {
 }
 
 pub fn Buyer.sees(self) -> ShownDelivery { @client.send(Server.deliveries.one(@id)).delivery }
+
+pub fn Buyer.seen(self) -> Seen<Figures> { Seen.of(@sees().figures) }
+
+pub fn Buyer.reports(self, seedlings: Seedlings) {
+  @client.send(Server.counts.report(@seen(), seedlings))
+}
 
 pub fn open_delivery(client: TestClient, id: DeliveryId) -> BrowserTab {
   client.open_tab("/deliveries/{id.batch}/{id.nursery}")

@@ -4,15 +4,21 @@ import unicode
 import server/backend { Tx, User }
 import server/private_rows { Private }
 import ./access
+import ./shown
+import ./shown { Totals }
 import ./state { Name, Nursery, Region, State }
 
 pub data NurseryDetails { name: Name, region: Region }
 
-pub data NurserySummary { key id: Text, details: NurseryDetails }
+pub data NurserySummary { key id: Text, details: NurseryDetails, totals: Totals }
 
 fn summary(db: State, user: User, id: Str) -> NurserySummary {
   nursery = access.nursery(db, user, id)
-  NurserySummary { id, details: NurseryDetails { name: nursery.name, region: nursery.region } }
+  NurserySummary {
+    id,
+    details: NurseryDetails { name: nursery.name, region: nursery.region },
+    totals: shown.totals(db, user, db.deliveries_to(id)),
+  }
 }
 
 // These are in the order of their names.

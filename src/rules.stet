@@ -34,12 +34,22 @@ pub fn rows_belong_to_their_nursery(before: State, after: State) -> Bool {
     )
 }
 
+fn is_same_sending(was: Delivery?, now: Delivery?) -> Bool {
+  was?.seeds == now?.seeds and was?.sent_on == now?.sent_on
+}
+
 pub fn what_was_sent_is_unchanged(before: State, after: State) -> Bool {
-  each_change(
-    before,
-    after,
-    (_, was, now) => was?.seeds == now?.seeds and was?.sent_on == now?.sent_on,
-  )
+  each_change(before, after, (_, was, now) => is_same_sending(was, now))
+}
+
+pub fn only_buyers_count(before: State, after: State, user_id: Str) -> Bool {
+  each_change(before, after, (id, was, now) => {
+    was?.seedlings == now?.seedlings or before.buyers.get(user_id) == id.nursery
+  })
+}
+
+pub fn counted_seeds_are_fixed(before: State, after: State) -> Bool {
+  each_change(before, after, (_, was, now) => was?.seedlings is none or is_same_sending(was, now))
 }
 
 pub fn guarantee_is_kept(before: State, after: State) -> Bool {

@@ -1,14 +1,16 @@
 // Deliveries as the page is sent them.
 import time
 import server/backend { User }
-import ../share/guarantee { Guarantee, Seeds }
+import ../share/guarantee { Guarantee, Seedlings, Seeds }
 import ./access
-import ./delivery { DeliveryId }
+import ./delivery { Delivery, DeliveryId }
 import ./state { State }
 
 // The numbers that a decision about a delivery rests on. A screen may be out of date, so the page
 // passes these back in place of an id, and the call is refused if they've changed.
-pub data Figures { id: DeliveryId, seeds: Seeds, guarantee: Guarantee }
+pub data Figures { id: DeliveryId, seeds: Seeds, guarantee: Guarantee, seedlings: Seedlings? }
+
+pub type Status = to_count | met | short
 
 pub data ShownDelivery {
   figures: Figures,
@@ -16,10 +18,17 @@ pub data ShownDelivery {
   variety: Text,
   nursery_name: Text,
   sent_on: time.Date,
+  shortfall: Int,
+  status: Status,
 }
 
-pub fn figures(id: DeliveryId, saved: delivery.Delivery) -> Figures {
-  Figures { id, seeds: saved.seeds, guarantee: saved.guarantee }
+pub fn figures(id: DeliveryId, saved: Delivery) -> Figures {
+  Figures { id, seeds: saved.seeds, guarantee: saved.guarantee, seedlings: saved.seedlings }
+}
+
+fn status(saved: Delivery) -> Status {
+  if saved.seedlings is none { return :to_count }
+  if saved.shortfall() > 0 { :short } else { :met }
 }
 
 // Fails unless the user may see it.
@@ -32,6 +41,8 @@ pub fn one(db: State, user: User, id: DeliveryId) -> ShownDelivery {
     variety: batch.variety,
     nursery_name: access.nursery(db, user, id.nursery).name,
     sent_on: saved.sent_on,
+    shortfall: saved.shortfall(),
+    status: status(saved),
   }
 }
 
@@ -40,8 +51,14 @@ pub fn several(db: State, user: User, ids: [DeliveryId]) -> List<ShownDelivery> 
   ids.map(id => one(db, user, id)).sorted_by(it => -it.sent_on.day_number())
 }
 
-// Several deliveries, added up.
-pub data Totals { deliveries: Int = 0, seeds: Int = 0 }
+// Several deliveries, added up. `reports` and `counted_seeds` are of those that have a count.
+pub data Totals {
+  deliveries: Int = 0,
+  seeds: Int = 0,
+  reports: Int = 0,
+  counted_seeds: Int = 0,
+  seedlings: Int = 0,
+}
 
 pub fn totals(db: State, user: User, ids: [DeliveryId]) -> Totals {
   var sum = Totals {}
@@ -49,6 +66,10 @@ pub fn totals(db: State, user: User, ids: [DeliveryId]) -> Totals {
     saved = access.delivery(db, user, id)
     sum.deliveries += 1
     sum.seeds += saved.seeds
+    seedlings = saved.seedlings else continue
+    sum.reports += 1
+    sum.counted_seeds += saved.seeds
+    sum.seedlings += seedlings
   }
 
   sum

@@ -109,6 +109,18 @@ pub State is saved_state.Stored {
     )
     proved require guarantee_is_kept
 
+    only_buyers_count = tx.keeps_rule(
+      "only a nursery's own buyers report its count",
+      rules.only_buyers_count(before, after, tx.user_id),
+    )
+    proved require only_buyers_count
+
+    counted_is_fixed = tx.keeps_rule(
+      "a counted delivery isn't corrected or removed",
+      rules.counted_seeds_are_fixed(before, after),
+    )
+    proved require counted_is_fixed
+
     history_is_complete = tx.keeps_rule(
       "every change to a delivery stays in its history",
       rules.history_is_complete(before, after),

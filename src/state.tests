@@ -12,11 +12,14 @@ const sent = Delivery {
   guarantee: 90,
 }
 
-// Ann buys for the nursery East, which has been sent 1,000 seeds.
-fn sample_state() -> State {
+const counted = Delivery { ..sent, seedlings: 800 }
+
+// Ann buys for the nursery East, which has this delivery, and Bo for West.
+fn sample_state(delivery: Delivery) -> State {
   var sample = State {}
   sample.buyers.insert("ann", "east")
-  force(edit sample, east, sent)
+  sample.buyers.insert("bo", "west")
+  force(edit sample, east, delivery)
   sample.batches.insert("b1", batch)
   sample
 }
@@ -27,8 +30,8 @@ fn force(edit db: State, id: DeliveryId, delivery: Delivery) {
 }
 
 // Returns the rule that stops this user from making an edit, or "" if none does.
-fn broken_rule(user_id: Str, make_edit: fn(edit State)) -> Text {
-  before = sample_state()
+fn broken_rule(user_id: Str, start: Delivery = sent, make_edit: fn(edit State)) -> Text {
+  before = sample_state(start)
   role = Role.from_name(user_id) else :buyer
   var after = copy before, tx = saved_state.fake_tx(user_id, Moment.epoch(), role.rank())
   make_edit(edit after)
@@ -74,4 +77,17 @@ test "every change to a delivery stays in its history" {
   rule = "every change to a delivery stays in its history"
   expect broken_rule("manager", db => db.deliveries.remove(east.key())) == rule
   expect broken_rule("manager", db => db.history.remove(("b1", "east", 0))) == rule
+}
+
+test "only a nursery's own buyers report its count" {
+  expect broken_rule("ann", db => force(edit db, east, counted)) == ""
+  expect broken_rule(each("bo", "clerk", "manager", ""), db => force(edit db, east, counted))
+    == "only a nursery's own buyers report its count"
+}
+
+test "a counted delivery isn't corrected or removed" {
+  expect broken_rule("manager", counted, db => force(edit db, east, Delivery {
+    ..counted,
+    seeds: 800,
+  })) == "a counted delivery isn't corrected or removed"
 }

@@ -6,6 +6,7 @@ import ./batch_forms { EditBatchDialog }
 import ./delivery_forms { RecordDeliveryDialog }
 import ./delivery_table { DeliveryTable }
 import ./layout { Shell }
+import ./totals { TotalsStats }
 
 view BatchScreen(id: Text) at "/batches/{id}" in Shell {
   live batch = await Server.batches.one(id)
@@ -22,6 +23,7 @@ view BatchScreen(id: Text) at "/batches/{id}" in Shell {
     <button on.click={@is_editing = true}>"Edit"</button>
     <button class="primary" on.click={@is_recording = true}>"Record a delivery"</button>
   </header>
+  <TotalsStats totals={@batch.totals}/>
   if 0 < @sent.size <= reports_needed {
     <p class="alert warning">
       "A claim on this batch can't be decided unless it has gone to at least {reports_needed + 1} nurseries, so that there are {reports_needed} others to compare with."

@@ -5,8 +5,9 @@ import ../../src/batches { BatchSummary }
 import ../../src/shown { Totals }
 import ./batch_forms { NewBatchDialog }
 import ./layout { Shell }
+import ./wording { per_mille, percent }
 
-data BatchRow { id: Text, code: Text, variety: Text, guarantee: Int, totals: Totals }
+data BatchRow { id: Text, code: Text, variety: Text, guarantee: Int, totals: Totals, came_up: Int? }
 
 BatchRow is fields.Fields
 
@@ -18,6 +19,7 @@ fn BatchRow.new(batch: BatchSummary) -> BatchRow {
     variety: details.variety,
     guarantee: details.guarantee,
     totals: batch.totals,
+    came_up: per_mille(batch.totals.seedlings, batch.totals.counted_seeds),
   }
 }
 
@@ -27,8 +29,9 @@ view BatchesScreen() at "/batches" in Shell {
     column("code", "Batch"),
     column("variety", "Variety", filter: true),
     column("guarantee", "Guarantee"),
-    column("totals.deliveries", "Nurseries"),
+    column("totals.reports", "Counted"),
     column("totals.seeds", "Seeds sent"),
+    column("came_up", "Came up", searchable: false),
   ]
   live table = data_table.table(@batches.map(it => BatchRow(it)), row => row.id, @columns)
   var is_adding = false
@@ -44,6 +47,10 @@ view BatchesScreen() at "/batches" in Shell {
         "code" => <a class="row-link" href="/batches/{row.id}">{row.code}</a>
         "guarantee" => "{row.guarantee}%"
         "totals.seeds" => "{row.totals.seeds.with_commas()}"
+        "totals.reports" => "{row.totals.reports} of {row.totals.deliveries}"
+        "came_up" => <span class.danger={row.came_up is some(it) and it < row.guarantee * 10}>
+          {percent(row.came_up)}
+        </span>
         else => "{@table.cell_text(row, field)}"
       }
     }

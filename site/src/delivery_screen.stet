@@ -5,9 +5,12 @@ import ../../src/account
 import ../../src/deliveries
 import ../../src/delivery { DeliveryId }
 import ../../src/shown { ShownDelivery }
+import ./buyer_steps { BuyerSteps }
 import ./garden_steps { GardenSteps }
 import ./history { History }
 import ./layout { Shell }
+import ./status { StatusBadge }
+import ./wording { share }
 
 view DeliveryScreen(batch: Text, nursery: Text) at "/deliveries/{batch}/{nursery}" in Shell {
   live page = await Server.deliveries.one(DeliveryId { batch, nursery })
@@ -19,7 +22,11 @@ view DeliveryScreen(batch: Text, nursery: Text) at "/deliveries/{batch}/{nursery
   <Numbers delivery={@delivery}/>
   <div class="columns">
     <div class="wide stack">
-      if @me.role is not :buyer { <GardenSteps delivery={@delivery}/> }
+      if @me.role is :buyer {
+        <BuyerSteps delivery={@delivery}/>
+      } else {
+        <GardenSteps delivery={@delivery}/>
+      }
     </div>
     <History events={@page.history}/>
   </div>
@@ -41,6 +48,7 @@ view Heading(delivery: ShownDelivery, has_links: Bool) {
       </h1>
       <p>"{delivery.variety} · sent {locale.date(delivery.sent_on)}"</p>
     </hgroup>
+    <StatusBadge status={delivery.status}/>
   </header>
 }
 
@@ -54,5 +62,15 @@ view Numbers(delivery: ShownDelivery) {
       <dd>{guaranteed(@figures.seeds, @figures.guarantee).with_commas()}</dd>
       <dd>"{@figures.guarantee}%"</dd>
     </div>
+    if @figures.seedlings is some(seedlings) {
+      <div>
+        <dt>"Came up"</dt>
+        <dd>{seedlings.with_commas()}</dd>
+        <dd class={if delivery.shortfall > 0 { "danger" } else { "success" }}>
+          {share(seedlings, @figures.seeds)}
+        </dd>
+      </div>
+      <div><dt>"Shortfall"</dt><dd>{delivery.shortfall.with_commas()}</dd></div>
+    }
   </dl>
 }

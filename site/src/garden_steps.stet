@@ -7,7 +7,19 @@ import ../../src/shown { ShownDelivery }
 import ./delivery_forms { CorrectDeliveryDialog }
 
 pub view GardenSteps(delivery: ShownDelivery) {
-  <section class="card stack next-step"><AwaitingCount delivery={delivery}/></section>
+  <section class="card stack next-step">
+    match delivery.status {
+      :to_count => <AwaitingCount delivery={delivery}/>
+      :met => {
+        <h2>"This delivery met the guarantee"</h2>
+        <p>"Its count is part of the comparison for any claim on this batch."</p>
+      }
+      :short => {
+        <h2>"Below the guarantee, with no claim"</h2>
+        <p>"The nursery can claim replacements whenever it chooses."</p>
+      }
+    }
+  </section>
 }
 
 view AwaitingCount(delivery: ShownDelivery) {

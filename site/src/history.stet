@@ -2,7 +2,7 @@
 import locale
 import ../../src/deliveries { ShownEvent }
 import ../../src/delivery { Step }
-import ./wording { seed_count }
+import ./wording { seed_count, seedling_count }
 
 pub view History(events: List<ShownEvent>) {
   <section class="history">
@@ -23,5 +23,7 @@ fn describe(step: Step) -> Text {
     :recorded(seeds, sent_on) => "Recorded {seed_count(seeds)}, sent on {locale.date(sent_on)}"
     :corrected(seeds, sent_on) => "Corrected to {seed_count(seeds)}, sent on {locale.date(sent_on)}"
     :removed => "Removed the delivery"
+    :counted(seedlings) => "Counted {seedling_count(seedlings)}"
+    :count_taken_back => "Took the count back"
   }
 }

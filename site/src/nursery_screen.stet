@@ -7,6 +7,7 @@ import ./layout { Shell }
 import ./nursery_forms { EditNurseryDialog }
 import ./people_forms { InviteBuyerDialog }
 import ./people_screen { AccountBadge }
+import ./totals { TotalsStats }
 
 view NurseryScreen(id: Text) at "/nurseries/{id}" in Shell {
   live nursery = await Server.nurseries.one(id)
@@ -21,6 +22,7 @@ view NurseryScreen(id: Text) at "/nurseries/{id}" in Shell {
     <hgroup><h1>{@nursery.details.name}</h1><p>{@nursery.details.region}</p></hgroup>
     <button on.click={@is_editing = true}>"Edit"</button>
   </header>
+  <TotalsStats totals={@nursery.totals}/>
   <section>
     <h2>"Deliveries"</h2>
     <DeliveryTable

@@ -2,5 +2,23 @@
 
 pub fn seed_count(seeds: Int) -> Text { seeds.with_noun("seed", "seeds") }
 
+pub fn seedling_count(seedlings: Int) -> Text { seedlings.with_noun("seedling", "seedlings") }
+
+// The share that came up, in tenths of a percent. It's rounded down, so that a result which is just
+// under the guarantee never looks as if it met it.
+pub fn per_mille(seedlings: Int?, seeds: Int) -> Int? {
+  if seeds <= 0 { return none }
+  (try seedlings) * 1_000 / seeds
+}
+
+pub fn share(seedlings: Int?, seeds: Int) -> Text { percent(per_mille(seedlings, seeds)) }
+
+pub fn percent(tenths: Int?) -> Text {
+  if tenths is some(known) { "{known / 10}.{known % 10}%" } else { "–" }
+}
+
+expect share(8_499, 10_000) == "84.9%"
+expect share(0, 10) == "0.0%"
+expect share(0, 0) == "–"
 expect seed_count(1) == "1 seed"
 expect seed_count(12_000) == "12,000 seeds"

@@ -1,0 +1,18 @@
+// How a delivery's status is shown.
+import ../../src/shown { Status }
+
+pub table status_label(status: Status) -> Str {
+  :to_count => "Not counted yet"
+  :met      => "Guarantee met"
+  :short    => "Below guarantee"
+}
+
+table tone(status: Status) -> Literal {
+  :to_count => "neutral"
+  :met      => "success"
+  :short    => "danger"
+}
+
+pub view StatusBadge(status: Status) {
+  <span class="badge {tone(status)}">{status_label(status)}</span>
+}

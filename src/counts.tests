@@ -1,0 +1,103 @@
+import calls { Edit }
+import test_tabs { css }
+import server/scenarios
+import ./deliveries { Sending, day }
+import ./helpers { Garden, open_delivery }
+import ./main { play }
+import ./people { invited }
+
+with scenarios
+
+test "a buyer sees what a count means as they type it, reports it and corrects it" with test_tabs {
+  play(() => {
+    ann = Garden().sell("ann", 2_500)
+    tab = open_delivery(ann.client, ann.id)
+    tab.type("Seedlings that came up", "2501")
+    tab.click("Report count")
+    expect tab.is_visible("Only 2,500 seeds were sent, so no more can have come up.")
+
+    // That's 84.96%, which mustn't look like the guaranteed 85%.
+    tab.type("Seedlings that came up", "2124")
+    expect tab.is_visible("That's 84.9%, which is 1 seedling short of the guarantee.")
+    tab.click("Report count")
+    expect tab.texts(css(".stats dd")) == ["2,500", "2,125", "85%", "2,124", "84.9%", "1"]
+    expect tab.is_visible("Below guarantee")
+
+    tab.click("Correct the count")
+    tab.type("Seedlings that came up", "2125")
+    tab.click("Report count")
+    expect tab.is_visible("This delivery met the guarantee") and tab.count(css("dialog")) == 0
+    expect tab.texts(css(".history p"))[1..]
+      == ["Counted 2,124 seedlings", "Counted 2,125 seedlings"]
+  })
+}
+
+test "neither the garden nor another nursery can report a count, or take it back" {
+  play(() => {
+    garden = Garden()
+    (ann, bo) = (garden.sell("ann"), garden.sell("bo"))
+    ann.reports(700)
+    call = each(Server.counts.report(ann.seen(), 900), Server.counts.take_back(ann.seen()))
+    expect garden.manager.send(call) fails e
+      and e.message == "Only the nursery's own buyers can do that."
+    expect bo.client.send(call) fails e and e.kind is :not_found
+    expect ann.sees().figures.seedlings == 700
+  })
+}
+
+test "a count isn't saved over a colleague's, or against seeds that have been corrected" {
+  play(() => {
+    garden = Garden()
+    ann = garden.sell("ann")
+    (colleague, _) = invited("al", nursery_id: ann.id.nursery)
+    first_seen = ann.seen()
+    was = Sending { seeds: 1_000, sent_on: day("2027-01-04") }
+    _ = garden.manager.send(Server.deliveries.correct(ann.id, Edit.of(was, Sending {
+      ..was,
+      seeds: 2_000,
+    })))
+
+    expect ann.client.send(Server.counts.report(first_seen, 900)) fails e
+      and e.code == "changed_elsewhere"
+
+    next_seen = ann.seen()
+    colleague.send(Server.counts.report(next_seen, 1_800))
+    expect ann.client.send(Server.counts.report(next_seen, 900)) fails e
+      and e.code == "changed_elsewhere"
+    expect ann.client.send(Server.counts.take_back(next_seen)) fails e
+      and e.code == "changed_elsewhere"
+  })
+}
+
+test "the garden can't change a counted delivery until the buyer takes the count back"
+    with test_tabs {
+  play(() => {
+    garden = Garden()
+    ann = garden.sell("ann")
+    ann.reports(0)
+    was = Sending { seeds: 1_000, sent_on: day("2027-01-04") }
+    correction = Server.deliveries.correct(ann.id, Edit.of(was, Sending { ..was, seeds: 10 }))
+    expect garden.manager.send(correction) fails e and e.message.contains("has reported its count")
+    expect garden.manager.send(Server.deliveries.remove(ann.seen())) fails e
+      and e.message.contains("has reported its count")
+
+    open_delivery(ann.client, ann.id).click("Take the count back")
+    _ = garden.manager.send(correction)
+  })
+}
+
+test "a batch's combined share leaves out the seed that hasn't been counted" with test_tabs {
+  play(() => {
+    garden = Garden()
+    garden.sell("ann", 1_000).reports(500)
+    garden.sell("bo", 3_000).reports(2_700)
+    _ = garden.sell("cy", 6_000)
+    tab = garden.manager.open_tab("/batches")
+    expect tab.texts(css("tbody td"))
+      == ["SG-1", "Deli × AVROS", "85%", "2 of 3", "10,000", "80.0%"]
+    tab.click("SG-1")
+    expect tab.texts(css(".stats dd")) == ["10,000", "2 of 3", "80.0%", "3,200 of 4,000 counted"]
+    expect tab.texts(css("tbody td:nth-child(4)")) == ["50.0%", "90.0%", "–"]
+    expect tab.texts(css("tbody .badge")) == ["Below guarantee", "Guarantee met", "Not counted yet"]
+  })
+}
