@@ -24,7 +24,10 @@ pub data Delivery {
   seeds: Seeds,
   guarantee: Guarantee,
   seedlings: Seedlings? = none,
-} where (seedlings else 0) <= seeds
+  claimed_at: Moment? = none,
+}
+  where (seedlings else 0) <= seeds,
+    claimed_at is none or (seedlings is some(count) and count * 100 < seeds * guarantee)
 
 // This is 0 until there's a count.
 pub fn Delivery.shortfall(self) -> Seedlings {
@@ -41,6 +44,10 @@ pub fn Delivery.check_not_counted(self) {
 }
 
 pub fn Delivery.with_count(self, seedlings: Seedlings?) -> Delivery {
+  if @claimed_at is not none {
+    fail calls.invalid("Withdraw your claim before you change its count.")
+  }
+
   if (seedlings else 0) > @seeds {
     fail calls.invalid(
       "Only {@seeds.with_noun("seed was", "seeds were")} sent, so no more can have come up."
@@ -50,6 +57,36 @@ pub fn Delivery.with_count(self, seedlings: Seedlings?) -> Delivery {
   Delivery { ..self, seedlings }
 }
 
+pub fn Delivery.with_claim(self, now: Moment) -> Delivery {
+  // Every count that's below the guaranteed share can be claimed for, once, and no other can.
+  claim succeeds
+    == (@claimed_at is none and @seedlings is some(count) and count * 100 < @seeds * @guarantee)
+
+  if @claimed_at is not none {
+    fail calls.invalid("Replacements have already been claimed for this delivery.")
+  }
+
+  if @seedlings is none { fail calls.invalid("Report your count before you claim.") }
+  if @shortfall() == 0 {
+    fail calls.invalid("This delivery met the guarantee, so there's nothing to claim.")
+  }
+
+  Delivery { ..self, claimed_at: now }
+}
+
+pub fn Delivery.without_claim(self) -> Delivery {
+  @check_claim_is_open()
+  Delivery { ..self, claimed_at: none }
+}
+
+pub fn Delivery.check_claim_is_open(self) {
+  if @claimed_at is none {
+    fail calls.invalid("There's no open claim. It may have been withdrawn or sent back.")
+  }
+}
+
+pub type Note = Text where it.char_count() <= 500, "Keep the note to 500 characters."
+
 // What someone did to a delivery. The nursery's buyers can read these.
 pub type Step =
   | recorded(seeds: Seeds, sent_on: time.Date)
@@ -57,6 +94,8 @@ pub type Step =
   | removed
   | counted(seedlings: Seedlings)
   | count_taken_back
+  | claimed(note: Note)
+  | withdrawn
 
 pub Step is Json
 

@@ -5,6 +5,7 @@ import server/scenarios { TestClient }
 import ../share/guarantee { Seedlings, Seeds }
 import ./account { signed_in }
 import ./batches { add_batch }
+import ./claims
 import ./counts
 import ./deliveries { send_seeds }
 import ./delivery { DeliveryId }
@@ -37,6 +38,8 @@ pub fn Buyer.seen(self) -> Seen<Figures> { Seen.of(@sees().figures) }
 pub fn Buyer.reports(self, seedlings: Seedlings) {
   @client.send(Server.counts.report(@seen(), seedlings))
 }
+
+pub fn Buyer.claims(self) { @client.send(Server.claims.make(@seen(), "")) }
 
 pub fn open_delivery(client: TestClient, id: DeliveryId) -> BrowserTab {
   client.open_tab("/deliveries/{id.batch}/{id.nursery}")

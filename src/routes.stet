@@ -4,6 +4,7 @@ import server/http
 import ./account
 import ./account_mail
 import ./batches
+import ./claims
 import ./counts
 import ./deliveries
 import ./nurseries
@@ -22,6 +23,7 @@ pub fn config() -> http.Config {
 pub fn add(edit router: backend.Router) {
   account.add_routes(edit router)
   batches.add_routes(edit router)
+  claims.add_routes(edit router)
   counts.add_routes(edit router)
   deliveries.add_routes(edit router)
   nurseries.add_routes(edit router)

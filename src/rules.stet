@@ -52,6 +52,13 @@ pub fn counted_seeds_are_fixed(before: State, after: State) -> Bool {
   each_change(before, after, (_, was, now) => was?.seedlings is none or is_same_sending(was, now))
 }
 
+pub fn only_buyers_claim(before: State, after: State, user_id: Str) -> Bool {
+  each_change(before, after, (id, was, now) => {
+    (was?.claimed_at == now?.claimed_at or before.buyers.get(user_id) == id.nursery)
+      and (was?.claimed_at is none or was?.seedlings == now?.seedlings)
+  })
+}
+
 pub fn guarantee_is_kept(before: State, after: State) -> Bool {
   each_change(before, after, (id, was, now) => {
     now is none

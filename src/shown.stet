@@ -1,7 +1,7 @@
 // Deliveries as the page is sent them.
 import time
 import server/backend { User }
-import ../share/guarantee { Guarantee, Seedlings, Seeds }
+import ../share/guarantee { Guarantee, Seedlings, Seeds, reports_needed }
 import ./access
 import ./delivery { Delivery, DeliveryId }
 import ./state { State }
@@ -10,7 +10,12 @@ import ./state { State }
 // passes these back in place of an id, and the call is refused if they've changed.
 pub data Figures { id: DeliveryId, seeds: Seeds, guarantee: Guarantee, seedlings: Seedlings? }
 
-pub type Status = to_count | met | short
+pub type Status =
+  | to_count
+  | met
+  | short    // It's below the guarantee, and has no claim.
+  | waiting  // It has a claim, and too few other nurseries have reported.
+  | ready    // It has a claim that a manager can confirm.
 
 pub data ShownDelivery {
   figures: Figures,
@@ -18,7 +23,7 @@ pub data ShownDelivery {
   variety: Text,
   nursery_name: Text,
   sent_on: time.Date,
-  shortfall: Int,
+  shortfall: Seedlings,
   status: Status,
 }
 
@@ -26,9 +31,12 @@ pub fn figures(id: DeliveryId, saved: Delivery) -> Figures {
   Figures { id, seeds: saved.seeds, guarantee: saved.guarantee, seedlings: saved.seedlings }
 }
 
-fn status(saved: Delivery) -> Status {
+fn status(db: State, id: DeliveryId, saved: Delivery) -> Status {
   if saved.seedlings is none { return :to_count }
-  if saved.shortfall() > 0 { :short } else { :met }
+  if saved.shortfall() == 0 { return :met }
+  if saved.claimed_at is none { return :short }
+  other_reports = db.report_count(id.batch) - 1
+  if other_reports < reports_needed { :waiting } else { :ready }
 }
 
 // Fails unless the user may see it.
@@ -42,7 +50,7 @@ pub fn one(db: State, user: User, id: DeliveryId) -> ShownDelivery {
     nursery_name: access.nursery(db, user, id.nursery).name,
     sent_on: saved.sent_on,
     shortfall: saved.shortfall(),
-    status: status(saved),
+    status: status(db, id, saved),
   }
 }
 

@@ -39,11 +39,12 @@ pub NurseryIndexes is store.Indexes<Text, Private<Nursery>> {
   }
 }
 
-pub data DeliveryIndexes { nursery: store.Index<Text> }
+pub data DeliveryIndexes { nursery: store.Index<Text>, counted_batch: store.Index<Text> }
 
 pub DeliveryIndexes is store.Indexes<DeliveryKey, Private<Delivery>> {
-  fn add_keys(edit self, _key: DeliveryKey, stored: Private<Delivery>) {
+  fn add_keys(edit self, key: DeliveryKey, stored: Private<Delivery>) {
     @nursery.add(stored.owner)
+    if stored.read_for_index(@counted_batch).seedlings is not none { @counted_batch.add(key.0) }
   }
 }
 
@@ -121,6 +122,12 @@ pub State is saved_state.Stored {
     )
     proved require counted_is_fixed
 
+    claims_are_buyers = tx.keeps_rule(
+      "only a nursery's own buyers claim, and a claim fixes its count",
+      rules.only_buyers_claim(before, after, tx.user_id),
+    )
+    proved require claims_are_buyers
+
     history_is_complete = tx.keeps_rule(
       "every change to a delivery stays in its history",
       rules.history_is_complete(before, after),
@@ -137,6 +144,11 @@ pub fn State.deliveries_of_batch(self, batch_id: Str) -> List<DeliveryId> {
 
 pub fn State.deliveries_to(self, nursery_id: Str) -> List<DeliveryId> {
   @deliveries.all_with_key(it => it.nursery, nursery_id).keys().map(key => DeliveryId(key))
+}
+
+// How many nurseries have reported on a batch. This doesn't open their rows.
+pub fn State.report_count(self, batch_id: Str) -> Int {
+  @deliveries.count_by(it => it.counted_batch, batch_id)
 }
 
 pub fn State.save_delivery(

@@ -13,6 +13,7 @@ const sent = Delivery {
 }
 
 const counted = Delivery { ..sent, seedlings: 800 }
+const claimed = Delivery { ..counted, claimed_at: Moment.epoch() }
 
 // Ann buys for the nursery East, which has this delivery, and Bo for West.
 fn sample_state(delivery: Delivery) -> State {
@@ -90,4 +91,16 @@ test "a counted delivery isn't corrected or removed" {
     ..counted,
     seeds: 800,
   })) == "a counted delivery isn't corrected or removed"
+}
+
+test "only a nursery's own buyers claim, and a claim fixes its count" {
+  rule = "only a nursery's own buyers claim, and a claim fixes its count"
+  expect broken_rule("ann", counted, db => force(edit db, east, claimed)) == ""
+  expect broken_rule(each("bo", "clerk", "manager"), counted, db => force(edit db, east, claimed))
+    == rule
+  expect broken_rule(each("bo", "clerk"), claimed, db => force(edit db, east, counted)) == rule
+  expect broken_rule("ann", claimed, db => force(edit db, east, Delivery {
+    ..claimed,
+    seedlings: 1,
+  })) == rule
 }

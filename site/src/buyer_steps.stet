@@ -1,7 +1,10 @@
 // What a buyer can do next with a delivery.
+import calls
+import ../../share/guarantee { reports_needed, seeds_owed }
+import ../../src/claims
 import ../../src/shown { ShownDelivery }
 import ./count_form { CountCorrection, CountForm }
-import ./wording { seedling_count }
+import ./wording { seed_count, seedling_count }
 
 pub view BuyerSteps(delivery: ShownDelivery) {
   <section class="card stack next-step">
@@ -19,9 +22,67 @@ pub view BuyerSteps(delivery: ShownDelivery) {
         <CountCorrection figures={delivery.figures}/>
       }
       :short => {
-        <h2>"You're {seedling_count(delivery.shortfall)} short of the guarantee"</h2>
+        <ClaimForm delivery={delivery}/>
         <CountCorrection figures={delivery.figures}/>
       }
+      :waiting | :ready => <OpenClaim delivery={delivery}/>
     }
   </section>
+}
+
+view ClaimForm(delivery: ShownDelivery) {
+  live decision = calls.deciding_on(delivery.figures)
+
+  <h2>"You're {seedling_count(delivery.shortfall)} short of the guarantee"</h2>
+  <Outcomes delivery={delivery}/>
+  <form
+    on.submit={
+      await Server.claims.make(@decision.seen, form)
+      form.reset()
+    }
+  >
+    <div>
+      <label>
+        "Note for the garden"
+        <textarea
+          name="note"
+          rows="2"
+          placeholder="Optional: what you saw, such as brown shoots on arrival"
+        ></textarea>
+      </label>
+    </div>
+    <button class="primary">"Claim replacements"</button>
+  </form>
+}
+
+view OpenClaim(delivery: ShownDelivery) {
+  if delivery.status is :waiting {
+    <h2>"Your claim is waiting for other reports"</h2>
+    <p>
+      "It can be decided once {reports_needed} other nurseries have reported on this batch. There's nothing that you need to do."
+    </p>
+  } else {
+    <h2>"Your claim is with the garden's manager"</h2>
+    <p>"Enough other nurseries have reported on this batch. The verdict will appear here."</p>
+  }
+  <Outcomes delivery={delivery}/>
+  <div class="row">
+    <button on.click={await Server.claims.withdraw(delivery.figures.id)}>
+      "Withdraw the claim"
+    </button>
+  </div>
+}
+
+// Both verdicts that a claim can get. Nothing here says which is likelier.
+view Outcomes(delivery: ShownDelivery) {
+  <ul class="outcomes">
+    <li>
+      <strong>{seed_count(seeds_owed(delivery.shortfall, :full))}</strong>
+      " if the batch did poorly in the other nurseries too"
+    </li>
+    <li>
+      <strong>{seed_count(seeds_owed(delivery.shortfall, :half))}</strong>
+      " if it met the guarantee there"
+    </li>
+  </ul>
 }

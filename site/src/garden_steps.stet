@@ -18,6 +18,8 @@ pub view GardenSteps(delivery: ShownDelivery) {
         <h2>"Below the guarantee, with no claim"</h2>
         <p>"The nursery can claim replacements whenever it chooses."</p>
       }
+      :waiting => <h2>"This claim is waiting for other reports"</h2>
+      :ready => <h2>"This claim is ready to confirm"</h2>
     }
   </section>
 }

@@ -11,6 +11,7 @@ pub view History(events: List<ShownEvent>) {
       for i, event in events key i {
         <li>
           <p>{describe(event.step)}</p>
+          if event.step is :claimed(note) and not note.is_blank() { <q>{note}</q> }
           <small class="muted">"{event.by} · {locale.date_time(event.at)}"</small>
         </li>
       }
@@ -25,5 +26,7 @@ fn describe(step: Step) -> Text {
     :removed => "Removed the delivery"
     :counted(seedlings) => "Counted {seedling_count(seedlings)}"
     :count_taken_back => "Took the count back"
+    :claimed(_) => "Claimed replacements"
+    :withdrawn => "Withdrew the claim"
   }
 }

@@ -5,12 +5,16 @@ pub table status_label(status: Status) -> Str {
   :to_count => "Not counted yet"
   :met      => "Guarantee met"
   :short    => "Below guarantee"
+  :waiting  => "Waiting for reports"
+  :ready    => "With the manager"
 }
 
 table tone(status: Status) -> Literal {
   :to_count => "neutral"
   :met      => "success"
   :short    => "danger"
+  :waiting  => "neutral"
+  :ready    => "warning"
 }
 
 pub view StatusBadge(status: Status) {

@@ -1,0 +1,20 @@
+// A buyer's claim for replacements.
+import calls { Seen }
+import server/backend { Tx, User }
+import ./access
+import ./delivery { DeliveryId, Note }
+import ./shown
+import ./shown { Figures }
+import ./state { State }
+
+export mutation make(user: User, edit db: State, edit tx: Tx, seen: Seen<Figures>, note: Note) {
+  id = seen.value.id
+  saved = access.delivery_for_buyer(db, user, id)
+  seen.check_unchanged(shown.figures(id, saved))
+  db.save_delivery(tx, id, saved.with_claim(tx.now), :claimed(note))
+}
+
+export mutation withdraw(user: User, edit db: State, edit tx: Tx, id: DeliveryId) {
+  saved = access.delivery_for_buyer(db, user, id)
+  db.save_delivery(tx, id, saved.without_claim(), :withdrawn)
+}

@@ -1,0 +1,74 @@
+import test_tabs { css }
+import server/scenarios { becomes_true }
+import ./counts
+import ./helpers { Garden, open_delivery }
+import ./main { play }
+
+with scenarios
+
+test "a buyer who is short claims, and waits until two other nurseries have reported"
+    with test_tabs {
+  play(() => {
+    garden = Garden()
+    (ann, bo, cy) = (garden.sell("ann"), garden.sell("bo"), garden.sell("cy"))
+    ann.reports(699)
+    tab = open_delivery(ann.client, ann.id)
+    expect tab.texts(css(".outcomes strong")) == ["151 seeds", "76 seeds"]
+    tab.type("Note for the garden", "Many shoots were brown.")
+    tab.click("Claim replacements")
+    expect tab.is_visible("Waiting for reports")
+      and tab.has_text(css(".history"), "Many shoots were brown.")
+
+    bo.reports(900)
+    expect ann.sees().status is :waiting
+    cy.reports(900)
+    expect becomes_true(15s, () => tab.is_visible("With the manager"))
+    cy.client.send(Server.counts.take_back(cy.seen()))
+    expect ann.sees().status is :waiting
+  })
+}
+
+test "there's no claim without a count that's below the guarantee, and no second claim" {
+  play(() => {
+    ann = Garden().sell("ann")
+    expect ann.claims() fails e and e.message == "Report your count before you claim."
+    ann.reports(850)
+    expect ann.claims() fails e
+      and e.message == "This delivery met the guarantee, so there's nothing to claim."
+    ann.reports(849)
+    ann.claims()
+    expect ann.claims() fails e
+      and e.message == "Replacements have already been claimed for this delivery."
+  })
+}
+
+test "a count can't change under a claim, until the claim is withdrawn" with test_tabs {
+  play(() => {
+    ann = Garden().sell("ann")
+    ann.reports(800)
+    ann.claims()
+    expect ann.reports(100) fails e
+      and e.message == "Withdraw your claim before you change its count."
+    expect ann.client.send(Server.counts.take_back(ann.seen())) fails e and e.kind is :invalid
+
+    open_delivery(ann.client, ann.id).click("Withdraw the claim")
+    expect ann.client.send(Server.claims.withdraw(ann.id)) fails e
+      and e.message.starts_with("There's no open claim")
+    seen = ann.seen()
+    ann.reports(100)
+    expect ann.client.send(Server.claims.make(seen, "")) fails e and e.code == "changed_elsewhere"
+  })
+}
+
+test "neither the garden nor another nursery can make or withdraw a buyer's claim" {
+  play(() => {
+    garden = Garden()
+    (ann, bo) = (garden.sell("ann"), garden.sell("bo"))
+    ann.reports(700)
+    for call in [Server.claims.make(ann.seen(), ""), Server.claims.withdraw(ann.id)] {
+      expect garden.manager.send(call) fails e and e.kind is :forbidden
+      expect bo.client.send(call) fails e and e.kind is :not_found
+      ann.client.send(call)
+    }
+  })
+}
