@@ -3,9 +3,11 @@
 import calls
 import server/backend { Staff, User }
 import server/private_rows { Private }
+import ./comparison { Report }
 import ./delivery { Delivery, DeliveryId, Event }
 import ./roles
 import ./roles { Role }
+import ./rules
 import ./state { Nursery, State }
 
 // ## What each role may do
@@ -29,7 +31,7 @@ pub fn buys_for(db: State, user: User, nursery_id: Str) -> Bool {
   db.buyers.get(user.id) is some(own_id) and own_id == nursery_id
 }
 
-// This is the only way for a query or a mutation to look inside a private row.
+// This and `reports` are the only ways for a query or a mutation to look inside a private row.
 pub fn open<T>(db: State, user: User, stored: Private<T>) -> read T? {
   from stored
 
@@ -65,6 +67,14 @@ pub fn delivery_for_staff(db: State, user: User, id: DeliveryId) -> Delivery {
   delivery(db, user, id)
 }
 
+pub fn delivery_for_manager(db: State, user: User, id: DeliveryId) -> Delivery {
+  if not roles.is_manager(user.role) {
+    fail calls.forbidden("Only the garden's manager can decide a claim.")
+  }
+
+  delivery(db, user, id)
+}
+
 pub fn own_deliveries(db: State, user: User) -> List<DeliveryId> {
   db.deliveries_to(db.buyers.get(user.id) else return [])
 }
@@ -81,4 +91,18 @@ pub fn delivery_for_buyer(db: State, user: User, id: DeliveryId) -> Delivery {
   }
 
   saved
+}
+
+// Every nursery's count for a batch.
+pub fn reports(db: State, user: User, batch_id: Str) -> List<Report> {
+  claim succeeds == (user.role >= Role.clerk.rank())
+
+  check_staff(user)
+  rules.reports_on(db, batch_id)
+}
+
+// The reports that a claim was confirmed on, or none if it hasn't been.
+pub fn evidence(db: State, user: User, id: DeliveryId) -> List<Report>? {
+  stored = try db.evidence.get(id.key())
+  open(db, user, stored)
 }

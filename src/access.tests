@@ -53,6 +53,7 @@ fn set_up_users(name: Str) -> Customer {
       "/_calls/people/*",
       "/_calls/batches/*",
       "/_calls/nurseries/*",
+      "/_calls/verdicts/*",
       "/_calls/deliveries/* except /_calls/deliveries/one /_calls/deliveries/mine",
     ],
     refused: [(signed_out, "/_calls/account/me"), (clerk, only_for_managers)],

@@ -4,7 +4,7 @@ import calls
 import json { Json }
 import time
 import ../share/guarantee
-import ../share/guarantee { Guarantee, Seedlings, Seeds }
+import ../share/guarantee { Award, Guarantee, Seedlings, Seeds, seeds_owed }
 
 // A nursery has one delivery of each batch, so these two ids identify it.
 pub data DeliveryId { batch: Text, nursery: Text }
@@ -18,6 +18,9 @@ pub fn DeliveryId.new(key: DeliveryKey) -> DeliveryId {
   DeliveryId { batch: key.0, nursery: key.1 }
 }
 
+// `seeds` is how many replacements are owed.
+pub data Verdict { award: Award, seeds: Seeds, confirmed_at: Moment }
+
 // `guarantee` is the batch's, and is kept here so that a row says all that's owed on it.
 pub data Delivery {
   sent_on: time.Date,
@@ -25,9 +28,13 @@ pub data Delivery {
   guarantee: Guarantee,
   seedlings: Seedlings? = none,
   claimed_at: Moment? = none,
+  verdict: Verdict? = none,
 }
   where (seedlings else 0) <= seeds,
-    claimed_at is none or (seedlings is some(count) and count * 100 < seeds * guarantee)
+    claimed_at is none or (seedlings is some(count) and count * 100 < seeds * guarantee),
+    verdict is none or claimed_at is not none,
+    // With one replacement fewer, the buyer would still be below the guarantee.
+    verdict is none or ((seedlings else 0) + (verdict?.seeds else 0) - 1) * 100 < seeds * guarantee
 
 // This is 0 until there's a count.
 pub fn Delivery.shortfall(self) -> Seedlings {
@@ -44,6 +51,10 @@ pub fn Delivery.check_not_counted(self) {
 }
 
 pub fn Delivery.with_count(self, seedlings: Seedlings?) -> Delivery {
+  if @verdict is not none {
+    fail calls.invalid("Replacements were granted on this count, so it can't change.")
+  }
+
   if @claimed_at is not none {
     fail calls.invalid("Withdraw your claim before you change its count.")
   }
@@ -79,7 +90,16 @@ pub fn Delivery.without_claim(self) -> Delivery {
   Delivery { ..self, claimed_at: none }
 }
 
+pub fn Delivery.with_verdict(self, award: Award, now: Moment) -> Delivery {
+  claim succeeds == (@claimed_at is not none and @verdict is none)
+
+  @check_claim_is_open()
+  verdict = Verdict { award, seeds: seeds_owed(@shortfall(), award), confirmed_at: now }
+  Delivery { ..self, verdict }
+}
+
 pub fn Delivery.check_claim_is_open(self) {
+  if @verdict is not none { fail calls.invalid("This claim has already been confirmed.") }
   if @claimed_at is none {
     fail calls.invalid("There's no open claim. It may have been withdrawn or sent back.")
   }
@@ -96,6 +116,7 @@ pub type Step =
   | count_taken_back
   | claimed(note: Note)
   | withdrawn
+  | confirmed(award: Award)
 
 pub Step is Json
 

@@ -12,6 +12,7 @@ import ./delivery { DeliveryId }
 import ./nurseries { add_nursery }
 import ./people { invited }
 import ./shown { Figures, ShownDelivery }
+import ./verdicts { Proposal }
 
 // It has one batch, SG-1, which is guaranteed at 85%.
 pub data Garden { manager: TestClient, batch: Text }
@@ -40,6 +41,27 @@ pub fn Buyer.reports(self, seedlings: Seedlings) {
 }
 
 pub fn Buyer.claims(self) { @client.send(Server.claims.make(@seen(), "")) }
+
+// Ann has claimed for 699 seedlings, which is 151 short. Bo and Cy have reported these counts. Each
+// was sent 1,000 seeds.
+pub fn garden_with_claim(
+  bo: Seedlings = 500,
+  cy: Seedlings = 500,
+) -> (Garden, Buyer, Buyer, Buyer) {
+  garden = Garden()
+  buyers = ["ann", "bo", "cy"].map(name => garden.sell(name))
+  for i, count in [699, bo, cy] { buyers[i].reports(count) }
+  buyers[0].claims()
+  (garden, buyers[0], buyers[1], buyers[2])
+}
+
+pub fn Garden.proposal(self, id: DeliveryId) -> Proposal {
+  @manager.send(Server.verdicts.review(id)).proposal
+}
+
+pub fn Garden.confirm(self, id: DeliveryId) {
+  @manager.send(Server.verdicts.confirm(Seen.of(@proposal(id))))
+}
 
 pub fn open_delivery(client: TestClient, id: DeliveryId) -> BrowserTab {
   client.open_tab("/deliveries/{id.batch}/{id.nursery}")

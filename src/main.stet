@@ -17,8 +17,8 @@ import ./people
 import ./routes
 import ./state { database }
 
-// No query or mutation can look inside a private row, except by asking access.open.
-claim never uses private_rows.read_as except [access.open, state.State.rules]
+// No query or mutation can look inside a private row, except by asking access.stet.
+claim never uses private_rows.read_as except [access.open, access.reports, state.State.rules]
 
 fn main() {
   system.private_file_modes()  // so that this machine's other users can't read what it saves

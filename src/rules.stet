@@ -1,12 +1,22 @@
 // What `State.rules` asks of each change to a delivery.
 import server/private_rows { Private }
+import ../share/guarantee { seeds_owed }
+import ./comparison { Report }
 import ./delivery { Delivery, DeliveryId }
-import ./state { State }
+import ./state { State, garden }
 
-// Only `State.rules` may reach this, as main.stet claims.
+// Only `State.rules` and `access.reports` may reach this, as main.stet claims.
 fn opened(stored: Private<Delivery>?) -> Delivery? {
   row = try stored
   row.read(private_rows.read_as(row.owner))
+}
+
+// Every count that has been reported on a batch.
+pub fn reports_on(db: State, batch_id: Str) -> List<Report> {
+  db.deliveries_of_batch(batch_id).filter_map(id => {
+    saved = try opened(db.deliveries.get(id.key()))
+    Report { nursery_id: id.nursery, seeds: saved.seeds, seedlings: try saved.seedlings }
+  })
 }
 
 // Whether `rule` is true of each delivery that changed, as it was and as it is now. It's none
@@ -28,6 +38,7 @@ pub fn rows_belong_to_their_nursery(before: State, after: State) -> Bool {
       before.deliveries,
       (key, _, row) => row is none or row?.owner == key.1,
     )
+    and after.evidence.all_changes(before.evidence, (_, _, row) => row?.owner == garden)
     and after.history.all_changes(
       before.history,
       (key, _, row) => row is none or row?.owner == key.1,
@@ -57,6 +68,24 @@ pub fn only_buyers_claim(before: State, after: State, user_id: Str) -> Bool {
     (was?.claimed_at == now?.claimed_at or before.buyers.get(user_id) == id.nursery)
       and (was?.claimed_at is none or was?.seedlings == now?.seedlings)
   })
+}
+
+pub fn verdicts_follow_the_comparison(before: State, after: State, is_manager: Bool) -> Bool {
+  each_change(before, after, (id, was, now) => {
+    verdict = now?.verdict else return true
+    claimed = was else return false
+    if claimed.verdict is not none { return true }
+
+    others = comparison.compare(id.nursery, claimed.guarantee, reports_on(before, id.batch))
+    is_manager
+      and claimed.claimed_at is not none
+      and others.award == some(verdict.award)
+      and verdict.seeds == seeds_owed(claimed.shortfall(), verdict.award)
+  })
+}
+
+pub fn verdicts_are_final(before: State, after: State) -> Bool {
+  each_change(before, after, (_, was, now) => was?.verdict is none or was?.verdict == now?.verdict)
 }
 
 pub fn guarantee_is_kept(before: State, after: State) -> Bool {

@@ -1,7 +1,7 @@
 // Deliveries as the page is sent them.
 import time
 import server/backend { User }
-import ../share/guarantee { Guarantee, Seedlings, Seeds, reports_needed }
+import ../share/guarantee { Award, Guarantee, Seedlings, Seeds, reports_needed }
 import ./access
 import ./delivery { Delivery, DeliveryId }
 import ./state { State }
@@ -16,6 +16,9 @@ pub type Status =
   | short    // It's below the guarantee, and has no claim.
   | waiting  // It has a claim, and too few other nurseries have reported.
   | ready    // It has a claim that a manager can confirm.
+  | owed     // The claim has been confirmed.
+
+pub data ShownVerdict { award: Award, seeds: Int, confirmed_at: Moment }
 
 pub data ShownDelivery {
   figures: Figures,
@@ -25,6 +28,7 @@ pub data ShownDelivery {
   sent_on: time.Date,
   shortfall: Seedlings,
   status: Status,
+  verdict: ShownVerdict?,
 }
 
 pub fn figures(id: DeliveryId, saved: Delivery) -> Figures {
@@ -35,6 +39,7 @@ fn status(db: State, id: DeliveryId, saved: Delivery) -> Status {
   if saved.seedlings is none { return :to_count }
   if saved.shortfall() == 0 { return :met }
   if saved.claimed_at is none { return :short }
+  if saved.verdict is not none { return :owed }
   other_reports = db.report_count(id.batch) - 1
   if other_reports < reports_needed { :waiting } else { :ready }
 }
@@ -51,6 +56,11 @@ pub fn one(db: State, user: User, id: DeliveryId) -> ShownDelivery {
     sent_on: saved.sent_on,
     shortfall: saved.shortfall(),
     status: status(db, id, saved),
+    verdict: saved.verdict.map(it => ShownVerdict {
+      award: it.award,
+      seeds: it.seeds,
+      confirmed_at: it.confirmed_at,
+    }),
   }
 }
 

@@ -6,6 +6,7 @@ import server/private_rows { Private }
 import server/saved_state
 import server/store
 import ../share/guarantee { Guarantee }
+import ./comparison { Report }
 import ./delivery { Delivery, DeliveryId, DeliveryKey, Event, Step }
 import ./roles
 import ./roles { Role }
@@ -48,7 +49,10 @@ pub DeliveryIndexes is store.Indexes<DeliveryKey, Private<Delivery>> {
   }
 }
 
-// Each private row's owner is the id of its nursery. Only access.stet can look inside one.
+pub const garden = "garden"
+
+// A private row's owner is the id of its nursery, or else `garden`. Only access.stet can look
+// inside one.
 pub type State {
   // By user id. Show these to others, and not email addresses.
   pub names: store.Table<Text, Name> = store.Table(),
@@ -58,6 +62,9 @@ pub type State {
     store.Table(),
   pub deliveries: store.Table<DeliveryKey, Private<Delivery>, store.InMemory, DeliveryIndexes> =
     store.Table(),
+
+  // The batch's reports, as they were when each claim was confirmed. These are the garden's.
+  pub evidence: store.Table<DeliveryKey, Private<List<Report>>> = store.Table(),
 
   // By batch, nursery and number. Each delivery's events are numbered from 0.
   pub history: store.Table<(Text, Text, Int), Private<Event>> = store.Table(),
@@ -84,7 +91,7 @@ pub State is saved_state.Stored {
   // This runs after every change, whichever mutation or job made it. If a rule is broken, nothing
   // is saved. A rule that has a `proved require` is also proved of every mutation.
   fn rules(before: State, after: State, edit tx: saved_state.Tx) {
-    State { names, buyers, batches, nurseries, deliveries: _, history: _ } = after
+    State { names, buyers, batches, nurseries, deliveries: _, evidence: _, history: _ } = after
     is_staff = roles.is_staff(tx.role)
 
     only_own_name = names.all_changes(before.names, (user_id, _, _) => user_id == tx.user_id)
@@ -128,6 +135,16 @@ pub State is saved_state.Stored {
     )
     proved require claims_are_buyers
 
+    verdicts_are_fair = tx.keeps_rule(
+      "only a manager confirms a claim, and only as the other nurseries' counts call for",
+      rules.verdicts_follow_the_comparison(before, after, roles.is_manager(tx.role)),
+    )
+    proved require verdicts_are_fair
+
+    granted_once =
+      tx.keeps_rule("replacements are granted once", rules.verdicts_are_final(before, after))
+    proved require granted_once
+
     history_is_complete = tx.keeps_rule(
       "every change to a delivery stays in its history",
       rules.history_is_complete(before, after),
@@ -165,6 +182,10 @@ pub fn State.save_delivery(
 pub fn State.remove_delivery(edit self, tx: saved_state.Tx, id: DeliveryId) {
   @deliveries.remove(id.key())
   @add_event(tx, id, :removed)
+}
+
+pub fn State.save_evidence(edit self, id: DeliveryId, reports: List<Report>) {
+  @evidence.put(id.key(), Private(garden, reports))
 }
 
 fn State.add_event(edit self, tx: saved_state.Tx, id: DeliveryId, step: Step) {

@@ -1,6 +1,8 @@
 // These tests break each rule in `State.rules` on purpose. The mutations never do, so nothing else
 // would notice if a rule were weakened or removed.
 import time
+import ../share/guarantee { Award, Seeds }
+import ./delivery { Verdict }
 
 const batch = Batch { code: "B1", variety: "Deli × AVROS", guarantee: 90 }
 
@@ -15,12 +17,21 @@ const sent = Delivery {
 const counted = Delivery { ..sent, seedlings: 800 }
 const claimed = Delivery { ..counted, claimed_at: Moment.epoch() }
 
-// Ann buys for the nursery East, which has this delivery, and Bo for West.
-fn sample_state(delivery: Delivery) -> State {
+fn granted(award: Award, seeds: Seeds) -> Delivery {
+  Delivery { ..claimed, verdict: Verdict { award, seeds, confirmed_at: Moment.epoch() } }
+}
+
+// Ann buys for the nursery East, which has this delivery, and Bo for West. The other reports just
+// meet the guarantee.
+fn sample_state(delivery: Delivery, other_reports: Int) -> State {
   var sample = State {}
   sample.buyers.insert("ann", "east")
   sample.buyers.insert("bo", "west")
   force(edit sample, east, delivery)
+  for nursery in ["north", "south"][..other_reports] {
+    force(edit sample, DeliveryId { ..east, nursery }, Delivery { ..sent, seedlings: 900 })
+  }
+
   sample.batches.insert("b1", batch)
   sample
 }
@@ -31,8 +42,13 @@ fn force(edit db: State, id: DeliveryId, delivery: Delivery) {
 }
 
 // Returns the rule that stops this user from making an edit, or "" if none does.
-fn broken_rule(user_id: Str, start: Delivery = sent, make_edit: fn(edit State)) -> Text {
-  before = sample_state(start)
+fn broken_rule(
+  user_id: Str,
+  start: Delivery = sent,
+  other_reports: Int = 2,
+  make_edit: fn(edit State),
+) -> Text {
+  before = sample_state(start, other_reports)
   role = Role.from_name(user_id) else :buyer
   var after = copy before, tx = saved_state.fake_tx(user_id, Moment.epoch(), role.rank())
   make_edit(edit after)
@@ -103,4 +119,20 @@ test "only a nursery's own buyers claim, and a claim fixes its count" {
     ..claimed,
     seedlings: 1,
   })) == rule
+}
+
+test "only a manager confirms a claim, and only as the other nurseries' counts call for" {
+  rule = "only a manager confirms a claim, and only as the other nurseries' counts call for"
+  fair = granted(:half, 50)
+  expect broken_rule("manager", claimed, db => force(edit db, east, fair)) == ""
+  expect broken_rule(each("ann", "clerk"), claimed, db => force(edit db, east, fair)) == rule
+  expect broken_rule("manager", claimed, other_reports: 1, db => force(edit db, east, fair)) == rule
+  unfair = each(granted(:full, 100), granted(:half, 49), granted(:half, 51))
+  expect broken_rule("manager", claimed, db => force(edit db, east, unfair)) == rule
+}
+
+test "replacements are granted once" {
+  again = each(claimed, granted(:full, 100))
+  expect broken_rule("manager", granted(:half, 50), db => force(edit db, east, again))
+    == "replacements are granted once"
 }

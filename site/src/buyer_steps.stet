@@ -26,6 +26,7 @@ pub view BuyerSteps(delivery: ShownDelivery) {
         <CountCorrection figures={delivery.figures}/>
       }
       :waiting | :ready => <OpenClaim delivery={delivery}/>
+      :owed => <h2>"Your claim has been confirmed"</h2>
     }
   </section>
 }

@@ -20,6 +20,7 @@ pub view GardenSteps(delivery: ShownDelivery) {
       }
       :waiting => <h2>"This claim is waiting for other reports"</h2>
       :ready => <h2>"This claim is ready to confirm"</h2>
+      :owed => <h2>"This claim has been confirmed"</h2>
     }
   </section>
 }

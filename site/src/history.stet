@@ -28,5 +28,6 @@ fn describe(step: Step) -> Text {
     :count_taken_back => "Took the count back"
     :claimed(_) => "Claimed replacements"
     :withdrawn => "Withdrew the claim"
+    :confirmed(award) => "Confirmed {award.name} replacement"
   }
 }

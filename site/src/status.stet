@@ -7,6 +7,7 @@ pub table status_label(status: Status) -> Str {
   :short    => "Below guarantee"
   :waiting  => "Waiting for reports"
   :ready    => "With the manager"
+  :owed     => "Seeds owed"
 }
 
 table tone(status: Status) -> Literal {
@@ -15,6 +16,7 @@ table tone(status: Status) -> Literal {
   :short    => "danger"
   :waiting  => "neutral"
   :ready    => "warning"
+  :owed     => "hue-1"
 }
 
 pub view StatusBadge(status: Status) {

@@ -1,0 +1,50 @@
+// The garden's side of a claim.
+import calls { Seen }
+import server/backend { Tx, User }
+import ./access
+import ./comparison { Comparison }
+import ./delivery { DeliveryId }
+import ./shown
+import ./shown { Figures }
+import ./state { State }
+
+// All that a manager goes by when they confirm a claim.
+pub data Proposal { figures: Figures, others: Comparison }
+
+pub data NurseryResult { key nursery_id: Text, name: Text, seeds: Int, seedlings: Int }
+
+// `results` are the other nurseries' counts that the proposal adds up.
+pub data Review { proposal: Proposal, results: List<NurseryResult> }
+
+// Once a claim is confirmed, this gives the counts as they were then.
+export query review(user: User, db: State, id: DeliveryId) -> Review {
+  saved = access.delivery_for_staff(db, user, id)
+  reports = access.evidence(db, user, id) else access.reports(db, user, id.batch)
+  others = comparison.compare(id.nursery, saved.guarantee, reports)
+  results = reports.filter(it => it.nursery_id != id.nursery).map(it => NurseryResult {
+    nursery_id: it.nursery_id,
+    name: access.nursery(db, user, it.nursery_id).name,
+    seeds: it.seeds,
+    seedlings: it.seedlings,
+  })
+
+  Review { proposal: Proposal { figures: shown.figures(id, saved), others }, results }
+}
+
+// The award is worked out here. What the page sends is only compared with it.
+export mutation confirm(user: User, edit db: State, edit tx: Tx, seen: Seen<Proposal>) {
+  id = seen.value.figures.id
+  saved = access.delivery_for_manager(db, user, id)
+  saved.check_claim_is_open()
+  reports = access.reports(db, user, id.batch)
+  others = comparison.compare(id.nursery, saved.guarantee, reports)
+  seen.check_unchanged(
+    Proposal { figures: shown.figures(id, saved), others },
+    message: "The counts have changed since you saw them. Look again before you confirm.",
+  )
+
+  award =
+    others.award else fail calls.invalid("Too few other nurseries have reported on this batch.")
+  db.save_delivery(tx, id, saved.with_verdict(award, tx.now), :confirmed(award))
+  db.save_evidence(id, reports)
+}
