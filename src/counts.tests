@@ -97,6 +97,8 @@ test "a batch's combined share leaves out the seed that hasn't been counted" wit
       == ["SG-1", "Deli × AVROS", "85%", "2 of 3", "10,000", "80.0%"]
     tab.click("SG-1")
     expect tab.texts(css(".stats dd")) == ["10,000", "2 of 3", "80.0%", "3,200 of 4,000 counted"]
+    expect tab.texts(css(".result .name")) == ["bo's nursery", "ann's nursery"]
+    expect tab.texts(css(".result .figure")) == ["90.0% 2,700 of 3,000", "50.0% 500 of 1,000"]
     expect tab.texts(css("tbody td:nth-child(4)")) == ["50.0%", "90.0%", "–"]
     expect tab.texts(css("tbody .badge")) == ["Below guarantee", "Guarantee met", "Not counted yet"]
   })

@@ -1,9 +1,11 @@
 import tasks
-import server/scenarios { kill, start }
+import test_tabs { css }
+import server/scenarios { kill, start, wait }
 import ../share/guarantee { Award }
 import ./batches { add_batch }
+import ./counts
 import ./deliveries { send_seeds }
-import ./helpers { Buyer, Garden, garden_with_claim }
+import ./helpers { Buyer, Garden, garden_with_claim, open_delivery }
 import ./main { play }
 import ./people { invited }
 import ./claims
@@ -97,5 +99,70 @@ test "replacements are granted once, even if the server crashes or its disk fail
     page = ann.client.send(Server.deliveries.one(ann.id))
     expect page.delivery.verdict?.seeds == 151
     expect page.history.count(event => event.step is :confirmed(_)) == 1
+  })
+}
+
+// ## Through the page
+
+test "a manager reads the comparison and confirms, and the buyer sees the verdict" with test_tabs {
+  play(() => {
+    (garden, ann, _, _) = garden_with_claim(bo: 500, cy: 700)
+    garden.sell("di", 8_000).reports(7_400)
+    (office, nursery) = (open_delivery(garden.manager, ann.id), open_delivery(ann.client, ann.id))
+    expect office.is_visible("Proposed: half replacement, 76 seeds")
+    expect office.texts(css(".reason")) == [
+      "At the 3 other nurseries, 86.0% came up. That meets the guarantee, so the loss is shared.",
+    ]
+    expect office.texts(css(".result .name"))[..3]
+      == ["ann's nursery", "The others, combined", "di's nursery"]
+    expect office.texts(css(".result .figure"))[..3]
+      == ["69.9% 699 of 1,000", "86.0% 8,600 of 10,000", "92.5% 7,400 of 8,000"]
+    expect office.texts(css(".below b")).sorted() == ["50.0%", "69.9%", "70.0%"]
+    expect office.attribute(css(".result:nth-of-type(1) .bar"), "style") is some(style)
+      and style.contains("69.9%")
+    expect office.attribute(css(".result:nth-of-type(1) .line"), "style") is some(line)
+      and line.contains("85%")
+
+    office.click("Confirm half replacement")
+    expect office.is_visible("Grant 76 seeds to ann's nursery?")
+    office.set_network(each(:ok, :lost_reply(1), :repeat(5s)))
+    office.click("Grant")
+    wait(45s)
+    for tab in [office, nursery] {
+      expect tab.is_visible("Half replacement") and tab.is_visible("76 seeds owed")
+      expect tab.count(css(".history p", text: "Confirmed half replacement")) == 1
+    }
+
+    received = nursery.received_text()
+    expect not received.contains("di's nursery") and not received.contains("\"seedlings\":7400")
+  })
+}
+
+test "a verdict that changes while the manager is deciding isn't granted unseen" with test_tabs {
+  play(() => {
+    (garden, ann, bo, _) = garden_with_claim(bo: 900, cy: 900)
+    office = open_delivery(garden.manager, ann.id)
+    office.click("Confirm half replacement")
+    bo.reports(90)
+    wait(15s)
+    office.click("Grant")
+    expect ann.sees().verdict is none
+
+    office.click("Confirm full replacement")
+    office.click("Grant")
+    expect office.is_visible("Full replacement") and office.is_visible("151 seeds owed")
+  })
+}
+
+test "there's no Confirm for a clerk, or while a claim waits" with test_tabs {
+  play(() => {
+    (garden, ann, bo, _) = garden_with_claim()
+    desk = open_delivery(invited("di", :clerk).0, ann.id)
+    expect desk.is_visible("A manager has to confirm this.")
+      and desk.count(css(".next-step button")) == 0
+    bo.client.send(Server.counts.take_back(bo.seen()))
+    office = open_delivery(garden.manager, ann.id)
+    expect office.has_text(css(".reason"), "Reports from other nurseries so far: 1 of the 2")
+    expect not office.has_text(css("main"), "Confirm")
   })
 }

@@ -2,15 +2,18 @@
 import ../../share/guarantee { reports_needed }
 import ../../src/batches
 import ../../src/deliveries
+import ../../src/shown { ShownDelivery }
 import ./batch_forms { EditBatchDialog }
 import ./delivery_forms { RecordDeliveryDialog }
 import ./delivery_table { DeliveryTable }
 import ./layout { Shell }
+import ./share_chart { Bar, ShareChart }
 import ./totals { TotalsStats }
 
 view BatchScreen(id: Text) at "/batches/{id}" in Shell {
   live batch = await Server.batches.one(id)
   live sent = await Server.deliveries.of_batch(id)
+  live bars = bars_for(@sent)
   var is_editing = false
   var is_recording = false
 
@@ -28,6 +31,11 @@ view BatchScreen(id: Text) at "/batches/{id}" in Shell {
     <p class="alert warning">
       "A claim on this batch can't be decided unless it has gone to at least {reports_needed + 1} nurseries, so that there are {reports_needed} others to compare with."
     </p>
+  }
+  if not @bars.is_empty() {
+    <section>
+      <h2>"How it came up"</h2><ShareChart bars={@bars} guarantee={@batch.details.guarantee}/>
+    </section>
   }
   <section>
     <h2>"Deliveries"</h2>
@@ -48,4 +56,15 @@ view BatchScreen(id: Text) at "/batches/{id}" in Shell {
       on.close={@is_recording = false}
     />
   }
+}
+
+// The best result is first.
+fn bars_for(sent: [ShownDelivery]) -> List<Bar> {
+  bars = sent.filter_map(it => Bar {
+    label: it.nursery_name,
+    seeds: it.figures.seeds,
+    seedlings: try it.figures.seedlings,
+  })
+
+  bars.sorted_by(bar => -bar.seedlings * 1_000 / bar.seeds)
 }

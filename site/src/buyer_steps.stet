@@ -4,6 +4,7 @@ import ../../share/guarantee { reports_needed, seeds_owed }
 import ../../src/claims
 import ../../src/shown { ShownDelivery }
 import ./count_form { CountCorrection, CountForm }
+import ./verdict { VerdictNotice }
 import ./wording { seed_count, seedling_count }
 
 pub view BuyerSteps(delivery: ShownDelivery) {
@@ -26,7 +27,7 @@ pub view BuyerSteps(delivery: ShownDelivery) {
         <CountCorrection figures={delivery.figures}/>
       }
       :waiting | :ready => <OpenClaim delivery={delivery}/>
-      :owed => <h2>"Your claim has been confirmed"</h2>
+      :owed => <VerdictNotice delivery={delivery}/>
     }
   </section>
 }

@@ -25,7 +25,7 @@ view DeliveryScreen(batch: Text, nursery: Text) at "/deliveries/{batch}/{nursery
       if @me.role is :buyer {
         <BuyerSteps delivery={@delivery}/>
       } else {
-        <GardenSteps delivery={@delivery}/>
+        <GardenSteps delivery={@delivery} is_manager={@me.role is :manager}/>
       }
     </div>
     <History events={@page.history}/>

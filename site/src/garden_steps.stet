@@ -4,9 +4,12 @@ import router
 import widgets/dialog
 import ../../src/deliveries
 import ../../src/shown { ShownDelivery }
+import ../../src/verdicts
+import ./claim_review { ClaimReview, ComparisonChart }
 import ./delivery_forms { CorrectDeliveryDialog }
+import ./verdict { VerdictNotice }
 
-pub view GardenSteps(delivery: ShownDelivery) {
+pub view GardenSteps(delivery: ShownDelivery, is_manager: Bool) {
   <section class="card stack next-step">
     match delivery.status {
       :to_count => <AwaitingCount delivery={delivery}/>
@@ -18,9 +21,7 @@ pub view GardenSteps(delivery: ShownDelivery) {
         <h2>"Below the guarantee, with no claim"</h2>
         <p>"The nursery can claim replacements whenever it chooses."</p>
       }
-      :waiting => <h2>"This claim is waiting for other reports"</h2>
-      :ready => <h2>"This claim is ready to confirm"</h2>
-      :owed => <h2>"This claim has been confirmed"</h2>
+      :waiting | :ready | :owed => <Claim delivery={delivery} is_manager={is_manager}/>
     }
   </section>
 }
@@ -53,5 +54,21 @@ view AwaitingCount(delivery: ShownDelivery) {
   </div>
   if @is_correcting {
     <CorrectDeliveryDialog delivery={delivery} on.close={@is_correcting = false}/>
+  }
+}
+
+view Claim(delivery: ShownDelivery, is_manager: Bool) {
+  live loaded = Server.verdicts.review(delivery.figures.id)
+
+  <VerdictNotice delivery={delivery}/>
+  if @loaded is some(review) {
+    if delivery.verdict is none {
+      <ClaimReview delivery={delivery} review={review} is_manager={is_manager}/>
+    } else {
+      <h3>"The counts when it was confirmed"</h3>
+      <ComparisonChart delivery={delivery} review={review}/>
+    }
+  } else {
+    <p class="muted" aria-busy="true">"Comparing with the other nurseries…"</p>
   }
 }

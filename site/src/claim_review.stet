@@ -1,0 +1,89 @@
+// A claim beside the batch's other results, which only the garden's staff see.
+import calls
+import widgets/dialog
+import ../../share/guarantee { Award, reports_needed, seeds_owed }
+import ../../src/shown { ShownDelivery }
+import ../../src/verdicts { Proposal, Review }
+import ./share_chart { Bar, ShareChart }
+import ./wording { seed_count, share }
+
+pub view ClaimReview(delivery: ShownDelivery, review: Review, is_manager: Bool) {
+  live others = review.proposal.others
+
+  if @others.award is some(award) {
+    <h2>
+      "Proposed: {award.name} replacement, {seed_count(seeds_owed(delivery.shortfall, award))}"
+    </h2>
+    <p class="reason">{reason(review.proposal, award)}</p>
+  } else {
+    <h2>"This claim is waiting for other reports"</h2>
+    <p class="reason">
+      "Reports from other nurseries so far: {@others.reports} of the {reports_needed} that it needs. "
+      <a href="/batches/{delivery.figures.id.batch}">"See who hasn't counted"</a>
+    </p>
+  }
+  <ComparisonChart delivery={delivery} review={review}/>
+  if is_manager {
+    <div class="row">
+      if @others.award is some(award) {
+        <ConfirmButton delivery={delivery} proposal={review.proposal} award={award}/>
+      }
+    </div>
+  } else if @others.award is not none {
+    <p class="muted">"A manager has to confirm this."</p>
+  }
+}
+
+fn reason(proposal: Proposal, award: Award) -> Text {
+  others = proposal.others
+  finding =
+    "At the {others.reports} other nurseries, {share(others.seedlings, others.seeds)} came up"
+  match award {
+    :full => "{finding}. That's below the guarantee too, so the seed is to blame."
+    :half => "{finding}. That meets the guarantee, so the loss is shared."
+  }
+}
+
+pub view ComparisonChart(delivery: ShownDelivery, review: Review) {
+  <ShareChart bars={bars(delivery.nursery_name, review)} guarantee={delivery.figures.guarantee}/>
+}
+
+fn bars(claimant: Str, review: Review) -> List<Bar> {
+  Proposal { figures, others } = review.proposal
+  var all: List<Bar> = [
+    Bar { label: claimant, seeds: figures.seeds, seedlings: figures.seedlings else 0 },
+  ]
+  if others.reports > 0 {
+    all.push(Bar {
+      label: "The others, combined",
+      seeds: others.seeds,
+      seedlings: others.seedlings,
+    })
+  }
+
+  for it in review.results.sorted_by(result => -result.seeds) {
+    all.push(Bar { label: it.name, seeds: it.seeds, seedlings: it.seedlings, is_main: false })
+  }
+
+  all
+}
+
+view ConfirmButton(delivery: ShownDelivery, proposal: Proposal, award: Award) {
+  live decision = calls.deciding_on(proposal)
+  live owed = seed_count(seeds_owed(delivery.shortfall, award))
+
+  <button
+    class="primary"
+    on.click={
+      if await dialog.confirm(
+        "Grant {@owed} to {delivery.nursery_name}?",
+        detail: "The buyer will see this verdict, and it can't be changed afterward.",
+        accept: "Grant",
+      ) {
+        await Server.verdicts.confirm(@decision.seen)
+      }
+    }
+  >
+    "Confirm {award.name} replacement"
+  </button>
+}
