@@ -29,8 +29,10 @@ pub data Delivery {
   seedlings: Seedlings? = none,
   claimed_at: Moment? = none,
   verdict: Verdict? = none,
+  replaced_at: Moment? = none,
 }
   where (seedlings else 0) <= seeds,
+    replaced_at is none or verdict is not none,
     claimed_at is none or (seedlings is some(count) and count * 100 < seeds * guarantee),
     verdict is none or claimed_at is not none,
     // With one replacement fewer, the buyer would still be below the guarantee.
@@ -98,6 +100,18 @@ pub fn Delivery.with_verdict(self, award: Award, now: Moment) -> Delivery {
   Delivery { ..self, verdict }
 }
 
+pub fn Delivery.with_replacements_sent(self, now: Moment) -> Delivery {
+  if @verdict is none {
+    fail calls.invalid("No replacements have been granted for this delivery.")
+  }
+
+  if @replaced_at is not none {
+    fail calls.invalid("These replacements have already been sent.")
+  }
+
+  Delivery { ..self, replaced_at: now }
+}
+
 pub fn Delivery.check_claim_is_open(self) {
   if @verdict is not none { fail calls.invalid("This claim has already been confirmed.") }
   if @claimed_at is none {
@@ -106,6 +120,9 @@ pub fn Delivery.check_claim_is_open(self) {
 }
 
 pub type Note = Text where it.char_count() <= 500, "Keep the note to 500 characters."
+
+// Why a manager sent a claim back. It isn't free text, which could mention another nursery.
+pub type Reason = recount | too_early | wrong_delivery | call_us
 
 // What someone did to a delivery. The nursery's buyers can read these.
 pub type Step =
@@ -116,7 +133,9 @@ pub type Step =
   | count_taken_back
   | claimed(note: Note)
   | withdrawn
+  | sent_back(reason: Reason)
   | confirmed(award: Award)
+  | replaced
 
 pub Step is Json
 

@@ -63,9 +63,10 @@ pub fn counted_seeds_are_fixed(before: State, after: State) -> Bool {
   each_change(before, after, (_, was, now) => was?.seedlings is none or is_same_sending(was, now))
 }
 
-pub fn only_buyers_claim(before: State, after: State, user_id: Str) -> Bool {
+pub fn only_buyers_claim(before: State, after: State, user_id: Str, is_manager: Bool) -> Bool {
   each_change(before, after, (id, was, now) => {
-    (was?.claimed_at == now?.claimed_at or before.buyers.get(user_id) == id.nursery)
+    is_sent_back = is_manager and now?.claimed_at is none
+    (was?.claimed_at == now?.claimed_at or is_sent_back or before.buyers.get(user_id) == id.nursery)
       and (was?.claimed_at is none or was?.seedlings == now?.seedlings)
   })
 }
@@ -86,6 +87,13 @@ pub fn verdicts_follow_the_comparison(before: State, after: State, is_manager: B
 
 pub fn verdicts_are_final(before: State, after: State) -> Bool {
   each_change(before, after, (_, was, now) => was?.verdict is none or was?.verdict == now?.verdict)
+}
+
+pub fn replacements_are_sent_once(before: State, after: State, is_staff: Bool) -> Bool {
+  each_change(before, after, (_, was, now) => {
+    was?.replaced_at == now?.replaced_at
+      or (is_staff and was?.verdict is not none and was?.replaced_at is none)
+  })
 }
 
 pub fn guarantee_is_kept(before: State, after: State) -> Bool {

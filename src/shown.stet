@@ -17,8 +17,9 @@ pub type Status =
   | waiting  // It has a claim, and too few other nurseries have reported.
   | ready    // It has a claim that a manager can confirm.
   | owed     // The claim has been confirmed.
+  | replaced
 
-pub data ShownVerdict { award: Award, seeds: Int, confirmed_at: Moment }
+pub data ShownVerdict { award: Award, seeds: Int, confirmed_at: Moment, replaced_at: Moment? }
 
 pub data ShownDelivery {
   figures: Figures,
@@ -39,6 +40,7 @@ fn status(db: State, id: DeliveryId, saved: Delivery) -> Status {
   if saved.seedlings is none { return :to_count }
   if saved.shortfall() == 0 { return :met }
   if saved.claimed_at is none { return :short }
+  if saved.replaced_at is not none { return :replaced }
   if saved.verdict is not none { return :owed }
   other_reports = db.report_count(id.batch) - 1
   if other_reports < reports_needed { :waiting } else { :ready }
@@ -60,6 +62,7 @@ pub fn one(db: State, user: User, id: DeliveryId) -> ShownDelivery {
       award: it.award,
       seeds: it.seeds,
       confirmed_at: it.confirmed_at,
+      replaced_at: saved.replaced_at,
     }),
   }
 }

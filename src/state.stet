@@ -92,7 +92,7 @@ pub State is saved_state.Stored {
   // is saved. A rule that has a `proved require` is also proved of every mutation.
   fn rules(before: State, after: State, edit tx: saved_state.Tx) {
     State { names, buyers, batches, nurseries, deliveries: _, evidence: _, history: _ } = after
-    is_staff = roles.is_staff(tx.role)
+    (is_staff, is_manager) = (roles.is_staff(tx.role), roles.is_manager(tx.role))
 
     only_own_name = names.all_changes(before.names, (user_id, _, _) => user_id == tx.user_id)
     tx.guard_rule("only staff can set someone else's name", only_own_name or is_staff)
@@ -131,19 +131,25 @@ pub State is saved_state.Stored {
 
     claims_are_buyers = tx.keeps_rule(
       "only a nursery's own buyers claim, and a claim fixes its count",
-      rules.only_buyers_claim(before, after, tx.user_id),
+      rules.only_buyers_claim(before, after, tx.user_id, is_manager),
     )
     proved require claims_are_buyers
 
     verdicts_are_fair = tx.keeps_rule(
       "only a manager confirms a claim, and only as the other nurseries' counts call for",
-      rules.verdicts_follow_the_comparison(before, after, roles.is_manager(tx.role)),
+      rules.verdicts_follow_the_comparison(before, after, is_manager),
     )
     proved require verdicts_are_fair
 
     granted_once =
       tx.keeps_rule("replacements are granted once", rules.verdicts_are_final(before, after))
     proved require granted_once
+
+    sent_once = tx.keeps_rule(
+      "staff send the replacements that were granted, once",
+      rules.replacements_are_sent_once(before, after, is_staff),
+    )
+    proved require sent_once
 
     history_is_complete = tx.keeps_rule(
       "every change to a delivery stays in its history",

@@ -114,6 +114,7 @@ test "only a nursery's own buyers claim, and a claim fixes its count" {
   expect broken_rule("ann", counted, db => force(edit db, east, claimed)) == ""
   expect broken_rule(each("bo", "clerk", "manager"), counted, db => force(edit db, east, claimed))
     == rule
+  expect broken_rule(each("ann", "manager"), claimed, db => force(edit db, east, counted)) == ""
   expect broken_rule(each("bo", "clerk"), claimed, db => force(edit db, east, counted)) == rule
   expect broken_rule("ann", claimed, db => force(edit db, east, Delivery {
     ..claimed,
@@ -135,4 +136,13 @@ test "replacements are granted once" {
   again = each(claimed, granted(:full, 100))
   expect broken_rule("manager", granted(:half, 50), db => force(edit db, east, again))
     == "replacements are granted once"
+}
+
+test "staff send the replacements that were granted, once" {
+  rule = "staff send the replacements that were granted, once"
+  owed = granted(:half, 50)
+  replaced = Delivery { ..owed, replaced_at: Moment.epoch() }
+  expect broken_rule("clerk", owed, db => force(edit db, east, replaced)) == ""
+  expect broken_rule("ann", owed, db => force(edit db, east, replaced)) == rule
+  expect broken_rule("manager", replaced, db => force(edit db, east, owed)) == rule
 }

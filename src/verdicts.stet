@@ -3,7 +3,7 @@ import calls { Seen }
 import server/backend { Tx, User }
 import ./access
 import ./comparison { Comparison }
-import ./delivery { DeliveryId }
+import ./delivery { DeliveryId, Reason }
 import ./shown
 import ./shown { Figures }
 import ./state { State }
@@ -47,4 +47,25 @@ export mutation confirm(user: User, edit db: State, edit tx: Tx, seen: Seen<Prop
     others.award else fail calls.invalid("Too few other nurseries have reported on this batch.")
   db.save_delivery(tx, id, saved.with_verdict(award, tx.now), :confirmed(award))
   db.save_evidence(id, reports)
+}
+
+// This grants nothing, and the buyer can claim again.
+export mutation send_back(
+  user: User,
+  edit db: State,
+  edit tx: Tx,
+  seen: Seen<Figures>,
+  reason: Reason,
+) {
+  id = seen.value.id
+  saved = access.delivery_for_manager(db, user, id)
+  unclaimed = saved.without_claim()
+  seen.check_unchanged(shown.figures(id, saved))
+  db.save_delivery(tx, id, unclaimed, :sent_back(reason))
+}
+
+// A verdict never changes, so the id is enough to say which seeds were sent.
+export mutation mark_replaced(user: User, edit db: State, edit tx: Tx, id: DeliveryId) {
+  saved = access.delivery_for_staff(db, user, id)
+  db.save_delivery(tx, id, saved.with_replacements_sent(tx.now), :replaced)
 }

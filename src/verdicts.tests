@@ -166,3 +166,48 @@ test "there's no Confirm for a clerk, or while a claim waits" with test_tabs {
     expect not office.has_text(css("main"), "Confirm")
   })
 }
+
+test "a manager sends a claim back, and the buyer reads why and claims again" with test_tabs {
+  play(() => {
+    (garden, ann, _, _) = garden_with_claim()
+    sending_back = Server.verdicts.send_back(ann.seen(), :recount)
+    expect invited("di", :clerk).0.send(sending_back) fails e and e.kind is :forbidden
+    office = open_delivery(garden.manager, ann.id)
+    office.click("Send back")
+    office.click("It's too early to count.")
+    office.click("Send it back")
+
+    nursery = open_delivery(ann.client, ann.id)
+    expect nursery.has_text(
+      css(".alert"),
+      "The garden sent your claim back. It's too early to count.",
+    )
+    ann.reports(800)
+    ann.claims()
+    expect garden.manager.send(sending_back) fails e and e.code == "changed_elsewhere"
+    garden.confirm(ann.id)
+    expect ann.sees().verdict?.seeds == 50
+    expect garden.manager.send(sending_back) fails e
+      and e.message == "This claim has already been confirmed."
+  })
+}
+
+test "a clerk marks replacements as sent, once, and only after they're granted" with test_tabs {
+  play(() => {
+    (garden, ann, _, _) = garden_with_claim()
+    (clerk, marking) = (invited("di", :clerk).0, Server.verdicts.mark_replaced(ann.id))
+    expect clerk.send(marking) fails e
+      and e.message == "No replacements have been granted for this delivery."
+    garden.confirm(ann.id)
+    expect ann.client.send(marking) fails e and e.kind is :forbidden
+
+    wait(48h)
+    desk = open_delivery(clerk, ann.id)
+    desk.click("Mark as sent")
+    desk.click("Yes, they're sent")
+    expect clerk.send(marking) fails e and e.message == "These replacements have already been sent."
+    nursery = open_delivery(ann.client, ann.id)
+    expect nursery.is_visible("151 seeds sent")
+    expect nursery.has_text(css("main"), "Confirmed on Mar 1, 2027. Sent on Mar 3, 2027.")
+  })
+}

@@ -2,12 +2,18 @@
 import calls
 import ../../share/guarantee { reports_needed, seeds_owed }
 import ../../src/claims
+import ../../src/delivery { Step }
 import ../../src/shown { ShownDelivery }
 import ./count_form { CountCorrection, CountForm }
 import ./verdict { VerdictNotice }
-import ./wording { seed_count, seedling_count }
+import ./wording { reason_text, seed_count, seedling_count }
 
-pub view BuyerSteps(delivery: ShownDelivery) {
+pub view BuyerSteps(delivery: ShownDelivery, last_step: Step?) {
+  if last_step is some(:sent_back(reason)) {
+    <p class="alert warning">
+      "The garden sent your claim back. {reason_text(reason)} You can then claim again."
+    </p>
+  }
   <section class="card stack next-step">
     match delivery.status {
       :to_count => {
@@ -27,7 +33,7 @@ pub view BuyerSteps(delivery: ShownDelivery) {
         <CountCorrection figures={delivery.figures}/>
       }
       :waiting | :ready => <OpenClaim delivery={delivery}/>
-      :owed => <VerdictNotice delivery={delivery}/>
+      :owed | :replaced => <VerdictNotice delivery={delivery}/>
     }
   </section>
 }

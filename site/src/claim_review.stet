@@ -4,6 +4,7 @@ import widgets/dialog
 import ../../share/guarantee { Award, reports_needed, seeds_owed }
 import ../../src/shown { ShownDelivery }
 import ../../src/verdicts { Proposal, Review }
+import ./send_back { SendBackButton }
 import ./share_chart { Bar, ShareChart }
 import ./wording { seed_count, share }
 
@@ -28,6 +29,7 @@ pub view ClaimReview(delivery: ShownDelivery, review: Review, is_manager: Bool) 
       if @others.award is some(award) {
         <ConfirmButton delivery={delivery} proposal={review.proposal} award={award}/>
       }
+      <SendBackButton figures={delivery.figures}/>
     </div>
   } else if @others.award is not none {
     <p class="muted">"A manager has to confirm this."</p>

@@ -23,7 +23,7 @@ view DeliveryScreen(batch: Text, nursery: Text) at "/deliveries/{batch}/{nursery
   <div class="columns">
     <div class="wide stack">
       if @me.role is :buyer {
-        <BuyerSteps delivery={@delivery}/>
+        <BuyerSteps delivery={@delivery} last_step={@page.history.last()?.step}/>
       } else {
         <GardenSteps delivery={@delivery} is_manager={@me.role is :manager}/>
       }

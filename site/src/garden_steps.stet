@@ -21,7 +21,7 @@ pub view GardenSteps(delivery: ShownDelivery, is_manager: Bool) {
         <h2>"Below the guarantee, with no claim"</h2>
         <p>"The nursery can claim replacements whenever it chooses."</p>
       }
-      :waiting | :ready | :owed => <Claim delivery={delivery} is_manager={is_manager}/>
+      :waiting | :ready | :owed | :replaced => <Claim delivery={delivery} is_manager={is_manager}/>
     }
   </section>
 }
@@ -61,6 +61,7 @@ view Claim(delivery: ShownDelivery, is_manager: Bool) {
   live loaded = Server.verdicts.review(delivery.figures.id)
 
   <VerdictNotice delivery={delivery}/>
+  if delivery.status is :owed { <MarkReplaced delivery={delivery}/> }
   if @loaded is some(review) {
     if delivery.verdict is none {
       <ClaimReview delivery={delivery} review={review} is_manager={is_manager}/>
@@ -71,4 +72,23 @@ view Claim(delivery: ShownDelivery, is_manager: Bool) {
   } else {
     <p class="muted" aria-busy="true">"Comparing with the other nurseries…"</p>
   }
+}
+
+view MarkReplaced(delivery: ShownDelivery) {
+  <div class="row">
+    <button
+      class="primary"
+      on.click={
+        if await dialog.confirm(
+          "Have the replacements gone to {delivery.nursery_name}?",
+          detail: "Nothing will be owed after this, and it can't be undone.",
+          accept: "Yes, they're sent",
+        ) {
+          await Server.verdicts.mark_replaced(delivery.figures.id)
+        }
+      }
+    >
+      "Mark as sent"
+    </button>
+  </div>
 }

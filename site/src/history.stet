@@ -2,7 +2,7 @@
 import locale
 import ../../src/deliveries { ShownEvent }
 import ../../src/delivery { Step }
-import ./wording { seed_count, seedling_count }
+import ./wording { reason_text, seed_count, seedling_count }
 
 pub view History(events: List<ShownEvent>) {
   <section class="history">
@@ -29,5 +29,7 @@ fn describe(step: Step) -> Text {
     :claimed(_) => "Claimed replacements"
     :withdrawn => "Withdrew the claim"
     :confirmed(award) => "Confirmed {award.name} replacement"
+    :sent_back(reason) => "Sent the claim back: {reason_text(reason)}"
+    :replaced => "Sent the replacements"
   }
 }

@@ -8,6 +8,7 @@ pub table status_label(status: Status) -> Str {
   :waiting  => "Waiting for reports"
   :ready    => "With the manager"
   :owed     => "Seeds owed"
+  :replaced => "Replaced"
 }
 
 table tone(status: Status) -> Literal {
@@ -17,6 +18,7 @@ table tone(status: Status) -> Literal {
   :waiting  => "neutral"
   :ready    => "warning"
   :owed     => "hue-1"
+  :replaced => "success"
 }
 
 pub view StatusBadge(status: Status) {

@@ -14,7 +14,9 @@ pub view VerdictNotice(delivery: ShownDelivery) {
       <h2>
         if verdict.award is :full { "Full replacement" } else { "Half replacement" }
       </h2>
-      <p class="amount">"{seed_count(verdict.seeds)} owed"</p>
+      <p class="amount">
+        "{seed_count(verdict.seeds)} {if verdict.replaced_at is none { "owed" } else { "sent" }}"
+      </p>
     </div>
   </div>
   <p class="reason">
@@ -23,5 +25,8 @@ pub view VerdictNotice(delivery: ShownDelivery) {
       :half => "This batch met the guarantee at the other nurseries, taken together. So the garden replaces half of the shortfall of {missing}."
     }
   </p>
-  <p class="muted">"Confirmed on {locale.moment_date(verdict.confirmed_at)}."</p>
+  <p class="muted">
+    "Confirmed on {locale.moment_date(verdict.confirmed_at)}."
+    if verdict.replaced_at is some(at) { " Sent on {locale.moment_date(at)}." }
+  </p>
 }

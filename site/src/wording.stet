@@ -1,4 +1,5 @@
 // How figures are put into words.
+import ../../src/delivery { Reason }
 
 pub fn seed_count(seeds: Int) -> Text { seeds.with_noun("seed", "seeds") }
 
@@ -15,6 +16,13 @@ pub fn share(seedlings: Int?, seeds: Int) -> Text { percent(per_mille(seedlings,
 
 pub fn percent(tenths: Int?) -> Text {
   if tenths is some(known) { "{known / 10}.{known % 10}%" } else { "–" }
+}
+
+pub table reason_text(reason: Reason) -> Str {
+  :recount        => "Please count again."
+  :too_early      => "It's too early to count."
+  :wrong_delivery => "This may be another batch's count."
+  :call_us        => "Please get in touch with the garden."
 }
 
 expect share(8_499, 10_000) == "84.9%"

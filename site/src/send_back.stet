@@ -1,0 +1,30 @@
+// Sending a claim back to its buyer, with a reason.
+import calls
+import ../../src/delivery { Reason }
+import ../../src/shown { Figures }
+import ../../src/verdicts
+import ./forms { FormButtons, FormDialog }
+import ./wording { reason_text }
+
+pub view SendBackButton(figures: Figures) {
+  live decision = calls.deciding_on(figures)
+  var is_asking = false
+
+  <button on.click={@is_asking = true}>"Send back"</button>
+  if @is_asking {
+    <FormDialog title="Send the claim back" on.close={@is_asking = false}>
+      <form on.submit={await Server.verdicts.send_back(@decision.seen, form)}>
+        <p>"Nothing is granted, and the buyer can correct their count and claim again."</p>
+        <fieldset>
+          <legend>"What should we tell them?"</legend>
+          for reason in Reason.all key reason {
+            <label>
+              <input type="radio" name="reason" value={reason} required/>{reason_text(reason)}
+            </label>
+          }
+        </fieldset>
+        <FormButtons submit="Send it back" on.cancel={@is_asking = false}/>
+      </form>
+    </FormDialog>
+  }
+}
