@@ -75,8 +75,10 @@ pub fn delivery_for_manager(db: State, user: User, id: DeliveryId) -> Delivery {
   delivery(db, user, id)
 }
 
-pub fn own_deliveries(db: State, user: User) -> List<DeliveryId> {
-  db.deliveries_to(db.buyers.get(user.id) else return [])
+// Returns none for the garden's staff, who have no nursery of their own.
+pub fn own_deliveries(db: State, user: User) -> List<DeliveryId>? {
+  if roles.is_staff(user.role) { return none }
+  db.deliveries_to(db.buyers.get(user.id) else return some([]))
 }
 
 // The oldest event is first.

@@ -54,7 +54,7 @@ fn set_up_users(name: Str) -> Customer {
       "/_calls/batches/*",
       "/_calls/nurseries/*",
       "/_calls/verdicts/*",
-      "/_calls/deliveries/* except /_calls/deliveries/one /_calls/deliveries/mine",
+      "/_calls/deliveries/* except /_calls/deliveries/one",
     ],
     refused: [(signed_out, "/_calls/account/me"), (clerk, only_for_managers)],
     leavers: [(leaver, manager.new_call(Server.people.set_disabled(leaver_id, true)))],

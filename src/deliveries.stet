@@ -24,11 +24,6 @@ export query one(user: User, db: State, id: DeliveryId) -> DeliveryPage {
   DeliveryPage { delivery, history }
 }
 
-// A buyer's own deliveries.
-export query mine(user: User, db: State) -> List<ShownDelivery> {
-  shown.several(db, user, access.own_deliveries(db, user))
-}
-
 export query of_batch(user: User, db: State, batch_id: Text) -> List<ShownDelivery> {
   access.check_staff(user)
   shown.several(db, user, db.deliveries_of_batch(batch_id))

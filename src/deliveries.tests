@@ -70,7 +70,7 @@ test "a buyer sees their own delivery, and another's is as if it didn't exist" w
     (ann, bo) = (garden.sell("ann", 1_001), garden.sell("bo", 777))
     tab = ann.client.open_tab("/")
     expect tab.texts(css("tbody td:nth-child(-n+3)")) == ["SG-1", "Jan 4, 2027", "1,001"]
-    tab.click("SG-1")
+    tab.click(css("tbody a"))
     expect tab.texts(css(".stats > :nth-child(-n+2) dd")) == ["1,001", "851", "85%"]
     expect not tab.is_visible("Correct")
 

@@ -7,6 +7,7 @@ import ./batches
 import ./claims
 import ./counts
 import ./deliveries
+import ./home
 import ./nurseries
 import ./people
 import ./reset
@@ -27,6 +28,7 @@ pub fn add(edit router: backend.Router) {
   claims.add_routes(edit router)
   counts.add_routes(edit router)
   deliveries.add_routes(edit router)
+  home.add_routes(edit router)
   nurseries.add_routes(edit router)
   people.add_routes(edit router)
   reset.add_routes(edit router)

@@ -3,7 +3,7 @@ import time
 import server/backend { User }
 import ../share/guarantee { Award, Guarantee, Seedlings, Seeds, reports_needed }
 import ./access
-import ./delivery { Delivery, DeliveryId }
+import ./delivery { Delivery, DeliveryId, DeliveryKey }
 import ./state { State }
 
 // The numbers that a decision about a delivery rests on. A screen may be out of date, so the page
@@ -65,6 +65,10 @@ pub fn one(db: State, user: User, id: DeliveryId) -> ShownDelivery {
       replaced_at: saved.replaced_at,
     }),
   }
+}
+
+pub fn in_order(db: State, user: User, keys: [DeliveryKey]) -> List<ShownDelivery> {
+  keys.map(key => one(db, user, DeliveryId(key)))
 }
 
 // The one that was sent last comes first.

@@ -1,5 +1,6 @@
 // What the server saves, and the rules that it follows. Rows are held in memory, and each change is
 // synced to a log on disk before the reply is sent.
+import time
 import unicode
 import server/members
 import server/private_rows { Private }
@@ -40,12 +41,23 @@ pub NurseryIndexes is store.Indexes<Text, Private<Nursery>> {
   }
 }
 
-pub data DeliveryIndexes { nursery: store.Index<Text>, counted_batch: store.Index<Text> }
+pub data DeliveryIndexes {
+  nursery: store.Index<Text>,
+  counted_batch: store.Index<Text>,
+  uncounted: store.Index<time.Date>,  // by when it was sent
+  claimed: store.Index<Moment>,
+  unsettled: store.Index<Moment>,  // It has been claimed for, and no replacements have been sent.
+}
 
 pub DeliveryIndexes is store.Indexes<DeliveryKey, Private<Delivery>> {
   fn add_keys(edit self, key: DeliveryKey, stored: Private<Delivery>) {
     @nursery.add(stored.owner)
-    if stored.read_for_index(@counted_batch).seedlings is not none { @counted_batch.add(key.0) }
+    Delivery { sent_on, seedlings, claimed_at, replaced_at, .. } =
+      copy stored.read_for_index(@nursery)
+    if seedlings is none { @uncounted.add(sent_on) } else { @counted_batch.add(key.0) }
+    at = claimed_at else return
+    @claimed.add(at)
+    if replaced_at is none { @unsettled.add(at) }
   }
 }
 

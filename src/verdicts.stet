@@ -5,7 +5,7 @@ import ./access
 import ./comparison { Comparison }
 import ./delivery { DeliveryId, Reason }
 import ./shown
-import ./shown { Figures }
+import ./shown { Figures, ShownDelivery }
 import ./state { State }
 
 // All that a manager goes by when they confirm a claim.
@@ -15,6 +15,12 @@ pub data NurseryResult { key nursery_id: Text, name: Text, seeds: Int, seedlings
 
 // `results` are the other nurseries' counts that the proposal adds up.
 pub data Review { proposal: Proposal, results: List<NurseryResult> }
+
+// The newest claim is first.
+export query claims(user: User, db: State) -> List<ShownDelivery> {
+  access.check_staff(user)
+  shown.in_order(db, user, db.deliveries.all_by(it => it.claimed).reversed().keys())
+}
 
 // Once a claim is confirmed, this gives the counts as they were then.
 export query review(user: User, db: State, id: DeliveryId) -> Review {

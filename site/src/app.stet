@@ -6,6 +6,7 @@ import ./layout { Layout, Welcome }
 import ./account_screen
 import ./batch_screen
 import ./batches_screen
+import ./claims_screen
 import ./delivery_screen
 import ./home_screen
 import ./nurseries_screen

@@ -41,7 +41,7 @@ view BatchScreen(id: Text) at "/batches/{id}" in Shell {
     <h2>"Deliveries"</h2>
     <DeliveryTable
       deliveries={@sent}
-      naming={:nursery}
+      listing={:of_batch}
       empty="None of this batch has been sent yet."
     />
   </section>

@@ -8,8 +8,8 @@ import ../../src/shown { ShownDelivery, Status }
 import ./status { StatusBadge, status_label }
 import ./wording { per_mille, percent }
 
-// What tells one row from another: a batch's page names the nurseries, and the other way round.
-pub type Naming = batch | nursery
+// What the table lists, which decides its columns.
+pub type Listing = of_batch | of_nursery | claims | uncounted
 
 data DeliveryRow {
   id: DeliveryId,
@@ -18,6 +18,8 @@ data DeliveryRow {
   sent_on: time.Date,
   seeds: Int,
   came_up: Int?,
+  shortfall: Int,
+  granted: Int?,
   status: Status,
 }
 
@@ -32,30 +34,31 @@ fn DeliveryRow.new(delivery: ShownDelivery) -> DeliveryRow {
     sent_on: delivery.sent_on,
     seeds: figures.seeds,
     came_up: per_mille(figures.seedlings, figures.seeds),
+    shortfall: delivery.shortfall,
+    granted: delivery.verdict?.seeds,
     status: delivery.status,
   }
 }
 
 pub fn address_of(id: DeliveryId) -> Href { "/deliveries/{id.batch}/{id.nursery}" }
 
-fn columns_for(naming: Naming) -> List<Column> {
-  [
-    if naming is :batch { column("batch", "Batch") } else { column("nursery", "Nursery") },
-    column("sent_on", "Sent"),
-    column("seeds", "Seeds"),
-    column("came_up", "Came up", searchable: false),
-    column(
-      "status",
-      "Status",
-      options: Status.all.map(it => FilterOption { value: it.name, label: status_label(it) }),
-      cell_class: "card-top",
-      searchable: false,
-    ),
-  ]
+fn columns_for(listing: Listing) -> List<Column> {
+  (batch, nursery) = (column("batch", "Batch"), column("nursery", "Nursery"))
+  (sent, seeds) = (column("sent_on", "Sent"), column("seeds", "Seeds"))
+  came_up = column("came_up", "Came up", searchable: false)
+  granted = column("granted", "Granted")
+  options = Status.all.map(it => FilterOption { value: it.name, label: status_label(it) })
+  status = column("status", "Status", options: options, cell_class: "card-top", searchable: false)
+  match listing {
+    :of_batch => [nursery, sent, seeds, came_up, granted, status]
+    :of_nursery => [batch, sent, seeds, came_up, granted, status]
+    :claims => [nursery, batch, came_up, column("shortfall", "Shortfall"), granted, status]
+    :uncounted => [nursery, batch, sent, seeds]
+  }
 }
 
-pub view DeliveryTable(deliveries: List<ShownDelivery>, naming: Naming, empty: Str) {
-  live columns = columns_for(naming)
+pub view DeliveryTable(deliveries: List<ShownDelivery>, listing: Listing, empty: Str) {
+  live columns = columns_for(listing)
   live table = data_table.table(
     deliveries.map(it => DeliveryRow(it)),
     row => "{row.id.batch}/{row.id.nursery}",
@@ -68,16 +71,26 @@ pub view DeliveryTable(deliveries: List<ShownDelivery>, naming: Naming, empty: S
   }
   <DataTable table={@table} label="Deliveries">
     view cell(row, field) {
-      match field {
-        "batch" | "nursery" => <a class="row-link" href={address_of(row.id)}>
-          {@table.cell_text(row, field)}
-        </a>
-        "sent_on" => "{locale.date(row.sent_on)}"
-        "seeds" => "{row.seeds.with_commas()}"
-        "came_up" => "{percent(row.came_up)}"
-        "status" => <StatusBadge status={row.status}/>
-        else => "{@table.cell_text(row, field)}"
+      if field == @columns[0].field {
+        <a class="row-link" href={address_of(row.id)}>{cell_text(row, field)}</a>
+      } else if field == "status" {
+        <StatusBadge status={row.status}/>
+      } else {
+        {cell_text(row, field)}
       }
     }
   </DataTable>
+}
+
+fn cell_text(row: DeliveryRow, field: Str) -> Text {
+  match field {
+    "batch" => row.batch
+    "nursery" => row.nursery
+    "sent_on" => locale.date(row.sent_on)
+    "seeds" => row.seeds.with_commas()
+    "came_up" => percent(row.came_up)
+    "shortfall" => row.shortfall.with_commas()
+    "granted" => row.granted?.with_commas() else "–"
+    else => panic("every column is listed here")
+  }
 }

@@ -1,19 +1,19 @@
-// The first screen.
+// The first screen, which is the garden's overview or a buyer's deliveries.
 import ../../src/account
-import ../../src/deliveries
-import ./delivery_table { DeliveryTable }
+import ../../src/home
+import ./buyer_home { BuyerHome }
+import ./garden_home { GardenHome }
 import ./layout { Shell }
 
 view HomeScreen() at "/" in Shell {
   live me = await Server.account.me()
-  live mine = await Server.deliveries.mine()
+  live first_page = await Server.home.get()
 
-  <h1>{@me.nursery else "Welcome, {@me.name}"}</h1>
-  if @me.role is :buyer {
-    <DeliveryTable
-      deliveries={@mine}
-      naming={:batch}
-      empty="The garden hasn't recorded a delivery to you yet."
+  match @first_page {
+    :garden(overview) => <GardenHome overview={overview}/>
+    :nursery(deliveries) => <BuyerHome
+      nursery={@me.nursery else "Your nursery"}
+      deliveries={deliveries}
     />
   }
 }

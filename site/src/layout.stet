@@ -34,7 +34,12 @@ pub view Shell(children: view()) in Layout {
     <header>
       <a class="brand" href="/"><Icon name={icons.sprout}/>"Seed or Nursery"</a>
       <nav>
-        if @me.role is not :buyer {
+        if @me.role is :buyer {
+          <NavLink section="" icon={icons.package}>"Deliveries"</NavLink>
+          <NavLink section="account" icon={icons.user}>"Account"</NavLink>
+        } else {
+          <NavLink section="" icon={icons.gauge}>"Overview"</NavLink>
+          <NavLink section="claims" icon={icons.scale}>"Claims"</NavLink>
           <NavLink section="batches" icon={icons.boxes}>"Batches"</NavLink>
           <NavLink section="nurseries" icon={icons.tree_palm}>"Nurseries"</NavLink>
           <NavLink section="people" icon={icons.users}>"People"</NavLink>

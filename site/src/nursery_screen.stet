@@ -27,7 +27,7 @@ view NurseryScreen(id: Text) at "/nurseries/{id}" in Shell {
     <h2>"Deliveries"</h2>
     <DeliveryTable
       deliveries={@sent}
-      naming={:batch}
+      listing={:of_nursery}
       empty="Nothing has been sent here yet. Open a batch to record a delivery."
     />
   </section>

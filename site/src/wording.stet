@@ -1,5 +1,6 @@
 // How figures are put into words.
 import ../../src/delivery { Reason }
+import ../../src/shown { ShownDelivery }
 
 pub fn seed_count(seeds: Int) -> Text { seeds.with_noun("seed", "seeds") }
 
@@ -16,6 +17,11 @@ pub fn share(seedlings: Int?, seeds: Int) -> Text { percent(per_mille(seedlings,
 
 pub fn percent(tenths: Int?) -> Text {
   if tenths is some(known) { "{known / 10}.{known % 10}%" } else { "–" }
+}
+
+// Those that have been granted, and not yet sent.
+pub fn seeds_still_owed(deliveries: [ShownDelivery]) -> Int {
+  deliveries.filter(it => it.status is :owed).sum(it => it.verdict?.seeds else 0)
 }
 
 pub table reason_text(reason: Reason) -> Str {

@@ -1,0 +1,79 @@
+// The garden's unfinished work.
+import ../../src/home { Overview }
+import ../../src/shown { ShownDelivery }
+import ./delivery_table { DeliveryTable }
+import ./wording { seed_count, seedling_count, seeds_still_owed, share }
+import ./work_list { WorkList }
+
+pub view GardenHome(overview: Overview) {
+  <title>"Overview"</title>
+  <header>
+    <hgroup><h1>"Overview"</h1><p>"Claims to decide, seed to send and counts to chase."</p></hgroup>
+  </header>
+  <dl class="stats">
+    <div><dt>"Claims to confirm"</dt><dd>{overview.ready.size}</dd></div>
+    <div><dt>"Claims waiting"</dt><dd>{overview.waiting.size}</dd></div>
+    <div><dt>"Seeds owed"</dt><dd>{seeds_still_owed(overview.owed).with_commas()}</dd></div>
+    <div><dt>"Counts to come"</dt><dd>{overview.uncounted.size}</dd></div>
+  </dl>
+  <div class="columns">
+    <WorkList
+      id="ready"
+      title="Ready to confirm"
+      empty="No claim needs a verdict."
+      deliveries={overview.ready}
+    >
+      view summary(it) {
+        <Summary
+          delivery={it}
+          detail="{share(it.figures.seedlings, it.figures.seeds)} came up, {seedling_count(it.shortfall)} short"
+        />
+      }
+    </WorkList>
+    <WorkList
+      id="waiting"
+      title="Waiting for reports"
+      empty="No claim is held up."
+      deliveries={overview.waiting}
+    >
+      view summary(it) {
+        <Summary delivery={it} detail={hold_up(it, overview.uncounted)}/>
+      }
+    </WorkList>
+    <WorkList
+      id="owed"
+      title="Replacements to send"
+      empty="No seed is owed."
+      deliveries={overview.owed}
+    >
+      view summary(it) {
+        <Summary delivery={it} detail="{seed_count(it.verdict?.seeds else 0)} of {it.variety}"/>
+      }
+    </WorkList>
+  </div>
+  <section>
+    <h2>"Counts to come"</h2>
+    <DeliveryTable
+      deliveries={overview.uncounted}
+      listing={:uncounted}
+      empty="No count is awaited. To record a delivery, open its batch under Batches."
+    />
+  </section>
+}
+
+view Summary(delivery: ShownDelivery, detail: Str) {
+  <b>{delivery.nursery_name}</b>
+  <small>"{delivery.batch_code} · {detail}"</small>
+}
+
+// Says whose count a waiting claim needs.
+fn hold_up(waiting: ShownDelivery, uncounted: [ShownDelivery]) -> Text {
+  names = uncounted
+    .filter(it => it.figures.id.batch == waiting.figures.id.batch)
+    .map(it => it.nursery_name)
+  if names.is_empty() {
+    "sent to too few nurseries to compare"
+  } else {
+    "no count from {names.join(", ")}"
+  }
+}

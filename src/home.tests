@@ -1,0 +1,97 @@
+import test_tabs { css }
+import server/scenarios
+import ./account { joined, signed_in }
+import ./batches { add_batch }
+import ./deliveries { send_seeds }
+import ./helpers { Buyer, Garden, garden_with_claim }
+import ./main { play }
+import ./verdicts
+
+with scenarios
+
+// Sends a buyer another batch, and returns them with that delivery.
+fn resell(
+  garden: Garden,
+  buyer: Buyer,
+  batch: Str,
+  seeds: Int,
+  sent_on: Str = "2027-02-01",
+) -> Buyer {
+  Buyer { ..buyer, id: send_seeds(garden.manager, batch, buyer.id.nursery, seeds, sent_on) }
+}
+
+// On SG-1, Ann is owed 151 seeds, Bo's 350 have been sent, and Cy's claim is ready to confirm. On
+// SG-2, Ann's claim waits for Bo and Cy. On SG-3, Ann is short and hasn't claimed.
+fn busy_garden() -> (Garden, Buyer, Buyer) {
+  (garden, ann, bo, cy) = garden_with_claim(bo: 500, cy: 620)
+  bo.claims()
+  cy.claims()
+  garden.confirm(ann.id)
+  garden.confirm(bo.id)
+  garden.manager.send(Server.verdicts.mark_replaced(bo.id))
+
+  second = add_batch(garden.manager, "SG-2", guarantee: 90)
+  anns_second = resell(garden, ann, second, 2_000)
+  _ = (resell(garden, bo, second, 300), resell(garden, cy, second, 400, "2027-01-20"))
+  anns_second.reports(1_700)
+  anns_second.claims()
+  resell(garden, ann, add_batch(garden.manager, "SG-3"), 100, "2027-02-10").reports(80)
+  (garden, ann, bo)
+}
+
+test "the garden's overview and its register of claims" with test_tabs {
+  play(() => {
+    tab = busy_garden().0.manager.open_tab("/")
+    expect tab.texts(css(".stats dd")) == ["1", "1", "151", "2"]
+    expect tab.texts(css("#ready b, #ready small"))
+      == ["cy's nursery", "SG-1 · 62.0% came up, 230 seedlings short"]
+    expect tab.texts(css("#waiting small")) == ["SG-2 · no count from cy's nursery, bo's nursery"]
+    expect tab.texts(css("#owed b, #owed small"))
+      == ["ann's nursery", "SG-1 · 151 seeds of Deli × AVROS"]
+    expect tab.texts(css("tbody td")) == [
+      "cy's nursery", "SG-2", "Jan 20, 2027", "400", "bo's nursery", "SG-2", "Feb 1, 2027", "300",
+    ]
+
+    tab.click("Claims")
+    expect tab.texts(css("tbody td")).chunks(6).map(row => row.join(" | ")) == [
+      "ann's nursery | SG-2 | 85.0% | 100 | – | Waiting for reports",
+      "cy's nursery | SG-1 | 62.0% | 230 | – | With the manager",
+      "bo's nursery | SG-1 | 50.0% | 350 | 350 | Replaced",
+      "ann's nursery | SG-1 | 69.9% | 151 | 151 | Seeds owed",
+    ]
+
+    tab.click("Nurseries")
+    expect tab.texts(css("tbody tr:first-child td"))
+      == ["ann's nursery", "", "3 of 3", "3,100", "79.9%"]
+  })
+}
+
+test "a buyer's first page has what they're owed, and what's left to do" with test_tabs {
+  play(() => {
+    (_, ann, bo) = busy_garden()
+    tab = ann.client.open_tab("/")
+    expect tab.texts(css(".stats dd")) == ["151", "1", "0"]
+    expect tab.texts(css("#to-claim b, #to-claim small"))
+      == ["SG-3", "5 seedlings short of the guarantee"]
+    expect tab.texts(css("tbody .badge"))
+      == ["Below guarantee", "Waiting for reports", "Seeds owed"]
+
+    other = bo.client.open_tab("/")
+    expect other.texts(css(".stats dd")) == ["0", "0", "1"]
+    expect other.texts(css("#to-count b, #to-count small"))
+      == ["SG-2", "300 seeds, sent Feb 1, 2027"]
+    other.visit("/claims")
+    expect other.is_visible("That's only for the seed garden's staff.")
+  })
+}
+
+test "a new garden and a new buyer are told that there's nothing yet" with test_tabs {
+  play(() => {
+    office = signed_in("manager").open_tab("/")
+    expect office.texts(css(".stats dd")) == ["0", "0", "0", "0"]
+      and office.is_visible("No claim needs a verdict.")
+    expect joined("ann")
+      .open_tab("/")
+      .is_visible("The garden hasn't recorded a delivery to you yet.")
+  })
+}
