@@ -9,8 +9,19 @@
 .me > a { display: flex; align-items: center; gap: 0.5rem; min-width: 0; color: inherit; text-decoration: none }
 h1 a { color: inherit; text-decoration-color: var(--border) }
 .short-form { max-width: 28rem }
+form > p { margin-block: 0 }
+.next-step { --gap: 0.875rem }
+.next-step > p { max-width: 40rem }
+.next-step .count-form input { max-width: 14rem }
+.count-correction { padding-top: 0.875rem; border-top: 1px solid var(--border) }
+.form-dialog [role=combobox] { width: 100% }
 .form-dialog { width: 28rem }
 .form-dialog > h2 { margin-bottom: 1rem }
+
+/* Three figures fit side by side on a phone. */
+@media (max-width: 40rem) {
+  .stats:has(> :nth-child(3):last-child) { grid-template-columns: repeat(3, auto); column-gap: 1rem }
+}
 
 /* Signing in */
 .welcome { display: grid; min-height: 100dvh; align-content: start }

@@ -1,5 +1,5 @@
 import test_tabs { css }
-import server/scenarios
+import server/scenarios { wait }
 import ./account { joined, signed_in }
 import ./batches { add_batch }
 import ./deliveries { send_seeds }
@@ -43,11 +43,10 @@ test "the garden's overview and its register of claims" with test_tabs {
   play(() => {
     tab = busy_garden().0.manager.open_tab("/")
     expect tab.texts(css(".stats dd")) == ["1", "1", "151", "2"]
-    expect tab.texts(css("#ready b, #ready small"))
-      == ["cy's nursery", "SG-1 · 62.0% came up, 230 seedlings short"]
-    expect tab.texts(css("#waiting small")) == ["SG-2 · no count from cy's nursery, bo's nursery"]
-    expect tab.texts(css("#owed b, #owed small"))
-      == ["ann's nursery", "SG-1 · 151 seeds of Deli × AVROS"]
+    expect tab.texts(css("#ready b, #ready small")) == ["cy's nursery", "62.0% came up, 230 short"]
+    expect tab.texts(css("#waiting span span")) == ["SG-2 · Deli × AVROS"]
+    expect tab.texts(css("#waiting small")) == ["No count from cy's nursery, bo's nursery"]
+    expect tab.texts(css("#owed b, #owed small")) == ["ann's nursery", "151 seeds owed"]
     expect tab.texts(css("tbody td")) == [
       "cy's nursery", "SG-2", "Jan 20, 2027", "400", "bo's nursery", "SG-2", "Feb 1, 2027", "300",
     ]
@@ -93,5 +92,20 @@ test "a new garden and a new buyer are told that there's nothing yet" with test_
     expect joined("ann")
       .open_tab("/")
       .is_visible("The garden hasn't recorded a delivery to you yet.")
+  })
+}
+
+test "a long list of deliveries can be searched" with test_tabs {
+  play(() => {
+    garden = Garden()
+    ann = garden.sell("ann")
+    for number in 20..30 {
+      _ = resell(garden, ann, add_batch(garden.manager, "DP-{number}"), 100)
+    }
+
+    tab = ann.client.open_tab("/")
+    tab.type(css("input[type=search]"), "dp-27")
+    wait(1s)
+    expect tab.texts(css("tbody a")) == ["DP-27"]
   })
 }

@@ -11,7 +11,7 @@ import ./wording { reason_text, seed_count, seedling_count }
 pub view BuyerSteps(delivery: ShownDelivery, last_step: Step?) {
   if last_step is some(:sent_back(reason)) {
     <p class="alert warning">
-      "The garden sent your claim back. {reason_text(reason)} You can then claim again."
+      "The garden sent your claim back. {reason_text(reason)} You can claim again."
     </p>
   }
   <section class="card stack next-step">
@@ -21,7 +21,9 @@ pub view BuyerSteps(delivery: ShownDelivery, last_step: Step?) {
         <p>
           "Count once the seed has had time to come up. Please report good results too, since every claim on a batch is decided by the other nurseries' counts. No other buyer sees yours."
         </p>
-        <CountForm figures={delivery.figures}/>
+        <CountForm figures={delivery.figures}>
+          <button class="primary">"Report count"</button>
+        </CountForm>
       }
       :met => {
         <h2>"This delivery met the guarantee"</h2>
@@ -83,6 +85,7 @@ view OpenClaim(delivery: ShownDelivery) {
 
 // Both verdicts that a claim can get. Nothing here says which is likelier.
 view Outcomes(delivery: ShownDelivery) {
+  <p>"Once it's confirmed, a claim gets you one of these:"</p>
   <ul class="outcomes">
     <li>
       <strong>{seed_count(seeds_owed(delivery.shortfall, :full))}</strong>

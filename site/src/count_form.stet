@@ -3,10 +3,11 @@ import calls
 import ../../share/guarantee { Seedlings, shortfall }
 import ../../src/counts
 import ../../src/shown { Figures }
-import ./forms { Field, FormDialog }
+import ./forms { Field, FormButtons, FormDialog }
 import ./wording { seedling_count, share }
 
-pub view CountForm(figures: Figures, on.done) {
+// `children` are the form's buttons.
+pub view CountForm(figures: Figures, on.done, children: view()) {
   live decision = calls.deciding_on(figures)
   var typed: Seedlings? = none
 
@@ -26,7 +27,7 @@ pub view CountForm(figures: Figures, on.done) {
       required
     />
     <p class="muted preview" role="status">{preview(figures, @typed)}</p>
-    <button class="primary">"Report count"</button>
+    children()
   </form>
 }
 
@@ -49,7 +50,7 @@ pub view CountCorrection(figures: Figures) {
   live decision = calls.deciding_on(figures)
   var is_correcting = false
 
-  <div class="row">
+  <div class="row count-correction">
     <button on.click={@is_correcting = true}>"Correct the count"</button>
     <button class="ghost" on.click={await Server.counts.take_back(@decision.seen)}>
       "Take the count back"
@@ -57,7 +58,9 @@ pub view CountCorrection(figures: Figures) {
   </div>
   if @is_correcting {
     <FormDialog title="Correct your count" on.close={@is_correcting = false}>
-      <CountForm figures={figures} on.done={@is_correcting = false}/>
+      <CountForm figures={figures} on.done={@is_correcting = false}>
+        <FormButtons submit="Report count" on.cancel={@is_correcting = false}/>
+      </CountForm>
     </FormDialog>
   }
 }

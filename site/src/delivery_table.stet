@@ -2,7 +2,7 @@
 import fields
 import locale
 import time
-import extra/data_table { Column, DataTable, FilterOption, column }
+import extra/data_table { Column, FilterOption, column }
 import ../../src/delivery { DeliveryId }
 import ../../src/shown { ShownDelivery, Status }
 import ./status { StatusBadge, status_label }
@@ -65,11 +65,15 @@ pub view DeliveryTable(deliveries: List<ShownDelivery>, listing: Listing, empty:
     @columns,
   )
 
+  // A few rows need no search or pages, unless a search is already hiding some.
+  live has_controls = deliveries.size > 10 or @table.total != deliveries.size
+
   if deliveries.is_empty() {
     <p class="empty">{empty}</p>
     return
   }
-  <DataTable table={@table} label="Deliveries">
+  if @has_controls { <data_table.Toolbar table={@table}/> }
+  <data_table.Table table={@table} label="Deliveries">
     view cell(row, field) {
       if field == @columns[0].field {
         <a class="row-link" href={address_of(row.id)}>{cell_text(row, field)}</a>
@@ -79,7 +83,8 @@ pub view DeliveryTable(deliveries: List<ShownDelivery>, listing: Listing, empty:
         {cell_text(row, field)}
       }
     }
-  </DataTable>
+  </data_table.Table>
+  if @has_controls { <data_table.Footer table={@table}/> }
 }
 
 fn cell_text(row: DeliveryRow, field: Str) -> Text {

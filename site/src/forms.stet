@@ -44,6 +44,7 @@ pub view NurseryPicker(label: Str, except: List<Text> = []) {
       {label}
       <combobox.SearchableSelect
         name="nursery_id"
+        placeholder="Type part of its name"
         options={@options}
         mode={:auto_highlight}
         no_options="No such nursery. Add it under Nurseries first."

@@ -2,7 +2,7 @@
 import ../../src/home { Overview }
 import ../../src/shown { ShownDelivery }
 import ./delivery_table { DeliveryTable }
-import ./wording { seed_count, seedling_count, seeds_still_owed, share }
+import ./wording { seed_count, seeds_still_owed, share }
 import ./work_list { WorkList }
 
 pub view GardenHome(overview: Overview) {
@@ -26,7 +26,7 @@ pub view GardenHome(overview: Overview) {
       view summary(it) {
         <Summary
           delivery={it}
-          detail="{share(it.figures.seedlings, it.figures.seeds)} came up, {seedling_count(it.shortfall)} short"
+          detail="{share(it.figures.seedlings, it.figures.seeds)} came up, {it.shortfall.with_commas()} short"
         />
       }
     </WorkList>
@@ -47,7 +47,7 @@ pub view GardenHome(overview: Overview) {
       deliveries={overview.owed}
     >
       view summary(it) {
-        <Summary delivery={it} detail="{seed_count(it.verdict?.seeds else 0)} of {it.variety}"/>
+        <Summary delivery={it} detail="{seed_count(it.verdict?.seeds else 0)} owed"/>
       }
     </WorkList>
   </div>
@@ -63,7 +63,8 @@ pub view GardenHome(overview: Overview) {
 
 view Summary(delivery: ShownDelivery, detail: Str) {
   <b>{delivery.nursery_name}</b>
-  <small>"{delivery.batch_code} · {detail}"</small>
+  <span>"{delivery.batch_code} · {delivery.variety}"</span>
+  <small>{detail}</small>
 }
 
 // Says whose count a waiting claim needs.
@@ -72,8 +73,8 @@ fn hold_up(waiting: ShownDelivery, uncounted: [ShownDelivery]) -> Text {
     .filter(it => it.figures.id.batch == waiting.figures.id.batch)
     .map(it => it.nursery_name)
   if names.is_empty() {
-    "sent to too few nurseries to compare"
+    "Sent to too few nurseries to compare"
   } else {
-    "no count from {names.join(", ")}"
+    "No count from {names.join(", ")}"
   }
 }

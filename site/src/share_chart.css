@@ -2,7 +2,7 @@
 figcaption { grid-column: 2; margin: 0; color: var(--muted-foreground); font-size: 0.8125rem }
 figcaption span { display: block; min-width: max-content; text-align: end }
 
-.result { display: grid; grid-column: 1 / -1; grid-template-columns: subgrid; align-items: center; --bar: var(--success-mark); --height: 1.25rem }
+.result { display: grid; grid-column: 1 / -1; grid-template-columns: subgrid; align-items: center; --bar: #54984f; --height: 1.25rem }
 .below { --bar: #d9652b }
 .minor { --height: 0.5rem; color: var(--muted-foreground) }
 .name { font-weight: 600; overflow-wrap: anywhere }
