@@ -1,15 +1,24 @@
+import calls { Edit, Seen }
 import server/access_test { Customer }
-import server/scenarios { anonymous }
+import server/scenarios { TestClient, anonymous }
 import server/two_worlds
 import ./account { joined, signed_in }
-import ./batches { add_batch }
-import ./helpers { Garden }
+import ./batches { BatchDetails, add_batch }
+import ./claims
+import ./counts
+import ./deliveries { Sending, day, send_seeds }
+import ./helpers { Buyer, Garden, garden_with_claim }
 import ./main { play }
+import ./nurseries { NurseryDetails }
 import ./people { invited }
+import ./shown { Figures }
+import ./verdicts { Proposal }
 
-// This fails if a user can see or change what's another's, or use what's only for staff. It finds
-// each export by itself.
-test "each route keeps users apart" with scenarios {
+with scenarios
+
+// This fails if a buyer can see or change what's another nursery's, or use what's only for staff.
+// It finds each export by itself.
+test "each route keeps nurseries apart" {
   set_time_limit(5m)
   access_test.run(play, set_up_users, [
     :shared("/_calls/account/join"),
@@ -17,38 +26,24 @@ test "each route keeps users apart" with scenarios {
   ])
 }
 
-// The test above lets a `:shared` route send anything. This one plays a scene twice, changing only
-// a secret, and fails if any route then sends an outsider something different.
-test "only staff can tell what a member's email address is" with scenarios {
-  set_time_limit(5m)
-  two_worlds.run(play, worlds => {
-    (manager, (bo, _)) = (signed_in("manager"), invited("bo"))
-    _ = worlds.secretly_either(
-      owner: manager,
-      outsiders: [bo, anonymous()],
-      () => manager.post_call(Server.people.invite(:clerk, none, "Ann", "ann@example.com")),
-      () => manager.post_call(Server.people.invite(:clerk, none, "Ann", "amy@example.com")),
-    )
-  })
-}
-
 // List what a lower role may use after `except`, so that a route that's added later is refused too.
 const only_for_managers = """
-  /_calls/people/* except /_calls/people/list /_calls/people/invite /_calls/people/withdraw
-  /_calls/people/set_disabled
+  /_calls/people/* /_calls/verdicts/* except /_calls/people/list /_calls/people/invite
+  /_calls/people/withdraw /_calls/people/set_disabled /_calls/verdicts/claims
+  /_calls/verdicts/review /_calls/verdicts/mark_replaced
   """
 
-// This is called for each of two users, on one server. If the test can't make an export work, it
-// prints a line to add here, and a release waits for that.
+// This is called for each of two nurseries, on one server. If the test can't make an export work,
+// it prints a line to add here, and a release waits for that.
 fn set_up_users(name: Str) -> Customer {
   (signed_out, manager) = (joined("old-{name}"), signed_in("manager"))
-  buyer = Garden { manager, batch: add_batch(manager, "batch-{name}") }.sell(name)
   expect signed_out.post("/_calls/sign_out", "").status() == 204
   ((clerk, _), (leaver, leaver_id)) =
     (invited("clerk-{name}", :clerk), invited("left-{name}", :clerk))
+  buyer = buyer_at_each_stage(Garden { manager, batch: add_batch(manager, "batch-{name}") }, name)
   Customer {
     people: [buyer.client],
-    staff: [copy manager, copy clerk],  // They may see every user's data.
+    staff: [copy manager, copy clerk],  // They may see every nursery's data.
     staff_only: [
       "/_calls/people/*",
       "/_calls/batches/*",
@@ -58,5 +53,119 @@ fn set_up_users(name: Str) -> Customer {
     ],
     refused: [(signed_out, "/_calls/account/me"), (clerk, only_for_managers)],
     leavers: [(leaver, manager.new_call(Server.people.set_disabled(leaver_id, true)))],
+  }
+}
+
+// They have a claim that's ready to confirm, a delivery that's short and one to count.
+fn buyer_at_each_stage(garden: Garden, name: Str) -> Buyer {
+  (manager, buyer) = (garden.manager, garden.sell(name))
+  buyer.reports(700)
+  buyer.claims()
+  buyer.client.send(Server.claims.withdraw(buyer.id))
+  buyer.claims()
+  for other in ["first", "second"] { garden.sell("{other}-{name}").reports(900) }
+
+  for code in ["short", "uncounted"] {
+    id = send_seeds(manager, add_batch(manager, "{code}-{name}"), buyer.id.nursery, 500)
+    if code == "short" { Buyer { ..buyer, id }.reports(100) }
+  }
+
+  _ = add_batch(manager, "unsent-{name}")
+  buyer
+}
+
+// ## Secrets
+// Each of these plays a scene twice, changing only a secret, and fails if any route then sends an
+// outsider something different.
+
+test "a buyer can't tell another nursery's count, even if it turns their proposal round" {
+  set_time_limit(5m)
+  two_worlds.run(play, worlds => {
+    (garden, ann, bo, cy) = garden_with_claim(bo: 850, cy: 850)
+    (seen, proposal) = (bo.seen(), garden.proposal(ann.id))
+    _ = worlds.secretly_either(
+      owner: bo.client,
+      outsiders: [ann.client, cy.client, anonymous()],
+      () => bo.client.post_call(Server.counts.report(seen, 100)),
+      () => bo.client.post_call(Server.counts.report(seen, 990)),
+    )
+
+    guess_at(bo, 100, proposal, ann.client)
+  })
+}
+
+test "a verdict tells a buyer no more than whether the batch did poorly" {
+  set_time_limit(5m)
+  two_worlds.run(play, worlds => {
+    (garden, ann, bo, _) = garden_with_claim()
+    (seen, proposal) = (bo.seen(), garden.proposal(ann.id))
+    _ = worlds.secretly_either(
+      owner: bo.client,
+      outsiders: [ann.client],
+      () => bo.client.post_call(Server.counts.report(seen, 100)),
+      () => bo.client.post_call(Server.counts.report(seen, 990)),
+    )
+
+    garden.confirm(ann.id)
+    guess_at(bo, 100, proposal, ann.client)
+  })
+}
+
+test "a buyer can't tell another nursery's name" {
+  set_time_limit(5m)
+  two_worlds.run(play, worlds => {
+    (garden, ann, bo, _) = garden_with_claim()
+    proposal = garden.proposal(ann.id)
+    was = NurseryDetails { name: "bo's nursery", region: "" }
+    renaming = ["Bukit Lima", "Tanah Merah"].map(name => {
+      Server.nurseries.update(bo.id.nursery, Edit.of(was, NurseryDetails { ..was, name }))
+    })
+
+    _ = worlds.secretly_either(
+      owner: garden.manager,
+      outsiders: [ann.client, anonymous()],
+      () => garden.manager.post_call(renaming[0]),
+      () => garden.manager.post_call(renaming[1]),
+    )
+
+    guess_at(bo, 500, proposal, ann.client)
+  })
+}
+
+test "only staff can tell what someone's email address is" {
+  set_time_limit(5m)
+  two_worlds.run(play, worlds => {
+    (garden, ann, bo, _) = garden_with_claim()
+    manager = garden.manager
+    _ = worlds.secretly_either(
+      owner: manager,
+      outsiders: [ann.client, anonymous()],
+      () => manager.post_call(Server.people.invite(:clerk, none, "Di", "di@example.com")),
+      () => manager.post_call(Server.people.invite(:clerk, none, "Di", "do@example.com")),
+    )
+
+    guess_at(bo, 500, garden.proposal(ann.id), ann.client)
+  })
+}
+
+// A refusal that came only for the wrong figures would let a snoop confirm a guess. So this sends
+// each call about a delivery, with a guess at the victim's count.
+fn guess_at(victim: Buyer, seedlings: Int, proposal: Proposal, snoop: TestClient) {
+  guess = Seen.of(Figures { id: victim.id, seeds: 1_000, guarantee: 85, seedlings })
+  sending = Sending { seeds: 1_000, sent_on: day("2027-01-04") }
+  expect snoop.send(Server.deliveries.correct(victim.id, Edit.of(sending, sending))) fails _
+  batch = BatchDetails { code: "SG-1", variety: "Deli × AVROS", guarantee: 85 }
+  expect snoop.send(Server.batches.update(victim.id.batch, Edit.of(batch, batch))) fails _
+  for call in [
+    Server.claims.withdraw(victim.id),
+    Server.verdicts.mark_replaced(victim.id),
+    Server.counts.report(guess, 1),
+    Server.counts.take_back(guess),
+    Server.claims.make(guess, ""),
+    Server.deliveries.remove(guess),
+    Server.verdicts.send_back(guess, :recount),
+    Server.verdicts.confirm(Seen.of(proposal)),
+  ] {
+    expect snoop.send(call) fails _
   }
 }
