@@ -59,6 +59,8 @@ fn set_up_users(name: Str) -> Customer {
 // They have a claim that's ready to confirm, a delivery that's short and one to count.
 fn buyer_at_each_stage(garden: Garden, name: Str) -> Buyer {
   (manager, buyer) = (garden.manager, garden.sell(name))
+  buyer.reports(600)
+  buyer.client.send(Server.counts.take_back(buyer.seen()))
   buyer.reports(700)
   buyer.claims()
   buyer.client.send(Server.claims.withdraw(buyer.id))
@@ -90,7 +92,7 @@ test "a buyer can't tell another nursery's count, even if it turns their proposa
       () => bo.client.post_call(Server.counts.report(seen, 990)),
     )
 
-    guess_at(bo, 100, proposal, ann.client)
+    for snoop in [ann.client, cy.client] { guess_at(bo, 100, proposal, snoop) }
   })
 }
 
