@@ -63,13 +63,15 @@ fn buyer_at_each_stage(garden: Garden, name: Str) -> Buyer {
   buyer.client.send(Server.counts.take_back(buyer.seen()))
   buyer.reports(700)
   buyer.claims()
-  buyer.client.send(Server.claims.withdraw(buyer.id))
+  buyer.client.send(Server.claims.withdraw(buyer.seen()))
   buyer.claims()
   for other in ["first", "second"] { garden.sell("{other}-{name}").reports(900) }
 
-  for code in ["short", "uncounted"] {
+  for code in ["short", "removed", "uncounted"] {
     id = send_seeds(manager, add_batch(manager, "{code}-{name}"), buyer.id.nursery, 500)
-    if code == "short" { Buyer { ..buyer, id }.reports(100) }
+    later = Buyer { ..buyer, id }
+    if code == "short" { later.reports(100) }
+    if code == "removed" { manager.send(Server.deliveries.remove(later.seen())) }
   }
 
   _ = add_batch(manager, "unsent-{name}")
@@ -159,7 +161,7 @@ fn guess_at(victim: Buyer, seedlings: Int, proposal: Proposal, snoop: TestClient
   batch = BatchDetails { code: "SG-1", variety: "Deli × AVROS", guarantee: 85 }
   expect snoop.send(Server.batches.update(victim.id.batch, Edit.of(batch, batch))) fails _
   for call in [
-    Server.claims.withdraw(victim.id),
+    Server.claims.withdraw(guess),
     Server.verdicts.mark_replaced(victim.id),
     Server.counts.report(guess, 1),
     Server.counts.take_back(guess),

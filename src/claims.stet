@@ -2,7 +2,7 @@
 import calls { Seen }
 import server/backend { Tx, User }
 import ./access
-import ./delivery { DeliveryId, Note }
+import ./delivery { Note }
 import ./shown
 import ./shown { Figures }
 import ./state { State }
@@ -14,7 +14,10 @@ export mutation make(user: User, edit db: State, edit tx: Tx, seen: Seen<Figures
   db.save_delivery(tx, id, saved.with_claim(tx.now), :claimed(note))
 }
 
-export mutation withdraw(user: User, edit db: State, edit tx: Tx, id: DeliveryId) {
+export mutation withdraw(user: User, edit db: State, edit tx: Tx, seen: Seen<Figures>) {
+  id = seen.value.id
   saved = access.delivery_for_buyer(db, user, id)
-  db.save_delivery(tx, id, saved.without_claim(), :withdrawn)
+  unclaimed = saved.without_claim()
+  seen.check_unchanged(shown.figures(id, saved))
+  db.save_delivery(tx, id, unclaimed, :withdrawn)
 }

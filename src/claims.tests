@@ -52,11 +52,13 @@ test "a count can't change under a claim, until the claim is withdrawn" with tes
     expect ann.client.send(Server.counts.take_back(ann.seen())) fails e and e.kind is :invalid
 
     open_delivery(ann.client, ann.id).click("Withdraw the claim")
-    expect ann.client.send(Server.claims.withdraw(ann.id)) fails e
+    expect ann.client.send(Server.claims.withdraw(ann.seen())) fails e
       and e.message.starts_with("There's no open claim")
     seen = ann.seen()
     ann.reports(100)
     expect ann.client.send(Server.claims.make(seen, "")) fails e and e.code == "changed_elsewhere"
+    ann.claims()
+    expect ann.client.send(Server.claims.withdraw(seen)) fails e and e.code == "changed_elsewhere"
   })
 }
 
@@ -65,7 +67,7 @@ test "neither the garden nor another nursery can make or withdraw a buyer's clai
     garden = Garden()
     (ann, bo) = (garden.sell("ann"), garden.sell("bo"))
     ann.reports(700)
-    for call in [Server.claims.make(ann.seen(), ""), Server.claims.withdraw(ann.id)] {
+    for call in [Server.claims.make(ann.seen(), ""), Server.claims.withdraw(ann.seen())] {
       expect garden.manager.send(call) fails e and e.kind is :forbidden
       expect bo.client.send(call) fails e and e.kind is :not_found
       ann.client.send(call)

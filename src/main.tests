@@ -75,7 +75,7 @@ fn perform(garden: Garden, buyer: Buyer, action: Action) {
     :report(lost) => buyer.reports(buyer.sees().figures.seeds - lost)
     :take_back => buyer.client.send(Server.counts.take_back(buyer.seen()))
     :make_claim => buyer.claims()
-    :withdraw => buyer.client.send(Server.claims.withdraw(buyer.id))
+    :withdraw => buyer.client.send(Server.claims.withdraw(buyer.seen()))
     :send_back => garden.manager.send(Server.verdicts.send_back(buyer.seen(), :recount))
     :confirm => garden.confirm(buyer.id)
     :replace => garden.manager.send(Server.verdicts.mark_replaced(buyer.id))

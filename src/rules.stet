@@ -87,6 +87,7 @@ pub fn verdicts_follow_the_comparison(before: State, after: State, is_manager: B
 
 pub fn verdicts_are_final(before: State, after: State) -> Bool {
   each_change(before, after, (_, was, now) => was?.verdict is none or was?.verdict == now?.verdict)
+    and after.evidence.all_old_rows(before.evidence, _ => false)
 }
 
 pub fn replacements_are_sent_once(before: State, after: State, is_staff: Bool) -> Bool {

@@ -203,7 +203,7 @@ pub fn State.remove_delivery(edit self, tx: saved_state.Tx, id: DeliveryId) {
 }
 
 pub fn State.save_evidence(edit self, id: DeliveryId, reports: List<Report>) {
-  @evidence.put(id.key(), Private(garden, reports))
+  @evidence.insert(id.key(), Private(garden, reports))
 }
 
 fn State.add_event(edit self, tx: saved_state.Tx, id: DeliveryId, step: Step) {

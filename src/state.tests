@@ -32,6 +32,7 @@ fn sample_state(delivery: Delivery, other_reports: Int) -> State {
     force(edit sample, DeliveryId { ..east, nursery }, Delivery { ..sent, seedlings: 900 })
   }
 
+  if delivery.verdict is not none { sample.save_evidence(east, []) }
   sample.batches.insert("b1", batch)
   sample
 }
@@ -133,6 +134,14 @@ test "only a manager confirms a claim, and only as the other nurseries' counts c
 }
 
 test "replacements are granted once" {
+  expect broken_rule(
+    "manager",
+    granted(:half, 50),
+    db => db.evidence.put(
+      east.key(),
+      Private(garden, [Report { nursery_id: "west", seeds: 1, seedlings: 1 }]),
+    ),
+  ) == "replacements are granted once"
   again = each(claimed, granted(:full, 100))
   expect broken_rule("manager", granted(:half, 50), db => force(edit db, east, again))
     == "replacements are granted once"

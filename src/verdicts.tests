@@ -63,7 +63,7 @@ test "a verdict is final, and keeps the counts that it was reached on" {
     garden.sell("di", 90_000).reports(90_000)
 
     expect garden.confirm(ann.id) fails e and e.message == "This claim has already been confirmed."
-    expect ann.client.send(Server.claims.withdraw(ann.id)) fails e
+    expect ann.client.send(Server.claims.withdraw(ann.seen())) fails e
       and e.message == "This claim has already been confirmed."
     expect ann.reports(0) fails e
       and e.message == "Replacements were granted on this count, so it can't change."
@@ -79,7 +79,7 @@ test "of two managers who confirm while the buyer withdraws, just one gets their
       (garden, ann, _, _) = garden_with_claim(bo: 500, cy: 500)
       confirming = Server.verdicts.confirm(Seen.of(garden.proposal(ann.id)))
       people = [garden.manager, invited("mo", :manager).0, ann.client]
-      calls_made = [confirming, confirming, Server.claims.withdraw(ann.id)]
+      calls_made = [confirming, confirming, Server.claims.withdraw(ann.seen())]
       statuses = tasks.map_index(3, i => people[i].post_call(calls_made[i]).status())
       expect statuses.count(status => status < 300) == 1
       expect ann.sees().status == if statuses[2] < 300 { :short } else { :owed }

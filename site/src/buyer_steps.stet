@@ -66,6 +66,8 @@ view ClaimForm(delivery: ShownDelivery) {
 }
 
 view OpenClaim(delivery: ShownDelivery) {
+  live decision = calls.deciding_on(delivery.figures)
+
   if delivery.status is :waiting {
     <h2>"Your claim is waiting for other reports"</h2>
     <p>
@@ -77,9 +79,7 @@ view OpenClaim(delivery: ShownDelivery) {
   }
   <Outcomes delivery={delivery}/>
   <div class="row">
-    <button on.click={await Server.claims.withdraw(delivery.figures.id)}>
-      "Withdraw the claim"
-    </button>
+    <button on.click={await Server.claims.withdraw(@decision.seen)}>"Withdraw the claim"</button>
   </div>
 }
 
