@@ -44,3 +44,4 @@ Whatever anyone does:
 - A buyer can correct or take back a count, except while a claim rests on it. That can change the proposal for someone else's claim, but never a verdict.
 - A buyer sees whether their claim is waiting for other reports, but not what's proposed until it's confirmed.
 - A manager who sends a claim back picks the reason from a list, so that no remark about another nursery can reach a buyer. The buyer can claim again.
+- A nursery's buyers are emailed when their claim is confirmed or sent back, and when replacements are sent. The mail has a link and no figures.

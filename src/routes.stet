@@ -8,6 +8,7 @@ import ./claims
 import ./counts
 import ./deliveries
 import ./home
+import ./notices
 import ./nurseries
 import ./people
 import ./reset
@@ -36,6 +37,7 @@ pub fn add(edit router: backend.Router) {
   backend.add_sign_out(edit router, database)
   router.background(() => account_mail.send_codes(database))
   router.background(() => account_mail.send_links(database))
+  router.background(() => notices.send_queued())
 }
 
 // Says who sent each request.

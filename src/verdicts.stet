@@ -4,6 +4,7 @@ import server/backend { Tx, User }
 import ./access
 import ./comparison { Comparison }
 import ./delivery { DeliveryId, Reason }
+import ./notices
 import ./shown
 import ./shown { Figures, ShownDelivery }
 import ./state { State }
@@ -53,6 +54,7 @@ export mutation confirm(user: User, edit db: State, edit tx: Tx, seen: Seen<Prop
     others.award else fail calls.invalid("Too few other nurseries have reported on this batch.")
   db.save_delivery(tx, id, saved.with_verdict(award, tx.now), :confirmed(award))
   db.save_evidence(id, reports)
+  notices.tell_buyers(db, edit tx, id, :confirmed)
 }
 
 // This grants nothing, and the buyer can claim again.
@@ -68,10 +70,12 @@ export mutation send_back(
   unclaimed = saved.without_claim()
   seen.check_unchanged(shown.figures(id, saved))
   db.save_delivery(tx, id, unclaimed, :sent_back(reason))
+  notices.tell_buyers(db, edit tx, id, :sent_back)
 }
 
 // A verdict never changes, so the id is enough to say which seeds were sent.
 export mutation mark_replaced(user: User, edit db: State, edit tx: Tx, id: DeliveryId) {
   saved = access.delivery_for_staff(db, user, id)
   db.save_delivery(tx, id, saved.with_replacements_sent(tx.now), :replaced)
+  notices.tell_buyers(db, edit tx, id, :replaced)
 }

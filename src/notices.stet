@@ -1,0 +1,64 @@
+// Mail that tells a nursery's buyers when the garden has acted on their claim. It has a link and no
+// figures, since a mailbox may be shared.
+import error
+import json { Json }
+import smtp
+import server/backend { Tx }
+import server/jobs
+import server/mail
+import ./delivery { DeliveryId }
+import ./mail_settings { Mailer }
+import ./state { database, State }
+
+pub type News = confirmed | sent_back | replaced
+
+table headline(news: News) -> Str {
+  :confirmed => "Your claim has been confirmed"
+  :sent_back => "Your claim has been sent back"
+  :replaced  => "Your replacements have been sent"
+}
+
+data Notice { buyer_id: Text, batch_id: Text, nursery_id: Text, news: News }
+
+Notice is Json { is_saved = true }
+
+data Notices {}
+
+Notices is jobs.Queue {
+  name = "notices"
+  Value = Notice
+}
+
+// The mail is queued in the change that it's about, so a crash can't come between them.
+pub fn tell_buyers(db: State, edit tx: Tx, id: DeliveryId, news: News) {
+  for (buyer_id, nursery_id) in db.buyers.all().to_list() {
+    if nursery_id != id.nursery { continue }
+    Notices {}.add(edit tx, nursery_id, Notice { buyer_id, batch_id: id.batch, nursery_id, news })
+  }
+}
+
+// Sends the notices until the server stops. account_mail.stet logs what's wrong with the settings.
+pub fn send_queued() {
+  (mailer, site_url) = (mail_settings.mailer(), mail_settings.site_url()) catch _ { return }
+  Notices {}.run_calls(database, :one_peer, job => send(mailer, site_url, job.value))
+}
+
+// If this fails, it's called again later, by when the buyer may have left.
+fn send(mailer: Mailer, site_url: Href, notice: Notice) {
+  db = database.state()
+  buyer = database.members().get(notice.buyer_id) else return
+  if buyer.disabled or buyer.invited or db.buyers.get(buyer.id) != notice.nursery_id { return }
+
+  batch = db.batches.get(notice.batch_id) else panic("a batch is never removed")
+  address =
+    smtp.Address.parse_international(buyer.name) else fail jobs.give_up(error.other("bad address"))
+  link: Href = "{site_url}/deliveries/{notice.batch_id}/{notice.nursery_id}"
+  message = smtp.Mail {
+    sender: smtp.Mailbox { name: "Seed or Nursery", address: mailer.sender },
+    to: [smtp.Mailbox { name: "", address }],
+    subject: headline(notice.news),
+    text: "{headline(notice.news)}, for batch {batch.code}.\n\nThe details are here:\n{link}\n",
+  }
+
+  with mail.Transport = mailer.relay { jobs.require_sent(mail.try_send("", message)) }
+}
