@@ -40,6 +40,9 @@ pub data Delivery {
 
 // This is 0 until there's a count.
 pub fn Delivery.shortfall(self) -> Seedlings {
+  claim result
+    == if @seedlings is some(count) { guarantee.shortfall(@seeds, @guarantee, count) } else { 0 }
+
   guarantee.shortfall(@seeds, @guarantee, @seedlings else return 0)
 }
 
@@ -98,6 +101,15 @@ pub fn Delivery.with_verdict(self, award: Award, now: Moment) -> Delivery {
   @check_claim_is_open()
   verdict = Verdict { award, seeds: seeds_owed(@shortfall(), award), confirmed_at: now }
   Delivery { ..self, verdict }
+}
+
+// Every replacement is needed: with one fewer, the buyer would still be below the guarantee.
+pub proof fn no_seed_is_granted_beyond_the_guarantee(claimed: Delivery, award: Award) {
+  require claimed.claimed_at is not none
+
+  spec granted = seeds_owed(claimed.shortfall(), award)
+  claim granted > 0
+    and ((claimed.seedlings else 0) + granted - 1) * 100 < claimed.seeds * claimed.guarantee
 }
 
 pub fn Delivery.with_replacements_sent(self, now: Moment) -> Delivery {
