@@ -21,7 +21,7 @@ Who may see and do what:
 
 Whatever anyone does:
 
-1. A buyer never sees another nursery's name or counts, not even added together.
+1. A buyer never sees another nursery's name or counts, not even added together. All that they learn is whether their claim is waiting, and its verdict.
 2. Only a nursery's own buyers report its count or claim for it. The garden can't.
 3. No more seedlings are counted than there were seeds.
 4. A claim can only be made on a count that's below the guarantee.
@@ -31,7 +31,7 @@ Whatever anyone does:
 8. Only a manager confirms a claim, and only for the figures that they saw.
 9. Replacements never exceed the shortfall from the guarantee.
 10. Replacements are granted once, and sent once. A verdict never changes, nor do the figures that it rests on.
-11. The guarantee doesn't change once seed has been sent under it, and the garden can't change a delivery that has been counted.
+11. A batch's guarantee doesn't change while it has deliveries, and the garden can't change a delivery that has been counted.
 12. Every change to a delivery is kept in its history, which nobody can rewrite.
 
 ## Other rules that a user would notice
@@ -39,9 +39,10 @@ Whatever anyone does:
 - Nobody joins by themselves. The garden invites each person by email.
 - A buyer's account never becomes a staff account, or the other way round. A manager can move a buyer to another nursery.
 - A nursery has one delivery of each batch. If more of it is sent before the count, a clerk corrects that delivery.
-- A delivery has 1 to 10,000,000 seeds, and can't be dated in the future. A guarantee is a whole percentage.
+- A delivery has 1 to 10,000,000 seeds, and can't be dated on a day that hasn't begun anywhere. A guarantee is a whole percentage.
 - No two batches share a code, and no two nurseries a name, whatever the capitals.
 - A buyer can correct or take back a count, except while a claim rests on it. That can change the proposal for someone else's claim, but never a verdict.
+- A delivery can't be corrected or removed once it's counted. The buyer has to take the count back first.
 - A buyer sees whether their claim is waiting for other reports, but not what's proposed until it's confirmed.
 - A manager who sends a claim back picks the reason from a list, so that no remark about another nursery can reach a buyer. The buyer can claim again.
 - A nursery's buyers are emailed when their claim is confirmed or sent back, and when replacements are sent. The mail has a link and no figures.
