@@ -95,6 +95,7 @@ test "a batch's combined share leaves out the seed that hasn't been counted" wit
     tab = garden.manager.open_tab("/batches")
     expect tab.texts(css("tbody td"))
       == ["SG-1", "Deli × AVROS", "85%", "2 of 3", "10,000", "80.0%"]
+    expect tab.texts(css("tbody .danger")) == ["80.0%"]
     tab.click("SG-1")
     expect tab.texts(css(".stats dd")) == ["10,000", "2 of 3", "80.0%", "3,200 of 4,000 counted"]
     expect tab.texts(css(".result .name")) == ["bo's nursery", "ann's nursery"]

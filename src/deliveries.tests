@@ -1,5 +1,5 @@
 import test_tabs { css }
-import server/scenarios { TestClient }
+import server/scenarios { TestClient, wait }
 import ./account { joined, signed_in }
 import ./batches { add_batch }
 import ./helpers { Garden, open_delivery }
@@ -108,5 +108,20 @@ test "staff correct a delivery, which its history shows, and then remove it" wit
     tab.click("Remove")
     tab.click("Remove it")
     expect tab.is_visible("None of this batch has been sent yet.")
+  })
+}
+
+test "a garden to the east can record today's delivery before that day begins in UTC" {
+  play(() => {
+    garden = Garden()
+    wait(14h)  // It's 23:00 on March 1 in UTC, and 06:00 on March 2 in Sumatra.
+    id = send_seeds(
+      garden.manager,
+      garden.batch,
+      add_nursery(garden.manager, "East"),
+      500,
+      "2027-03-02",
+    )
+    expect garden.manager.send(Server.deliveries.one(id)).delivery.sent_on == day("2027-03-02")
   })
 }

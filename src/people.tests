@@ -1,6 +1,8 @@
 import test_tabs { css, open_tab }
 import server/scenarios { TestClient, anonymous, checkpoint }
 import ./account { mailed_code, signed_in }
+import ./counts
+import ./helpers { Garden }
 import ./main { play }
 import ./nurseries { add_nursery }
 import ./people
@@ -115,5 +117,41 @@ test "a buyer needs a nursery, a clerk can't move one, and nobody changes sides"
 
     expect ann.send(Server.account.me())
       == account.Me { name: "ann", role: :buyer, nursery: "ann's nursery" }
+  })
+}
+
+test "each person is listed where they work, until their invitation is withdrawn"
+    with scenarios, test_tabs {
+  play(() => {
+    (manager, _) = (signed_in("manager"), invited("bo"))
+    east = add_nursery(manager, "East")
+    office = manager.open_tab("/people")
+    office.click("Invite someone")
+    office.type("Their name", "ann")
+    office.type("Their email", "ann@example.com")
+    office.type("Their nursery", "eas")
+    office.click(css("[role=option]"))
+    office.click("Send invitation")
+    office.visit("/nurseries/{east}")
+    expect office.texts(css(".buyers small")) == ["ann@example.com"]
+    office.click("People")
+    expect office.texts(css("tbody td:nth-child(4)")) == ["East", "bo's nursery", "The seed garden"]
+    office.click("Change ann@example.com")
+    office.click("Withdraw the invitation")
+    expect office.texts(css("tbody td:nth-child(1)")) == ["bo", "Garden manager"]
+  })
+}
+
+test "a buyer who is moved can no longer see or count their old nursery's deliveries"
+    with scenarios {
+  play(() => {
+    garden = Garden()
+    ann = garden.sell("ann")
+    seen = ann.seen()
+    garden.manager.send(
+      Server.people.move_buyer(id_of(garden.manager, "ann"), add_nursery(garden.manager, "West"))
+    )
+    expect ann.sees() fails e and e.kind is :not_found
+    expect ann.client.send(Server.counts.report(seen, 1)) fails e and e.kind is :not_found
   })
 }

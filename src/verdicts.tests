@@ -75,11 +75,11 @@ test "a verdict is final, and keeps the counts that it was reached on" {
 
 test "of two managers who confirm while the buyer withdraws, just one gets their way" {
   play(() => {
+    (garden, ann, _, _) = garden_with_claim(bo: 500, cy: 500)
+    confirming = Server.verdicts.confirm(Seen.of(garden.proposal(ann.id)))
+    people = [garden.manager, invited("mo", :manager).0, ann.client]
+    calls_made = [confirming, confirming, Server.claims.withdraw(ann.seen())]
     simulate(only: [], () => {
-      (garden, ann, _, _) = garden_with_claim(bo: 500, cy: 500)
-      confirming = Server.verdicts.confirm(Seen.of(garden.proposal(ann.id)))
-      people = [garden.manager, invited("mo", :manager).0, ann.client]
-      calls_made = [confirming, confirming, Server.claims.withdraw(ann.seen())]
       statuses = tasks.map_index(3, i => people[i].post_call(calls_made[i]).status())
       expect statuses.count(status => status < 300) == 1
       expect ann.sees().status == if statuses[2] < 300 { :short } else { :owed }
@@ -130,6 +130,9 @@ test "a manager reads the comparison and confirms, and the buyer sees the verdic
     wait(45s)
     for tab in [office, nursery] {
       expect tab.is_visible("Half replacement") and tab.is_visible("76 seeds owed")
+      expect tab.has_text(css(".reason"), "So the garden replaces half of the shortfall of 151.")
+      expect tab.texts(css(".history small")).map(it => Text(it.cut_text(" · ").0))
+        == ["Garden manager", "ann", "ann", "Garden manager"]
       expect tab.count(css(".history p", text: "Confirmed half replacement")) == 1
     }
 
@@ -148,8 +151,12 @@ test "a verdict that changes while the manager is deciding isn't granted unseen"
     office.click("Grant")
     expect ann.sees().verdict is none
 
+    expect office.texts(css(".reason")) == [
+      "At the 2 other nurseries, 49.5% came up. That's below the guarantee too, so the seed is to blame.",
+    ]
     office.click("Confirm full replacement")
     office.click("Grant")
+    expect office.has_text(css(".reason"), "So the garden replaces the whole shortfall of 151.")
     expect office.is_visible("Full replacement") and office.is_visible("151 seeds owed")
   })
 }
