@@ -11,6 +11,7 @@ h1 a { color: inherit; text-decoration-color: var(--border) }
 .short-form { max-width: 28rem }
 form > p { margin-block: 0 }
 .next-step { --gap: 0.875rem }
+.next-step > h3 { padding-top: 0.875rem; border-top: 1px solid var(--border) }
 .next-step > p { max-width: 40rem }
 .next-step .count-form input { max-width: 14rem }
 .count-correction { padding-top: 0.875rem; border-top: 1px solid var(--border) }
