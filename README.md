@@ -8,7 +8,7 @@ NOTES.md has the rules, and the questions that are still open.
 
     ADMIN_EMAIL=you@example.com ADMIN_PASSWORD=choose-a-long-one stet run --watch
 
-Open http://127.0.0.1:8081 and sign in with those, as the manager. Add a nursery and invite its buyer, then add a batch and record a delivery. A claim needs three nurseries that have counted the same batch. With no mail settings, each email is printed instead, with its link. The server also starts with no settings at all, but then nobody can sign in.
+Open http://127.0.0.1:8081 and sign in with those, as the manager. Add a nursery and invite its buyer, then add a batch and record a delivery. A claim needs three nurseries that have counted the same batch. `stet run` prints each email, with its link, in place of sending it. A built server does that if you set `SMTP=log`. The server also starts with no settings at all, but then nobody can sign in.
 
 `stet test` runs the tests, and `stet prove` the proofs. The tests and `--watch` need Node 22.15 or later.
 
@@ -19,10 +19,10 @@ Of the arithmetic, for every input:
 - A comparison leaves out the buyer's own result, waits for two other reports, and proposes full replacement exactly when their combined share is below the guarantee. Gathering a batch's reports for it is only tested.
 
 Of every change that this server can save:
-- Only a manager confirms a claim, and only with the award and the seeds that the comparison gives.
+- Only a manager confirms a claim, and only with the award and the seeds that the comparison gives. That the figures are those on their screen is only tested.
 - A verdict never changes, nor does the count that it rests on. Replacements are marked as sent at most once, by staff, after a verdict.
 - Only an account that's listed as a nursery's buyer reports its count or makes its claim. That staff are never listed is only tested.
-- Only staff change batches, nurseries and deliveries, and nobody changes the seeds or the date of a delivery that has a count.
+- Only staff change batches, nurseries and the record of what was sent, and nobody changes the seeds or the date of a delivery that has a count.
 - A guarantee doesn't change while its batch has deliveries.
 - Each change to a delivery adds to its history, and no entry is changed or removed. What the entry says is only tested.
 
