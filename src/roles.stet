@@ -18,3 +18,13 @@ pub fn with_rank(rank: Int) -> Role {
 pub fn is_staff(rank: Int) -> Bool { rank >= Role.clerk.rank() }
 
 pub fn is_manager(rank: Int) -> Bool { rank >= Role.manager.rank() }
+
+// access.stet and the rules both ask these two questions, so a slip in one would get past both.
+pub proof fn ranks_follow_roles(role: Role) {
+  claim is_staff(role.rank()) == (role is not :buyer)
+  claim is_manager(role.rank()) == (role is :manager)
+}
+
+test "a saved rank keeps its meaning" {
+  expect [0, 1, 5].map(with_rank) == [Role.buyer, :clerk, :manager]
+}

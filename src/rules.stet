@@ -3,6 +3,7 @@ import server/private_rows { Private }
 import ../share/guarantee { seeds_owed }
 import ./comparison { Report }
 import ./delivery { Delivery, DeliveryId }
+import ./facts
 import ./state { State, garden }
 
 // Only `State.rules` and `access.reports` may reach this, as main.stet claims.
@@ -11,12 +12,38 @@ fn opened(stored: Private<Delivery>?) -> Delivery? {
   row.read(private_rows.read_as(row.owner))
 }
 
+// If `opened` missed a row, every rule below would let a change to it through.
+pub proof fn every_row_is_opened(owner: Text, saved: Delivery) {
+  claim opened(Private(owner, saved)) == some(saved)
+  claim opened(none) is none
+}
+
 // Every count that has been reported on a batch.
 pub fn reports_on(db: State, batch_id: Str) -> List<Report> {
-  db.deliveries_of_batch(batch_id).filter_map(id => {
-    saved = try opened(db.deliveries.get(id.key()))
-    Report { nursery_id: id.nursery, seeds: saved.seeds, seedlings: try saved.seedlings }
+  db.counted_deliveries(batch_id).map(key => {
+    saved = opened(db.deliveries.get(key)) else panic("an index only has saved rows")
+    seedlings = saved.seedlings else panic("this index only has counted rows")
+    Report { nursery_id: key.1, seeds: saved.seeds, seedlings }
   })
+}
+
+// The confirm and the rule that checks it both rest on `reports_on`.
+pub proof fn all_reports_are_gathered(db: State, batch_id: Text) {
+  claim if reports_on(db, batch_id) returns reports {
+    facts.are_all_reports(db, batch_id, reports) and reports.size == db.report_count(batch_id)
+  }
+
+  if db.counted_deliveries(batch_id) returns keys {
+    prove every key in keys {
+      key.0 == batch_id and facts.report(db, batch_id, key.1) is not none
+    }
+
+    prove every nursery_id: Text {
+      if facts.report(db, batch_id, nursery_id) is not none { keys.has((batch_id, nursery_id)) }
+    }
+
+    prove keys.all_distinct(key => key.1)
+  }
 }
 
 // Whether `rule` is true of each delivery that changed, as it was and as it is now. It's none

@@ -181,6 +181,10 @@ pub fn State.deliveries_to(self, nursery_id: Str) -> List<DeliveryId> {
   @deliveries.all_with_key(it => it.nursery, nursery_id).keys().map(key => DeliveryId(key))
 }
 
+pub fn State.counted_deliveries(self, batch_id: Str) -> List<DeliveryKey> {
+  @deliveries.all_with_key(it => it.counted_batch, batch_id).keys()
+}
+
 // How many nurseries have reported on a batch. This doesn't open their rows.
 pub fn State.report_count(self, batch_id: Str) -> Int {
   @deliveries.count_by(it => it.counted_batch, batch_id)
