@@ -26,3 +26,7 @@ pub spec fn are_all_reports(db: State, batch_id: Text, reports: [Report]) -> Boo
       if report(db, batch_id, nursery_id) is some(it) { reports.has(it) }
     })
 }
+
+pub spec fn delivery(db: State, id: DeliveryId) -> Delivery? {
+  inside(db.deliveries.row((id.batch, id.nursery)))
+}

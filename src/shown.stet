@@ -3,7 +3,10 @@ import time
 import server/backend { User }
 import ../share/guarantee { Award, Guarantee, Seedlings, Seeds, reports_needed }
 import ./access
+import ./comparison { Report }
 import ./delivery { Delivery, DeliveryId, DeliveryKey }
+import ./facts
+import ./rules
 import ./state { State }
 
 // The numbers that a decision about a delivery rests on. A screen may be out of date, so the page
@@ -98,4 +101,51 @@ pub fn totals(db: State, user: User, ids: [DeliveryId]) -> Totals {
   }
 
   sum
+}
+
+// ## Proofs
+
+// The count, the verdict and the seeds owed that someone is shown are those that are saved.
+pub proof fn shows_what_is_saved(db: State, user: User, id: DeliveryId) {
+  claim if one(db, user, id) returns it {
+    facts.delivery(db, id) is some(saved)
+      and it.figures == Figures {
+        id,
+        seeds: saved.seeds,
+        guarantee: saved.guarantee,
+        seedlings: saved.seedlings,
+      }
+      and it.shortfall == saved.shortfall()
+      and it.verdict?.award == saved.verdict?.award
+      and it.verdict?.seeds == saved.verdict?.seeds
+      and (it.status is :short) == (it.shortfall > 0 and saved.claimed_at is none)
+      and (it.status is :owed) == (saved.verdict is not none and saved.replaced_at is none)
+      and (it.status is :replaced) == (saved.replaced_at is not none)
+  }
+}
+
+// `status` counts reports without opening them, since a buyer may not. It still agrees with the
+// comparison, so a claim that's shown as ready has an award to confirm, and one that waits has
+// none.
+pub proof fn waits_as_the_comparison_does(db: State, user: User, id: DeliveryId) {
+  claim if one(db, user, id) returns it
+      and rules.reports_on(db, id.batch) returns reports
+      and facts.delivery(db, id) is some(saved)
+      and comparison.compare(id.nursery, saved.guarantee, reports) returns others {
+    is_open = saved.claimed_at is not none and saved.verdict is none
+    (it.status is :waiting) == (is_open and others.award is none)
+      and (it.status is :ready) == (is_open and others.award is not none)
+  }
+
+  rules.all_reports_are_gathered(db, id.batch)
+  if rules.reports_on(db, id.batch) returns reports
+      and facts.report(db, id.batch, id.nursery) is some(own) {
+    prove reports.has(own) and reports.all_distinct(it => it.nursery_id)
+    one_is_left_out(reports, own)
+  }
+}
+
+proof fn one_is_left_out(reports: [Report], own: Report) {
+  require reports.has(own), reports.all_distinct(it => it.nursery_id)
+  claim reports.filter(it => it.nursery_id != own.nursery_id).size == reports.size - 1
 }
