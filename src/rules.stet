@@ -7,7 +7,7 @@ import ./facts
 import ./state { State, garden }
 
 // Only `State.rules` and `access.reports` may reach this, as main.stet claims.
-fn opened(stored: Private<Delivery>?) -> Delivery? {
+fn opened<T: Copy>(stored: Private<T>?) -> T? {
   row = try stored
   row.read(private_rows.read_as(row.owner))
 }
@@ -15,7 +15,7 @@ fn opened(stored: Private<Delivery>?) -> Delivery? {
 // If `opened` missed a row, every rule below would let a change to it through.
 pub proof fn every_row_is_opened(owner: Text, saved: Delivery) {
   claim opened(Private(owner, saved)) == some(saved)
-  claim opened(none) is none
+  claim opened<Delivery>(none) is none
 }
 
 // Every count that has been reported on a batch.
@@ -98,23 +98,39 @@ pub fn only_buyers_claim(before: State, after: State, user_id: Str, is_manager: 
   })
 }
 
-pub fn verdicts_follow_the_comparison(before: State, after: State, is_manager: Bool) -> Bool {
-  each_change(before, after, (id, was, now) => {
-    verdict = now?.verdict else return true
-    claimed = was else return false
-    if claimed.verdict is not none { return true }
+pub fn verdicts_are_final(before: State, after: State) -> Bool {
+  each_change(before, after, (_, was, now) => was?.verdict is none or was?.verdict == now?.verdict)
+    and after.evidence.all_old_rows(before.evidence, _ => false)
+}
 
-    others = comparison.compare(id.nursery, claimed.guarantee, reports_on(before, id.batch))
+fn is_confirmed(was: Delivery?, now: Delivery?) -> Bool {
+  was?.verdict is none and now?.verdict is not none
+}
+
+// A verdict and its evidence are only saved together, and the evidence is the batch's reports.
+pub fn verdicts_have_their_evidence(before: State, after: State) -> Bool {
+  each_change(before, after, (id, was, now) => {
+    not is_confirmed(was, now)
+      or (after.evidence.has(id.key()) and not before.evidence.has(id.key()))
+  })
+    and after.evidence.all_changes(before.evidence, (key, _, row) => {
+      is_confirmed(opened(before.deliveries.get(key)), opened(after.deliveries.get(key)))
+        and opened(row) == some(reports_on(before, key.0))
+    })
+}
+
+// By the rule above, this looks at every new verdict, beside the batch's reports.
+pub fn verdicts_follow_the_comparison(before: State, after: State, is_manager: Bool) -> Bool {
+  after.evidence.all_changes(before.evidence, (key, _, row) => {
+    reports = opened(row) else return false
+    claimed = opened(before.deliveries.get(key)) else return false
+    verdict = opened(after.deliveries.get(key))?.verdict else return false
+    others = comparison.compare(key.1, claimed.guarantee, reports)
     is_manager
       and claimed.claimed_at is not none
       and others.award == some(verdict.award)
       and verdict.seeds == seeds_owed(claimed.shortfall(), verdict.award)
   })
-}
-
-pub fn verdicts_are_final(before: State, after: State) -> Bool {
-  each_change(before, after, (_, was, now) => was?.verdict is none or was?.verdict == now?.verdict)
-    and after.evidence.all_old_rows(before.evidence, _ => false)
 }
 
 pub fn replacements_are_sent_once(before: State, after: State, is_staff: Bool) -> Bool {

@@ -147,15 +147,21 @@ pub State is saved_state.Stored {
     )
     proved require claims_are_buyers
 
+    granted_once =
+      tx.keeps_rule("replacements are granted once", rules.verdicts_are_final(before, after))
+    proved require granted_once
+
+    evidence_is_saved = tx.keeps_rule(
+      "a verdict is saved with the reports that it was reached on",
+      rules.verdicts_have_their_evidence(before, after),
+    )
+    proved require evidence_is_saved
+
     verdicts_are_fair = tx.keeps_rule(
       "only a manager confirms a claim, and only as the other nurseries' counts call for",
       rules.verdicts_follow_the_comparison(before, after, is_manager),
     )
     proved require verdicts_are_fair
-
-    granted_once =
-      tx.keeps_rule("replacements are granted once", rules.verdicts_are_final(before, after))
-    proved require granted_once
 
     sent_once = tx.keeps_rule(
       "staff send the replacements that were granted, once",

@@ -42,6 +42,12 @@ fn force(edit db: State, id: DeliveryId, delivery: Delivery) {
   db.save_delivery(saved_state.fake_tx("", Moment.epoch()), id, delivery, :removed)
 }
 
+// Saves a verdict on East's delivery, with the batch's true reports as its evidence.
+fn confirm(edit db: State, confirmed: Delivery) {
+  db.save_evidence(east, rules.reports_on(db, east.batch))
+  force(edit db, east, confirmed)
+}
+
 // Returns the rule that stops this user from making an edit, or "" if none does.
 fn broken_rule(
   user_id: Str,
@@ -126,11 +132,33 @@ test "only a nursery's own buyers claim, and a claim fixes its count" {
 test "only a manager confirms a claim, and only as the other nurseries' counts call for" {
   rule = "only a manager confirms a claim, and only as the other nurseries' counts call for"
   fair = granted(:half, 50)
-  expect broken_rule("manager", claimed, db => force(edit db, east, fair)) == ""
-  expect broken_rule(each("ann", "clerk"), claimed, db => force(edit db, east, fair)) == rule
-  expect broken_rule("manager", claimed, other_reports: 1, db => force(edit db, east, fair)) == rule
+  expect broken_rule("manager", claimed, db => confirm(edit db, fair)) == ""
+  expect broken_rule(each("ann", "clerk"), claimed, db => confirm(edit db, fair)) == rule
+  expect broken_rule("manager", claimed, other_reports: 1, db => confirm(edit db, fair)) == rule
   unfair = each(granted(:full, 100), granted(:half, 49), granted(:half, 51))
-  expect broken_rule("manager", claimed, db => force(edit db, east, unfair)) == rule
+  expect broken_rule("manager", claimed, db => confirm(edit db, unfair)) == rule
+}
+
+test "a verdict is saved with the reports that it was reached on" {
+  rule = "a verdict is saved with the reports that it was reached on"
+  fair = granted(:half, 50)
+  own = Report { nursery_id: "east", seeds: 1_000, seedlings: 800 }
+  north = Report { nursery_id: "north", seeds: 1_000, seedlings: 900 }
+  south = Report { ..north, nursery_id: "south" }
+  expect broken_rule("manager", claimed, db => force(edit db, east, fair)) == rule
+  expect broken_rule("manager", claimed, db => db.save_evidence(east, [own, north, south])) == rule
+
+  // Each of the false ones would give the same verdict.
+  (reports, expected): (List<Report>, Str) = each(
+    ([own, north, south], ""),
+    ([north, south], rule),
+    ([own, north, north], rule),
+    ([own, north, Report { ..south, seedlings: 901 }], rule),
+  )
+  expect broken_rule("manager", claimed, db => {
+    force(edit db, east, fair)
+    db.save_evidence(east, reports)
+  }) == expected
 }
 
 test "replacements are granted once" {
