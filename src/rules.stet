@@ -2,7 +2,7 @@
 import server/private_rows { Private }
 import ../share/guarantee { seeds_owed }
 import ./comparison { Report }
-import ./delivery { Delivery, DeliveryId }
+import ./delivery { Delivery, DeliveryId, Event }
 import ./facts
 import ./state { State, garden }
 
@@ -157,4 +157,46 @@ pub fn history_is_complete(before: State, after: State) -> Bool {
       after,
       (id, _, _) => after.history.count_under(id.key()) > before.history.count_under(id.key()),
     )
+}
+
+// Each new entry goes at the end of its delivery's history, and says who did what, and when.
+pub fn history_is_true(
+  before: State,
+  after: State,
+  user_id: Str,
+  is_manager: Bool,
+  at: Moment,
+) -> Bool {
+  after.history.all_changes(before.history, ((batch_id, nursery_id, number), _, row) => {
+    event = opened(row) else return false
+    key = (batch_id, nursery_id)
+    number == before.history.count_under(key)
+      and event.user_id == user_id
+      and event.at == at
+      and describes(event, opened(before.deliveries.get(key)), opened(after.deliveries.get(key)))
+      // These two steps make the same change, so only who took them tells them apart.
+      and (event.step is not :withdrawn or before.buyers.get(user_id) == nursery_id)
+      and (event.step is not :sent_back(_) or is_manager)
+  })
+}
+
+// Whether the event is what took a delivery from how it was to how it is now.
+fn describes(event: Event, was: Delivery?, now: Delivery?) -> Bool {
+  match event.step {
+    :recorded(seeds, sent_on) => was is none and now?.seeds == seeds and now?.sent_on == sent_on
+    :corrected(seeds, sent_on) => was is not none
+      and not is_same_sending(was, now)
+      and now?.seeds == seeds
+      and now?.sent_on == sent_on
+    :removed => was is not none and now is none
+    :counted(seedlings) => was?.seedlings != seedlings and now?.seedlings == seedlings
+    :count_taken_back => was?.seedlings is not none and now?.seedlings is none
+    :claimed(_) => was?.claimed_at is none and now?.claimed_at == event.at
+    :withdrawn | :sent_back(_) => was?.claimed_at is not none and now?.claimed_at is none
+    :confirmed(award) => was?.verdict is none
+      and now?.verdict is some(verdict)
+      and verdict.award == award
+      and verdict.confirmed_at == event.at
+    :replaced => was?.replaced_at is none and now?.replaced_at == event.at
+  }
 }

@@ -174,6 +174,12 @@ pub State is saved_state.Stored {
       rules.history_is_complete(before, after),
     )
     proved require history_is_complete
+
+    history_is_true = tx.keeps_rule(
+      "a history entry says who did what, and when",
+      rules.history_is_true(before, after, tx.user_id, is_manager, tx.now),
+    )
+    proved require history_is_true
   }
 }
 

@@ -42,10 +42,20 @@ fn force(edit db: State, id: DeliveryId, delivery: Delivery) {
   db.save_delivery(saved_state.fake_tx("", Moment.epoch()), id, delivery, :removed)
 }
 
+// The same for East's delivery, with a history entry that says who did what.
+fn record(edit db: State, user_id: Str, step: Step, delivery: Delivery) {
+  db.save_delivery(saved_state.fake_tx(user_id, Moment.epoch()), east, delivery, step)
+}
+
 // Saves a verdict on East's delivery, with the batch's true reports as its evidence.
 fn confirm(edit db: State, confirmed: Delivery) {
   db.save_evidence(east, rules.reports_on(db, east.batch))
-  force(edit db, east, confirmed)
+  record(
+    edit db,
+    "manager",
+    :confirmed(confirmed.verdict?.award else panic("no verdict")),
+    confirmed,
+  )
 }
 
 // Returns the rule that stops this user from making an edit, or "" if none does.
@@ -79,8 +89,9 @@ test "only staff keep the garden's records" {
   expect broken_rule("clerk", db => db.nurseries.put("east", nursery)) == ""
   expect broken_rule("ann", db => db.nurseries.put("east", nursery)) == rule
   expect broken_rule("ann", db => db.buyers.put("ann", "west")) == rule
-  expect broken_rule("clerk", db => force(edit db, east, Delivery { ..sent, seeds: 2_000 })) == ""
-  expect broken_rule("ann", db => force(edit db, east, Delivery { ..sent, seeds: 2_000 })) == rule
+  (step, corrected) = (Step.corrected(2_000, sent.sent_on), Delivery { ..sent, seeds: 2_000 })
+  expect broken_rule("clerk", db => record(edit db, "clerk", step, corrected)) == ""
+  expect broken_rule("ann", db => record(edit db, "ann", step, corrected)) == rule
 }
 
 test "a private row belongs to its own nursery" {
@@ -103,8 +114,59 @@ test "every change to a delivery stays in its history" {
   expect broken_rule("manager", db => db.history.remove(("b1", "east", 0))) == rule
 }
 
+const untrue_entry = "a history entry says who did what, and when"
+
+test "a history entry names the person who made the change, and its time" {
+  expect broken_rule("ann", db => record(edit db, "bo", :counted(800), counted)) == untrue_entry
+  later = saved_state.fake_tx("ann", Moment.epoch() + 1s)
+  expect broken_rule("ann", db => db.save_delivery(later, east, counted, :counted(800)))
+    == untrue_entry
+}
+
+test "a history entry comes last, and only with a change" {
+  event = Event { at: Moment.epoch(), user_id: "ann", step: :counted(800) }
+  expect broken_rule("ann", db => {
+    db.deliveries.put(east.key(), Private("east", counted))
+    db.history.insert(("b1", "east", each(-1, 2)), Private("east", event))
+  }) == untrue_entry
+
+  expect broken_rule("ann", counted, db => record(edit db, "ann", :counted(800), counted))
+    == untrue_entry
+}
+
+test "a history entry names the step that was taken, and no other would do" {
+  (owed, day) = (granted(:half, 50), sent.sent_on)
+  changes: List<(Text, Step, Delivery, Delivery)> = [
+    ("clerk", :corrected(2_000, day), sent, Delivery { ..sent, seeds: 2_000 }),
+    ("ann", :counted(800), sent, counted),
+    ("ann", :counted(799), counted, Delivery { ..sent, seedlings: 799 }),
+    ("ann", :count_taken_back, counted, sent),
+    ("ann", :claimed(""), counted, claimed),
+    ("ann", :withdrawn, claimed, counted),
+    ("manager", :sent_back(:recount), claimed, counted),
+    ("manager", :confirmed(:half), claimed, owed),
+    ("clerk", :replaced, owed, Delivery { ..owed, replaced_at: Moment.epoch() }),
+  ]
+  never_right: List<Step> = [
+    :recorded(2_000, day),
+    :corrected(1_000, day),
+    :removed,
+    :confirmed(:full),
+  ]
+  for (user_id, right, was, now) in changes {
+    for step in changes.map(it => it.1) + never_right {
+      broken = broken_rule(user_id, was, db => {
+        if right is :confirmed(_) { db.save_evidence(east, rules.reports_on(db, east.batch)) }
+        record(edit db, user_id, step, now)
+      })
+
+      expect broken == if step == right { "" } else { untrue_entry }
+    }
+  }
+}
+
 test "only a nursery's own buyers report its count" {
-  expect broken_rule("ann", db => force(edit db, east, counted)) == ""
+  expect broken_rule("ann", db => record(edit db, "ann", :counted(800), counted)) == ""
   expect broken_rule(each("bo", "clerk", "manager", ""), db => force(edit db, east, counted))
     == "only a nursery's own buyers report its count"
 }
@@ -118,10 +180,11 @@ test "a counted delivery isn't corrected or removed" {
 
 test "only a nursery's own buyers claim, and a claim fixes its count" {
   rule = "only a nursery's own buyers claim, and a claim fixes its count"
-  expect broken_rule("ann", counted, db => force(edit db, east, claimed)) == ""
+  expect broken_rule("ann", counted, db => record(edit db, "ann", :claimed(""), claimed)) == ""
   expect broken_rule(each("bo", "clerk", "manager"), counted, db => force(edit db, east, claimed))
     == rule
-  expect broken_rule(each("ann", "manager"), claimed, db => force(edit db, east, counted)) == ""
+  (user_id, step) = each(("ann", Step.withdrawn), ("manager", Step.sent_back(:recount)))
+  expect broken_rule(user_id, claimed, db => record(edit db, user_id, step, counted)) == ""
   expect broken_rule(each("bo", "clerk"), claimed, db => force(edit db, east, counted)) == rule
   expect broken_rule("ann", claimed, db => force(edit db, east, Delivery {
     ..claimed,
@@ -156,7 +219,7 @@ test "a verdict is saved with the reports that it was reached on" {
     ([own, north, Report { ..south, seedlings: 901 }], rule),
   )
   expect broken_rule("manager", claimed, db => {
-    force(edit db, east, fair)
+    record(edit db, "manager", :confirmed(:half), fair)
     db.save_evidence(east, reports)
   }) == expected
 }
@@ -179,7 +242,7 @@ test "staff send the replacements that were granted, once" {
   rule = "staff send the replacements that were granted, once"
   owed = granted(:half, 50)
   replaced = Delivery { ..owed, replaced_at: Moment.epoch() }
-  expect broken_rule("clerk", owed, db => force(edit db, east, replaced)) == ""
+  expect broken_rule("clerk", owed, db => record(edit db, "clerk", :replaced, replaced)) == ""
   expect broken_rule("ann", owed, db => force(edit db, east, replaced)) == rule
   expect broken_rule("manager", replaced, db => force(edit db, east, owed)) == rule
 }
