@@ -26,9 +26,9 @@ pub fn check_may_appoint(staff: Staff) {
 
 // ## Private rows
 
-// Whether the user is one of this nursery's buyers.
+// Whether the user is one of this nursery's buyers. Staff aren't, even if they were somehow listed.
 pub fn buys_for(db: State, user: User, nursery_id: Str) -> Bool {
-  db.buyers.get(user.id) is some(own_id) and own_id == nursery_id
+  not roles.is_staff(user.role) and db.buyers.get(user.id) is some(own_id) and own_id == nursery_id
 }
 
 // This and `reports` are the only ways for a query or a mutation to look inside a private row.

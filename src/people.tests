@@ -1,5 +1,5 @@
 import test_tabs { css, open_tab }
-import server/scenarios { TestClient, anonymous, checkpoint }
+import server/scenarios { TestClient, anonymous, checkpoint, wait }
 import ./account { mailed_code, signed_in }
 import ./counts
 import ./helpers { Garden }
@@ -117,6 +117,19 @@ test "a buyer needs a nursery, a clerk can't move one, and nobody changes sides"
 
     expect ann.send(Server.account.me())
       == account.Me { name: "ann", role: :buyer, nursery: "ann's nursery" }
+  })
+}
+
+test "someone who is invited again before they accept is only on the side that they got last"
+    with scenarios {
+  (first, last) = each((Role.buyer, Role.clerk), (Role.manager, Role.buyer))
+  play(() => {
+    manager = signed_in("manager")
+    east = add_nursery(manager, "East")
+    manager.send(Server.people.invite(first, east, "ann", "ann@example.com"))
+    wait(1m)
+    me = invited("ann", last, east).0.send(Server.account.me())
+    expect me.role == last and me.nursery == if last is :buyer { some("East") } else { none }
   })
 }
 

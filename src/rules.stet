@@ -1,9 +1,11 @@
-// What `State.rules` asks of each change to a delivery.
+// What `State.rules` asks of each change.
+import server/members { Members }
 import server/private_rows { Private }
 import ../share/guarantee { seeds_owed }
 import ./comparison { Report }
 import ./delivery { Delivery, DeliveryId, Event }
 import ./facts
+import ./roles
 import ./state { State, garden }
 
 // Only `State.rules` and `access.reports` may reach this, as main.stet claims.
@@ -59,6 +61,28 @@ fn each_change(
   )
 }
 
+// That could happen by listing someone who is staff, or by promoting someone who is or was listed.
+// An invitation that hasn't been accepted can still be sent again with another role.
+pub fn staff_are_not_buyers(before: State, after: State, accounts: Members) -> Bool {
+  after.buyers.all_changes(before.buyers, (id, _, nursery_id) => {
+    nursery_id is none or (accounts.get(id) is some(member) and not roles.is_staff(member.role))
+  })
+    and accounts.new_roles().all(it => {
+      has_bought = before.buyers.has(it.id) and not is_invited(accounts, it.id)
+      not roles.is_staff(it.role) or not (has_bought or after.buyers.has(it.id))
+    })
+}
+
+// A clerk may only invite buyers, and withdraw those invitations.
+pub fn nobody_is_appointed_or_moved(before: State, after: State, accounts: Members) -> Bool {
+  accounts.new_roles().all(it => not roles.is_staff(it.role))
+    and after.buyers.all_changes(before.buyers, (id, _, nursery_id) => {
+      nursery_id is none or is_invited(accounts, id)
+    })
+}
+
+fn is_invited(accounts: Members, id: Str) -> Bool { accounts.get(id)?.invited == true }
+
 pub fn rows_belong_to_their_nursery(before: State, after: State) -> Bool {
   after.nurseries.all_changes(before.nurseries, (id, _, row) => row?.owner == id)
     and after.deliveries.all_changes(
@@ -80,9 +104,9 @@ pub fn what_was_sent_is_unchanged(before: State, after: State) -> Bool {
   each_change(before, after, (_, was, now) => is_same_sending(was, now))
 }
 
-pub fn only_buyers_count(before: State, after: State, user_id: Str) -> Bool {
+pub fn only_buyers_count(before: State, after: State, own_nursery: Text?) -> Bool {
   each_change(before, after, (id, was, now) => {
-    was?.seedlings == now?.seedlings or before.buyers.get(user_id) == id.nursery
+    was?.seedlings == now?.seedlings or own_nursery == id.nursery
   })
 }
 
@@ -90,10 +114,15 @@ pub fn counted_seeds_are_fixed(before: State, after: State) -> Bool {
   each_change(before, after, (_, was, now) => was?.seedlings is none or is_same_sending(was, now))
 }
 
-pub fn only_buyers_claim(before: State, after: State, user_id: Str, is_manager: Bool) -> Bool {
+pub fn only_buyers_claim(
+  before: State,
+  after: State,
+  own_nursery: Text?,
+  is_manager: Bool,
+) -> Bool {
   each_change(before, after, (id, was, now) => {
     is_sent_back = is_manager and now?.claimed_at is none
-    (was?.claimed_at == now?.claimed_at or is_sent_back or before.buyers.get(user_id) == id.nursery)
+    (was?.claimed_at == now?.claimed_at or is_sent_back or own_nursery == id.nursery)
       and (was?.claimed_at is none or was?.seedlings == now?.seedlings)
   })
 }

@@ -105,6 +105,7 @@ pub State is saved_state.Stored {
   fn rules(before: State, after: State, edit tx: saved_state.Tx) {
     State { names, buyers, batches, nurseries, deliveries: _, evidence: _, history: _ } = after
     (is_staff, is_manager) = (roles.is_staff(tx.role), roles.is_manager(tx.role))
+    own_nursery = if is_staff { none } else { before.buyers.get(tx.user_id) }
 
     only_own_name = names.all_changes(before.names, (user_id, _, _) => user_id == tx.user_id)
     tx.guard_rule("only staff can set someone else's name", only_own_name or is_staff)
@@ -116,6 +117,16 @@ pub State is saved_state.Stored {
     staff_keep_records =
       tx.keeps_rule("only staff keep the garden's records", is_staff or same_records)
     proved require staff_keep_records
+
+    // A proof knows too little about the library's accounts, so these two are only checked.
+    tx.guard_rule(
+      "staff are never listed as buyers",
+      rules.staff_are_not_buyers(before, after, tx.members),
+    )
+    tx.guard_rule(
+      "only a manager appoints staff or moves a buyer",
+      is_manager or rules.nobody_is_appointed_or_moved(before, after, tx.members),
+    )
 
     rows_have_owners = tx.keeps_rule(
       "a private row belongs to its own nursery",
@@ -131,7 +142,7 @@ pub State is saved_state.Stored {
 
     only_buyers_count = tx.keeps_rule(
       "only a nursery's own buyers report its count",
-      rules.only_buyers_count(before, after, tx.user_id),
+      rules.only_buyers_count(before, after, own_nursery),
     )
     proved require only_buyers_count
 
@@ -143,7 +154,7 @@ pub State is saved_state.Stored {
 
     claims_are_buyers = tx.keeps_rule(
       "only a nursery's own buyers claim, and a claim fixes its count",
-      rules.only_buyers_claim(before, after, tx.user_id, is_manager),
+      rules.only_buyers_claim(before, after, own_nursery, is_manager),
     )
     proved require claims_are_buyers
 

@@ -1,8 +1,11 @@
 // These tests break each rule in `State.rules` on purpose. The mutations never do, so nothing else
 // would notice if a rule were weakened or removed.
+import system { FakeDisk, FakeEnv }
 import time
+import server/password_reset
 import ../share/guarantee { Award, Seeds }
 import ./delivery { Verdict }
+import ./people
 
 const batch = Batch { code: "B1", variety: "Deli × AVROS", guarantee: 90 }
 
@@ -21,12 +24,13 @@ fn granted(award: Award, seeds: Seeds) -> Delivery {
   Delivery { ..claimed, verdict: Verdict { award, seeds, confirmed_at: Moment.epoch() } }
 }
 
-// Ann buys for the nursery East, which has this delivery, and Bo for West. The other reports just
-// meet the guarantee.
+// Ann buys for the nursery East, which has this delivery, and Bo for West. The clerk is wrongly
+// listed at East, which mustn't let them act for it. The other reports just meet the guarantee.
 fn sample_state(delivery: Delivery, other_reports: Int) -> State {
   var sample = State {}
   sample.buyers.insert("ann", "east")
   sample.buyers.insert("bo", "west")
+  sample.buyers.insert("clerk", "east")
   force(edit sample, east, delivery)
   for nursery in ["north", "south"][..other_reports] {
     force(edit sample, DeliveryId { ..east, nursery }, Delivery { ..sent, seedlings: 900 })
@@ -245,4 +249,62 @@ test "staff send the replacements that were granted, once" {
   expect broken_rule("clerk", owed, db => record(edit db, "clerk", :replaced, replaced)) == ""
   expect broken_rule("ann", owed, db => force(edit db, east, replaced)) == rule
   expect broken_rule("manager", replaced, db => force(edit db, east, owed)) == rule
+}
+
+// ## Accounts
+
+type Person = buyer | invited_buyer | first_manager
+
+// Returns the rule that stops someone of the rank `by` from giving a person a new role, or another
+// place in the list of buyers. Each buyer starts out at East.
+fn broken_by_placing(by: Role, person: Person, role: Role?, nursery_id: Text?) -> Text {
+  var env = FakeEnv.new()
+  env.vars["ADMIN_EMAIL"] = "manager@example.com"
+  env.vars["ADMIN_PASSWORD"] = "a-password"
+  with Env = env, Fs, Disk, FileInfo, FileControl = FakeDisk.new() {
+    with saved_state.Store = database.open(store_options) {
+      people.add_first_manager()
+      var tx = saved_state.fake_tx("", Moment.epoch(), by.rank()), before = State {}
+      tx.members = copy database.members().value
+      id = account_of(edit tx, person)
+      if person is not :first_manager { before.buyers.put(id, "east") }
+
+      var after = copy before
+      if nursery_id is some(place) { after.buyers.put(id, place) } else { after.buyers.remove(id) }
+      if role is some(given) {
+        members.set_role(edit tx, id, given.rank(), members.allowed_by_app(), database)
+      }
+
+      saved_state.run_rules(before, after, edit tx)
+      if tx.broken_rule is some(rule) { "{rule.text()}" } else { "" }
+    }
+  }
+}
+
+fn account_of(edit tx: saved_state.Tx, person: Person) -> Text {
+  match person {
+    :first_manager => copy tx.members.list().items[0].id
+    :invited_buyer =>
+      password_reset.invite(edit tx, "di@example.com", members.allowed_by_app(), database).id
+    :buyer => {
+      password = members.hash_password("a-password", database)
+      members.add_account(edit tx, "di@example.com", password, database).to_member().id
+    }
+  }
+}
+
+test "staff are never listed as buyers" {
+  rule = "staff are never listed as buyers"
+  expect broken_by_placing(:manager, :first_manager, none, "east") == rule
+  expect broken_by_placing(:manager, each(Person.buyer, :invited_buyer), :clerk, "east") == rule
+  expect broken_by_placing(:manager, :buyer, :manager, none) == rule
+  expect broken_by_placing(:manager, :invited_buyer, :manager, none) == ""
+}
+
+test "only a manager appoints staff or moves a buyer" {
+  rule = "only a manager appoints staff or moves a buyer"
+  expect broken_by_placing(:clerk, :invited_buyer, :clerk, none) == rule
+  expect broken_by_placing(:clerk, :buyer, none, "west") == rule
+  expect broken_by_placing(:manager, :buyer, none, "west") == ""
+  expect broken_by_placing(:clerk, :invited_buyer, :buyer, "west") == ""
 }
