@@ -97,6 +97,9 @@ pub fn Delivery.without_claim(self) -> Delivery {
 
 pub fn Delivery.with_verdict(self, award: Award, now: Moment) -> Delivery {
   claim succeeds == (@claimed_at is not none and @verdict is none)
+  claim if succeeds {
+    result.verdict is some(it) and it.award == award and it.seeds == seeds_owed(@shortfall(), award)
+  }
 
   @check_claim_is_open()
   verdict = Verdict { award, seeds: seeds_owed(@shortfall(), award), confirmed_at: now }

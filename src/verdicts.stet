@@ -1,9 +1,11 @@
 // The garden's side of a claim.
 import calls { Seen }
 import server/backend { Tx, User }
+import ../share/guarantee { seeds_owed, shortfall }
 import ./access
 import ./comparison { Comparison }
 import ./delivery { DeliveryId, Reason }
+import ./facts
 import ./notices
 import ./shown
 import ./shown { Figures, ShownDelivery }
@@ -40,6 +42,8 @@ export query review(user: User, db: State, id: DeliveryId) -> Review {
 
 // The award is worked out here. What the page sends is only compared with it.
 export mutation confirm(user: User, edit db: State, edit tx: Tx, seen: Seen<Proposal>) {
+  claim if succeeds { is_granted_as_seen(db, seen.value) }
+
   id = seen.value.figures.id
   saved = access.delivery_for_manager(db, user, id)
   saved.check_claim_is_open()
@@ -52,9 +56,31 @@ export mutation confirm(user: User, edit db: State, edit tx: Tx, seen: Seen<Prop
 
   award =
     others.award else fail calls.invalid("Too few other nurseries have reported on this batch.")
-  db.save_delivery(tx, id, saved.with_verdict(award, tx.now), :confirmed(award))
+  confirmed = saved.with_verdict(award, tx.now)
+  db.save_delivery(tx, id, confirmed, :confirmed(award))
   db.save_evidence(id, reports)
+  prove facts.delivery(db, id) == some(confirmed)
+  prove identical(facts.inside(db.evidence.row(id.key())), some(reports))
   notices.tell_buyers(db, edit tx, id, :confirmed)
+}
+
+// Whether a delivery has these very figures, was decided on this very comparison, and was granted
+// the award and the seeds that they show.
+spec fn is_granted_as_seen(db: State, proposal: Proposal) -> Bool {
+  Proposal { figures, others } = proposal
+  saved = facts.delivery(db, figures.id) else return false
+  reports = facts.inside(db.evidence.row(figures.id.key())) else return false
+  verdict = saved.verdict else return false
+  count = saved.seedlings else return false
+  figures == Figures {
+    id: figures.id,
+    seeds: saved.seeds,
+    guarantee: saved.guarantee,
+    seedlings: count,
+  }
+    and others == comparison.compare(figures.id.nursery, saved.guarantee, reports)
+    and others.award == some(verdict.award)
+    and verdict.seeds == seeds_owed(shortfall(saved.seeds, saved.guarantee, count), verdict.award)
 }
 
 // This grants nothing, and the buyer can claim again.
