@@ -83,7 +83,12 @@ pub fn own_deliveries(db: State, user: User) -> List<DeliveryId>? {
 
 // The oldest event is first.
 pub fn history(db: State, user: User, id: DeliveryId) -> List<Event> {
-  db.history.all().under(id.key()).values().filter_map(stored => copy open(db, user, stored))
+  db.history.all().under(id.key()).keys().filter_map(key => event(db, user, key))
+}
+
+pub fn event(db: State, user: User, key: (Text, Text, Int)) -> Event? {
+  stored = try db.history.get(key)
+  open(db, user, stored)
 }
 
 pub fn delivery_for_buyer(db: State, user: User, id: DeliveryId) -> Delivery {

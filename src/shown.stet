@@ -4,7 +4,7 @@ import server/backend { User }
 import ../share/guarantee { Award, Guarantee, Seedlings, Seeds, reports_needed }
 import ./access
 import ./comparison { Report }
-import ./delivery { Delivery, DeliveryId, DeliveryKey }
+import ./delivery { Delivery, DeliveryId }
 import ./facts
 import ./rules
 import ./state { State }
@@ -70,13 +70,21 @@ pub fn one(db: State, user: User, id: DeliveryId) -> ShownDelivery {
   }
 }
 
-pub fn in_order(db: State, user: User, keys: [DeliveryKey]) -> List<ShownDelivery> {
-  keys.map(key => one(db, user, DeliveryId(key)))
+pub fn in_order(db: State, user: User, ids: [DeliveryId]) -> List<ShownDelivery> {
+  claim if succeeds {
+    result.size == ids.size and every i, id in ids { is_shown_as(db, user, id, result[i]) }
+  }
+
+  ids.map(id => one(db, user, id))
+}
+
+pub spec fn is_shown_as(db: State, user: User, id: DeliveryId, shown: ShownDelivery) -> Bool {
+  one(db, user, id) returns _ and (if one(db, user, id) returns it { identical(it, shown) })
 }
 
 // The one that was sent last comes first.
 pub fn several(db: State, user: User, ids: [DeliveryId]) -> List<ShownDelivery> {
-  ids.map(id => one(db, user, id)).sorted_by(it => -it.sent_on.day_number())
+  in_order(db, user, ids).sorted_by(it => -it.sent_on.day_number())
 }
 
 // Several deliveries, added up. `reports` and `counted_seeds` are of those that have a count.

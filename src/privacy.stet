@@ -1,0 +1,193 @@
+// Proves that what a buyer is sent doesn't depend on any other nursery. Nothing calls this code.
+//
+// Each proof makes one call in two gardens that look alike to the buyer, and compares the replies,
+// or the refusals. Everything else about the gardens may differ: which other nurseries there are,
+// and their names, buyers, seeds, counts, claims, notes and verdicts.
+import server/backend { User }
+import ./access
+import ./account
+import ./batches
+import ./deliveries
+import ./delivery { DeliveryId, DeliveryKey }
+import ./facts
+import ./home
+import ./nurseries
+import ./roles { Role }
+import ./shown
+import ./state { State }
+import ./verdicts
+
+// All that a buyer at the nursery `own` may learn is the same in both.
+spec fn look_alike(a: State, b: State, user: User, own: Text) -> Bool {
+  is_buyer(a, user, own)
+    and is_buyer(b, user, own)
+    and identical(a.names, b.names)
+    and identical(a.batches, b.batches)
+    and identical(a.nurseries.row(own), b.nurseries.row(own))
+    and (every key: DeliveryKey {
+      if key.1 == own { identical(a.deliveries.row(key), b.deliveries.row(key)) }
+    })
+    and (every key: (Text, Text, Int) {
+      if key.1 == own { identical(a.history.row(key), b.history.row(key)) }
+    })
+    and (every batch: Text { is_waiting(a, batch, own) == is_waiting(b, batch, own) })
+}
+
+// `State.rules` keeps each row's owner right.
+spec fn is_buyer(db: State, user: User, own: Text) -> Bool {
+  user.role < Role.clerk.rank()
+    and db.buyers.row(user.id) == some(own)
+    and db.nurseries.row(own)?.owner == own
+    and (every key: DeliveryKey {
+      if db.deliveries.row(key) is some(row) { row.owner == key.1 }
+    })
+}
+
+// Their own report is one of the three.
+spec fn is_waiting(db: State, batch: Text, own: Text) -> Bool {
+  saved = facts.delivery(db, DeliveryId { batch, nursery: own }) else return false
+  saved.claimed_at is not none and saved.verdict is none and db.report_count(batch) < 3
+}
+
+type Outcome<T, E> = replied(T) | refused(E)
+
+fn outcome<T, E>(call: fn() -> T fails E) -> Outcome<T, E> {
+  :replied(call() catch refusal { return :refused(refusal) })
+}
+
+// ## Queries
+
+// Every query that takes a `User`. Add a case for each new one.
+pub type Query =
+  | me
+  | home
+  | delivery(id: DeliveryId)
+  | deliveries_of_batch(id: Text)
+  | deliveries_of_nursery(id: Text)
+  | batch(id: Text)
+  | batches
+  | nursery(id: Text)
+  | nurseries
+  | claims
+  | review(id: DeliveryId)
+
+pub fn no_query_tells(a: State, b: State, user: User, own: Text, asked: Query) -> ProofOnly<Bool>
+    fails nothing {
+  proved require look_alike(a, b, user, own)
+  claim result
+
+  match asked {
+    :me => same_reply(a, b, db => account.me(user, db))
+    :home => {
+      proof same_home(a, b, user, own)
+      same_reply(a, b, db => home_of(db, user, own))
+    }
+    :delivery(id) => {
+      proof same_delivery(a, b, user, own, id)
+      proof if id.nursery == own { same_history(a, b, user, own, id) }
+      same_reply(a, b, db => deliveries.one(user, db, id))
+    }
+    :deliveries_of_batch(id) => same_reply(a, b, db => deliveries.of_batch(user, db, id))
+    :deliveries_of_nursery(id) => same_reply(a, b, db => deliveries.of_nursery(user, db, id))
+    :batch(id) => same_reply(a, b, db => batches.one(user, db, id))
+    :batches => same_reply(a, b, db => batches.list(user, db))
+    :nursery(id) => same_reply(a, b, db => nurseries.one(user, db, id))
+    :nurseries => same_reply(a, b, db => nurseries.list(user, db))
+    :claims => same_reply(a, b, db => verdicts.claims(user, db))
+    :review(id) => same_reply(a, b, db => verdicts.review(user, db, id))
+  }
+}
+
+fn same_reply<T, E>(a: State, b: State, ask: fn(State) -> T fails E) -> ProofOnly<Bool> {
+  (first, second) = (outcome(() => ask(a)), outcome(() => ask(b)))
+  proof_only(identical(first, second))
+}
+
+// A buyer's home is never refused, so there are only replies to compare.
+fn home_of(db: State, user: User, own: Text) -> home.Home {
+  proved require is_buyer(db, user, own)
+  claim succeeds and identical(result, home.get(user, db))
+
+  home.get(user, db)
+}
+
+// A server that refused every query would tell nothing either.
+pub fn a_buyer_sees_their_deliveries(db: State, user: User, own: Text, batch: Text) {
+  proved require is_buyer(db, user, own), db.deliveries.row((batch, own)) is not none
+  claim succeeds
+
+  _ = home.get(user, db)
+  _ = deliveries.one(user, db, DeliveryId { batch, nursery: own })
+}
+
+// ## Lemmas
+
+proof fn same_delivery(a: State, b: State, user: User, own: Text, id: DeliveryId) {
+  require look_alike(a, b, user, own)
+  claim if shown.one(a, user, id) returns x and shown.one(b, user, id) returns y {
+    identical(x, y) and id.nursery == own
+  }
+}
+
+proof fn same_home(a: State, b: State, user: User, own: Text) {
+  require look_alike(a, b, user, own)
+  claim if home.get(user, a) returns x and home.get(user, b) returns y { identical(x, y) }
+
+  same_list(a, b, user, own)
+  if a.deliveries_to(own) returns ids { same_several(a, b, user, own, ids) }
+}
+
+proof fn same_list(a: State, b: State, user: User, own: Text) {
+  require look_alike(a, b, user, own)
+  claim if a.deliveries_to(own) returns x and b.deliveries_to(own) returns y { identical(x, y) }
+
+  if a.deliveries.all_with_key(it => it.nursery, own).keys() returns x
+      and b.deliveries.all_with_key(it => it.nursery, own).keys() returns y {
+    prove every key in x { y.has(key) }
+    prove every key in y { x.has(key) }
+    same_members_sorted(x, y, (p, q) => p < q)
+  }
+}
+
+proof fn same_several(a: State, b: State, user: User, own: Text, ids: [DeliveryId]) {
+  require look_alike(a, b, user, own)
+  claim if shown.several(a, user, ids) returns x and shown.several(b, user, ids) returns y {
+    identical(x, y)
+  }
+
+  if shown.in_order(a, user, ids) returns x and shown.in_order(b, user, ids) returns y {
+    prove every i in 0..ids.size { identical(x[i], y[i]) } by {
+      same_delivery(a, b, user, own, ids[i])
+    }
+
+    prove identical(x, y)
+  }
+}
+
+proof fn same_history(a: State, b: State, user: User, own: Text, id: DeliveryId) {
+  require look_alike(a, b, user, own), id.nursery == own
+  claim if access.history(a, user, id) returns x and access.history(b, user, id) returns y {
+    identical(x, y)
+  }
+
+  if a.history.all().under(id.key()).keys() returns x
+      and b.history.all().under(id.key()).keys() returns y {
+    prove every key in x { key.0 == id.batch and key.1 == own }
+    prove every key in y { key.0 == id.batch and key.1 == own }
+    prove every key in x { b.history.row(key) is not none }
+    prove every key in y { a.history.row(key) is not none }
+    prove every key in x { y.has(key) }
+    prove every key in y { x.has(key) }
+    same_members_sorted(x, y, (p, q) => p < q)
+    prove every key in x {
+      identical(access.event(a, user, key), access.event(b, user, key))
+    }
+
+    filter_map_same(x, key => access.event(a, user, key), key => access.event(b, user, key))
+  }
+}
+
+proof fn filter_map_same<T: Exact, U: Exact>(xs: [T], f: fn(T) -> U?, g: fn(T) -> U?) {
+  require every x in xs { identical(f(x), g(x)) }
+  claim identical(xs.filter_map(f), xs.filter_map(g))
+}
