@@ -3,19 +3,23 @@
 // Each proof makes one call in two gardens that look alike to the buyer, and compares the replies,
 // or the refusals. Everything else about the gardens may differ: which other nurseries there are,
 // and their names, buyers, seeds, counts, claims, notes and verdicts.
-import server/backend { User }
+import calls { Edit, Seen }
+import server/backend { Tx, User }
+import ../share/guarantee { Seedlings }
 import ./access
 import ./account
-import ./batches
-import ./deliveries
-import ./delivery { DeliveryId, DeliveryKey }
+import ./batches { BatchDetails }
+import ./claims
+import ./counts
+import ./deliveries { Sending }
+import ./delivery { DeliveryId, DeliveryKey, Note, Reason }
 import ./facts
 import ./home
-import ./nurseries
+import ./nurseries { NurseryDetails }
 import ./roles { Role }
-import ./shown
-import ./state { State }
-import ./verdicts
+import ./shown { Figures }
+import ./state { Name, State }
+import ./verdicts { Proposal }
 
 // All that a buyer at the nursery `own` may learn is the same in both.
 spec fn look_alike(a: State, b: State, user: User, own: Text) -> Bool {
@@ -118,6 +122,89 @@ pub fn a_buyer_sees_their_deliveries(db: State, user: User, own: Text, batch: Te
 
   _ = home.get(user, db)
   _ = deliveries.one(user, db, DeliveryId { batch, nursery: own })
+}
+
+// ## Mutations
+
+// Every mutation that takes a `User` and a `State`. Add a case for each new one.
+pub type Mutation =
+  | rename(Edit<Name>)
+  | report(Seen<Figures>, Seedlings)
+  | take_back(Seen<Figures>)
+  | make_claim(Seen<Figures>, Note)
+  | withdraw(Seen<Figures>)
+  | add_batch(BatchDetails)
+  | update_batch(Text, Edit<BatchDetails>)
+  | add_nursery(NurseryDetails)
+  | update_nursery(Text, Edit<NurseryDetails>)
+  | record(DeliveryId, Sending)
+  | correct(DeliveryId, Edit<Sending>)
+  | remove(Seen<Figures>)
+  | confirm(Seen<Proposal>)
+  | send_back(Seen<Figures>, Reason)
+  | mark_replaced(DeliveryId)
+
+// So a buyer can't test a guess at another nursery's figures, or its name, by what's refused.
+pub fn no_mutation_tells(
+  a: State,
+  b: State,
+  tx: Tx,
+  user: User,
+  own: Text,
+  asked: Mutation,
+) -> ProofOnly<Bool> fails nothing {
+  proved require look_alike(a, b, user, own)
+  claim result
+
+  match asked {
+    :rename(change) => same_answer(a, b, tx, (db, _) => account.rename(user, edit db, change))
+    :report(seen, count) =>
+      same_answer(a, b, tx, (db, t) => counts.report(user, edit db, edit t, seen, count))
+    :take_back(seen) =>
+      same_answer(a, b, tx, (db, t) => counts.take_back(user, edit db, edit t, seen))
+    :make_claim(seen, note) =>
+      same_answer(a, b, tx, (db, t) => claims.make(user, edit db, edit t, seen, note))
+    :withdraw(seen) =>
+      same_answer(a, b, tx, (db, t) => claims.withdraw(user, edit db, edit t, seen))
+    :add_batch(details) =>
+      same_answer(a, b, tx, (db, t) => batches.add(user, edit db, edit t, details))
+    :update_batch(id, change) =>
+      same_answer(a, b, tx, (db, _) => batches.update(user, edit db, id, change))
+    :add_nursery(details) =>
+      same_answer(a, b, tx, (db, t) => nurseries.add(user, edit db, edit t, details))
+    :update_nursery(id, change) =>
+      same_answer(a, b, tx, (db, _) => nurseries.update(user, edit db, id, change))
+    :record(id, sending) => same_answer(
+      a,
+      b,
+      tx,
+      (db, t) => deliveries.record(user, edit db, edit t, id.batch, id.nursery, sending),
+    )
+    :correct(id, change) =>
+      same_answer(a, b, tx, (db, t) => deliveries.correct(user, edit db, edit t, id, change))
+    :remove(seen) =>
+      same_answer(a, b, tx, (db, t) => deliveries.remove(user, edit db, edit t, seen))
+    :confirm(seen) =>
+      same_answer(a, b, tx, (db, t) => verdicts.confirm(user, edit db, edit t, seen))
+    :send_back(seen, reason) =>
+      same_answer(a, b, tx, (db, t) => verdicts.send_back(user, edit db, edit t, seen, reason))
+    :mark_replaced(id) =>
+      same_answer(a, b, tx, (db, t) => verdicts.mark_replaced(user, edit db, edit t, id))
+  }
+}
+
+fn same_answer<T, E>(
+  a: State,
+  b: State,
+  tx: Tx,
+  change: fn(edit State, edit Tx) -> T fails E,
+) -> ProofOnly<Bool> {
+  same_reply(a, b, db => {
+    var draft = copy db, draft_tx = copy tx
+
+    // allow(lost-edit): only the answer is compared.
+    change(edit draft, edit draft_tx)
+  })
 }
 
 // ## Lemmas
