@@ -18,6 +18,16 @@ pub fn check_staff(user: User) {
   }
 }
 
+// What it takes to search the indexes of every nursery's rows. Only `staff_pass` makes one.
+pub check StaffPass { role: Int } where role >= Role.clerk.rank()
+
+pub fn staff_pass(user: User) -> StaffPass {
+  claim succeeds == (user.role >= Role.clerk.rank())
+
+  check_staff(user)
+  StaffPass { role: user.role }
+}
+
 pub fn check_may_appoint(staff: Staff) {
   if not roles.is_manager(staff.role) {
     fail calls.forbidden("Only a manager can change who works where.")

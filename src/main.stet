@@ -16,10 +16,15 @@ import ./access
 import ./people
 import ./privacy
 import ./routes
+import ./shown
 import ./state { database }
 
 // No query or mutation can look inside a private row, except by asking access.stet.
 claim never uses private_rows.read_as except [access.open, access.reports, state.State.rules]
+
+// Nor can one tell who has reported, or how many have, beyond whether a claim is waiting.
+claim never uses state.State.counted_deliveries except [access.reports, state.State.rules]
+claim never uses state.State.report_count except [shown.status]
 
 fn main() {
   system.private_file_modes()  // so that this machine's other users can't read what it saves

@@ -6,6 +6,7 @@ import smtp
 import server/backend { Tx }
 import server/jobs
 import server/mail
+import server/private_rows
 import ./delivery { DeliveryId }
 import ./mail_settings { Mailer }
 import ./state { database, State }
@@ -45,6 +46,9 @@ pub fn send_queued() {
 
 // If this fails, it's called again later, by when the buyer may have left.
 fn send(mailer: Mailer, site_url: Href, notice: Notice) {
+  // A mail is written without opening any nursery's row, so it can't have a name or a figure.
+  claim never uses private_rows.read_as
+
   db = database.state()
   buyer = database.members().get(notice.buyer_id) else return
   if buyer.disabled or buyer.invited or db.buyers.get(buyer.id) != notice.nursery_id { return }

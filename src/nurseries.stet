@@ -1,9 +1,8 @@
 // The plantation nurseries that the garden sends seed to.
 import calls { Edit }
-import unicode
 import server/backend { Tx, User }
 import server/private_rows { Private }
-import ./access
+import ./access { StaffPass }
 import ./shown
 import ./shown { Totals }
 import ./state { Name, Nursery, Region, State }
@@ -23,8 +22,7 @@ fn summary(db: State, user: User, id: Str) -> NurserySummary {
 
 // These are in the order of their names.
 export query list(user: User, db: State) -> List<NurserySummary> {
-  access.check_staff(user)
-  db.nurseries.all_by(it => it.name).keys().map(id => summary(db, user, id))
+  db.nurseries_by_name(access.staff_pass(user)).map(id => summary(db, user, id))
 }
 
 export query one(user: User, db: State, id: Text) -> NurserySummary {
@@ -33,9 +31,9 @@ export query one(user: User, db: State, id: Text) -> NurserySummary {
 }
 
 export mutation add(user: User, edit db: State, edit tx: Tx, details: NurseryDetails) -> Text {
-  access.check_staff(user)
+  pass = access.staff_pass(user)
   id = tx.new_id()
-  save(edit db, id, details)
+  save(edit db, pass, id, details)
   id
 }
 
@@ -45,15 +43,15 @@ export mutation update(
   id: Text,
   change: Edit<NurseryDetails>,
 ) -> NurseryDetails {
-  access.check_staff(user)
+  pass = access.staff_pass(user)
   details = change.over(summary(db, user, id).details)
-  save(edit db, id, details)
+  save(edit db, pass, id, details)
   details
 }
 
-fn save(edit db: State, id: Str, details: NurseryDetails) {
+fn save(edit db: State, pass: StaffPass, id: Str, details: NurseryDetails) {
   NurseryDetails { name, region } = details
-  if db.nurseries.find(it => it.name, unicode.name_key(name)) is some((other, _)) and other != id {
+  if db.nursery_named(pass, name) is some(other) and other != id {
     fail calls.invalid("Another nursery has that name.", field: "name")
   }
 

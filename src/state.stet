@@ -7,6 +7,7 @@ import server/private_rows { Private }
 import server/saved_state
 import server/store
 import ../share/guarantee { Guarantee }
+import ./access { StaffPass }
 import ./comparison { Report }
 import ./delivery { Delivery, DeliveryId, DeliveryKey, Event, Step }
 import ./roles
@@ -33,7 +34,8 @@ pub type Region = Text where it.char_count() <= 100, "Enter a region of up to 10
 
 pub data Nursery { name: Name, region: Region }
 
-pub data NurseryIndexes { name: store.Index<Text> }
+// An index's keys aren't private, so these fields are. Other modules ask a method of State.
+pub type NurseryIndexes { name: store.Index<Text> }
 
 pub NurseryIndexes is store.Indexes<Text, Private<Nursery>> {
   fn add_keys(edit self, _id: Text, stored: Private<Nursery>) {
@@ -41,8 +43,9 @@ pub NurseryIndexes is store.Indexes<Text, Private<Nursery>> {
   }
 }
 
-pub data DeliveryIndexes {
-  nursery: store.Index<Text>,
+// `nursery` only repeats a part of the key. The rest tell of what's in a row, so they're private.
+pub type DeliveryIndexes {
+  pub nursery: store.Index<Text>,
   counted_batch: store.Index<Text>,
   uncounted: store.Index<time.Date>,  // by when it was sent
   claimed: store.Index<Moment>,
@@ -194,6 +197,18 @@ pub State is saved_state.Stored {
   }
 }
 
+// ## Nurseries
+
+// Their ids, in the order of their names.
+pub fn State.nurseries_by_name(self, _: StaffPass) -> List<Text> {
+  @nurseries.all_by(it => it.name).keys()
+}
+
+// Returns the id of the one that has this name, whatever the capitals.
+pub fn State.nursery_named(self, _: StaffPass, name: Str) -> Text? {
+  @nurseries.find(it => it.name, unicode.name_key(name))?.0
+}
+
 // ## Deliveries
 
 pub fn State.deliveries_of_batch(self, batch_id: Str) -> List<DeliveryId> {
@@ -204,6 +219,22 @@ pub fn State.deliveries_to(self, nursery_id: Str) -> List<DeliveryId> {
   @deliveries.all_with_key(it => it.nursery, nursery_id).keys().map(key => DeliveryId(key))
 }
 
+// The newest claim is first.
+pub fn State.claimed_deliveries(self, _: StaffPass) -> List<DeliveryId> {
+  @deliveries.all_by(it => it.claimed).reversed().keys().map(key => DeliveryId(key))
+}
+
+// The oldest claim is first.
+pub fn State.unsettled_deliveries(self, _: StaffPass) -> List<DeliveryId> {
+  @deliveries.all_by(it => it.unsettled).keys().map(key => DeliveryId(key))
+}
+
+// The one that was sent first comes first.
+pub fn State.uncounted_deliveries(self, _: StaffPass) -> List<DeliveryId> {
+  @deliveries.all_by(it => it.uncounted).keys().map(key => DeliveryId(key))
+}
+
+// main.stet says who may call this and `report_count`.
 pub fn State.counted_deliveries(self, batch_id: Str) -> List<DeliveryKey> {
   @deliveries.all_with_key(it => it.counted_batch, batch_id).keys()
 }

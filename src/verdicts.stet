@@ -21,12 +21,7 @@ pub data Review { proposal: Proposal, results: List<NurseryResult> }
 
 // The newest claim is first.
 export query claims(user: User, db: State) -> List<ShownDelivery> {
-  access.check_staff(user)
-  shown.in_order(
-    db,
-    user,
-    db.deliveries.all_by(it => it.claimed).reversed().keys().map(key => DeliveryId(key)),
-  )
+  shown.in_order(db, user, db.claimed_deliveries(access.staff_pass(user)))
 }
 
 // Once a claim is confirmed, this gives the counts as they were then.
