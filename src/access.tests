@@ -115,6 +115,82 @@ test "a verdict tells a buyer no more than whether the batch did poorly" {
   })
 }
 
+test "a buyer can't tell how many seeds another nursery was sent" {
+  set_time_limit(5m)
+  two_worlds.run(play, worlds => {
+    (garden, ann, _, _) = garden_with_claim()
+    di = garden.sell("di")
+    was = Sending { seeds: 1_000, sent_on: day("2027-01-04") }
+    corrections = [
+      Sending { ..was, seeds: 500 },
+      Sending { seeds: 90_000, sent_on: day("2027-02-01") },
+    ].map(sending => Server.deliveries.correct(di.id, Edit.of(was, sending)))
+    _ = worlds.secretly_either(
+      owner: garden.manager,
+      outsiders: [ann.client],
+      () => garden.manager.post_call(corrections[0]),
+      () => garden.manager.post_call(corrections[1]),
+    )
+
+    di.reports(500)
+    garden.confirm(ann.id)
+    guess_at(di, 500, garden.proposal(ann.id), ann.client, seeds: 500)
+  })
+}
+
+test "a buyer can't tell that another nursery has claimed, or what its note says" {
+  set_time_limit(5m)
+  two_worlds.run(play, worlds => {
+    (garden, ann, bo, cy) = garden_with_claim()
+    claiming = Server.claims.make(bo.seen(), "Our pump failed in February.")
+    _ = worlds.secretly(
+      owner: bo.client,
+      outsiders: [ann.client, cy.client],
+      () => bo.client.post_call(claiming),
+    )
+
+    for snoop in [ann.client, cy.client] { guess_at(bo, 500, garden.proposal(bo.id), snoop) }
+  })
+}
+
+test "a buyer can't tell whether another nursery's claim was confirmed or sent back" {
+  set_time_limit(5m)
+  two_worlds.run(play, worlds => {
+    (garden, ann, bo, cy) = garden_with_claim()
+    bo.claims()
+    (seen, proposal) = (bo.seen(), garden.proposal(bo.id))
+    _ = worlds.secretly_either(
+      owner: garden.manager,
+      outsiders: [ann.client, cy.client],
+      () => garden.manager.post_call(Server.verdicts.confirm(Seen.of(proposal))),
+      () => garden.manager.post_call(Server.verdicts.send_back(seen, :recount)),
+    )
+
+    for snoop in [ann.client, cy.client] { guess_at(bo, 500, proposal, snoop) }
+  })
+}
+
+test "a buyer can't tell one other report from none, or three from two" {
+  set_time_limit(5m)
+  earlier_reports = each(0, 2)
+  two_worlds.run(play, worlds => {
+    garden = Garden()
+    (ann, bo, cy, di) =
+      (garden.sell("ann"), garden.sell("bo"), garden.sell("cy"), garden.sell("di"))
+    ann.reports(699)
+    ann.claims()
+    for other in [cy, di][..earlier_reports] { other.reports(500) }
+    (reporting, proposal) = (Server.counts.report(bo.seen(), 500), garden.proposal(ann.id))
+    _ = worlds.secretly(
+      owner: bo.client,
+      outsiders: [ann.client],
+      () => bo.client.post_call(reporting),
+    )
+
+    guess_at(bo, 500, proposal, ann.client)
+  })
+}
+
 test "a buyer can't tell another nursery's name" {
   set_time_limit(5m)
   two_worlds.run(play, worlds => {
@@ -154,9 +230,15 @@ test "only staff can tell what someone's email address is" {
 
 // A refusal that came only for the wrong figures would let a snoop confirm a guess. So this sends
 // each call about a delivery, with a guess at the victim's count.
-fn guess_at(victim: Buyer, seedlings: Int, proposal: Proposal, snoop: TestClient) {
-  guess = Seen.of(Figures { id: victim.id, seeds: 1_000, guarantee: 85, seedlings })
-  sending = Sending { seeds: 1_000, sent_on: day("2027-01-04") }
+fn guess_at(
+  victim: Buyer,
+  seedlings: Int,
+  proposal: Proposal,
+  snoop: TestClient,
+  seeds: Int = 1_000,
+) {
+  guess = Seen.of(Figures { id: victim.id, seeds, guarantee: 85, seedlings })
+  sending = Sending { seeds, sent_on: day("2027-01-04") }
   expect snoop.send(Server.deliveries.correct(victim.id, Edit.of(sending, sending))) fails _
   batch = BatchDetails { code: "SG-1", variety: "Deli × AVROS", guarantee: 85 }
   expect snoop.send(Server.batches.update(victim.id.batch, Edit.of(batch, batch))) fails _

@@ -1,6 +1,7 @@
-import server/scenarios { Checkpoint, checkpoint, last_as_reply, wait }
+import server/scenarios { Checkpoint, checkpoint, last_as_reply, set_peer, wait }
 import ./helpers { garden_with_claim }
 import ./main { play }
+import ./nurseries { add_nursery }
 import ./people { invited }
 import ./verdicts
 
@@ -33,5 +34,51 @@ test "each step that the garden takes is mailed to that nursery's current buyers
     expect last.starts_with("Your replacements have been sent")
     expect last.contains("https://app.example/deliveries/{ann.id.batch}/{ann.id.nursery}")
     expect ["ann", "al", "ex", "bo"].map(name => mail_count(since, name)) == [3, 3, 0, 0]
+  })
+}
+
+// two_worlds doesn't compare mail, so this gives the whole of it.
+test "a buyer gets the same mail, whatever the other nurseries counted, claimed and were granted" {
+  (bo_count, bo_claims) = each((100, true), (100, false), (1_000, false))
+  play(() => {
+    (garden, ann, bo, _) = garden_with_claim(bo: bo_count, cy: 900)
+    since = checkpoint()
+    if bo_claims {
+      bo.claims()
+      garden.confirm(bo.id)
+    }
+
+    garden.manager.send(Server.verdicts.send_back(ann.seen(), :recount))
+    ann.claims()
+    garden.confirm(ann.id)
+    garden.manager.send(Server.verdicts.mark_replaced(ann.id))
+    wait(1m)
+
+    link: Text = "https://app.example/deliveries/{ann.id.batch}/{ann.id.nursery}"
+    headlines: List<Text> = [
+      "Your claim has been sent back",
+      "Your claim has been confirmed",
+      "Your replacements have been sent",
+    ]
+    mails = since.outgoing_calls("MAIL ann@example.com")
+    expect mails.map(it => it.header("subject")) == headlines
+    expect mails.map(it => it.header("to")).all(to => to == "ann@example.com")
+    expect mails.map(it => it.body.lines().join("|"))
+      == headlines.map(it => "{it}, for batch SG-1.||The details are here:|{link}")
+    expect mail_count(since, "bo") == if bo_claims { 1 } else { 0 }
+  })
+}
+
+test "mail that was held up isn't sent to a buyer who has moved since" {
+  play(() => {
+    (garden, ann, _, _) = garden_with_claim()
+    (_, mover_id) = invited("al", nursery_id: ann.id.nursery)
+    since = checkpoint()
+    set_peer("smtp", :down)
+    garden.confirm(ann.id)
+    garden.manager.send(Server.people.move_buyer(mover_id, add_nursery(garden.manager, "West")))
+    set_peer("smtp", :ok)
+    wait(1h)
+    expect ["ann", "al"].map(name => mail_count(since, name)) == [1, 0]
   })
 }
