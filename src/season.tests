@@ -1,0 +1,311 @@
+// Generated seasons, beside a plain model. The model is worked out from the brief and NOTES.md, and
+// shares no code with the server.
+import calls { Edit, Seen }
+import server/scenarios { TestClient }
+import ../share/guarantee { Award, Guarantee }
+import ./account { signed_in }
+import ./batches { BatchDetails, add_batch }
+import ./claims
+import ./comparison { Comparison }
+import ./counts
+import ./deliveries { Sending, day, send_seeds }
+import ./delivery { DeliveryId }
+import ./home
+import ./main { play }
+import ./nurseries { add_nursery }
+import ./people { invited }
+import ./shown { Figures, Status }
+import ./verdicts { Proposal }
+
+type Batch = Int where 0 <= it <= 1
+type Nursery = Int where 0 <= it <= 3
+type Sent = Int where 7 <= it <= 40
+type Lost = Int where -1 <= it <= 7  // With -1, more came up than were sent.
+
+// Each buyer starts out at the nursery that has their number.
+type Person = buyer(Nursery) | clerk | manager
+
+type Action =
+  | record(Sent)
+  | correct(Sent)
+  | remove
+  | set_guarantee(Guarantee)
+  | move_here(buyer: Nursery)
+  | report(Lost)
+  | take_back
+  | make_claim
+  | withdraw
+  | send_back
+  | confirm
+  | replace
+
+// If nobody is named, it's tried by someone whose job it is.
+data Turn { batch: Batch, nursery: Nursery, action: Action, by: Person? = none }
+
+// ## The model
+
+data Row {
+  seeds: Int,
+  count: Int? = none,
+  has_claim: Bool = false,
+  granted: Int? = none,
+  granted_on: Comparison? = none,
+  is_replaced: Bool = false,
+}
+
+data Model {
+  guarantees: List<Int> = [85, 85],
+  workplaces: List<Int> = [0, 1, 2, 3],
+  rows: Map<(Int, Int), Row> = Map(),  // by batch and nursery
+}
+
+type Refusal = forbidden | not_found | invalid
+
+// Counts up to the guarantee, one seedling at a time.
+fn Model.missing(self, batch: Int, row: Row) -> Int {
+  var extra = 0
+  while ((row.count else row.seeds) + extra) * 100 < row.seeds * @guarantees[batch] { extra += 1 }
+  extra
+}
+
+fn Model.others(self, batch: Int, claimant: Int) -> Comparison {
+  var reports = 0, seeds = 0, seedlings = 0
+  for key, row in @rows {
+    if key.0 != batch or key.1 == claimant { continue }
+    seedlings += row.count else continue
+    seeds += row.seeds
+    reports += 1
+  }
+
+  award = if seedlings * 100 < seeds * @guarantees[batch] { Award.full } else { :half }
+  Comparison { reports, seeds, seedlings, award: if reports < 2 { none } else { award } }
+}
+
+fn Model.status(self, batch: Int, nursery: Int, row: Row) -> Status {
+  if row.is_replaced { return :replaced }
+  if row.granted is not none { return :owed }
+  if row.has_claim {
+    return if @others(batch, nursery).award is none { :waiting } else { :ready }
+  }
+
+  if row.count is none { return :to_count }
+  if @missing(batch, row) > 0 { :short } else { :met }
+}
+
+fn Model.person_for(self, turn: Turn) -> Person {
+  turn.by else match turn.action {
+    :report(_) | :take_back | :make_claim | :withdraw =>
+      :buyer(@workplaces.find(turn.nursery) else turn.nursery)
+    :move_here(_) | :send_back | :confirm => :manager
+    else => :clerk
+  }
+}
+
+fn Model.check_allowed(self, turn: Turn, person: Person) {
+  match turn.action {
+    :report(_) | :take_back | :make_claim | :withdraw => {
+      if not @rows.has((turn.batch, turn.nursery)) { fail Refusal.not_found }
+      :buyer(number) = person else fail Refusal.forbidden
+      if @workplaces[number] != turn.nursery { fail Refusal.not_found }
+    }
+    :move_here(_) | :send_back | :confirm => if person is not :manager { fail Refusal.forbidden }
+    else => if person is :buyer(_) { fail Refusal.forbidden }
+  }
+}
+
+fn Model.apply(edit self, turn: Turn, person: Person) {
+  @check_allowed(turn, person)
+  key: (Int, Int) = (turn.batch, turn.nursery)
+  match turn.action {
+    :move_here(buyer) => @workplaces[buyer] = turn.nursery
+    :set_guarantee(percent) => {
+      is_sent = @rows.any((other, _) => other.0 == turn.batch)
+      if is_sent and percent != @guarantees[turn.batch] { fail Refusal.invalid }
+      @guarantees[turn.batch] = percent
+    }
+    :record(seeds) => {
+      if @rows.has(key) { fail Refusal.invalid }
+      @rows[key] = Row { seeds }
+    }
+    :remove if @rows.get(key) is some(row) and row.count is none => _ = @rows.swap_remove(key)
+    else => {
+      row = @rows.get(key) else fail Refusal.not_found
+      @rows[key] = @changed(row, turn) else fail Refusal.invalid
+    }
+  }
+}
+
+// Returns the row after an action, or none if that should be refused.
+fn Model.changed(self, row: Row, turn: Turn) -> Row? {
+  (is_open, short) = (row.has_claim and row.granted is none, @missing(turn.batch, row))
+  match turn.action {
+    :correct(seeds) if row.count is none => Row { ..row, seeds }
+    :report(lost) if not row.has_claim and lost >= 0 => Row { ..row, count: row.seeds - lost }
+    :take_back if not row.has_claim => Row { ..row, count: none }
+    :make_claim if not row.has_claim and short > 0 => Row { ..row, has_claim: true }
+    :withdraw | :send_back if is_open => Row { ..row, has_claim: false }
+    :confirm if is_open => {
+      others = @others(turn.batch, turn.nursery)
+      award = try others.award
+      Row {
+        ..row,
+        granted: if award is :full { short } else { short - short / 2 },
+        granted_on: others,
+      }
+    }
+    :replace if row.granted is not none and not row.is_replaced => Row { ..row, is_replaced: true }
+    else => none
+  }
+}
+
+// ## The server
+
+data Season {
+  manager: TestClient,
+  clerk: TestClient,
+  buyers: List<(TestClient, Text)>,
+  batches: List<Text>,
+  nurseries: List<Text>,
+}
+
+fn Season.new() -> Season {
+  manager = signed_in("manager")
+  nurseries = ["North", "East", "South", "West"].map(name => add_nursery(manager, name))
+  var buyers = List<(TestClient, Text)>()
+  for i, name in ["ann", "bo", "cy", "di"] { buyers.push(invited(name, nursery_id: nurseries[i])) }
+  batches = ["SG-0", "SG-1"].map(code => add_batch(manager, code))
+  Season { clerk: invited("clerk", :clerk).0, manager, buyers, batches, nurseries }
+}
+
+// The figures come from the model and not from a screen, so a call only works if the server agrees.
+fn Season.figures(self, model: Model, batch: Int, nursery: Int) -> Figures {
+  row = model.rows.get((batch, nursery)) else Row { seeds: 7 }
+  id = DeliveryId { batch: @batches[batch], nursery: @nurseries[nursery] }
+  Figures { id, seeds: row.seeds, guarantee: model.guarantees[batch], seedlings: row.count }
+}
+
+fn Season.perform(self, model: Model, turn: Turn, person: Person) {
+  client = match person {
+    :buyer(number) => @buyers[number].0
+    :clerk => @clerk
+    :manager => @manager
+  }
+
+  figures = @figures(model, turn.batch, turn.nursery)
+  (id, seen) = (figures.id, Seen.of(figures))
+  match turn.action {
+    :record(seeds) => _ = send_seeds(client, id.batch, id.nursery, seeds)
+    :correct(seeds) => {
+      was = Sending { seeds: figures.seeds, sent_on: day("2027-01-04") }
+      _ = client.send(Server.deliveries.correct(id, Edit.of(was, Sending { ..was, seeds })))
+    }
+    :remove => client.send(Server.deliveries.remove(seen))
+    :set_guarantee(percent) => {
+      was = BatchDetails {
+        code: "SG-{turn.batch}",
+        variety: "Deli × AVROS",
+        guarantee: figures.guarantee,
+      }
+
+      _ = client.send(Server.batches.update(id.batch, Edit.of(was, BatchDetails {
+        ..was,
+        guarantee: percent,
+      })))
+    }
+    :move_here(buyer) => client.send(Server.people.move_buyer(@buyers[buyer].1, id.nursery))
+    :report(lost) => client.send(Server.counts.report(seen, figures.seeds - lost))
+    :take_back => client.send(Server.counts.take_back(seen))
+    :make_claim => client.send(Server.claims.make(seen, ""))
+    :withdraw => client.send(Server.claims.withdraw(seen))
+    :send_back => client.send(Server.verdicts.send_back(seen, :recount))
+    :confirm => {
+      proposal = Proposal { figures, others: model.others(turn.batch, turn.nursery) }
+      client.send(Server.verdicts.confirm(Seen.of(proposal)))
+    }
+    :replace => client.send(Server.verdicts.mark_replaced(id))
+  }
+}
+
+// Each buyer sees just the deliveries of the nursery where they work now.
+fn Season.expect_to_show(self, model: Model) {
+  for i, (client, _) in @buyers {
+    :nursery(listed) = client.send(Server.home.get()) else panic("a buyer got the garden's home")
+    nursery = model.workplaces[i]
+    expect listed.size == model.rows.count((key, _) => key.1 == nursery)
+    for batch in 0..2 {
+      row = model.rows.get((batch, nursery)) else continue
+      seen = listed.first_where(it => it.batch_code == "SG-{batch}") else panic("it isn't listed")
+      expect seen.figures == @figures(model, batch, nursery)
+      expect seen.shortfall == model.missing(batch, row) and seen.verdict?.seeds == row.granted
+      expect seen.verdict?.award == row.granted_on?.award
+      expect seen.status == model.status(batch, nursery, row)
+    }
+  }
+}
+
+// A confirmed claim is reviewed on the counts as they were then, whatever has happened since.
+fn Season.expect_reviews(self, model: Model) {
+  for (batch, nursery), row in model.rows {
+    review = @clerk.send(Server.verdicts.review(@figures(model, batch, nursery).id))
+    others = row.granted_on else model.others(batch, nursery)
+    expect review.proposal.others == others and review.results.size == others.reports
+    expect review.results.sum(it => it.seeds) == others.seeds
+    expect review.results.sum(it => it.seedlings) == others.seedlings
+  }
+}
+
+// Random turns seldom get as far as a verdict. So a season opens with deliveries, and some counts
+// and claims. It tries to settle one nursery's claims halfway through, and all of them at the end.
+fn whole_season(
+  second_guarantee: Guarantee,
+  first_losses: [Lost?; 8],
+  middle: [Turn],
+) -> List<Turn> {
+  var turns: List<Turn> = [Turn { batch: 1, nursery: 0, action: :set_guarantee(second_guarantee) }]
+  var settling = List<Turn>()
+  for i, lost in first_losses {
+    turn = Turn { batch: i / 4, nursery: i % 4, action: :record([7, 20, 21, 40][i % 4]) }
+    settling.extend([Turn { ..turn, action: :confirm }, Turn { ..turn, action: :replace }])
+    if turn.batch == 0 or lost is not none { turns.push(turn) }
+    turns.extend([
+      Turn { ..turn, action: :report(lost else continue) },
+      Turn { ..turn, action: :make_claim },
+    ])
+  }
+
+  half = middle.size / 2
+  turns + middle[..half] + settling.filter(it => it.nursery == 0) + middle[half..] + settling
+}
+
+test "a season's refusals and grants are those of a plain model" (
+  second_guarantee: Guarantee,
+  first_losses: [Lost?; 8],
+  middle: [Turn; 60],
+) with scenarios {
+  set_time_limit(5m)
+  play(() => {
+    season = Season()
+    var model = Model {}
+    for turn in whole_season(second_guarantee, first_losses, middle) {
+      person = model.person_for(turn)
+      answer: Text = {
+        season.perform(model, turn, person)
+        ""
+      } catch e {
+        e.kind.name
+      }
+
+      expected: Text = {
+        model.apply(turn, person)
+        ""
+      } catch e {
+        e.name
+      }
+
+      expect answer == expected
+      season.expect_to_show(model)
+    }
+
+    season.expect_reviews(model)
+  })
+}
