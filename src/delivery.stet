@@ -38,6 +38,13 @@ pub data Delivery {
     // With one replacement fewer, the buyer would still be below the guarantee.
     verdict is none or ((seedlings else 0) + (verdict?.seeds else 0) - 1) * 100 < seeds * guarantee
 
+// These follow from the `where`, so this fails if that's ever loosened.
+pub proof fn every_delivery_is_sound(saved: Delivery) {
+  claim if saved.seedlings is some(count) { count <= saved.seeds }
+  claim if saved.claimed_at is not none { saved.shortfall() > 0 }
+  claim if saved.verdict is some(verdict) { verdict.seeds <= saved.shortfall() }
+}
+
 // This is 0 until there's a count.
 pub fn Delivery.shortfall(self) -> Seedlings {
   claim result

@@ -1,8 +1,9 @@
 // Proves that what a buyer is sent doesn't depend on any other nursery. Nothing calls this code.
 //
 // Each proof makes one call in two gardens that look alike to the buyer, and compares the replies,
-// or the refusals. Everything else about the gardens may differ: which other nurseries there are,
-// and their names, buyers, seeds, counts, claims, notes and verdicts.
+// or the refusals. The gardens have the same batches and the same people's names. They may differ
+// in which other nurseries there are, and in their names, seeds, counts, claims, notes and
+// verdicts.
 import calls { Edit, Seen }
 import server/backend { Tx, User }
 import ../share/guarantee { Seedlings }

@@ -99,8 +99,17 @@ test "only staff keep the garden's records" {
 }
 
 test "a private row belongs to its own nursery" {
-  expect broken_rule("clerk", db => db.deliveries.put(east.key(), Private("west", sent)))
-    == "a private row belongs to its own nursery"
+  rule = "a private row belongs to its own nursery"
+  expect broken_rule("clerk", db => db.deliveries.put(east.key(), Private("west", sent))) == rule
+
+  nursery = Private("west", Nursery { name: "East", region: "" })
+  expect broken_rule("clerk", db => db.nurseries.put("east", nursery)) == rule
+  event = Private("west", Event { at: Moment.epoch(), user_id: "clerk", step: :removed })
+  expect broken_rule("clerk", db => db.history.put(("b1", "east", 1), event)) == rule
+
+  // The evidence has the other nurseries' counts, so it mustn't be the claimant's.
+  reports = Private("east", List<Report>())
+  expect broken_rule("manager", db => db.evidence.put(east.key(), reports)) == rule
 }
 
 test "the guarantee doesn't change once seed has been sent" {
