@@ -30,14 +30,15 @@ Whatever anyone does:
 7. The whole shortfall is replaced if the batch did poorly in the other nurseries, and half of it otherwise.
 8. Only a manager confirms a claim, and only for the figures that they saw.
 9. Replacements never exceed the shortfall from the guarantee.
-10. Replacements are granted once, and sent once. A verdict never changes, nor do the figures that it rests on.
+10. Replacements are granted once, and sent once. A verdict is saved with the reports that it was reached on. It never changes, nor do the figures that it rests on.
 11. A batch's guarantee doesn't change while it has deliveries, and the garden can't change a delivery that has been counted.
-12. Every change to a delivery is kept in its history, which nobody can rewrite.
+12. Every change to a delivery is kept in its history, with who made it and when, and nobody can rewrite that.
+13. Staff are never a nursery's buyers.
 
 ## Other rules that a user would notice
 
 - Nobody joins by themselves. The garden invites each person by email.
-- A buyer's account never becomes a staff account, or the other way round. A manager can move a buyer to another nursery.
+- A buyer's account never becomes a staff account, or the other way round. A manager can move a buyer to another nursery. Until an invitation is accepted, it can be sent again with another role or nursery.
 - A nursery has one delivery of each batch. If more of it is sent before the count, a clerk corrects that delivery.
 - A delivery has 1 to 10,000,000 seeds, and can't be dated on a day that hasn't begun anywhere. A guarantee is a whole percentage.
 - No two batches share a code, and no two nurseries a name, whatever the capitals.

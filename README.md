@@ -14,28 +14,47 @@ Open http://127.0.0.1:8081 and sign in with those, as the manager. Add a nursery
 
 ## What's proved
 
-Of the arithmetic, for every input:
+The proofs take Stet's store at its word, and trust sign-in to say who is calling. They say nothing of a call that panics.
+
+Of the arithmetic and the comparison, for every input:
 - The shortfall is the fewest extra seedlings that would have met the guarantee. A grant is all of it or half of it, rounded up, and never more.
-- A comparison leaves out the buyer's own result, waits for two other reports, and proposes full replacement exactly when their combined share is below the guarantee. Gathering a batch's reports for it is only tested.
+- A comparison leaves out the buyer's own result, waits for two other reports, and proposes full replacement exactly when their combined share is below the guarantee.
+- The reports that it's given are the batch's saved counts, with none made up, left out or counted twice.
+- An open claim is sent to the page as waiting exactly when the comparison has no award for it, and otherwise as ready. The count, the shortfall and the verdict that go with it are the saved row's.
 
 Of every change that this server can save:
-- Only a manager confirms a claim, and only with the award and the seeds that the comparison gives. That the figures are those on their screen is only tested.
+- Only a manager confirms a claim, and only with the award and the seeds that the comparison gives.
+- A verdict is saved with the batch's reports as they stood, and those never change. That the manager's review shows them afterward is only tested.
 - A verdict never changes, nor does the count that it rests on. Replacements are marked as sent at most once, by staff, after a verdict.
-- Only an account that's listed as a nursery's buyer reports its count or makes its claim. That staff are never listed is only tested.
+- Only an account that's listed as a nursery's buyer reports its count or makes its claim. Staff never do, even if they were listed.
 - Only staff change batches, nurseries and the record of what was sent, and nobody changes the seeds or the date of a delivery that has a count.
 - A guarantee doesn't change while its batch has deliveries.
-- Each change to a delivery adds to its history, and no entry is changed or removed. What the entry says is only tested.
+- Each change to a delivery adds to its history, and no entry is changed or removed. An entry names who made the change, when, and a step that it really took, with that step's figures. A claim's note and the reason for sending one back are only tested.
 
-Of privacy: a saved nursery, delivery or history entry can be opened only for staff, or for that nursery's own buyers. That doesn't cover what indexes and refusals might give away, which is tested.
+Those are about changes, so they don't cover rows that a migration writes.
+
+Of Confirm: it only works if the figures and the comparison that the page sends are the current ones, and it grants just what they show. That the page sends what's on the screen is only tested.
+
+Of privacy:
+- A saved nursery, delivery or history entry can be opened only for staff, or for that nursery's own buyers. Only staff can search the indexes of names and dates, and the number of reports on a batch reaches a buyer only through a delivery's status.
+- No reply or refusal to a buyer depends on which other nurseries there are, or on their names, seeds, counts, claims, notes or verdicts, apart from whether the buyer's own claim is waiting. A buyer isn't refused their own deliveries.
+- That covers the queries and mutations that are listed in src/privacy.stet, which today are all but those for signing in and managing people. It compares gardens in which the buyer's own rows are the same, so a verdict still tells them whether the batch did poorly. It doesn't cover timing, or what someone types in a batch's details or their own name. Any query can read the tables' keys, which say which nursery ids got a batch, so a new query has to be added to that list.
+- The mail about a claim is written without opening any nursery's row. Who gets it is only tested.
+
+## What's checked as it runs
+
+A change that breaks one of these isn't saved.
+- Staff are never listed as buyers, and a buyer who has accepted their invitation isn't made staff.
+- Only a manager appoints staff, or moves a buyer who has accepted.
+- Only staff set someone else's name.
+- A count is no more than the seeds, and a claim rests on a count below the guarantee. That's checked whenever a row is made.
 
 ## What's only tested
 
-- No reply to a buyer differs with another nursery's name or count, apart from whether their claim is waiting, and its verdict. The tests play scenes twice, with different secrets, and compare the replies.
-- What should be allowed is allowed. Generated seasons are compared with a plain model.
+- Privacy through the whole server, on every route. Scenes are played twice, changing another nursery's name, seeds, count, claim or verdict, or how many have reported, and a buyer's replies are compared. Their mail is compared with its exact text.
+- What should be allowed is allowed. Generated seasons are compared with a plain model. They have two batches, any guarantee, deliveries that are corrected and removed, buyers who move, and people who try what isn't their job.
 - Screens that are out of date, people who act at once, lost replies, crashes and restarts.
-- Accounts, email, and the figures, lists and charts on the page. Nothing about the page is proved.
-
-That a count is no more than the seeds, and that a claim rests on a count below the guarantee, is checked whenever a row is made.
+- Accounts, email, totals, and the figures, lists and charts on the page. Nothing about the page is proved.
 
 The app can't tell whether a count is honest. Staff choose whom to invite, so they could invite themselves as a buyer under another address. Any manager can demote or disable any other.
 
@@ -43,6 +62,7 @@ The app can't tell whether a count is honest. Staff choose whom to invite, so th
 
 - share/guarantee.stet and src/comparison.stet have the arithmetic, and src/delivery.stet has the steps of a claim.
 - src/state.stet has the tables, and with src/rules.stet the rules that every change follows. src/access.stet says who may see and do what.
+- src/privacy.stet has the proof of privacy, and src/facts.stet the words that claims use for what's saved. Neither runs.
 - The other files in src/ export what the screens in site/src/ call.
 - After changing a saved type, run `stet accept` and commit what it writes.
 
