@@ -1,5 +1,5 @@
 import tasks
-import test_tabs { css }
+import test_tabs { BrowserTab, css }
 import server/scenarios { kill, start, wait }
 import ../share/guarantee { Award }
 import ./batches { add_batch }
@@ -158,6 +158,35 @@ test "a verdict that changes while the manager is deciding isn't granted unseen"
     office.click("Grant")
     expect office.has_text(css(".reason"), "So the garden replaces the whole shortfall of 151.")
     expect office.is_visible("Full replacement") and office.is_visible("151 seeds owed")
+  })
+}
+
+// Opens the one claim that's ready, on a line so poor that the delivery has come, its comparison is
+// still on its way, and no news of other changes gets through.
+fn open_on_a_poor_line(garden: Garden) -> BrowserTab {
+  office = garden.manager.open_tab("/")
+  office.set_network(:late_request(1500ms), only: "POST /_calls/verdicts/review")
+  office.click(css("#ready a"))
+  office.set_network(:lost_reply(1_000), only: "POST /_calls/live", optional: true)
+  office
+}
+
+fn claim_again(buyer: Buyer, seedlings: Int) {
+  buyer.client.send(Server.claims.withdraw(buyer.seen()))
+  buyer.reports(seedlings)
+  buyer.claims()
+}
+
+test "a claim that grows while its screen loads isn't proposed at its old size" with test_tabs {
+  play(() => {
+    (garden, ann, _, _) = garden_with_claim()
+    office = open_on_a_poor_line(garden)
+    claim_again(ann, 0)
+    wait(1500ms)
+    expect not office.is_visible("Proposed: full replacement, 151 seeds")
+    office.set_network(:ok)
+    wait(1m)
+    expect office.is_visible("Proposed: full replacement, 850 seeds")
   })
 }
 
