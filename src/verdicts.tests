@@ -190,6 +190,46 @@ test "a claim that grows while its screen loads isn't proposed at its old size" 
   })
 }
 
+type Meanwhile = claimant_recounts | other_recounts
+type Stage = loading | reading | asked
+
+test "the seeds that are granted are those that the manager was asked about" with test_tabs {
+  (meanwhile, stage) = (each(Meanwhile.all), each(Stage.all))
+  play(() => {
+    (garden, ann, bo, _) = garden_with_claim(bo: 900, cy: 900)
+    office = open_on_a_poor_line(garden)
+    var asked = List<Text>()
+    for now in Stage.all {
+      if now == stage {
+        if meanwhile is :claimant_recounts { claim_again(ann, 100) } else { bo.reports(0) }
+      }
+
+      if now is :loading { wait(1500ms) } else { asked.extend(press_on(office)) }
+    }
+
+    office.set_network(:ok)
+    for _ in 0..4 {
+      wait(1m)
+      asked.extend(press_on(office))
+    }
+
+    granted = ann.sees().verdict?.seeds else panic("it was never confirmed")
+    expect asked.last() == "Grant {granted} seeds to ann's nursery?"
+  })
+}
+
+// Presses Grant or Confirm, if either is there. Returns the question that Grant answered.
+fn press_on(office: BrowserTab) -> List<Text> {
+  (asked, confirm) = (office.texts(css("dialog h2")), css(".next-step button.primary"))
+  if not asked.is_empty() {
+    office.click("Grant")
+  } else if office.texts(confirm).any(label => label.starts_with("Confirm")) {
+    office.click(confirm)
+  }
+
+  asked
+}
+
 test "there's no Confirm for a clerk, or while a claim waits" with test_tabs {
   play(() => {
     (garden, ann, bo, _) = garden_with_claim()
