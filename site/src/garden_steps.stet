@@ -62,7 +62,10 @@ view Claim(delivery: ShownDelivery, is_manager: Bool) {
 
   <VerdictNotice delivery={delivery}/>
   if delivery.status is :owed { <MarkReplaced delivery={delivery}/> }
-  if @loaded is some(review) {
+
+  // The two queries may have been answered at different times, and a manager mustn't read one's
+  // figures and confirm the other's.
+  if @loaded is some(review) and review.proposal.figures == delivery.figures {
     if delivery.verdict is none {
       <ClaimReview delivery={delivery} review={review} is_manager={is_manager}/>
     } else {
