@@ -1,8 +1,9 @@
 import test_tabs { css }
 import server/scenarios { becomes_true }
 import ./counts
-import ./helpers { Garden, open_delivery }
+import ./helpers { Garden, garden_with_claim, open_delivery }
 import ./main { play }
+import ./verdicts
 
 with scenarios
 
@@ -59,6 +60,25 @@ test "a count can't change under a claim, until the claim is withdrawn" with tes
     expect ann.client.send(Server.claims.make(seen, "")) fails e and e.code == "changed_elsewhere"
     ann.claims()
     expect ann.client.send(Server.claims.withdraw(seen)) fails e and e.code == "changed_elsewhere"
+  })
+}
+
+test "a screen that shows an earlier claim can't end the next one, though its count is the same" {
+  by_manager = each(true, false)
+  play(() => {
+    (garden, ann, _, _) = garden_with_claim()
+    first_claim = ann.seen()
+    garden.manager.send(Server.verdicts.send_back(first_claim, :recount))
+    ann.client.send(Server.claims.make(ann.seen(), "We counted again, and it's right."))
+
+    (client, call) = if by_manager {
+      (garden.manager, Server.verdicts.send_back(first_claim, :recount))
+    } else {
+      (ann.client, Server.claims.withdraw(first_claim))
+    }
+
+    expect client.send(call) fails e and e.code == "changed_elsewhere"
+    expect ann.sees().status is :ready
   })
 }
 
