@@ -184,14 +184,13 @@ fn Season.figures(self, model: Model, batch: Int, nursery: Int) -> Figures {
   Figures { id, seeds: row.seeds, guarantee: model.guarantees[batch], seedlings: row.count }
 }
 
-fn Season.perform(self, model: Model, turn: Turn, person: Person) {
+fn Season.perform(self, model: Model, turn: Turn, person: Person, figures: Figures) {
   client = match person {
     :buyer(number) => @buyers[number].0
     :clerk => @clerk
     :manager => @manager
   }
 
-  figures = @figures(model, turn.batch, turn.nursery)
   (id, seen) = (figures.id, Seen.of(figures))
   match turn.action {
     :record(seeds) => _ = send_seeds(client, id.batch, id.nursery, seeds)
@@ -289,7 +288,7 @@ test "a season's refusals and grants are those of a plain model" (
     for turn in whole_season(second_guarantee, first_losses, middle) {
       person = model.person_for(turn)
       answer: Text = {
-        season.perform(model, turn, person)
+        season.perform(model, turn, person, season.figures(model, turn.batch, turn.nursery))
         ""
       } catch e {
         e.kind.name
@@ -307,5 +306,46 @@ test "a season's refusals and grants are those of a plain model" (
     }
 
     season.expect_reviews(model)
+  })
+}
+
+// Takes a turn if the model allows it. Returns whether that changed a delivery.
+fn Season.try_turn(self, edit model: Model, turn: Turn) -> Bool {
+  (earlier, person) = (copy model, model.person_for(turn))
+  model.apply(turn, person) catch _ { return false }
+  @perform(earlier, turn, person, @figures(earlier, turn.batch, turn.nursery))
+  model.rows != earlier.rows
+}
+
+const decisions: List<Action> = [
+  :remove, :report(3), :take_back, :make_claim, :withdraw, :send_back, :confirm,
+]
+
+test "nothing is decided from a screen that was drawn before the delivery's last change" (
+  actions: [Action; 20],
+) with scenarios {
+  set_time_limit(5m)
+  play(() => {
+    season = Season()
+    var model = Model {}, old_screens = List<Figures>()
+    for nursery in 1..=2 {
+      for action in [Action.record(20), :report(1)] {
+        expect season.try_turn(edit model, Turn { batch: 0, nursery, action })
+      }
+    }
+
+    // This opening gets as far as a claim, and the drawn actions go on from there.
+    for action in [Action.record(20), :report(7), :make_claim][..] + actions[..] {
+      id = season.figures(model, 0, 0).id
+      screen = some(season.clerk.send(Server.deliveries.one(id)).delivery.figures) catch _ { none }
+      if not season.try_turn(edit model, Turn { batch: 0, nursery: 0, action }) { continue }
+      if screen is some(figures) { old_screens.push(figures) }
+      for figures in old_screens {
+        for decision in decisions {
+          turn = Turn { batch: 0, nursery: 0, action: decision }
+          expect season.perform(model, turn, model.person_for(turn), figures) fails _
+        }
+      }
+    }
   })
 }
