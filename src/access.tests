@@ -237,7 +237,7 @@ fn guess_at(
   snoop: TestClient,
   seeds: Int = 1_000,
 ) {
-  guess = Seen.of(Figures { id: victim.id, seeds, guarantee: 85, seedlings })
+  guess = Seen.of(Figures { ..victim.sees().figures, seeds, seedlings })
   sending = Sending { seeds, sent_on: day("2027-01-04") }
   expect snoop.send(Server.deliveries.correct(victim.id, Edit.of(sending, sending))) fails _
   batch = BatchDetails { code: "SG-1", variety: "Deli × AVROS", guarantee: 85 }

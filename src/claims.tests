@@ -87,7 +87,9 @@ test "neither the garden nor another nursery can make or withdraw a buyer's clai
     garden = Garden()
     (ann, bo) = (garden.sell("ann"), garden.sell("bo"))
     ann.reports(700)
-    for call in [Server.claims.make(ann.seen(), ""), Server.claims.withdraw(ann.seen())] {
+    for is_making in [true, false] {
+      seen = ann.seen()
+      call = if is_making { Server.claims.make(seen, "") } else { Server.claims.withdraw(seen) }
       expect garden.manager.send(call) fails e and e.kind is :forbidden
       expect bo.client.send(call) fails e and e.kind is :not_found
       ann.client.send(call)

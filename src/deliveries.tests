@@ -49,7 +49,12 @@ test "a delivery isn't corrected or removed from a screen that's out of date" {
 
     expect manager.send(Server.deliveries.remove(seen)) fails e and e.code == "changed_elsewhere"
 
-    manager.send(Server.deliveries.remove(Seen.of(Figures { ..seen.value, seeds: 600 })))
+    manager.send(Server.deliveries.remove(Seen.of(Figures {
+      ..seen.value,
+      revision: 2,
+      seeds: 600,
+    })))
+
     expect manager.send(Server.deliveries.of_batch(id.batch)).is_empty()
   })
 }

@@ -30,6 +30,7 @@ pub data Delivery {
   claimed_at: Moment? = none,
   verdict: Verdict? = none,
   replaced_at: Moment? = none,
+  revision: Int = 0,  // `State.save_delivery` sets this.
 }
   where (seedlings else 0) <= seeds,
     replaced_at is none or verdict is not none,

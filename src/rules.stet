@@ -188,6 +188,13 @@ pub fn history_is_complete(before: State, after: State) -> Bool {
     )
 }
 
+// A history only grows, and outlasts its delivery, so its size is never the same twice.
+pub fn revisions_are_new(before: State, after: State) -> Bool {
+  each_change(before, after, (id, _, now) => {
+    now is none or now?.revision == after.history.count_under(id.key())
+  })
+}
+
 // Each new entry goes at the end of its delivery's history, and says who did what, and when.
 pub fn history_is_true(
   before: State,

@@ -56,7 +56,8 @@ data Row {
 data Model {
   guarantees: List<Int> = [85, 85],
   workplaces: List<Int> = [0, 1, 2, 3],
-  rows: Map<(Int, Int), Row> = Map(),  // by batch and nursery
+  rows: Map<(Int, Int), Row> = Map(),     // by batch and nursery
+  changes: Map<(Int, Int), Int> = Map(),  // How many each delivery has had, even if it's gone.
 }
 
 type Refusal = forbidden | not_found | invalid
@@ -116,6 +117,7 @@ fn Model.check_allowed(self, turn: Turn, person: Person) {
 fn Model.apply(edit self, turn: Turn, person: Person) {
   @check_allowed(turn, person)
   key: (Int, Int) = (turn.batch, turn.nursery)
+  was = copy @rows.get(key)
   match turn.action {
     :move_here(buyer) => @workplaces[buyer] = turn.nursery
     :set_guarantee(percent) => {
@@ -133,6 +135,8 @@ fn Model.apply(edit self, turn: Turn, person: Person) {
       @rows[key] = @changed(row, turn) else fail Refusal.invalid
     }
   }
+
+  if @rows.get(key) != was { @changes.get_or_insert(key, 0) += 1 }
 }
 
 // Returns the row after an action, or none if that should be refused.
@@ -181,7 +185,14 @@ fn Season.new() -> Season {
 fn Season.figures(self, model: Model, batch: Int, nursery: Int) -> Figures {
   row = model.rows.get((batch, nursery)) else Row { seeds: 7 }
   id = DeliveryId { batch: @batches[batch], nursery: @nurseries[nursery] }
-  Figures { id, seeds: row.seeds, guarantee: model.guarantees[batch], seedlings: row.count }
+  revision = model.changes.get((batch, nursery)) else 0
+  Figures {
+    id,
+    revision,
+    seeds: row.seeds,
+    guarantee: model.guarantees[batch],
+    seedlings: row.count,
+  }
 }
 
 fn Season.perform(self, model: Model, turn: Turn, person: Person, figures: Figures) {

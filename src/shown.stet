@@ -10,8 +10,15 @@ import ./rules
 import ./state { State }
 
 // The numbers that a decision about a delivery rests on. A screen may be out of date, so the page
-// passes these back in place of an id, and the call is refused if they've changed.
-pub data Figures { id: DeliveryId, seeds: Seeds, guarantee: Guarantee, seedlings: Seedlings? }
+// passes these back in place of an id, and the call is refused if they've changed. `revision`
+// tells one claim from the next, and any other change that leaves the numbers as they were.
+pub data Figures {
+  id: DeliveryId,
+  revision: Int,
+  seeds: Seeds,
+  guarantee: Guarantee,
+  seedlings: Seedlings?,
+}
 
 pub type Status =
   | to_count
@@ -36,7 +43,13 @@ pub data ShownDelivery {
 }
 
 pub fn figures(id: DeliveryId, saved: Delivery) -> Figures {
-  Figures { id, seeds: saved.seeds, guarantee: saved.guarantee, seedlings: saved.seedlings }
+  Figures {
+    id,
+    revision: saved.revision,
+    seeds: saved.seeds,
+    guarantee: saved.guarantee,
+    seedlings: saved.seedlings,
+  }
 }
 
 fn status(db: State, id: DeliveryId, saved: Delivery) -> Status {
@@ -119,6 +132,7 @@ pub proof fn shows_what_is_saved(db: State, user: User, id: DeliveryId) {
     facts.delivery(db, id) is some(saved)
       and it.figures == Figures {
         id,
+        revision: saved.revision,
         seeds: saved.seeds,
         guarantee: saved.guarantee,
         seedlings: saved.seedlings,

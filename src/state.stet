@@ -194,6 +194,12 @@ pub State is saved_state.Stored {
       rules.history_is_true(before, after, tx.user_id, is_manager, tx.now),
     )
     proved require history_is_true
+
+    revisions_are_new = tx.keeps_rule(
+      "each change to a delivery gives it a new revision",
+      rules.revisions_are_new(before, after),
+    )
+    proved require revisions_are_new
   }
 }
 
@@ -251,8 +257,9 @@ pub fn State.save_delivery(
   delivery: Delivery,
   step: Step,
 ) {
-  @deliveries.put(id.key(), Private(id.nursery, delivery))
   @add_event(tx, id, step)
+  revision = @history.count_under(id.key())
+  @deliveries.put(id.key(), Private(id.nursery, Delivery { ..delivery, revision }))
 }
 
 pub fn State.remove_delivery(edit self, tx: saved_state.Tx, id: DeliveryId) {

@@ -178,6 +178,13 @@ test "a history entry names the step that was taken, and no other would do" {
   }
 }
 
+test "each change to a delivery gives it a new revision" {
+  expect broken_rule("ann", db => {
+    record(edit db, "ann", :counted(800), counted)
+    db.deliveries.put(east.key(), Private("east", Delivery { ..counted, revision: each(0, 1) }))
+  }) == "each change to a delivery gives it a new revision"
+}
+
 test "only a nursery's own buyers report its count" {
   expect broken_rule("ann", db => record(edit db, "ann", :counted(800), counted)) == ""
   expect broken_rule(each("bo", "clerk", "manager", ""), db => force(edit db, east, counted))

@@ -4,7 +4,7 @@ import server/backend { Tx, User }
 import ../share/guarantee { seeds_owed, shortfall }
 import ./access
 import ./comparison { Comparison }
-import ./delivery { DeliveryId, Reason }
+import ./delivery { Delivery, DeliveryId, Reason }
 import ./facts
 import ./notices
 import ./shown
@@ -41,6 +41,11 @@ export query review(user: User, db: State, id: DeliveryId) -> Review {
 
 // The award is worked out here. What the page sends is only compared with it.
 export mutation confirm(user: User, edit db: State, edit tx: Tx, seen: Seen<Proposal>) {
+  spec figures = seen.value.figures
+  claim if succeeds {
+    facts.delivery(old db, figures.id)?.revision == figures.revision
+  }
+
   claim if succeeds { is_granted_as_seen(db, seen.value) }
 
   id = seen.value.figures.id
@@ -58,7 +63,7 @@ export mutation confirm(user: User, edit db: State, edit tx: Tx, seen: Seen<Prop
   confirmed = saved.with_verdict(award, tx.now)
   db.save_delivery(tx, id, confirmed, :confirmed(award))
   db.save_evidence(id, reports)
-  prove facts.delivery(db, id) == some(confirmed)
+  prove facts.delivery(db, id) is some(it) and it == Delivery { ..confirmed, revision: it.revision }
   prove identical(facts.inside(db.evidence.row(id.key())), some(reports))
   notices.tell_buyers(db, edit tx, id, :confirmed)
 }
@@ -71,12 +76,7 @@ spec fn is_granted_as_seen(db: State, proposal: Proposal) -> Bool {
   reports = facts.inside(db.evidence.row(figures.id.key())) else return false
   verdict = saved.verdict else return false
   count = saved.seedlings else return false
-  figures == Figures {
-    id: figures.id,
-    seeds: saved.seeds,
-    guarantee: saved.guarantee,
-    seedlings: count,
-  }
+  figures == Figures { ..figures, seeds: saved.seeds, guarantee: saved.guarantee, seedlings: count }
     and others == comparison.compare(figures.id.nursery, saved.guarantee, reports)
     and others.award == some(verdict.award)
     and verdict.seeds == seeds_owed(shortfall(saved.seeds, saved.guarantee, count), verdict.award)
