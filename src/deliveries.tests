@@ -5,6 +5,7 @@ import ./batches { add_batch }
 import ./helpers { Garden, open_delivery }
 import ./main { play }
 import ./nurseries { add_nursery }
+import ./people { invited }
 
 with scenarios
 
@@ -113,6 +114,29 @@ test "staff correct a delivery, which its history shows, and then remove it" wit
     tab.click("Remove")
     tab.click("Remove it")
     expect tab.is_visible("None of this batch has been sent yet.")
+  })
+}
+
+// Who made each change, as the history on this person's screen has it.
+fn authors(reader: TestClient, id: DeliveryId) -> List<Text> {
+  open_delivery(reader, id).texts(css(".history small")).map(it => Text(it.cut_text(" · ").0))
+}
+
+test "a clerk can't pass a correction off as the manager's by changing their name" with test_tabs {
+  is_renamed_first = each(false, true)
+  play(() => {
+    garden = Garden()
+    (ann, (clerk, _)) = (garden.sell("ann"), invited("di", :clerk))
+    renaming = Server.account.rename(Edit.of("di", "Garden manager"))
+    was = Sending { seeds: 1_000, sent_on: day("2027-01-04") }
+    if is_renamed_first { _ = clerk.send(renaming) }
+    _ = clerk.send(Server.deliveries.correct(ann.id, Edit.of(was, Sending { ..was, seeds: 600 })))
+    if not is_renamed_first { _ = clerk.send(renaming) }
+
+    name_then = if is_renamed_first { "Garden manager" } else { "di" }
+    expect authors(ann.client, ann.id) == ["Garden manager", name_then]
+    expect authors(garden.manager, ann.id)
+      == ["Garden manager (manager@example.com)", "{name_then} (di@example.com)"]
   })
 }
 
