@@ -22,6 +22,10 @@ type Nursery = Int where 0 <= it <= 3
 type Sent = Int where 7 <= it <= 40
 type Lost = Int where -1 <= it <= 7  // With -1, more came up than were sent.
 
+type Alias = Int where 0 <= it <= 2
+
+const aliases: List<Text> = ["Garden manager", "ann", "Zul"]
+
 // Each buyer starts out at the nursery that has their number.
 type Person = buyer(Nursery) | clerk | manager
 
@@ -31,6 +35,7 @@ type Action =
   | remove
   | set_guarantee(Guarantee)
   | move_here(buyer: Nursery)
+  | rename(Alias)
   | report(Lost)
   | take_back
   | make_claim
@@ -56,8 +61,18 @@ data Row {
 data Model {
   guarantees: List<Int> = [85, 85],
   workplaces: List<Int> = [0, 1, 2, 3],
-  rows: Map<(Int, Int), Row> = Map(),     // by batch and nursery
-  changes: Map<(Int, Int), Int> = Map(),  // How many each delivery has had, even if it's gone.
+  rows: Map<(Int, Int), Row> = Map(),  // by batch and nursery
+  names: List<Text> = ["ann", "bo", "cy", "di", "clerk", "Garden manager"],
+  authors: Map<(Int, Int), List<Text>> = Map(),  // of each change to a delivery, even if it's gone
+}
+
+// Their place in `Model.names`.
+fn Person.number(self) -> Int {
+  match self {
+    :buyer(number) => number
+    :clerk => 4
+    :manager => 5
+  }
 }
 
 type Refusal = forbidden | not_found | invalid
@@ -110,6 +125,7 @@ fn Model.check_allowed(self, turn: Turn, person: Person) {
       if @workplaces[number] != turn.nursery { fail Refusal.not_found }
     }
     :move_here(_) | :send_back | :confirm => if person is not :manager { fail Refusal.forbidden }
+    :rename(_) => {}
     else => if person is :buyer(_) { fail Refusal.forbidden }
   }
 }
@@ -120,6 +136,7 @@ fn Model.apply(edit self, turn: Turn, person: Person) {
   was = copy @rows.get(key)
   match turn.action {
     :move_here(buyer) => @workplaces[buyer] = turn.nursery
+    :rename(alias) => @names[person.number()] = aliases[alias]
     :set_guarantee(percent) => {
       is_sent = @rows.any((other, _) => other.0 == turn.batch)
       if is_sent and percent != @guarantees[turn.batch] { fail Refusal.invalid }
@@ -136,7 +153,9 @@ fn Model.apply(edit self, turn: Turn, person: Person) {
     }
   }
 
-  if @rows.get(key) != was { @changes.get_or_insert(key, 0) += 1 }
+  if @rows.get(key) != was {
+    @authors.get_or_insert(key, []).push(@names[person.number()])
+  }
 }
 
 // Returns the row after an action, or none if that should be refused.
@@ -185,7 +204,7 @@ fn Season.new() -> Season {
 fn Season.figures(self, model: Model, batch: Int, nursery: Int) -> Figures {
   row = model.rows.get((batch, nursery)) else Row { seeds: 7 }
   id = DeliveryId { batch: @batches[batch], nursery: @nurseries[nursery] }
-  revision = model.changes.get((batch, nursery)) else 0
+  revision = model.authors.get((batch, nursery))?.size else 0
   Figures {
     id,
     revision,
@@ -223,6 +242,8 @@ fn Season.perform(self, model: Model, turn: Turn, person: Person, figures: Figur
       })))
     }
     :move_here(buyer) => client.send(Server.people.move_buyer(@buyers[buyer].1, id.nursery))
+    :rename(alias) =>
+      _ = client.send(Server.account.rename(Edit.of(model.names[person.number()], aliases[alias])))
     :report(lost) => client.send(Server.counts.report(seen, figures.seeds - lost))
     :take_back => client.send(Server.counts.take_back(seen))
     :make_claim => client.send(Server.claims.make(seen, ""))
@@ -261,6 +282,14 @@ fn Season.expect_reviews(self, model: Model) {
     expect review.proposal.others == others and review.results.size == others.reports
     expect review.results.sum(it => it.seeds) == others.seeds
     expect review.results.sum(it => it.seedlings) == others.seedlings
+  }
+}
+
+// Each entry has the name that its author had at the time.
+fn Season.expect_histories(self, model: Model) {
+  for (batch, nursery), _ in model.rows {
+    history = @clerk.send(Server.deliveries.one(@figures(model, batch, nursery).id)).history
+    expect history.map(it => it.by) == model.authors.get((batch, nursery))
   }
 }
 
@@ -317,6 +346,7 @@ test "a season's refusals and grants are those of a plain model" (
     }
 
     season.expect_reviews(model)
+    season.expect_histories(model)
   })
 }
 
