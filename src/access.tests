@@ -229,7 +229,7 @@ test "only staff can tell what someone's email address is" {
 }
 
 // A refusal that came only for the wrong figures would let a snoop confirm a guess. So this sends
-// each call about a delivery, with a guess at the victim's count.
+// each call about a delivery, with a guess at the victim's count, and tries taking Bo's name.
 fn guess_at(
   victim: Buyer,
   seedlings: Int,
@@ -237,6 +237,9 @@ fn guess_at(
   snoop: TestClient,
   seeds: Int = 1_000,
 ) {
+  own_name = snoop.send(Server.account.me()).name
+  _ = snoop.send(Server.account.rename(Edit.of(own_name, "bo")))
+
   guess = Seen.of(Figures { ..victim.sees().figures, seeds, seedlings })
   sending = Sending { seeds, sent_on: day("2027-01-04") }
   expect snoop.send(Server.deliveries.correct(victim.id, Edit.of(sending, sending))) fails _

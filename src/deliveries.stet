@@ -12,13 +12,14 @@ import ./state { State }
 
 pub data Sending { seeds: Seeds, sent_on: time.Date }
 
-pub data ShownEvent { at: Moment, by: Text, step: Step }
+pub data ShownEvent { at: Moment, user_id: Text, by: Text, step: Step }
 pub data DeliveryPage { delivery: ShownDelivery, history: List<ShownEvent> }
 
 export query one(user: User, db: State, id: DeliveryId) -> DeliveryPage {
   delivery = shown.one(db, user, id)
   history = access.history(db, user, id).map(event => {
-    ShownEvent { at: event.at, by: account.name_of(db, event.user_id), step: event.step }
+    by = event.name else account.name_of(db, event.user_id)
+    ShownEvent { at: event.at, user_id: event.user_id, by, step: event.step }
   })
 
   DeliveryPage { delivery, history }

@@ -2,7 +2,7 @@ import test_tabs { css }
 import server/scenarios { TestClient, wait }
 import ./account { joined, signed_in }
 import ./batches { add_batch }
-import ./helpers { Garden, open_delivery }
+import ./helpers { Garden, authors, open_delivery }
 import ./main { play }
 import ./nurseries { add_nursery }
 import ./people { invited }
@@ -117,11 +117,6 @@ test "staff correct a delivery, which its history shows, and then remove it" wit
   })
 }
 
-// Who made each change, as the history on this person's screen has it.
-fn authors(reader: TestClient, id: DeliveryId) -> List<Text> {
-  open_delivery(reader, id).texts(css(".history small")).map(it => Text(it.cut_text(" · ").0))
-}
-
 test "a clerk can't pass a correction off as the manager's by changing their name" with test_tabs {
   is_renamed_first = each(false, true)
   play(() => {
@@ -134,8 +129,8 @@ test "a clerk can't pass a correction off as the manager's by changing their nam
     if not is_renamed_first { _ = clerk.send(renaming) }
 
     name_then = if is_renamed_first { "Garden manager" } else { "di" }
-    expect authors(ann.client, ann.id) == ["Garden manager", name_then]
-    expect authors(garden.manager, ann.id)
+    expect authors(open_delivery(ann.client, ann.id)) == ["Garden manager", name_then]
+    expect authors(open_delivery(garden.manager, ann.id))
       == ["Garden manager (manager@example.com)", "{name_then} (di@example.com)"]
   })
 }

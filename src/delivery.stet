@@ -162,4 +162,5 @@ pub type Step =
 
 pub Step is Json
 
-pub data Event { at: Moment, user_id: Text, step: Step }
+// `name` is the user's at that time. It's none in entries from before names were saved.
+pub data Event { at: Moment, user_id: Text, step: Step, name: Text? = none }

@@ -1,6 +1,6 @@
 // The garden that most scenes start from.
 import calls { Seen }
-import test_tabs { BrowserTab }
+import test_tabs { BrowserTab, css }
 import server/scenarios { TestClient }
 import ../share/guarantee { Seedlings, Seeds }
 import ./account { signed_in }
@@ -65,4 +65,9 @@ pub fn Garden.confirm(self, id: DeliveryId) {
 
 pub fn open_delivery(client: TestClient, id: DeliveryId) -> BrowserTab {
   client.open_tab("/deliveries/{id.batch}/{id.nursery}")
+}
+
+// Who made each change, as the history on a delivery's screen has it.
+pub fn authors(tab: BrowserTab) -> List<Text> {
+  tab.texts(css(".history small")).map(it => Text(it.cut_text(" · ").0))
 }

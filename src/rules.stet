@@ -208,6 +208,7 @@ pub fn history_is_true(
     key = (batch_id, nursery_id)
     number == before.history.count_under(key)
       and event.user_id == user_id
+      and event.name == before.names.get(user_id)
       and event.at == at
       and describes(event, opened(before.deliveries.get(key)), opened(after.deliveries.get(key)))
       // These two steps make the same change, so only who took them tells them apart.

@@ -272,7 +272,7 @@ pub fn State.save_evidence(edit self, id: DeliveryId, reports: List<Report>) {
 }
 
 fn State.add_event(edit self, tx: saved_state.Tx, id: DeliveryId, step: Step) {
-  event = Event { at: tx.now, user_id: tx.user_id, step }
+  event = Event { at: tx.now, user_id: tx.user_id, step, name: @names.get(tx.user_id) }
   @history.insert(
     (id.batch, id.nursery, @history.count_under(id.key())),
     Private(id.nursery, event),

@@ -131,6 +131,11 @@ const untrue_entry = "a history entry says who did what, and when"
 
 test "a history entry names the person who made the change, and its time" {
   expect broken_rule("ann", db => record(edit db, "bo", :counted(800), counted)) == untrue_entry
+  expect broken_rule("ann", db => {
+    db.names.put("ann", "Bo")
+    record(edit db, "ann", :counted(800), counted)
+  }) == untrue_entry
+
   later = saved_state.fake_tx("ann", Moment.epoch() + 1s)
   expect broken_rule("ann", db => db.save_delivery(later, east, counted, :counted(800)))
     == untrue_entry

@@ -5,7 +5,7 @@ import ../share/guarantee { Award }
 import ./batches { add_batch }
 import ./counts
 import ./deliveries { send_seeds }
-import ./helpers { Buyer, Garden, garden_with_claim, open_delivery }
+import ./helpers { Buyer, Garden, authors, garden_with_claim, open_delivery }
 import ./main { play }
 import ./people { invited }
 import ./claims
@@ -131,10 +131,12 @@ test "a manager reads the comparison and confirms, and the buyer sees the verdic
     for tab in [office, nursery] {
       expect tab.is_visible("Half replacement") and tab.is_visible("76 seeds owed")
       expect tab.has_text(css(".reason"), "So the garden replaces half of the shortfall of 151.")
-      expect tab.texts(css(".history small")).map(it => Text(it.cut_text(" · ").0))
-        == ["Garden manager", "ann", "ann", "Garden manager"]
       expect tab.count(css(".history p", text: "Confirmed half replacement")) == 1
     }
+
+    expect authors(nursery) == ["Garden manager", "ann", "ann", "Garden manager"]
+    (manager, buyer) = ("Garden manager (manager@example.com)", "ann (ann@example.com)")
+    expect authors(office) == [manager, buyer, buyer, manager]
 
     received = nursery.received_text()
     expect not received.contains("di's nursery") and not received.contains("\"seedlings\":7400")

@@ -7,7 +7,7 @@ import ../../src/delivery { DeliveryId }
 import ../../src/shown { ShownDelivery }
 import ./buyer_steps { BuyerSteps }
 import ./garden_steps { GardenSteps }
-import ./history { History }
+import ./history { History, StaffHistory }
 import ./layout { Shell }
 import ./status { StatusBadge }
 import ./wording { share }
@@ -28,7 +28,11 @@ view DeliveryScreen(batch: Text, nursery: Text) at "/deliveries/{batch}/{nursery
         <GardenSteps delivery={@delivery} is_manager={@me.role is :manager}/>
       }
     </div>
-    <History events={@page.history}/>
+    if @me.role is :buyer {
+      <History events={@page.history}/>
+    } else {
+      <StaffHistory events={@page.history}/>
+    }
   </div>
 }
 

@@ -1,6 +1,6 @@
 ol { margin: 0; padding: 0; list-style: none }
 li { position: relative; margin: 0; padding: 0 0 1rem 1.5rem }
-p { margin: 0; overflow-wrap: anywhere }
+p, small { margin: 0; overflow-wrap: anywhere }
 q { display: block; color: var(--muted-foreground); font-style: italic; white-space: pre-line; overflow-wrap: anywhere }
 
 /* A dot for each event, and a line down to the next. */

@@ -2,9 +2,17 @@
 import locale
 import ../../src/deliveries { ShownEvent }
 import ../../src/delivery { Step }
+import ../../src/people { Person }
 import ./wording { reason_text, seed_count, seedling_count }
 
-pub view History(events: List<ShownEvent>) {
+// Anyone can take any name, so staff also see each author's address, which can't be changed.
+pub view StaffHistory(events: List<ShownEvent>) {
+  live people = Server.people.list()
+
+  <History events={events} people={@people else []}/>
+}
+
+pub view History(events: List<ShownEvent>, people: List<Person> = []) {
   <section class="history">
     <h2>"History"</h2>
     <ol>
@@ -12,11 +20,16 @@ pub view History(events: List<ShownEvent>) {
         <li>
           <p>{describe(event.step)}</p>
           if event.step is :claimed(note) and not note.is_blank() { <q>{note}</q> }
-          <small class="muted">"{event.by} · {locale.date_time(event.at)}"</small>
+          <small class="muted">"{author(event, people)} · {locale.date_time(event.at)}"</small>
         </li>
       }
     </ol>
   </section>
+}
+
+fn author(event: ShownEvent, people: [Person]) -> Text {
+  person = people.first_where(it => it.id == event.user_id) else return event.by
+  "{event.by} ({person.email})"
 }
 
 fn describe(step: Step) -> Text {
