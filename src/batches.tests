@@ -2,6 +2,7 @@ import test_tabs { css }
 import server/scenarios { TestClient }
 import ./account { joined, signed_in }
 import ./deliveries { send_seeds }
+import ./helpers { Garden, open_delivery }
 import ./main { play }
 import ./nurseries { add_nursery }
 
@@ -85,5 +86,24 @@ test "a batch's guarantee can be edited only until seed is sent" with scenarios,
       ..was,
       code: "SG-9",
     })))
+  })
+}
+
+test "a buyer can see that their delivery was recorded again with a lower guarantee"
+    with scenarios, test_tabs {
+  play(() => {
+    garden = Garden()
+    (ann, manager) = (garden.sell("ann"), garden.manager)
+    manager.send(Server.deliveries.remove(ann.seen()))
+    was = manager.send(Server.batches.one(garden.batch)).details
+    lowering = Edit.of(was, BatchDetails { ..was, guarantee: 50 })
+    _ = manager.send(Server.batches.update(garden.batch, lowering))
+    _ = send_seeds(manager, garden.batch, ann.id.nursery, 1_000)
+
+    expect open_delivery(ann.client, ann.id).texts(css(".history p")) == [
+      "Recorded 1,000 seeds, sent on Jan 4, 2027, guaranteed at 85%",
+      "Removed the delivery",
+      "Recorded 1,000 seeds, sent on Jan 4, 2027, guaranteed at 50%",
+    ]
   })
 }
