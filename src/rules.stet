@@ -237,3 +237,17 @@ fn describes(event: Event, was: Delivery?, now: Delivery?) -> Bool {
     :replaced => was?.replaced_at is none and now?.replaced_at == event.at
   }
 }
+
+// Nothing can change under cover of an entry: it leaves only one way that the delivery can be now.
+pub proof fn an_entry_tells_the_whole_change(
+  event: Event,
+  was: Delivery?,
+  one: Delivery?,
+  other: Delivery?,
+) {
+  require describes(event, was, one), describes(event, was, other)
+  claim one?.seeds == other?.seeds and one?.sent_on == other?.sent_on
+  claim one?.guarantee == other?.guarantee
+  claim one?.seedlings == other?.seedlings and one?.claimed_at == other?.claimed_at
+  claim one?.verdict == other?.verdict and one?.replaced_at == other?.replaced_at
+}
