@@ -2,7 +2,7 @@
 import calls { Edit, Seen }
 import time
 import server/backend { Tx, User }
-import ../share/guarantee { Seeds }
+import ../share/guarantee { Guarantee, Seeds }
 import ./access
 import ./account
 import ./delivery { Delivery, DeliveryId, Step }
@@ -12,14 +12,20 @@ import ./state { State }
 
 pub data Sending { seeds: Seeds, sent_on: time.Date }
 
-pub data ShownEvent { at: Moment, user_id: Text, by: Text, step: Step }
+pub data ShownEvent { at: Moment, user_id: Text, by: Text, step: Step, guarantee: Guarantee? }
 pub data DeliveryPage { delivery: ShownDelivery, history: List<ShownEvent> }
 
 export query one(user: User, db: State, id: DeliveryId) -> DeliveryPage {
   delivery = shown.one(db, user, id)
   history = access.history(db, user, id).map(event => {
     by = event.name else account.name_of(db, event.user_id)
-    ShownEvent { at: event.at, user_id: event.user_id, by, step: event.step }
+    ShownEvent {
+      at: event.at,
+      user_id: event.user_id,
+      by,
+      step: event.step,
+      guarantee: event.guarantee,
+    }
   })
 
   DeliveryPage { delivery, history }

@@ -107,7 +107,7 @@ test "staff correct a delivery, which its history shows, and then remove it" wit
     tab.type("Sent on", "2027-01-05")
     tab.click("Save")
     expect tab.texts(css(".history p")) == [
-      "Recorded 1,000 seeds, sent on Jan 4, 2027",
+      "Recorded 1,000 seeds, sent on Jan 4, 2027, guaranteed at 85%",
       "Corrected to 1,200 seeds, sent on Jan 5, 2027",
     ]
 

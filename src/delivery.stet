@@ -162,5 +162,12 @@ pub type Step =
 
 pub Step is Json
 
-// `name` is the user's at that time. It's none in entries from before names were saved.
-pub data Event { at: Moment, user_id: Text, step: Step, name: Text? = none }
+// The user's `name` and the delivery's `guarantee` are as they were just after the step. Entries
+// from before those were saved have neither.
+pub data Event {
+  at: Moment,
+  user_id: Text,
+  step: Step,
+  name: Text? = none,
+  guarantee: Guarantee? = none,
+}

@@ -3,7 +3,7 @@ import server/members { Members }
 import server/private_rows { Private }
 import ../share/guarantee { seeds_owed }
 import ./comparison { Report }
-import ./delivery { Delivery, DeliveryId, Event }
+import ./delivery { Delivery, DeliveryId, Event, Step }
 import ./facts
 import ./roles
 import ./state { State, garden }
@@ -219,6 +219,12 @@ pub fn history_is_true(
 
 // Whether the event is what took a delivery from how it was to how it is now.
 fn describes(event: Event, was: Delivery?, now: Delivery?) -> Bool {
+  is_step_taken(event, was, now)
+    and event.guarantee == now?.guarantee
+    and is_the_rest_unchanged(event.step, was, now)
+}
+
+fn is_step_taken(event: Event, was: Delivery?, now: Delivery?) -> Bool {
   match event.step {
     :recorded(seeds, sent_on) => was is none and now?.seeds == seeds and now?.sent_on == sent_on
     :corrected(seeds, sent_on) => was is not none
@@ -230,12 +236,24 @@ fn describes(event: Event, was: Delivery?, now: Delivery?) -> Bool {
     :count_taken_back => was?.seedlings is not none and now?.seedlings is none
     :claimed(_) => was?.claimed_at is none and now?.claimed_at == event.at
     :withdrawn | :sent_back(_) => was?.claimed_at is not none and now?.claimed_at is none
-    :confirmed(award) => was?.verdict is none
+    :confirmed(award) => was is some(claimed)
+      and claimed.verdict is none
       and now?.verdict is some(verdict)
       and verdict.award == award
+      and verdict.seeds == seeds_owed(claimed.shortfall(), award)
       and verdict.confirmed_at == event.at
     :replaced => was?.replaced_at is none and now?.replaced_at == event.at
   }
+}
+
+fn is_the_rest_unchanged(step: Step, was: Delivery?, now: Delivery?) -> Bool {
+  is_added_or_removed = step is :recorded(_, _) | :removed
+  (is_same_sending(was, now) or is_added_or_removed or step is :corrected(_, _))
+    and (was?.guarantee == now?.guarantee or is_added_or_removed)
+    and (was?.seedlings == now?.seedlings or step is :counted(_) | :count_taken_back)
+    and (was?.claimed_at == now?.claimed_at or step is :claimed(_) | :withdrawn | :sent_back(_))
+    and (was?.verdict == now?.verdict or step is :confirmed(_))
+    and (was?.replaced_at == now?.replaced_at or step is :replaced)
 }
 
 // Nothing can change under cover of an entry: it leaves only one way that the delivery can be now.

@@ -138,7 +138,7 @@ pub State is saved_state.Stored {
     proved require rows_have_owners
 
     guarantee_is_kept = tx.keeps_rule(
-      "the guarantee doesn't change once seed has been sent",
+      "a guarantee doesn't change while its batch has deliveries",
       rules.guarantee_is_kept(before, after),
     )
     proved require guarantee_is_kept
@@ -257,22 +257,28 @@ pub fn State.save_delivery(
   delivery: Delivery,
   step: Step,
 ) {
-  @add_event(tx, id, step)
+  @add_event(tx, id, step, delivery.guarantee)
   revision = @history.count_under(id.key())
   @deliveries.put(id.key(), Private(id.nursery, Delivery { ..delivery, revision }))
 }
 
 pub fn State.remove_delivery(edit self, tx: saved_state.Tx, id: DeliveryId) {
   @deliveries.remove(id.key())
-  @add_event(tx, id, :removed)
+  @add_event(tx, id, :removed, none)
 }
 
 pub fn State.save_evidence(edit self, id: DeliveryId, reports: List<Report>) {
   @evidence.insert(id.key(), Private(garden, reports))
 }
 
-fn State.add_event(edit self, tx: saved_state.Tx, id: DeliveryId, step: Step) {
-  event = Event { at: tx.now, user_id: tx.user_id, step, name: @names.get(tx.user_id) }
+fn State.add_event(
+  edit self,
+  tx: saved_state.Tx,
+  id: DeliveryId,
+  step: Step,
+  guarantee: Guarantee?,
+) {
+  event = Event { at: tx.now, user_id: tx.user_id, step, name: @names.get(tx.user_id), guarantee }
   @history.insert(
     (id.batch, id.nursery, @history.count_under(id.key())),
     Private(id.nursery, event),

@@ -112,8 +112,8 @@ test "a private row belongs to its own nursery" {
   expect broken_rule("manager", db => db.evidence.put(east.key(), reports)) == rule
 }
 
-test "the guarantee doesn't change once seed has been sent" {
-  rule = "the guarantee doesn't change once seed has been sent"
+test "a guarantee doesn't change while its batch has deliveries" {
+  rule = "a guarantee doesn't change while its batch has deliveries"
   id = each(east, DeliveryId { ..east, nursery: "west" })
   expect broken_rule("manager", db => force(edit db, id, Delivery { ..sent, guarantee: 80 }))
     == rule
@@ -142,7 +142,7 @@ test "a history entry names the person who made the change, and its time" {
 }
 
 test "a history entry comes last, and only with a change" {
-  event = Event { at: Moment.epoch(), user_id: "ann", step: :counted(800) }
+  event = Event { at: Moment.epoch(), user_id: "ann", step: :counted(800), guarantee: 90 }
   expect broken_rule("ann", db => {
     db.deliveries.put(east.key(), Private("east", counted))
     db.history.insert(("b1", "east", each(-1, 2)), Private("east", event))
@@ -181,6 +181,10 @@ test "a history entry names the step that was taken, and no other would do" {
       expect broken == if step == right { "" } else { untrue_entry }
     }
   }
+}
+
+test "a history entry doesn't cover a second change" {
+  expect broken_rule("ann", db => record(edit db, "ann", :counted(800), claimed)) == untrue_entry
 }
 
 test "each change to a delivery gives it a new revision" {

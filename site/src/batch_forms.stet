@@ -49,6 +49,6 @@ view BatchFields(edit draft: Draft<BatchDetails>, is_sent: Bool) {
     inputmode="numeric"
     readonly={is_sent}
     required
-    hint="The share of seeds that should come up. It's fixed once seed has been sent."
+    hint="The share of seeds that should come up. It's fixed while the batch has deliveries."
   />
 }

@@ -1,7 +1,6 @@
 // What has happened to a delivery, and who did it.
 import locale
 import ../../src/deliveries { ShownEvent }
-import ../../src/delivery { Step }
 import ../../src/people { Person }
 import ./wording { reason_text, seed_count, seedling_count }
 
@@ -18,7 +17,7 @@ pub view History(events: List<ShownEvent>, people: List<Person> = []) {
     <ol>
       for i, event in events key i {
         <li>
-          <p>{describe(event.step)}</p>
+          <p>{describe(event)}</p>
           if event.step is :claimed(note) and not note.is_blank() { <q>{note}</q> }
           <small class="muted">"{author(event, people)} · {locale.date_time(event.at)}"</small>
         </li>
@@ -32,9 +31,12 @@ fn author(event: ShownEvent, people: [Person]) -> Text {
   "{event.by} ({person.email})"
 }
 
-fn describe(step: Step) -> Text {
-  match step {
-    :recorded(seeds, sent_on) => "Recorded {seed_count(seeds)}, sent on {locale.date(sent_on)}"
+fn describe(event: ShownEvent) -> Text {
+  match event.step {
+    :recorded(seeds, sent_on) => {
+      terms: Text = if event.guarantee is some(percent) { ", guaranteed at {percent}%" } else { "" }
+      "Recorded {seed_count(seeds)}, sent on {locale.date(sent_on)}{terms}"
+    }
     :corrected(seeds, sent_on) => "Corrected to {seed_count(seeds)}, sent on {locale.date(sent_on)}"
     :removed => "Removed the delivery"
     :counted(seedlings) => "Counted {seedling_count(seedlings)}"
