@@ -1,8 +1,9 @@
 import test_tabs { css }
 import server/scenarios { becomes_true }
 import ./counts
-import ./helpers { Garden, garden_with_claim, open_delivery }
+import ./helpers { Buyer, Garden, garden_with_claim, open_delivery }
 import ./main { play }
+import ./people { invited }
 import ./verdicts
 
 with scenarios
@@ -94,5 +95,23 @@ test "neither the garden nor another nursery can make or withdraw a buyer's clai
       expect bo.client.send(call) fails e and e.kind is :not_found
       ann.client.send(call)
     }
+  })
+}
+
+test "a buyer can't claim and withdraw without end, and a colleague can still claim" {
+  play(() => {
+    ann = Garden().sell("ann")
+    ann.reports(699)
+    for _ in 0..49 {
+      ann.client.send(Server.claims.make(ann.seen(), "🌴".repeat(500)))
+      ann.client.send(Server.claims.withdraw(ann.seen()))
+    }
+
+    ann.reports(698)
+    expect ann.claims() fails e
+      and e.message
+        == "You've changed this delivery 100 times, so someone else at your nursery has to take it from here."
+    Buyer { ..ann, client: invited("al", nursery_id: ann.id.nursery).0 }.claims()
+    expect ann.sees().status is :waiting
   })
 }
