@@ -390,3 +390,44 @@ test "nothing is decided from a screen that was drawn before the delivery's last
     }
   })
 }
+
+type BuyersStep = report(Lost) | take_back | make_claim | withdraw
+
+fn BuyersStep.action(self) -> Action {
+  match self {
+    :report(lost) => :report(lost)
+    :take_back => :take_back
+    :make_claim => :make_claim
+    :withdraw => :withdraw
+  }
+}
+
+test "whatever a buyer keeps doing to a delivery, the first 100 changes are saved and no more" (
+  habit: [BuyersStep; 4],
+) with scenarios {
+  set_time_limit(5m)
+  play(() => {
+    season = Season()
+    var model = Model {}, changes = 0
+    turn = Turn { batch: 0, nursery: 0, action: :record(20) }
+    expect season.try_turn(edit model, turn)
+
+    // With these steps after it, any habit goes on making changes.
+    round = habit.map(it => it.action()) + [Action.withdraw, :report(6), :report(7)]
+    while changes < 100 {
+      for action in round {
+        if changes < 100 and season.try_turn(edit model, Turn { ..turn, action }) { changes += 1 }
+      }
+    }
+
+    for action in round {
+      _ = season.perform(
+        model,
+        Turn { ..turn, action },
+        :buyer(0),
+        season.figures(model, 0, 0),
+      ) catch _ {}
+      season.expect_histories(model)
+    }
+  })
+}
