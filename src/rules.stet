@@ -195,6 +195,16 @@ pub fn revisions_are_new(before: State, after: State) -> Bool {
   })
 }
 
+// This is for each person, so that one who runs out can't leave their nursery stuck with a count.
+const max_changes = 100
+
+pub fn is_within_change_limit(before: State, after: State, user_id: Str) -> Bool {
+  after.history.all_changes(before.history, ((batch_id, nursery_id, _), _, _) => {
+    keys = after.history.all().under((batch_id, nursery_id)).keys()
+    keys.count(key => opened(after.history.get(key))?.user_id == user_id) <= max_changes
+  })
+}
+
 // Each new entry goes at the end of its delivery's history, and says who did what, and when.
 pub fn history_is_true(
   before: State,

@@ -200,6 +200,13 @@ pub State is saved_state.Stored {
       rules.revisions_are_new(before, after),
     )
     proved require revisions_are_new
+
+    // No mutation tests this one for itself, so it has a message.
+    tx.guard_rule(
+      "a buyer can't fill the server with history",
+      is_staff or rules.is_within_change_limit(before, after, tx.user_id),
+      message: "You've changed this delivery 100 times, so someone else at your nursery has to take it from here.",
+    )
   }
 }
 
