@@ -65,6 +65,17 @@ test "the garden's overview and its register of claims" with test_tabs {
   })
 }
 
+test "staff aren't sent to chase a count that would still leave a claim waiting" with test_tabs {
+  play(() => {
+    garden = Garden()
+    (ann, _) = (garden.sell("ann"), garden.sell("bo"))
+    ann.reports(699)
+    ann.claims()
+    expect garden.manager.open_tab("/").texts(css("#waiting small"))
+      == ["Sent to too few nurseries to compare"]
+  })
+}
+
 test "a buyer's first page has what they're owed, and what's left to do" with test_tabs {
   play(() => {
     (_, ann, bo) = busy_garden()
