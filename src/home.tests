@@ -76,6 +76,28 @@ test "staff aren't sent to chase a count that would still leave a claim waiting"
   })
 }
 
+test "the overview blames missing counts just when those would end a claim's wait" with test_tabs {
+  (reported, uncounted) = (each(0..=1), each(0..=3))
+  play(() => {
+    garden = Garden()
+    ann = garden.sell("ann")
+    ann.reports(699)
+    ann.claims()
+    for name in ["bo"][..reported] { garden.sell(name).reports(900) }
+    late = ["cy", "di", "ed"][..uncounted].map(name => garden.sell(name))
+    _ = resell(garden, ann, add_batch(garden.manager, "SG-2"), 100)
+    said = garden.manager.open_tab("/").texts(css("#waiting small"))
+
+    for buyer in late { buyer.reports(900) }
+    expect said
+      == if ann.sees().status is :ready {
+        ["No count from {late.map(it => it.sees().nursery_name).join(", ")}"]
+      } else {
+        ["Sent to too few nurseries to compare"]
+      }
+  })
+}
+
 test "a buyer's first page has what they're owed, and what's left to do" with test_tabs {
   play(() => {
     (_, ann, bo) = busy_garden()
