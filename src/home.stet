@@ -1,5 +1,6 @@
 // What each person sees first.
 import server/backend { User }
+import ../share/guarantee { reports_needed }
 import ./access
 import ./shown
 import ./shown { ShownDelivery }
@@ -11,6 +12,7 @@ pub data Overview {
   waiting: List<ShownDelivery>,
   owed: List<ShownDelivery>,
   uncounted: List<ShownDelivery>,
+  stuck_batches: List<Text>,  // Their claims would wait even if every nursery had counted.
 }
 
 pub type Home = garden(Overview) | nursery(List<ShownDelivery>)
@@ -20,10 +22,13 @@ export query get(user: User, db: State) -> Home {
 
   pass = access.staff_pass(user)
   unsettled = shown.in_order(db, user, db.unsettled_deliveries(pass))
+  waiting = unsettled.filter(it => it.status is :waiting)
+  batch_ids = waiting.map(it => it.figures.id.batch)
   :garden(Overview {
     ready: unsettled.filter(it => it.status is :ready),
-    waiting: unsettled.filter(it => it.status is :waiting),
+    waiting,
     owed: unsettled.filter(it => it.status is :owed),
     uncounted: shown.in_order(db, user, db.uncounted_deliveries(pass)),
+    stuck_batches: batch_ids.filter(id => db.deliveries.count_under(id) <= reports_needed),
   })
 }

@@ -37,7 +37,7 @@ pub view GardenHome(overview: Overview) {
       deliveries={overview.waiting}
     >
       view summary(it) {
-        <Summary delivery={it} detail={hold_up(it, overview.uncounted)}/>
+        <Summary delivery={it} detail={hold_up(it, overview)}/>
       }
     </WorkList>
     <WorkList
@@ -68,13 +68,9 @@ view Summary(delivery: ShownDelivery, detail: Str) {
 }
 
 // Says whose count a waiting claim needs.
-fn hold_up(waiting: ShownDelivery, uncounted: [ShownDelivery]) -> Text {
-  names = uncounted
-    .filter(it => it.figures.id.batch == waiting.figures.id.batch)
-    .map(it => it.nursery_name)
-  if names.is_empty() {
-    "Sent to too few nurseries to compare"
-  } else {
-    "No count from {names.join(", ")}"
-  }
+fn hold_up(waiting: ShownDelivery, overview: Overview) -> Text {
+  batch_id = waiting.figures.id.batch
+  if overview.stuck_batches.has(batch_id) { return "Sent to too few nurseries to compare" }
+  late = overview.uncounted.filter(it => it.figures.id.batch == batch_id)
+  "No count from {late.map(it => it.nursery_name).join(", ")}"
 }
