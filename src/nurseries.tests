@@ -34,3 +34,12 @@ test "staff add nurseries and edit them, and no two share a name" with test_tabs
     expect tab.texts(css("tbody td:nth-child(2)")) == ["", "Riau"]
   })
 }
+
+test "a second space doesn't make a second nursery" {
+  play(() => {
+    manager = signed_in("manager")
+    _ = add_nursery(manager, "Bukit Lima")
+    expect add_nursery(manager, "Bukit  Lima") fails e
+      and e.message == "Another nursery has that name."
+  })
+}
