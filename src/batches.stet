@@ -1,9 +1,9 @@
 // The garden's batches of sprouted seed.
 import calls { Edit }
-import unicode
 import server/backend { Tx, User }
 import ../share/guarantee { Guarantee }
 import ./access
+import ./names { reading_key }
 import ./shown
 import ./shown { Totals }
 import ./state { Batch, BatchCode, Name, State }
@@ -58,7 +58,7 @@ export mutation update(
 
 fn checked(db: State, id: Str, details: BatchDetails) -> Batch {
   BatchDetails { code, variety, guarantee } = details
-  if db.batches.find(it => it.code, unicode.name_key(code)) is some((other, _)) and other != id {
+  if db.batches.all_with_key(it => it.reading, reading_key(code)).keys().any(other => other != id) {
     fail calls.invalid("Another batch has that code.", field: "code")
   }
 

@@ -51,7 +51,7 @@ export mutation update(
 
 fn save(edit db: State, pass: StaffPass, id: Str, details: NurseryDetails) {
   NurseryDetails { name, region } = details
-  if db.nursery_named(pass, name) is some(other) and other != id {
+  if db.nurseries_named(pass, name).any(other => other != id) {
     fail calls.invalid("Another nursery has that name.", field: "name")
   }
 

@@ -10,6 +10,7 @@ import ../share/guarantee { Guarantee }
 import ./access { StaffPass }
 import ./comparison { Report }
 import ./delivery { Delivery, DeliveryId, DeliveryKey, Event, Step }
+import ./names { reading_key }
 import ./roles
 import ./roles { Role }
 import ./rules
@@ -24,10 +25,15 @@ pub type BatchCode = Text
 // Seed of one variety that was sprouted together.
 pub data Batch { code: BatchCode, variety: Name, guarantee: Guarantee }
 
-pub data BatchIndexes { code: store.Index<Text> }
+// `reading` isn't unique, here or for nurseries, since a server wouldn't start on rows that an
+// earlier release let in.
+pub data BatchIndexes { code: store.Index<Text>, reading: store.Index<Text> }
 
 pub BatchIndexes is store.Indexes<Text, Batch> {
-  fn add_keys(edit self, _id: Text, batch: Batch) { @code.add_unique(unicode.name_key(batch.code)) }
+  fn add_keys(edit self, _id: Text, batch: Batch) {
+    @code.add_unique(unicode.name_key(batch.code))
+    @reading.add(reading_key(batch.code))
+  }
 }
 
 pub type Region = Text where it.char_count() <= 100, "Enter a region of up to 100 characters."
@@ -35,11 +41,13 @@ pub type Region = Text where it.char_count() <= 100, "Enter a region of up to 10
 pub data Nursery { name: Name, region: Region }
 
 // An index's keys aren't private, so these fields are. Other modules ask a method of State.
-pub type NurseryIndexes { name: store.Index<Text> }
+pub type NurseryIndexes { name: store.Index<Text>, reading: store.Index<Text> }
 
 pub NurseryIndexes is store.Indexes<Text, Private<Nursery>> {
   fn add_keys(edit self, _id: Text, stored: Private<Nursery>) {
-    @name.add_unique(unicode.name_key(stored.read_for_index(@name).name))
+    nursery = copy stored.read_for_index(@name)
+    @name.add_unique(unicode.name_key(nursery.name))
+    @reading.add(reading_key(nursery.name))
   }
 }
 
@@ -217,9 +225,9 @@ pub fn State.nurseries_by_name(self, _: StaffPass) -> List<Text> {
   @nurseries.all_by(it => it.name).keys()
 }
 
-// Returns the id of the one that has this name, whatever the capitals.
-pub fn State.nursery_named(self, _: StaffPass, name: Str) -> Text? {
-  @nurseries.find(it => it.name, unicode.name_key(name))?.0
+// The ids of those whose names read the same as this one.
+pub fn State.nurseries_named(self, _: StaffPass, name: Str) -> List<Text> {
+  @nurseries.all_with_key(it => it.reading, reading_key(name)).keys()
 }
 
 // ## Deliveries
