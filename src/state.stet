@@ -129,7 +129,7 @@ pub State is saved_state.Stored {
       tx.keeps_rule("only staff keep the garden's records", is_staff or same_records)
     proved require staff_keep_records
 
-    // A proof knows too little about the library's accounts, so these two are only checked.
+    // A proof knows too little about the library's accounts, so these three are only checked.
     tx.guard_rule(
       "staff are never listed as buyers",
       rules.staff_are_not_buyers(before, after, tx.members),
@@ -137,6 +137,10 @@ pub State is saved_state.Stored {
     tx.guard_rule(
       "only a manager appoints staff or moves a buyer",
       is_manager or rules.nobody_is_appointed_or_moved(before, after, tx.members),
+    )
+    tx.guard_rule(
+      "nobody who has accepted changes sides",
+      rules.sides_are_kept(before, after, tx.members),
     )
 
     rows_have_owners = tx.keeps_rule(

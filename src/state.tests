@@ -333,3 +333,10 @@ test "only a manager appoints staff or moves a buyer" {
   expect broken_by_placing(:manager, :buyer, none, "west") == ""
   expect broken_by_placing(:clerk, :invited_buyer, :buyer, "west") == ""
 }
+
+test "nobody who has accepted changes sides" {
+  rule = "nobody who has accepted changes sides"
+  expect broken_by_placing(each(Role.clerk, :manager), :buyer, none, none) == rule
+  expect broken_by_placing(:manager, :first_manager, :buyer, each(some(Text("east")), none)) == rule
+  expect broken_by_placing(:clerk, :invited_buyer, none, none) == ""
+}
