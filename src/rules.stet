@@ -85,8 +85,7 @@ pub fn nobody_is_appointed_or_moved(before: State, after: State, accounts: Membe
 pub fn sides_are_kept(before: State, after: State, accounts: Members) -> Bool {
   after.buyers.all_changes(before.buyers, (id, was, now) => {
     (was is none) == (now is none) or accounts.get(id)?.invited != false
-  })
-    and accounts.new_roles().all(it => roles.is_staff(it.role) or after.buyers.has(it.id))
+  }) and accounts.new_roles().all(it => roles.is_staff(it.role) or after.buyers.has(it.id))
 }
 
 fn is_invited(accounts: Members, id: Str) -> Bool { accounts.get(id)?.invited == true }

@@ -63,7 +63,8 @@ export mutation confirm(user: User, edit db: State, edit tx: Tx, seen: Seen<Prop
   confirmed = saved.with_verdict(award, tx.now)
   db.save_delivery(tx, id, confirmed, :confirmed(award))
   db.save_evidence(id, reports)
-  prove facts.delivery(db, id) is some(it) and it == Delivery { ..confirmed, revision: it.revision }
+  prove facts.delivery(db, id)
+    == some(Delivery { ..confirmed, revision: db.history.count_under(id.key()) })
   prove identical(facts.inside(db.evidence.row(id.key())), some(reports))
   notices.tell_buyers(db, edit tx, id, :confirmed)
 }
