@@ -10,12 +10,23 @@ The brief leaves these open. Each has the answer that the app uses today.
 4. **May the manager overrule a proposal?** No. They confirm it, or send the claim back to the buyer.
 5. **Is there a last day to count or to claim?** No.
 
+Each of these is a harm that today's rules allow. They should be answered before the app is released.
+
+6. **Should a count be fixed once another nursery's verdict rests on it?** It isn't. A buyer can report 0, wait until a friend is granted the whole shortfall, and put the true count back. Fixing it would stop that, and would stop honest corrections too.
+7. **Should it take a manager to invite a buyer?** A clerk can. So a clerk can invite a second address of their own to any nursery, and then change its count or withdraw its claim. The history shows that address to staff.
+8. **May a buyer who has moved report on a batch that their old nursery has claimed for?** Yes, since "a buyer's own result" is taken to mean their nursery's. So one person can supply a claim and one of the reports that decide it.
+9. **Should a guarantee be fixed for good by the first delivery?** It's only fixed while there are deliveries. Until someone counts, staff can remove them all, lower it and record them again, which the history shows. Fixing it for good would leave no way to mend a typing slip.
+10. **Should a removed delivery still be shown?** It isn't, to anyone, and its buyers aren't told. So a clerk can take away an uncounted delivery and the claim that might have come of it. Its history is kept, but is only seen if it's recorded again.
+11. **Should a batch's code and variety be fixed once it's counted?** Staff can edit them, even after a verdict, and no history is kept of that. So the same seed could be recorded under its old code and granted again. Buyers read both, so nobody should type a nursery's name there.
+12. **May a buyer learn whether two others have reported, without a real claim?** They can report a low count, claim, see whether it waits, and withdraw. The alternative is to tell buyers only that a claim is open.
+13. **Should disabling someone end the invitations that they sent?** It doesn't. A manager who is about to leave can invite another address of theirs as a manager, and accept afterward. It's listed under People meanwhile.
+
 ## Rules that always hold
 
 Who may see and do what:
 
 - A **buyer** works at one nursery, and sees only that nursery's deliveries. They report counts, and make and withdraw claims.
-- A **clerk** works at the garden, and sees everything. They record batches, nurseries, deliveries and the sending of replacements, and invite buyers.
+- A **clerk** works at the garden, and sees everything. They record batches, nurseries, deliveries and the sending of replacements, and invite, disable and enable buyers.
 - A **manager** does all that a clerk does, confirms claims or sends them back, and appoints the garden's staff.
 - Anyone else sees only the sign-in form.
 
@@ -34,6 +45,7 @@ Whatever anyone does:
 11. A batch's guarantee doesn't change while it has deliveries, and the garden can't change a delivery that has been counted.
 12. Every change to a delivery is kept in its history, with who made it and when, and nobody can rewrite that.
 13. Staff are never a nursery's buyers.
+14. Nothing is decided about a delivery from a screen that was drawn before its last change.
 
 ## Other rules that a user would notice
 
@@ -41,8 +53,10 @@ Whatever anyone does:
 - A buyer's account never becomes a staff account, or the other way round. A manager can move a buyer to another nursery. Until an invitation is accepted, it can be sent again with another role or nursery.
 - A nursery has one delivery of each batch. If more of it is sent before the count, a clerk corrects that delivery.
 - A delivery has 1 to 10,000,000 seeds, and can't be dated on a day that hasn't begun anywhere. A guarantee is a whole percentage.
-- No two batches share a code, and no two nurseries a name, whatever the capitals.
+- No two batches share a code, and no two nurseries a name, whatever the capitals, the spaces between words or any invisible characters.
 - A buyer can correct or take back a count, except while a claim rests on it. That can change the proposal for someone else's claim, but never a verdict.
+- Each buyer can make 100 changes to one delivery. After that, a colleague has to go on.
+- A history entry has the name that its author had then, and staff also see their email address. Entries from before names were saved show today's name, and no guarantee.
 - A delivery can't be corrected or removed once it's counted. The buyer has to take the count back first.
 - A buyer sees whether their claim is waiting for other reports, but not what's proposed until it's confirmed.
 - A manager who sends a claim back picks the reason from a list, so that no remark about another nursery can reach a buyer. The buyer can claim again.

@@ -29,34 +29,37 @@ Of every change that this server can save:
 - Only an account that's listed as a nursery's buyer reports its count or makes its claim. Staff never do, even if they were listed.
 - Only staff change batches, nurseries and the record of what was sent, and nobody changes the seeds or the date of a delivery that has a count.
 - A guarantee doesn't change while its batch has deliveries.
-- Each change to a delivery adds to its history, and no entry is changed or removed. An entry names who made the change, when, and a step that it really took, with that step's figures. A claim's note and the reason for sending one back are only tested.
+- Each change to a delivery adds to its history, and no entry is changed or removed. An entry names who made the change, under the name that they had then, and when. Its step and figures account for all that changed, including the guarantee that a delivery was recorded with. A claim's note and the reason for sending one back are only tested, and so is showing the history.
+- Each change gives a delivery a revision that it hasn't had before.
 
 Those are about changes, so they don't cover rows that a migration writes.
 
-Of Confirm: it only works if the figures and the comparison that the page sends are the current ones, and it grants just what they show. That the page sends what's on the screen is only tested.
+Of Confirm: it only works if the revision, the figures and the comparison that the page sends are the current ones, and it grants just what they show. That the page sends what's on the screen is only tested, and so is that the other decisions refuse an old revision.
 
 Of privacy:
 - A saved nursery, delivery or history entry can be opened only for staff, or for that nursery's own buyers. Only staff can search the indexes of names and dates, and the number of reports on a batch reaches a buyer only through a delivery's status.
 - No reply or refusal to a buyer depends on which other nurseries there are, or on their names, seeds, counts, claims, notes or verdicts, apart from whether the buyer's own claim is waiting. A buyer isn't refused their own deliveries.
-- That covers the queries and mutations that are listed in src/privacy.stet, which today are all but those for signing in and managing people. It compares gardens in which the buyer's own rows are the same, so a verdict still tells them whether the batch did poorly. It doesn't cover timing, or what someone types in a batch's details or their own name. Any query can read the tables' keys, which say which nursery ids got a batch, so a new query has to be added to that list.
+- That covers the queries and mutations that are listed in src/privacy.stet, which today are all but those for signing in and managing people. It compares gardens in which the buyer's own rows are the same, so a verdict still tells them whether the batch did poorly. It doesn't cover timing, a refusal by one of the checks below, or what someone types in a batch's details or their own name. Any query can read the tables' keys, which say which nursery ids got a batch, so a new query has to be added to that list.
 - The mail about a claim is written without opening any nursery's row. Who gets it is only tested.
 
 ## What's checked as it runs
 
 A change that breaks one of these isn't saved.
-- Staff are never listed as buyers, and a buyer who has accepted their invitation isn't made staff.
+- Staff are never listed as buyers, and nobody who has accepted their invitation changes sides.
 - Only a manager appoints staff, or moves a buyer who has accepted.
 - Only staff set someone else's name.
+- No buyer makes more than 100 changes to a delivery.
 - A count is no more than the seeds, and a claim rests on a count below the guarantee. That's checked whenever a row is made.
 
 ## What's only tested
 
 - Privacy through the whole server, on every route. Scenes are played twice, changing another nursery's name, seeds, count, claim or verdict, or how many have reported, and a buyer's replies are compared. Their mail is compared with its exact text.
-- What should be allowed is allowed. Generated seasons are compared with a plain model. They have two batches, any guarantee, deliveries that are corrected and removed, buyers who move, and people who try what isn't their job.
+- What should be allowed is allowed. Generated seasons are compared with a plain model. They have two batches, any guarantee, deliveries that are corrected and removed, buyers who move, people who change their names, and people who try what isn't their job.
 - Screens that are out of date, people who act at once, lost replies, crashes and restarts.
+- That no two batches or nurseries read the same. Letters that look alike, such as l and I, still count as different.
 - Accounts, email, totals, and the figures, lists and charts on the page. Nothing about the page is proved.
 
-The app can't tell whether a count is honest. Staff choose whom to invite, so they could invite themselves as a buyer under another address. Any manager can demote or disable any other.
+The app can't tell whether a count is honest, and NOTES.md's open questions say how buyers or staff could still cheat. Any manager can demote or disable any other. Nothing limits how much staff can save.
 
 ## Finding your way
 
