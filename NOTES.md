@@ -2,23 +2,12 @@
 
 ## Open questions
 
-The brief leaves these open. Each has the answer that the app uses today.
-
-1. **How many other reports are enough?** Two other nurseries. So a claim on a batch that went to fewer than three nurseries waits for good, and the garden is warned of that. Should the manager be able to settle such a claim by hand?
-2. **What is "poorly everywhere"?** The other nurseries' seedlings, added up, are below the guaranteed share of their seeds, added up. A large nursery weighs more than a small one, and one good result doesn't clear the batch.
-3. **How are odd numbers rounded?** For the buyer. The shortfall is the fewest extra seedlings that would have met the guarantee, so 85% of 1,001 seeds is 851 seedlings. Half of an odd shortfall is rounded up, so no claim is granted for nothing.
-4. **May the manager overrule a proposal?** No. They confirm it, or send the claim back to the buyer.
-5. **Is there a last day to count or to claim?** No.
-
 Each of these is a harm that today's rules allow. They should be answered before the app is released.
 
 6. **Should a count be fixed once another nursery's verdict rests on it?** It isn't. A buyer can report 0, wait until a friend is granted the whole shortfall, and put the true count back. Fixing it would stop that, and would stop honest corrections too.
 7. **Should it take a manager to invite a buyer?** A clerk can. So a clerk can invite a second address of their own to any nursery, and then change its count or withdraw its claim. The history shows that address to staff.
-8. **May a buyer who has moved report on a batch that their old nursery has claimed for?** Yes, since "a buyer's own result" is taken to mean their nursery's. So one person can supply a claim and one of the reports that decide it.
-9. **Should a guarantee be fixed for good by the first delivery?** It's only fixed while there are deliveries. Until someone counts, staff can remove them all, lower it and record them again, which the history shows. Fixing it for good would leave no way to mend a typing slip.
 10. **Should a removed delivery still be shown?** It isn't, to anyone, and its buyers aren't told. So a clerk can take away an uncounted delivery and the claim that might have come of it. Its history is kept, but is only seen if it's recorded again.
 11. **Should a batch's code and variety be fixed once it's counted?** Staff can edit them, even after a verdict, and no history is kept of that. So the same seed could be recorded under its old code and granted again. Buyers read both, so nobody should type a nursery's name there.
-12. **May a buyer learn whether two others have reported, without a real claim?** They can report a low count, claim, see whether it waits, and withdraw. The alternative is to tell buyers only that a claim is open.
 13. **Should disabling someone end the invitations that they sent?** It doesn't. A manager who is about to leave can invite another address of theirs as a manager, and accept afterward. It's listed under People meanwhile.
 
 ## Rules that always hold
@@ -32,15 +21,15 @@ Who may see and do what:
 
 Whatever anyone does:
 
-1. A buyer never sees another nursery's name or counts, not even added together. All that they learn is whether their claim is waiting, and its verdict.
+1. A buyer never sees another nursery's name or counts, not even added together. All that they learn is whether their claim is waiting, and its verdict. They may learn that it waits from a claim that they then withdraw.
 2. Only a nursery's own buyers report its count or claim for it. The garden can't.
 3. No more seedlings are counted than there were seeds.
 4. A claim can only be made on a count that's below the guarantee.
-5. A buyer's own result is left out of the comparison for their claim.
+5. A buyer's own result, which is their nursery's, is left out of the comparison for their claim.
 6. A claim waits until two other nurseries have reported on the batch.
-7. The whole shortfall is replaced if the batch did poorly in the other nurseries, and half of it otherwise.
-8. Only a manager confirms a claim, and only for the figures that they saw.
-9. Replacements never exceed the shortfall from the guarantee.
+7. The whole shortfall is replaced if the batch did poorly in the other nurseries, and half of it otherwise. It did poorly if their seedlings, added up, are below the guaranteed share of their seeds, added up.
+8. Only a manager confirms a claim, and only for the figures that they saw. They can send it back, but can't overrule the proposal.
+9. Replacements never exceed the shortfall from the guarantee. Rounding is for the buyer: 85% of 1,001 seeds is 851 seedlings, and half of an odd shortfall is rounded up.
 10. Replacements are granted once, and sent once. A verdict is saved with the reports that it was reached on. It never changes, nor do the figures that it rests on.
 11. A batch's guarantee doesn't change while it has deliveries, and the garden can't change a delivery that has been counted.
 12. Every change to a delivery is kept in its history, with who made it and when, and nobody can rewrite that.
@@ -49,6 +38,10 @@ Whatever anyone does:
 
 ## Other rules that a user would notice
 
+- A claim with too few other reports goes on waiting, and can't be settled by hand. The garden is warned if a batch went to fewer than three nurseries.
+- For now, there's no last day to count or to claim.
+- A buyer who has moved reports for their new nursery, even on a batch that their old one has claimed for.
+- A guarantee can change while all of its batch's deliveries are removed. The history shows the guarantee that each was recorded with.
 - Nobody joins by themselves. The garden invites each person by email.
 - A buyer's account never becomes a staff account, or the other way round. A manager can move a buyer to another nursery. Until an invitation is accepted, it can be sent again with another role or nursery.
 - A nursery has one delivery of each batch. If more of it is sent before the count, a clerk corrects that delivery.
