@@ -168,3 +168,55 @@ test "a buyer who is moved can no longer see or count their old nursery's delive
     expect ann.client.send(Server.counts.report(seen, 1)) fails e and e.kind is :not_found
   })
 }
+
+// Returns the code in their link.
+fn send_invitation(sender: TestClient, name: Str, role: Role, nursery_id: Text? = none) -> Text {
+  since = checkpoint()
+  sender.send(Server.people.invite(role, nursery_id, name, "{name}@example.com"))
+  mailed_code(name, since)
+}
+
+// Whether they can sign in, after trying their link and then a password reset.
+pub fn gets_in(name: Str, code: Str) -> Bool {
+  _ = anonymous().post_call(Server.reset.set_password(code, "a-password"))
+  wait(11m)  // A reset isn't mailed within ten minutes of the last link.
+  since = checkpoint()
+  anonymous().send(Server.reset.send_link("{name}@example.com"))
+  wait(20s)
+  if not since.outgoing_calls("MAIL {name}@example.com").is_empty() {
+    anonymous().send(Server.reset.set_password(mailed_code(name, since), "a-password"))
+  }
+
+  anonymous().post_call(Server.account.sign_in("{name}@example.com", "a-password")).status() < 300
+}
+
+fn listed_names(staff: TestClient) -> List<Text> {
+  staff.send(Server.people.list()).map(it => it.name).sorted()
+}
+
+test "a manager's open invitations end for good when they're disabled or demoted" with scenarios {
+  (is_demoted, is_sent_again) = (each(false, true), each(false, true))
+  play(() => {
+    (owner, (mei, mei_id)) = (signed_in("manager"), invited("mei", :manager))
+    east = add_nursery(owner, "East")
+    expect gets_in("cy", send_invitation(mei, "cy", :clerk))
+    var alias_code = send_invitation(mei, "alias", :manager)
+    ann_code = send_invitation(mei, "ann", :buyer, east)
+    if is_sent_again { alias_code = send_invitation(owner, "alias", :manager) }
+
+    (dismissing, restoring) = if is_demoted {
+      (Server.people.set_role(mei_id, :clerk), Server.people.set_role(mei_id, :manager))
+    } else {
+      (Server.people.set_disabled(mei_id, true), Server.people.set_disabled(mei_id, false))
+    }
+
+    for call in [dismissing, restoring] {
+      owner.send(call)
+      expect listed_names(owner).join(", ")
+        == if is_sent_again { "Garden manager, alias, cy, mei" } else { "Garden manager, cy, mei" }
+      expect gets_in("alias", alias_code) == is_sent_again
+      expect not gets_in("ann", ann_code)
+      expect signed_in("cy").send(Server.account.me()).role is :clerk
+    }
+  })
+}
