@@ -8,7 +8,6 @@ Each of these is a harm that today's rules allow. They should be answered before
 7. **Should it take a manager to invite a buyer?** A clerk can. So a clerk can invite a second address of their own to any nursery, and then change its count or withdraw its claim. The history shows that address to staff.
 10. **Should a removed delivery still be shown?** It isn't, to anyone, and its buyers aren't told. So a clerk can take away an uncounted delivery and the claim that might have come of it. Its history is kept, but is only seen if it's recorded again.
 11. **Should a batch's code and variety be fixed once it's counted?** Staff can edit them, even after a verdict, and no history is kept of that. So the same seed could be recorded under its old code and granted again. Buyers read both, so nobody should type a nursery's name there.
-13. **Should disabling someone end the invitations that they sent?** It doesn't. A manager who is about to leave can invite another address of theirs as a manager, and accept afterward. It's listed under People meanwhile.
 
 ## Rules that always hold
 
@@ -35,6 +34,7 @@ Whatever anyone does:
 12. Every change to a delivery is kept in its history, with who made it and when, and nobody can rewrite that.
 13. Staff are never a nursery's buyers.
 14. Nothing is decided about a delivery from a screen that was drawn before its last change.
+15. Nobody gets in by an invitation that was withdrawn. Disabling or demoting a manager withdraws every unaccepted invitation that they were the last to send, and restoring them brings none back.
 
 ## Other rules that a user would notice
 
@@ -44,6 +44,7 @@ Whatever anyone does:
 - A guarantee can change while all of its batch's deliveries are removed. The history shows the guarantee that each was recorded with.
 - Nobody joins by themselves. The garden invites each person by email.
 - A buyer's account never becomes a staff account, or the other way round. A manager can move a buyer to another nursery. Until an invitation is accepted, it can be sent again with another role or nursery.
+- The screen warns of the invitations that will end, before a manager is disabled or demoted. Those from before senders were saved stay valid, unless they've been sent again since.
 - A nursery has one delivery of each batch. If more of it is sent before the count, a clerk corrects that delivery.
 - A delivery has 1 to 10,000,000 seeds, and can't be dated on a day that hasn't begun anywhere. A guarantee is a whole percentage.
 - No two batches share a code, and no two nurseries a name, whatever the capitals, the spaces between words or any invisible characters.

@@ -47,6 +47,7 @@ Of privacy:
 A change that breaks one of these isn't saved.
 - Staff are never listed as buyers, and nobody who has accepted their invitation changes sides.
 - Only a manager appoints staff, or moves a buyer who has accepted.
+- Disabling or demoting a manager leaves none of their invitations open. Recording who sent each one is only tested.
 - Only staff set someone else's name.
 - No buyer makes more than 100 changes to a delivery.
 - A count is no more than the seeds, and a claim rests on a count below the guarantee. That's checked whenever a row is made.

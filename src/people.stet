@@ -13,6 +13,7 @@ import ./account
 import ./account_mail
 import ./roles
 import ./roles { Role }
+import ./rules
 import ./state { database, Name, State }
 
 // If the role went to whoever joined first, a stranger could take over a new server. If no manager
@@ -79,6 +80,7 @@ Invitation is backend.Change {
     member = password_reset.invite(edit tx, @email, members.as_staff(staff), database)
     members.set_role(edit tx, member.id, @role.rank(), members.as_staff(staff), database)
     db.names.put(member.id, @name)
+    if roles.is_manager(staff.role) { db.inviters.put(member.id, staff.id) }
     if @role is :buyer {
       place_buyer(edit db, member.id, @nursery_id else "")
     } else {
@@ -95,18 +97,33 @@ fn place_buyer(edit db: State, id: Str, nursery_id: Str) {
   db.buyers.put(id, nursery_id)
 }
 
-// Removes someone who hasn't accepted, which ends their link and frees their address.
 export mutation withdraw(staff: Staff, edit db: State, edit tx: Tx, id: Text) {
+  end_invitation(staff, edit db, edit tx, id)
+}
+
+// Removes someone who hasn't accepted, which ends their link and frees their address.
+fn end_invitation(staff: Staff, edit db: State, edit tx: Tx, id: Str) {
   members.withdraw_invitation(edit tx, id, members.as_staff(staff), database)
   db.names.remove(id)
   db.buyers.remove(id)
+  db.inviters.remove(id)
+}
+
+// Otherwise a manager who is dismissed could come back in by another address of theirs.
+fn end_invitations_from(staff: Staff, edit db: State, edit tx: Tx, manager_id: Str) {
+  for (id, sender_id) in db.inviters.all().to_list() {
+    if sender_id == manager_id and rules.is_invited(tx.members, id) {
+      end_invitation(staff, edit db, edit tx, id)
+    }
+  }
 }
 
 // A buyer who became a manager could confirm their own claim, so nobody changes sides.
-export mutation set_role(staff: Staff, edit _db: State, edit tx: Tx, id: Text, role: Role) {
+export mutation set_role(staff: Staff, edit db: State, edit tx: Tx, id: Text, role: Role) {
   access.check_may_appoint(staff)
   if role is :buyer or role_of(tx, id) is :buyer { fail calls.invalid(changing_sides) }
   members.set_role(edit tx, id, role.rank(), members.as_staff(staff), database)
+  if role is not :manager { end_invitations_from(staff, edit db, edit tx, id) }
 }
 
 export mutation move_buyer(staff: Staff, edit db: State, edit tx: Tx, id: Text, nursery_id: Text) {
@@ -128,13 +145,14 @@ fn role_of(tx: Tx, id: Str) -> Role {
 // For someone who has left. They're signed out and can't sign in, and their rows stay.
 export mutation set_disabled(
   staff: Staff,
-  edit _db: State,
+  edit db: State,
   edit tx: Tx,
   id: Text,
   is_disabled: Bool,
 ) {
   if is_disabled {
     members.disable(edit tx, id, members.as_staff(staff), database)
+    end_invitations_from(staff, edit db, edit tx, id)
   } else {
     members.enable(edit tx, id, members.as_staff(staff), database)
   }

@@ -1,3 +1,4 @@
+import tasks
 import test_tabs { css, open_tab }
 import server/scenarios { TestClient, anonymous, checkpoint, wait }
 import ./account { mailed_code, signed_in }
@@ -48,6 +49,7 @@ test "a manager invites someone as a clerk, promotes them, and disables them"
     expect ann.send(Server.account.me()).role is :manager
     office.click("Change ann@example.com")
     office.click("Disable")
+    office.click("Disable them")
     expect ann.send(Server.people.list()) fails e and e.kind is :signed_out
   })
 }
@@ -218,5 +220,45 @@ test "a manager's open invitations end for good when they're disabled or demoted
       expect not gets_in("ann", ann_code)
       expect signed_in("cy").send(Server.account.me()).role is :clerk
     }
+  })
+}
+
+test "the screen says beforehand that a manager's invitations will end" with scenarios, test_tabs {
+  (choice, accept) = each(("Disable", "Disable them"), ("Make clerk", "Make them a clerk"))
+  play(() => {
+    (owner, (mei, _)) = (signed_in("manager"), invited("mei", :manager))
+    _ = send_invitation(mei, "alias", :manager)
+    office = owner.open_tab("/people")
+    for (answer, rows) in [("Cancel", 3), (accept, 2)] {
+      office.click("Change mei@example.com")
+      office.click(choice)
+      expect office.has_text(css("dialog"), "This withdraws every unaccepted invitation")
+      office.click(answer)
+      expect office.count(css("tbody tr")) == rows
+    }
+  })
+}
+
+test "a manager who invites while they're being dismissed leaves no invitation" with scenarios {
+  is_demoted = each(false, true)
+  play(() => {
+    (owner, (mei, mei_id)) = (signed_in("manager"), invited("mei", :manager))
+    code = send_invitation(mei, "early", :manager)
+    clients = [owner, mei, anonymous()]
+    calls_made = [
+      if is_demoted {
+        Server.people.set_role(mei_id, :clerk)
+      } else {
+        Server.people.set_disabled(mei_id, true)
+      },
+      Server.people.invite(:manager, none, "late", "late@example.com"),
+      Server.reset.set_password(code, "a-password"),
+    ]
+    simulate(only: [], () => {
+      worked = tasks.map_index(3, i => clients[i].post_call(calls_made[i]).status() < 300)
+      expect worked[0]
+      expect listed_names(owner).join(", ")
+        == if worked[2] { "Garden manager, early, mei" } else { "Garden manager, mei" }
+    })
   })
 }

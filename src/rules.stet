@@ -88,7 +88,15 @@ pub fn sides_are_kept(before: State, after: State, accounts: Members) -> Bool {
   }) and accounts.new_roles().all(it => roles.is_staff(it.role) or after.buyers.has(it.id))
 }
 
-fn is_invited(accounts: Members, id: Str) -> Bool { accounts.get(id)?.invited == true }
+// Whoever sent an invitation that's still open is a manager who can sign in.
+pub fn inviters_are_managers(db: State, accounts: Members) -> Bool {
+  db.inviters.all().to_list().all(((id, sender_id)) => {
+    not is_invited(accounts, id)
+      or (accounts.get(sender_id) is some(it) and roles.is_manager(it.role) and not it.disabled)
+  })
+}
+
+pub fn is_invited(accounts: Members, id: Str) -> Bool { accounts.get(id)?.invited == true }
 
 pub fn rows_belong_to_their_nursery(before: State, after: State) -> Bool {
   after.nurseries.all_changes(before.nurseries, (id, _, row) => row?.owner == id)

@@ -80,6 +80,9 @@ pub type State {
   // By user id. Show these to others, and not email addresses.
   pub names: store.Table<Text, Name> = store.Table(),
   pub buyers: store.Table<Text, Text> = store.Table(),  // Each buyer's nursery, by user id.
+
+  // The manager who last invited each person, by user id. Older invitations have none.
+  pub inviters: store.Table<Text, Text> = store.Table(),
   pub batches: store.Table<Text, Batch, store.InMemory, BatchIndexes> = store.Table(),
   pub nurseries: store.Table<Text, Private<Nursery>, store.InMemory, NurseryIndexes> =
     store.Table(),
@@ -114,7 +117,8 @@ pub State is saved_state.Stored {
   // This runs after every change, whichever mutation or job made it. If a rule is broken, nothing
   // is saved. A rule that has a `proved require` is also proved of every mutation.
   fn rules(before: State, after: State, edit tx: saved_state.Tx) {
-    State { names, buyers, batches, nurseries, deliveries: _, evidence: _, history: _ } = after
+    State { names, buyers, inviters, batches, nurseries, deliveries: _, evidence: _, history: _ } =
+      after
     (is_staff, is_manager) = (roles.is_staff(tx.role), roles.is_manager(tx.role))
     own_nursery = if is_staff { none } else { before.buyers.get(tx.user_id) }
 
@@ -122,6 +126,7 @@ pub State is saved_state.Stored {
     tx.guard_rule("only staff can set someone else's name", only_own_name or is_staff)
 
     same_records = buyers.all_changes(before.buyers, (_, _, _) => false)
+      and inviters.all_changes(before.inviters, (_, _, _) => false)
       and batches.all_changes(before.batches, (_, _, _) => false)
       and nurseries.all_changes(before.nurseries, (_, _, _) => false)
       and rules.what_was_sent_is_unchanged(before, after)
@@ -129,7 +134,7 @@ pub State is saved_state.Stored {
       tx.keeps_rule("only staff keep the garden's records", is_staff or same_records)
     proved require staff_keep_records
 
-    // A proof knows too little about the library's accounts, so these three are only checked.
+    // A proof knows too little about the library's accounts, so these four are only checked.
     tx.guard_rule(
       "staff are never listed as buyers",
       rules.staff_are_not_buyers(before, after, tx.members),
@@ -141,6 +146,12 @@ pub State is saved_state.Stored {
     tx.guard_rule(
       "nobody who has accepted changes sides",
       rules.sides_are_kept(before, after, tx.members),
+    )
+
+    // This walks a whole table, so it's kept to the changes of those who can dismiss a manager.
+    tx.guard_rule(
+      "no invitation outlives its sender's job",
+      not is_manager or rules.inviters_are_managers(after, tx.members),
     )
 
     rows_have_owners = tx.keeps_rule(

@@ -93,6 +93,7 @@ test "only staff keep the garden's records" {
   expect broken_rule("clerk", db => db.nurseries.put("east", nursery)) == ""
   expect broken_rule("ann", db => db.nurseries.put("east", nursery)) == rule
   expect broken_rule("ann", db => db.buyers.put("ann", "west")) == rule
+  expect broken_rule("ann", db => db.inviters.put("bo", "ann")) == rule
   (step, corrected) = (Step.corrected(2_000, sent.sent_on), Delivery { ..sent, seeds: 2_000 })
   expect broken_rule("clerk", db => record(edit db, "clerk", step, corrected)) == ""
   expect broken_rule("ann", db => record(edit db, "ann", step, corrected)) == rule
@@ -280,9 +281,17 @@ test "staff send the replacements that were granted, once" {
 
 type Person = buyer | invited_buyer | first_manager
 
+type Fate = stays | is_disabled | is_demoted
+
 // Returns the rule that stops someone of the rank `by` from giving a person a new role, or another
-// place in the list of buyers. Each buyer starts out at East.
-fn broken_by_placing(by: Role, person: Person, role: Role?, nursery_id: Text?) -> Text {
+// place in the list of buyers. Each buyer starts out at East, invited by the first manager.
+fn broken_by_placing(
+  by: Role,
+  person: Person,
+  role: Role?,
+  nursery_id: Text?,
+  inviter: Fate = :stays,
+) -> Text {
   var env = FakeEnv.new()
   env.vars["ADMIN_EMAIL"] = "manager@example.com"
   env.vars["ADMIN_PASSWORD"] = "a-password"
@@ -291,13 +300,25 @@ fn broken_by_placing(by: Role, person: Person, role: Role?, nursery_id: Text?) -
       people.add_first_manager()
       var tx = saved_state.fake_tx("", Moment.epoch(), by.rank()), before = State {}
       tx.members = copy database.members().value
+      manager_id = account_of(edit tx, :first_manager)
       id = account_of(edit tx, person)
-      if person is not :first_manager { before.buyers.put(id, "east") }
+      if person is not :first_manager {
+        before.buyers.put(id, "east")
+        before.inviters.put(id, manager_id)
+      }
+
+      permission = members.allowed_by_app()
+      match inviter {
+        :stays => {}
+        :is_disabled => members.disable(edit tx, manager_id, permission, database)
+        :is_demoted =>
+          members.set_role(edit tx, manager_id, Role.clerk.rank(), permission, database)
+      }
 
       var after = copy before
       if nursery_id is some(place) { after.buyers.put(id, place) } else { after.buyers.remove(id) }
       if role is some(given) {
-        members.set_role(edit tx, id, given.rank(), members.allowed_by_app(), database)
+        members.set_role(edit tx, id, given.rank(), permission, database)
       }
 
       saved_state.run_rules(before, after, edit tx)
@@ -339,4 +360,12 @@ test "nobody who has accepted changes sides" {
   expect broken_by_placing(each(Role.clerk, :manager), :buyer, none, none) == rule
   expect broken_by_placing(:manager, :first_manager, :buyer, each(some(Text("east")), none)) == rule
   expect broken_by_placing(:clerk, :invited_buyer, none, none) == ""
+}
+
+test "no invitation outlives its sender's job" {
+  fate = each(Fate.is_disabled, :is_demoted)
+  expect broken_by_placing(:manager, :invited_buyer, none, "east", inviter: fate)
+    == "no invitation outlives its sender's job"
+  expect broken_by_placing(:manager, :invited_buyer, none, "east") == ""
+  expect broken_by_placing(:manager, :buyer, none, "east", inviter: fate) == ""
 }

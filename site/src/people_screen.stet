@@ -2,6 +2,7 @@
 import fields
 import icons { Icon }
 import extra/data_table { DataTable, column }
+import widgets/dialog
 import widgets/menus { Menu, MenuItem }
 import ../../src/account
 import ../../src/people { Person }
@@ -83,17 +84,44 @@ view PersonMenu(person: Person, is_manager: Bool, on.move) {
       <MenuItem on.click={on.move()}>"Move to another nursery"</MenuItem>
     } else if is_manager {
       other: Role = if person.role is :clerk { :manager } else { :clerk }
-      <MenuItem on.click={await Server.people.set_role(person.id, other)}>
+      <MenuItem
+        on.click={
+          if await is_agreed(person, "Make {person.name} a clerk?", "Make them a clerk") {
+            await Server.people.set_role(person.id, other)
+          }
+        }
+      >
         "Make {other.name}"
       </MenuItem>
     }
-    <MenuItem on.click={await Server.people.set_disabled(person.id, not person.is_disabled)}>
-      if person.is_disabled { "Enable" } else { "Disable" }
-    </MenuItem>
+    if person.is_disabled {
+      <MenuItem on.click={await Server.people.set_disabled(person.id, false)}>"Enable"</MenuItem>
+    } else {
+      <MenuItem
+        on.click={
+          if await is_agreed(person, "Disable {person.name}?", "Disable them") {
+            await Server.people.set_disabled(person.id, true)
+          }
+        }
+      >
+        "Disable"
+      </MenuItem>
+    }
     if person.is_invited {
       <MenuItem on.click={await Server.people.withdraw(person.id)}>
         "Withdraw the invitation"
       </MenuItem>
     }
   </Menu>
+}
+
+// Asks first if they're a manager, whose invitations would end with their job.
+fn is_agreed(person: Person, question: Str, accept: Str) -> Bool {
+  if person.role is not :manager { return true }
+  await dialog.confirm(
+    question,
+    detail: "This withdraws every unaccepted invitation that they were the last to send. Restoring them won't bring those back.",
+    accept: accept,
+    is_destructive: true,
+  )
 }
