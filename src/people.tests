@@ -262,3 +262,26 @@ test "a manager who invites while they're being dismissed leaves no invitation" 
     })
   })
 }
+
+test "a clerk can't invite anyone, invite them again or enable them" with scenarios {
+  play(() => {
+    (manager, (clerk, _)) = (signed_in("manager"), invited("cy", :clerk))
+    east = add_nursery(manager, "East")
+    (_, ann_id) = invited("ann", nursery_id: east)
+    _ = send_invitation(manager, "bo", :buyer, east)
+    clerk.send(Server.people.set_disabled(ann_id, true))
+    for call in [
+      Server.people.invite(:buyer, east, "alias", "alias@example.com"),
+      Server.people.invite(:buyer, east, "bo", "bo@example.com"),
+      Server.people.set_disabled(ann_id, false),
+    ] {
+      expect clerk.send(call) fails e and e.kind is :forbidden
+    }
+
+    expect not gets_in("ann", "none")
+    manager.send(Server.people.set_disabled(ann_id, false))
+    expect signed_in("ann").send(Server.account.me()).nursery == "East"
+    clerk.send(Server.people.withdraw(id_of(clerk, "bo")))
+    expect listed_names(clerk).join(", ") == "Garden manager, ann, cy"
+  })
+}
