@@ -22,7 +22,7 @@ data Turn { by: Actor, subject: Subject, action: Action }
 // They have a `sender` until they accept.
 data Account { role: Role, sender: Int? = none, is_disabled: Bool = false }
 
-data Model { accounts: Map<Int, Account> }
+data Model { accounts: Map<Int, Account> = Map() }
 
 fn Model.is_working_manager(self, person: Int) -> Bool {
   @accounts.get(person) is some(it) and it.role is :manager and @can_sign_in(person)
@@ -35,6 +35,8 @@ fn Model.can_sign_in(self, person: Int) -> Bool {
 // Returns whether the turn is allowed.
 fn Model.apply(edit self, turn: Turn) -> Bool {
   Turn { by, subject, action } = turn
+  is_clerks_job = action is :disable | :withdraw and @accounts.get(subject)?.role == Role.buyer
+  if not (@is_working_manager(by) or is_clerks_job or action is :accept) { return false }
   if action is :invite(role) {
     if @accounts.get(subject) is some(it) and (it.sender is none or it.is_disabled) { return false }
     @accounts[subject] = Account { role, sender: by }
@@ -108,13 +110,17 @@ test "whoever comes and goes, just those whom a plain model lets in can get in" 
     with scenarios {
   set_time_limit(5m)
   play(() => {
-    _ = (invited("mei", :manager), invited("mo", :manager))
+    _ = (invited("mei", :manager), invited("mo", :clerk))
     owner = signed_in("manager")
     var office = Office { nursery: add_nursery(owner, "East"), owner }
-    var model = Model { accounts: Map.of([0, 1, 2], it => (it, Account { role: :manager })) }
+    var model = Model {}
+    for person, role in [Role.manager, :manager, :clerk] {
+      model.accounts[person] = Account { role }
+    }
+
     ending = [3, 4].map(subject => Turn { by: 0, subject, action: :accept })
     for turn in turns[..] + ending {
-      if not model.is_working_manager(turn.by) or turn.by == turn.subject { continue }
+      if not model.can_sign_in(turn.by) or turn.by == turn.subject { continue }
       office.expect_to_list(model)
       expect office.perform(turn) == model.apply(turn)
     }

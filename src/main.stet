@@ -10,6 +10,8 @@ import server/compression
 import server/config
 import server/earlier_pages
 import server/http
+import server/members
+import server/password_reset
 import server/private_rows
 import server/saved_state
 import ./access
@@ -25,6 +27,11 @@ claim never uses private_rows.read_as except [access.open, access.reports, state
 // Nor can one tell who has reported, or how many have, beyond whether a claim is waiting.
 claim never uses state.State.counted_deliveries except [access.reports, state.State.rules]
 claim never uses state.State.report_count except [shown.status]
+
+// These are the ways to let someone in, and each function that's listed claims that it takes a
+// manager.
+claim never uses password_reset.invite except [people.Invitation.save]
+claim never uses members.enable except [people.set_disabled]
 
 fn main() {
   system.private_file_modes()  // so that this machine's other users can't read what it saves

@@ -76,6 +76,8 @@ data Invitation { name: Name, email: Text, role: Role, nursery_id: Text? }
 
 Invitation is backend.Change {
   fn save(self, staff: Staff, edit db: State, edit tx: Tx) {
+    claim before password_reset.invite(_, _, _, _) { staff.role >= Role.manager.rank() }
+
     if @role is not :buyer { access.check_may_appoint(staff) }
     member = password_reset.invite(edit tx, @email, members.as_staff(staff), database)
     members.set_role(edit tx, member.id, @role.rank(), members.as_staff(staff), database)
@@ -150,6 +152,8 @@ export mutation set_disabled(
   id: Text,
   is_disabled: Bool,
 ) {
+  claim before members.enable(_, _, _, _) { staff.role >= Role.manager.rank() }
+
   if is_disabled {
     members.disable(edit tx, id, members.as_staff(staff), database)
     end_invitations_from(staff, edit db, edit tx, id)
