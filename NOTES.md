@@ -5,7 +5,6 @@
 Each of these is a harm that today's rules allow. They should be answered before the app is released.
 
 6. **Should a count be fixed once another nursery's verdict rests on it?** It isn't. A buyer can report 0, wait until a friend is granted the whole shortfall, and put the true count back. Fixing it would stop that, and would stop honest corrections too.
-7. **Should it take a manager to invite a buyer?** A clerk can. So a clerk can invite a second address of their own to any nursery, and then change its count or withdraw its claim. The history shows that address to staff.
 10. **Should a removed delivery still be shown?** It isn't, to anyone, and its buyers aren't told. So a clerk can take away an uncounted delivery and the claim that might have come of it. Its history is kept, but is only seen if it's recorded again.
 11. **Should a batch's code and variety be fixed once it's counted?** Staff can edit them, even after a verdict, and no history is kept of that. So the same seed could be recorded under its old code and granted again. Buyers read both, so nobody should type a nursery's name there.
 
@@ -14,8 +13,8 @@ Each of these is a harm that today's rules allow. They should be answered before
 Who may see and do what:
 
 - A **buyer** works at one nursery, and sees only that nursery's deliveries. They report counts, and make and withdraw claims.
-- A **clerk** works at the garden, and sees everything. They record batches, nurseries, deliveries and the sending of replacements, and invite, disable and enable buyers.
-- A **manager** does all that a clerk does, confirms claims or sends them back, and appoints the garden's staff.
+- A **clerk** works at the garden, and sees everything. They record batches, nurseries, deliveries and the sending of replacements, and can disable a buyer or withdraw a buyer's invitation. No clerk can give anyone access.
+- A **manager** does all that a clerk does, confirms claims or sends them back, appoints the garden's staff, and invites people, invites them again and enables them.
 - Anyone else sees only the sign-in form.
 
 Whatever anyone does:
@@ -42,7 +41,7 @@ Whatever anyone does:
 - For now, there's no last day to count or to claim.
 - A buyer who has moved reports for their new nursery, even on a batch that their old one has claimed for.
 - A guarantee can change while all of its batch's deliveries are removed. The history shows the guarantee that each was recorded with.
-- Nobody joins by themselves. The garden invites each person by email.
+- Nobody joins by themselves. A manager invites each person by email.
 - A buyer's account never becomes a staff account, or the other way round. A manager can move a buyer to another nursery. Until an invitation is accepted, it can be sent again with another role or nursery.
 - The screen warns of the invitations that will end, before a manager is disabled or demoted. Those from before senders were saved stay valid, unless they've been sent again since.
 - A nursery has one delivery of each batch. If more of it is sent before the count, a clerk corrects that delivery.

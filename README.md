@@ -36,6 +36,8 @@ Those are about changes, so they don't cover rows that a migration writes.
 
 Of Confirm: it only works if the revision, the figures and the comparison that the page sends are the current ones, and it grants just what they show. That the page sends what's on the screen is only tested, and so is that the other decisions refuse an old revision.
 
+Of accounts: only a manager invites anyone, invites them again or enables them.
+
 Of privacy:
 - A saved nursery, delivery or history entry can be opened only for staff, or for that nursery's own buyers. Only staff can search the indexes of names and dates, and the number of reports on a batch reaches a buyer only through a delivery's status.
 - No reply or refusal to a buyer depends on which other nurseries there are, or on their names, seeds, counts, claims, notes or verdicts, apart from whether the buyer's own claim is waiting. A buyer isn't refused their own deliveries.
@@ -46,7 +48,7 @@ Of privacy:
 
 A change that breaks one of these isn't saved.
 - Staff are never listed as buyers, and nobody who has accepted their invitation changes sides.
-- Only a manager appoints staff, or moves a buyer who has accepted.
+- Only a manager gives anyone a role or a nursery.
 - Disabling or demoting a manager leaves none of their invitations open. Recording who sent each one is only tested.
 - Only staff set someone else's name.
 - No buyer makes more than 100 changes to a delivery.
@@ -60,7 +62,7 @@ A change that breaks one of these isn't saved.
 - That no two batches or nurseries read the same. Letters that look alike, such as l and I, still count as different.
 - Accounts, email, totals, and the figures, lists and charts on the page. Nothing about the page is proved.
 
-The app can't tell whether a count is honest, and NOTES.md's open questions say how buyers or staff could still cheat. Any manager can demote or disable any other. Nothing limits how much staff can save.
+The app can't tell whether a count is honest, and NOTES.md's open questions say how buyers or staff could still cheat. Managers are trusted with inviting and enabling people, so one could invite an address of their own to a nursery and act as its buyer. Any manager can demote or disable any other. Nothing limits how much staff can save.
 
 ## Finding your way
 

@@ -28,6 +28,13 @@ pub fn staff_pass(user: User) -> StaffPass {
   StaffPass { role: user.role }
 }
 
+// Whoever can invite an address of their own can act as any nursery's buyer.
+pub fn check_may_let_in(staff: Staff) {
+  if not roles.is_manager(staff.role) {
+    fail calls.forbidden("Only a manager can invite or enable someone.")
+  }
+}
+
 pub fn check_may_appoint(staff: Staff) {
   if not roles.is_manager(staff.role) {
     fail calls.forbidden("Only a manager can change who works where.")

@@ -28,7 +28,7 @@ test "each route keeps nurseries apart" {
 
 // List what a lower role may use after `except`, so that a route that's added later is refused too.
 const only_for_managers = """
-  /_calls/people/* /_calls/verdicts/* except /_calls/people/list /_calls/people/invite
+  /_calls/people/* /_calls/verdicts/* except /_calls/people/list
   /_calls/people/withdraw /_calls/people/set_disabled /_calls/verdicts/claims
   /_calls/verdicts/review /_calls/verdicts/mark_replaced
   """

@@ -1,6 +1,6 @@
-// What the garden's staff do to other people's accounts. Each can change those of a lower rank, and
-// managers can also demote or disable each other. Nobody can change their own, so a manager is
-// always left.
+// What the garden's staff do to other people's accounts. A clerk can only shut a buyer out.
+// Managers let people in, and can demote or disable each other. Nobody can change their own
+// account, so a manager is always left.
 //
 // Nothing here sets a password or an address, since whoever can do that can sign in as anyone, and
 // read what's private to them. People choose their own passwords, by a link that's mailed to them.
@@ -78,11 +78,11 @@ Invitation is backend.Change {
   fn save(self, staff: Staff, edit db: State, edit tx: Tx) {
     claim before password_reset.invite(_, _, _, _) { staff.role >= Role.manager.rank() }
 
-    if @role is not :buyer { access.check_may_appoint(staff) }
+    access.check_may_let_in(staff)
     member = password_reset.invite(edit tx, @email, members.as_staff(staff), database)
     members.set_role(edit tx, member.id, @role.rank(), members.as_staff(staff), database)
     db.names.put(member.id, @name)
-    if roles.is_manager(staff.role) { db.inviters.put(member.id, staff.id) }
+    db.inviters.put(member.id, staff.id)
     if @role is :buyer {
       place_buyer(edit db, member.id, @nursery_id else "")
     } else {
@@ -158,6 +158,7 @@ export mutation set_disabled(
     members.disable(edit tx, id, members.as_staff(staff), database)
     end_invitations_from(staff, edit db, edit tx, id)
   } else {
+    access.check_may_let_in(staff)
     members.enable(edit tx, id, members.as_staff(staff), database)
   }
 }

@@ -104,10 +104,11 @@ test "a buyer needs a nursery, a clerk can't move one, and nobody changes sides"
     (manager, (ann, ann_id), (clerk, clerk_id)) =
       (signed_in("manager"), invited("ann"), invited("cy", :clerk))
     west = add_nursery(manager, "West")
-    expect clerk.send(Server.people.invite(:buyer, none, "Bo", "bo@example.com")) fails e
+    expect manager.send(Server.people.invite(:buyer, none, "Bo", "bo@example.com")) fails e
       and e.message == "Choose the buyer's nursery."
     expect clerk.send(Server.people.move_buyer(ann_id, west)) fails e and e.kind is :forbidden
-    expect clerk.send(Server.people.invite(:buyer, west, "Ann", "ann@example.com")) fails _
+    inviting_again = Server.people.invite(:buyer, west, "Ann", "ann@example.com")
+    for staff in [clerk, manager] { expect staff.send(inviting_again) fails _ }
     expect manager.send(Server.people.invite(:manager, none, "Ann", "ann@example.com")) fails _
     for call in [
       Server.people.set_role(ann_id, :manager),
@@ -283,5 +284,31 @@ test "a clerk can't invite anyone, invite them again or enable them" with scenar
     expect signed_in("ann").send(Server.account.me()).nursery == "East"
     clerk.send(Server.people.withdraw(id_of(clerk, "bo")))
     expect listed_names(clerk).join(", ") == "Garden manager, ann, cy"
+  })
+}
+
+test "a clerk is offered no way to invite or enable anyone" with scenarios, test_tabs {
+  play(() => {
+    (manager, (clerk, _)) = (signed_in("manager"), invited("cy", :clerk))
+    east = add_nursery(manager, "East")
+    desk = clerk.open_tab("/nurseries/{east}")
+    expect desk.texts(css("main button")) == ["Edit"]
+    _ = invited("ann", nursery_id: east)
+    _ = send_invitation(manager, "bo", :buyer, east)
+    desk.click("People")
+    expect not desk.is_visible("Invite someone")
+    for name in ["ann", "bo"] {
+      desk.click("Change {name}@example.com")
+      desk.click("Disable")
+    }
+
+    expect not desk.is_visible("Change ann@example.com")
+    desk.click("Change bo@example.com")
+    expect desk.texts(css("[role=menuitem]")) == ["Withdraw the invitation"]
+
+    office = manager.open_tab("/people")
+    office.click("Change ann@example.com")
+    office.click("Enable")
+    expect signed_in("ann").send(Server.account.me()).nursery == "East"
   })
 }

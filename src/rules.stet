@@ -73,12 +73,10 @@ pub fn staff_are_not_buyers(before: State, after: State, accounts: Members) -> B
     })
 }
 
-// A clerk may only invite buyers, and withdraw those invitations.
+// A clerk may only take a buyer off the list, by withdrawing their invitation.
 pub fn nobody_is_appointed_or_moved(before: State, after: State, accounts: Members) -> Bool {
-  accounts.new_roles().all(it => not roles.is_staff(it.role))
-    and after.buyers.all_changes(before.buyers, (id, _, nursery_id) => {
-      nursery_id is none or is_invited(accounts, id)
-    })
+  accounts.new_roles().is_empty()
+    and after.buyers.all_changes(before.buyers, (_, _, nursery_id) => nursery_id is none)
 }
 
 // Otherwise a buyer could be taken off the list in one change, and promoted in the next.

@@ -140,7 +140,7 @@ pub State is saved_state.Stored {
       rules.staff_are_not_buyers(before, after, tx.members),
     )
     tx.guard_rule(
-      "only a manager appoints staff or moves a buyer",
+      "only a manager gives anyone a role or a nursery",
       is_manager or rules.nobody_is_appointed_or_moved(before, after, tx.members),
     )
     tx.guard_rule(

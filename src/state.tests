@@ -347,12 +347,14 @@ test "staff are never listed as buyers" {
   expect broken_by_placing(:manager, :invited_buyer, :manager, none) == ""
 }
 
-test "only a manager appoints staff or moves a buyer" {
-  rule = "only a manager appoints staff or moves a buyer"
+test "only a manager gives anyone a role or a nursery" {
+  rule = "only a manager gives anyone a role or a nursery"
   expect broken_by_placing(:clerk, :invited_buyer, :clerk, none) == rule
   expect broken_by_placing(:clerk, :buyer, none, "west") == rule
   expect broken_by_placing(:manager, :buyer, none, "west") == ""
-  expect broken_by_placing(:clerk, :invited_buyer, :buyer, "west") == ""
+  expect broken_by_placing(:clerk, :invited_buyer, :buyer, "east") == rule
+  expect broken_by_placing(:clerk, :invited_buyer, none, "west") == rule
+  expect broken_by_placing(:manager, :invited_buyer, :buyer, "west") == ""
 }
 
 test "nobody who has accepted changes sides" {

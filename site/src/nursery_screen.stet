@@ -1,4 +1,5 @@
 // One nursery, as the garden's staff see it.
+import ../../src/account
 import ../../src/deliveries
 import ../../src/nurseries
 import ../../src/people
@@ -13,6 +14,7 @@ view NurseryScreen(id: Text) at "/nurseries/{id}" in Shell {
   live nursery = await Server.nurseries.one(id)
   live sent = await Server.deliveries.of_nursery(id)
   live everyone = await Server.people.list()
+  live me = await Server.account.me()
   live buyers = @everyone.filter(person => person.nursery_id == id)
   var is_editing = false
   var is_inviting = false
@@ -33,10 +35,15 @@ view NurseryScreen(id: Text) at "/nurseries/{id}" in Shell {
   </section>
   <section class="buyers">
     <header>
-      <h2>"Buyers"</h2><button on.click={@is_inviting = true}>"Invite a buyer"</button>
+      <h2>"Buyers"</h2>
+      if @me.role is :manager {
+        <button on.click={@is_inviting = true}>"Invite a buyer"</button>
+      }
     </header>
     if @buyers.is_empty() {
-      <p class="empty">"Nobody can report this nursery's counts until you invite a buyer."</p>
+      <p class="empty">
+        "Nobody can report this nursery's counts until a manager invites a buyer."
+      </p>
     }
     <ul class="list">
       for buyer in @buyers {

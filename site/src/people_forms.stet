@@ -4,8 +4,7 @@ import ../../src/people { Person }
 import ../../src/roles { Role }
 import ./forms { Field, FormButtons, FormDialog, NurseryPicker }
 
-// Only a manager is offered the garden's own roles.
-pub view InviteDialog(is_manager: Bool, on.close) {
+pub view InviteDialog(on.close) {
   var role = Role.buyer
 
   <FormDialog title="Invite someone" on.close={on.close()}>
@@ -17,17 +16,15 @@ pub view InviteDialog(is_manager: Bool, on.close) {
       }
     >
       <InviteeFields/>
-      if is_manager {
-        <label>
-          "Their role"
-          <select value={edit @role}>
-            for choice in Role.all key choice {
-              <option value={choice}>{role_label(choice)}</option>
-            }
-          </select>
-        </label>
-        <p class="muted">{what_they_may_do(@role)}</p>
-      }
+      <label>
+        "Their role"
+        <select value={edit @role}>
+          for choice in Role.all key choice {
+            <option value={choice}>{role_label(choice)}</option>
+          }
+        </select>
+      </label>
+      <p class="muted">{what_they_may_do(@role)}</p>
       <fieldset name="nursery_id">
         if @role is :buyer { <NurseryPicker label="Their nursery"/> }
       </fieldset>

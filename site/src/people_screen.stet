@@ -45,7 +45,9 @@ view PeopleScreen() at "/people" in Shell {
   <title>"People"</title>
   <header>
     <hgroup><h1>"People"</h1><p>"Everyone who can sign in."</p></hgroup>
-    <button class="primary" on.click={@is_inviting = true}>"Invite someone"</button>
+    if @is_manager {
+      <button class="primary" on.click={@is_inviting = true}>"Invite someone"</button>
+    }
   </header>
   <DataTable table={@table} label="People">
     view cell(row, field) {
@@ -61,7 +63,7 @@ view PeopleScreen() at "/people" in Shell {
     }
   </DataTable>
   if @is_inviting {
-    <InviteDialog is_manager={@is_manager} on.close={@is_inviting = false}/>
+    <InviteDialog on.close={@is_inviting = false}/>
   }
   if @moving is some(buyer) {
     <MoveBuyerDialog buyer={buyer} on.close={@moving = none}/>
@@ -77,7 +79,9 @@ pub view AccountBadge(person: Person) {
 }
 
 view PersonMenu(person: Person, is_manager: Bool, on.move) {
-  if not person.may_change { return }
+  has_choices = is_manager or not person.is_disabled or person.is_invited
+
+  if not (person.may_change and has_choices) { return }
   <Menu aria-label="Change {person.email}" class="ghost icon small">
     view label() { <Icon name={icons.ellipsis}/> }
     if is_manager and person.role is :buyer {
@@ -94,9 +98,7 @@ view PersonMenu(person: Person, is_manager: Bool, on.move) {
         "Make {other.name}"
       </MenuItem>
     }
-    if person.is_disabled {
-      <MenuItem on.click={await Server.people.set_disabled(person.id, false)}>"Enable"</MenuItem>
-    } else {
+    if not person.is_disabled {
       <MenuItem
         on.click={
           if await is_agreed(person, "Disable {person.name}?", "Disable them") {
@@ -106,6 +108,8 @@ view PersonMenu(person: Person, is_manager: Bool, on.move) {
       >
         "Disable"
       </MenuItem>
+    } else if is_manager {
+      <MenuItem on.click={await Server.people.set_disabled(person.id, false)}>"Enable"</MenuItem>
     }
     if person.is_invited {
       <MenuItem on.click={await Server.people.withdraw(person.id)}>
