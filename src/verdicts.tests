@@ -1,6 +1,6 @@
 import tasks
 import test_tabs { BrowserTab, css }
-import server/scenarios { kill, start, wait }
+import server/scenarios { TestClient, kill, start, wait }
 import ../share/guarantee { Award }
 import ./batches { add_batch }
 import ./counts
@@ -287,5 +287,69 @@ test "a clerk marks replacements as sent, once, and only after they're granted" 
     nursery = open_delivery(ann.client, ann.id)
     expect nursery.is_visible("151 seeds sent")
     expect nursery.has_text(css("main"), "Confirmed on Mar 1, 2027. Sent on Mar 3, 2027.")
+  })
+}
+
+// ## Reports that change after a verdict
+
+const mark = "Reports changed since"
+
+// Whether the mark is on the overview, and in the list of claims.
+fn marks(staff: TestClient) -> List<Bool> {
+  ["/", "/claims"].map(address => staff.open_tab(address).has_text(css("main"), mark))
+}
+
+fn changes_shown(staff: TestClient, id: DeliveryId) -> List<Text> {
+  open_delivery(staff, id).texts(css(".changed-reports li"))
+}
+
+test "staff see that a count was changed after a verdict rested on it, and buyers don't"
+    with test_tabs {
+  play(() => {
+    garden = Garden()
+    (a, b, c, d) = (garden.sell("a"), garden.sell("b"), garden.sell("c"), garden.sell("d"))
+    clerk = invited("clerk", :clerk).0
+    for (buyer, count) in [(a, 600), (b, 0), (c, 950)] { buyer.reports(count) }
+    a.claims()
+    garden.confirm(a.id)
+    granted = a.sees()
+    expect granted.verdict?.seeds == 250
+    d.reports(900)
+    expect marks(clerk) == [false, false]
+
+    b.reports(950)
+    expect b.sees().status is :met and a.sees() == granted
+    expect marks(clerk) == [true, true] and marks(garden.manager) == [true, true]
+    expect changes_shown(clerk, a.id) == ["b's nursery had 0 of 1,000, and now has 950 of 1,000."]
+    for buyer in [a, b] {
+      for tab in [buyer.client.open_tab("/"), open_delivery(buyer.client, buyer.id)] {
+        expect not tab.screen().contains(mark)
+      }
+    }
+
+    b.reports(0)
+    expect marks(clerk) == [false, false] and changes_shown(clerk, a.id).is_empty()
+    clerk.send(Server.verdicts.mark_replaced(a.id))
+    c.client.send(Server.counts.take_back(c.seen()))
+    expect marks(clerk) == [false, true]
+    expect changes_shown(clerk, a.id) == ["c's nursery had 950 of 1,000, and now has no count."]
+  })
+}
+
+test "a report has also changed if its seeds have, or if its delivery was removed" with test_tabs {
+  play(() => {
+    (garden, ann, bo, cy) = garden_with_claim(bo: 500, cy: 600)
+    garden.confirm(ann.id)
+    for buyer in [bo, cy] {
+      buyer.client.send(Server.counts.take_back(buyer.seen()))
+      garden.manager.send(Server.deliveries.remove(buyer.seen()))
+    }
+
+    _ = send_seeds(garden.manager, garden.batch, bo.id.nursery, 550)
+    bo.reports(500)
+    expect changes_shown(garden.manager, ann.id) == [
+      "bo's nursery had 500 of 1,000, and now has 500 of 550.",
+      "cy's nursery had 600 of 1,000, and now has no count.",
+    ]
   })
 }
