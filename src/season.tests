@@ -1,6 +1,7 @@
 // Generated seasons, beside a plain model. The model is worked out from the brief and NOTES.md, and
 // shares no code with the server.
 import calls { Edit, Seen }
+import test_tabs { css }
 import server/scenarios { TestClient }
 import ../share/guarantee { Award, Guarantee }
 import ./account { signed_in }
@@ -25,6 +26,8 @@ type Lost = Int where -1 <= it <= 7  // With -1, more came up than were sent.
 type Alias = Int where 0 <= it <= 2
 
 const aliases: List<Text> = ["Garden manager", "ann", "Zul"]
+
+const nursery_names: List<Text> = ["North", "East", "South", "West"]
 
 // Each buyer starts out at the nursery that has their number.
 type Person = buyer(Nursery) | clerk | manager
@@ -55,6 +58,7 @@ data Row {
   has_claim: Bool = false,
   granted: Int? = none,
   granted_on: Comparison? = none,
+  rested_on: Map<Int, (Int, Int)> = Map(),
   is_replaced: Bool = false,
 }
 
@@ -95,6 +99,24 @@ fn Model.others(self, batch: Int, claimant: Int) -> Comparison {
 
   award = if seedlings * 100 < seeds * @guarantees[batch] { Award.full } else { :half }
   Comparison { reports, seeds, seedlings, award: if reports < 2 { none } else { award } }
+}
+
+// The seeds and seedlings of each other nursery that has counted.
+fn Model.other_reports(self, batch: Int, claimant: Int) -> Map<Int, (Int, Int)> {
+  var reports = Map<Int, (Int, Int)>()
+  for key, row in @rows {
+    if key.0 == batch and key.1 != claimant and row.count is some(count) {
+      reports[key.1] = (row.seeds, count)
+    }
+  }
+
+  reports
+}
+
+// How many of the reports that a verdict rested on are now different, or gone.
+fn Model.changed_reports(self, batch: Int, claimant: Int, row: Row) -> Int {
+  now = @other_reports(batch, claimant)
+  row.rested_on.count((nursery, was) => now.get(nursery) != was)
 }
 
 fn Model.status(self, batch: Int, nursery: Int, row: Row) -> Status {
@@ -174,6 +196,7 @@ fn Model.changed(self, row: Row, turn: Turn) -> Row? {
         ..row,
         granted: if award is :full { short } else { short - short / 2 },
         granted_on: others,
+        rested_on: @other_reports(turn.batch, turn.nursery),
       }
     }
     :replace if row.granted is not none and not row.is_replaced => Row { ..row, is_replaced: true }
@@ -193,7 +216,7 @@ data Season {
 
 fn Season.new() -> Season {
   manager = signed_in("manager")
-  nurseries = ["North", "East", "South", "West"].map(name => add_nursery(manager, name))
+  nurseries = nursery_names.map(name => add_nursery(manager, name))
   var buyers = List<(TestClient, Text)>()
   for i, name in ["ann", "bo", "cy", "di"] { buyers.push(invited(name, nursery_id: nurseries[i])) }
   batches = ["SG-0", "SG-1"].map(code => add_batch(manager, code))
@@ -285,6 +308,15 @@ fn Season.expect_reviews(self, model: Model) {
   }
 }
 
+// The list of claims marks just those whose verdict rested on a report that has changed.
+fn Season.expect_marks(self, model: Model) {
+  cells = @clerk.open_tab("/claims").texts(css("tbody td"))
+  marked = cells.chunks(6).filter(row => row[5].contains("Reports changed since"))
+  expected = model.rows.filter((key, row) => model.changed_reports(key.0, key.1, row) > 0).keys()
+  expect marked.map(row => "{row[0]} {row[1]}").sorted()
+    == expected.map(key => "{nursery_names[key.1]} SG-{key.0}").sorted()
+}
+
 // Each entry has the name that its author had at the time.
 fn Season.expect_histories(self, model: Model) {
   for (batch, nursery), _ in model.rows {
@@ -320,7 +352,7 @@ test "a season's refusals and grants are those of a plain model" (
   second_guarantee: Guarantee,
   first_losses: [Lost?; 8],
   middle: [Turn; 60],
-) with scenarios {
+) with scenarios, test_tabs {
   set_time_limit(5m)
   play(() => {
     season = Season()
@@ -346,6 +378,7 @@ test "a season's refusals and grants are those of a plain model" (
     }
 
     season.expect_reviews(model)
+    season.expect_marks(model)
     season.expect_histories(model)
   })
 }
