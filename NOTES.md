@@ -4,7 +4,6 @@
 
 Each of these is a harm that today's rules allow. They should be answered before the app is released.
 
-6. **Should a count be fixed once another nursery's verdict rests on it?** It isn't. A buyer can report 0, wait until a friend is granted the whole shortfall, and put the true count back. Fixing it would stop that, and would stop honest corrections too.
 10. **Should a removed delivery still be shown?** It isn't, to anyone, and its buyers aren't told. So a clerk can take away an uncounted delivery and the claim that might have come of it. Its history is kept, but is only seen if it's recorded again.
 11. **Should a batch's code and variety be fixed once it's counted?** Staff can edit them, even after a verdict, and no history is kept of that. So the same seed could be recorded under its old code and granted again. Buyers read both, so nobody should type a nursery's name there.
 
@@ -34,6 +33,8 @@ Whatever anyone does:
 13. Staff are never a nursery's buyers.
 14. Nothing is decided about a delivery from a screen that was drawn before its last change.
 15. Nobody gets in by an invitation that was withdrawn. Disabling or demoting a manager withdraws every unaccepted invitation that they were the last to send, and restoring them brings none back.
+16. While another nursery's report that a verdict rested on has different seeds or seedlings, or is gone, staff see the claim marked "Reports changed since", and its page gives each such report as it was and as it is. A report that first came after the verdict marks nothing.
+17. A buyer can't tell whether their count was used in another nursery's verdict, and sees no sign of that mark.
 
 ## Other rules that a user would notice
 

@@ -21,6 +21,7 @@ Of the arithmetic and the comparison, for every input:
 - A comparison leaves out the buyer's own result, waits for two other reports, and proposes full replacement exactly when their combined share is below the guarantee.
 - The reports that it's given are the batch's saved counts, with none made up, left out or counted twice.
 - An open claim is sent to the page as waiting exactly when the comparison has no award for it, and otherwise as ready. The count, the shortfall and the verdict that go with it are the saved row's.
+- A claim is sent to staff with the mark "Reports changed since" exactly while another nursery's report that was saved with its verdict is different or gone, and never to a buyer. The list of those reports on its page is only tested.
 
 Of every change that this server can save:
 - Only a manager confirms a claim, and only with the award and the seeds that the comparison gives.

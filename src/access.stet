@@ -125,8 +125,16 @@ pub fn reports(db: State, user: User, batch_id: Str) -> List<Report> {
   rules.reports_on(db, batch_id)
 }
 
-// The reports that a claim was confirmed on, or none if it hasn't been.
+// What a nursery has reported, or none if it has no count now.
+pub fn report(db: State, user: User, id: DeliveryId) -> Report? {
+  stored = try db.deliveries.get(id.key())
+  saved = try open(db, user, stored)
+  Report { nursery_id: id.nursery, seeds: saved.seeds, seedlings: try saved.seedlings }
+}
+
+// The reports that a claim was confirmed on. It's none if it hasn't been, and for any buyer.
 pub fn evidence(db: State, user: User, id: DeliveryId) -> List<Report>? {
+  if not roles.is_staff(user.role) { return none }
   stored = try db.evidence.get(id.key())
   open(db, user, stored)
 }

@@ -170,6 +170,40 @@ test "a buyer can't tell whether another nursery's claim was confirmed or sent b
   })
 }
 
+test "a buyer can't tell that a verdict rested on their count, even by correcting it" {
+  set_time_limit(5m)
+  two_worlds.run(play, worlds => {
+    (garden, ann, bo, cy) = garden_with_claim(bo: 0, cy: 950)
+    proposal = garden.proposal(ann.id)
+    confirming = Server.verdicts.confirm(Seen.of(proposal))
+    _ = worlds.secretly(
+      owner: garden.manager,
+      outsiders: [bo.client, cy.client],
+      () => garden.manager.post_call(confirming),
+    )
+
+    bo.reports(950)
+    cy.client.send(Server.counts.take_back(cy.seen()))
+    for snoop in [bo.client, cy.client] { guess_at(ann, 699, proposal, snoop) }
+  })
+}
+
+test "a buyer can't tell that a report which their verdict rested on has changed" {
+  set_time_limit(5m)
+  two_worlds.run(play, worlds => {
+    (garden, ann, bo, _) = garden_with_claim(bo: 0, cy: 950)
+    garden.confirm(ann.id)
+    correcting = Server.counts.report(bo.seen(), 950)
+    _ = worlds.secretly(
+      owner: bo.client,
+      outsiders: [ann.client],
+      () => bo.client.post_call(correcting),
+    )
+
+    guess_at(bo, 950, garden.proposal(ann.id), ann.client)
+  })
+}
+
 test "a buyer can't tell one other report from none, or three from two" {
   set_time_limit(5m)
   earlier_reports = each(0, 2)

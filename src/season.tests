@@ -292,7 +292,7 @@ fn Season.expect_to_show(self, model: Model) {
       expect seen.figures == @figures(model, batch, nursery)
       expect seen.shortfall == model.missing(batch, row) and seen.verdict?.seeds == row.granted
       expect seen.verdict?.award == row.granted_on?.award
-      expect seen.status == model.status(batch, nursery, row)
+      expect seen.status == model.status(batch, nursery, row) and not seen.has_changed_reports
     }
   }
 }
@@ -305,6 +305,13 @@ fn Season.expect_reviews(self, model: Model) {
     expect review.proposal.others == others and review.results.size == others.reports
     expect review.results.sum(it => it.seeds) == others.seeds
     expect review.results.sum(it => it.seedlings) == others.seedlings
+    expect review.changes.size == model.changed_reports(batch, nursery, row)
+    for change in review.changes {
+      other = @nurseries.find(change.nursery_id) else panic("there's no such nursery")
+      expect row.rested_on.get(other) == some((change.was.seeds, change.was.seedlings))
+      expect model.other_reports(batch, nursery).get(other)
+        == change.now.map(it => (it.seeds, it.seedlings))
+    }
   }
 }
 

@@ -6,6 +6,7 @@ import ./access
 import ./comparison { Report }
 import ./delivery { Delivery, DeliveryId }
 import ./facts
+import ./roles { Role }
 import ./rules
 import ./state { State }
 
@@ -40,6 +41,7 @@ pub data ShownDelivery {
   shortfall: Seedlings,
   status: Status,
   verdict: ShownVerdict?,
+  has_changed_reports: Bool,  // This is never true for a buyer.
 }
 
 pub fn figures(id: DeliveryId, saved: Delivery) -> Figures {
@@ -62,6 +64,16 @@ fn status(db: State, id: DeliveryId, saved: Delivery) -> Status {
   if other_reports < reports_needed { :waiting } else { :ready }
 }
 
+// The other nurseries' reports that a verdict rested on, and that are now different or gone. Each is
+// as it was then.
+pub fn changed_reports(db: State, user: User, id: DeliveryId) -> List<Report> {
+  reports = access.evidence(db, user, id) else return []
+  reports.filter(it => {
+    it.nursery_id != id.nursery
+      and access.report(db, user, DeliveryId { ..id, nursery: it.nursery_id }) != some(it)
+  })
+}
+
 // Fails unless the user may see it.
 pub fn one(db: State, user: User, id: DeliveryId) -> ShownDelivery {
   saved = access.delivery(db, user, id)
@@ -80,6 +92,7 @@ pub fn one(db: State, user: User, id: DeliveryId) -> ShownDelivery {
       confirmed_at: it.confirmed_at,
       replaced_at: saved.replaced_at,
     }),
+    has_changed_reports: not changed_reports(db, user, id).is_empty(),
   }
 }
 
@@ -143,6 +156,18 @@ pub proof fn shows_what_is_saved(db: State, user: User, id: DeliveryId) {
       and (it.status is :short) == (it.shortfall > 0 and saved.claimed_at is none)
       and (it.status is :owed) == (saved.verdict is not none and saved.replaced_at is none)
       and (it.status is :replaced) == (saved.replaced_at is not none)
+  }
+}
+
+// Staff are sent the mark exactly while another nursery's report isn't what a verdict rested on.
+pub proof fn marks_changed_reports(db: State, user: User, id: DeliveryId) {
+  claim if one(db, user, id) returns it {
+    it.has_changed_reports
+      == (user.role >= Role.clerk.rank()
+        and facts.inside(db.evidence.row(id.key())) is some(reports)
+        and any was in reports {
+          was.nursery_id != id.nursery and facts.report(db, id.batch, was.nursery_id) != some(was)
+        })
   }
 }
 

@@ -3,7 +3,7 @@ import calls { Seen }
 import server/backend { Tx, User }
 import ../share/guarantee { seeds_owed, shortfall }
 import ./access
-import ./comparison { Comparison }
+import ./comparison { Comparison, Report }
 import ./delivery { Delivery, DeliveryId, Reason }
 import ./facts
 import ./notices
@@ -16,8 +16,15 @@ pub data Proposal { figures: Figures, others: Comparison }
 
 pub data NurseryResult { key nursery_id: Text, name: Text, seeds: Int, seedlings: Int }
 
+pub data Count { seeds: Int, seedlings: Int }
+
+fn Count.new(report: Report) -> Count { Count { seeds: report.seeds, seedlings: report.seedlings } }
+
+// `now` is none if the nursery no longer has a count.
+pub data ChangedReport { key nursery_id: Text, name: Text, was: Count, now: Count? }
+
 // `results` are the other nurseries' counts that the proposal adds up.
-pub data Review { proposal: Proposal, results: List<NurseryResult> }
+pub data Review { proposal: Proposal, results: List<NurseryResult>, changes: List<ChangedReport> }
 
 // The newest claim is first.
 export query claims(user: User, db: State) -> List<ShownDelivery> {
@@ -36,7 +43,14 @@ export query review(user: User, db: State, id: DeliveryId) -> Review {
     seedlings: it.seedlings,
   })
 
-  Review { proposal: Proposal { figures: shown.figures(id, saved), others }, results }
+  changes = shown.changed_reports(db, user, id).map(was => ChangedReport {
+    nursery_id: was.nursery_id,
+    name: access.nursery(db, user, was.nursery_id).name,
+    was: Count(was),
+    now: access.report(db, user, DeliveryId { ..id, nursery: was.nursery_id }).map(it => Count(it)),
+  })
+
+  Review { proposal: Proposal { figures: shown.figures(id, saved), others }, results, changes }
 }
 
 // The award is worked out here. What the page sends is only compared with it.

@@ -69,7 +69,9 @@ test "a verdict is final, and keeps the counts that it was reached on" {
       and e.message == "Replacements were granted on this count, so it can't change."
     expect ann.claims() fails e and e.message.contains("already been claimed")
     expect ann.sees().verdict == verdict
-    expect garden.manager.send(Server.verdicts.review(ann.id)) == review
+    later = garden.manager.send(Server.verdicts.review(ann.id))
+    expect Review { ..later, changes: [] } == review
+    expect later.changes.map(it => it.name) == ["bo's nursery"]
   })
 }
 

@@ -3,7 +3,7 @@ import calls
 import widgets/dialog
 import ../../share/guarantee { Award, reports_needed, seeds_owed }
 import ../../src/shown { ShownDelivery }
-import ../../src/verdicts { Proposal, Review }
+import ../../src/verdicts { ChangedReport, Count, Proposal, Review }
 import ./send_back { SendBackButton }
 import ./share_chart { Bar, ShareChart }
 import ./wording { seed_count, share }
@@ -68,6 +68,24 @@ fn bars(claimant: Str, review: Review) -> List<Bar> {
   }
 
   all
+}
+
+pub view ChangedReports(changes: List<ChangedReport>) {
+  if changes.is_empty() { return }
+  <div class="alert warning changed-reports">
+    <strong>"Reports changed since"</strong>
+    <p>"The verdict stands, but it rested on counts that are no longer the same."</p>
+    <ul>
+      for change in changes {
+        <li>"{change.name} had {count_text(change.was)}, and now has {count_text(change.now)}."</li>
+      }
+    </ul>
+  </div>
+}
+
+fn count_text(count: Count?) -> Text {
+  counted = count else return "no count"
+  "{counted.seedlings.with_commas()} of {counted.seeds.with_commas()}"
 }
 
 view ConfirmButton(delivery: ShownDelivery, proposal: Proposal, award: Award) {

@@ -5,7 +5,7 @@ import time
 import extra/data_table { Column, FilterOption, column }
 import ../../src/delivery { DeliveryId }
 import ../../src/shown { ShownDelivery, Status }
-import ./status { StatusBadge, status_label }
+import ./status { ChangedReportsBadge, StatusBadge, status_label }
 import ./wording { per_mille, percent }
 
 // What the table lists, which decides its columns.
@@ -21,6 +21,7 @@ data DeliveryRow {
   shortfall: Int,
   granted: Int?,
   status: Status,
+  has_changed_reports: Bool,
 }
 
 DeliveryRow is fields.Fields
@@ -37,6 +38,7 @@ fn DeliveryRow.new(delivery: ShownDelivery) -> DeliveryRow {
     shortfall: delivery.shortfall,
     granted: delivery.verdict?.seeds,
     status: delivery.status,
+    has_changed_reports: delivery.has_changed_reports,
   }
 }
 
@@ -79,6 +81,7 @@ pub view DeliveryTable(deliveries: List<ShownDelivery>, listing: Listing, empty:
         <a class="row-link" href={address_of(row.id)}>{cell_text(row, field)}</a>
       } else if field == "status" {
         <StatusBadge status={row.status}/>
+        if row.has_changed_reports { " " <ChangedReportsBadge/> }
       } else {
         {cell_text(row, field)}
       }

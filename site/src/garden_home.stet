@@ -2,6 +2,7 @@
 import ../../src/home { Overview }
 import ../../src/shown { ShownDelivery }
 import ./delivery_table { DeliveryTable }
+import ./status { ChangedReportsBadge }
 import ./wording { seed_count, seeds_still_owed, share }
 import ./work_list { WorkList }
 
@@ -65,6 +66,7 @@ view Summary(delivery: ShownDelivery, detail: Str) {
   <b>{delivery.nursery_name}</b>
   <span>"{delivery.batch_code} · {delivery.variety}"</span>
   <small>{detail}</small>
+  if delivery.has_changed_reports { <span><ChangedReportsBadge/></span> }
 }
 
 // Says whose count a waiting claim needs.

@@ -5,7 +5,7 @@ import widgets/dialog
 import ../../src/deliveries
 import ../../src/shown { ShownDelivery }
 import ../../src/verdicts
-import ./claim_review { ClaimReview, ComparisonChart }
+import ./claim_review { ChangedReports, ClaimReview, ComparisonChart }
 import ./delivery_forms { CorrectDeliveryDialog }
 import ./verdict { VerdictNotice }
 
@@ -69,6 +69,7 @@ view Claim(delivery: ShownDelivery, is_manager: Bool) {
     if delivery.verdict is none {
       <ClaimReview delivery={delivery} review={review} is_manager={is_manager}/>
     } else {
+      <ChangedReports changes={review.changes}/>
       <h3>"The counts when it was confirmed"</h3>
       <ComparisonChart delivery={delivery} review={review}/>
     }

@@ -24,3 +24,5 @@ table tone(status: Status) -> Literal {
 pub view StatusBadge(status: Status) {
   <span class="badge {tone(status)}">{status_label(status)}</span>
 }
+
+pub view ChangedReportsBadge() { <span class="badge warning">"Reports changed since"</span> }
