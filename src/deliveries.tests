@@ -1,5 +1,5 @@
 import test_tabs { css }
-import server/scenarios { TestClient, wait }
+import server/scenarios { TestClient, checkpoint, wait }
 import ./account { joined, signed_in }
 import ./batches { add_batch }
 import ./helpers { Garden, authors, open_delivery }
@@ -147,5 +147,70 @@ test "a garden to the east can record today's delivery before that day begins in
       "2027-03-02",
     )
     expect garden.manager.send(Server.deliveries.one(id)).delivery.sent_on == day("2027-03-02")
+  })
+}
+
+test "a removed delivery stays listed, and can be recorded again" with test_tabs {
+  play(() => {
+    garden = Garden()
+    (a, b, (clerk, _)) = (garden.sell("a"), garden.sell("b"), invited("di", :clerk))
+    _ = invited("al", nursery_id: a.id.nursery)
+    since = checkpoint()
+    clerk.send(Server.deliveries.remove(a.seen()))
+
+    tab = a.client.open_tab("/")
+    expect tab.texts(css("tbody td")) == ["SG-1", "Jan 4, 2027", "1,000", "–", "–", "Removed"]
+    expect tab.texts(css(".stats dd")) == ["0", "0", "0"]
+    tab.click(css("tbody a"))
+    expect tab.texts(css(".stats dd")) == ["1,000"] and tab.count(css("main button")) == 0
+    expect tab.texts(css(".history p")).last() == "Removed the delivery"
+    expect authors(tab) == ["Garden manager", "di"]
+    expect a.reports(0) fails e and e.kind is :not_found
+
+    wait(1m)
+    mails = ["a", "al", "b"].map(name => since.outgoing_calls("MAIL {name}@example.com"))
+    expect mails.map(it => it.size) == [1, 1, 0]
+    link: Text = "https://app.example/deliveries/{a.id.batch}/{a.id.nursery}"
+    expect mails[0][0].body.lines().join("|")
+      == "Your delivery has been removed, for batch SG-1.||The details are here:|{link}"
+    expect b.client.open_tab("/").texts(css("tbody .badge")) == ["Not counted yet"]
+    expect b.client.send(Server.deliveries.one(a.id)) fails e and e.kind is :not_found
+
+    desk = clerk.open_tab("/")
+    expect desk.texts(css("tbody td:nth-child(1)")) == ["b's nursery"]
+    desk.visit("/nurseries/{a.id.nursery}")
+    expect desk.texts(css("tbody .badge")) == ["Removed"]
+    expect desk.texts(css(".stats dd"))[..2] == ["0", "0 of 0"]
+    desk.visit("/batches/{garden.batch}")
+    expect desk.texts(css("tbody .badge")) == ["Removed", "Not counted yet"]
+    expect desk.texts(css(".stats dd"))[..2] == ["1,000", "0 of 1"]
+
+    desk.click("Record a delivery")
+    desk.type("Sent to", "nursery")
+    expect desk.texts(css("[role=option]")) == ["a's nursery"]
+    desk.click(css("[role=option]"))
+    desk.type("Number of seeds", "900")
+    desk.click("Record delivery")
+    tab.visit("/")
+    expect tab.texts(css("tbody td")) == ["SG-1", "Mar 1, 2027", "900", "–", "–", "Not counted yet"]
+    expect open_delivery(a.client, a.id).texts(css(".history p")) == [
+      "Recorded 1,000 seeds, sent on Jan 4, 2027, guaranteed at 85%",
+      "Removed the delivery",
+      "Recorded 900 seeds, sent on Mar 1, 2027, guaranteed at 85%",
+    ]
+  })
+}
+
+test "a removed delivery isn't one of the three that a claim needs" with test_tabs {
+  play(() => {
+    garden = Garden()
+    (ann, _, cy) = (garden.sell("ann"), garden.sell("bo"), garden.sell("cy"))
+    ann.reports(699)
+    ann.claims()
+    garden.manager.send(Server.deliveries.remove(cy.seen()))
+    office = garden.manager.open_tab("/")
+    expect office.texts(css("#waiting small")) == ["Sent to too few nurseries to compare"]
+    office.visit("/batches/{garden.batch}")
+    expect office.has_text(css("main"), "can't be decided")
   })
 }
