@@ -15,7 +15,7 @@ import ./home
 import ./main { play }
 import ./nurseries { add_nursery }
 import ./people { invited }
-import ./shown { Figures, Status }
+import ./shown { Figures, ShownDelivery, Status, Totals }
 import ./verdicts { Proposal }
 
 type Batch = Int where 0 <= it <= 1
@@ -65,7 +65,8 @@ data Row {
 data Model {
   guarantees: List<Int> = [85, 85],
   workplaces: List<Int> = [0, 1, 2, 3],
-  rows: Map<(Int, Int), Row> = Map(),  // by batch and nursery
+  rows: Map<(Int, Int), Row> = Map(),     // by batch and nursery
+  removed: Map<(Int, Int), Row> = Map(),  // as they last were, until they're recorded again
   names: List<Text> = ["ann", "bo", "cy", "di", "clerk", "Garden manager"],
   authors: Map<(Int, Int), List<Text>> = Map(),  // of each change to a delivery, even if it's gone
 }
@@ -80,6 +81,8 @@ fn Person.number(self) -> Int {
 }
 
 type Refusal = forbidden | not_found | invalid
+
+fn Model.ever_recorded(self) -> List<(Int, Int)> { @rows.keys() + @removed.keys() }
 
 // Counts up to the guarantee, one seedling at a time.
 fn Model.missing(self, batch: Int, row: Row) -> Int {
@@ -167,8 +170,12 @@ fn Model.apply(edit self, turn: Turn, person: Person) {
     :record(seeds) => {
       if @rows.has(key) { fail Refusal.invalid }
       @rows[key] = Row { seeds }
+      _ = @removed.swap_remove(key)
     }
-    :remove if @rows.get(key) is some(row) and row.count is none => _ = @rows.swap_remove(key)
+    :remove if @rows.get(key) is some(row) and row.count is none => {
+      @removed[key] = row
+      _ = @rows.swap_remove(key)
+    }
     else => {
       row = @rows.get(key) else fail Refusal.not_found
       @rows[key] = @changed(row, turn) else fail Refusal.invalid
@@ -225,7 +232,9 @@ fn Season.new() -> Season {
 
 // The figures come from the model and not from a screen, so a call only works if the server agrees.
 fn Season.figures(self, model: Model, batch: Int, nursery: Int) -> Figures {
-  row = model.rows.get((batch, nursery)) else Row { seeds: 7 }
+  row = model.rows.get((batch, nursery))
+    else model.removed.get((batch, nursery))
+    else Row { seeds: 7 }
   id = DeliveryId { batch: @batches[batch], nursery: @nurseries[nursery] }
   revision = model.authors.get((batch, nursery))?.size else 0
   Figures {
@@ -285,16 +294,53 @@ fn Season.expect_to_show(self, model: Model) {
   for i, (client, _) in @buyers {
     :nursery(listed) = client.send(Server.home.get()) else panic("a buyer got the garden's home")
     nursery = model.workplaces[i]
-    expect listed.size == model.rows.count((key, _) => key.1 == nursery)
+    expect listed.size == model.ever_recorded().count(key => key.1 == nursery)
     for batch in 0..2 {
-      row = model.rows.get((batch, nursery)) else continue
+      is_removed = model.removed.has((batch, nursery))
+      row = model.rows.get((batch, nursery)) else model.removed.get((batch, nursery)) else continue
       seen = listed.first_where(it => it.batch_code == "SG-{batch}") else panic("it isn't listed")
       expect seen.figures == @figures(model, batch, nursery)
       expect seen.shortfall == model.missing(batch, row) and seen.verdict?.seeds == row.granted
       expect seen.verdict?.award == row.granted_on?.award
-      expect seen.status == model.status(batch, nursery, row) and not seen.has_changed_reports
+      expect seen.status.name
+        == if is_removed { "removed" } else { model.status(batch, nursery, row).name }
+      expect not seen.has_changed_reports
     }
   }
+}
+
+// Staff's pages list every delivery that was ever recorded, and add up those that aren't removed.
+fn Season.expect_staff_lists(self, model: Model) {
+  for batch, id in @batches {
+    listed = @clerk.send(Server.deliveries.of_batch(id))
+    @expect_list(model, listed, @clerk.send(Server.batches.one(id)).totals, key => key.0 == batch)
+  }
+
+  for nursery, id in @nurseries {
+    listed = @clerk.send(Server.deliveries.of_nursery(id))
+    @expect_list(
+      model,
+      listed,
+      @clerk.send(Server.nurseries.one(id)).totals,
+      key => key.1 == nursery,
+    )
+  }
+
+  :garden(overview) = @clerk.send(Server.home.get()) else panic("staff got a buyer's home")
+  expect overview.uncounted.size == model.rows.count((_, row) => row.count is none)
+}
+
+fn Season.expect_list(
+  self,
+  model: Model,
+  listed: [ShownDelivery],
+  totals: Totals,
+  belongs: fn((Int, Int)) -> Bool,
+) {
+  keys = model.ever_recorded().filter(key => belongs(key)).sorted()
+  expect listed.map(it => it.figures) == keys.map(key => @figures(model, key.0, key.1))
+  rows = keys.filter_map(key => model.rows.get(key))
+  expect totals.deliveries == rows.size and totals.seeds == rows.sum(it => it.seeds)
 }
 
 // A confirmed claim is reviewed on the counts as they were then, whatever has happened since.
@@ -326,7 +372,7 @@ fn Season.expect_marks(self, model: Model) {
 
 // Each entry has the name that its author had at the time.
 fn Season.expect_histories(self, model: Model) {
-  for (batch, nursery), _ in model.rows {
+  for (batch, nursery) in model.ever_recorded() {
     history = @clerk.send(Server.deliveries.one(@figures(model, batch, nursery).id)).history
     expect history.map(it => it.by) == model.authors.get((batch, nursery))
   }
@@ -386,6 +432,7 @@ test "a season's refusals and grants are those of a plain model" (
 
     season.expect_reviews(model)
     season.expect_marks(model)
+    season.expect_staff_lists(model)
     season.expect_histories(model)
   })
 }
