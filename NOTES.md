@@ -4,7 +4,6 @@
 
 Each of these is a harm that today's rules allow. They should be answered before the app is released.
 
-10. **Should a removed delivery still be shown?** It isn't, to anyone, and its buyers aren't told. So a clerk can take away an uncounted delivery and the claim that might have come of it. Its history is kept, but is only seen if it's recorded again.
 11. **Should a batch's code and variety be fixed once it's counted?** Staff can edit them, even after a verdict, and no history is kept of that. So the same seed could be recorded under its old code and granted again. Buyers read both, so nobody should type a nursery's name there.
 
 ## Rules that always hold
@@ -35,6 +34,7 @@ Whatever anyone does:
 15. Nobody gets in by an invitation that was withdrawn. Disabling or demoting a manager withdraws every unaccepted invitation that they were the last to send, and restoring them brings none back.
 16. While another nursery's report that a verdict rested on has different seeds or seedlings, or is gone, staff see the claim marked "Reports changed since", and its page gives each such report as it was and as it is. A report that first came after the verdict marks nothing.
 17. A buyer can't tell whether their count was used in another nursery's verdict, and sees no sign of that mark.
+18. A removed delivery stays listed as Removed, for its own buyers and on staff's pages of the batch and the nursery, with its last seeds, date and history. It's in no total, comparison or list of counts to come, and can only be recorded again.
 
 ## Other rules that a user would notice
 
@@ -54,4 +54,4 @@ Whatever anyone does:
 - A delivery can't be corrected or removed once it's counted. The buyer has to take the count back first.
 - A buyer sees whether their claim is waiting for other reports, but not what's proposed until it's confirmed.
 - A manager who sends a claim back picks the reason from a list, so that no remark about another nursery can reach a buyer. The buyer can claim again.
-- A nursery's buyers are emailed when their claim is confirmed or sent back, and when replacements are sent. The mail has a link and no figures.
+- A nursery's buyers are emailed when their claim is confirmed or sent back, when replacements are sent, and when a delivery is removed. The mail has a link and no figures.

@@ -21,6 +21,7 @@ Of the arithmetic and the comparison, for every input:
 - A comparison leaves out the buyer's own result, waits for two other reports, and proposes full replacement exactly when their combined share is below the guarantee.
 - The reports that it's given are the batch's saved counts, with none made up, left out or counted twice.
 - An open claim is sent to the page as waiting exactly when the comparison has no award for it, and otherwise as ready. The count, the shortfall and the verdict that go with it are the saved row's.
+- A delivery that stands is never sent as removed. That every removed one is listed, with its last seeds and date, is only tested.
 - A claim is sent to staff with the mark "Reports changed since" exactly while another nursery's report that was saved with its verdict is different or gone, and never to a buyer. The list of those reports on its page is only tested.
 
 Of every change that this server can save:
@@ -43,7 +44,7 @@ Of privacy:
 - A saved nursery, delivery or history entry can be opened only for staff, or for that nursery's own buyers. Only staff can search the indexes of names and dates, and the number of reports on a batch reaches a buyer only through a delivery's status.
 - No reply or refusal to a buyer depends on which other nurseries there are, or on their names, seeds, counts, claims, notes or verdicts, apart from whether the buyer's own claim is waiting. A buyer isn't refused their own deliveries.
 - That covers the queries and mutations that are listed in src/privacy.stet, which today are all but those for signing in and managing people. It compares gardens in which the buyer's own rows are the same, so a verdict still tells them whether the batch did poorly. It doesn't cover timing, a refusal by one of the checks below, or what someone types in a batch's details or their own name. Any query can read the tables' keys, which say which nursery ids got a batch, so a new query has to be added to that list.
-- The mail about a claim is written without opening any nursery's row. Who gets it is only tested.
+- The mail about a claim or a removal is written without opening any nursery's row. Who gets it is only tested.
 
 ## What's checked as it runs
 

@@ -48,6 +48,10 @@ pub fn buys_for(db: State, user: User, nursery_id: Str) -> Bool {
   not roles.is_staff(user.role) and db.buyers.get(user.id) is some(own_id) and own_id == nursery_id
 }
 
+fn may_see(db: State, user: User, nursery_id: Str) -> Bool {
+  roles.is_staff(user.role) or buys_for(db, user, nursery_id)
+}
+
 // This and `reports` are the only ways for a query or a mutation to look inside a private row.
 pub fn open<T>(db: State, user: User, stored: Private<T>) -> read T? {
   from stored
@@ -56,7 +60,7 @@ pub fn open<T>(db: State, user: User, stored: Private<T>) -> read T? {
   claim (result is not none)
     == (user.role >= Role.clerk.rank() or db.buyers.row(user.id) == some(stored.owner))
 
-  if not roles.is_staff(user.role) and not buys_for(db, user, stored.owner) { return none }
+  if not may_see(db, user, stored.owner) { return none }
   stored.read(private_rows.read_as(stored.owner))
 }
 
@@ -71,13 +75,25 @@ pub fn workplace(db: State, user: User, person_id: Str) -> Text? {
   open(db, user, stored)?.name
 }
 
-// Another nursery's delivery gets the same refusal as one that doesn't exist.
+// Another nursery's delivery gets the same refusal as one that was removed, or never existed.
 pub fn delivery(db: State, user: User, id: DeliveryId) -> Delivery {
   stored = db.deliveries.get(id.key()) else fail calls.not_found(no_such_delivery)
   open(db, user, stored) else fail calls.not_found(no_such_delivery)
 }
 
 const no_such_delivery = "There's no such delivery. The garden may have removed it."
+
+// A removed delivery as it last was, which only its history still says. It's for showing, and has
+// the guarantee that the batch has now. Returns none for any other, or if the user may not see it.
+pub fn removed_delivery(db: State, user: User, id: DeliveryId) -> Delivery? {
+  if not may_see(db, user, id.nursery) or db.deliveries.has(id.key()) { return none }
+  if not db.history.has((id.batch, id.nursery, 0)) { return none }
+
+  events = history(db, user, id)
+  (seeds, sent_on) = events.filter_map(it => it.step.sending()).last() else panic("it was recorded")
+  batch = db.batches.get(id.batch) else panic("a batch is never removed")
+  Delivery { sent_on, seeds, guarantee: batch.guarantee, revision: events.size }
+}
 
 pub fn delivery_for_staff(db: State, user: User, id: DeliveryId) -> Delivery {
   check_staff(user)
@@ -95,7 +111,7 @@ pub fn delivery_for_manager(db: State, user: User, id: DeliveryId) -> Delivery {
 // Returns none for the garden's staff, who have no nursery of their own.
 pub fn own_deliveries(db: State, user: User) -> List<DeliveryId>? {
   if roles.is_staff(user.role) { return none }
-  db.deliveries_to(db.buyers.get(user.id) else return some([]))
+  db.ever_recorded_to(db.buyers.get(user.id) else return some([]))
 }
 
 // The oldest event is first.

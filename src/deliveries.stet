@@ -6,6 +6,7 @@ import ../share/guarantee { Guarantee, Seeds }
 import ./access
 import ./account
 import ./delivery { Delivery, DeliveryId, Step }
+import ./notices
 import ./shown
 import ./shown { Figures, ShownDelivery }
 import ./state { State }
@@ -33,12 +34,12 @@ export query one(user: User, db: State, id: DeliveryId) -> DeliveryPage {
 
 export query of_batch(user: User, db: State, batch_id: Text) -> List<ShownDelivery> {
   access.check_staff(user)
-  shown.several(db, user, db.deliveries_of_batch(batch_id))
+  shown.several(db, user, db.ever_recorded_of_batch(batch_id))
 }
 
 export query of_nursery(user: User, db: State, nursery_id: Text) -> List<ShownDelivery> {
   access.check_staff(user)
-  shown.several(db, user, db.deliveries_to(nursery_id))
+  shown.several(db, user, db.ever_recorded_to(nursery_id))
 }
 
 export mutation record(
@@ -98,6 +99,7 @@ export mutation remove(user: User, edit db: State, edit tx: Tx, seen: Seen<Figur
   saved.check_not_counted()
   seen.check_unchanged(shown.figures(id, saved))
   db.remove_delivery(tx, id)
+  notices.tell_buyers(db, edit tx, id, :removed)
 }
 
 // The server doesn't know the garden's time zone, so it accepts a day that has begun anywhere.

@@ -6,6 +6,7 @@ import ./helpers { Garden, authors, open_delivery }
 import ./main { play }
 import ./nurseries { add_nursery }
 import ./people { invited }
+import ./shown { Status }
 
 with scenarios
 
@@ -56,7 +57,8 @@ test "a delivery isn't corrected or removed from a screen that's out of date" {
       seeds: 600,
     })))
 
-    expect manager.send(Server.deliveries.of_batch(id.batch)).is_empty()
+    expect manager.send(Server.deliveries.of_batch(id.batch)).map(it => it.status)
+      == [Status.removed]
   })
 }
 
@@ -113,7 +115,10 @@ test "staff correct a delivery, which its history shows, and then remove it" wit
 
     tab.click("Remove")
     tab.click("Remove it")
-    expect tab.is_visible("None of this batch has been sent yet.")
+    expect tab.texts(css("tbody td"))
+      == ["ann's nursery", "Jan 5, 2027", "1,200", "–", "–", "Removed"]
+    tab.click(css("tbody a"))
+    expect tab.is_visible("This delivery was removed") and tab.count(css("main button")) == 0
   })
 }
 

@@ -162,6 +162,14 @@ pub type Step =
 
 pub Step is Json
 
+// The seeds and the date that a step gave its delivery, if it did.
+pub fn Step.sending(self) -> (Seeds, time.Date)? {
+  match self {
+    :recorded(seeds, sent_on) | :corrected(seeds, sent_on) => (seeds, sent_on)
+    else => none
+  }
+}
+
 // The user's `name` and the delivery's `guarantee` are as they were just after the step. Entries
 // from before those were saved have neither.
 pub data Event {

@@ -215,6 +215,8 @@ proof fn same_delivery(a: State, b: State, user: User, own: Text, id: DeliveryId
   claim if shown.one(a, user, id) returns x and shown.one(b, user, id) returns y {
     identical(x, y) and id.nursery == own
   }
+
+  if id.nursery == own { same_history(a, b, user, own, id) }
 }
 
 proof fn same_home(a: State, b: State, user: User, own: Text) {
@@ -222,15 +224,17 @@ proof fn same_home(a: State, b: State, user: User, own: Text) {
   claim if home.get(user, a) returns x and home.get(user, b) returns y { identical(x, y) }
 
   same_list(a, b, user, own)
-  if a.deliveries_to(own) returns ids { same_several(a, b, user, own, ids) }
+  if a.ever_recorded_to(own) returns ids { same_several(a, b, user, own, ids) }
 }
 
 proof fn same_list(a: State, b: State, user: User, own: Text) {
   require look_alike(a, b, user, own)
-  claim if a.deliveries_to(own) returns x and b.deliveries_to(own) returns y { identical(x, y) }
+  claim if a.ever_recorded_to(own) returns x and b.ever_recorded_to(own) returns y {
+    identical(x, y)
+  }
 
-  if a.deliveries.all_with_key(it => it.nursery, own).keys() returns x
-      and b.deliveries.all_with_key(it => it.nursery, own).keys() returns y {
+  if a.history.all_with_key(it => it.nursery, own).keys() returns x
+      and b.history.all_with_key(it => it.nursery, own).keys() returns y {
     prove every key in x { y.has(key) }
     prove every key in y { x.has(key) }
     same_members_sorted(x, y, (p, q) => p < q)

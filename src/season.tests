@@ -123,6 +123,7 @@ fn Model.changed_reports(self, batch: Int, claimant: Int, row: Row) -> Int {
 }
 
 fn Model.status(self, batch: Int, nursery: Int, row: Row) -> Status {
+  if @removed.has((batch, nursery)) { return :removed }
   if row.is_replaced { return :replaced }
   if row.granted is not none { return :owed }
   if row.has_claim {
@@ -296,14 +297,12 @@ fn Season.expect_to_show(self, model: Model) {
     nursery = model.workplaces[i]
     expect listed.size == model.ever_recorded().count(key => key.1 == nursery)
     for batch in 0..2 {
-      is_removed = model.removed.has((batch, nursery))
       row = model.rows.get((batch, nursery)) else model.removed.get((batch, nursery)) else continue
       seen = listed.first_where(it => it.batch_code == "SG-{batch}") else panic("it isn't listed")
       expect seen.figures == @figures(model, batch, nursery)
       expect seen.shortfall == model.missing(batch, row) and seen.verdict?.seeds == row.granted
       expect seen.verdict?.award == row.granted_on?.award
-      expect seen.status.name
-        == if is_removed { "removed" } else { model.status(batch, nursery, row).name }
+      expect seen.status == model.status(batch, nursery, row)
       expect not seen.has_changed_reports
     }
   }

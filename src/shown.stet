@@ -29,6 +29,7 @@ pub type Status =
   | ready    // It has a claim that a manager can confirm.
   | owed     // The claim has been confirmed.
   | replaced
+  | removed
 
 pub data ShownVerdict { award: Award, seeds: Int, confirmed_at: Moment, replaced_at: Moment? }
 
@@ -64,8 +65,8 @@ fn status(db: State, id: DeliveryId, saved: Delivery) -> Status {
   if other_reports < reports_needed { :waiting } else { :ready }
 }
 
-// The other nurseries' reports that a verdict rested on, and that are now different or gone. Each is
-// as it was then.
+// The other nurseries' reports that a verdict rested on, and that are now different or gone. Each
+// is as it was then.
 pub fn changed_reports(db: State, user: User, id: DeliveryId) -> List<Report> {
   reports = access.evidence(db, user, id) else return []
   reports.filter(it => {
@@ -76,7 +77,8 @@ pub fn changed_reports(db: State, user: User, id: DeliveryId) -> List<Report> {
 
 // Fails unless the user may see it.
 pub fn one(db: State, user: User, id: DeliveryId) -> ShownDelivery {
-  saved = access.delivery(db, user, id)
+  removed = access.removed_delivery(db, user, id)
+  saved = removed else access.delivery(db, user, id)
   batch = db.batches.get(id.batch) else panic("a batch is never removed")
   ShownDelivery {
     figures: figures(id, saved),
@@ -85,7 +87,7 @@ pub fn one(db: State, user: User, id: DeliveryId) -> ShownDelivery {
     nursery_name: access.nursery(db, user, id.nursery).name,
     sent_on: saved.sent_on,
     shortfall: saved.shortfall(),
-    status: status(db, id, saved),
+    status: if removed is none { status(db, id, saved) } else { :removed },
     verdict: saved.verdict.map(it => ShownVerdict {
       award: it.award,
       seeds: it.seeds,
@@ -141,7 +143,7 @@ pub fn totals(db: State, user: User, ids: [DeliveryId]) -> Totals {
 
 // The count, the verdict and the seeds owed that someone is shown are those that are saved.
 pub proof fn shows_what_is_saved(db: State, user: User, id: DeliveryId) {
-  claim if one(db, user, id) returns it {
+  claim if one(db, user, id) returns it and it.status is not :removed {
     facts.delivery(db, id) is some(saved)
       and it.figures == Figures {
         id,
@@ -156,6 +158,17 @@ pub proof fn shows_what_is_saved(db: State, user: User, id: DeliveryId) {
       and (it.status is :short) == (it.shortfall > 0 and saved.claimed_at is none)
       and (it.status is :owed) == (saved.verdict is not none and saved.replaced_at is none)
       and (it.status is :replaced) == (saved.replaced_at is not none)
+  }
+}
+
+// A delivery that stands is never shown as removed, and a removed one has no count and is owed
+// nothing.
+pub proof fn shows_what_is_removed(db: State, user: User, id: DeliveryId) {
+  claim if one(db, user, id) returns it and it.status is :removed {
+    facts.delivery(db, id) is none
+      and it.figures.seedlings is none
+      and it.shortfall == 0
+      and it.verdict is none
   }
 }
 

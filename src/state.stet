@@ -72,6 +72,17 @@ pub DeliveryIndexes is store.Indexes<DeliveryKey, Private<Delivery>> {
   }
 }
 
+// These have the first entry of each history, so they find a delivery even once it's removed.
+pub data HistoryIndexes { batch: store.Index<Text>, nursery: store.Index<Text> }
+
+pub HistoryIndexes is store.Indexes<(Text, Text, Int), Private<Event>> {
+  fn add_keys(edit self, key: (Text, Text, Int), _stored: Private<Event>) {
+    if key.2 != 0 { return }
+    @batch.add(key.0)
+    @nursery.add(key.1)
+  }
+}
+
 pub const garden = "garden"
 
 // A private row's owner is the id of its nursery, or else `garden`. Only access.stet can look
@@ -93,7 +104,8 @@ pub type State {
   pub evidence: store.Table<DeliveryKey, Private<List<Report>>> = store.Table(),
 
   // By batch, nursery and number. Each delivery's events are numbered from 0.
-  pub history: store.Table<(Text, Text, Int), Private<Event>> = store.Table(),
+  pub history: store.Table<(Text, Text, Int), Private<Event>, store.InMemory, HistoryIndexes> =
+    store.Table(),
 }
 
 pub State is store.Tables
@@ -253,6 +265,15 @@ pub fn State.deliveries_of_batch(self, batch_id: Str) -> List<DeliveryId> {
 
 pub fn State.deliveries_to(self, nursery_id: Str) -> List<DeliveryId> {
   @deliveries.all_with_key(it => it.nursery, nursery_id).keys().map(key => DeliveryId(key))
+}
+
+// This and the next have the removed deliveries too.
+pub fn State.ever_recorded_of_batch(self, batch_id: Str) -> List<DeliveryId> {
+  @history.all_with_key(it => it.batch, batch_id).keys().map(key => DeliveryId((key.0, key.1)))
+}
+
+pub fn State.ever_recorded_to(self, nursery_id: Str) -> List<DeliveryId> {
+  @history.all_with_key(it => it.nursery, nursery_id).keys().map(key => DeliveryId((key.0, key.1)))
 }
 
 // The newest claim is first.

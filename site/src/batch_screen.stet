@@ -12,7 +12,8 @@ import ./totals { TotalsStats }
 
 view BatchScreen(id: Text) at "/batches/{id}" in Shell {
   live batch = await Server.batches.one(id)
-  live sent = await Server.deliveries.of_batch(id)
+  live listed = await Server.deliveries.of_batch(id)
+  live sent = @listed.filter(it => it.status is not :removed)
   live bars = bars_for(@sent)
   var is_editing = false
   var is_recording = false
@@ -40,7 +41,7 @@ view BatchScreen(id: Text) at "/batches/{id}" in Shell {
   <section>
     <h2>"Deliveries"</h2>
     <DeliveryTable
-      deliveries={@sent}
+      deliveries={@listed}
       listing={:of_batch}
       empty="None of this batch has been sent yet."
     />

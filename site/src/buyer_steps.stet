@@ -36,6 +36,12 @@ pub view BuyerSteps(delivery: ShownDelivery, last_step: Step?) {
       }
       :waiting | :ready => <OpenClaim delivery={delivery}/>
       :owed | :replaced => <VerdictNotice delivery={delivery}/>
+      :removed => {
+        <h2>"The garden removed this delivery"</h2>
+        <p>
+          "You can't report on it. If the seed did reach you, ask the garden to record it again."
+        </p>
+      }
     }
   </section>
 }

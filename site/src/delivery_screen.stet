@@ -61,11 +61,13 @@ view Numbers(delivery: ShownDelivery) {
 
   <dl class="stats">
     <div><dt>"Seeds sent"</dt><dd>{@figures.seeds.with_commas()}</dd></div>
-    <div>
-      <dt>"Guaranteed to come up"</dt>
-      <dd>{guaranteed(@figures.seeds, @figures.guarantee).with_commas()}</dd>
-      <dd>"{@figures.guarantee}%"</dd>
-    </div>
+    if delivery.status is not :removed {
+      <div>
+        <dt>"Guaranteed to come up"</dt>
+        <dd>{guaranteed(@figures.seeds, @figures.guarantee).with_commas()}</dd>
+        <dd>"{@figures.guarantee}%"</dd>
+      </div>
+    }
     if @figures.seedlings is some(seedlings) {
       <div>
         <dt>"Came up"</dt>

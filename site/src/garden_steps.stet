@@ -22,6 +22,13 @@ pub view GardenSteps(delivery: ShownDelivery, is_manager: Bool) {
         <p>"The nursery can claim replacements whenever it chooses."</p>
       }
       :waiting | :ready | :owed | :replaced => <Claim delivery={delivery} is_manager={is_manager}/>
+      :removed => {
+        <h2>"This delivery was removed"</h2>
+        <p>
+          "It's in no total or comparison. You can record it again on "
+          <a href="/batches/{delivery.figures.id.batch}">"its batch's page"</a>"."
+        </p>
+      }
     }
   </section>
 }
@@ -40,7 +47,7 @@ view AwaitingCount(delivery: ShownDelivery) {
         batch_id = copy delivery.figures.id.batch
         if await dialog.confirm(
           "Remove this delivery?",
-          detail: "The nursery will no longer see it.",
+          detail: "It will stay listed as Removed, and the nursery's buyers will be emailed.",
           accept: "Remove it",
           is_destructive: true,
         ) {

@@ -9,6 +9,7 @@ pub table status_label(status: Status) -> Str {
   :ready    => "With the manager"
   :owed     => "Seeds owed"
   :replaced => "Replaced"
+  :removed  => "Removed"
 }
 
 table tone(status: Status) -> Literal {
@@ -19,6 +20,7 @@ table tone(status: Status) -> Literal {
   :ready    => "warning"
   :owed     => "hue-1"
   :replaced => "success"
+  :removed  => "danger"
 }
 
 pub view StatusBadge(status: Status) {
