@@ -2,9 +2,10 @@ import test_tabs { css }
 import server/scenarios { TestClient }
 import ./account { joined, signed_in }
 import ./deliveries { send_seeds }
-import ./helpers { Garden, open_delivery }
+import ./helpers { Buyer, Garden, garden_with_claim, open_delivery }
 import ./main { play }
 import ./nurseries { add_nursery }
+import ./people { invited }
 
 pub fn add_batch(staff: TestClient, code: BatchCode, guarantee: Guarantee = 85) -> Text {
   staff.send(Server.batches.add(BatchDetails { code, variety: "Deli × AVROS", guarantee }))
@@ -105,5 +106,36 @@ test "a buyer can see that their delivery was recorded again with a lower guaran
       "Removed the delivery",
       "Recorded 1,000 seeds, sent on Jan 4, 2027, guaranteed at 50%",
     ]
+  })
+}
+
+test "a batch's code and variety are fixed by its first verdict" with scenarios, test_tabs {
+  (label, typed) = each(("Code", "SG-old"), ("Code", "sg-1"), ("Variety", "Deli × Ghana"))
+  play(() => {
+    (garden, ann, _, _) = garden_with_claim()
+    garden.confirm(ann.id)
+    was = garden.manager.send(Server.batches.one(garden.batch)).details
+    for staff in [invited("di", :clerk).0, garden.manager] {
+      tab = staff.open_tab("/batches/{garden.batch}")
+      tab.click("Edit")
+      tab.type(label, typed)
+      tab.click("Save")
+      expect staff.send(Server.batches.one(garden.batch)).details == was
+      expect tab.is_visible(
+        "A claim on this batch has been confirmed, so its code and variety can't change."
+      )
+      expect tab.attribute(label, "aria-invalid") == "true"
+    }
+
+    expect garden.manager.send(Server.batches.update(garden.batch, Edit.of(was, was))) == was
+
+    // Another batch has counts and an open claim, but no verdict.
+    other = add_batch(garden.manager, "SG-2")
+    claimant = Buyer { ..ann, id: send_seeds(garden.manager, other, ann.id.nursery, 1_000) }
+    claimant.reports(600)
+    claimant.claims()
+    renamed = BatchDetails { ..was, code: "SG-3", variety: "Deli × Ghana" }
+    renaming = Edit.of(BatchDetails { ..was, code: "SG-2" }, renamed)
+    expect garden.manager.send(Server.batches.update(other, renaming)) == renamed
   })
 }
