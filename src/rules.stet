@@ -145,6 +145,13 @@ pub fn verdicts_are_final(before: State, after: State) -> Bool {
     and after.evidence.all_old_rows(before.evidence, _ => false)
 }
 
+// Every verdict has a row of evidence.
+pub fn decided_batches_are_fixed(before: State, after: State) -> Bool {
+  after.batches.all_changes(before.batches, (id, was, now) => {
+    was is none or (was?.code == now?.code and was?.variety == now?.variety) or after.evidence.count_under(id) == 0
+  })
+}
+
 fn is_confirmed(was: Delivery?, now: Delivery?) -> Bool {
   was?.verdict is none and now?.verdict is not none
 }

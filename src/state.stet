@@ -200,6 +200,12 @@ pub State is saved_state.Stored {
       tx.keeps_rule("replacements are granted once", rules.verdicts_are_final(before, after))
     proved require granted_once
 
+    batch_is_fixed = tx.keeps_rule(
+      "a batch keeps the code and variety that a verdict was reached under",
+      rules.decided_batches_are_fixed(before, after),
+    )
+    proved require batch_is_fixed
+
     evidence_is_saved = tx.keeps_rule(
       "a verdict is saved with the reports that it was reached on",
       rules.verdicts_have_their_evidence(before, after),

@@ -268,6 +268,17 @@ test "replacements are granted once" {
     == "replacements are granted once"
 }
 
+test "a batch keeps the code and variety that a verdict was reached under" {
+  rule = "a batch keeps the code and variety that a verdict was reached under"
+  renamed = each(Batch { ..batch, code: "B2" }, Batch { ..batch, variety: "Deli × Ghana" })
+  expect broken_rule("manager", claimed, db => db.batches.put("b1", renamed)) == ""
+  expect broken_rule("manager", granted(:half, 50), db => db.batches.put("b1", renamed)) == rule
+  expect broken_rule("manager", claimed, db => {
+    confirm(edit db, granted(:half, 50))
+    db.batches.put("b1", renamed)
+  }) == rule
+}
+
 test "staff send the replacements that were granted, once" {
   rule = "staff send the replacements that were granted, once"
   owed = granted(:half, 50)
