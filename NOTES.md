@@ -4,7 +4,6 @@
 
 Each of these is a harm that today's rules allow. They should be answered before the app is released.
 
-11. **Should a batch's code and variety be fixed once it's counted?** Staff can edit them, even after a verdict, and no history is kept of that. So the same seed could be recorded under its old code and granted again. Buyers read both, so nobody should type a nursery's name there.
 
 ## Rules that always hold
 
@@ -26,7 +25,7 @@ Whatever anyone does:
 7. The whole shortfall is replaced if the batch did poorly in the other nurseries, and half of it otherwise. It did poorly if their seedlings, added up, are below the guaranteed share of their seeds, added up.
 8. Only a manager confirms a claim, and only for the figures that they saw. They can send it back, but can't overrule the proposal.
 9. Replacements never exceed the shortfall from the guarantee. Rounding is for the buyer: 85% of 1,001 seeds is 851 seedlings, and half of an odd shortfall is rounded up.
-10. Replacements are granted once, and sent once. A verdict is saved with the reports that it was reached on. It never changes, nor do the figures that it rests on.
+10. Replacements are granted once, and sent once. A verdict is saved with the reports that it was reached on. It never changes, nor do the figures that it rests on, or its batch's code and variety.
 11. A batch's guarantee doesn't change while it has deliveries, and the garden can't change a delivery that has been counted.
 12. Every change to a delivery is kept in its history, with who made it and when, and nobody can rewrite that.
 13. Staff are never a nursery's buyers.
@@ -46,6 +45,7 @@ Whatever anyone does:
 - A buyer's account never becomes a staff account, or the other way round. A manager can move a buyer to another nursery. Until an invitation is accepted, it can be sent again with another role or nursery.
 - The screen warns of the invitations that will end, before a manager is disabled or demoted. Those from before senders were saved stay valid, unless they've been sent again since.
 - A nursery has one delivery of each batch. If more of it is sent before the count, a clerk corrects that delivery.
+- Buyers read a batch's code and variety, so nobody should type a nursery's name there.
 - A delivery has 1 to 10,000,000 seeds, and can't be dated on a day that hasn't begun anywhere. A guarantee is a whole percentage.
 - No two batches share a code, and no two nurseries a name, whatever the capitals, the spaces between words or any invisible characters.
 - A buyer can correct or take back a count, except while a claim rests on it. That can change the proposal for someone else's claim, but never a verdict.

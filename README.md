@@ -27,7 +27,7 @@ Of the arithmetic and the comparison, for every input:
 Of every change that this server can save:
 - Only a manager confirms a claim, and only with the award and the seeds that the comparison gives.
 - A verdict is saved with the batch's reports as they stood, and those never change. That the manager's review shows them afterward is only tested.
-- A verdict never changes, nor does the count that it rests on. Replacements are marked as sent at most once, by staff, after a verdict.
+- A verdict never changes, nor does the count that it rests on, or its batch's code and variety. Replacements are marked as sent at most once, by staff, after a verdict.
 - Only an account that's listed as a nursery's buyer reports its count or makes its claim. Staff never do, even if they were listed.
 - Only staff change batches, nurseries and the record of what was sent, and nobody changes the seeds or the date of a delivery that has a count.
 - A guarantee doesn't change while its batch has deliveries.

@@ -52,6 +52,13 @@ export mutation update(
     )
   }
 
+  if (details.code != code or details.variety != variety) and db.evidence.count_under(id) > 0 {
+    fail calls.invalid(
+      "A claim on this batch has been confirmed, so its code and variety can't change.",
+      field: if details.code != code { "code" } else { "variety" },
+    )
+  }
+
   db.batches.put(id, checked(db, id, details))
   details
 }
