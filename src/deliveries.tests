@@ -219,3 +219,32 @@ test "a removed delivery isn't one of the three that a claim needs" with test_ta
     expect office.has_text(css("main"), "can't be decided")
   })
 }
+
+test "a delivery isn't recorded or corrected to a day before 2000" with test_tabs {
+  (is_correction, too_early) = (each(false, true), each("1999-12-31", "0026-10-01"))
+  play(() => {
+    garden = Garden()
+    east = add_nursery(garden.manager, "East")
+    tab = garden.manager.open_tab("/batches/{garden.batch}")
+    if is_correction {
+      _ = send_seeds(garden.manager, garden.batch, east, 1_000)
+      tab.visit("/deliveries/{garden.batch}/{east}")
+      tab.click("Correct")
+    } else {
+      tab.click("Record a delivery")
+      tab.type("Sent to", "East")
+      tab.click(css("[role=option]"))
+      tab.type("Number of seeds", "1000")
+    }
+
+    submit = if is_correction { "Save" } else { "Record delivery" }
+    tab.type("Sent on", too_early)
+    tab.click(submit)
+    expect tab.is_visible("Enter a day from 1 January 2000 onward.")
+    expect tab.attribute("Sent on", "aria-invalid") == "true"
+    tab.type("Sent on", "2000-01-01")
+    tab.click(submit)
+    expect garden.manager.send(Server.deliveries.of_nursery(east)).map(it => it.sent_on)
+      == [day("2000-01-01")]
+  })
+}
