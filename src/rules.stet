@@ -117,6 +117,14 @@ pub fn what_was_sent_is_unchanged(before: State, after: State) -> Bool {
   each_change(before, after, (_, was, now) => is_same_sending(was, now))
 }
 
+// One that was saved with such a date can still be counted, claimed for or removed.
+pub fn nothing_is_sent_before_2000(before: State, after: State) -> Bool {
+  each_change(before, after, (_, was, now) => {
+    saved = now else return true
+    saved.sent_on.year >= 2000 or is_same_sending(was, now)
+  })
+}
+
 pub fn only_buyers_count(before: State, after: State, own_nursery: Text?) -> Bool {
   each_change(before, after, (id, was, now) => {
     was?.seedlings == now?.seedlings or own_nursery == id.nursery

@@ -178,6 +178,12 @@ pub State is saved_state.Stored {
     )
     proved require guarantee_is_kept
 
+    dates_are_recent = tx.keeps_rule(
+      "no delivery is recorded or corrected to a day before 2000",
+      rules.nothing_is_sent_before_2000(before, after),
+    )
+    proved require dates_are_recent
+
     only_buyers_count = tx.keeps_rule(
       "only a nursery's own buyers report its count",
       rules.only_buyers_count(before, after, own_nursery),

@@ -122,6 +122,15 @@ test "a guarantee doesn't change while its batch has deliveries" {
     == rule
 }
 
+test "no delivery is recorded or corrected to a day before 2000" {
+  rule = "no delivery is recorded or corrected to a day before 2000"
+  early = Delivery { ..sent, sent_on: time.Date { year: 1999, month: 12, day: 31 } }
+  id = each(east, DeliveryId { ..east, nursery: "west" })
+  expect broken_rule("clerk", db => force(edit db, id, early)) == rule
+  early_count = Delivery { ..early, seedlings: 800 }
+  expect broken_rule("ann", early, db => record(edit db, "ann", :counted(800), early_count)) == ""
+}
+
 test "every change to a delivery stays in its history" {
   rule = "every change to a delivery stays in its history"
   expect broken_rule("manager", db => db.deliveries.remove(east.key())) == rule
