@@ -46,7 +46,7 @@ Whatever anyone does:
 - The screen warns of the invitations that will end, before a manager is disabled or demoted. Those from before senders were saved stay valid, unless they've been sent again since.
 - A nursery has one delivery of each batch. If more of it is sent before the count, a clerk corrects that delivery.
 - Buyers read a batch's code and variety, so nobody should type a nursery's name there.
-- A delivery has 1 to 10,000,000 seeds, and can't be dated on a day that hasn't begun anywhere. A guarantee is a whole percentage.
+- A delivery has 1 to 10,000,000 seeds, and can't be recorded or corrected to a day before 1 January 2000, or one that hasn't begun anywhere. One that was saved with an earlier day keeps it until it's corrected. A guarantee is a whole percentage.
 - No two batches share a code, and no two nurseries a name, whatever the capitals, the spaces between words or any invisible characters.
 - A buyer can correct or take back a count, except while a claim rests on it. That can change the proposal for someone else's claim, but never a verdict.
 - Each buyer can make 100 changes to one delivery. After that, a colleague has to go on.

@@ -30,6 +30,7 @@ Of every change that this server can save:
 - A verdict never changes, nor does the count that it rests on, or its batch's code and variety. Replacements are marked as sent at most once, by staff, after a verdict.
 - Only an account that's listed as a nursery's buyer reports its count or makes its claim. Staff never do, even if they were listed.
 - Only staff change batches, nurseries and the record of what was sent, and nobody changes the seeds or the date of a delivery that has a count.
+- No delivery is recorded or corrected to a day before 2000.
 - A guarantee doesn't change while its batch has deliveries.
 - Each change to a delivery adds to its history, and no entry is changed or removed. An entry names who made the change, under the name that they had then, and when. Its step and figures account for all that changed, including the guarantee that a delivery was recorded with. A claim's note and the reason for sending one back are only tested, and so is showing the history.
 - Each change gives a delivery a revision that it hasn't had before.

@@ -65,7 +65,7 @@ export mutation record(
   }
 
   Sending { seeds, sent_on } = sending
-  check_has_come(sent_on, tx.now)
+  check_day(sent_on, tx.now)
   db.save_delivery(
     tx,
     id,
@@ -88,7 +88,7 @@ export mutation correct(
   if sending == was { return was }
 
   Sending { seeds, sent_on } = sending
-  check_has_come(sent_on, tx.now)
+  check_day(sent_on, tx.now)
   db.save_delivery(tx, id, Delivery { ..saved, seeds, sent_on }, :corrected(seeds, sent_on))
   sending
 }
@@ -102,8 +102,12 @@ export mutation remove(user: User, edit db: State, edit tx: Tx, seen: Seen<Figur
   notices.tell_buyers(db, edit tx, id, :removed)
 }
 
-// The server doesn't know the garden's time zone, so it accepts a day that has begun anywhere.
-fn check_has_come(day: time.Date, now: Moment) {
+fn check_day(day: time.Date, now: Moment) {
+  if day.year < 2000 {
+    fail calls.invalid("Enter a day from 1 January 2000 onward.", field: "sent_on")
+  }
+
+  // The server doesn't know the garden's time zone, so it accepts a day that has begun anywhere.
   if day > time.date(now + 14h) {
     fail calls.invalid("That day hasn't come yet.", field: "sent_on")
   }

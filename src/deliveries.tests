@@ -220,8 +220,11 @@ test "a removed delivery isn't one of the three that a claim needs" with test_ta
   })
 }
 
+const before_2000 = "Enter a day from 1 January 2000 onward."
+
 test "a delivery isn't recorded or corrected to a day before 2000" with test_tabs {
-  (is_correction, too_early) = (each(false, true), each("1999-12-31", "0026-10-01"))
+  is_correction = each(false, true)
+  (too_early, said) = each(("1999-12-31", before_2000), ("0026-10-01", "Enter the year in full."))
   play(() => {
     garden = Garden()
     east = add_nursery(garden.manager, "East")
@@ -240,8 +243,25 @@ test "a delivery isn't recorded or corrected to a day before 2000" with test_tab
     submit = if is_correction { "Save" } else { "Record delivery" }
     tab.type("Sent on", too_early)
     tab.click(submit)
-    expect tab.is_visible("Enter a day from 1 January 2000 onward.")
+    expect tab.is_visible(said)
     expect tab.attribute("Sent on", "aria-invalid") == "true"
+
+    // The field refuses a short year by itself, and the server has to as well.
+    was = Sending { seeds: 1_000, sent_on: day("2027-01-04") }
+    refused = if is_correction {
+      id = DeliveryId { batch: garden.batch, nursery: east }
+      garden.manager.post_call(Server.deliveries.correct(id, Edit.of(was, Sending {
+        ..was,
+        sent_on: day(too_early),
+      })))
+    } else {
+      garden.manager.post_call(Server.deliveries.record(garden.batch, east, Sending {
+        ..was,
+        sent_on: day(too_early),
+      }))
+    }
+
+    expect refused.text_at("message") == before_2000 and refused.text_at("field") == "sent_on"
     tab.type("Sent on", "2000-01-01")
     tab.click(submit)
     expect garden.manager.send(Server.deliveries.of_nursery(east)).map(it => it.sent_on)
