@@ -9,7 +9,7 @@ import ./counts
 import ./deliveries { Sending, day, send_seeds }
 import ./helpers { Buyer, Garden, garden_with_claim }
 import ./main { play }
-import ./nurseries { NurseryDetails }
+import ./nurseries { NurseryDetails, add_nursery }
 import ./people { invited }
 import ./shown { Figures }
 import ./verdicts { Proposal }
@@ -220,6 +220,49 @@ test "a buyer can't tell one other report from none, or three from two" {
       outsiders: [ann.client],
       () => bo.client.post_call(reporting),
     )
+
+    guess_at(bo, 500, proposal, ann.client)
+  })
+}
+
+type Secret = how_many | which | that_one_was_removed
+
+// This calls every export that the server has, so nobody has to list a new one.
+test "a buyer can't tell which other nurseries got a batch, or how many" {
+  set_time_limit(5m)
+  (secret, has_claim) = each(
+    (Secret.how_many, false),
+    (Secret.how_many, true),
+    (Secret.which, false),
+    (Secret.that_one_was_removed, false),
+  )
+  two_worlds.run(play, worlds => {
+    garden = Garden()
+    (manager, ann, bo) = (garden.manager, garden.sell("ann"), garden.sell("bo"))
+    sending = Sending { seeds: 1_000, sent_on: day("2027-01-04") }
+    recording = ["Cy", "Di"].map(name => {
+      Server.deliveries.record(garden.batch, add_nursery(manager, name), sending)
+    })
+
+    (removing, proposal) = (Server.deliveries.remove(bo.seen()), garden.proposal(ann.id))
+    outsiders = [ann.client, anonymous()]
+    _ = match secret {
+      :how_many =>
+        worlds.secretly(owner: manager, outsiders: outsiders, () => manager.post_call(recording[0]))
+      :which => worlds.secretly_either(
+        owner: manager,
+        outsiders: outsiders,
+        () => manager.post_call(recording[0]),
+        () => manager.post_call(recording[1]),
+      )
+      :that_one_was_removed =>
+        worlds.secretly(owner: manager, outsiders: outsiders, () => manager.post_call(removing))
+    }
+
+    if has_claim {
+      ann.reports(699)
+      ann.claims()
+    }
 
     guess_at(bo, 500, proposal, ann.client)
   })
