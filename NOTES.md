@@ -16,7 +16,7 @@ Who may see and do what:
 
 Whatever anyone does:
 
-1. A buyer never sees another nursery's name or counts, not even added together. All that they learn is whether their claim is waiting, and its verdict. They may learn that it waits from a claim that they then withdraw.
+1. A buyer never sees another nursery's name or counts, not even added together, nor which other nurseries got a batch or how many did. All that they learn is whether their claim is waiting, and its verdict. They may learn that it waits from a claim that they then withdraw.
 2. Only a nursery's own buyers report its count or claim for it. The garden can't.
 3. No more seedlings are counted than there were seeds.
 4. A claim can only be made on a count that's below the guarantee.

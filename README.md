@@ -44,7 +44,8 @@ Of accounts: only a manager invites anyone, invites them again or enables them.
 Of privacy:
 - A saved nursery, delivery or history entry can be opened only for staff, or for that nursery's own buyers. Only staff can search the indexes of names and dates, and the number of reports on a batch reaches a buyer only through a delivery's status.
 - No reply or refusal to a buyer depends on which other nurseries there are, or on their names, seeds, counts, claims, notes or verdicts, apart from whether the buyer's own claim is waiting. A buyer isn't refused their own deliveries.
-- That covers the queries and mutations that are listed in src/privacy.stet, which today are all but those for signing in and managing people. It compares gardens in which the buyer's own rows are the same, so a verdict still tells them whether the batch did poorly. It doesn't cover timing, a refusal by one of the checks below, or what someone types in a batch's details or their own name. Any query can read the tables' keys, which say which nursery ids got a batch, so a new query has to be added to that list.
+- That covers the queries and mutations that are listed in src/privacy.stet, which today are all but those for signing in and managing people. It compares gardens in which the buyer's own rows are the same, so a verdict still tells them whether the batch did poorly. It doesn't cover timing, a refusal by one of the checks below, or what someone types in a batch's details or their own name.
+- No export, whether it's listed or not, tells a buyer which other nurseries got a batch or how many did. Outside src/state.stet, the compiler lets code reach the deliveries, their histories and the saved reports only for staff, or through the functions that src/main.stet names, and each of those is proved to answer a buyer the same in both gardens. A new method in src/state.stet that gave them out would only be caught by the tests.
 - The mail about a claim or a removal is written without opening any nursery's row. Who gets it is only tested.
 
 ## What's checked as it runs
@@ -59,7 +60,7 @@ A change that breaks one of these isn't saved.
 
 ## What's only tested
 
-- Privacy through the whole server, on every route. Scenes are played twice, changing another nursery's name, seeds, count, claim or verdict, or how many have reported, and a buyer's replies are compared. Their mail is compared with its exact text.
+- Privacy through the whole server, on every route. Scenes are played twice, changing another nursery's name, seeds, count, claim or verdict, how many have reported, which nurseries got the batch, or whether a verdict rested on the buyer's count, and a buyer's replies are compared. Their mail is compared with its exact text.
 - What should be allowed is allowed. Generated seasons are compared with a plain model. They have two batches, any guarantee, deliveries that are corrected and removed, buyers who move, people who change their names, and people who try what isn't their job.
 - Screens that are out of date, people who act at once, lost replies, crashes and restarts.
 - That no two batches or nurseries read the same. Letters that look alike, such as l and I, still count as different.

@@ -77,7 +77,7 @@ pub fn workplace(db: State, user: User, person_id: Str) -> Text? {
 
 // Another nursery's delivery gets the same refusal as one that was removed, or never existed.
 pub fn delivery(db: State, user: User, id: DeliveryId) -> Delivery {
-  stored = db.deliveries.get(id.key()) else fail calls.not_found(no_such_delivery)
+  stored = db.deliveries().get(id.key()) else fail calls.not_found(no_such_delivery)
   open(db, user, stored) else fail calls.not_found(no_such_delivery)
 }
 
@@ -86,8 +86,8 @@ const no_such_delivery = "There's no such delivery. The garden may have removed 
 // A removed delivery as it last was, which only its history still says. It's for showing, and has
 // the guarantee that the batch has now. Returns none for any other, or if the user may not see it.
 pub fn removed_delivery(db: State, user: User, id: DeliveryId) -> Delivery? {
-  if not may_see(db, user, id.nursery) or db.deliveries.has(id.key()) { return none }
-  if not db.history.has((id.batch, id.nursery, 0)) { return none }
+  if not may_see(db, user, id.nursery) or db.deliveries().has(id.key()) { return none }
+  if not db.history().has((id.batch, id.nursery, 0)) { return none }
 
   events = history(db, user, id)
   (seeds, sent_on) = events.filter_map(it => it.step.sending()).last() else panic("it was recorded")
@@ -111,16 +111,24 @@ pub fn delivery_for_manager(db: State, user: User, id: DeliveryId) -> Delivery {
 // Returns none for the garden's staff, who have no nursery of their own.
 pub fn own_deliveries(db: State, user: User) -> List<DeliveryId>? {
   if roles.is_staff(user.role) { return none }
-  db.ever_recorded_to(db.buyers.get(user.id) else return some([]))
+  ever_recorded_to(db, user, db.buyers.get(user.id) else return some([]))
+}
+
+// This has the removed deliveries too.
+pub fn ever_recorded_to(db: State, user: User, nursery_id: Str) -> List<DeliveryId> {
+  if not may_see(db, user, nursery_id) { return [] }
+  firsts = db.history().all_with_key(it => it.nursery, nursery_id).keys()
+  firsts.map(key => DeliveryId((key.0, key.1)))
 }
 
 // The oldest event is first.
 pub fn history(db: State, user: User, id: DeliveryId) -> List<Event> {
-  db.history.all().under(id.key()).keys().filter_map(key => event(db, user, key))
+  if not may_see(db, user, id.nursery) { return [] }
+  db.history().all().under(id.key()).keys().filter_map(key => event(db, user, key))
 }
 
 pub fn event(db: State, user: User, key: (Text, Text, Int)) -> Event? {
-  stored = try db.history.get(key)
+  stored = try db.history().get(key)
   open(db, user, stored)
 }
 
@@ -143,7 +151,7 @@ pub fn reports(db: State, user: User, batch_id: Str) -> List<Report> {
 
 // What a nursery has reported, or none if it has no count now.
 pub fn report(db: State, user: User, id: DeliveryId) -> Report? {
-  stored = try db.deliveries.get(id.key())
+  stored = try db.deliveries().get(id.key())
   saved = try open(db, user, stored)
   Report { nursery_id: id.nursery, seeds: saved.seeds, seedlings: try saved.seedlings }
 }
@@ -151,6 +159,6 @@ pub fn report(db: State, user: User, id: DeliveryId) -> Report? {
 // The reports that a claim was confirmed on. It's none if it hasn't been, and for any buyer.
 pub fn evidence(db: State, user: User, id: DeliveryId) -> List<Report>? {
   if not roles.is_staff(user.role) { return none }
-  stored = try db.evidence.get(id.key())
+  stored = try db.evidence().get(id.key())
   open(db, user, stored)
 }

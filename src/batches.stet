@@ -14,7 +14,7 @@ pub data BatchSummary { key id: Text, details: BatchDetails, totals: Totals }
 
 fn summary(db: State, user: User, id: Str) -> BatchSummary {
   Batch { code, variety, guarantee } = db.batches.get(id) else fail calls.not_found()
-  totals = shown.totals(db, user, db.deliveries_of_batch(id))
+  totals = shown.totals(db, user, db.deliveries_of_batch(access.staff_pass(user), id))
   BatchSummary { id, details: BatchDetails { code, variety, guarantee }, totals }
 }
 
@@ -42,17 +42,17 @@ export mutation update(
   id: Text,
   change: Edit<BatchDetails>,
 ) -> BatchDetails {
-  access.check_staff(user)
+  pass = access.staff_pass(user)
   Batch { code, variety, guarantee } = db.batches.get(id) else fail calls.not_found()
   details = change.over(BatchDetails { code, variety, guarantee })
-  if details.guarantee != guarantee and db.deliveries.count_under(id) > 0 {
+  if details.guarantee != guarantee and db.delivery_count(pass, id) > 0 {
     fail calls.invalid(
       "Seed has been sent with a guarantee of {guarantee}%, so that can't change.",
       field: "guarantee",
     )
   }
 
-  if (details.code != code or details.variety != variety) and db.evidence.count_under(id) > 0 {
+  if (details.code != code or details.variety != variety) and db.has_verdict(pass, id) {
     fail calls.invalid(
       "A claim on this batch has been confirmed, so its code and variety can't change.",
       field: if details.code != code { "code" } else { "variety" },

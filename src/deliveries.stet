@@ -33,13 +33,12 @@ export query one(user: User, db: State, id: DeliveryId) -> DeliveryPage {
 }
 
 export query of_batch(user: User, db: State, batch_id: Text) -> List<ShownDelivery> {
-  access.check_staff(user)
-  shown.several(db, user, db.ever_recorded_of_batch(batch_id))
+  shown.several(db, user, db.ever_recorded_of_batch(access.staff_pass(user), batch_id))
 }
 
 export query of_nursery(user: User, db: State, nursery_id: Text) -> List<ShownDelivery> {
   access.check_staff(user)
-  shown.several(db, user, db.ever_recorded_to(nursery_id))
+  shown.several(db, user, access.ever_recorded_to(db, user, nursery_id))
 }
 
 export mutation record(
@@ -50,14 +49,14 @@ export mutation record(
   nursery_id: Text,
   sending: Sending,
 ) {
-  access.check_staff(user)
+  pass = access.staff_pass(user)
   batch = db.batches.get(batch_id) else fail calls.not_found()
   if not db.nurseries.has(nursery_id) {
     fail calls.invalid("Choose a nursery.", field: "nursery_id")
   }
 
   id = DeliveryId { batch: batch_id, nursery: nursery_id }
-  if db.deliveries.has(id.key()) {
+  if db.has_delivery(pass, id) {
     fail calls.invalid(
       "That nursery already has a delivery of this batch. Correct that one.",
       field: "nursery_id",

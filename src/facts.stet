@@ -12,7 +12,7 @@ pub spec fn inside<T: Copy>(stored: Private<T>?) -> T? {
 
 // What a nursery has reported on a batch, or none if it hasn't.
 pub spec fn report(db: State, batch_id: Text, nursery_id: Text) -> Report? {
-  saved = try inside(db.deliveries.row((batch_id, nursery_id)))
+  saved = try inside(db.deliveries().row((batch_id, nursery_id)))
   Report { nursery_id, seeds: saved.seeds, seedlings: try saved.seedlings }
 }
 
@@ -28,5 +28,5 @@ pub spec fn are_all_reports(db: State, batch_id: Text, reports: [Report]) -> Boo
 }
 
 pub spec fn delivery(db: State, id: DeliveryId) -> Delivery? {
-  inside(db.deliveries.row((id.batch, id.nursery)))
+  inside(db.deliveries().row((id.batch, id.nursery)))
 }

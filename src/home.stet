@@ -29,6 +29,6 @@ export query get(user: User, db: State) -> Home {
     waiting,
     owed: unsettled.filter(it => it.status is :owed),
     uncounted: shown.in_order(db, user, db.uncounted_deliveries(pass)),
-    stuck_batches: batch_ids.filter(id => db.deliveries.count_under(id) <= reports_needed),
+    stuck_batches: batch_ids.filter(id => db.delivery_count(pass, id) <= reports_needed),
   })
 }

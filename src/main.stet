@@ -27,6 +27,26 @@ claim never uses private_rows.read_as except [access.open, access.reports, state
 // Nor can one tell who has reported, or how many have, beyond whether a claim is waiting.
 claim never uses state.State.counted_deliveries except [access.reports, state.State.rules]
 claim never uses state.State.report_count except [shown.status]
+claim never uses shown.status except [shown.one]
+
+// Nor which nurseries got a batch, or how many did, without a StaffPass. privacy.stet proves that
+// none of these functions tells a buyer, so a new export that goes through them can't.
+claim never uses state.State.deliveries except [
+  access.delivery,
+  access.removed_delivery,
+  access.report,
+  access.reports,
+  state.State.rules,
+]
+
+claim never uses state.State.history except [
+  access.ever_recorded_to,
+  access.history,
+  access.removed_delivery,
+  state.State.rules,
+]
+
+claim never uses state.State.evidence except [access.evidence, state.State.rules]
 
 // These are the ways to let someone in, and each function that's listed claims that it takes a
 // manager.

@@ -16,7 +16,7 @@ fn summary(db: State, user: User, id: Str) -> NurserySummary {
   NurserySummary {
     id,
     details: NurseryDetails { name: nursery.name, region: nursery.region },
-    totals: shown.totals(db, user, db.deliveries_to(id)),
+    totals: shown.totals(db, user, db.deliveries_to(access.staff_pass(user), id)),
   }
 }
 

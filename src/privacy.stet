@@ -30,10 +30,10 @@ spec fn look_alike(a: State, b: State, user: User, own: Text) -> Bool {
     and identical(a.batches, b.batches)
     and identical(a.nurseries.row(own), b.nurseries.row(own))
     and (every key: DeliveryKey {
-      if key.1 == own { identical(a.deliveries.row(key), b.deliveries.row(key)) }
+      if key.1 == own { identical(a.deliveries().row(key), b.deliveries().row(key)) }
     })
     and (every key: (Text, Text, Int) {
-      if key.1 == own { identical(a.history.row(key), b.history.row(key)) }
+      if key.1 == own { identical(a.history().row(key), b.history().row(key)) }
     })
     and (every batch: Text { is_waiting(a, batch, own) == is_waiting(b, batch, own) })
 }
@@ -44,7 +44,7 @@ spec fn is_buyer(db: State, user: User, own: Text) -> Bool {
     and db.buyers.row(user.id) == some(own)
     and db.nurseries.row(own)?.owner == own
     and (every key: DeliveryKey {
-      if db.deliveries.row(key) is some(row) { row.owner == key.1 }
+      if db.deliveries().row(key) is some(row) { row.owner == key.1 }
     })
 }
 
@@ -60,9 +60,49 @@ fn outcome<T, E>(call: fn() -> T fails E) -> Outcome<T, E> {
   :replied(call() catch refusal { return :refused(refusal) })
 }
 
+// ## Every export, listed or not
+
+// The functions that main.stet lets read the deliveries, their evidence or their history.
+pub type Reading =
+  | delivery
+  | removed_delivery
+  | ever_recorded_to
+  | history
+  | report
+  | reports
+  | evidence
+  | shown
+
+// `id` may be any nursery's.
+pub fn no_reading_tells(
+  a: State,
+  b: State,
+  user: User,
+  own: Text,
+  id: DeliveryId,
+  asked: Reading,
+) -> ProofOnly<Bool> fails nothing {
+  proved require look_alike(a, b, user, own)
+  claim result
+
+  proof same_list(a, b, user, own)
+  proof same_delivery(a, b, user, own, id)
+  proof if id.nursery == own { same_history(a, b, user, own, id) }
+  match asked {
+    :delivery => same_reply(a, b, db => access.delivery(db, user, id))
+    :removed_delivery => same_reply(a, b, db => access.removed_delivery(db, user, id))
+    :ever_recorded_to => same_reply(a, b, db => access.ever_recorded_to(db, user, id.nursery))
+    :history => same_reply(a, b, db => access.history(db, user, id))
+    :report => same_reply(a, b, db => access.report(db, user, id))
+    :reports => same_reply(a, b, db => access.reports(db, user, id.batch))
+    :evidence => same_reply(a, b, db => access.evidence(db, user, id))
+    :shown => same_reply(a, b, db => shown.one(db, user, id))
+  }
+}
+
 // ## Queries
 
-// Every query that takes a `User`. Add a case for each new one.
+// Every query that takes a `User`. A case for a new one proves that it keeps the other secrets too.
 pub type Query =
   | me
   | home
@@ -118,10 +158,12 @@ fn home_of(db: State, user: User, own: Text) -> home.Home {
 
 // A server that refused every query would tell nothing either.
 pub fn a_buyer_sees_their_deliveries(db: State, user: User, own: Text, batch: Text) {
-  proved require is_buyer(db, user, own), db.deliveries.row((batch, own)) is not none
+  proved require is_buyer(db, user, own)
+  proved require db.deliveries().row((batch, own)) is not none
+    or db.history().row((batch, own, 0)) is not none
   claim succeeds
 
-  _ = home.get(user, db)
+  _ = home_of(db, user, own)
   _ = deliveries.one(user, db, DeliveryId { batch, nursery: own })
 }
 
@@ -224,17 +266,18 @@ proof fn same_home(a: State, b: State, user: User, own: Text) {
   claim if home.get(user, a) returns x and home.get(user, b) returns y { identical(x, y) }
 
   same_list(a, b, user, own)
-  if a.ever_recorded_to(own) returns ids { same_several(a, b, user, own, ids) }
+  if access.ever_recorded_to(a, user, own) returns ids { same_several(a, b, user, own, ids) }
 }
 
 proof fn same_list(a: State, b: State, user: User, own: Text) {
   require look_alike(a, b, user, own)
-  claim if a.ever_recorded_to(own) returns x and b.ever_recorded_to(own) returns y {
+  claim if access.ever_recorded_to(a, user, own) returns x
+      and access.ever_recorded_to(b, user, own) returns y {
     identical(x, y)
   }
 
-  if a.history.all_with_key(it => it.nursery, own).keys() returns x
-      and b.history.all_with_key(it => it.nursery, own).keys() returns y {
+  if a.history().all_with_key(it => it.nursery, own).keys() returns x
+      and b.history().all_with_key(it => it.nursery, own).keys() returns y {
     prove every key in x { y.has(key) }
     prove every key in y { x.has(key) }
     same_members_sorted(x, y, (p, q) => p < q)
@@ -262,12 +305,12 @@ proof fn same_history(a: State, b: State, user: User, own: Text, id: DeliveryId)
     identical(x, y)
   }
 
-  if a.history.all().under(id.key()).keys() returns x
-      and b.history.all().under(id.key()).keys() returns y {
+  if a.history().all().under(id.key()).keys() returns x
+      and b.history().all().under(id.key()).keys() returns y {
     prove every key in x { key.0 == id.batch and key.1 == own }
     prove every key in y { key.0 == id.batch and key.1 == own }
-    prove every key in x { b.history.row(key) is not none }
-    prove every key in y { a.history.row(key) is not none }
+    prove every key in x { b.history().row(key) is not none }
+    prove every key in y { a.history().row(key) is not none }
     prove every key in x { y.has(key) }
     prove every key in y { x.has(key) }
     same_members_sorted(x, y, (p, q) => p < q)

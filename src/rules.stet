@@ -23,7 +23,7 @@ pub proof fn every_row_is_opened(owner: Text, saved: Delivery) {
 // Every count that has been reported on a batch.
 pub fn reports_on(db: State, batch_id: Str) -> List<Report> {
   db.counted_deliveries(batch_id).map(key => {
-    saved = opened(db.deliveries.get(key)) else panic("an index only has saved rows")
+    saved = opened(db.deliveries().get(key)) else panic("an index only has saved rows")
     seedlings = saved.seedlings else panic("this index only has counted rows")
     Report { nursery_id: key.1, seeds: saved.seeds, seedlings }
   })
@@ -55,8 +55,8 @@ fn each_change(
   after: State,
   rule: fn(DeliveryId, Delivery?, Delivery?) -> Bool,
 ) -> Bool {
-  after.deliveries.all_changes(
-    before.deliveries,
+  after.deliveries().all_changes(
+    before.deliveries(),
     (key, was, now) => rule(DeliveryId(key), opened(was), opened(now)),
   )
 }
@@ -98,15 +98,11 @@ pub fn is_invited(accounts: Members, id: Str) -> Bool { accounts.get(id)?.invite
 
 pub fn rows_belong_to_their_nursery(before: State, after: State) -> Bool {
   after.nurseries.all_changes(before.nurseries, (id, _, row) => row?.owner == id)
-    and after.deliveries.all_changes(
-      before.deliveries,
-      (key, _, row) => row is none or row?.owner == key.1,
-    )
-    and after.evidence.all_changes(before.evidence, (_, _, row) => row?.owner == garden)
-    and after.history.all_changes(
-      before.history,
-      (key, _, row) => row is none or row?.owner == key.1,
-    )
+    and after.deliveries()
+      .all_changes(before.deliveries(), (key, _, row) => row is none or row?.owner == key.1)
+    and after.evidence().all_changes(before.evidence(), (_, _, row) => row?.owner == garden)
+    and after.history()
+      .all_changes(before.history(), (key, _, row) => row is none or row?.owner == key.1)
 }
 
 fn is_same_sending(was: Delivery?, now: Delivery?) -> Bool {
@@ -150,13 +146,15 @@ pub fn only_buyers_claim(
 
 pub fn verdicts_are_final(before: State, after: State) -> Bool {
   each_change(before, after, (_, was, now) => was?.verdict is none or was?.verdict == now?.verdict)
-    and after.evidence.all_old_rows(before.evidence, _ => false)
+    and after.evidence().all_old_rows(before.evidence(), _ => false)
 }
 
 // Every verdict has a row of evidence.
 pub fn decided_batches_are_fixed(before: State, after: State) -> Bool {
   after.batches.all_changes(before.batches, (id, was, now) => {
-    was is none or (was?.code == now?.code and was?.variety == now?.variety) or after.evidence.count_under(id) == 0
+    was is none
+      or (was?.code == now?.code and was?.variety == now?.variety)
+      or after.evidence().count_under(id) == 0
   })
 }
 
@@ -168,20 +166,20 @@ fn is_confirmed(was: Delivery?, now: Delivery?) -> Bool {
 pub fn verdicts_have_their_evidence(before: State, after: State) -> Bool {
   each_change(before, after, (id, was, now) => {
     not is_confirmed(was, now)
-      or (after.evidence.has(id.key()) and not before.evidence.has(id.key()))
+      or (after.evidence().has(id.key()) and not before.evidence().has(id.key()))
   })
-    and after.evidence.all_changes(before.evidence, (key, _, row) => {
-      is_confirmed(opened(before.deliveries.get(key)), opened(after.deliveries.get(key)))
+    and after.evidence().all_changes(before.evidence(), (key, _, row) => {
+      is_confirmed(opened(before.deliveries().get(key)), opened(after.deliveries().get(key)))
         and opened(row) == some(reports_on(before, key.0))
     })
 }
 
 // By the rule above, this looks at every new verdict, beside the batch's reports.
 pub fn verdicts_follow_the_comparison(before: State, after: State, is_manager: Bool) -> Bool {
-  after.evidence.all_changes(before.evidence, (key, _, row) => {
+  after.evidence().all_changes(before.evidence(), (key, _, row) => {
     reports = opened(row) else return false
-    claimed = opened(before.deliveries.get(key)) else return false
-    verdict = opened(after.deliveries.get(key))?.verdict else return false
+    claimed = opened(before.deliveries().get(key)) else return false
+    verdict = opened(after.deliveries().get(key))?.verdict else return false
     others = comparison.compare(key.1, claimed.guarantee, reports)
     is_manager
       and claimed.claimed_at is not none
@@ -203,23 +201,23 @@ pub fn guarantee_is_kept(before: State, after: State) -> Bool {
       or now?.guarantee == (was?.guarantee else after.batches.get(id.batch)?.guarantee else 0)
   })
     and after.batches.all_changes(before.batches, (id, was, now) => {
-      was is none or was?.guarantee == now?.guarantee or before.deliveries.count_under(id) == 0
+      was is none or was?.guarantee == now?.guarantee or before.deliveries().count_under(id) == 0
     })
 }
 
 pub fn history_is_complete(before: State, after: State) -> Bool {
-  after.history.all_old_rows(before.history, _ => false)
+  after.history().all_old_rows(before.history(), _ => false)
     and each_change(
       before,
       after,
-      (id, _, _) => after.history.count_under(id.key()) > before.history.count_under(id.key()),
+      (id, _, _) => after.history().count_under(id.key()) > before.history().count_under(id.key()),
     )
 }
 
 // A history only grows, and outlasts its delivery, so its size is never the same twice.
 pub fn revisions_are_new(before: State, after: State) -> Bool {
   each_change(before, after, (id, _, now) => {
-    now is none or now?.revision == after.history.count_under(id.key())
+    now is none or now?.revision == after.history().count_under(id.key())
   })
 }
 
@@ -227,9 +225,9 @@ pub fn revisions_are_new(before: State, after: State) -> Bool {
 const max_changes = 100
 
 pub fn is_within_change_limit(before: State, after: State, user_id: Str) -> Bool {
-  after.history.all_changes(before.history, ((batch_id, nursery_id, _), _, _) => {
-    keys = after.history.all().under((batch_id, nursery_id)).keys()
-    keys.count(key => opened(after.history.get(key))?.user_id == user_id) <= max_changes
+  after.history().all_changes(before.history(), ((batch_id, nursery_id, _), _, _) => {
+    keys = after.history().all().under((batch_id, nursery_id)).keys()
+    keys.count(key => opened(after.history().get(key))?.user_id == user_id) <= max_changes
   })
 }
 
@@ -241,14 +239,18 @@ pub fn history_is_true(
   is_manager: Bool,
   at: Moment,
 ) -> Bool {
-  after.history.all_changes(before.history, ((batch_id, nursery_id, number), _, row) => {
+  after.history().all_changes(before.history(), ((batch_id, nursery_id, number), _, row) => {
     event = opened(row) else return false
     key = (batch_id, nursery_id)
-    number == before.history.count_under(key)
+    number == before.history().count_under(key)
       and event.user_id == user_id
       and event.name == before.names.get(user_id)
       and event.at == at
-      and describes(event, opened(before.deliveries.get(key)), opened(after.deliveries.get(key)))
+      and describes(
+        event,
+        opened(before.deliveries().get(key)),
+        opened(after.deliveries().get(key)),
+      )
       // These two steps make the same change, so only who took them tells them apart.
       and (event.step is not :withdrawn or before.buyers.get(user_id) == nursery_id)
       and (event.step is not :sent_back(_) or is_manager)

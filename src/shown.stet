@@ -177,7 +177,7 @@ pub proof fn marks_changed_reports(db: State, user: User, id: DeliveryId) {
   claim if one(db, user, id) returns it {
     it.has_changed_reports
       == (user.role >= Role.clerk.rank()
-        and facts.inside(db.evidence.row(id.key())) is some(reports)
+        and facts.inside(db.evidence().row(id.key())) is some(reports)
         and any was in reports {
           was.nursery_id != id.nursery and facts.report(db, id.batch, was.nursery_id) != some(was)
         })

@@ -83,6 +83,10 @@ pub HistoryIndexes is store.Indexes<(Text, Text, Int), Private<Event>> {
   }
 }
 
+pub type Deliveries = store.Table<DeliveryKey, Private<Delivery>, store.InMemory, DeliveryIndexes>
+pub type Evidence = store.Table<DeliveryKey, Private<List<Report>>>
+pub type History = store.Table<(Text, Text, Int), Private<Event>, store.InMemory, HistoryIndexes>
+
 pub const garden = "garden"
 
 // A private row's owner is the id of its nursery, or else `garden`. Only access.stet can look
@@ -97,15 +101,15 @@ pub type State {
   pub batches: store.Table<Text, Batch, store.InMemory, BatchIndexes> = store.Table(),
   pub nurseries: store.Table<Text, Private<Nursery>, store.InMemory, NurseryIndexes> =
     store.Table(),
-  pub deliveries: store.Table<DeliveryKey, Private<Delivery>, store.InMemory, DeliveryIndexes> =
-    store.Table(),
+
+  // The keys of these three say which nurseries got a batch, so the fields are private.
+  deliveries: Deliveries = store.Table(),
 
   // The batch's reports, as they were when each claim was confirmed. These are the garden's.
-  pub evidence: store.Table<DeliveryKey, Private<List<Report>>> = store.Table(),
+  evidence: Evidence = store.Table(),
 
   // By batch, nursery and number. Each delivery's events are numbered from 0.
-  pub history: store.Table<(Text, Text, Int), Private<Event>, store.InMemory, HistoryIndexes> =
-    store.Table(),
+  history: History = store.Table(),
 }
 
 pub State is store.Tables
@@ -270,22 +274,36 @@ pub fn State.nurseries_named(self, _: StaffPass, name: Str) -> List<Text> {
 }
 
 // ## Deliveries
+// A method that tells of other nurseries' deliveries takes a StaffPass, or else main.stet says who
+// may call it, as it does for these three.
 
-pub fn State.deliveries_of_batch(self, batch_id: Str) -> List<DeliveryId> {
+pub fn State.deliveries(self) -> read Deliveries { @deliveries }
+
+pub fn State.evidence(self) -> read Evidence { @evidence }
+
+pub fn State.history(self) -> read History { @history }
+
+pub fn State.has_delivery(self, _: StaffPass, id: DeliveryId) -> Bool { @deliveries.has(id.key()) }
+
+pub fn State.delivery_count(self, _: StaffPass, batch_id: Str) -> Int {
+  @deliveries.count_under(batch_id)
+}
+
+pub fn State.has_verdict(self, _: StaffPass, batch_id: Str) -> Bool {
+  @evidence.count_under(batch_id) > 0
+}
+
+pub fn State.deliveries_of_batch(self, _: StaffPass, batch_id: Str) -> List<DeliveryId> {
   @deliveries.all().under(batch_id).keys().map(key => DeliveryId(key))
 }
 
-pub fn State.deliveries_to(self, nursery_id: Str) -> List<DeliveryId> {
+pub fn State.deliveries_to(self, _: StaffPass, nursery_id: Str) -> List<DeliveryId> {
   @deliveries.all_with_key(it => it.nursery, nursery_id).keys().map(key => DeliveryId(key))
 }
 
-// This and the next have the removed deliveries too.
-pub fn State.ever_recorded_of_batch(self, batch_id: Str) -> List<DeliveryId> {
+// This has the removed deliveries too.
+pub fn State.ever_recorded_of_batch(self, _: StaffPass, batch_id: Str) -> List<DeliveryId> {
   @history.all_with_key(it => it.batch, batch_id).keys().map(key => DeliveryId((key.0, key.1)))
-}
-
-pub fn State.ever_recorded_to(self, nursery_id: Str) -> List<DeliveryId> {
-  @history.all_with_key(it => it.nursery, nursery_id).keys().map(key => DeliveryId((key.0, key.1)))
 }
 
 // The newest claim is first.

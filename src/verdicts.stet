@@ -78,8 +78,8 @@ export mutation confirm(user: User, edit db: State, edit tx: Tx, seen: Seen<Prop
   db.save_delivery(tx, id, confirmed, :confirmed(award))
   db.save_evidence(id, reports)
   prove facts.delivery(db, id)
-    == some(Delivery { ..confirmed, revision: db.history.count_under(id.key()) })
-  prove identical(facts.inside(db.evidence.row(id.key())), some(reports))
+    == some(Delivery { ..confirmed, revision: db.history().count_under(id.key()) })
+  prove identical(facts.inside(db.evidence().row(id.key())), some(reports))
   notices.tell_buyers(db, edit tx, id, :confirmed)
 }
 
@@ -88,7 +88,7 @@ export mutation confirm(user: User, edit db: State, edit tx: Tx, seen: Seen<Prop
 spec fn is_granted_as_seen(db: State, proposal: Proposal) -> Bool {
   Proposal { figures, others } = proposal
   saved = facts.delivery(db, figures.id) else return false
-  reports = facts.inside(db.evidence.row(figures.id.key())) else return false
+  reports = facts.inside(db.evidence().row(figures.id.key())) else return false
   verdict = saved.verdict else return false
   count = saved.seedlings else return false
   figures == Figures { ..figures, seeds: saved.seeds, guarantee: saved.guarantee, seedlings: count }
