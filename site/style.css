@@ -14,6 +14,8 @@ form > p { margin-block: 0 }
 .next-step > h3 { padding-top: 0.875rem; border-top: 1px solid var(--border) }
 .next-step > p { max-width: 40rem }
 .next-step .count-form input { max-width: 14rem }
+.changed-reports { display: grid; gap: 0.25rem }
+.changed-reports > * { margin: 0 }
 .count-correction { padding-top: 0.875rem; border-top: 1px solid var(--border) }
 .form-dialog [role=combobox] { width: 100% }
 .form-dialog { width: 28rem }
