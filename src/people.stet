@@ -13,7 +13,6 @@ import ./account
 import ./account_mail
 import ./roles
 import ./roles { Role }
-import ./rules
 import ./state { database, Name, State }
 
 // If the role went to whoever joined first, a stranger could take over a new server. If no manager
@@ -114,7 +113,7 @@ fn end_invitation(staff: Staff, edit db: State, edit tx: Tx, id: Str) {
 // Otherwise a manager who is dismissed could come back in by another address of theirs.
 fn end_invitations_from(staff: Staff, edit db: State, edit tx: Tx, manager_id: Str) {
   for (id, sender_id) in db.inviters.all().to_list() {
-    if sender_id == manager_id and rules.is_invited(tx.members, id) {
+    if sender_id == manager_id and tx.members.get(id)?.invited == true {
       end_invitation(staff, edit db, edit tx, id)
     }
   }

@@ -94,7 +94,7 @@ pub fn inviters_are_managers(db: State, accounts: Members) -> Bool {
   })
 }
 
-pub fn is_invited(accounts: Members, id: Str) -> Bool { accounts.get(id)?.invited == true }
+fn is_invited(accounts: Members, id: Str) -> Bool { accounts.get(id)?.invited == true }
 
 pub fn rows_belong_to_their_nursery(before: State, after: State) -> Bool {
   after.nurseries.all_changes(before.nurseries, (id, _, row) => row?.owner == id)
