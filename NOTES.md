@@ -2,8 +2,10 @@
 
 ## Open questions
 
-Each of these is a harm that today's rules allow. They should be answered before the app is released.
+Each has the answer that the app uses today.
 
+1. **Should a removal be mailed to a buyer who is disabled?** It isn't, like any other mail. So a clerk can disable a nursery's buyers and then remove its delivery, and they only see that once a manager enables them.
+2. **Should staff see a report that was changed and then put back?** The mark goes, as the owner asked, and only that nursery's own history shows it. A false count that's never corrected is never marked.
 
 ## Rules that always hold
 

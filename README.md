@@ -45,7 +45,7 @@ Of privacy:
 - A saved nursery, delivery or history entry can be opened only for staff, or for that nursery's own buyers. Only staff can search the indexes of names and dates, and the number of reports on a batch reaches a buyer only through a delivery's status.
 - No reply or refusal to a buyer depends on which other nurseries there are, or on their names, seeds, counts, claims, notes or verdicts, apart from whether the buyer's own claim is waiting. A buyer isn't refused their own deliveries.
 - That covers the queries and mutations that are listed in src/privacy.stet, which today are all but those for signing in and managing people. It compares gardens in which the buyer's own rows are the same, so a verdict still tells them whether the batch did poorly. It doesn't cover timing, a refusal by one of the checks below, or what someone types in a batch's details or their own name.
-- No export, whether it's listed or not, tells a buyer which other nurseries got a batch or how many did. Outside src/state.stet, the compiler lets code reach the deliveries, their histories and the saved reports only for staff, or through the functions that src/main.stet names, and each of those is proved to answer a buyer the same in both gardens. A new method in src/state.stet that gave them out would only be caught by the tests.
+- No export, whether it's listed or not, tells a buyer which other nurseries got a batch or how many did, beyond whether their claim is waiting. Outside src/state.stet, the compiler lets code reach the deliveries, their histories and the saved reports only for staff, or through the functions that src/main.stet names, and each of those is proved to answer a buyer the same in both gardens. A new method in src/state.stet that gave them out would only be caught by the tests.
 - The mail about a claim or a removal is written without opening any nursery's row. Who gets it is only tested.
 
 ## What's checked as it runs
@@ -53,7 +53,7 @@ Of privacy:
 A change that breaks one of these isn't saved.
 - Staff are never listed as buyers, and nobody who has accepted their invitation changes sides.
 - Only a manager gives anyone a role or a nursery.
-- Disabling or demoting a manager leaves none of their invitations open. Recording who sent each one is only tested.
+- Disabling or demoting a manager leaves none of their invitations open, apart from those sent before senders were saved. Recording who sent each one is only tested.
 - Only staff set someone else's name.
 - No buyer makes more than 100 changes to a delivery.
 - A count is no more than the seeds, and a claim rests on a count below the guarantee. That's checked whenever a row is made.
@@ -62,11 +62,14 @@ A change that breaks one of these isn't saved.
 
 - Privacy through the whole server, on every route. Scenes are played twice, changing another nursery's name, seeds, count, claim or verdict, how many have reported, which nurseries got the batch, or whether a verdict rested on the buyer's count, and a buyer's replies are compared. Their mail is compared with its exact text.
 - What should be allowed is allowed. Generated seasons are compared with a plain model. They have two batches, any guarantee, deliveries that are corrected and removed, buyers who move, people who change their names, and people who try what isn't their job.
+- Who can get in. Generated invitations, withdrawals, dismissals and restorations are compared with a plain model, by trying each link and a password reset.
 - Screens that are out of date, people who act at once, lost replies, crashes and restarts.
 - That no two batches or nurseries read the same. Letters that look alike, such as l and I, still count as different.
 - Accounts, email, totals, and the figures, lists and charts on the page. Nothing about the page is proved.
 
-The app can't tell whether a count is honest, and NOTES.md's open questions say how buyers or staff could still cheat. Managers are trusted with inviting and enabling people, so one could invite an address of their own to a nursery and act as its buyer. Any manager can demote or disable any other. Nothing limits how much staff can save.
+The app can't tell whether a count is honest, and NOTES.md's open questions say how buyers or staff could still cheat. Nor can it tell that the same seed was entered as a second batch under another code.
+
+Managers are trusted with inviting and enabling people, so one could invite an address of their own to a nursery and act as its buyer. An account that has accepted outlasts the manager who invited it, so look through People after dismissing one. Any manager can demote or disable any other. Nothing limits how much staff can save.
 
 ## Finding your way
 

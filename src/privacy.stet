@@ -169,7 +169,7 @@ pub fn a_buyer_sees_their_deliveries(db: State, user: User, own: Text, batch: Te
 
 // ## Mutations
 
-// Every mutation that takes a `User` and a `State`. Add a case for each new one.
+// Every mutation that takes a `User` and a `State`. A case for a new one proves the same of it.
 pub type Mutation =
   | rename(Edit<Name>)
   | report(Seen<Figures>, Seedlings)
