@@ -45,6 +45,7 @@ Whatever anyone does:
 - A guarantee can change while all of its batch's deliveries are removed. The history shows the guarantee that each was recorded with.
 - Nobody joins by themselves. A manager invites each person by email.
 - A buyer's account never becomes a staff account, or the other way round. A manager can move a buyer to another nursery. Until an invitation is accepted, it can be sent again with another role or nursery.
+- Disabling someone who hasn't accepted ends their link, so they have to be invited again once they're enabled.
 - The screen warns of the invitations that will end, before a manager is disabled or demoted. Those from before senders were saved stay valid, unless they've been sent again since.
 - A nursery has one delivery of each batch. If more of it is sent before the count, a clerk corrects that delivery.
 - Buyers read a batch's code and variety, so nobody should type a nursery's name there.

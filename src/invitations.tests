@@ -19,8 +19,13 @@ data Turn { by: Actor, subject: Subject, action: Action }
 
 // ## The model
 
-// They have a `sender` until they accept.
-data Account { role: Role, sender: Int? = none, is_disabled: Bool = false }
+// They have a `sender` until they accept. Disabling them before that ends their link.
+data Account {
+  role: Role,
+  sender: Int? = none,
+  is_disabled: Bool = false,
+  is_link_ended: Bool = false,
+}
 
 data Model { accounts: Map<Int, Account> = Map() }
 
@@ -45,11 +50,16 @@ fn Model.apply(edit self, turn: Turn) -> Bool {
 
   account = copy @accounts.get(subject) else return false
   match action {
-    :accept if not account.is_disabled => @accounts[subject] = Account { ..account, sender: none }
+    :accept
+      if not account.is_disabled and not account.is_link_ended => @accounts[subject] = Account {
+        ..account,
+        sender: none,
+      }
     :withdraw if account.sender is not none => _ = @accounts.swap_remove(subject)
     :disable | :enable => @accounts[subject] = Account {
       ..account,
       is_disabled: action is :disable,
+      is_link_ended: account.is_link_ended or (action is :disable and account.sender is not none),
     }
     :demote | :promote if account.role is not :buyer => @accounts[subject] = Account {
       ..account,
