@@ -294,8 +294,6 @@ proof fn same_several(a: State, b: State, user: User, own: Text, ids: [DeliveryI
     prove every i in 0..ids.size { identical(x[i], y[i]) } by {
       same_delivery(a, b, user, own, ids[i])
     }
-
-    prove identical(x, y)
   }
 }
 
@@ -309,14 +307,9 @@ proof fn same_history(a: State, b: State, user: User, own: Text, id: DeliveryId)
       and b.history().all().under(id.key()).keys() returns y {
     prove every key in x { key.0 == id.batch and key.1 == own }
     prove every key in y { key.0 == id.batch and key.1 == own }
-    prove every key in x { b.history().row(key) is not none }
-    prove every key in y { a.history().row(key) is not none }
     prove every key in x { y.has(key) }
     prove every key in y { x.has(key) }
     same_members_sorted(x, y, (p, q) => p < q)
-    prove every key in x {
-      identical(access.event(a, user, key), access.event(b, user, key))
-    }
 
     filter_map_same(x, key => access.event(a, user, key), key => access.event(b, user, key))
   }

@@ -200,7 +200,6 @@ pub proof fn waits_as_the_comparison_does(db: State, user: User, id: DeliveryId)
   rules.all_reports_are_gathered(db, id.batch)
   if rules.reports_on(db, id.batch) returns reports
       and facts.report(db, id.batch, id.nursery) is some(own) {
-    prove reports.has(own) and reports.all_distinct(it => it.nursery_id)
     one_is_left_out(reports, own)
   }
 }
