@@ -4,8 +4,9 @@
 
 Each has the answer that the app uses today.
 
-1. **Should a removal be mailed to a buyer who is disabled?** It isn't, like any other mail. So a clerk can disable a nursery's buyers and then remove its delivery, and they only see that once a manager enables them.
-2. **Should staff see a report that was changed and then put back?** The mark goes, as the owner asked, and only that nursery's own history shows it. A false count that's never corrected is never marked.
+1. **Should sending a claim back reopen its count?** It doesn't. After the last day, a buyer who is asked to count again can only do so once a manager also gives them more time.
+2. **Should buyers be emailed when a correction moves their days?** They aren't, beyond the reminder seven days before the new last day. So a clerk can bring forward a last day that a reminder gave, or reopen a missed count, with no email at the time.
+3. **Should a buyer who joins late get the reminder that they missed?** They don't. It goes once, to those of the nursery's buyers who can sign in then.
 
 ## Rules that always hold
 
@@ -13,7 +14,7 @@ Who may see and do what:
 
 - A **buyer** works at one nursery, and sees only that nursery's deliveries. They report counts, and make and withdraw claims.
 - A **clerk** works at the garden, and sees everything. They record batches, nurseries, deliveries and the sending of replacements, and can disable a buyer or withdraw a buyer's invitation. No clerk can give anyone access.
-- A **manager** does all that a clerk does, confirms claims or sends them back, appoints the garden's staff, and invites people, invites them again and enables them.
+- A **manager** does all that a clerk does, confirms claims or sends them back, gives a delivery more time, appoints the garden's staff, and invites people, invites them again and enables them.
 - Anyone else sees only the sign-in form.
 
 Whatever anyone does:
@@ -28,21 +29,34 @@ Whatever anyone does:
 8. Only a manager confirms a claim, and only for the figures that they saw. They can send it back, but can't overrule the proposal.
 9. Replacements never exceed the shortfall from the guarantee. Rounding is for the buyer: 85% of 1,001 seeds is 851 seedlings, and half of an odd shortfall is rounded up.
 10. Replacements are granted once, and sent once. A verdict is saved with the reports that it was reached on. It never changes, nor do the figures that it rests on, or its batch's code and variety.
-11. A batch's guarantee doesn't change while it has deliveries, and the garden can't change a delivery that has been counted.
+11. A batch's guarantee and counting days don't change while it has deliveries, and the garden can't change a delivery that has been counted.
 12. Every change to a delivery is kept in its history, with who made it and when, and nobody can rewrite that.
 13. Staff are never a nursery's buyers.
 14. Nothing is decided about a delivery from a screen that was drawn before its last change.
 15. Nobody gets in by an invitation that was withdrawn. Disabling or demoting a manager withdraws every unaccepted invitation that they were the last to send, and restoring them brings none back.
-16. While another nursery's report that a verdict rested on has different seeds or seedlings, or is gone, staff see the claim marked "Reports changed since", and its page gives each such report as it was and as it is. A report that first came after the verdict marks nothing.
+16. While another nursery's report that a verdict rested on has different seeds or seedlings, or is gone, staff see the claim marked "Reports changed since", and its page gives each such report as it was and as it is. The mark goes when a count is put back, and a report that first came after the verdict marks nothing.
 17. A buyer can't tell whether their count was used in another nursery's verdict, and sees no sign of that mark.
 18. A removed delivery stays listed as Removed, for its own buyers and on staff's pages of the batch and the nursery, with its last seeds, date and history. It's in no total, comparison or list of counts to come, and can only be recorded again.
+19. No count is reported, changed or taken back outside its delivery's counting days. Claiming, withdrawing, sending back and confirming have no time limit.
+20. However a delivery is dated, its buyers get at least 14 days in which to count after it's recorded or corrected.
+21. A delivery's first day comes from its sent date. Its last day is the latest of the one from its sent date, the 14th day after it was recorded or last corrected, and any that a manager has given it. Recording it again after a removal starts afresh.
+22. Short of correcting it, only a manager gives a delivery a later last day, from today up to 60 days ahead, and not if it's removed or has a verdict.
+23. A delivery's dates and reminders tell a buyer nothing about any other nursery.
+24. A disabled buyer gets no email, reminders included.
 
 ## Other rules that a user would notice
 
 - A claim with too few other reports goes on waiting, and can't be settled by hand. The garden is warned if a batch went to fewer than three nurseries.
-- For now, there's no last day to count or to claim.
+- A batch's counting days are a first and a last, from 0 to 365 days after a delivery is sent and at least 14 apart. A new batch's form offers 28 and 84. A batch without them has no limits, reminders or extra time. Days run by UTC.
+- With no count, a delivery is "Too early to count" before its first day and "Count missed" after its last. Staff can still correct or remove it. A removed delivery shows no counting days.
+- More time can reopen a count that another nursery's verdict rested on.
+- Buyers are reminded once when counting opens, and once seven days before each last day that the delivery is given. A reminder that's due goes within an hour of the delivery being both open and uncounted, as when a count is taken back. If both are due, one email does for both. It gives the batch, the last day and a link.
+- A reminder that the mail relay held up is dropped if the delivery is no longer open and uncounted, or if the next one is due.
+- The overview's counts to come are in the order of their last days, with undated ones at the end, and leave out missed ones. Beside a waiting claim, it names the nurseries that missed their count apart from those that can still report.
+- A buyer's list shows the last day of each uncounted delivery. Their counts to report are those that can be reported today.
+- Beside a proposal, staff see how many of the other nurseries' seeds are still to be counted, leaving out missed and removed deliveries. If some counts of those would change the award, it says "Counts still to come could change this", and so does the question before confirming. The manager may still confirm, but has to look again if that warning has come or gone since they saw it.
 - A buyer who has moved reports for their new nursery, even on a batch that their old one has claimed for.
-- A guarantee can change while all of its batch's deliveries are removed. The history shows the guarantee that each was recorded with.
+- A guarantee and counting days can change while all of their batch's deliveries are removed. The history shows the guarantee that each was recorded with.
 - Nobody joins by themselves. A manager invites each person by email.
 - A buyer's account never becomes a staff account, or the other way round. A manager can move a buyer to another nursery. Until an invitation is accepted, it can be sent again with another role or nursery.
 - Disabling someone who hasn't accepted ends their link, so they have to be invited again once they're enabled.
@@ -57,4 +71,4 @@ Whatever anyone does:
 - A delivery can't be corrected or removed once it's counted. The buyer has to take the count back first.
 - A buyer sees whether their claim is waiting for other reports, but not what's proposed until it's confirmed.
 - A manager who sends a claim back picks the reason from a list, so that no remark about another nursery can reach a buyer. The buyer can claim again.
-- A nursery's buyers are emailed when their claim is confirmed or sent back, when replacements are sent, and when a delivery is removed. The mail has a link and no figures.
+- A nursery's buyers are emailed when their claim is confirmed or sent back, when replacements are sent, and when a delivery is removed or given more time. The mail has a link and no figures.
