@@ -1,6 +1,7 @@
 // The garden's batches of sprouted seed.
 import calls { Edit }
 import server/backend { Tx, User }
+import ../share/counting { CountingDays, DaysAfterSending, min_days }
 import ../share/guarantee { Guarantee }
 import ./access
 import ./names { reading_key }
@@ -8,14 +9,25 @@ import ./shown
 import ./shown { Totals }
 import ./state { Batch, BatchCode, Name, State }
 
-pub data BatchDetails { code: BatchCode, variety: Name, guarantee: Guarantee }
+pub data BatchDetails {
+  code: BatchCode,
+  variety: Name,
+  guarantee: Guarantee,
+  first_day: DaysAfterSending? = none,
+  last_day: DaysAfterSending? = none,
+}
+
+fn BatchDetails.new(batch: Batch) -> BatchDetails {
+  Batch { code, variety, guarantee, counting_days: days } = batch
+  BatchDetails { code, variety, guarantee, first_day: days?.first, last_day: days?.last }
+}
 
 pub data BatchSummary { key id: Text, details: BatchDetails, totals: Totals }
 
 fn summary(db: State, user: User, id: Str) -> BatchSummary {
-  Batch { code, variety, guarantee } = db.batches.get(id) else fail calls.not_found()
+  batch = db.batches.get(id) else fail calls.not_found()
   totals = shown.totals(db, user, db.deliveries_of_batch(access.staff_pass(user), id))
-  BatchSummary { id, details: BatchDetails { code, variety, guarantee }, totals }
+  BatchSummary { id, details: BatchDetails(batch), totals }
 }
 
 // The newest is first.
@@ -43,12 +55,21 @@ export mutation update(
   change: Edit<BatchDetails>,
 ) -> BatchDetails {
   pass = access.staff_pass(user)
-  Batch { code, variety, guarantee } = db.batches.get(id) else fail calls.not_found()
-  details = change.over(BatchDetails { code, variety, guarantee })
+  was = BatchDetails(db.batches.get(id) else fail calls.not_found())
+  BatchDetails { code, variety, guarantee, first_day, last_day } = was
+  details = change.over(was)
   if details.guarantee != guarantee and db.delivery_count(pass, id) > 0 {
     fail calls.invalid(
       "Seed has been sent with a guarantee of {guarantee}%, so that can't change.",
       field: "guarantee",
+    )
+  }
+
+  if (details.first_day != first_day or details.last_day != last_day)
+      and db.delivery_count(pass, id) > 0 {
+    fail calls.invalid(
+      "Seed of this batch has been sent, so its counting days can't change.",
+      field: if details.first_day != first_day { "first_day" } else { "last_day" },
     )
   }
 
@@ -64,10 +85,26 @@ export mutation update(
 }
 
 fn checked(db: State, id: Str, details: BatchDetails) -> Batch {
-  BatchDetails { code, variety, guarantee } = details
+  BatchDetails { code, variety, guarantee, first_day, last_day } = details
   if db.batches.all_with_key(it => it.reading, reading_key(code)).keys().any(other => other != id) {
     fail calls.invalid("Another batch has that code.", field: "code")
   }
 
-  Batch { code, variety, guarantee }
+  Batch { code, variety, guarantee, counting_days: checked_days(first_day, last_day) }
 }
+
+fn checked_days(first_day: DaysAfterSending?, last_day: DaysAfterSending?) -> CountingDays? {
+  if first_day is none and last_day is none { return none }
+  first = first_day else fail calls.invalid(both_or_neither, field: "first_day")
+  last = last_day else fail calls.invalid(both_or_neither, field: "last_day")
+  if last < first + min_days {
+    fail calls.invalid(
+      "The last day has to be at least {min_days} after the first.",
+      field: "last_day",
+    )
+  }
+
+  CountingDays { first, last }
+}
+
+const both_or_neither = "Give both days, or neither."

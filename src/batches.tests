@@ -1,4 +1,4 @@
-import test_tabs { css }
+import test_tabs { BrowserTab, css }
 import server/scenarios { TestClient }
 import ./account { joined, signed_in }
 import ./deliveries { send_seeds }
@@ -9,6 +9,21 @@ import ./people { invited }
 
 pub fn add_batch(staff: TestClient, code: BatchCode, guarantee: Guarantee = 85) -> Text {
   staff.send(Server.batches.add(BatchDetails { code, variety: "Deli × AVROS", guarantee }))
+}
+
+pub fn add_dated_batch(
+  staff: TestClient,
+  code: BatchCode,
+  first_day: DaysAfterSending = 28,
+  last_day: DaysAfterSending = 84,
+) -> Text {
+  staff.send(Server.batches.add(BatchDetails {
+    code,
+    variety: "Deli × AVROS",
+    guarantee: 85,
+    first_day,
+    last_day,
+  }))
 }
 
 test "staff add batches, and no two share a code" with scenarios, test_tabs {
@@ -137,5 +152,69 @@ test "a batch's code and variety are fixed by its first verdict" with scenarios,
     renamed = BatchDetails { ..was, code: "SG-3", variety: "Deli × Ghana" }
     renaming = Edit.of(BatchDetails { ..was, code: "SG-2" }, renamed)
     expect garden.manager.send(Server.batches.update(other, renaming)) == renamed
+  })
+}
+
+// ## Counting days
+
+const first_field = "First day to count"
+const last_field = "Last day to count"
+
+fn add_by_form(manager: TestClient, first: Str, last: Str) -> BrowserTab {
+  tab = manager.open_tab("/batches")
+  tab.click("Add a batch")
+  expect tab.value(first_field) == "28" and tab.value(last_field) == "84"
+  tab.type("Code", "SG-1")
+  tab.type("Variety", "Deli × AVROS")
+  tab.type("Guarantee (%)", "85")
+  if first != "28" { tab.type(first_field, first) }
+  if last != "84" { tab.type(last_field, last) }
+  tab.click("Add batch")
+  tab
+}
+
+test "a batch has the counting days that are offered, others, or none" with scenarios, test_tabs {
+  (first, last) = each(("28", "84"), ("0", "14"), ("351", "365"), ("", ""))
+  play(() => {
+    tab = add_by_form(signed_in("manager"), first, last)
+    days: Text = if first == "" { "" } else { " · counted {first} to {last} days after it's sent" }
+    expect tab.texts(css("hgroup p")) == ["Deli × AVROS · 85% guaranteed{days}"]
+  })
+}
+
+test "counting days that don't fit are refused at their field" with scenarios, test_tabs {
+  (first, last, field, said) = each(
+    ("28", "41", last_field, "The last day has to be at least 14 after the first."),
+    ("28", "366", last_field, "Enter a whole number of days from 0 to 365."),
+    ("-1", "84", first_field, "Enter a whole number of days from 0 to 365."),
+    ("28", "", last_field, "Give both days, or neither."),
+    ("", "84", first_field, "Give both days, or neither."),
+  )
+  play(() => {
+    manager = signed_in("manager")
+    tab = add_by_form(manager, first, last)
+    expect tab.is_visible(said) and tab.attribute(field, "aria-invalid") == "true"
+    expect manager.send(Server.batches.list()).is_empty()
+  })
+}
+
+test "counting days are changed, added or cleared only while a batch has no deliveries"
+    with scenarios {
+  (is_dated, first_day, last_day): (Bool, DaysAfterSending?, DaysAfterSending?) =
+    each((true, 27, 84), (true, 28, 85), (true, none, none), (false, 28, 84))
+  play(() => {
+    manager = signed_in("manager")
+    batch = if is_dated { add_dated_batch(manager, "SG-1") } else { add_batch(manager, "SG-1") }
+    ann = Garden { manager, batch }.sell("ann")
+    first = manager.send(Server.batches.one(batch)).details
+    was = BatchDetails { ..first, code: "SG-2" }
+    _ = manager.send(Server.batches.update(batch, Edit.of(first, was)))
+
+    wanted = BatchDetails { ..was, first_day, last_day }
+    expect manager.send(Server.batches.update(batch, Edit.of(was, wanted))) fails e
+      and e.message == "Seed of this batch has been sent, so its counting days can't change."
+    manager.send(Server.deliveries.remove(ann.seen()))
+    _ = manager.send(Server.batches.update(batch, Edit.of(was, wanted)))
+    expect manager.send(Server.batches.one(batch)).details == wanted
   })
 }

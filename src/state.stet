@@ -6,6 +6,7 @@ import server/members
 import server/private_rows { Private }
 import server/saved_state
 import server/store
+import ../share/counting { CountingDays }
 import ../share/guarantee { Guarantee }
 import ./access { StaffPass }
 import ./comparison { Report }
@@ -22,8 +23,14 @@ pub type Name = Text
 pub type BatchCode = Text
   where not it.is_blank() and it.char_count() <= 30, "Enter a code of up to 30 characters."
 
-// Seed of one variety that was sprouted together.
-pub data Batch { code: BatchCode, variety: Name, guarantee: Guarantee }
+// Seed of one variety that was sprouted together. With no counting days, it can be counted any
+// time.
+pub data Batch {
+  code: BatchCode,
+  variety: Name,
+  guarantee: Guarantee,
+  counting_days: CountingDays? = none,
+}
 
 // `reading` isn't unique, here or for nurseries, since a server wouldn't start on rows that an
 // earlier release let in.
@@ -181,6 +188,12 @@ pub State is saved_state.Stored {
       rules.guarantee_is_kept(before, after),
     )
     proved require guarantee_is_kept
+
+    counting_days_are_kept = tx.keeps_rule(
+      "counting days don't change while their batch has deliveries",
+      rules.counting_days_are_kept(before, after),
+    )
+    proved require counting_days_are_kept
 
     dates_are_recent = tx.keeps_rule(
       "no delivery is recorded or corrected to a day before 2000",

@@ -122,6 +122,12 @@ test "a guarantee doesn't change while its batch has deliveries" {
     == rule
 }
 
+test "counting days don't change while their batch has deliveries" {
+  dated = Batch { ..batch, counting_days: CountingDays { first: 28, last: 84 } }
+  expect broken_rule("manager", db => db.batches.put("b1", dated))
+    == "counting days don't change while their batch has deliveries"
+}
+
 test "no delivery is recorded or corrected to a day before 2000" {
   rule = "no delivery is recorded or corrected to a day before 2000"
   early = Delivery { ..sent, sent_on: time.Date { year: 1999, month: 12, day: 31 } }

@@ -5,7 +5,10 @@ import ../../src/batches { BatchDetails, BatchSummary }
 import ./forms { Field, FormButtons, FormDialog }
 
 pub view NewBatchDialog(on.close) {
-  var draft = Draft<BatchDetails>.blank()
+  var draft = Draft<BatchDetails>.blank().preset((edit new) => {
+    new.first_day.set(28)
+    new.last_day.set(84)
+  })
 
   <FormDialog title="Add a batch" on.close={on.close()}>
     <form
@@ -50,5 +53,13 @@ view BatchFields(edit draft: Draft<BatchDetails>, is_sent: Bool) {
     readonly={is_sent}
     required
     hint="The share of seeds that should come up. It's fixed while the batch has deliveries."
+  />
+  <Field label="First day to count" value={edit @draft.first_day} inputmode="numeric" readonly={is_sent}/>
+  <Field
+    label="Last day to count"
+    value={edit @draft.last_day}
+    inputmode="numeric"
+    readonly={is_sent}
+    hint="Both are days after a delivery is sent, and are fixed while the batch has deliveries. Leave them blank for no limits or reminders."
   />
 }

@@ -22,7 +22,12 @@ view BatchScreen(id: Text) at "/batches/{id}" in Shell {
   <header>
     <hgroup>
       <h1>"Batch {@batch.details.code}"</h1>
-      <p>"{@batch.details.variety} · {@batch.details.guarantee}% guaranteed"</p>
+      <p>
+        "{@batch.details.variety} · {@batch.details.guarantee}% guaranteed"
+        if @batch.details.first_day is some(first) and @batch.details.last_day is some(last) {
+          " · counted {first} to {last} days after it's sent"
+        }
+      </p>
     </hgroup>
     <button on.click={@is_editing = true}>"Edit"</button>
     <button class="primary" on.click={@is_recording = true}>"Record a delivery"</button>
