@@ -1,5 +1,6 @@
 // A buyer's report of how many seedlings came up.
 import calls { Seen }
+import time
 import server/backend { Tx, User }
 import ../share/guarantee { Seedlings }
 import ./access
@@ -18,7 +19,7 @@ export mutation report(
   id = seen.value.id
   saved = access.delivery_for_buyer(db, user, id)
   seen.check_unchanged(shown.figures(id, saved))
-  counted = saved.with_count(seedlings)
+  counted = saved.with_count(seedlings, time.date(tx.now))
   if counted != saved { db.save_delivery(tx, id, counted, :counted(seedlings)) }
 }
 
@@ -27,6 +28,6 @@ export mutation take_back(user: User, edit db: State, edit tx: Tx, seen: Seen<Fi
   id = seen.value.id
   saved = access.delivery_for_buyer(db, user, id)
   seen.check_unchanged(shown.figures(id, saved))
-  uncounted = saved.with_count(none)
+  uncounted = saved.with_count(none, time.date(tx.now))
   if uncounted != saved { db.save_delivery(tx, id, uncounted, :count_taken_back) }
 }

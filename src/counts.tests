@@ -1,8 +1,11 @@
 import calls { Edit }
 import test_tabs { css }
 import server/scenarios
+import ./account { signed_in }
+import ./claims
+import ./verdicts
 import ./deliveries { Sending, day }
-import ./helpers { Garden, open_delivery }
+import ./helpers { Garden, dated_garden, open_delivery, skip_to }
 import ./main { play }
 import ./people { invited }
 
@@ -102,5 +105,50 @@ test "a batch's combined share leaves out the seed that hasn't been counted" wit
     expect tab.texts(css(".result .figure")) == ["90.0% 2,700 of 3,000", "50.0% 500 of 1,000"]
     expect tab.texts(css("tbody td:nth-child(4)")) == ["50.0%", "90.0%", "–"]
     expect tab.texts(css("tbody .badge")) == ["Below guarantee", "Guarantee met", "Not counted yet"]
+  })
+}
+
+// ## Counting days
+
+test "a count is taken from the first minute of the first day through the last of the last"
+    with test_tabs {
+  play(() => {
+    a = dated_garden().supply("a")
+    skip_to("2027-03-28", "23:59")
+    expect a.buyer().reports(700) fails e
+      and e.message == "It's too early to count. The first day is 29 March 2027."
+    skip_to("2027-03-29", "00:00")
+    a.buyer().reports(700)
+    skip_to("2027-05-24", "23:59")
+    buyer = a.buyer()
+    buyer.reports(600)
+    seen = buyer.seen()
+
+    skip_to("2027-05-25", "00:00")
+    for call in [Server.counts.report(seen, 500), Server.counts.take_back(seen)] {
+      expect buyer.client.send(call) fails e
+        and e.message == "The last day to count was 24 May 2027."
+    }
+
+    expect buyer.sees().figures == seen.value
+  })
+}
+
+test "claiming, withdrawing, sending back and confirming have no time limit" {
+  play(() => {
+    garden = dated_garden()
+    growers = ["a", "b", "c"].map(name => garden.supply(name))
+    skip_to("2027-04-01")
+    for grower in growers { grower.buyer().reports(600) }
+
+    skip_to("2027-07-01")
+    (a, manager) = (growers[0].buyer(), signed_in("manager"))
+    a.claims()
+    a.client.send(Server.claims.withdraw(a.seen()))
+    a.claims()
+    manager.send(Server.verdicts.send_back(a.seen(), :call_us))
+    a.claims()
+    Garden { ..garden, manager }.confirm(a.id)
+    expect a.sees().verdict?.seeds == 250
   })
 }

@@ -65,10 +65,11 @@ export mutation record(
 
   Sending { seeds, sent_on } = sending
   check_day(sent_on, tx.now)
+  window = batch.counting_days.map(days => days.window(sent_on, time.date(tx.now)))
   db.save_delivery(
     tx,
     id,
-    Delivery { sent_on, seeds, guarantee: batch.guarantee },
+    Delivery { sent_on, seeds, guarantee: batch.guarantee, window },
     :recorded(seeds, sent_on),
   )
 }
@@ -88,7 +89,9 @@ export mutation correct(
 
   Sending { seeds, sent_on } = sending
   check_day(sent_on, tx.now)
-  db.save_delivery(tx, id, Delivery { ..saved, seeds, sent_on }, :corrected(seeds, sent_on))
+  batch = db.batches.get(id.batch) else panic("a batch is never removed")
+  window = batch.counting_days.map(days => days.window(sent_on, time.date(tx.now)))
+  db.save_delivery(tx, id, Delivery { ..saved, seeds, sent_on, window }, :corrected(seeds, sent_on))
   sending
 }
 

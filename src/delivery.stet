@@ -3,6 +3,8 @@
 import calls
 import json { Json }
 import time
+import zone
+import ../share/counting { Window }
 import ../share/guarantee
 import ../share/guarantee { Award, Guarantee, Seedlings, Seeds, seeds_owed }
 
@@ -31,6 +33,7 @@ pub data Delivery {
   verdict: Verdict? = none,
   replaced_at: Moment? = none,
   revision: Int = 0,  // `State.save_delivery` sets this.
+  window: Window? = none,  // It's none if the batch has no counting days.
 }
   where (seedlings else 0) <= seeds,
     replaced_at is none or verdict is not none,
@@ -63,7 +66,10 @@ pub fn Delivery.check_not_counted(self) {
   }
 }
 
-pub fn Delivery.with_count(self, seedlings: Seedlings?) -> Delivery {
+pub fn Delivery.with_count(self, seedlings: Seedlings?, today: time.Date) -> Delivery {
+  // This comes first, so that nobody withdraws a claim for a count that they then can't change.
+  if @window is some(window) { check_open(window, today) }
+
   if @verdict is not none {
     fail calls.invalid("Replacements were granted on this count, so it can't change.")
   }
@@ -80,6 +86,17 @@ pub fn Delivery.with_count(self, seedlings: Seedlings?) -> Delivery {
 
   Delivery { ..self, seedlings }
 }
+
+fn check_open(window: Window, today: time.Date) {
+  match counting.timing(window, today) {
+    :early => fail calls.invalid("It's too early to count. The first day is {in_words(window.first_day)}.")
+    :over => fail calls.invalid("The last day to count was {in_words(window.last_day)}.")
+    :open => {}
+  }
+}
+
+// As in 24 May 2027.
+pub fn in_words(day: time.Date) -> Text { zone.format("%-d %B %Y", day.start_of_day()) }
 
 pub fn Delivery.with_claim(self, now: Moment) -> Delivery {
   // Every count that's below the guaranteed share can be claimed for, once, and no other can.

@@ -1,10 +1,11 @@
 // The garden that most scenes start from.
 import calls { Seen }
+import time
 import test_tabs { BrowserTab, css }
-import server/scenarios { TestClient }
+import server/scenarios { TestClient, checkpoint, move_clock, wait }
 import ../share/guarantee { Seedlings, Seeds }
 import ./account { signed_in }
-import ./batches { add_batch }
+import ./batches { add_batch, add_dated_batch }
 import ./claims
 import ./counts
 import ./deliveries { send_seeds }
@@ -70,4 +71,33 @@ pub fn open_delivery(client: TestClient, id: DeliveryId) -> BrowserTab {
 // Who made each change, as the history on a delivery's screen has it.
 pub fn authors(tab: BrowserTab) -> List<Text> {
   tab.texts(css(".history small")).map(it => Text(it.cut_text(" · ").0))
+}
+
+// ## Counting days
+// Sessions end after 30 days, so these scenes sign people in as they need them.
+
+// It has one batch, SG-1, which is guaranteed at 85% and counted 28 to 84 days after it's sent.
+pub fn dated_garden() -> Garden {
+  manager = signed_in("manager")
+  Garden { batch: add_dated_batch(manager, "SG-1"), manager }
+}
+
+// A buyer's name, and their nursery's delivery.
+pub data Grower { name: Text, id: DeliveryId }
+
+// Adds a nursery such as "a's nursery", invites its buyer, and sends them 1,000 seeds.
+pub fn Garden.supply(self, name: Str, sent_on: Str = "2027-03-01") -> Grower {
+  nursery = add_nursery(@manager, "{name}'s nursery")
+  _ = invited(name, nursery_id: nursery)
+  Grower { name, id: send_seeds(@manager, @batch, nursery, 1_000, sent_on) }
+}
+
+pub fn Grower.buyer(self) -> Buyer { Buyer { client: signed_in(@name), id: @id } }
+
+pub fn Grower.page(self) -> BrowserTab { open_delivery(signed_in(@name), @id) }
+
+// Moves the clock to a time in UTC, and gives the server's jobs a moment.
+pub fn skip_to(day: Str, at: Str = "12:00") {
+  move_clock((time.parse("{day}T{at}:00Z") else panic("that isn't a time")) - Moment.from_ms(checkpoint().at))
+  wait(5s)
 }

@@ -1,4 +1,5 @@
 // What `State.rules` asks of each change.
+import time
 import server/members { Members }
 import server/private_rows { Private }
 import ../share/guarantee { seeds_owed }
@@ -124,6 +125,37 @@ pub fn nothing_is_sent_before_2000(before: State, after: State) -> Bool {
 pub fn only_buyers_count(before: State, after: State, own_nursery: Text?) -> Bool {
   each_change(before, after, (id, was, now) => {
     was?.seedlings == now?.seedlings or own_nursery == id.nursery
+  })
+}
+
+// This and the next two work the days out for themselves, so that they'd catch a slip in
+// share/counting.stet.
+pub fn counts_are_in_time(before: State, after: State, today: time.Date) -> Bool {
+  each_change(before, after, (_, was, now) => {
+    window = was?.window else return true
+    was?.seedlings == now?.seedlings or window.first_day <= today <= window.last_day
+  })
+}
+
+pub fn time_to_count_is_left(before: State, after: State, today: time.Date) -> Bool {
+  each_change(before, after, (_, was, now) => {
+    window = now?.window else return true
+    start = max(window.first_day.day_number(), today.day_number())
+    is_same_sending(was, now) or window.last_day.day_number() >= start + 14
+  })
+}
+
+// Nothing here is another nursery's, so the days can't tell of one.
+pub fn windows_follow_the_batch(before: State, after: State, today: time.Date) -> Bool {
+  each_change(before, after, (id, was, now) => {
+    saved = now else return true
+    if is_same_sending(was, now) { return saved.window == was?.window }
+
+    days = after.batches.get(id.batch)?.counting_days else return saved.window is none
+    window = saved.window else return false
+    sent = saved.sent_on.day_number()
+    window.first_day.day_number() == sent + days.first
+      and window.last_day.day_number() == max(sent + days.last, today.day_number() + 14)
   })
 }
 

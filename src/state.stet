@@ -207,6 +207,24 @@ pub State is saved_state.Stored {
     )
     proved require only_buyers_count
 
+    counts_are_in_time = tx.keeps_rule(
+      "a count only changes on its delivery's counting days",
+      rules.counts_are_in_time(before, after, time.date(tx.now)),
+    )
+    proved require counts_are_in_time
+
+    time_is_left = tx.keeps_rule(
+      "recording or correcting a delivery leaves 14 days in which to count",
+      rules.time_to_count_is_left(before, after, time.date(tx.now)),
+    )
+    proved require time_is_left
+
+    windows_follow_batch = tx.keeps_rule(
+      "a delivery's counting days follow from its batch's and its own dates",
+      rules.windows_follow_the_batch(before, after, time.date(tx.now)),
+    )
+    proved require windows_follow_batch
+
     counted_is_fixed = tx.keeps_rule(
       "a counted delivery isn't corrected or removed",
       rules.counted_seeds_are_fixed(before, after),

@@ -3,11 +3,15 @@
 import system { FakeDisk, FakeEnv }
 import time
 import server/password_reset
+import ../share/counting { Window }
 import ../share/guarantee { Award, Seeds }
+import ./deliveries { day }
 import ./delivery { Verdict }
 import ./people
 
 const batch = Batch { code: "B1", variety: "Deli × AVROS", guarantee: 90 }
+
+const dated_batch = Batch { ..batch, counting_days: CountingDays { first: 28, last: 84 } }
 
 const east = DeliveryId { batch: "b1", nursery: "east" }
 
@@ -37,7 +41,7 @@ fn sample_state(delivery: Delivery, other_reports: Int) -> State {
   }
 
   if delivery.verdict is not none { sample.save_evidence(east, []) }
-  sample.batches.insert("b1", batch)
+  sample.batches.insert("b1", if delivery.window is none { batch } else { dated_batch })
   sample
 }
 
@@ -67,11 +71,12 @@ fn broken_rule(
   user_id: Str,
   start: Delivery = sent,
   other_reports: Int = 2,
+  at: Moment = Moment.epoch(),
   make_edit: fn(edit State),
 ) -> Text {
   before = sample_state(start, other_reports)
   role = Role.from_name(user_id) else :buyer
-  var after = copy before, tx = saved_state.fake_tx(user_id, Moment.epoch(), role.rank())
+  var after = copy before, tx = saved_state.fake_tx(user_id, at, role.rank())
   make_edit(edit after)
   saved_state.run_rules(before, after, edit tx)
   if tx.broken_rule is some(rule) { "{rule.text()}" } else { "" }
@@ -123,8 +128,7 @@ test "a guarantee doesn't change while its batch has deliveries" {
 }
 
 test "counting days don't change while their batch has deliveries" {
-  dated = Batch { ..batch, counting_days: CountingDays { first: 28, last: 84 } }
-  expect broken_rule("manager", db => db.batches.put("b1", dated))
+  expect broken_rule("manager", db => db.batches.put("b1", dated_batch))
     == "counting days don't change while their batch has deliveries"
 }
 
@@ -301,6 +305,60 @@ test "staff send the replacements that were granted, once" {
   expect broken_rule("clerk", owed, db => record(edit db, "clerk", :replaced, replaced)) == ""
   expect broken_rule("ann", owed, db => force(edit db, east, replaced)) == rule
   expect broken_rule("manager", replaced, db => force(edit db, east, owed)) == rule
+}
+
+// ## Counting days
+
+fn window(first_day: Str, last_day: Str) -> Window {
+  Window { first_day: day(first_day), last_day: day(last_day) }
+}
+
+// It was sent on 4 January, with counting days of 28 and 84.
+fn dated() -> Delivery {
+  Delivery { ..sent, window: window("2027-02-01", "2027-03-29") }
+}
+
+// Returns the rule that stops this user from taking a step with East's delivery on that day.
+fn broken_on(today: Str, user_id: Str, was: Delivery, step: Step, now: Delivery) -> Text {
+  at = day(today).start_of_day()
+  broken_rule(
+    user_id,
+    was,
+    at: at,
+    db => db.save_delivery(saved_state.fake_tx(user_id, at), east, now, step),
+  )
+}
+
+test "a count only changes on its delivery's counting days" {
+  rule = "a count only changes on its delivery's counting days"
+  (today, expected) =
+    each(("2027-01-31", rule), ("2027-02-01", ""), ("2027-03-29", ""), ("2027-03-30", rule))
+  (first, second) = (Delivery { ..dated(), seedlings: 800 }, Delivery { ..dated(), seedlings: 700 })
+  expect broken_on(today, "ann", dated(), :counted(800), first) == expected
+  expect broken_on(today, "ann", first, :counted(700), second) == expected
+  expect broken_on(today, "ann", first, :count_taken_back, dated()) == expected
+}
+
+const too_little_time = "recording or correcting a delivery leaves 14 days in which to count"
+const wrong_days = "a delivery's counting days follow from its batch's and its own dates"
+
+test "a correction gives a delivery the days that it calls for, and at least 14" {
+  (today, days, expected): (Str, Window?, Str) = each(
+    ("2027-01-10", window("2027-02-01", "2027-03-29"), ""),
+    ("2027-01-10", window("2027-02-01", "2027-02-14"), too_little_time),
+    ("2027-01-10", window("2027-02-02", "2027-03-29"), wrong_days),
+    ("2027-01-10", none, wrong_days),
+    ("2027-03-20", window("2027-02-01", "2027-04-03"), ""),
+    ("2027-03-20", window("2027-02-01", "2027-04-02"), too_little_time),
+    ("2027-03-20", window("2027-02-01", "2027-04-04"), wrong_days),
+  )
+  corrected = Delivery { ..sent, seeds: 900, window: days }
+  expect broken_on(today, "clerk", dated(), :corrected(900, sent.sent_on), corrected) == expected
+}
+
+test "no other step moves a delivery's counting days" {
+  moved = Delivery { ..counted, window: each(some(window("2027-02-01", "2027-04-30")), none) }
+  expect broken_on("2027-03-01", "ann", dated(), :counted(800), moved) == wrong_days
 }
 
 // ## Accounts
