@@ -25,7 +25,9 @@ pub fn days_after(day: time.Date, days: Int) -> time.Date {
   day.plus_days(days) else panic("the day is within a year or so of today, or of 2000")
 }
 
-fn later(one: time.Date, other: time.Date) -> time.Date { if one < other { other } else { one } }
+fn later(one: time.Date, other: time.Date) -> time.Date {
+  if one < other { other } else { one }
+}
 
 pub type Timing = early | open | over
 

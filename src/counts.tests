@@ -1,6 +1,6 @@
 import calls { Edit }
-import test_tabs { css }
-import server/scenarios
+import test_tabs { BrowserTab, css }
+import server/scenarios { wait }
 import ./account { signed_in }
 import ./claims
 import ./verdicts
@@ -110,8 +110,7 @@ test "a batch's combined share leaves out the seed that hasn't been counted" wit
 
 // ## Counting days
 
-test "a count is taken from the first minute of the first day through the last of the last"
-    with test_tabs {
+test "a count is taken from the first minute of the first day through the last of the last" {
   play(() => {
     a = dated_garden().supply("a")
     skip_to("2027-03-28", "23:59")
@@ -150,5 +149,59 @@ test "claiming, withdrawing, sending back and confirming have no time limit" {
     a.claims()
     Garden { ..garden, manager }.confirm(a.id)
     expect a.sees().verdict?.seeds == 250
+  })
+}
+
+fn badge(tab: BrowserTab) -> Text { tab.texts(css("main header .badge")).join(" ") }
+
+test "a delivery's page gives its days, and has a form only on those" with test_tabs {
+  play(() => {
+    garden = dated_garden()
+    (a, b) = (garden.supply("a"), garden.supply("b"))
+    for tab in [a.page(), open_delivery(garden.manager, a.id)] {
+      expect tab.is_visible("Counting from Mar 29, 2027 through May 24, 2027 (UTC)")
+    }
+
+    skip_to("2027-03-28", "23:59")
+    tab = a.page()
+    expect badge(tab) == "Too early to count" and tab.count(css("main form")) == 0
+    wait(1m)
+    expect badge(tab) == "Not counted yet"
+    tab.type("Seedlings that came up", "700")
+    tab.click("Report count")
+
+    skip_to("2027-05-24", "23:59")
+    (counted, uncounted) = (a.page(), b.page())
+    expect counted.is_visible("Correct the count") and uncounted.is_visible("Report count")
+    wait(1m)
+    expect counted.texts(css("main button")) == ["Claim replacements"]
+    expect badge(uncounted) == "Count missed" and uncounted.count(css("main form")) == 0
+
+    desk = open_delivery(signed_in("manager"), b.id)
+    expect desk.is_visible("The nursery missed its count") and desk.is_visible("Correct")
+    desk.visit("/batches/{garden.batch}")
+    expect desk.texts(css("tbody .badge")) == ["Below guarantee", "Count missed"]
+    desk.visit("/nurseries/{b.id.nursery}")
+    expect desk.texts(css("tbody .badge")) == ["Count missed"]
+  })
+}
+
+test "a delivery that's recorded or corrected late gets 14 days from then" {
+  play(() => {
+    a = dated_garden().supply("a", sent_on: "2026-11-01")
+    expect a.buyer().sees().status is :to_count
+    expect a.days() == "2026-11-29 to 2027-03-15"
+
+    skip_to("2027-03-10")
+    a.correct("2026-11-01", 1_000)
+    expect a.days() == "2026-11-29 to 2027-03-15"
+    a.correct("2026-11-01", 900)
+    expect a.days() == "2026-11-29 to 2027-03-24"
+
+    // What an earlier sent date gave isn't kept.
+    a.correct("2027-03-01", 900)
+    expect a.days() == "2027-03-29 to 2027-05-24"
+    a.correct("2027-02-01", 900)
+    expect a.days() == "2027-03-01 to 2027-04-26"
   })
 }

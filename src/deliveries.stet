@@ -1,7 +1,8 @@
 // The garden's record of which batch went to which nursery.
 import calls { Edit, Seen }
 import time
-import server/backend { Tx, User }
+import server/backend { Now, Tx, User }
+import ../share/counting { Timing }
 import ../share/guarantee { Guarantee, Seeds }
 import ./access
 import ./account
@@ -14,10 +15,11 @@ import ./state { State }
 pub data Sending { seeds: Seeds, sent_on: time.Date }
 
 pub data ShownEvent { at: Moment, user_id: Text, by: Text, step: Step, guarantee: Guarantee? }
-pub data DeliveryPage { delivery: ShownDelivery, history: List<ShownEvent> }
+pub data DeliveryPage { delivery: ShownDelivery, timing: Timing, history: List<ShownEvent> }
 
-export query one(user: User, db: State, id: DeliveryId) -> DeliveryPage {
-  delivery = shown.one(db, user, id)
+export query one(user: User, db: State, now: Now, id: DeliveryId) -> DeliveryPage {
+  today = time.date(now)
+  delivery = shown.one(db, user, id).as_of(today)
   history = access.history(db, user, id).map(event => {
     by = event.name else account.name_of(db, event.user_id)
     ShownEvent {
@@ -29,16 +31,17 @@ export query one(user: User, db: State, id: DeliveryId) -> DeliveryPage {
     }
   })
 
-  DeliveryPage { delivery, history }
+  DeliveryPage { timing: counting.timing(delivery.window, today), delivery, history }
 }
 
-export query of_batch(user: User, db: State, batch_id: Text) -> List<ShownDelivery> {
-  shown.several(db, user, db.ever_recorded_of_batch(access.staff_pass(user), batch_id))
+export query of_batch(user: User, db: State, now: Now, batch_id: Text) -> List<ShownDelivery> {
+  ids = db.ever_recorded_of_batch(access.staff_pass(user), batch_id)
+  shown.several(db, user, ids, time.date(now))
 }
 
-export query of_nursery(user: User, db: State, nursery_id: Text) -> List<ShownDelivery> {
+export query of_nursery(user: User, db: State, now: Now, nursery_id: Text) -> List<ShownDelivery> {
   access.check_staff(user)
-  shown.several(db, user, access.ever_recorded_to(db, user, nursery_id))
+  shown.several(db, user, access.ever_recorded_to(db, user, nursery_id), time.date(now))
 }
 
 export mutation record(

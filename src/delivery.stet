@@ -32,7 +32,7 @@ pub data Delivery {
   claimed_at: Moment? = none,
   verdict: Verdict? = none,
   replaced_at: Moment? = none,
-  revision: Int = 0,  // `State.save_delivery` sets this.
+  revision: Int = 0,       // `State.save_delivery` sets this.
   window: Window? = none,  // It's none if the batch has no counting days.
 }
   where (seedlings else 0) <= seeds,
@@ -89,7 +89,8 @@ pub fn Delivery.with_count(self, seedlings: Seedlings?, today: time.Date) -> Del
 
 fn check_open(window: Window, today: time.Date) {
   match counting.timing(window, today) {
-    :early => fail calls.invalid("It's too early to count. The first day is {in_words(window.first_day)}.")
+    :early =>
+      fail calls.invalid("It's too early to count. The first day is {in_words(window.first_day)}.")
     :over => fail calls.invalid("The last day to count was {in_words(window.last_day)}.")
     :open => {}
   }

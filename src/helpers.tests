@@ -1,14 +1,14 @@
 // The garden that most scenes start from.
-import calls { Seen }
-import time
+import calls { Edit, Seen }
 import test_tabs { BrowserTab, css }
+import time
 import server/scenarios { TestClient, checkpoint, move_clock, wait }
 import ../share/guarantee { Seedlings, Seeds }
 import ./account { signed_in }
 import ./batches { add_batch, add_dated_batch }
 import ./claims
 import ./counts
-import ./deliveries { send_seeds }
+import ./deliveries { Sending, day, send_seeds }
 import ./delivery { DeliveryId }
 import ./nurseries { add_nursery }
 import ./people { invited }
@@ -96,8 +96,24 @@ pub fn Grower.buyer(self) -> Buyer { Buyer { client: signed_in(@name), id: @id }
 
 pub fn Grower.page(self) -> BrowserTab { open_delivery(signed_in(@name), @id) }
 
+// As in "2027-03-29 to 2027-05-24".
+pub fn Grower.days(self) -> Text {
+  window = @buyer().sees().window else return "none"
+  "{window.first_day} to {window.last_day}"
+}
+
+pub fn Grower.correct(self, sent_on: Str, seeds: Seeds) {
+  seen = @buyer().sees()
+  was = Sending { seeds: seen.figures.seeds, sent_on: seen.sent_on }
+  change = Edit.of(was, Sending { seeds, sent_on: day(sent_on) })
+  _ = signed_in("manager").send(Server.deliveries.correct(@id, change))
+}
+
 // Moves the clock to a time in UTC, and gives the server's jobs a moment.
-pub fn skip_to(day: Str, at: Str = "12:00") {
-  move_clock((time.parse("{day}T{at}:00Z") else panic("that isn't a time")) - Moment.from_ms(checkpoint().at))
+pub fn skip_to(date: Str, at: Str = "12:00") {
+  move_clock(
+    (time.parse("{date}T{at}:00Z") else panic("that isn't a time"))
+      - Moment.from_ms(checkpoint().at)
+  )
   wait(5s)
 }

@@ -1,5 +1,6 @@
 // What each person sees first.
-import server/backend { User }
+import time
+import server/backend { Now, User }
 import ../share/guarantee { reports_needed }
 import ./access
 import ./shown
@@ -17,8 +18,11 @@ pub data Overview {
 
 pub type Home = garden(Overview) | nursery(List<ShownDelivery>)
 
-export query get(user: User, db: State) -> Home {
-  if access.own_deliveries(db, user) is some(ids) { return :nursery(shown.several(db, user, ids)) }
+export query get(user: User, db: State, now: Now) -> Home {
+  today = time.date(now)
+  if access.own_deliveries(db, user) is some(ids) {
+    return :nursery(shown.several(db, user, ids, today))
+  }
 
   pass = access.staff_pass(user)
   unsettled = shown.in_order(db, user, db.unsettled_deliveries(pass))

@@ -5,7 +5,8 @@
 // in which other nurseries there are, and in their names, seeds, counts, claims, notes and
 // verdicts.
 import calls { Edit, Seen }
-import server/backend { Tx, User }
+import time
+import server/backend { Now, Tx, User }
 import ../share/guarantee { Seedlings }
 import ./access
 import ./account
@@ -116,24 +117,30 @@ pub type Query =
   | claims
   | review(id: DeliveryId)
 
-pub fn no_query_tells(a: State, b: State, user: User, own: Text, asked: Query) -> ProofOnly<Bool>
-    fails nothing {
+pub fn no_query_tells(
+  a: State,
+  b: State,
+  user: User,
+  own: Text,
+  now: Now,
+  asked: Query,
+) -> ProofOnly<Bool> fails nothing {
   proved require look_alike(a, b, user, own)
   claim result
 
   match asked {
     :me => same_reply(a, b, db => account.me(user, db))
     :home => {
-      proof same_home(a, b, user, own)
-      same_reply(a, b, db => home_of(db, user, own))
+      proof same_home(a, b, user, own, now)
+      same_reply(a, b, db => home_of(db, user, own, now))
     }
     :delivery(id) => {
       proof same_delivery(a, b, user, own, id)
       proof if id.nursery == own { same_history(a, b, user, own, id) }
-      same_reply(a, b, db => deliveries.one(user, db, id))
+      same_reply(a, b, db => deliveries.one(user, db, now, id))
     }
-    :deliveries_of_batch(id) => same_reply(a, b, db => deliveries.of_batch(user, db, id))
-    :deliveries_of_nursery(id) => same_reply(a, b, db => deliveries.of_nursery(user, db, id))
+    :deliveries_of_batch(id) => same_reply(a, b, db => deliveries.of_batch(user, db, now, id))
+    :deliveries_of_nursery(id) => same_reply(a, b, db => deliveries.of_nursery(user, db, now, id))
     :batch(id) => same_reply(a, b, db => batches.one(user, db, id))
     :batches => same_reply(a, b, db => batches.list(user, db))
     :nursery(id) => same_reply(a, b, db => nurseries.one(user, db, id))
@@ -149,22 +156,22 @@ fn same_reply<T, E>(a: State, b: State, ask: fn(State) -> T fails E) -> ProofOnl
 }
 
 // A buyer's home is never refused, so there are only replies to compare.
-fn home_of(db: State, user: User, own: Text) -> home.Home {
+fn home_of(db: State, user: User, own: Text, now: Now) -> home.Home {
   proved require is_buyer(db, user, own)
-  claim succeeds and identical(result, home.get(user, db))
+  claim succeeds and identical(result, home.get(user, db, now))
 
-  home.get(user, db)
+  home.get(user, db, now)
 }
 
 // A server that refused every query would tell nothing either.
-pub fn a_buyer_sees_their_deliveries(db: State, user: User, own: Text, batch: Text) {
+pub fn a_buyer_sees_their_deliveries(db: State, user: User, own: Text, now: Now, batch: Text) {
   proved require is_buyer(db, user, own)
   proved require db.deliveries().row((batch, own)) is not none
     or db.history().row((batch, own, 0)) is not none
   claim succeeds
 
-  _ = home_of(db, user, own)
-  _ = deliveries.one(user, db, DeliveryId { batch, nursery: own })
+  _ = home_of(db, user, own, now)
+  _ = deliveries.one(user, db, now, DeliveryId { batch, nursery: own })
 }
 
 // ## Mutations
@@ -261,12 +268,14 @@ proof fn same_delivery(a: State, b: State, user: User, own: Text, id: DeliveryId
   if id.nursery == own { same_history(a, b, user, own, id) }
 }
 
-proof fn same_home(a: State, b: State, user: User, own: Text) {
+proof fn same_home(a: State, b: State, user: User, own: Text, now: Now) {
   require look_alike(a, b, user, own)
-  claim if home.get(user, a) returns x and home.get(user, b) returns y { identical(x, y) }
+  claim if home.get(user, a, now) returns x and home.get(user, b, now) returns y { identical(x, y) }
 
   same_list(a, b, user, own)
-  if access.ever_recorded_to(a, user, own) returns ids { same_several(a, b, user, own, ids) }
+  if access.ever_recorded_to(a, user, own) returns ids {
+    same_several(a, b, user, own, ids, time.date(now))
+  }
 }
 
 proof fn same_list(a: State, b: State, user: User, own: Text) {
@@ -284,9 +293,17 @@ proof fn same_list(a: State, b: State, user: User, own: Text) {
   }
 }
 
-proof fn same_several(a: State, b: State, user: User, own: Text, ids: [DeliveryId]) {
+proof fn same_several(
+  a: State,
+  b: State,
+  user: User,
+  own: Text,
+  ids: [DeliveryId],
+  today: time.Date,
+) {
   require look_alike(a, b, user, own)
-  claim if shown.several(a, user, ids) returns x and shown.several(b, user, ids) returns y {
+  claim if shown.several(a, user, ids, today) returns x
+      and shown.several(b, user, ids, today) returns y {
     identical(x, y)
   }
 

@@ -239,7 +239,9 @@ pub fn guarantee_is_kept(before: State, after: State) -> Bool {
 
 pub fn counting_days_are_kept(before: State, after: State) -> Bool {
   after.batches.all_changes(before.batches, (id, was, now) => {
-    was is none or was?.counting_days == now?.counting_days or before.deliveries().count_under(id) == 0
+    was is none
+      or was?.counting_days == now?.counting_days
+      or before.deliveries().count_under(id) == 0
   })
 }
 

@@ -1,6 +1,7 @@
 // Deliveries as the page is sent them.
 import time
 import server/backend { User }
+import ../share/counting { Window }
 import ../share/guarantee { Award, Guarantee, Seedlings, Seeds, reports_needed }
 import ./access
 import ./comparison { Report }
@@ -22,7 +23,9 @@ pub data Figures {
 }
 
 pub type Status =
+  | too_early  // It has no count, and its first day hasn't come.
   | to_count
+  | missed  // It has no count, and its last day has passed.
   | met
   | short    // It's below the guarantee, and has no claim.
   | waiting  // It has a claim, and too few other nurseries have reported.
@@ -39,6 +42,7 @@ pub data ShownDelivery {
   variety: Text,
   nursery_name: Text,
   sent_on: time.Date,
+  window: Window?,
   shortfall: Seedlings,
   status: Status,
   verdict: ShownVerdict?,
@@ -75,7 +79,7 @@ pub fn changed_reports(db: State, user: User, id: DeliveryId) -> List<Report> {
   })
 }
 
-// Fails unless the user may see it.
+// Fails unless the user may see it. One with no count is `to_count` until it goes through `as_of`.
 pub fn one(db: State, user: User, id: DeliveryId) -> ShownDelivery {
   removed = access.removed_delivery(db, user, id)
   saved = removed else access.delivery(db, user, id)
@@ -86,6 +90,7 @@ pub fn one(db: State, user: User, id: DeliveryId) -> ShownDelivery {
     variety: batch.variety,
     nursery_name: access.nursery(db, user, id.nursery).name,
     sent_on: saved.sent_on,
+    window: saved.window,
     shortfall: saved.shortfall(),
     status: if removed is none { status(db, id, saved) } else { :removed },
     verdict: saved.verdict.map(it => ShownVerdict {
@@ -96,6 +101,19 @@ pub fn one(db: State, user: User, id: DeliveryId) -> ShownDelivery {
     }),
     has_changed_reports: not changed_reports(db, user, id).is_empty(),
   }
+}
+
+// This is a step of its own so that a list of claims, which all have counts, needn't take the time.
+// A query that does is run again every two seconds, for as long as it's on a screen.
+pub fn ShownDelivery.as_of(take self, today: time.Date) -> ShownDelivery {
+  if @status is not :to_count { return self }
+  status: Status = match counting.timing(@window, today) {
+    :early => :too_early
+    :open => :to_count
+    :over => :missed
+  }
+
+  ShownDelivery { ..self, status }
 }
 
 pub fn in_order(db: State, user: User, ids: [DeliveryId]) -> List<ShownDelivery> {
@@ -111,8 +129,8 @@ pub spec fn is_shown_as(db: State, user: User, id: DeliveryId, shown: ShownDeliv
 }
 
 // The one that was sent last comes first.
-pub fn several(db: State, user: User, ids: [DeliveryId]) -> List<ShownDelivery> {
-  in_order(db, user, ids).sorted_by(it => -it.sent_on.day_number())
+pub fn several(db: State, user: User, ids: [DeliveryId], today: time.Date) -> List<ShownDelivery> {
+  in_order(db, user, ids).map(it => it.as_of(today)).sorted_by(it => -it.sent_on.day_number())
 }
 
 // Several deliveries, added up. `reports` and `counted_seeds` are of those that have a count.

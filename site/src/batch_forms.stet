@@ -54,7 +54,12 @@ view BatchFields(edit draft: Draft<BatchDetails>, is_sent: Bool) {
     required
     hint="The share of seeds that should come up. It's fixed while the batch has deliveries."
   />
-  <Field label="First day to count" value={edit @draft.first_day} inputmode="numeric" readonly={is_sent}/>
+  <Field
+    label="First day to count"
+    value={edit @draft.first_day}
+    inputmode="numeric"
+    readonly={is_sent}
+  />
   <Field
     label="Last day to count"
     value={edit @draft.last_day}

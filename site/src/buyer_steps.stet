@@ -8,7 +8,7 @@ import ./count_form { CountCorrection, CountForm }
 import ./verdict { VerdictNotice }
 import ./wording { reason_text, seed_count, seedling_count }
 
-pub view BuyerSteps(delivery: ShownDelivery, last_step: Step?) {
+pub view BuyerSteps(delivery: ShownDelivery, can_count: Bool, last_step: Step?) {
   if last_step is some(:sent_back(reason)) {
     <p class="alert warning">
       "The garden sent your claim back. {reason_text(reason)} You can claim again."
@@ -16,6 +16,14 @@ pub view BuyerSteps(delivery: ShownDelivery, last_step: Step?) {
   }
   <section class="card stack next-step">
     match delivery.status {
+      :too_early => {
+        <h2>"It's too early to count"</h2>
+        <p>"The seed needs time to come up. We'll email you when counting opens."</p>
+      }
+      :missed => {
+        <h2>"The last day to count has passed"</h2>
+        <p>"If you still want to report on this delivery, ask the garden for more time."</p>
+      }
       :to_count => {
         <h2>"How many seedlings came up?"</h2>
         <p>
@@ -28,11 +36,11 @@ pub view BuyerSteps(delivery: ShownDelivery, last_step: Step?) {
       :met => {
         <h2>"This delivery met the guarantee"</h2>
         <p>"Thank you for reporting. There's nothing more to do."</p>
-        <CountCorrection figures={delivery.figures}/>
+        <CountCorrection figures={delivery.figures} can_count={can_count}/>
       }
       :short => {
         <ClaimForm delivery={delivery}/>
-        <CountCorrection figures={delivery.figures}/>
+        <CountCorrection figures={delivery.figures} can_count={can_count}/>
       }
       :waiting | :ready => <OpenClaim delivery={delivery}/>
       :owed | :replaced => <VerdictNotice delivery={delivery}/>

@@ -46,10 +46,16 @@ fn preview(figures: Figures, typed: Seedlings?) -> Text {
   }
 }
 
-pub view CountCorrection(figures: Figures) {
+pub view CountCorrection(figures: Figures, can_count: Bool) {
   live decision = calls.deciding_on(figures)
   var is_correcting = false
 
+  if not can_count {
+    <p class="muted count-correction">
+      "Counting has closed. To change this count, ask the garden for more time."
+    </p>
+    return
+  }
   <div class="row count-correction">
     <button on.click={@is_correcting = true}>"Correct the count"</button>
     <button class="ghost" on.click={await Server.counts.take_back(@decision.seen)}>

@@ -23,7 +23,11 @@ view DeliveryScreen(batch: Text, nursery: Text) at "/deliveries/{batch}/{nursery
   <div class="columns">
     <div class="wide stack">
       if @me.role is :buyer {
-        <BuyerSteps delivery={@delivery} last_step={@page.history.last()?.step}/>
+        <BuyerSteps
+          delivery={@delivery}
+          can_count={@page.timing is :open}
+          last_step={@page.history.last()?.step}
+        />
       } else {
         <GardenSteps delivery={@delivery} is_manager={@me.role is :manager}/>
       }
@@ -51,6 +55,11 @@ view Heading(delivery: ShownDelivery, has_links: Bool) {
         }
       </h1>
       <p>"{delivery.variety} · sent {locale.date(delivery.sent_on)}"</p>
+      if delivery.window is some(window) {
+        <p class="counting-days">
+          "Counting from {locale.date(window.first_day)} through {locale.date(window.last_day)} (UTC)"
+        </p>
+      }
     </hgroup>
     <StatusBadge status={delivery.status}/>
   </header>

@@ -12,7 +12,7 @@ import ./verdict { VerdictNotice }
 pub view GardenSteps(delivery: ShownDelivery, is_manager: Bool) {
   <section class="card stack next-step">
     match delivery.status {
-      :to_count => <AwaitingCount delivery={delivery}/>
+      :too_early | :to_count | :missed => <AwaitingCount delivery={delivery}/>
       :met => {
         <h2>"This delivery met the guarantee"</h2>
         <p>"Its count is part of the comparison for any claim on this batch."</p>
@@ -37,7 +37,13 @@ view AwaitingCount(delivery: ShownDelivery) {
   live decision = calls.deciding_on(delivery.figures)
   var is_correcting = false
 
-  <h2>"Waiting for the nursery's count"</h2>
+  <h2>
+    match delivery.status {
+      :too_early => "Counting hasn't opened yet"
+      :missed => "The nursery missed its count"
+      else => "Waiting for the nursery's count"
+    }
+  </h2>
   <p>"Until they report it, you can correct this delivery or remove it."</p>
   <div class="row">
     <button on.click={@is_correcting = true}>"Correct"</button>
