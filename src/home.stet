@@ -7,13 +7,14 @@ import ./shown
 import ./shown { ShownDelivery }
 import ./state { State }
 
-// The garden's unfinished work. In each list, what has waited longest is first.
+// The garden's unfinished work. In each list of claims, what has waited longest is first.
 pub data Overview {
   ready: List<ShownDelivery>,
   waiting: List<ShownDelivery>,
   owed: List<ShownDelivery>,
-  uncounted: List<ShownDelivery>,
-  stuck_batches: List<Text>,  // Their claims would wait even if every nursery had counted.
+  uncounted: List<ShownDelivery>,  // These can still be counted. The soonest last day is first.
+  missed: List<ShownDelivery>,     // Only those of a batch that has a claim waiting.
+  stuck_batches: List<Text>,       // Their claims would wait even if every nursery had counted.
 }
 
 pub type Home = garden(Overview) | nursery(List<ShownDelivery>)
@@ -28,11 +29,13 @@ export query get(user: User, db: State, now: Now) -> Home {
   unsettled = shown.in_order(db, user, db.unsettled_deliveries(pass))
   waiting = unsettled.filter(it => it.status is :waiting)
   batch_ids = waiting.map(it => it.figures.id.batch)
+  awaited = Set.of(batch_ids).keys().flat_map(id => db.deliveries_of_batch(pass, id))
   :garden(Overview {
     ready: unsettled.filter(it => it.status is :ready),
     waiting,
     owed: unsettled.filter(it => it.status is :owed),
-    uncounted: shown.in_order(db, user, db.uncounted_deliveries(pass)),
+    uncounted: shown.in_order(db, user, db.counts_to_come(pass, today)).map(it => it.as_of(today)),
+    missed: shown.several(db, user, awaited, today).filter(it => it.status is :missed),
     stuck_batches: batch_ids.filter(id => db.delivery_count(pass, id) <= reports_needed),
   })
 }

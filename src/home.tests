@@ -1,9 +1,9 @@
-import test_tabs { css }
+import test_tabs { BrowserTab, css }
 import server/scenarios { wait }
 import ./account { joined, signed_in }
-import ./batches { add_batch }
+import ./batches { add_batch, add_dated_batch }
 import ./deliveries { send_seeds }
-import ./helpers { Buyer, Garden, garden_with_claim }
+import ./helpers { Buyer, Garden, Grower, dated_garden, garden_with_claim, skip_to }
 import ./main { play }
 import ./verdicts
 
@@ -140,5 +140,94 @@ test "a long list of deliveries can be searched" with test_tabs {
     tab.type(css("input[type=search]"), "dp-27")
     wait(1s)
     expect tab.texts(css("tbody a")) == ["DP-27"]
+  })
+}
+
+// ## Counting days
+
+fn rows(tab: BrowserTab) -> List<Text> {
+  tab.texts(css("tbody td")).chunks(tab.count(css("thead th"))).map(row => row.join(" | "))
+}
+
+test "the counts to come are in the order of their last days, until they're missed" with test_tabs {
+  play(() => {
+    garden = dated_garden()
+    undated = Garden { ..garden, batch: add_batch(garden.manager, "Old") }.supply("a", "2026-10-01")
+    _ = garden.supply("b", sent_on: "2027-02-01")
+    _ = Garden { ..garden, batch: add_dated_batch(garden.manager, "Quick", 10, 30) }.supply("c")
+    all: List<Text> = [
+      "c's nursery | Quick | Mar 1, 2027 | Mar 31, 2027 | 1,000",
+      "b's nursery | SG-1 | Feb 1, 2027 | Apr 26, 2027 | 1,000",
+      "a's nursery | Old | Oct 1, 2026 | – | 1,000",
+    ]
+    expect rows(garden.manager.open_tab("/")) == all
+
+    skip_to("2027-03-31", "23:59")
+    tab = signed_in("manager").open_tab("/")
+    expect rows(tab) == all and tab.texts(css(".stats dd"))[3] == "3"
+    wait(1m)
+    expect rows(tab) == all[1..] and tab.texts(css(".stats dd"))[3] == "2"
+
+    skip_to("2028-03-01")
+    expect rows(signed_in("manager").open_tab("/")) == ["a's nursery | Old | Oct 1, 2026 | 1,000"]
+    expect undated.page().is_visible("Not counted yet")
+    undated.buyer().reports(900)
+  })
+}
+
+test "the overview names those who missed their count apart from those who can still report"
+    with test_tabs {
+  play(() => {
+    garden = dated_garden()
+    (a, b) = (garden.supply("a"), garden.supply("b", sent_on: "2027-02-01"))
+    _ = garden.supply("c")
+    _ = send_seeds(garden.manager, add_dated_batch(garden.manager, "SG-2", 0, 14), a.id.nursery, 50)
+    skip_to("2027-04-01")
+    a.buyer().reports(600)
+    a.buyer().claims()
+    for (today, said) in [
+      ("2027-04-26", "No count from b's nursery, c's nursery"),
+      ("2027-04-27", "No count from c's nursery|Count missed by b's nursery"),
+      ("2027-05-25", "Count missed by c's nursery, b's nursery"),
+    ] {
+      skip_to(today)
+      expect signed_in("manager").open_tab("/").texts(css("#waiting small")).join("|") == said
+    }
+
+    signed_in("manager").send(Server.deliveries.remove(b.buyer().seen()))
+    expect signed_in("manager").open_tab("/").texts(css("#waiting small"))
+      == ["Sent to too few nurseries to compare", "Count missed by c's nursery"]
+  })
+}
+
+test "a buyer's list has the last day of each uncounted delivery" with test_tabs {
+  play(() => {
+    garden = dated_garden()
+    a = garden.supply("a")
+    expect a.buyer().client.open_tab("/").is_visible("There's nothing to count today.")
+    ids = [("SG-2", "2027-02-02"), ("SG-3", "2027-02-01"), ("SG-4", "2026-11-01")].map(
+      ((code, sent_on)) => {
+        send_seeds(
+          garden.manager,
+          add_dated_batch(garden.manager, code),
+          a.id.nursery,
+          1_000,
+          sent_on,
+        )
+      }
+    )
+
+    Grower { ..a, id: ids[1] }.buyer().reports(900)
+    skip_to("2027-03-16")
+    tab = a.buyer().client.open_tab("/")
+    expect rows(tab) == [
+      "SG-1 | Mar 1, 2027 | May 24, 2027 | 1,000 | – | – | Too early to count",
+      "SG-2 | Feb 2, 2027 | Apr 27, 2027 | 1,000 | – | – | Not counted yet",
+      "SG-3 | Feb 1, 2027 | – | 1,000 | 90.0% | – | Guarantee met",
+      "SG-4 | Nov 1, 2026 | Mar 15, 2027 | 1,000 | – | – | Count missed",
+    ]
+    expect tab.texts(css(".stats dd"))[2] == "1"
+    expect tab.texts(css("#to-count b, #to-count small"))
+      == ["SG-2", "1,000 seeds, sent Feb 2, 2027", "Count by Apr 27, 2027"]
   })
 }

@@ -62,17 +62,25 @@ pub NurseryIndexes is store.Indexes<Text, Private<Nursery>> {
 pub type DeliveryIndexes {
   pub nursery: store.Index<Text>,
   counted_batch: store.Index<Text>,
-  uncounted: store.Index<time.Date>,  // by when it was sent
+  uncounted: store.Index<(time.Date, time.Date)>,  // by its last day, and then when it was sent
   claimed: store.Index<Moment>,
   unsettled: store.Index<Moment>,  // It has been claimed for, and no replacements have been sent.
 }
 
+const start_of_time = time.Date { year: 0, month: 1, day: 1 }
+const end_of_time = time.Date { year: 9999, month: 12, day: 31 }
+
 pub DeliveryIndexes is store.Indexes<DeliveryKey, Private<Delivery>> {
   fn add_keys(edit self, key: DeliveryKey, stored: Private<Delivery>) {
     @nursery.add(stored.owner)
-    Delivery { sent_on, seedlings, claimed_at, replaced_at, .. } =
+    Delivery { sent_on, window, seedlings, claimed_at, replaced_at, .. } =
       copy stored.read_for_index(@nursery)
-    if seedlings is none { @uncounted.add(sent_on) } else { @counted_batch.add(key.0) }
+    if seedlings is none {
+      @uncounted.add((window?.last_day else end_of_time, sent_on))
+    } else {
+      @counted_batch.add(key.0)
+    }
+
     at = claimed_at else return
     @claimed.add(at)
     if replaced_at is none { @unsettled.add(at) }
@@ -347,9 +355,13 @@ pub fn State.unsettled_deliveries(self, _: StaffPass) -> List<DeliveryId> {
   @deliveries.all_by(it => it.unsettled).keys().map(key => DeliveryId(key))
 }
 
-// The one that was sent first comes first.
-pub fn State.uncounted_deliveries(self, _: StaffPass) -> List<DeliveryId> {
-  @deliveries.all_by(it => it.uncounted).keys().map(key => DeliveryId(key))
+// Those that are uncounted and not missed. The soonest last day is first, and the undated are last.
+pub fn State.counts_to_come(self, _: StaffPass, today: time.Date) -> List<DeliveryId> {
+  @deliveries
+    .all_by(it => it.uncounted)
+    .from((today, start_of_time))
+    .keys()
+    .map(key => DeliveryId(key))
 }
 
 // main.stet says who may call this and `report_count`.

@@ -24,12 +24,19 @@ pub view BuyerHome(nursery: Str, deliveries: List<ShownDelivery>) {
     <WorkList
       id="to-count"
       title="Report a count"
-      empty="You've counted every delivery."
+      empty={
+        if deliveries.any(it => it.status is :too_early | :missed) {
+          "There's nothing to count today."
+        } else {
+          "You've counted every delivery."
+        }
+      }
       deliveries={@to_count}
     >
       view summary(it) {
         <b>{it.batch_code}</b>
         <small>"{seed_count(it.figures.seeds)}, sent {locale.date(it.sent_on)}"</small>
+        if it.window is some(window) { <small>"Count by {locale.date(window.last_day)}"</small> }
       }
     </WorkList>
     <WorkList
@@ -48,7 +55,7 @@ pub view BuyerHome(nursery: Str, deliveries: List<ShownDelivery>) {
     <h2>"Your deliveries"</h2>
     <DeliveryTable
       deliveries={deliveries}
-      listing={:of_nursery}
+      listing={:own}
       empty="The garden hasn't recorded a delivery to you yet."
     />
   </section>

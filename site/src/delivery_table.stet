@@ -9,13 +9,14 @@ import ./status { ChangedReportsBadge, StatusBadge, status_label }
 import ./wording { per_mille, percent }
 
 // What the table lists, which decides its columns.
-pub type Listing = of_batch | of_nursery | claims | uncounted
+pub type Listing = of_batch | of_nursery | own | claims | uncounted
 
 data DeliveryRow {
   id: DeliveryId,
   batch: Text,
   nursery: Text,
   sent_on: time.Date,
+  last_day: time.Date?,
   seeds: Int,
   came_up: Int?,
   shortfall: Int,
@@ -33,6 +34,7 @@ fn DeliveryRow.new(delivery: ShownDelivery) -> DeliveryRow {
     batch: delivery.batch_code,
     nursery: delivery.nursery_name,
     sent_on: delivery.sent_on,
+    last_day: if figures.seedlings is none { delivery.window?.last_day } else { none },
     seeds: figures.seeds,
     came_up: per_mille(figures.seedlings, figures.seeds),
     shortfall: delivery.shortfall,
@@ -44,28 +46,27 @@ fn DeliveryRow.new(delivery: ShownDelivery) -> DeliveryRow {
 
 pub fn address_of(id: DeliveryId) -> Href { "/deliveries/{id.batch}/{id.nursery}" }
 
-fn columns_for(listing: Listing) -> List<Column> {
+fn columns_for(listing: Listing, has_last_days: Bool) -> List<Column> {
   (batch, nursery) = (column("batch", "Batch"), column("nursery", "Nursery"))
   (sent, seeds) = (column("sent_on", "Sent"), column("seeds", "Seeds"))
   came_up = column("came_up", "Came up", searchable: false)
   granted = column("granted", "Granted")
   options = Status.all.map(it => FilterOption { value: it.name, label: status_label(it) })
   status = column("status", "Status", options: options, cell_class: "card-top", searchable: false)
+  dates: List<Column> = if has_last_days { [sent, column("last_day", "Last day")] } else { [sent] }
   match listing {
     :of_batch => [nursery, sent, seeds, came_up, granted, status]
     :of_nursery => [batch, sent, seeds, came_up, granted, status]
+    :own => [batch] + dates + [seeds, came_up, granted, status]
     :claims => [nursery, batch, came_up, column("shortfall", "Shortfall"), granted, status]
-    :uncounted => [nursery, batch, sent, seeds]
+    :uncounted => [nursery, batch] + dates + [seeds]
   }
 }
 
 pub view DeliveryTable(deliveries: List<ShownDelivery>, listing: Listing, empty: Str) {
-  live columns = columns_for(listing)
-  live table = data_table.table(
-    deliveries.map(it => DeliveryRow(it)),
-    row => "{row.id.batch}/{row.id.nursery}",
-    @columns,
-  )
+  live rows = deliveries.map(it => DeliveryRow(it))
+  live columns = columns_for(listing, @rows.any(it => it.last_day is not none))
+  live table = data_table.table(@rows, row => "{row.id.batch}/{row.id.nursery}", @columns)
 
   // A few rows need no search or pages, unless a search is already hiding some.
   live has_controls = deliveries.size > 10 or @table.total != deliveries.size
@@ -95,6 +96,7 @@ fn cell_text(row: DeliveryRow, field: Str) -> Text {
     "batch" => row.batch
     "nursery" => row.nursery
     "sent_on" => locale.date(row.sent_on)
+    "last_day" => row.last_day.map(day => locale.date(day)) else "–"
     "seeds" => row.seeds.with_commas()
     "came_up" => percent(row.came_up)
     "shortfall" => row.shortfall.with_commas()

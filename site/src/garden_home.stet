@@ -27,7 +27,9 @@ pub view GardenHome(overview: Overview) {
       view summary(it) {
         <Summary
           delivery={it}
-          detail="{share(it.figures.seedlings, it.figures.seeds)} came up, {it.shortfall.with_commas()} short"
+          details={[
+            "{share(it.figures.seedlings, it.figures.seeds)} came up, {it.shortfall.with_commas()} short",
+          ]}
         />
       }
     </WorkList>
@@ -38,7 +40,7 @@ pub view GardenHome(overview: Overview) {
       deliveries={overview.waiting}
     >
       view summary(it) {
-        <Summary delivery={it} detail={hold_up(it, overview)}/>
+        <Summary delivery={it} details={hold_ups(it, overview)}/>
       }
     </WorkList>
     <WorkList
@@ -48,7 +50,7 @@ pub view GardenHome(overview: Overview) {
       deliveries={overview.owed}
     >
       view summary(it) {
-        <Summary delivery={it} detail="{seed_count(it.verdict?.seeds else 0)} owed"/>
+        <Summary delivery={it} details={["{seed_count(it.verdict?.seeds else 0)} owed"]}/>
       }
     </WorkList>
   </div>
@@ -62,17 +64,28 @@ pub view GardenHome(overview: Overview) {
   </section>
 }
 
-view Summary(delivery: ShownDelivery, detail: Str) {
+view Summary(delivery: ShownDelivery, details: List<Text>) {
   <b>{delivery.nursery_name}</b>
   <span>"{delivery.batch_code} · {delivery.variety}"</span>
-  <small>{detail}</small>
+  for detail in details { <small>{detail}</small> }
   if delivery.has_changed_reports { <span><ChangedReportsBadge/></span> }
 }
 
-// Says whose count a waiting claim needs.
-fn hold_up(waiting: ShownDelivery, overview: Overview) -> Text {
+// Says whose count a waiting claim needs, and who would first need more time.
+fn hold_ups(waiting: ShownDelivery, overview: Overview) -> List<Text> {
   batch_id = waiting.figures.id.batch
-  if overview.stuck_batches.has(batch_id) { return "Sent to too few nurseries to compare" }
-  late = overview.uncounted.filter(it => it.figures.id.batch == batch_id)
-  "No count from {late.map(it => it.nursery_name).join(", ")}"
+  (late, missed) = (names_in(overview.uncounted, batch_id), names_in(overview.missed, batch_id))
+  var lines = List<Text>()
+  if overview.stuck_batches.has(batch_id) {
+    lines.push("Sent to too few nurseries to compare")
+  } else if not late.is_empty() {
+    lines.push("No count from {late.join(", ")}")
+  }
+
+  if not missed.is_empty() { lines.push("Count missed by {missed.join(", ")}") }
+  lines
+}
+
+fn names_in(deliveries: [ShownDelivery], batch_id: Str) -> List<Text> {
+  deliveries.filter(it => it.figures.id.batch == batch_id).map(it => it.nursery_name)
 }
