@@ -108,6 +108,14 @@ pub fn delivery_for_manager(db: State, user: User, id: DeliveryId) -> Delivery {
   delivery(db, user, id)
 }
 
+pub fn delivery_to_extend(db: State, user: User, id: DeliveryId) -> Delivery {
+  if not roles.is_manager(user.role) {
+    fail calls.forbidden("Only the garden's manager can give more time.")
+  }
+
+  delivery(db, user, id)
+}
+
 // Returns none for the garden's staff, who have no nursery of their own.
 pub fn own_deliveries(db: State, user: User) -> List<DeliveryId>? {
   if roles.is_staff(user.role) { return none }

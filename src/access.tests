@@ -3,7 +3,7 @@ import server/access_test { Customer }
 import server/scenarios { TestClient, anonymous }
 import server/two_worlds
 import ./account { joined, signed_in }
-import ./batches { BatchDetails, add_batch }
+import ./batches { BatchDetails, add_batch, add_dated_batch }
 import ./claims
 import ./counts
 import ./deliveries { Sending, day, send_seeds }
@@ -28,7 +28,7 @@ test "each route keeps nurseries apart" {
 
 // List what a lower role may use after `except`, so that a route that's added later is refused too.
 const only_for_managers = """
-  /_calls/people/* /_calls/verdicts/* except /_calls/people/list
+  /_calls/deliveries/extend /_calls/people/* /_calls/verdicts/* except /_calls/people/list
   /_calls/people/withdraw /_calls/people/set_disabled /_calls/verdicts/claims
   /_calls/verdicts/review /_calls/verdicts/mark_replaced
   """
@@ -56,7 +56,7 @@ fn set_up_users(name: Str) -> Customer {
   }
 }
 
-// They have a claim that's ready to confirm, a delivery that's short and one to count.
+// They have a claim that's ready to confirm, a delivery that's short, and two to count.
 fn buyer_at_each_stage(garden: Garden, name: Str) -> Buyer {
   (manager, buyer) = (garden.manager, garden.sell(name))
   buyer.reports(600)
@@ -74,6 +74,9 @@ fn buyer_at_each_stage(garden: Garden, name: Str) -> Buyer {
     if code == "removed" { manager.send(Server.deliveries.remove(later.seen())) }
   }
 
+  dated_id =
+    send_seeds(manager, add_dated_batch(manager, "dated-{name}", 0, 14), buyer.id.nursery, 500)
+  manager.send(Server.deliveries.extend(Buyer { ..buyer, id: dated_id }.seen(), day("2027-03-20")))
   _ = add_batch(manager, "unsent-{name}")
   buyer
 }
@@ -329,6 +332,7 @@ fn guess_at(
     Server.counts.take_back(guess),
     Server.claims.make(guess, ""),
     Server.deliveries.remove(guess),
+    Server.deliveries.extend(guess, day("2027-04-01")),
     Server.verdicts.send_back(guess, :recount),
     Server.verdicts.confirm(Seen.of(proposal)),
   ] {

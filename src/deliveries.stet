@@ -68,7 +68,7 @@ export mutation record(
 
   Sending { seeds, sent_on } = sending
   check_day(sent_on, tx.now)
-  window = batch.counting_days.map(days => days.window(sent_on, time.date(tx.now)))
+  window = batch.counting_days.map(days => days.window(sent_on, time.date(tx.now), none))
   db.save_delivery(
     tx,
     id,
@@ -93,7 +93,8 @@ export mutation correct(
   Sending { seeds, sent_on } = sending
   check_day(sent_on, tx.now)
   batch = db.batches.get(id.batch) else panic("a batch is never removed")
-  window = batch.counting_days.map(days => days.window(sent_on, time.date(tx.now)))
+  window =
+    batch.counting_days.map(days => days.window(sent_on, time.date(tx.now), saved.extended_to))
   db.save_delivery(tx, id, Delivery { ..saved, seeds, sent_on, window }, :corrected(seeds, sent_on))
   sending
 }
@@ -105,6 +106,22 @@ export mutation remove(user: User, edit db: State, edit tx: Tx, seen: Seen<Figur
   seen.check_unchanged(shown.figures(id, saved))
   db.remove_delivery(tx, id)
   notices.tell_buyers(db, edit tx, id, :removed)
+}
+
+// Gives a delivery a later last day to count.
+export mutation extend(
+  user: User,
+  edit db: State,
+  edit tx: Tx,
+  seen: Seen<Figures>,
+  last_day: time.Date,
+) {
+  id = seen.value.id
+  saved = access.delivery_to_extend(db, user, id)
+  extended = saved.with_more_time(last_day, time.date(tx.now))
+  seen.check_unchanged(shown.figures(id, saved))
+  db.save_delivery(tx, id, extended, :extended(last_day))
+  notices.tell_buyers(db, edit tx, id, :extended)
 }
 
 fn check_day(day: time.Date, now: Moment) {

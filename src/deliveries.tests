@@ -1,12 +1,14 @@
+import tasks
 import test_tabs { css }
 import server/scenarios { TestClient, checkpoint, wait }
 import ./account { joined, signed_in }
 import ./batches { add_batch }
-import ./helpers { Garden, authors, open_delivery }
+import ./helpers { Garden, Grower, authors, dated_garden, open_delivery, skip_to }
 import ./main { play }
 import ./nurseries { add_nursery }
 import ./people { invited }
 import ./shown { Status }
+import ./verdicts
 
 with scenarios
 
@@ -266,5 +268,145 @@ test "a delivery isn't recorded or corrected to a day before 2000" with test_tab
     tab.click(submit)
     expect garden.manager.send(Server.deliveries.of_nursery(east)).map(it => it.sent_on)
       == [day("2000-01-01")]
+  })
+}
+
+// ## More time
+
+// On 26 May, A has claimed for 600, C has counted 950, and B has missed its count.
+pub fn garden_with_missed_count() -> (Garden, Grower, Grower, Grower) {
+  garden = dated_garden()
+  (a, b, c) = (garden.supply("a"), garden.supply("b"), garden.supply("c"))
+  skip_to("2027-04-01")
+  a.buyer().reports(600)
+  a.buyer().claims()
+  c.buyer().reports(950)
+  skip_to("2027-05-26")
+  (Garden { ..garden, manager: signed_in("manager") }, a, b, c)
+}
+
+test "a manager gives a missed count more time, and a clerk can't" with test_tabs {
+  play(() => {
+    (garden, a, b, c) = garden_with_missed_count()
+    expect a.buyer().sees().status is :waiting
+    expect garden.manager.open_tab("/").texts(css("#waiting small"))
+      == ["Count missed by b's nursery"]
+    expect not open_delivery(invited("di", :clerk).0, b.id).is_visible("Give more time")
+    for name in ["di", "b"] {
+      expect b.extend("2027-06-05", by: name) fails e and e.kind is :forbidden
+    }
+
+    (tab, since) = (open_delivery(garden.manager, b.id), checkpoint())
+    tab.click("Give more time")
+    for refused in ["2027-05-25", "2027-07-26"] {
+      tab.type("New last day", refused)
+      tab.click("Save")
+      expect tab.is_visible("Choose a day from 26 May 2027 to 25 July 2027.")
+      expect tab.attribute("New last day", "aria-invalid") == "true"
+    }
+
+    tab.type("New last day", "2027-06-05")
+    tab.click("Save")
+    expect tab.is_visible("Counting from Mar 29, 2027 through Jun 5, 2027 (UTC)")
+    page = b.page()
+    expect page.texts(css(".history p")).last() == "Gave more time to count, through Jun 5, 2027"
+    expect authors(page).last() == "Garden manager"
+    for refused in ["2027-06-04", "2027-06-05"] {
+      expect b.extend(refused) fails e
+        and e.message == "The last day is already 5 June 2027. Choose a later one."
+    }
+
+    wait(1m)
+    link: Text = "https://app.example/deliveries/{b.id.batch}/{b.id.nursery}"
+    expect since.outgoing_calls("MAIL").map(it => "{it.header("to")}: {it.body.lines().join("|")}")
+      == [
+        "b@example.com: You have more time to count, for batch SG-1.||The details are here:|{link}",
+      ]
+
+    skip_to("2027-06-05", "23:59")
+    b.buyer().reports(900)
+    expect open_delivery(signed_in("manager"), a.id)
+      .is_visible("Proposed: half replacement, 125 seeds")
+    for other in [a, c] { expect other.days() == "2027-03-29 to 2027-05-24" }
+  })
+}
+
+test "more time can reopen a count that a verdict rested on, but not the verdict's own"
+    with test_tabs {
+  play(() => {
+    (garden, a, b, c) = garden_with_missed_count()
+    b.extend("2027-06-05")
+    b.buyer().reports(900)
+    garden.confirm(a.id)
+    expect not open_delivery(garden.manager, a.id).is_visible("Give more time")
+    expect a.extend("2027-06-10") fails e and e.message.starts_with("This claim has been confirmed")
+
+    skip_to("2027-06-07")
+    c.extend("2027-06-10")
+    c.buyer().reports(700)
+    expect a.buyer().sees().verdict?.seeds == 125
+    expect open_delivery(garden.manager, a.id).is_visible("Reports changed since")
+  })
+}
+
+test "more time can end today, or 60 days from now" {
+  last_day = each("2027-05-26", "2027-07-25")
+  play(() => {
+    (_, _, b, _) = garden_with_missed_count()
+    b.extend(last_day)
+    expect b.days() == "2027-03-29 to {last_day}" and b.buyer().sees().status is :to_count
+  })
+}
+
+test "more time outlasts a correction, but not a removal" {
+  play(() => {
+    (garden, _, b, _) = garden_with_missed_count()
+    b.extend("2027-07-01")
+    b.correct("2027-02-01", 900)
+    expect b.days() == "2027-03-01 to 2027-07-01"
+
+    garden.manager.send(Server.deliveries.remove(b.buyer().seen()))
+    expect b.days() == "none"
+    expect b.extend("2027-07-02") fails e and e.kind is :not_found
+    _ = send_seeds(garden.manager, garden.batch, b.id.nursery, 1_000, "2027-03-01")
+    expect b.days() == "2027-03-29 to 2027-06-09"
+  })
+}
+
+test "a delivery with no counting days can't be given more time" with test_tabs {
+  play(() => {
+    garden = Garden()
+    a = garden.supply("a", sent_on: "2026-10-01")
+    expect a.extend("2027-03-10") fails e
+      and e.message.starts_with("This batch has no counting days")
+    expect not open_delivery(garden.manager, a.id).is_visible("Give more time")
+  })
+}
+
+test "a buyer who is given more time still sees why their claim was sent back" with test_tabs {
+  play(() => {
+    (garden, a, _, _) = garden_with_missed_count()
+    garden.manager.send(Server.verdicts.send_back(a.buyer().seen(), :recount))
+    expect not a.page().is_visible("Correct the count")
+    a.extend("2027-06-05")
+    tab = a.page()
+    expect tab.has_text(css(".alert"), "Please count again.")
+      and tab.is_visible("Correct the count")
+  })
+}
+
+test "of two managers who give more time at once, just one does" {
+  play(() => {
+    (garden, _, b, _) = garden_with_missed_count()
+    (managers, seen) = ([garden.manager, invited("mo", :manager).0], b.buyer().seen())
+    last_days = ["2027-06-05", "2027-06-10"]
+    simulate(only: [], () => {
+      statuses = tasks.map_index(2, i => {
+        managers[i].post_call(Server.deliveries.extend(seen, day(last_days[i]))).status()
+      })
+
+      expect statuses.count(status => status < 300) == 1
+      expect b.days() == "2027-03-29 to {last_days[if statuses[0] < 300 { 0 } else { 1 }]}"
+    })
   })
 }

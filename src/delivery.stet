@@ -4,7 +4,7 @@ import calls
 import json { Json }
 import time
 import zone
-import ../share/counting { Window }
+import ../share/counting { Window, days_after, max_days_ahead }
 import ../share/guarantee
 import ../share/guarantee { Award, Guarantee, Seedlings, Seeds, seeds_owed }
 
@@ -34,6 +34,8 @@ pub data Delivery {
   replaced_at: Moment? = none,
   revision: Int = 0,       // `State.save_delivery` sets this.
   window: Window? = none,  // It's none if the batch has no counting days.
+  // The last day that a manager gave it, which outlasts a correction.
+  extended_to: time.Date? = none,
 }
   where (seedlings else 0) <= seeds,
     replaced_at is none or verdict is not none,
@@ -94,6 +96,31 @@ fn check_open(window: Window, today: time.Date) {
     :over => fail calls.invalid("The last day to count was {in_words(window.last_day)}.")
     :open => {}
   }
+}
+
+pub fn Delivery.with_more_time(self, last_day: time.Date, today: time.Date) -> Delivery {
+  window = @window
+    else fail calls.invalid("This batch has no counting days, so there's no last day to move.")
+  if @verdict is not none {
+    fail calls.invalid("This claim has been confirmed, so its count can't be given more time.")
+  }
+
+  latest = days_after(today, max_days_ahead)
+  if last_day < today or last_day > latest {
+    fail calls.invalid(
+      "Choose a day from {in_words(today)} to {in_words(latest)}.",
+      field: "last_day",
+    )
+  }
+
+  if last_day <= window.last_day {
+    fail calls.invalid(
+      "The last day is already {in_words(window.last_day)}. Choose a later one.",
+      field: "last_day",
+    )
+  }
+
+  Delivery { ..self, window: Window { ..window, last_day }, extended_to: last_day }
 }
 
 // As in 24 May 2027.
@@ -177,6 +204,7 @@ pub type Step =
   | sent_back(reason: Reason)
   | confirmed(award: Award)
   | replaced
+  | extended(last_day: time.Date)
 
 pub Step is Json
 

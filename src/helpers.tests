@@ -109,6 +109,10 @@ pub fn Grower.correct(self, sent_on: Str, seeds: Seeds) {
   _ = signed_in("manager").send(Server.deliveries.correct(@id, change))
 }
 
+pub fn Grower.extend(self, last_day: Str, by: Str = "manager") {
+  signed_in(by).send(Server.deliveries.extend(@buyer().seen(), day(last_day)))
+}
+
 // Moves the clock to a time in UTC, and gives the server's jobs a moment.
 pub fn skip_to(date: Str, at: Str = "12:00") {
   move_clock(

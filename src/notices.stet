@@ -1,5 +1,5 @@
-// Mail that tells a nursery's buyers when the garden has acted on their claim or removed their
-// delivery. It has a link and no figures, since a mailbox may be shared.
+// Mail that tells a nursery's buyers when the garden has acted on their claim, or removed their
+// delivery or given it more time. It has a link and no figures, since a mailbox may be shared.
 import error
 import json { Json }
 import smtp
@@ -11,13 +11,14 @@ import ./delivery { DeliveryId }
 import ./mail_settings { Mailer }
 import ./state { database, State }
 
-pub type News = confirmed | sent_back | replaced | removed
+pub type News = confirmed | sent_back | replaced | removed | extended
 
 table headline(news: News) -> Str {
   :confirmed => "Your claim has been confirmed"
   :sent_back => "Your claim has been sent back"
   :replaced  => "Your replacements have been sent"
   :removed   => "Your delivery has been removed"
+  :extended  => "You have more time to count"
 }
 
 data Notice { buyer_id: Text, batch_id: Text, nursery_id: Text, news: News }

@@ -190,6 +190,7 @@ pub type Mutation =
   | record(DeliveryId, Sending)
   | correct(DeliveryId, Edit<Sending>)
   | remove(Seen<Figures>)
+  | extend(Seen<Figures>, time.Date)
   | confirm(Seen<Proposal>)
   | send_back(Seen<Figures>, Reason)
   | mark_replaced(DeliveryId)
@@ -234,6 +235,8 @@ pub fn no_mutation_tells(
       same_answer(a, b, tx, (db, t) => deliveries.correct(user, edit db, edit t, id, change))
     :remove(seen) =>
       same_answer(a, b, tx, (db, t) => deliveries.remove(user, edit db, edit t, seen))
+    :extend(seen, last_day) =>
+      same_answer(a, b, tx, (db, t) => deliveries.extend(user, edit db, edit t, seen, last_day))
     :confirm(seen) =>
       same_answer(a, b, tx, (db, t) => verdicts.confirm(user, edit db, edit t, seen))
     :send_back(seen, reason) =>

@@ -128,7 +128,7 @@ pub fn only_buyers_count(before: State, after: State, own_nursery: Text?) -> Boo
   })
 }
 
-// This and the next two work the days out for themselves, so that they'd catch a slip in
+// This and the next three work the days out for themselves, so that they'd catch a slip in
 // share/counting.stet.
 pub fn counts_are_in_time(before: State, after: State, today: time.Date) -> Bool {
   each_change(before, after, (_, was, now) => {
@@ -149,13 +149,35 @@ pub fn time_to_count_is_left(before: State, after: State, today: time.Date) -> B
 pub fn windows_follow_the_batch(before: State, after: State, today: time.Date) -> Bool {
   each_change(before, after, (id, was, now) => {
     saved = now else return true
-    if is_same_sending(was, now) { return saved.window == was?.window }
+    if is_same_sending(was, now) {
+      if saved.extended_to == was?.extended_to { return saved.window == was?.window }
+      return saved.window?.first_day == was?.window?.first_day
+        and saved.window?.last_day == saved.extended_to
+    }
 
     days = after.batches.get(id.batch)?.counting_days else return saved.window is none
     window = saved.window else return false
     sent = saved.sent_on.day_number()
+    usual = max(sent + days.last, today.day_number() + 14)
     window.first_day.day_number() == sent + days.first
-      and window.last_day.day_number() == max(sent + days.last, today.day_number() + 14)
+      and window.last_day.day_number() == max(usual, saved.extended_to?.day_number() else usual)
+  })
+}
+
+pub fn only_managers_give_time(
+  before: State,
+  after: State,
+  is_manager: Bool,
+  today: time.Date,
+) -> Bool {
+  each_change(before, after, (_, was, now) => {
+    if now is none or now?.extended_to == was?.extended_to { return true }
+    last_day = now?.extended_to else return false
+    window = was?.window else return false
+    is_manager
+      and was?.verdict is none
+      and last_day > window.last_day
+      and 0 <= last_day.day_number() - today.day_number() <= 60
   })
 }
 
@@ -323,6 +345,7 @@ fn is_step_taken(event: Event, was: Delivery?, now: Delivery?) -> Bool {
       and verdict.seeds == seeds_owed(claimed.shortfall(), award)
       and verdict.confirmed_at == event.at
     :replaced => was?.replaced_at is none and now?.replaced_at == event.at
+    :extended(last_day) => was?.extended_to != last_day and now?.extended_to == last_day
   }
 }
 
@@ -334,9 +357,11 @@ fn is_the_rest_unchanged(step: Step, was: Delivery?, now: Delivery?) -> Bool {
     and (was?.claimed_at == now?.claimed_at or step is :claimed(_) | :withdrawn | :sent_back(_))
     and (was?.verdict == now?.verdict or step is :confirmed(_))
     and (was?.replaced_at == now?.replaced_at or step is :replaced)
+    and (was?.extended_to == now?.extended_to or step is :extended(_) | :removed)
 }
 
 // Nothing can change under cover of an entry: it leaves only one way that the delivery can be now.
+// Its counting days follow from the rest, by `windows_follow_the_batch`.
 pub proof fn an_entry_tells_the_whole_change(
   event: Event,
   was: Delivery?,
@@ -348,4 +373,5 @@ pub proof fn an_entry_tells_the_whole_change(
   claim one?.guarantee == other?.guarantee
   claim one?.seedlings == other?.seedlings and one?.claimed_at == other?.claimed_at
   claim one?.verdict == other?.verdict and one?.replaced_at == other?.replaced_at
+  claim one?.extended_to == other?.extended_to
 }

@@ -233,6 +233,12 @@ pub State is saved_state.Stored {
     )
     proved require windows_follow_batch
 
+    managers_give_time = tx.keeps_rule(
+      "only a manager gives more time, up to 60 days ahead and before a verdict",
+      rules.only_managers_give_time(before, after, is_manager, time.date(tx.now)),
+    )
+    proved require managers_give_time
+
     counted_is_fixed = tx.keeps_rule(
       "a counted delivery isn't corrected or removed",
       rules.counted_seeds_are_fixed(before, after),

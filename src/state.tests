@@ -361,6 +361,33 @@ test "no other step moves a delivery's counting days" {
   expect broken_on("2027-03-01", "ann", dated(), :counted(800), moved) == wrong_days
 }
 
+fn extended(was: Delivery, last_day: Str) -> Delivery {
+  Delivery { ..was, window: window("2027-02-01", last_day), extended_to: day(last_day) }
+}
+
+test "only a manager gives more time, up to 60 days ahead and before a verdict" {
+  rule = "only a manager gives more time, up to 60 days ahead and before a verdict"
+  decided = Delivery { ..granted(:half, 50), window: dated().window }
+  (today, user_id, was, last_day, expected) = each(
+    ("2027-04-01", "manager", dated(), "2027-04-01", ""),
+    ("2027-04-01", "manager", dated(), "2027-05-31", ""),
+    ("2027-04-01", "manager", dated(), "2027-06-01", rule),
+    ("2027-04-01", "manager", dated(), "2027-03-31", rule),
+    ("2027-03-01", "manager", dated(), "2027-03-29", rule),
+    ("2027-04-01", "clerk", dated(), "2027-04-10", rule),
+    ("2027-04-01", "ann", dated(), "2027-04-10", rule),
+    ("2027-04-01", "manager", decided, "2027-04-10", rule),
+  )
+  expect broken_on(today, user_id, was, :extended(day(last_day)), extended(was, last_day))
+    == expected
+}
+
+test "the history has the day that a manager gave" {
+  step = each(Step.extended(day("2027-04-11")), Step.count_taken_back)
+  expect broken_on("2027-04-01", "manager", dated(), step, extended(dated(), "2027-04-10"))
+    == untrue_entry
+}
+
 // ## Accounts
 
 type Person = buyer | invited_buyer | first_manager

@@ -1,7 +1,9 @@
-// The dialogs in which the garden records a delivery and corrects one.
+// The dialogs in which the garden records a delivery, corrects one and gives one more time.
+import calls
 import editing { Draft }
 import locale
 import widgets/toasts
+import ../../share/counting { max_days_ahead }
 import ../../src/deliveries { Sending }
 import ../../src/shown { ShownDelivery }
 import ./forms { Field, FormButtons, FormDialog, NurseryPicker }
@@ -50,4 +52,31 @@ pub view CorrectDeliveryDialog(delivery: ShownDelivery, on.close) {
       <FormButtons submit="Save" on.cancel={on.close()}/>
     </form>
   </FormDialog>
+}
+
+pub view MoreTimeButton(delivery: ShownDelivery) {
+  live decision = calls.deciding_on(delivery.figures)
+  var is_asking = false
+
+  <div class="row"><button on.click={@is_asking = true}>"Give more time"</button></div>
+  if @is_asking {
+    <FormDialog title="Give more time to count" on.close={@is_asking = false}>
+      <form
+        on.submit={
+          await Server.deliveries.extend(@decision.seen, form)
+          @is_asking = false
+        }
+      >
+        <Field
+          label="New last day"
+          name="last_day"
+          type="date"
+          required
+          autofocus
+          hint="From today up to {max_days_ahead} days ahead. The nursery's buyers will be emailed."
+        />
+        <FormButtons submit="Save" on.cancel={@is_asking = false}/>
+      </form>
+    </FormDialog>
+  }
 }

@@ -26,7 +26,7 @@ view DeliveryScreen(batch: Text, nursery: Text) at "/deliveries/{batch}/{nursery
         <BuyerSteps
           delivery={@delivery}
           can_count={@page.timing is :open}
-          last_step={@page.history.last()?.step}
+          last_step={@page.history.last_where(it => it.step is not :extended(_))?.step}
         />
       } else {
         <GardenSteps delivery={@delivery} is_manager={@me.role is :manager}/>

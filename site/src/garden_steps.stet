@@ -6,7 +6,7 @@ import ../../src/deliveries
 import ../../src/shown { ShownDelivery }
 import ../../src/verdicts
 import ./claim_review { ChangedReports, ClaimReview, ComparisonChart }
-import ./delivery_forms { CorrectDeliveryDialog }
+import ./delivery_forms { CorrectDeliveryDialog, MoreTimeButton }
 import ./verdict { VerdictNotice }
 
 pub view GardenSteps(delivery: ShownDelivery, is_manager: Bool) {
@@ -29,6 +29,9 @@ pub view GardenSteps(delivery: ShownDelivery, is_manager: Bool) {
           <a href="/batches/{delivery.figures.id.batch}">"its batch's page"</a>"."
         </p>
       }
+    }
+    if is_manager and delivery.window is not none and delivery.verdict is none {
+      <MoreTimeButton delivery={delivery}/>
     }
   </section>
 }

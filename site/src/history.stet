@@ -46,5 +46,6 @@ fn describe(event: ShownEvent) -> Text {
     :confirmed(award) => "Confirmed {award.name} replacement"
     :sent_back(reason) => "Sent the claim back: {reason_text(reason)}"
     :replaced => "Sent the replacements"
+    :extended(last_day) => "Gave more time to count, through {locale.date(last_day)}"
   }
 }
