@@ -7,6 +7,7 @@ Each has the answer that the app uses today.
 1. **Should sending a claim back reopen its count?** It doesn't. After the last day, a buyer who is asked to count again can only do so once a manager also gives them more time.
 2. **Should buyers be emailed when a correction moves their days?** They aren't, beyond the reminder seven days before the new last day. So a clerk can bring forward a last day that a reminder gave, or reopen a missed count, with no email at the time.
 3. **Should a buyer who joins late get the reminder that they missed?** They don't. It goes once, to those of the nursery's buyers who can sign in then.
+4. **Should counting that opens twice be announced twice?** It isn't. If a delivery's date is corrected after the first reminder, so that it's too early again, its buyers only get the one before the last day.
 
 ## Rules that always hold
 

@@ -17,6 +17,7 @@ import server/saved_state
 import ./access
 import ./people
 import ./privacy
+import ./reminders
 import ./routes
 import ./shown
 import ./state { database }
@@ -47,6 +48,15 @@ claim never uses state.State.history except [
 ]
 
 claim never uses state.State.evidence except [access.evidence, state.State.rules]
+
+// Only the two jobs that send reminders can reach them, and neither answers anyone.
+claim never uses state.State.reminders except [
+  reminders.queue_when_due,
+  reminders.send,
+  state.State.rules,
+]
+
+claim never uses state.State.save_reminders except [reminders.queue_due]
 
 // These are the ways to let someone in, and each function that's listed claims that it takes a
 // manager.

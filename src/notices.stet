@@ -34,10 +34,14 @@ Notices is jobs.Queue {
 
 // The mail is queued in the change that it's about, so a crash can't come between them.
 pub fn tell_buyers(db: State, edit tx: Tx, id: DeliveryId, news: News) {
-  for (buyer_id, nursery_id) in db.buyers.all().to_list() {
-    if nursery_id != id.nursery { continue }
+  nursery_id = id.nursery
+  for buyer_id in buyers_of(db, nursery_id) {
     Notices {}.add(edit tx, nursery_id, Notice { buyer_id, batch_id: id.batch, nursery_id, news })
   }
+}
+
+pub fn buyers_of(db: State, nursery_id: Str) -> List<Text> {
+  db.buyers.all().to_list().filter(it => it.1 == nursery_id).map(it => it.0)
 }
 
 // Sends the notices until the server stops. account_mail.stet logs what's wrong with the settings.
@@ -46,25 +50,37 @@ pub fn send_queued() {
   Notices {}.run_calls(database, :one_peer, job => send(mailer, site_url, job.value))
 }
 
-// If this fails, it's called again later, by when the buyer may have left.
 fn send(mailer: Mailer, site_url: Href, notice: Notice) {
   // A mail is written without opening any nursery's row, so it can't have a name or a figure.
   claim never uses private_rows.read_as
 
-  db = database.state()
-  buyer = database.members().get(notice.buyer_id) else return
-  if buyer.disabled or buyer.invited or db.buyers.get(buyer.id) != notice.nursery_id { return }
+  id = DeliveryId { batch: notice.batch_id, nursery: notice.nursery_id }
+  mail_buyer(mailer, site_url, notice.buyer_id, id, headline(notice.news))
+}
 
-  batch = db.batches.get(notice.batch_id) else panic("a batch is never removed")
+// If this fails, it's called again later, by when the buyer may have left.
+pub fn mail_buyer(
+  mailer: Mailer,
+  site_url: Href,
+  buyer_id: Str,
+  id: DeliveryId,
+  subject: Str,
+  key: Str = "",
+) {
+  db = database.state()
+  buyer = database.members().get(buyer_id) else return
+  if buyer.disabled or buyer.invited or db.buyers.get(buyer.id) != id.nursery { return }
+
+  batch = db.batches.get(id.batch) else panic("a batch is never removed")
   address =
     smtp.Address.parse_international(buyer.name) else fail jobs.give_up(error.other("bad address"))
-  link: Href = "{site_url}/deliveries/{notice.batch_id}/{notice.nursery_id}"
+  link: Href = "{site_url}/deliveries/{id.batch}/{id.nursery}"
   message = smtp.Mail {
     sender: smtp.Mailbox { name: "Seed or Nursery", address: mailer.sender },
     to: [smtp.Mailbox { name: "", address }],
-    subject: headline(notice.news),
-    text: "{headline(notice.news)}, for batch {batch.code}.\n\nThe details are here:\n{link}\n",
+    subject,
+    text: "{subject}, for batch {batch.code}.\n\nThe details are here:\n{link}\n",
   }
 
-  with mail.Transport = mailer.relay { jobs.require_sent(mail.try_send("", message)) }
+  with mail.Transport = mailer.relay { jobs.require_sent(mail.try_send(key, message)) }
 }

@@ -11,6 +11,7 @@ import ./home
 import ./notices
 import ./nurseries
 import ./people
+import ./reminders
 import ./reset
 import ./state { database }
 import ./verdicts
@@ -38,6 +39,8 @@ pub fn add(edit router: backend.Router) {
   router.background(() => account_mail.send_codes(database))
   router.background(() => account_mail.send_links(database))
   router.background(() => notices.send_queued())
+  router.background(() => reminders.queue_when_due())
+  router.background(() => reminders.send_queued())
 }
 
 // Says who sent each request.

@@ -2,6 +2,7 @@
 import time
 import server/members { Members }
 import server/private_rows { Private }
+import ../share/counting { Window }
 import ../share/guarantee { seeds_owed }
 import ./comparison { Report }
 import ./delivery { Delivery, DeliveryId, Event, Step }
@@ -179,6 +180,26 @@ pub fn only_managers_give_time(
       and last_day > window.last_day
       and 0 <= last_day.day_number() - today.day_number() <= 60
   })
+}
+
+pub fn reminders_follow_their_delivery(before: State, after: State) -> Bool {
+  each_change(before, after, (id, _, now) => {
+    now?.window is none or after.reminders().get(id.key())?.awaited == awaited_days(now)
+  })
+    and each_change(
+      before,
+      after,
+      (id, _, now) => now is not none or not after.reminders().has(id.key()),
+    )
+    and after.reminders().all_changes(before.reminders(), (key, was, now) => {
+      now?.awaited is none
+        or now?.awaited == was?.awaited
+        or now?.awaited == awaited_days(opened(after.deliveries().get(key)))
+    })
+}
+
+fn awaited_days(saved: Delivery?) -> Window? {
+  if saved?.seedlings is none { saved?.window } else { none }
 }
 
 pub fn counted_seeds_are_fixed(before: State, after: State) -> Bool {

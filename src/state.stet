@@ -12,6 +12,7 @@ import ./access { StaffPass }
 import ./comparison { Report }
 import ./delivery { Delivery, DeliveryId, DeliveryKey, Event, Step }
 import ./names { reading_key }
+import ./reminders { Schedule }
 import ./roles
 import ./roles { Role }
 import ./rules
@@ -98,9 +99,18 @@ pub HistoryIndexes is store.Indexes<(Text, Text, Int), Private<Event>> {
   }
 }
 
+pub data ScheduleIndexes { due: store.Due }
+
+pub ScheduleIndexes is store.Indexes<DeliveryKey, Schedule> {
+  fn add_keys(edit self, _key: DeliveryKey, schedule: Schedule) {
+    @due.add(schedule.due_on()?.start_of_day())
+  }
+}
+
 pub type Deliveries = store.Table<DeliveryKey, Private<Delivery>, store.InMemory, DeliveryIndexes>
 pub type Evidence = store.Table<DeliveryKey, Private<List<Report>>>
 pub type History = store.Table<(Text, Text, Int), Private<Event>, store.InMemory, HistoryIndexes>
+pub type Schedules = store.Table<DeliveryKey, Schedule, store.InMemory, ScheduleIndexes>
 
 pub const garden = "garden"
 
@@ -117,7 +127,7 @@ pub type State {
   pub nurseries: store.Table<Text, Private<Nursery>, store.InMemory, NurseryIndexes> =
     store.Table(),
 
-  // The keys of these three say which nurseries got a batch, so the fields are private.
+  // The keys of these four say which nurseries got a batch, so the fields are private.
   deliveries: Deliveries = store.Table(),
 
   // The batch's reports, as they were when each claim was confirmed. These are the garden's.
@@ -125,6 +135,9 @@ pub type State {
 
   // By batch, nursery and number. Each delivery's events are numbered from 0.
   history: History = store.Table(),
+
+  // For each delivery that has counting days.
+  reminders: Schedules = store.Table(),
 }
 
 pub State is store.Tables
@@ -148,8 +161,18 @@ pub State is saved_state.Stored {
   // This runs after every change, whichever mutation or job made it. If a rule is broken, nothing
   // is saved. A rule that has a `proved require` is also proved of every mutation.
   fn rules(before: State, after: State, edit tx: saved_state.Tx) {
-    State { names, buyers, inviters, batches, nurseries, deliveries: _, evidence: _, history: _ } =
-      after
+    State {
+      names,
+      buyers,
+      inviters,
+      batches,
+      nurseries,
+      deliveries: _,
+      evidence: _,
+      history: _,
+      reminders: _,
+    } = after
+
     (is_staff, is_manager) = (roles.is_staff(tx.role), roles.is_manager(tx.role))
     own_nursery = if is_staff { none } else { before.buyers.get(tx.user_id) }
 
@@ -297,6 +320,12 @@ pub State is saved_state.Stored {
     )
     proved require revisions_are_new
 
+    reminders_follow = tx.keeps_rule(
+      "reminders go by their own delivery's days, while it has no count",
+      rules.reminders_follow_their_delivery(before, after),
+    )
+    proved require reminders_follow
+
     // No mutation tests this one for itself, so it has a message.
     tx.guard_rule(
       "a buyer can't fill the server with history",
@@ -320,13 +349,19 @@ pub fn State.nurseries_named(self, _: StaffPass, name: Str) -> List<Text> {
 
 // ## Deliveries
 // A method that tells of other nurseries' deliveries takes a StaffPass, or else main.stet says who
-// may call it, as it does for these three.
+// may call it, as it does for these five.
 
 pub fn State.deliveries(self) -> read Deliveries { @deliveries }
 
 pub fn State.evidence(self) -> read Evidence { @evidence }
 
 pub fn State.history(self) -> read History { @history }
+
+pub fn State.reminders(self) -> read Schedules { @reminders }
+
+pub fn State.save_reminders(edit self, key: DeliveryKey, schedule: Schedule) {
+  @reminders.put(key, schedule)
+}
 
 pub fn State.has_delivery(self, _: StaffPass, id: DeliveryId) -> Bool { @deliveries.has(id.key()) }
 
@@ -390,10 +425,14 @@ pub fn State.save_delivery(
   @add_event(tx, id, step, delivery.guarantee)
   revision = @history.count_under(id.key())
   @deliveries.put(id.key(), Private(id.nursery, Delivery { ..delivery, revision }))
+  if delivery.window is none { return }
+  awaited = if delivery.seedlings is none { delivery.window } else { none }
+  @reminders.put(id.key(), Schedule { ..(@reminders.get(id.key()) else Schedule {}), awaited })
 }
 
 pub fn State.remove_delivery(edit self, tx: saved_state.Tx, id: DeliveryId) {
   @deliveries.remove(id.key())
+  @reminders.remove(id.key())
   @add_event(tx, id, :removed, none)
 }
 

@@ -388,6 +388,23 @@ test "the history has the day that a manager gave" {
     == untrue_entry
 }
 
+test "reminders go by their own delivery's days, while it has no count" {
+  rule = "reminders go by their own delivery's days, while it has no count"
+  other = Schedule { awaited: window("2027-02-01", "2027-04-30") }
+  expect broken_rule("", dated(), db => db.save_reminders(east.key(), other)) == rule
+  awaiting = Schedule { awaited: dated().window, is_opening_sent: true }
+  expect broken_rule("", dated(), db => db.save_reminders(east.key(), awaiting)) == ""
+  expect broken_rule(
+    "",
+    Delivery { ..dated(), seedlings: 800 },
+    db => db.save_reminders(east.key(), awaiting),
+  ) == rule
+  expect broken_rule("clerk", dated(), db => {
+    db.remove_delivery(saved_state.fake_tx("clerk", Moment.epoch()), east)
+    db.save_reminders(east.key(), awaiting)
+  }) == rule
+}
+
 // ## Accounts
 
 type Person = buyer | invited_buyer | first_manager

@@ -18,7 +18,7 @@ pub view BuyerSteps(delivery: ShownDelivery, can_count: Bool, last_step: Step?) 
     match delivery.status {
       :too_early => {
         <h2>"It's too early to count"</h2>
-        <p>"The seed needs time to come up. We'll email you when counting opens."</p>
+        <p>"The seed needs time to come up. You can report your count from the first day."</p>
       }
       :missed => {
         <h2>"The last day to count has passed"</h2>
