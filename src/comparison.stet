@@ -32,6 +32,16 @@ pub fn compare(claimant_id: Str, guarantee: Guarantee, reports: [Report]) -> Com
   Comparison { reports: others.size, seeds, seedlings, award }
 }
 
+// Whether some counts of the seeds that are still to be counted would give the other award. The
+// likeliest to are that all of them come up, or that none do.
+pub fn Comparison.could_change(self, guarantee: Guarantee, seeds_to_come: Int) -> Bool {
+  needed = (@seeds + seeds_to_come) * guarantee
+  match @award else return false {
+    :full => (@seedlings + seeds_to_come) * 100 >= needed
+    :half => @seedlings * 100 < needed
+  }
+}
+
 // However badly a buyer's own seed did, that can't earn them a better award, or an earlier one.
 pub proof fn own_result_is_left_out(
   earlier: [Report],

@@ -146,7 +146,7 @@ pub fn no_query_tells(
     :nursery(id) => same_reply(a, b, db => nurseries.one(user, db, id))
     :nurseries => same_reply(a, b, db => nurseries.list(user, db))
     :claims => same_reply(a, b, db => verdicts.claims(user, db))
-    :review(id) => same_reply(a, b, db => verdicts.review(user, db, id))
+    :review(id) => same_reply(a, b, db => verdicts.review(user, db, now, id))
   }
 }
 

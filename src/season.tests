@@ -104,6 +104,25 @@ fn Model.others(self, batch: Int, claimant: Int) -> Comparison {
   Comparison { reports, seeds, seedlings, award: if reports < 2 { none } else { award } }
 }
 
+fn Model.seeds_to_come(self, batch: Int, claimant: Int) -> Int {
+  @rows
+    .filter((key, row) => key.0 == batch and key.1 != claimant and row.count is none)
+    .values()
+    .sum(it => it.seeds)
+}
+
+// Tries every number of seedlings that could still be reported.
+fn Model.could_change(self, batch: Int, claimant: Int) -> Bool {
+  (others, to_come) = (@others(batch, claimant), @seeds_to_come(batch, claimant))
+  award = others.award else return false
+  for seedlings in others.seedlings..=others.seedlings + to_come {
+    is_poor = seedlings * 100 < (others.seeds + to_come) * @guarantees[batch]
+    if is_poor != (award is :full) { return true }
+  }
+
+  false
+}
+
 // The seeds and seedlings of each other nursery that has counted.
 fn Model.other_reports(self, batch: Int, claimant: Int) -> Map<Int, (Int, Int)> {
   var reports = Map<Int, (Int, Int)>()
@@ -283,7 +302,12 @@ fn Season.perform(self, model: Model, turn: Turn, person: Person, figures: Figur
     :withdraw => client.send(Server.claims.withdraw(seen))
     :send_back => client.send(Server.verdicts.send_back(seen, :recount))
     :confirm => {
-      proposal = Proposal { figures, others: model.others(turn.batch, turn.nursery) }
+      proposal = Proposal {
+        figures,
+        others: model.others(turn.batch, turn.nursery),
+        could_change: model.could_change(turn.batch, turn.nursery),
+      }
+
       client.send(Server.verdicts.confirm(Seen.of(proposal)))
     }
     :replace => client.send(Server.verdicts.mark_replaced(id))
@@ -350,6 +374,13 @@ fn Season.expect_reviews(self, model: Model) {
     expect review.proposal.others == others and review.results.size == others.reports
     expect review.results.sum(it => it.seeds) == others.seeds
     expect review.results.sum(it => it.seedlings) == others.seedlings
+    expect (review.seeds_to_come, review.proposal.could_change)
+      == if row.granted is none {
+        (model.seeds_to_come(batch, nursery), model.could_change(batch, nursery))
+      } else {
+        (0, false)
+      }
+
     expect review.changes.size == model.changed_reports(batch, nursery, row)
     for change in review.changes {
       other = @nurseries.find(change.nursery_id) else panic("there's no such nursery")

@@ -1,6 +1,8 @@
 // The garden's side of a claim.
 import calls { Seen }
-import server/backend { Tx, User }
+import time
+import server/backend { Now, Tx, User }
+import ../share/counting
 import ../share/guarantee { seeds_owed, shortfall }
 import ./access
 import ./comparison { Comparison, Report }
@@ -11,8 +13,9 @@ import ./shown
 import ./shown { Figures, ShownDelivery }
 import ./state { State }
 
-// All that a manager goes by when they confirm a claim.
-pub data Proposal { figures: Figures, others: Comparison }
+// All that a manager goes by when they confirm a claim. `could_change` says that counts which are
+// still to come could give the other award.
+pub data Proposal { figures: Figures, others: Comparison, could_change: Bool }
 
 pub data NurseryResult { key nursery_id: Text, name: Text, seeds: Int, seedlings: Int }
 
@@ -24,7 +27,12 @@ fn Count.new(report: Report) -> Count { Count { seeds: report.seeds, seedlings: 
 pub data ChangedReport { key nursery_id: Text, name: Text, was: Count, now: Count? }
 
 // `results` are the other nurseries' counts that the proposal adds up.
-pub data Review { proposal: Proposal, results: List<NurseryResult>, changes: List<ChangedReport> }
+pub data Review {
+  proposal: Proposal,
+  seeds_to_come: Int,
+  results: List<NurseryResult>,
+  changes: List<ChangedReport>,
+}
 
 // The newest claim is first.
 export query claims(user: User, db: State) -> List<ShownDelivery> {
@@ -32,7 +40,7 @@ export query claims(user: User, db: State) -> List<ShownDelivery> {
 }
 
 // Once a claim is confirmed, this gives the counts as they were then.
-export query review(user: User, db: State, id: DeliveryId) -> Review {
+export query review(user: User, db: State, now: Now, id: DeliveryId) -> Review {
   saved = access.delivery_for_staff(db, user, id)
   reports = access.evidence(db, user, id) else access.reports(db, user, id.batch)
   others = comparison.compare(id.nursery, saved.guarantee, reports)
@@ -50,7 +58,19 @@ export query review(user: User, db: State, id: DeliveryId) -> Review {
     now: access.report(db, user, DeliveryId { ..id, nursery: was.nursery_id }).map(it => Count(it)),
   })
 
-  Review { proposal: Proposal { figures: shown.figures(id, saved), others }, results, changes }
+  to_come = if saved.verdict is none { seeds_to_come(db, user, id, time.date(now)) } else { 0 }
+  could_change = others.could_change(saved.guarantee, to_come)
+  proposal = Proposal { figures: shown.figures(id, saved), others, could_change }
+  Review { proposal, seeds_to_come: to_come, results, changes }
+}
+
+// The batch's seeds at other nurseries that have no count, and can still be given one.
+fn seeds_to_come(db: State, user: User, id: DeliveryId, today: time.Date) -> Int {
+  db.deliveries_of_batch(access.staff_pass(user), id.batch)
+    .filter(other => other != id)
+    .map(other => access.delivery(db, user, other))
+    .filter(it => it.seedlings is none and counting.timing(it.window, today) is not :over)
+    .sum(it => it.seeds)
 }
 
 // The award is worked out here. What the page sends is only compared with it.
@@ -67,8 +87,10 @@ export mutation confirm(user: User, edit db: State, edit tx: Tx, seen: Seen<Prop
   saved.check_claim_is_open()
   reports = access.reports(db, user, id.batch)
   others = comparison.compare(id.nursery, saved.guarantee, reports)
+  could_change =
+    others.could_change(saved.guarantee, seeds_to_come(db, user, id, time.date(tx.now)))
   seen.check_unchanged(
-    Proposal { figures: shown.figures(id, saved), others },
+    Proposal { figures: shown.figures(id, saved), others, could_change },
     message: "The counts have changed since you saw them. Look again before you confirm.",
   )
 
@@ -86,7 +108,7 @@ export mutation confirm(user: User, edit db: State, edit tx: Tx, seen: Seen<Prop
 // Whether a delivery has these very figures, was decided on this very comparison, and was granted
 // the award and the seeds that they show.
 spec fn is_granted_as_seen(db: State, proposal: Proposal) -> Bool {
-  Proposal { figures, others } = proposal
+  Proposal { figures, others, .. } = proposal
   saved = facts.delivery(db, figures.id) else return false
   reports = facts.inside(db.evidence().row(figures.id.key())) else return false
   verdict = saved.verdict else return false

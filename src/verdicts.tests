@@ -2,10 +2,13 @@ import tasks
 import test_tabs { BrowserTab, css }
 import server/scenarios { TestClient, kill, start, wait }
 import ../share/guarantee { Award }
+import ./account { signed_in }
 import ./batches { add_batch }
 import ./counts
 import ./deliveries { send_seeds }
-import ./helpers { Buyer, Garden, authors, garden_with_claim, open_delivery }
+import ./helpers {
+  Buyer, Garden, Grower, authors, dated_garden, garden_with_claim, open_delivery, skip_to,
+}
 import ./main { play }
 import ./people { invited }
 import ./claims
@@ -353,5 +356,77 @@ test "a report has also changed if its seeds have, or if its delivery was remove
       "bo's nursery had 500 of 1,000, and now has 500 of 550.",
       "cy's nursery had 600 of 1,000, and now has no count.",
     ]
+  })
+}
+
+// ## Counts still to come
+
+const warning = "Counts still to come could change this"
+
+// On 1 April, A has claimed for 600, B and C have counted 775 each, and D hasn't counted.
+fn garden_with_count_to_come() -> (Garden, List<Grower>) {
+  garden = dated_garden()
+  growers = ["a", "b", "c", "d"].map(name => garden.supply(name))
+  skip_to("2027-04-01")
+  for i, count in [600, 775, 775] { growers[i].buyer().reports(count) }
+  growers[0].buyer().claims()
+  (Garden { ..garden, manager: signed_in("manager") }, growers)
+}
+
+// What a manager is shown of a claim, both on its page and when they're asked to confirm it.
+fn expect_outlook(id: DeliveryId, award: Str, to_come: Str, has_warning: Bool) {
+  tab = open_delivery(signed_in("manager"), id)
+  expect tab.is_visible("Seeds still to be counted at the other nurseries: {to_come}")
+  expect tab.has_text(css(".next-step"), warning) == has_warning
+  tab.click("Confirm {award} replacement")
+  expect tab.has_text(css("dialog"), warning) == has_warning
+  tab.close()
+}
+
+test "staff are warned while counts still to come could change a proposal" with test_tabs {
+  play(() => {
+    (_, growers) = garden_with_count_to_come()
+    [a, b, c, _] = growers else panic("there are four")
+    expect_outlook(a.id, "full", "1,000", true)
+    c.buyer().reports(774)
+    expect_outlook(a.id, "full", "1,000", false)
+    for other in [b, c] { other.buyer().reports(900) }
+    expect_outlook(a.id, "half", "1,000", true)
+    expect open_delivery(invited("di", :clerk).0, a.id).has_text(css(".next-step"), warning)
+    for grower in growers {
+      screen = grower.page().screen()
+      expect not screen.contains("still to")
+    }
+
+    skip_to("2027-05-24", "23:59")
+    expect_outlook(a.id, "half", "1,000", true)
+    skip_to("2027-05-25", "00:00")
+    expect_outlook(a.id, "half", "0", false)
+  })
+}
+
+test "seeds that are too early to count are still to come, and removed ones aren't" with test_tabs {
+  play(() => {
+    (garden, growers) = garden_with_count_to_come()
+    garden.manager.send(Server.deliveries.remove(growers[3].buyer().seen()))
+    expect_outlook(growers[0].id, "full", "0", false)
+    _ = (garden.supply("e", sent_on: "2027-04-01"), garden.supply("f", sent_on: "2027-04-01"))
+    expect_outlook(growers[0].id, "full", "2,000", true)
+  })
+}
+
+test "a manager may confirm despite the warning, but not without having seen it" with test_tabs {
+  play(() => {
+    (garden, ann, _, _) = garden_with_claim()
+    unwarned = garden.proposal(ann.id)
+    _ = garden.sell("di", 90_000)
+    expect garden.manager.send(Server.verdicts.confirm(Seen.of(unwarned))) fails e
+      and e.code == "changed_elsewhere"
+
+    tab = open_delivery(garden.manager, ann.id)
+    tab.click("Confirm full replacement")
+    expect tab.has_text(css("dialog"), warning)
+    tab.click("Grant")
+    expect ann.sees().verdict?.seeds == 151 and not tab.has_text(css("main"), "still to")
   })
 }

@@ -8,6 +8,8 @@ import ./send_back { SendBackButton }
 import ./share_chart { Bar, ShareChart }
 import ./wording { seed_count, share }
 
+const could_change = "Counts still to come could change this."
+
 pub view ClaimReview(delivery: ShownDelivery, review: Review, is_manager: Bool) {
   live others = review.proposal.others
 
@@ -16,6 +18,10 @@ pub view ClaimReview(delivery: ShownDelivery, review: Review, is_manager: Bool) 
       "Proposed: {award.name} replacement, {seed_count(seeds_owed(delivery.shortfall, award))}"
     </h2>
     <p class="reason">{reason(review.proposal, award)}</p>
+    <p class="to-come">
+      "Seeds still to be counted at the other nurseries: {review.seeds_to_come.with_commas()}"
+    </p>
+    if review.proposal.could_change { <p class="alert warning">{could_change}</p> }
   } else {
     <h2>"This claim is waiting for other reports"</h2>
     <p class="reason">
@@ -51,7 +57,7 @@ pub view ComparisonChart(delivery: ShownDelivery, review: Review) {
 }
 
 fn bars(claimant: Str, review: Review) -> List<Bar> {
-  Proposal { figures, others } = review.proposal
+  Proposal { figures, others, .. } = review.proposal
   var all: List<Bar> = [
     Bar { label: claimant, seeds: figures.seeds, seedlings: figures.seedlings else 0 },
   ]
@@ -91,13 +97,14 @@ fn count_text(count: Count?) -> Text {
 view ConfirmButton(delivery: ShownDelivery, proposal: Proposal, award: Award) {
   live decision = calls.deciding_on(proposal)
   live owed = seed_count(seeds_owed(delivery.shortfall, award))
+  live warning: Text = if proposal.could_change { "{could_change} " } else { "" }
 
   <button
     class="primary"
     on.click={
       if await dialog.confirm(
         "Grant {@owed} to {delivery.nursery_name}?",
-        detail: "The buyer will see this verdict, and it can't be changed afterward.",
+        detail: "{@warning}The buyer will see this verdict, and it can't be changed afterward.",
         accept: "Grant",
       ) {
         await Server.verdicts.confirm(@decision.seen)
