@@ -7,7 +7,7 @@ import ./batches { BatchDetails, add_batch, add_dated_batch }
 import ./claims
 import ./counts
 import ./deliveries { Sending, day, send_seeds }
-import ./helpers { Buyer, Garden, garden_with_claim }
+import ./helpers { Buyer, Garden, dated_garden, garden_with_claim }
 import ./main { play }
 import ./nurseries { NurseryDetails, add_nursery }
 import ./people { invited }
@@ -225,6 +225,32 @@ test "a buyer can't tell one other report from none, or three from two" {
     )
 
     guess_at(bo, 500, proposal, ann.client)
+  })
+}
+
+test "a buyer can't tell another nursery's counting days, or that its count is still to come" {
+  set_time_limit(5m)
+  two_worlds.run(play, worlds => {
+    garden = dated_garden()
+    [ann, bo, cy, di] =
+      ["ann", "bo", "cy", "di"].map(name => garden.sell(name)) else panic("there are four")
+    for buyer in [ann, bo, cy] { buyer.reports(800) }
+    ann.claims()
+    (seen, proposal) = (di.seen(), garden.proposal(ann.id))
+    _ = worlds.secretly_either(
+      owner: garden.manager,
+      outsiders: [ann.client, bo.client],
+      () => garden.manager.post_call(Server.deliveries.extend(seen, day("2027-04-20"))),
+      () => garden.manager.post_call(Server.deliveries.remove(seen)),
+    )
+
+    for snoop in [ann, bo] {
+      guess_at(di, 500, proposal, snoop.client)
+      for id in [snoop.id, di.id] {
+        _ = snoop.client.post_call(Server.deliveries.one(id))
+        _ = snoop.client.post_call(Server.verdicts.review(id))
+      }
+    }
   })
 }
 
