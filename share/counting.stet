@@ -13,33 +13,32 @@ pub type DaysAfterSending = Int where 0 <= it <= 365, "Enter a whole number of d
 pub data CountingDays { first: DaysAfterSending, last: DaysAfterSending }
   where last >= first + min_days
 
+// Days since 1970. Sums on these are plain, where a proof is slow to follow those on a time.Date.
+pub type Day = time.DayNumber
+
+pub fn day_of(now: Moment) -> Day {
+  claim result * 86_400_000 <= now.ms() < (result + 1) * 86_400_000
+
+  now.ms().floor_div(24h.ms())
+}
+
+pub fn date_of(day: Day) -> time.Date { time.Date.from_day_number(day) }
+
 // A delivery's own first and last day to count. It can be counted on both.
-pub data Window { first_day: time.Date, last_day: time.Date }
+pub data Window { first_day: Day, last_day: Day } where last_day >= first_day + min_days
 
 // The days of a delivery that's recorded or corrected today. `extended_to` is any last day that a
 // manager has given it.
-pub fn CountingDays.window(
-  self,
-  sent_on: time.Date,
-  today: time.Date,
-  extended_to: time.Date?,
-) -> Window {
-  usual = later(days_after(sent_on, @last), days_after(today, min_days))
-  Window { first_day: days_after(sent_on, @first), last_day: later(usual, extended_to else usual) }
-}
-
-pub fn days_after(day: time.Date, days: Int) -> time.Date {
-  day.plus_days(days) else panic("the day is within a year or so of today, or of 2000")
-}
-
-fn later(one: time.Date, other: time.Date) -> time.Date {
-  if one < other { other } else { one }
+pub fn CountingDays.window(self, sent_on: time.Date, today: Day, extended_to: Day?) -> Window {
+  sent = sent_on.day_number()
+  usual = max(sent + @last, today + min_days)
+  Window { first_day: sent + @first, last_day: max(usual, extended_to else usual) }
 }
 
 pub type Timing = early | open | over
 
 // With no counting days, it's always open.
-pub fn timing(window: Window?, today: time.Date) -> Timing {
+pub fn timing(window: Window?, today: Day) -> Timing {
   Window { first_day, last_day } = window else return :open
   if today < first_day { :early } else if today > last_day { :over } else { :open }
 }

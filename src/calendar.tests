@@ -104,7 +104,7 @@ fn Model.remind(edit self) {
     row.has_had_first = true
     if is_second_due { row.had_second_for.push(last) }
     @rows[which] = row
-    @mails[which].push("{date(@today)}: {delivery.in_words(date(last))}")
+    @mails[which].push("{date(@today)}: {delivery.in_words(date(last).day_number())}")
   }
 }
 
@@ -132,7 +132,7 @@ fn perform(grower: Grower, action: Action, today: Int) {
 }
 
 fn expect_to_show(growers: [Grower], model: Model) {
-  var to_come = List<time.Date>()
+  var to_come = List<Int>()
   for which, grower in growers {
     seen = grower.buyer().sees()
     row = model.rows[which] else {
@@ -141,9 +141,10 @@ fn expect_to_show(growers: [Grower], model: Model) {
     }
 
     (first, last) = model.days(row)
-    expect seen.window?.first_day == date(first) and seen.window?.last_day == date(last)
+    expect seen.window?.first_day == date(first).day_number()
+      and seen.window?.last_day == date(last).day_number()
     expect seen.status == model.status(row)
-    if not row.is_counted and model.today <= last { to_come.push(date(last)) }
+    if not row.is_counted and model.today <= last { to_come.push(date(last).day_number()) }
   }
 
   :garden(overview) = signed_in("di").send(Server.home.get()) else panic("staff got a buyer's home")

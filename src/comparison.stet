@@ -65,6 +65,32 @@ pub proof fn unanimous_reports_decide(claimant_id: Str, guarantee: Guarantee, re
   shares_add_up(others, guarantee)
 }
 
+// The warning is given exactly when some count, of some or all of those seeds, would give the other
+// award. `now` is what `compare` returned.
+pub proof fn warns_of_every_change_and_no_other(
+  now: Comparison,
+  guarantee: Guarantee,
+  seeds_to_come: Int,
+  seeds: Int,
+  seedlings: Int,
+) {
+  require now.award == some(award_for(now.seeds, now.seedlings, guarantee))
+  require 0 <= seedlings <= seeds <= seeds_to_come
+  claim if now.could_change(guarantee, seeds_to_come) returns is_warned {
+    if is_warned {
+      now.award != some(award_for(now.seeds + seeds_to_come, now.seedlings, guarantee))
+        or now.award
+          != some(award_for(now.seeds + seeds_to_come, now.seedlings + seeds_to_come, guarantee))
+    } else {
+      now.award == some(award_for(now.seeds + seeds, now.seedlings + seedlings, guarantee))
+    }
+  }
+}
+
+spec fn award_for(seeds: Int, seedlings: Int, guarantee: Guarantee) -> Award {
+  if seedlings * 100 < seeds * guarantee { :full } else { :half }
+}
+
 // What's true of each report's share is true of their combined share.
 proof fn shares_add_up(reports: [Report], guarantee: Guarantee) {
   spec came_up = reports.sum(it => it.seedlings) * 100

@@ -1,7 +1,7 @@
 // A buyer's report of how many seedlings came up.
 import calls { Seen }
-import time
 import server/backend { Tx, User }
+import ../share/counting { day_of }
 import ../share/guarantee { Seedlings }
 import ./access
 import ./shown
@@ -19,7 +19,7 @@ export mutation report(
   id = seen.value.id
   saved = access.delivery_for_buyer(db, user, id)
   seen.check_unchanged(shown.figures(id, saved))
-  counted = saved.with_count(seedlings, time.date(tx.now))
+  counted = saved.with_count(seedlings, day_of(tx.now))
   if counted != saved { db.save_delivery(tx, id, counted, :counted(seedlings)) }
 }
 
@@ -28,6 +28,6 @@ export mutation take_back(user: User, edit db: State, edit tx: Tx, seen: Seen<Fi
   id = seen.value.id
   saved = access.delivery_for_buyer(db, user, id)
   seen.check_unchanged(shown.figures(id, saved))
-  uncounted = saved.with_count(none, time.date(tx.now))
+  uncounted = saved.with_count(none, day_of(tx.now))
   if uncounted != saved { db.save_delivery(tx, id, uncounted, :count_taken_back) }
 }

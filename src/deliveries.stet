@@ -2,7 +2,7 @@
 import calls { Edit, Seen }
 import time
 import server/backend { Now, Tx, User }
-import ../share/counting { Timing }
+import ../share/counting { Timing, day_of }
 import ../share/guarantee { Guarantee, Seeds }
 import ./access
 import ./account
@@ -18,7 +18,7 @@ pub data ShownEvent { at: Moment, user_id: Text, by: Text, step: Step, guarantee
 pub data DeliveryPage { delivery: ShownDelivery, timing: Timing, history: List<ShownEvent> }
 
 export query one(user: User, db: State, now: Now, id: DeliveryId) -> DeliveryPage {
-  today = time.date(now)
+  today = day_of(now)
   delivery = shown.one(db, user, id).as_of(today)
   history = access.history(db, user, id).map(event => {
     by = event.name else account.name_of(db, event.user_id)
@@ -36,12 +36,12 @@ export query one(user: User, db: State, now: Now, id: DeliveryId) -> DeliveryPag
 
 export query of_batch(user: User, db: State, now: Now, batch_id: Text) -> List<ShownDelivery> {
   ids = db.ever_recorded_of_batch(access.staff_pass(user), batch_id)
-  shown.several(db, user, ids, time.date(now))
+  shown.several(db, user, ids, day_of(now))
 }
 
 export query of_nursery(user: User, db: State, now: Now, nursery_id: Text) -> List<ShownDelivery> {
   access.check_staff(user)
-  shown.several(db, user, access.ever_recorded_to(db, user, nursery_id), time.date(now))
+  shown.several(db, user, access.ever_recorded_to(db, user, nursery_id), day_of(now))
 }
 
 export mutation record(
@@ -68,7 +68,7 @@ export mutation record(
 
   Sending { seeds, sent_on } = sending
   check_day(sent_on, tx.now)
-  window = batch.counting_days.map(days => days.window(sent_on, time.date(tx.now), none))
+  window = batch.counting_days.map(days => days.window(sent_on, day_of(tx.now), none))
   db.save_delivery(
     tx,
     id,
@@ -93,8 +93,7 @@ export mutation correct(
   Sending { seeds, sent_on } = sending
   check_day(sent_on, tx.now)
   batch = db.batches.get(id.batch) else panic("a batch is never removed")
-  window =
-    batch.counting_days.map(days => days.window(sent_on, time.date(tx.now), saved.extended_to))
+  window = batch.counting_days.map(days => days.window(sent_on, day_of(tx.now), saved.extended_to))
   db.save_delivery(tx, id, Delivery { ..saved, seeds, sent_on, window }, :corrected(seeds, sent_on))
   sending
 }
@@ -118,9 +117,10 @@ export mutation extend(
 ) {
   id = seen.value.id
   saved = access.delivery_to_extend(db, user, id)
-  extended = saved.with_more_time(last_day, time.date(tx.now))
+  day = last_day.day_number()
+  extended = saved.with_more_time(day, day_of(tx.now))
   seen.check_unchanged(shown.figures(id, saved))
-  db.save_delivery(tx, id, extended, :extended(last_day))
+  db.save_delivery(tx, id, extended, :extended(day))
   notices.tell_buyers(db, edit tx, id, :extended)
 }
 

@@ -4,7 +4,7 @@ import calls
 import json { Json }
 import time
 import zone
-import ../share/counting { Window, days_after, max_days_ahead }
+import ../share/counting { Day, Window, date_of, max_days_ahead }
 import ../share/guarantee
 import ../share/guarantee { Award, Guarantee, Seedlings, Seeds, seeds_owed }
 
@@ -35,7 +35,7 @@ pub data Delivery {
   revision: Int = 0,       // `State.save_delivery` sets this.
   window: Window? = none,  // It's none if the batch has no counting days.
   // The last day that a manager gave it, which outlasts a correction.
-  extended_to: time.Date? = none,
+  extended_to: Day? = none,
 }
   where (seedlings else 0) <= seeds,
     replaced_at is none or verdict is not none,
@@ -68,7 +68,13 @@ pub fn Delivery.check_not_counted(self) {
   }
 }
 
-pub fn Delivery.with_count(self, seedlings: Seedlings?, today: time.Date) -> Delivery {
+pub fn Delivery.with_count(self, seedlings: Seedlings?, today: Day) -> Delivery {
+  // The days refuse nothing from the first through the last.
+  claim succeeds
+    == (@claimed_at is none
+      and (seedlings else 0) <= @seeds
+      and (if @window is some(days) { days.first_day <= today <= days.last_day }))
+
   // This comes first, so that nobody withdraws a claim for a count that they then can't change.
   if @window is some(window) { check_open(window, today) }
 
@@ -89,7 +95,7 @@ pub fn Delivery.with_count(self, seedlings: Seedlings?, today: time.Date) -> Del
   Delivery { ..self, seedlings }
 }
 
-fn check_open(window: Window, today: time.Date) {
+fn check_open(window: Window, today: Day) {
   match counting.timing(window, today) {
     :early =>
       fail calls.invalid("It's too early to count. The first day is {in_words(window.first_day)}.")
@@ -98,14 +104,20 @@ fn check_open(window: Window, today: time.Date) {
   }
 }
 
-pub fn Delivery.with_more_time(self, last_day: time.Date, today: time.Date) -> Delivery {
+pub fn Delivery.with_more_time(self, last_day: Day, today: Day) -> Delivery {
+  claim succeeds
+    == (@window is some(days)
+      and @verdict is none
+      and last_day > days.last_day
+      and today <= last_day <= today + 60)
+
   window = @window
     else fail calls.invalid("This batch has no counting days, so there's no last day to move.")
   if @verdict is not none {
     fail calls.invalid("This claim has been confirmed, so its count can't be given more time.")
   }
 
-  latest = days_after(today, max_days_ahead)
+  latest = today + max_days_ahead
   if last_day < today or last_day > latest {
     fail calls.invalid(
       "Choose a day from {in_words(today)} to {in_words(latest)}.",
@@ -124,7 +136,7 @@ pub fn Delivery.with_more_time(self, last_day: time.Date, today: time.Date) -> D
 }
 
 // As in 24 May 2027.
-pub fn in_words(day: time.Date) -> Text { zone.format("%-d %B %Y", day.start_of_day()) }
+pub fn in_words(day: Day) -> Text { zone.format("%-d %B %Y", date_of(day).start_of_day()) }
 
 pub fn Delivery.with_claim(self, now: Moment) -> Delivery {
   // Every count that's below the guaranteed share can be claimed for, once, and no other can.
@@ -204,7 +216,7 @@ pub type Step =
   | sent_back(reason: Reason)
   | confirmed(award: Award)
   | replaced
-  | extended(last_day: time.Date)
+  | extended(last_day: Day)
 
 pub Step is Json
 

@@ -3,6 +3,7 @@ import calls { Edit, Seen }
 import test_tabs { BrowserTab, css }
 import time
 import server/scenarios { TestClient, checkpoint, move_clock, wait }
+import ../share/counting { date_of }
 import ../share/guarantee { Seedlings, Seeds }
 import ./account { signed_in }
 import ./batches { add_batch, add_dated_batch }
@@ -99,7 +100,7 @@ pub fn Grower.page(self) -> BrowserTab { open_delivery(signed_in(@name), @id) }
 // As in "2027-03-29 to 2027-05-24".
 pub fn Grower.days(self) -> Text {
   window = @buyer().sees().window else return "none"
-  "{window.first_day} to {window.last_day}"
+  "{date_of(window.first_day)} to {date_of(window.last_day)}"
 }
 
 pub fn Grower.correct(self, sent_on: Str, seeds: Seeds) {

@@ -1,6 +1,6 @@
 // What each person sees first.
-import time
 import server/backend { Now, User }
+import ../share/counting { Day, day_of }
 import ../share/guarantee { reports_needed }
 import ./access
 import ./shown
@@ -20,22 +20,26 @@ pub data Overview {
 pub type Home = garden(Overview) | nursery(List<ShownDelivery>)
 
 export query get(user: User, db: State, now: Now) -> Home {
-  today = time.date(now)
+  today = day_of(now)
   if access.own_deliveries(db, user) is some(ids) {
     return :nursery(shown.several(db, user, ids, today))
   }
 
+  :garden(overview(db, user, today))
+}
+
+fn overview(db: State, user: User, today: Day) -> Overview {
   pass = access.staff_pass(user)
   unsettled = shown.in_order(db, user, db.unsettled_deliveries(pass))
   waiting = unsettled.filter(it => it.status is :waiting)
   batch_ids = waiting.map(it => it.figures.id.batch)
   awaited = Set.of(batch_ids).keys().flat_map(id => db.deliveries_of_batch(pass, id))
-  :garden(Overview {
+  Overview {
     ready: unsettled.filter(it => it.status is :ready),
     waiting,
     owed: unsettled.filter(it => it.status is :owed),
     uncounted: shown.in_order(db, user, db.counts_to_come(pass, today)).map(it => it.as_of(today)),
     missed: shown.several(db, user, awaited, today).filter(it => it.status is :missed),
     stuck_batches: batch_ids.filter(id => db.delivery_count(pass, id) <= reports_needed),
-  })
+  }
 }

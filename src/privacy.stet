@@ -7,6 +7,7 @@
 import calls { Edit, Seen }
 import time
 import server/backend { Now, Tx, User }
+import ../share/counting { Day, day_of }
 import ../share/guarantee { Seedlings }
 import ./access
 import ./account
@@ -160,6 +161,11 @@ fn home_of(db: State, user: User, own: Text, now: Now) -> home.Home {
   proved require is_buyer(db, user, own)
   claim succeeds and identical(result, home.get(user, db, now))
 
+  ids = access.ever_recorded_to(db, user, own)
+  prove every id in ids {
+    id.nursery == own and db.history().row((id.batch, own, 0)) is not none
+  }
+
   home.get(user, db, now)
 }
 
@@ -277,7 +283,7 @@ proof fn same_home(a: State, b: State, user: User, own: Text, now: Now) {
 
   same_list(a, b, user, own)
   if access.ever_recorded_to(a, user, own) returns ids {
-    same_several(a, b, user, own, ids, time.date(now))
+    same_several(a, b, user, own, ids, day_of(now))
   }
 }
 
@@ -296,14 +302,7 @@ proof fn same_list(a: State, b: State, user: User, own: Text) {
   }
 }
 
-proof fn same_several(
-  a: State,
-  b: State,
-  user: User,
-  own: Text,
-  ids: [DeliveryId],
-  today: time.Date,
-) {
+proof fn same_several(a: State, b: State, user: User, own: Text, ids: [DeliveryId], today: Day) {
   require look_alike(a, b, user, own)
   claim if shown.several(a, user, ids, today) returns x
       and shown.several(b, user, ids, today) returns y {

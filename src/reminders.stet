@@ -1,11 +1,10 @@
 // Mail that asks a nursery's buyers for their count: once when counting opens, and once a week
 // before each last day.
 import json { Json }
-import time
 import server/backend { Tx }
 import server/jobs
 import server/private_rows
-import ../share/counting { Window, days_after }
+import ../share/counting { Day, Window, day_of }
 import ./delivery { DeliveryId, DeliveryKey, in_words }
 import ./mail_settings { Mailer }
 import ./notices
@@ -16,13 +15,13 @@ import ./state { database, State }
 pub data Schedule {
   awaited: Window? = none,  // The delivery's days, while a count is awaited.
   is_opening_sent: Bool = false,
-  closing_sent_for: time.Date? = none,  // The last day that the second reminder was sent for.
+  closing_sent_for: Day? = none,  // The last day that the second reminder was sent for.
 }
 
-fn closing_day(window: Window) -> time.Date { days_after(window.last_day, -7) }
+fn closing_day(window: Window) -> Day { window.last_day - 7 }
 
 // The day on which the next reminder is due, which may have passed.
-pub fn Schedule.due_on(self) -> time.Date? {
+pub fn Schedule.due_on(self) -> Day? {
   window = try @awaited
   if not @is_opening_sent { return window.first_day }
   if @closing_sent_for == window.last_day { none } else { closing_day(window) }
@@ -30,7 +29,17 @@ pub fn Schedule.due_on(self) -> time.Date? {
 
 // Deals with all that's due, and returns whether that takes an email. Once the last day has
 // passed, what wasn't sent waits for the delivery to be given another.
-fn Schedule.catch_up(edit self, today: time.Date) -> Bool {
+fn Schedule.catch_up(edit self, today: Day) -> Bool {
+  // There's an email just when a count is awaited, it's open, and one of the two is due and unsent.
+  claim result
+    == (old @awaited is some(days)
+      and days.first_day <= today <= days.last_day
+      and (not old @is_opening_sent
+        or (today >= days.last_day - 7 and old @closing_sent_for != days.last_day)))
+
+  // That one does for both, so no other follows it today.
+  claim not @is_due(today)
+
   window = copy @awaited else return false
   if not @is_due(today) { return false }
   if today > window.last_day {
@@ -43,7 +52,7 @@ fn Schedule.catch_up(edit self, today: time.Date) -> Bool {
   true
 }
 
-fn Schedule.is_due(self, today: time.Date) -> Bool { @due_on() is some(day) and day <= today }
+fn Schedule.is_due(self, today: Day) -> Bool { @due_on() is some(day) and day <= today }
 
 data Reminder { buyer_id: Text, batch_id: Text, nursery_id: Text }
 
@@ -64,7 +73,7 @@ pub fn queue_when_due() {
 // The mail is queued in the change that marks it as sent, so a restart can't lose or repeat it.
 fn queue_due(edit db: State, edit tx: Tx, key: DeliveryKey) {
   var schedule = db.reminders().get(key) else panic("a row that's due is there")
-  needs_mail = schedule.catch_up(time.date(tx.now))
+  needs_mail = schedule.catch_up(day_of(tx.now))
   db.save_reminders(key, schedule)
   if not needs_mail { return }
 
@@ -90,7 +99,7 @@ fn send(mailer: Mailer, site_url: Href, job: jobs.Job<Reminder>) {
   id = DeliveryId { batch: job.value.batch_id, nursery: job.value.nursery_id }
   schedule = database.state().reminders().get(id.key()) else return
   window = schedule.awaited else return
-  today = time.date(Clock.now())
+  today = day_of(Clock.now())
   if counting.timing(window, today) is not :open or schedule.is_due(today) { return }
 
   // If the server dies just as the relay takes this, the key lets a mailbox drop the second copy.

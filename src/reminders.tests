@@ -1,9 +1,10 @@
+import time
 import server/scenarios {
   Checkpoint, checkpoint, kill, power_loss, send_sigterm, set_peer, start, wait,
 }
 import ./account { signed_in }
 import ./counts
-import ./deliveries { garden_with_missed_count, send_seeds }
+import ./deliveries { day, garden_with_missed_count, send_seeds }
 import ./helpers { Garden, dated_garden, skip_to }
 import ./main { play }
 import ./people { invited }
@@ -23,7 +24,7 @@ pub fn reminded(since: Checkpoint, name: Str) -> List<Text> {
 // Stops just before each of these days, and an hour into it.
 fn pass_through(days: [Str]) {
   for today in days {
-    skip_to("{days_after(time.Date.parse(today) else panic("that isn't a date"), -1)}", "23:50")
+    skip_to("{counting.date_of(day(today).day_number() - 1)}", "23:50")
     wait(70m)
   }
 }

@@ -1,8 +1,7 @@
 // What `State.rules` asks of each change.
-import time
 import server/members { Members }
 import server/private_rows { Private }
-import ../share/counting { Window }
+import ../share/counting { Day, Window }
 import ../share/guarantee { seeds_owed }
 import ./comparison { Report }
 import ./delivery { Delivery, DeliveryId, Event, Step }
@@ -131,54 +130,50 @@ pub fn only_buyers_count(before: State, after: State, own_nursery: Text?) -> Boo
 
 // This and the next three work the days out for themselves, so that they'd catch a slip in
 // share/counting.stet.
-pub fn counts_are_in_time(before: State, after: State, today: time.Date) -> Bool {
+pub fn counts_are_in_time(before: State, after: State, today: Day) -> Bool {
   each_change(before, after, (_, was, now) => {
     window = was?.window else return true
     was?.seedlings == now?.seedlings or window.first_day <= today <= window.last_day
   })
 }
 
-pub fn time_to_count_is_left(before: State, after: State, today: time.Date) -> Bool {
+pub fn time_to_count_is_left(before: State, after: State, today: Day) -> Bool {
   each_change(before, after, (_, was, now) => {
     window = now?.window else return true
-    start = max(window.first_day.day_number(), today.day_number())
-    is_same_sending(was, now) or window.last_day.day_number() >= start + 14
+    start = max(window.first_day, today)
+    is_same_sending(was, now) or window.last_day >= start + 14
   })
 }
 
 // Nothing here is another nursery's, so the days can't tell of one.
-pub fn windows_follow_the_batch(before: State, after: State, today: time.Date) -> Bool {
+pub fn windows_follow_the_batch(before: State, after: State, today: Day) -> Bool {
   each_change(before, after, (id, was, now) => {
     saved = now else return true
     if is_same_sending(was, now) {
-      if saved.extended_to == was?.extended_to { return saved.window == was?.window }
-      return saved.window?.first_day == was?.window?.first_day
+      is_extended = saved.window?.first_day == was?.window?.first_day
         and saved.window?.last_day == saved.extended_to
+      return saved.window == was?.window or is_extended
     }
 
     days = after.batches.get(id.batch)?.counting_days else return saved.window is none
     window = saved.window else return false
     sent = saved.sent_on.day_number()
-    usual = max(sent + days.last, today.day_number() + 14)
-    window.first_day.day_number() == sent + days.first
-      and window.last_day.day_number() == max(usual, saved.extended_to?.day_number() else usual)
+    usual = max(sent + days.last, today + 14)
+    window.first_day == sent + days.first
+      and window.last_day == max(usual, saved.extended_to else usual)
   })
 }
 
-pub fn only_managers_give_time(
-  before: State,
-  after: State,
-  is_manager: Bool,
-  today: time.Date,
-) -> Bool {
+pub fn only_managers_give_time(before: State, after: State, is_manager: Bool, today: Day) -> Bool {
   each_change(before, after, (_, was, now) => {
-    if now is none or now?.extended_to == was?.extended_to { return true }
+    is_moved = is_same_sending(was, now) and now?.window != was?.window
+    if now is none or (now?.extended_to == was?.extended_to and not is_moved) { return true }
     last_day = now?.extended_to else return false
     window = was?.window else return false
     is_manager
       and was?.verdict is none
       and last_day > window.last_day
-      and 0 <= last_day.day_number() - today.day_number() <= 60
+      and today <= last_day <= today + 60
   })
 }
 
@@ -366,7 +361,7 @@ fn is_step_taken(event: Event, was: Delivery?, now: Delivery?) -> Bool {
       and verdict.seeds == seeds_owed(claimed.shortfall(), award)
       and verdict.confirmed_at == event.at
     :replaced => was?.replaced_at is none and now?.replaced_at == event.at
-    :extended(last_day) => was?.extended_to != last_day and now?.extended_to == last_day
+    :extended(last_day) => was?.window != now?.window and now?.extended_to == last_day
   }
 }
 
@@ -378,6 +373,9 @@ fn is_the_rest_unchanged(step: Step, was: Delivery?, now: Delivery?) -> Bool {
     and (was?.claimed_at == now?.claimed_at or step is :claimed(_) | :withdrawn | :sent_back(_))
     and (was?.verdict == now?.verdict or step is :confirmed(_))
     and (was?.replaced_at == now?.replaced_at or step is :replaced)
+    and (was?.window == now?.window
+      or is_added_or_removed
+      or step is :corrected(_, _) | :extended(_))
     and (was?.extended_to == now?.extended_to or step is :extended(_) | :removed)
 }
 

@@ -1,7 +1,7 @@
 // Deliveries as the page is sent them.
 import time
 import server/backend { User }
-import ../share/counting { Window }
+import ../share/counting { Day, Window }
 import ../share/guarantee { Award, Guarantee, Seedlings, Seeds, reports_needed }
 import ./access
 import ./comparison { Report }
@@ -105,7 +105,7 @@ pub fn one(db: State, user: User, id: DeliveryId) -> ShownDelivery {
 
 // This is a step of its own so that a list of claims, which all have counts, needn't take the time.
 // A query that does is run again every two seconds, for as long as it's on a screen.
-pub fn ShownDelivery.as_of(take self, today: time.Date) -> ShownDelivery {
+pub fn ShownDelivery.as_of(take self, today: Day) -> ShownDelivery {
   if @status is not :to_count { return self }
   status: Status = match counting.timing(@window, today) {
     :early => :too_early
@@ -129,7 +129,7 @@ pub spec fn is_shown_as(db: State, user: User, id: DeliveryId, shown: ShownDeliv
 }
 
 // The one that was sent last comes first.
-pub fn several(db: State, user: User, ids: [DeliveryId], today: time.Date) -> List<ShownDelivery> {
+pub fn several(db: State, user: User, ids: [DeliveryId], today: Day) -> List<ShownDelivery> {
   in_order(db, user, ids).map(it => it.as_of(today)).sorted_by(it => -it.sent_on.day_number())
 }
 
@@ -176,6 +176,21 @@ pub proof fn shows_what_is_saved(db: State, user: User, id: DeliveryId) {
       and (it.status is :short) == (it.shortfall > 0 and saved.claimed_at is none)
       and (it.status is :owed) == (saved.verdict is not none and saved.replaced_at is none)
       and (it.status is :replaced) == (saved.replaced_at is not none)
+  }
+}
+
+// With no count, a delivery is shown as too early or missed just on the days when it's so.
+pub proof fn shows_when_to_count(db: State, user: User, id: DeliveryId, today: Day) {
+  claim if one(db, user, id) returns it and facts.delivery(db, id) is some(saved) {
+    dated = it.as_of(today)
+    is_uncounted = saved.seedlings is none
+    identical(dated, ShownDelivery { ..it, status: dated.status })
+      and (is_uncounted or dated.status == it.status)
+      and dated.window == saved.window
+      and (dated.status is :too_early)
+        == (is_uncounted and saved.window is some(days) and today < days.first_day)
+      and (dated.status is :missed)
+        == (is_uncounted and saved.window is some(days) and today > days.last_day)
   }
 }
 

@@ -1,12 +1,11 @@
 // What the server saves, and the rules that it follows. Rows are held in memory, and each change is
 // synced to a log on disk before the reply is sent.
-import time
 import unicode
 import server/members
 import server/private_rows { Private }
 import server/saved_state
 import server/store
-import ../share/counting { CountingDays }
+import ../share/counting { CountingDays, Day, date_of, day_of }
 import ../share/guarantee { Guarantee }
 import ./access { StaffPass }
 import ./comparison { Report }
@@ -63,13 +62,10 @@ pub NurseryIndexes is store.Indexes<Text, Private<Nursery>> {
 pub type DeliveryIndexes {
   pub nursery: store.Index<Text>,
   counted_batch: store.Index<Text>,
-  uncounted: store.Index<(time.Date, time.Date)>,  // by its last day, and then when it was sent
+  uncounted: store.Index<(Int, Int)>,  // by its last day, and then when it was sent
   claimed: store.Index<Moment>,
   unsettled: store.Index<Moment>,  // It has been claimed for, and no replacements have been sent.
 }
-
-const start_of_time = time.Date { year: 0, month: 1, day: 1 }
-const end_of_time = time.Date { year: 9999, month: 12, day: 31 }
 
 pub DeliveryIndexes is store.Indexes<DeliveryKey, Private<Delivery>> {
   fn add_keys(edit self, key: DeliveryKey, stored: Private<Delivery>) {
@@ -77,7 +73,7 @@ pub DeliveryIndexes is store.Indexes<DeliveryKey, Private<Delivery>> {
     Delivery { sent_on, window, seedlings, claimed_at, replaced_at, .. } =
       copy stored.read_for_index(@nursery)
     if seedlings is none {
-      @uncounted.add((window?.last_day else end_of_time, sent_on))
+      @uncounted.add((window?.last_day else Int.max_value(), sent_on.day_number()))
     } else {
       @counted_batch.add(key.0)
     }
@@ -103,7 +99,7 @@ pub data ScheduleIndexes { due: store.Due }
 
 pub ScheduleIndexes is store.Indexes<DeliveryKey, Schedule> {
   fn add_keys(edit self, _key: DeliveryKey, schedule: Schedule) {
-    @due.add(schedule.due_on()?.start_of_day())
+    @due.add(schedule.due_on().map(day => date_of(day).start_of_day()))
   }
 }
 
@@ -240,25 +236,25 @@ pub State is saved_state.Stored {
 
     counts_are_in_time = tx.keeps_rule(
       "a count only changes on its delivery's counting days",
-      rules.counts_are_in_time(before, after, time.date(tx.now)),
+      rules.counts_are_in_time(before, after, day_of(tx.now)),
     )
     proved require counts_are_in_time
 
     time_is_left = tx.keeps_rule(
       "recording or correcting a delivery leaves 14 days in which to count",
-      rules.time_to_count_is_left(before, after, time.date(tx.now)),
+      rules.time_to_count_is_left(before, after, day_of(tx.now)),
     )
     proved require time_is_left
 
     windows_follow_batch = tx.keeps_rule(
       "a delivery's counting days follow from its batch's and its own dates",
-      rules.windows_follow_the_batch(before, after, time.date(tx.now)),
+      rules.windows_follow_the_batch(before, after, day_of(tx.now)),
     )
     proved require windows_follow_batch
 
     managers_give_time = tx.keeps_rule(
       "only a manager gives more time, up to 60 days ahead and before a verdict",
-      rules.only_managers_give_time(before, after, is_manager, time.date(tx.now)),
+      rules.only_managers_give_time(before, after, is_manager, day_of(tx.now)),
     )
     proved require managers_give_time
 
@@ -397,10 +393,10 @@ pub fn State.unsettled_deliveries(self, _: StaffPass) -> List<DeliveryId> {
 }
 
 // Those that are uncounted and not missed. The soonest last day is first, and the undated are last.
-pub fn State.counts_to_come(self, _: StaffPass, today: time.Date) -> List<DeliveryId> {
+pub fn State.counts_to_come(self, _: StaffPass, today: Day) -> List<DeliveryId> {
   @deliveries
     .all_by(it => it.uncounted)
-    .from((today, start_of_time))
+    .from((today, Int.min_value()))
     .keys()
     .map(key => DeliveryId(key))
 }

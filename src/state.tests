@@ -309,8 +309,10 @@ test "staff send the replacements that were granted, once" {
 
 // ## Counting days
 
+fn number(date: Str) -> Day { day(date).day_number() }
+
 fn window(first_day: Str, last_day: Str) -> Window {
-  Window { first_day: day(first_day), last_day: day(last_day) }
+  Window { first_day: number(first_day), last_day: number(last_day) }
 }
 
 // It was sent on 4 January, with counting days of 28 and 84.
@@ -345,7 +347,7 @@ const wrong_days = "a delivery's counting days follow from its batch's and its o
 test "a correction gives a delivery the days that it calls for, and at least 14" {
   (today, days, expected): (Str, Window?, Str) = each(
     ("2027-01-10", window("2027-02-01", "2027-03-29"), ""),
-    ("2027-01-10", window("2027-02-01", "2027-02-14"), too_little_time),
+    ("2027-02-02", window("2027-02-01", "2027-02-15"), too_little_time),
     ("2027-01-10", window("2027-02-02", "2027-03-29"), wrong_days),
     ("2027-01-10", none, wrong_days),
     ("2027-03-20", window("2027-02-01", "2027-04-03"), ""),
@@ -362,7 +364,7 @@ test "no other step moves a delivery's counting days" {
 }
 
 fn extended(was: Delivery, last_day: Str) -> Delivery {
-  Delivery { ..was, window: window("2027-02-01", last_day), extended_to: day(last_day) }
+  Delivery { ..was, window: window("2027-02-01", last_day), extended_to: number(last_day) }
 }
 
 test "only a manager gives more time, up to 60 days ahead and before a verdict" {
@@ -378,12 +380,12 @@ test "only a manager gives more time, up to 60 days ahead and before a verdict" 
     ("2027-04-01", "ann", dated(), "2027-04-10", rule),
     ("2027-04-01", "manager", decided, "2027-04-10", rule),
   )
-  expect broken_on(today, user_id, was, :extended(day(last_day)), extended(was, last_day))
+  expect broken_on(today, user_id, was, :extended(number(last_day)), extended(was, last_day))
     == expected
 }
 
 test "the history has the day that a manager gave" {
-  step = each(Step.extended(day("2027-04-11")), Step.count_taken_back)
+  step = each(Step.extended(number("2027-04-11")), Step.count_taken_back)
   expect broken_on("2027-04-01", "manager", dated(), step, extended(dated(), "2027-04-10"))
     == untrue_entry
 }

@@ -1,8 +1,7 @@
 // The garden's side of a claim.
 import calls { Seen }
-import time
 import server/backend { Now, Tx, User }
-import ../share/counting
+import ../share/counting { Day, day_of }
 import ../share/guarantee { seeds_owed, shortfall }
 import ./access
 import ./comparison { Comparison, Report }
@@ -58,14 +57,14 @@ export query review(user: User, db: State, now: Now, id: DeliveryId) -> Review {
     now: access.report(db, user, DeliveryId { ..id, nursery: was.nursery_id }).map(it => Count(it)),
   })
 
-  to_come = if saved.verdict is none { seeds_to_come(db, user, id, time.date(now)) } else { 0 }
+  to_come = if saved.verdict is none { seeds_to_come(db, user, id, day_of(now)) } else { 0 }
   could_change = others.could_change(saved.guarantee, to_come)
   proposal = Proposal { figures: shown.figures(id, saved), others, could_change }
   Review { proposal, seeds_to_come: to_come, results, changes }
 }
 
 // The batch's seeds at other nurseries that have no count, and can still be given one.
-fn seeds_to_come(db: State, user: User, id: DeliveryId, today: time.Date) -> Int {
+fn seeds_to_come(db: State, user: User, id: DeliveryId, today: Day) -> Int {
   db.deliveries_of_batch(access.staff_pass(user), id.batch)
     .filter(other => other != id)
     .map(other => access.delivery(db, user, other))
@@ -87,8 +86,7 @@ export mutation confirm(user: User, edit db: State, edit tx: Tx, seen: Seen<Prop
   saved.check_claim_is_open()
   reports = access.reports(db, user, id.batch)
   others = comparison.compare(id.nursery, saved.guarantee, reports)
-  could_change =
-    others.could_change(saved.guarantee, seeds_to_come(db, user, id, time.date(tx.now)))
+  could_change = others.could_change(saved.guarantee, seeds_to_come(db, user, id, day_of(tx.now)))
   seen.check_unchanged(
     Proposal { figures: shown.figures(id, saved), others, could_change },
     message: "The counts have changed since you saw them. Look again before you confirm.",

@@ -2,7 +2,7 @@
 import locale
 import ../../src/shown { ShownDelivery }
 import ./delivery_table { DeliveryTable }
-import ./wording { seed_count, seedling_count, seeds_still_owed }
+import ./wording { day_text, seed_count, seedling_count, seeds_still_owed }
 import ./work_list { WorkList }
 
 pub view BuyerHome(nursery: Str, deliveries: List<ShownDelivery>) {
@@ -36,7 +36,7 @@ pub view BuyerHome(nursery: Str, deliveries: List<ShownDelivery>) {
       view summary(it) {
         <b>{it.batch_code}</b>
         <small>"{seed_count(it.figures.seeds)}, sent {locale.date(it.sent_on)}"</small>
-        if it.window is some(window) { <small>"Count by {locale.date(window.last_day)}"</small> }
+        if it.window is some(window) { <small>"Count by {day_text(window.last_day)}"</small> }
       }
     </WorkList>
     <WorkList

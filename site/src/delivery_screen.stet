@@ -10,7 +10,7 @@ import ./garden_steps { GardenSteps }
 import ./history { History, StaffHistory }
 import ./layout { Shell }
 import ./status { StatusBadge }
-import ./wording { share }
+import ./wording { day_text, share }
 
 view DeliveryScreen(batch: Text, nursery: Text) at "/deliveries/{batch}/{nursery}" in Shell {
   live page = await Server.deliveries.one(DeliveryId { batch, nursery })
@@ -57,7 +57,7 @@ view Heading(delivery: ShownDelivery, has_links: Bool) {
       <p>"{delivery.variety} · sent {locale.date(delivery.sent_on)}"</p>
       if delivery.window is some(window) {
         <p class="counting-days">
-          "Counting from {locale.date(window.first_day)} through {locale.date(window.last_day)} (UTC)"
+          "Counting from {day_text(window.first_day)} through {day_text(window.last_day)} (UTC)"
         </p>
       }
     </hgroup>

@@ -3,6 +3,7 @@ import fields
 import locale
 import time
 import extra/data_table { Column, FilterOption, column }
+import ../../share/counting { date_of }
 import ../../src/delivery { DeliveryId }
 import ../../src/shown { ShownDelivery, Status }
 import ./status { ChangedReportsBadge, StatusBadge, status_label }
@@ -34,7 +35,11 @@ fn DeliveryRow.new(delivery: ShownDelivery) -> DeliveryRow {
     batch: delivery.batch_code,
     nursery: delivery.nursery_name,
     sent_on: delivery.sent_on,
-    last_day: if figures.seedlings is none { delivery.window?.last_day } else { none },
+    last_day: if figures.seedlings is none {
+      delivery.window.map(it => date_of(it.last_day))
+    } else {
+      none
+    },
     seeds: figures.seeds,
     came_up: per_mille(figures.seedlings, figures.seeds),
     shortfall: delivery.shortfall,

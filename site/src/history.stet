@@ -2,7 +2,7 @@
 import locale
 import ../../src/deliveries { ShownEvent }
 import ../../src/people { Person }
-import ./wording { reason_text, seed_count, seedling_count }
+import ./wording { day_text, reason_text, seed_count, seedling_count }
 
 // Anyone can take any name, so staff also see each author's address, which can't be changed.
 pub view StaffHistory(events: List<ShownEvent>) {
@@ -46,6 +46,6 @@ fn describe(event: ShownEvent) -> Text {
     :confirmed(award) => "Confirmed {award.name} replacement"
     :sent_back(reason) => "Sent the claim back: {reason_text(reason)}"
     :replaced => "Sent the replacements"
-    :extended(last_day) => "Gave more time to count, through {locale.date(last_day)}"
+    :extended(last_day) => "Gave more time to count, through {day_text(last_day)}"
   }
 }

@@ -1,10 +1,14 @@
 // How figures are put into words.
+import locale
+import ../../share/counting { Day, date_of }
 import ../../src/delivery { Reason }
 import ../../src/shown { ShownDelivery }
 
 pub fn seed_count(seeds: Int) -> Text { seeds.with_noun("seed", "seeds") }
 
 pub fn seedling_count(seedlings: Int) -> Text { seedlings.with_noun("seedling", "seedlings") }
+
+pub fn day_text(day: Day) -> Text { locale.date(date_of(day)) }
 
 // The share that came up, in tenths of a percent. It's rounded down, so that a result which is just
 // under the guarantee never looks as if it met it.
