@@ -244,13 +244,7 @@ test "a buyer can't tell another nursery's counting days, or that its count is s
       () => garden.manager.post_call(Server.deliveries.remove(seen)),
     )
 
-    for snoop in [ann, bo] {
-      guess_at(di, 500, proposal, snoop.client)
-      for id in [snoop.id, di.id] {
-        _ = snoop.client.post_call(Server.deliveries.one(id))
-        _ = snoop.client.post_call(Server.verdicts.review(id))
-      }
-    }
+    for snoop in [ann.client, bo.client] { guess_at(di, 500, proposal, snoop) }
   })
 }
 
@@ -345,6 +339,11 @@ fn guess_at(
 ) {
   own_name = snoop.send(Server.account.me()).name
   _ = snoop.send(Server.account.rename(Edit.of(own_name, "bo")))
+
+  for id in [victim.id, proposal.figures.id] {
+    _ = snoop.post_call(Server.deliveries.one(id))
+    _ = snoop.post_call(Server.verdicts.review(id))
+  }
 
   guess = Seen.of(Figures { ..victim.sees().figures, seeds, seedlings })
   sending = Sending { seeds, sent_on: day("2027-01-04") }
