@@ -298,6 +298,7 @@ test "a manager gives a missed count more time, and a clerk can't" with test_tab
 
     (tab, since) = (open_delivery(garden.manager, b.id), checkpoint())
     tab.click("Give more time")
+    expect tab.is_visible("Give b's nursery more time to count")
     for refused in ["2027-05-25", "2027-07-26"] {
       tab.type("New last day", refused)
       tab.click("Save")

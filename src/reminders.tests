@@ -98,6 +98,20 @@ test "a reminder that's queued outlasts a crash, and is dropped if the count com
   })
 }
 
+test "whatever fails as a reminder falls due, it's sent, and any second try is the same email" {
+  set_time_limit(2m)
+  play(() => {
+    _ = dated_garden().supply("b")
+    since = checkpoint()
+    skip_to("2027-03-28", "23:59")
+    wait(50s)
+    simulate(() => wait(15s))
+    wait(1h)
+    ids = since.outgoing_calls("MAIL b@example.com").map(it => it.header("message-id"))
+    expect Set.of(ids).size == 1 and not ids[0].is_empty()
+  })
+}
+
 test "a delivery that's recorded late is reminded at once, and again for a corrected last day" {
   play(() => {
     since = checkpoint()

@@ -419,11 +419,18 @@ test "a manager may confirm despite the warning, but not without having seen it"
   play(() => {
     (garden, ann, _, _) = garden_with_claim()
     unwarned = garden.proposal(ann.id)
+    tab = open_delivery(garden.manager, ann.id)
+    tab.click("Confirm full replacement")
     _ = garden.sell("di", 90_000)
     expect garden.manager.send(Server.verdicts.confirm(Seen.of(unwarned))) fails e
       and e.code == "changed_elsewhere"
 
-    tab = open_delivery(garden.manager, ann.id)
+    // The page has the warning by now, but the question that's open doesn't.
+    wait(5s)
+    tab.click("Grant")
+    expect ann.sees().verdict is none
+
+    wait(1s)
     tab.click("Confirm full replacement")
     expect tab.has_text(css("dialog"), warning)
     tab.click("Grant")

@@ -18,9 +18,7 @@ pub view ClaimReview(delivery: ShownDelivery, review: Review, is_manager: Bool) 
       "Proposed: {award.name} replacement, {seed_count(seeds_owed(delivery.shortfall, award))}"
     </h2>
     <p class="reason">{reason(review.proposal, award)}</p>
-    <p class="to-come">
-      "Seeds still to be counted at the other nurseries: {review.seeds_to_come.with_commas()}"
-    </p>
+    <p>"Seeds still to be counted at the other nurseries: {review.seeds_to_come.with_commas()}"</p>
     if review.proposal.could_change { <p class="alert warning">{could_change}</p> }
   } else {
     <h2>"This claim is waiting for other reports"</h2>

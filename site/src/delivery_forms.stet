@@ -60,7 +60,10 @@ pub view MoreTimeButton(delivery: ShownDelivery) {
 
   <div class="row"><button on.click={@is_asking = true}>"Give more time"</button></div>
   if @is_asking {
-    <FormDialog title="Give more time to count" on.close={@is_asking = false}>
+    <FormDialog
+      title="Give {delivery.nursery_name} more time to count"
+      on.close={@is_asking = false}
+    >
       <form
         on.submit={
           await Server.deliveries.extend(@decision.seen, form)

@@ -56,7 +56,7 @@ view Heading(delivery: ShownDelivery, has_links: Bool) {
       </h1>
       <p>"{delivery.variety} · sent {locale.date(delivery.sent_on)}"</p>
       if delivery.window is some(window) {
-        <p class="counting-days">
+        <p>
           "Counting from {day_text(window.first_day)} through {day_text(window.last_day)} (UTC)"
         </p>
       }
