@@ -52,7 +52,7 @@ Whatever anyone does:
 - With no count, a delivery is "Too early to count" before its first day and "Count missed" after its last. Staff can still correct or remove it. A removed delivery shows no counting days.
 - More time can reopen a count that another nursery's verdict rested on.
 - Buyers are reminded once when counting opens, and once seven days before each last day that the delivery is given. A reminder that's due goes within an hour of the delivery being both open and uncounted, as when a count is taken back. If both are due, one email does for both. It gives the batch, the last day and a link.
-- A reminder that the mail relay held up is dropped if the delivery is no longer open and uncounted, or if the next one is due.
+- A reminder that the mail relay held up is dropped if the delivery has since been counted, missed or removed, or if the next one is due.
 - The overview's counts to come are in the order of their last days, with undated ones at the end, and leave out missed ones. Beside a waiting claim, it names the nurseries that missed their count apart from those that can still report.
 - A buyer's list shows the last day of each uncounted delivery. Their counts to report are those that can be reported today.
 - Beside a proposal, staff see how many of the other nurseries' seeds are still to be counted, leaving out missed and removed deliveries. If some counts of those would change the award, it says "Counts still to come could change this", and so does the question before confirming. The manager may still confirm, but has to look again if that warning has come or gone since they saw it.

@@ -100,7 +100,10 @@ fn send(mailer: Mailer, site_url: Href, job: jobs.Job<Reminder>) {
   schedule = database.state().reminders().get(id.key()) else return
   window = schedule.awaited else return
   today = day_of(Clock.now())
-  if counting.timing(window, today) is not :open or schedule.is_due(today) { return }
+  if today > window.last_day or schedule.is_due(today) { return }
+
+  // The clock was set back, or the delivery corrected, after this was queued.
+  if today < window.first_day { fail jobs.again_in(10m) }
 
   // If the server dies just as the relay takes this, the key lets a mailbox drop the second copy.
   notices.mail_buyer(

@@ -98,6 +98,20 @@ test "a reminder that's queued outlasts a crash, and is dropped if the count com
   })
 }
 
+test "a queued reminder waits if the clock is set back to before the first day" {
+  play(() => {
+    _ = dated_garden().supply("b")
+    since = checkpoint()
+    set_peer("smtp", :down)
+    skip_to("2027-03-29", "00:00")
+    skip_to("2027-03-28", "23:00")
+    set_peer("smtp", :ok)
+    start([])
+    wait(2h)
+    expect reminded(since, "b") == ["2027-03-29: 24 May 2027"]
+  })
+}
+
 test "whatever fails as a reminder falls due, it's sent, and any second try is the same email" {
   set_time_limit(2m)
   play(() => {
