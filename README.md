@@ -1,6 +1,6 @@
 # Seed or Nursery
 
-An oil palm seed garden's portal for replacement claims. The garden records which batch went to which nursery. Buyers report how many seedlings came up, and claim if that's below the guarantee. The app compares each claim with the batch's other nurseries, and proposes to replace the whole shortfall if the batch did poorly there too, or else half. A manager confirms it, and the buyer sees the verdict and the seeds owed.
+An oil palm seed garden's portal for replacement claims. The garden records which batch went to which nursery. Buyers report how many seedlings came up, within the batch's counting days, and are reminded by email. They claim if that's below the guarantee. The app compares each claim with the batch's other nurseries, and proposes to replace the whole shortfall if the batch did poorly there too, or else half. A manager confirms it, and the buyer sees the verdict and the seeds owed.
 
 NOTES.md has the rules, and the questions that are still open.
 
@@ -8,7 +8,7 @@ NOTES.md has the rules, and the questions that are still open.
 
     ADMIN_EMAIL=you@example.com ADMIN_PASSWORD=choose-a-long-one stet run --watch
 
-Open http://127.0.0.1:8081 and sign in with those, as the manager. Add a nursery and invite its buyer, then add a batch and record a delivery. A claim needs three nurseries that have counted the same batch. `stet run` prints each email, with its link, in place of sending it. A built server does that if you set `SMTP=log`. The server also starts with no settings at all, but then nobody can sign in.
+Open http://127.0.0.1:8081 and sign in with those, as the manager. Add a nursery and invite its buyer, then add a batch and record a delivery. To count it at once, give the batch a first day of 0. A claim needs three nurseries that have counted the same batch. `stet run` prints each email, with its link, in place of sending it. A built server does that if you set `SMTP=log`. The server also starts with no settings at all, but then nobody can sign in.
 
 `stet test` runs the tests, and `stet prove` the proofs. The tests and `--watch` need Node 22.15 or later.
 
@@ -19,6 +19,7 @@ The proofs take Stet's store at its word, and trust sign-in to say who is callin
 Of the arithmetic and the comparison, for every input:
 - The shortfall is the fewest extra seedlings that would have met the guarantee. A grant is all of it or half of it, rounded up, and never more.
 - A comparison leaves out the buyer's own result, waits for two other reports, and proposes full replacement exactly when their combined share is below the guarantee.
+- Given the number of seeds still to be counted, a proposal has the warning "Counts still to come could change this" exactly when some count of them would give the other award. Finding those seeds is only tested.
 - The reports that it's given are the batch's saved counts, with none made up, left out or counted twice.
 - An open claim is sent to the page as waiting exactly when the comparison has no award for it, and otherwise as ready. The count, the shortfall and the verdict that go with it are the saved row's.
 - A delivery that stands is never sent as removed. That every removed one is listed, with its last seeds and date, is only tested.
@@ -31,22 +32,30 @@ Of every change that this server can save:
 - Only an account that's listed as a nursery's buyer reports its count or makes its claim. Staff never do, even if they were listed.
 - Only staff change batches, nurseries and the record of what was sent, and nobody changes the seeds or the date of a delivery that has a count.
 - No delivery is recorded or corrected to a day before 2000.
-- A guarantee doesn't change while its batch has deliveries.
-- Each change to a delivery adds to its history, and no entry is changed or removed. An entry names who made the change, under the name that they had then, and when. Its step and figures account for all that changed, including the guarantee that a delivery was recorded with. A claim's note and the reason for sending one back are only tested, and so is showing the history.
+- A guarantee and counting days don't change while their batch has deliveries.
+- No count is reported, changed or taken back outside its delivery's counting days, by the server's clock.
+- Recording or correcting a delivery gives it the days that follow from its batch's, its sent date, that day and any last day that a manager gave it, and from nothing else. At least 14 of them are still to come.
+- Otherwise its days only change when a manager gives it a later last day, from today up to 60 days ahead, before it has a verdict.
+- Each change to a delivery adds to its history, and no entry is changed or removed. An entry names who made the change, under the name that they had then, and when. Its step and figures account for all that changed, including the guarantee that a delivery was recorded with and any last day that a manager gave. The days that recording or correcting gave aren't in the entry. A claim's note and the reason for sending one back are only tested, and so is showing the history.
 - Each change gives a delivery a revision that it hasn't had before.
 
 Those are about changes, so they don't cover rows that a migration writes.
 
-Of Confirm: it only works if the revision, the figures and the comparison that the page sends are the current ones, and it grants just what they show. That the page sends what's on the screen is only tested, and so is that the other decisions refuse an old revision.
+Of counting days:
+- The days refuse no count from the first through the last, and a later last day that's within the limits isn't refused for its date.
+- Given today's date, an uncounted delivery is marked as too early or missed exactly when it is. That each query applies this is only tested, and so are the overview's lists.
+- A delivery's reminders go by its own days, and only while it has no count. When they're looked at, one is called for exactly if it's open and either is due and unsent, and that one does for both. That they're looked at in time, and that the mail then goes once, is only tested.
+
+Of Confirm: it only works if the revision, the figures and the comparison that the page sends are the current ones, and it grants just what they show. That the page sends what's on the screen is only tested. So is that it's refused if the warning has come or gone, and that the other decisions refuse an old revision.
 
 Of accounts: only a manager invites anyone, invites them again or enables them.
 
 Of privacy:
 - A saved nursery, delivery or history entry can be opened only for staff, or for that nursery's own buyers. Only staff can search the indexes of names and dates, and the number of reports on a batch reaches a buyer only through a delivery's status.
-- No reply or refusal to a buyer depends on which other nurseries there are, or on their names, seeds, counts, claims, notes or verdicts, apart from whether the buyer's own claim is waiting. A buyer isn't refused their own deliveries.
+- No reply or refusal to a buyer depends on which other nurseries there are, or on their names, seeds, dates, counts, claims, notes or verdicts, apart from whether the buyer's own claim is waiting. A buyer isn't refused their own deliveries.
 - That covers the queries and mutations that are listed in src/privacy.stet, which today are all but those for signing in and managing people. It compares gardens in which the buyer's own rows are the same, so a verdict still tells them whether the batch did poorly. It doesn't cover timing, a refusal by one of the checks below, or what someone types in a batch's details or their own name.
 - No export, whether it's listed or not, tells a buyer which other nurseries got a batch or how many did, beyond whether their claim is waiting. Outside src/state.stet, the compiler lets code reach the deliveries, their histories and the saved reports only for staff, or through the functions that src/main.stet names, and each of those is proved to answer a buyer the same in both gardens. A new method in src/state.stet that gave them out would only be caught by the tests.
-- The mail about a claim or a removal is written without opening any nursery's row. Who gets it is only tested.
+- The mail about a claim, a removal or more time, and each reminder, is written without opening any nursery's row. Who gets it is only tested, and so is that a reminder gives its own delivery's last day.
 
 ## What's checked as it runs
 
@@ -60,20 +69,22 @@ A change that breaks one of these isn't saved.
 
 ## What's only tested
 
-- Privacy through the whole server, on every route. Scenes are played twice, changing another nursery's name, seeds, count, claim or verdict, how many have reported, which nurseries got the batch, or whether a verdict rested on the buyer's count, and a buyer's replies are compared. Their mail is compared with its exact text.
+- Privacy through the whole server, on every route. Scenes are played twice, changing another nursery's name, seeds, last day, count, claim or verdict, how many have reported, which nurseries got the batch, or whether a verdict rested on the buyer's count, and a buyer's replies are compared. Their mail is compared with its exact text.
 - What should be allowed is allowed. Generated seasons are compared with a plain model. They have two batches, any guarantee, deliveries that are corrected and removed, buyers who move, people who change their names, and people who try what isn't their job.
+- Counting days and reminders from end to end. Generated weeks of corrections, removals, counts, extra time, restarts and outages are compared with a plain model, email by email. If the server dies just as the relay takes a reminder, it's sent again with the same Message-ID, which many mailboxes hide.
 - Who can get in. Generated invitations, withdrawals, dismissals and restorations are compared with a plain model, by trying each link and a password reset.
 - Screens that are out of date, people who act at once, lost replies, crashes and restarts.
 - That no two batches or nurseries read the same. Letters that look alike, such as l and I, still count as different.
 - Accounts, email, totals, and the figures, lists and charts on the page. Nothing about the page is proved.
 
-The app can't tell whether a count is honest, and NOTES.md's open questions say how buyers or staff could still cheat. Nor can it tell that the same seed was entered as a second batch under another code.
+The app can't tell whether a count is honest. A false one that's never corrected is never marked, and a clerk can disable a nursery's buyers so that they get no email. Nor can it tell that the same seed was entered as a second batch under another code.
 
 Managers are trusted with inviting and enabling people, so one could invite an address of their own to a nursery and act as its buyer. An account that has accepted outlasts the manager who invited it, so look through People after dismissing one. Any manager can demote or disable any other. Nothing limits how much staff can save.
 
 ## Finding your way
 
 - share/guarantee.stet and src/comparison.stet have the arithmetic, and src/delivery.stet has the steps of a claim.
+- share/counting.stet works out a delivery's counting days, and src/reminders.stet sends its reminders.
 - src/state.stet has the tables, and with src/rules.stet the rules that every change follows. src/access.stet says who may see and do what.
 - src/privacy.stet has the proof of privacy, and src/facts.stet the words that claims use for what's saved. Neither runs.
 - The other files in src/ export what the screens in site/src/ call.

@@ -2,7 +2,7 @@
 //
 // Each proof makes one call in two gardens that look alike to the buyer, and compares the replies,
 // or the refusals. The gardens have the same batches and the same people's names. They may differ
-// in which other nurseries there are, and in their names, seeds, counts, claims, notes and
+// in which other nurseries there are, and in their names, seeds, dates, counts, claims, notes and
 // verdicts.
 import calls { Edit, Seen }
 import time
