@@ -4,10 +4,8 @@
 
 Each has the answer that the app uses today.
 
-1. **Should sending a claim back reopen its count?** It doesn't. After the last day, a buyer who is asked to count again can only do so once a manager also gives them more time.
-2. **Should buyers be emailed when a correction moves their days?** They aren't, beyond the reminder seven days before the new last day. So a clerk can bring forward a last day that a reminder gave, or reopen a missed count, with no email at the time.
-3. **Should a buyer who joins late get the reminder that they missed?** They don't. It goes once, to those of the nursery's buyers who can sign in then.
-4. **Should counting that opens twice be announced twice?** It isn't. If a delivery's date is corrected after the first reminder, so that it's too early again, its buyers only get the one before the last day.
+1. **What if a buyer finds, after an advance, that more came up than they reported?** The ticket lets them withdraw and correct the count, but rule 9 says that replacements never exceed the shortfall, so that rule wins. A count is refused if its shortfall would be less than the advance: after 125 seeds on 600 of 1,000, it can go up to 725 and no further. It can't be taken back either, so the delivery can't be corrected or removed. The cost is that a count which is too low may stay in other nurseries' comparisons. To allow more, the garden would need a way to take an advance back or write it off.
+2. **What if a verdict grants less than was sent in advance?** Nothing is owed either way, and the buyer keeps the difference. After those 125 seeds, a count corrected to 700 is granted 75 if the verdict is half. It's "Replaced" at once, and its page gives both figures.
 
 ## Rules that always hold
 
@@ -15,7 +13,7 @@ Who may see and do what:
 
 - A **buyer** works at one nursery, and sees only that nursery's deliveries. They report counts, and make and withdraw claims.
 - A **clerk** works at the garden, and sees everything. They record batches, nurseries, deliveries and the sending of replacements, and can disable a buyer or withdraw a buyer's invitation. No clerk can give anyone access.
-- A **manager** does all that a clerk does, confirms claims or sends them back, gives a delivery more time, appoints the garden's staff, and invites people, invites them again and enables them.
+- A **manager** does all that a clerk does, confirms claims or sends them back, sends advances, gives a delivery more time, appoints the garden's staff, and invites people, invites them again and enables them.
 - Anyone else sees only the sign-in form.
 
 Whatever anyone does:
@@ -28,8 +26,8 @@ Whatever anyone does:
 6. A claim waits until two other nurseries have reported on the batch.
 7. The whole shortfall is replaced if the batch did poorly in the other nurseries, and half of it otherwise. It did poorly if their seedlings, added up, are below the guaranteed share of their seeds, added up.
 8. Only a manager confirms a claim, and only for the figures that they saw. They can send it back, but can't overrule the proposal.
-9. Replacements never exceed the shortfall from the guarantee. Rounding is for the buyer: 85% of 1,001 seeds is 851 seedlings, and half of an odd shortfall is rounded up.
-10. Replacements are granted once, and sent once. A verdict is saved with the reports that it was reached on. It never changes, nor do the figures that it rests on, or its batch's code and variety.
+9. Replacements never exceed the shortfall from the guarantee, and that includes an advance. Rounding is for the buyer: 85% of 1,001 seeds is 851 seedlings, and half of an odd shortfall is rounded up.
+10. Replacements are granted once, and no seed is sent twice: they go in at most two lots, an advance and the rest. A verdict is saved with the reports that it was reached on. It never changes, nor do the figures that it rests on, or its batch's code and variety.
 11. A batch's guarantee and counting days don't change while it has deliveries, and the garden can't change a delivery that has been counted.
 12. Every change to a delivery is kept in its history, with who made it and when, and nobody can rewrite that.
 13. Staff are never a nursery's buyers.
@@ -38,12 +36,14 @@ Whatever anyone does:
 16. While another nursery's report that a verdict rested on has different seeds or seedlings, or is gone, staff see the claim marked "Reports changed since", and its page gives each such report as it was and as it is. The mark goes when a count is put back, and a report that first came after the verdict marks nothing.
 17. A buyer can't tell whether their count was used in another nursery's verdict, and sees no sign of that mark.
 18. A removed delivery stays listed as Removed, for its own buyers and on staff's pages of the batch and the nursery, with its last seeds, date and history. It's in no total, comparison or list of counts to come, and can only be recorded again.
-19. No count is reported, changed or taken back outside its delivery's counting days. Claiming, withdrawing, sending back and confirming have no time limit.
+19. No count is reported, changed or taken back outside its delivery's counting days. Claiming, withdrawing, sending back, sending an advance and confirming have no time limit.
 20. However a delivery is dated, its buyers get at least 14 days in which to count after it's recorded or corrected.
 21. A delivery's first day comes from its sent date. Its last day is the latest of the one from its sent date, the 14th day after it was recorded or last corrected, and any that a manager has given it. Recording it again after a removal starts afresh.
 22. Short of correcting it, only a manager gives a delivery a later last day, from today up to 60 days ahead, and not if it's removed or has a verdict.
 23. A delivery's dates and reminders tell a buyer nothing about any other nursery.
 24. A disabled buyer gets no email, reminders included.
+25. Only a manager sends an advance, once for a delivery, on an open claim, and only for the figures that they saw. It's half of the shortfall, rounded up. It stays with the delivery if the claim is withdrawn or sent back.
+26. An advance changes no verdict, for this nursery or any other. It comes off what's owed, on every page and in every total.
 
 ## Other rules that a user would notice
 
@@ -51,11 +51,16 @@ Whatever anyone does:
 - A batch's counting days are a first and a last, from 0 to 365 days after a delivery is sent and at least 14 apart. A new batch's form offers 28 and 84. A batch without them has no limits, reminders or extra time. Days run by UTC.
 - With no count, a delivery is "Too early to count" before its first day and "Count missed" after its last. Staff can still correct or remove it. A removed delivery shows no counting days.
 - More time can reopen a count that another nursery's verdict rested on.
+- Sending a claim back doesn't reopen its count. Once counting has closed, the form tells the manager that the buyer can't count again without more time.
+- Buyers aren't emailed when a correction moves their days, beyond the reminder seven days before the new last day.
 - Buyers are reminded once when counting opens, and once seven days before each last day that the delivery is given. A reminder that's due goes within an hour of the delivery being both open and uncounted, as when a count is taken back. If both are due, one email does for both. It gives the batch, the last day and a link.
+- A reminder goes once, to those of the nursery's buyers who can sign in then, so one who joins later doesn't get it. If a correction makes it too early again, the opening isn't announced a second time.
 - A reminder that the mail relay held up is dropped if the delivery has since been counted, missed or removed, or if the next one is due.
 - The overview's counts to come are in the order of their last days, with undated ones at the end, and leave out missed ones. Beside a waiting claim, it names the nurseries that missed their count apart from those that can still report.
 - A buyer's list shows the last day of each uncounted delivery. Their counts to report are those that can be reported today.
 - Beside a proposal, staff see how many of the other nurseries' seeds are still to be counted, leaving out missed and removed deliveries. If some counts of those would change the award, it says "Counts still to come could change this", and so does the question before confirming. The manager may still confirm, but has to look again if that warning has come or gone since they saw it.
+- A claim with an advance stays open, and is listed where it was. The delivery's page gives the advance and its date, and the claim's card on the overview gives its seeds. The proposal and the question before confirming say how many would be left to send.
+- If an advance covers all that a verdict grants, the claim is "Replaced" as soon as it's confirmed, with only the confirmation's email. There's nothing to mark as sent.
 - A buyer who has moved reports for their new nursery, even on a batch that their old one has claimed for.
 - A guarantee and counting days can change while all of their batch's deliveries are removed. The history shows the guarantee that each was recorded with.
 - Nobody joins by themselves. A manager invites each person by email.
@@ -66,10 +71,10 @@ Whatever anyone does:
 - Buyers read a batch's code and variety, so nobody should type a nursery's name there.
 - A delivery has 1 to 10,000,000 seeds, and can't be recorded or corrected to a day before 1 January 2000, or one that hasn't begun anywhere. One that was saved with an earlier day keeps it until it's corrected. A guarantee is a whole percentage.
 - No two batches share a code, and no two nurseries a name, whatever the capitals, the spaces between words or any invisible characters.
-- A buyer can correct or take back a count, except while a claim rests on it. That can change the proposal for someone else's claim, but never a verdict.
+- A buyer can correct or take back a count, except while a claim rests on it. After an advance, they can't take it back, or correct it to a shortfall that's less than the advance. A correction can change the proposal for someone else's claim, but never a verdict.
 - Each buyer can make 100 changes to one delivery. After that, a colleague has to go on.
 - A history entry has the name that its author had then, and staff also see their email address. Entries from before names were saved show today's name, and no guarantee.
 - A delivery can't be corrected or removed once it's counted. The buyer has to take the count back first.
 - A buyer sees whether their claim is waiting for other reports, but not what's proposed until it's confirmed.
 - A manager who sends a claim back picks the reason from a list, so that no remark about another nursery can reach a buyer. The buyer can claim again.
-- A nursery's buyers are emailed when their claim is confirmed or sent back, when replacements are sent, and when a delivery is removed or given more time. The mail has a link and no figures.
+- A nursery's buyers are emailed when their claim is confirmed or sent back, when an advance or the replacements are sent, and when a delivery is removed or given more time. The mail has a link and no figures.
