@@ -45,6 +45,9 @@ pub fn seeds_owed(missing: Seedlings, award: Award) -> Seedlings {
   }
 }
 
+// An advance is the least that a verdict could grant.
+pub fn seeds_in_advance(missing: Seedlings) -> Seedlings { seeds_owed(missing, :half) }
+
 expect guaranteed(1_000, 85) == 850
 expect guaranteed(1_001, 85) == 851
 expect shortfall(1_000, 85, 849) == 1

@@ -116,6 +116,14 @@ pub fn delivery_to_extend(db: State, user: User, id: DeliveryId) -> Delivery {
   delivery(db, user, id)
 }
 
+pub fn delivery_to_advance(db: State, user: User, id: DeliveryId) -> Delivery {
+  if not roles.is_manager(user.role) {
+    fail calls.forbidden("Only the garden's manager can send an advance.")
+  }
+
+  delivery(db, user, id)
+}
+
 // Returns none for the garden's staff, who have no nursery of their own.
 pub fn own_deliveries(db: State, user: User) -> List<DeliveryId>? {
   if roles.is_staff(user.role) { return none }

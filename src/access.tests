@@ -173,6 +173,22 @@ test "a buyer can't tell whether another nursery's claim was confirmed or sent b
   })
 }
 
+test "a buyer can't tell that another nursery was sent an advance" {
+  set_time_limit(5m)
+  two_worlds.run(play, worlds => {
+    (garden, ann, bo, cy) = garden_with_claim()
+    bo.claims()
+    (advancing, proposal) = (Server.verdicts.send_advance(bo.seen()), garden.proposal(bo.id))
+    _ = worlds.secretly(
+      owner: garden.manager,
+      outsiders: [ann.client, cy.client],
+      () => garden.manager.post_call(advancing),
+    )
+
+    for snoop in [ann.client, cy.client] { guess_at(bo, 500, proposal, snoop) }
+  })
+}
+
 test "a buyer can't tell that a verdict rested on their count, even by correcting it" {
   set_time_limit(5m)
   two_worlds.run(play, worlds => {
@@ -359,6 +375,7 @@ fn guess_at(
     Server.deliveries.remove(guess),
     Server.deliveries.extend(guess, day("2027-04-01")),
     Server.verdicts.send_back(guess, :recount),
+    Server.verdicts.send_advance(guess),
     Server.verdicts.confirm(Seen.of(proposal)),
   ] {
     expect snoop.send(call) fails _

@@ -6,7 +6,7 @@ import time
 import zone
 import ../share/counting { Day, Window, date_of, max_days_ahead }
 import ../share/guarantee
-import ../share/guarantee { Award, Guarantee, Seedlings, Seeds, seeds_owed }
+import ../share/guarantee { Award, Guarantee, Seedlings, Seeds, seeds_in_advance, seeds_owed }
 
 // A nursery has one delivery of each batch, so these two ids identify it.
 pub data DeliveryId { batch: Text, nursery: Text }
@@ -20,8 +20,11 @@ pub fn DeliveryId.new(key: DeliveryKey) -> DeliveryId {
   DeliveryId { batch: key.0, nursery: key.1 }
 }
 
-// `seeds` is how many replacements are owed.
+// `seeds` is how many replacements are granted, including any that were sent in advance.
 pub data Verdict { award: Award, seeds: Seeds, confirmed_at: Moment }
+
+// Replacements that were sent before the verdict.
+pub data Advance { seeds: Seeds, sent_at: Moment }
 
 // `guarantee` is the batch's, and is kept here so that a row says all that's owed on it.
 pub data Delivery {
@@ -36,6 +39,7 @@ pub data Delivery {
   window: Window? = none,  // It's none if the batch has no counting days.
   // The last day that a manager gave it, which outlasts a correction.
   extended_to: Day? = none,
+  advance: Advance? = none,  // This outlasts the claim that it was sent on.
 }
   where (seedlings else 0) <= seeds,
     replaced_at is none or verdict is not none,
@@ -160,6 +164,20 @@ pub fn Delivery.without_claim(self) -> Delivery {
   Delivery { ..self, claimed_at: none }
 }
 
+pub fn Delivery.with_advance(self, now: Moment) -> Delivery {
+  claim succeeds == (@claimed_at is not none and @verdict is none and @advance is none)
+
+  // Nothing that a verdict goes by is changed, for this nursery or any other.
+  claim if succeeds { identical(result, Delivery { ..self, advance: result.advance }) }
+
+  @check_claim_is_open()
+  if @advance is not none {
+    fail calls.invalid("Seeds have already been sent in advance for this delivery.")
+  }
+
+  Delivery { ..self, advance: Advance { seeds: seeds_in_advance(@shortfall()), sent_at: now } }
+}
+
 pub fn Delivery.with_verdict(self, award: Award, now: Moment) -> Delivery {
   claim succeeds == (@claimed_at is not none and @verdict is none)
   claim if succeeds {
@@ -217,6 +235,7 @@ pub type Step =
   | confirmed(award: Award)
   | replaced
   | extended(last_day: Day)
+  | advanced(seeds: Seeds)
 
 pub Step is Json
 

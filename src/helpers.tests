@@ -44,6 +44,8 @@ pub fn Buyer.reports(self, seedlings: Seedlings) {
 
 pub fn Buyer.claims(self) { @client.send(Server.claims.make(@seen(), "")) }
 
+pub fn Buyer.withdraws(self) { @client.send(Server.claims.withdraw(@seen())) }
+
 // Ann has claimed for 699 seedlings, which is 151 short. Bo and Cy have reported these counts. Each
 // was sent 1,000 seeds.
 pub fn garden_with_claim(
@@ -63,6 +65,10 @@ pub fn Garden.proposal(self, id: DeliveryId) -> Proposal {
 
 pub fn Garden.confirm(self, id: DeliveryId) {
   @manager.send(Server.verdicts.confirm(Seen.of(@proposal(id))))
+}
+
+pub fn Garden.advance(self, buyer: Buyer) {
+  @manager.send(Server.verdicts.send_advance(buyer.seen()))
 }
 
 pub fn open_delivery(client: TestClient, id: DeliveryId) -> BrowserTab {

@@ -11,7 +11,7 @@ import ./delivery { DeliveryId }
 import ./mail_settings { Mailer }
 import ./state { database, State }
 
-pub type News = confirmed | sent_back | replaced | removed | extended
+pub type News = confirmed | sent_back | replaced | removed | extended | advanced
 
 table headline(news: News) -> Str {
   :confirmed => "Your claim has been confirmed"
@@ -19,6 +19,7 @@ table headline(news: News) -> Str {
   :replaced  => "Your replacements have been sent"
   :removed   => "Your delivery has been removed"
   :extended  => "You have more time to count"
+  :advanced  => "Seeds have been sent in advance"
 }
 
 data Notice { buyer_id: Text, batch_id: Text, nursery_id: Text, news: News }

@@ -199,6 +199,7 @@ pub type Mutation =
   | extend(Seen<Figures>, time.Date)
   | confirm(Seen<Proposal>)
   | send_back(Seen<Figures>, Reason)
+  | send_advance(Seen<Figures>)
   | mark_replaced(DeliveryId)
 
 // So a buyer can't test a guess at another nursery's figures, or its name, by what's refused.
@@ -247,6 +248,8 @@ pub fn no_mutation_tells(
       same_answer(a, b, tx, (db, t) => verdicts.confirm(user, edit db, edit t, seen))
     :send_back(seen, reason) =>
       same_answer(a, b, tx, (db, t) => verdicts.send_back(user, edit db, edit t, seen, reason))
+    :send_advance(seen) =>
+      same_answer(a, b, tx, (db, t) => verdicts.send_advance(user, edit db, edit t, seen))
     :mark_replaced(id) =>
       same_answer(a, b, tx, (db, t) => verdicts.mark_replaced(user, edit db, edit t, id))
   }

@@ -4,7 +4,7 @@ import server/private_rows { Private }
 import ../share/counting { Day, Window }
 import ../share/guarantee { seeds_owed }
 import ./comparison { Report }
-import ./delivery { Delivery, DeliveryId, Event, Step }
+import ./delivery { Advance, Delivery, DeliveryId, Event, Step }
 import ./facts
 import ./roles
 import ./state { State, garden }
@@ -265,6 +265,20 @@ pub fn replacements_are_sent_once(before: State, after: State, is_staff: Bool) -
   })
 }
 
+// An advance is never changed or dropped either, as it would be if its delivery were removed.
+pub fn only_managers_send_advances(before: State, after: State, is_manager: Bool) -> Bool {
+  each_change(before, after, (_, was, now) => {
+    if was?.advance == now?.advance { return true }
+    claimed = was else return false
+    advance = now?.advance else return false
+    is_manager
+      and claimed.advance is none
+      and claimed.claimed_at is not none
+      and claimed.verdict is none
+      and claimed.shortfall() <= 2 * advance.seeds <= claimed.shortfall() + 1
+  })
+}
+
 pub fn guarantee_is_kept(before: State, after: State) -> Bool {
   each_change(before, after, (id, was, now) => {
     now is none
@@ -362,6 +376,7 @@ fn is_step_taken(event: Event, was: Delivery?, now: Delivery?) -> Bool {
       and verdict.confirmed_at == event.at
     :replaced => was?.replaced_at is none and now?.replaced_at == event.at
     :extended(last_day) => was?.window != now?.window and now?.extended_to == last_day
+    :advanced(seeds) => was?.advance is none and now?.advance == Advance { seeds, sent_at: event.at }
   }
 }
 
@@ -371,6 +386,7 @@ fn is_the_rest_unchanged(step: Step, was: Delivery?, now: Delivery?) -> Bool {
     and (was?.guarantee == now?.guarantee or is_added_or_removed)
     and (was?.seedlings == now?.seedlings or step is :counted(_) | :count_taken_back)
     and (was?.claimed_at == now?.claimed_at or step is :claimed(_) | :withdrawn | :sent_back(_))
+    and (was?.advance == now?.advance or step is :advanced(_))
     and (was?.verdict == now?.verdict or step is :confirmed(_))
     and (was?.replaced_at == now?.replaced_at or step is :replaced)
     and (was?.window == now?.window
@@ -392,5 +408,5 @@ pub proof fn an_entry_tells_the_whole_change(
   claim one?.guarantee == other?.guarantee
   claim one?.seedlings == other?.seedlings and one?.claimed_at == other?.claimed_at
   claim one?.verdict == other?.verdict and one?.replaced_at == other?.replaced_at
-  claim one?.extended_to == other?.extended_to
+  claim one?.extended_to == other?.extended_to and one?.advance == other?.advance
 }

@@ -36,6 +36,8 @@ pub type Status =
 
 pub data ShownVerdict { award: Award, seeds: Int, confirmed_at: Moment, replaced_at: Moment? }
 
+pub data ShownAdvance { seeds: Seeds, sent_at: Moment }
+
 pub data ShownDelivery {
   figures: Figures,
   batch_code: Text,
@@ -45,6 +47,7 @@ pub data ShownDelivery {
   window: Window?,
   shortfall: Seedlings,
   status: Status,
+  advance: ShownAdvance?,
   verdict: ShownVerdict?,
   has_changed_reports: Bool,  // This is never true for a buyer.
 }
@@ -93,6 +96,7 @@ pub fn one(db: State, user: User, id: DeliveryId) -> ShownDelivery {
     window: saved.window,
     shortfall: saved.shortfall(),
     status: if removed is none { status(db, id, saved) } else { :removed },
+    advance: saved.advance.map(it => ShownAdvance { seeds: it.seeds, sent_at: it.sent_at }),
     verdict: saved.verdict.map(it => ShownVerdict {
       award: it.award,
       seeds: it.seeds,
@@ -159,7 +163,7 @@ pub fn totals(db: State, user: User, ids: [DeliveryId]) -> Totals {
 
 // ## Proofs
 
-// The count, the verdict and the seeds owed that someone is shown are those that are saved.
+// The count, the advance, the verdict and the seeds owed that someone is shown are those that are saved.
 pub proof fn shows_what_is_saved(db: State, user: User, id: DeliveryId) {
   claim if one(db, user, id) returns it and it.status is not :removed {
     facts.delivery(db, id) is some(saved)
@@ -171,6 +175,8 @@ pub proof fn shows_what_is_saved(db: State, user: User, id: DeliveryId) {
         seedlings: saved.seedlings,
       }
       and it.shortfall == saved.shortfall()
+      and it.advance?.seeds == saved.advance?.seeds
+      and it.advance?.sent_at == saved.advance?.sent_at
       and it.verdict?.award == saved.verdict?.award
       and it.verdict?.seeds == saved.verdict?.seeds
       and (it.status is :short) == (it.shortfall > 0 and saved.claimed_at is none)

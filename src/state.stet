@@ -298,6 +298,12 @@ pub State is saved_state.Stored {
     )
     proved require sent_once
 
+    managers_send_advances = tx.keeps_rule(
+      "only a manager sends an advance, once, and it's half of an open claim's shortfall",
+      rules.only_managers_send_advances(before, after, is_manager),
+    )
+    proved require managers_send_advances
+
     history_is_complete = tx.keeps_rule(
       "every change to a delivery stays in its history",
       rules.history_is_complete(before, after),

@@ -6,7 +6,7 @@ import server/password_reset
 import ../share/counting { Window }
 import ../share/guarantee { Award, Seeds }
 import ./deliveries { day }
-import ./delivery { Verdict }
+import ./delivery { Advance, Verdict }
 import ./people
 
 const batch = Batch { code: "B1", variety: "Deli × AVROS", guarantee: 90 }
@@ -26,6 +26,10 @@ const claimed = Delivery { ..counted, claimed_at: Moment.epoch() }
 
 fn granted(award: Award, seeds: Seeds) -> Delivery {
   Delivery { ..claimed, verdict: Verdict { award, seeds, confirmed_at: Moment.epoch() } }
+}
+
+fn advanced(was: Delivery, seeds: Seeds) -> Delivery {
+  Delivery { ..was, advance: Advance { seeds, sent_at: Moment.epoch() } }
 }
 
 // Ann buys for the nursery East, which has this delivery, and Bo for West. The clerk is wrongly
@@ -182,6 +186,7 @@ test "a history entry names the step that was taken, and no other would do" {
     ("ann", :claimed(""), counted, claimed),
     ("ann", :withdrawn, claimed, counted),
     ("manager", :sent_back(:recount), claimed, counted),
+    ("manager", :advanced(50), claimed, advanced(claimed, 50)),
     ("manager", :confirmed(:half), claimed, owed),
     ("clerk", :replaced, owed, Delivery { ..owed, replaced_at: Moment.epoch() }),
   ]
@@ -189,6 +194,7 @@ test "a history entry names the step that was taken, and no other would do" {
     :recorded(2_000, day),
     :corrected(1_000, day),
     :removed,
+    :advanced(49),
     :confirmed(:full),
   ]
   for (user_id, right, was, now) in changes {
@@ -205,6 +211,9 @@ test "a history entry names the step that was taken, and no other would do" {
 
 test "a history entry doesn't cover a second change" {
   expect broken_rule("ann", db => record(edit db, "ann", :counted(800), claimed)) == untrue_entry
+  expect broken_rule("manager", claimed, db => {
+    record(edit db, "manager", each(Step.advanced(50), :sent_back(:recount)), advanced(counted, 50))
+  }) == untrue_entry
 }
 
 test "each change to a delivery gives it a new revision" {
@@ -305,6 +314,31 @@ test "staff send the replacements that were granted, once" {
   expect broken_rule("clerk", owed, db => record(edit db, "clerk", :replaced, replaced)) == ""
   expect broken_rule("ann", owed, db => force(edit db, east, replaced)) == rule
   expect broken_rule("manager", replaced, db => force(edit db, east, owed)) == rule
+}
+
+test "only a manager sends an advance, once, and it's half of an open claim's shortfall" {
+  rule = "only a manager sends an advance, once, and it's half of an open claim's shortfall"
+  odd = Delivery { ..claimed, seedlings: 799 }
+  (user_id, was, seeds, expected) = each(
+    ("manager", claimed, 50, ""),
+    ("manager", odd, 51, ""),
+    ("manager", odd, 50, rule),
+    ("manager", claimed, 51, rule),
+    ("clerk", claimed, 50, rule),
+    ("ann", claimed, 50, rule),
+    ("manager", counted, 50, rule),
+    ("manager", granted(:half, 50), 50, rule),
+    ("manager", advanced(claimed, 20), 50, rule),
+  )
+  expect broken_rule(user_id, was, db => {
+    record(edit db, user_id, :advanced(seeds), advanced(was, seeds))
+  }) == expected
+
+  expect broken_rule(
+    "ann",
+    advanced(claimed, 50),
+    db => record(edit db, "ann", :withdrawn, counted),
+  ) == rule
 }
 
 // ## Counting days

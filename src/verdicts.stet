@@ -133,6 +133,28 @@ export mutation send_back(
   notices.tell_buyers(db, edit tx, id, :sent_back)
 }
 
+// Sends half of the shortfall ahead of the verdict. The claim stays open.
+export mutation send_advance(user: User, edit db: State, edit tx: Tx, seen: Seen<Figures>) {
+  claim if succeeds { facts.delivery(old db, seen.value.id)?.revision == seen.value.revision }
+  claim if succeeds { is_advanced_as_seen(db, seen.value) }
+
+  id = seen.value.id
+  saved = access.delivery_to_advance(db, user, id)
+  advanced = saved.with_advance(tx.now)
+  seen.check_unchanged(shown.figures(id, saved))
+  advance = advanced.advance else panic("it was just given one")
+  db.save_delivery(tx, id, advanced, :advanced(advance.seeds))
+  notices.tell_buyers(db, edit tx, id, :advanced)
+}
+
+// Whether a delivery's advance is half of the shortfall that these figures show, rounded up.
+spec fn is_advanced_as_seen(db: State, figures: Figures) -> Bool {
+  advance = facts.delivery(db, figures.id)?.advance else return false
+  count = figures.seedlings else return false
+  missing = shortfall(figures.seeds, figures.guarantee, count)
+  missing <= 2 * advance.seeds <= missing + 1
+}
+
 // A verdict never changes, so the id is enough to say which seeds were sent.
 export mutation mark_replaced(user: User, edit db: State, edit tx: Tx, id: DeliveryId) {
   saved = access.delivery_for_staff(db, user, id)

@@ -45,6 +45,7 @@ fn describe(event: ShownEvent) -> Text {
     :withdrawn => "Withdrew the claim"
     :confirmed(award) => "Confirmed {award.name} replacement"
     :sent_back(reason) => "Sent the claim back: {reason_text(reason)}"
+    :advanced(seeds) => "Sent {seed_count(seeds)} in advance"
     :replaced => "Sent the replacements"
     :extended(last_day) => "Gave more time to count, through {day_text(last_day)}"
   }
