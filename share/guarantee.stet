@@ -48,6 +48,13 @@ pub fn seeds_owed(missing: Seedlings, award: Award) -> Seedlings {
 // An advance is the least that a verdict could grant.
 pub fn seeds_in_advance(missing: Seedlings) -> Seedlings { seeds_owed(missing, :half) }
 
+// An advance can be more than the grant, if the count was corrected upward after it was sent.
+pub fn left_to_send(granted: Seedlings, advance: Seedlings) -> Seedlings {
+  claim advance + result == max(granted, advance)
+
+  if advance < granted { granted - advance } else { 0 }
+}
+
 expect guaranteed(1_000, 85) == 850
 expect guaranteed(1_001, 85) == 851
 expect shortfall(1_000, 85, 849) == 1

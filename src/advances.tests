@@ -1,11 +1,13 @@
 // Sending half of a shortfall ahead of the verdict.
 import calls { Seen }
 import tasks
+import test_tabs { css }
 import server/scenarios { Checkpoint, checkpoint, kill, start, wait }
 import ./account { signed_in }
-import ./helpers { Buyer, Garden, garden_with_claim }
+import ./helpers { Buyer, Garden, garden_with_claim, open_delivery, skip_to }
 import ./main { play }
 import ./people { invited }
+import ./shown { Status }
 import ./verdicts
 import ./deliveries
 
@@ -112,5 +114,120 @@ test "an advance is sent once, even if the server crashes or its disk fails" {
     kill()
     start([])
     expect a.sees().advance?.seeds == 125 and advances_in_history(a) == 1
+  })
+}
+
+// ## What's left to send
+
+// The batch is sent to C as well, and B and C count this many each.
+fn others_count(garden: Garden, b: Buyer, seedlings: Int) {
+  for other in [b, garden.sell("c")] { other.reports(seedlings) }
+}
+
+// What the buyer's total, the overview's total and the overview's card each say is owed.
+fn owed_on_pages(garden: Garden, buyer: Buyer) -> List<Text> {
+  (home, overview) = (buyer.client.open_tab("/"), garden.manager.open_tab("/"))
+  totals = [home.texts(css(".stats dd"))[0], overview.texts(css(".stats dd"))[2]]
+  totals + overview.texts(css("#owed small:first-of-type"))
+}
+
+test "an advance comes off what's owed, and a clerk sends the rest" with test_tabs {
+  play(() => {
+    (garden, a, b) = garden_with_waiting_claim()
+    garden.advance(a)
+    expect owed_on_pages(garden, a) == ["0", "0"]
+    others_count(garden, b, 700)
+    expect a.sees().status is :ready
+    garden.confirm(a.id)
+    expect a.sees().verdict?.seeds == 250
+    expect owed_on_pages(garden, a) == ["125", "125", "125 seeds owed"]
+    (desk, nursery) = (open_delivery(invited("di", :clerk).0, a.id), open_delivery(a.client, a.id))
+    for tab in [desk, nursery] {
+      expect tab.texts(css(".verdict p"))
+        == ["125 seeds owed", "250 seeds granted: 125 in advance, and 125 more."]
+    }
+
+    skip_to("2027-03-03")
+    since = checkpoint()
+    desk.click("Mark as sent")
+    expect desk.is_visible("Has the rest, 125 seeds, gone to a's nursery?")
+    desk.click("Yes, they're sent")
+    expect mail_to_a(since) == ["Your replacements have been sent"]
+    expect nursery.is_visible("Replaced") and nursery.is_visible("250 seeds sent")
+    expect nursery.is_visible("Confirmed on Mar 1, 2027. The rest was sent on Mar 3, 2027.")
+    expect owed_on_pages(garden, a) == ["0", "0"]
+  })
+}
+
+test "a claim that its advance covers is replaced as soon as it's confirmed" with test_tabs {
+  play(() => {
+    (garden, a, b) = garden_with_waiting_claim()
+    garden.advance(a)
+    others_count(garden, b, 900)
+    wait(1m)
+    since = checkpoint()
+    garden.confirm(a.id)
+    expect a.sees().verdict?.seeds == 125 and owed_on_pages(garden, a) == ["0", "0"]
+    for tab in [open_delivery(garden.manager, a.id), open_delivery(a.client, a.id)] {
+      expect tab.is_visible("Replaced") and not tab.is_visible("Mark as sent")
+      expect tab.texts(css(".verdict p"))
+        == ["125 seeds sent", "125 seeds granted, which the advance covers."]
+      expect tab.is_visible("Confirmed on Mar 1, 2027.")
+    }
+
+    expect garden.manager.send(Server.verdicts.mark_replaced(a.id)) fails e
+      and e.message == "These replacements have already been sent."
+    expect mail_to_a(since) == ["Your claim has been confirmed"]
+  })
+}
+
+test "an advance on a claim that's ready is rounded up, and the rest is what's left" {
+  (count, advance, owed, status) = each((700, 76, 75, Status.owed), (850, 1, 0, Status.replaced))
+  play(() => {
+    garden = Garden()
+    a = garden.sell("a", 1_001)
+    others_count(garden, garden.sell("b"), 700)
+    a.reports(count)
+    a.claims()
+    garden.advance(a)
+    expect a.sees().advance?.seeds == advance and a.sees().status is :ready
+    garden.confirm(a.id)
+    expect a.sees().owed == owed and a.sees().status == status
+  })
+}
+
+test "an advance outlasts its claim, and comes off the verdict on the next" {
+  (others, granted, owed) = each((700, 350, 225), (900, 175, 50))
+  is_sent_back = each(false, true)
+  play(() => {
+    (garden, a, b) = garden_with_waiting_claim()
+    garden.advance(a)
+    if is_sent_back {
+      garden.manager.send(Server.verdicts.send_back(a.seen(), :recount))
+    } else {
+      a.withdraws()
+    }
+
+    a.reports(500)
+    a.claims()
+    expect garden.advance(a) fails e and e.message == already_sent
+    others_count(garden, b, others)
+    garden.confirm(a.id)
+    expect a.sees().verdict?.seeds == granted and a.sees().owed == owed
+  })
+}
+
+test "an advance changes no proposal, for its own nursery or another" {
+  play(() => {
+    // With Ann's 699 and Cy's 1,000, the others are one seedling short for Bo.
+    (garden, ann, bo, _) = garden_with_claim(bo: 500, cy: 1_000)
+    bo.claims()
+    (own, other) = (garden.proposal(ann.id), garden.proposal(bo.id))
+    garden.advance(ann)
+    expect garden.proposal(ann.id).others == own.others and garden.proposal(bo.id) == other
+    expect garden.manager.send(Server.verdicts.confirm(Seen.of(own))) fails e
+      and e.code == "changed_elsewhere"
+    for buyer in [ann, bo] { garden.confirm(buyer.id) }
+    expect [ann, bo].map(it => it.sees().verdict?.seeds else 0) == [151, 350]
   })
 }

@@ -6,7 +6,7 @@ import time
 import zone
 import ../share/counting { Day, Window, date_of, max_days_ahead }
 import ../share/guarantee
-import ../share/guarantee { Award, Guarantee, Seedlings, Seeds, seeds_in_advance, seeds_owed }
+import ../share/guarantee { Award, Guarantee, Seedlings, Seeds, left_to_send, seeds_in_advance, seeds_owed }
 
 // A nursery has one delivery of each batch, so these two ids identify it.
 pub data DeliveryId { batch: Text, nursery: Text }
@@ -34,7 +34,7 @@ pub data Delivery {
   seedlings: Seedlings? = none,
   claimed_at: Moment? = none,
   verdict: Verdict? = none,
-  replaced_at: Moment? = none,
+  replaced_at: Moment? = none,  // when staff marked what was owed as sent
   revision: Int = 0,       // `State.save_delivery` sets this.
   window: Window? = none,  // It's none if the batch has no counting days.
   // The last day that a manager gave it, which outlasts a correction.
@@ -62,6 +62,15 @@ pub fn Delivery.shortfall(self) -> Seedlings {
 
   guarantee.shortfall(@seeds, @guarantee, @seedlings else return 0)
 }
+
+// The seeds that have been granted, and not yet sent.
+pub fn Delivery.owed(self) -> Seedlings {
+  if @replaced_at is not none { return 0 }
+  left_to_send(@verdict?.seeds else 0, @advance?.seeds else 0)
+}
+
+// Whether all that a verdict granted has been sent, in advance or afterward.
+pub fn Delivery.is_replaced(self) -> Bool { @verdict is not none and @owed() == 0 }
 
 // Otherwise the garden could make a shortfall disappear, or tilt someone else's comparison.
 pub fn Delivery.check_not_counted(self) {
@@ -203,7 +212,7 @@ pub fn Delivery.with_replacements_sent(self, now: Moment) -> Delivery {
     fail calls.invalid("No replacements have been granted for this delivery.")
   }
 
-  if @replaced_at is not none {
+  if @is_replaced() {
     fail calls.invalid("These replacements have already been sent.")
   }
 

@@ -30,3 +30,9 @@ pub spec fn are_all_reports(db: State, batch_id: Text, reports: [Report]) -> Boo
 pub spec fn delivery(db: State, id: DeliveryId) -> Delivery? {
   inside(db.deliveries().row((id.batch, id.nursery)))
 }
+
+// What a verdict granted, less any advance, until staff mark it as sent.
+pub spec fn seeds_owed(saved: Delivery) -> Int {
+  verdict = saved.verdict else return 0
+  if saved.replaced_at is none { max(0, verdict.seeds - (saved.advance?.seeds else 0)) } else { 0 }
+}

@@ -261,7 +261,10 @@ pub fn verdicts_follow_the_comparison(before: State, after: State, is_manager: B
 pub fn replacements_are_sent_once(before: State, after: State, is_staff: Bool) -> Bool {
   each_change(before, after, (_, was, now) => {
     was?.replaced_at == now?.replaced_at
-      or (is_staff and was?.verdict is not none and was?.replaced_at is none)
+      or (is_staff
+        and was?.replaced_at is none
+        and was?.verdict is some(verdict)
+        and verdict.seeds > (was?.advance?.seeds else 0))
   })
 }
 

@@ -30,7 +30,7 @@ pub type Status =
   | short    // It's below the guarantee, and has no claim.
   | waiting  // It has a claim, and too few other nurseries have reported.
   | ready    // It has a claim that a manager can confirm.
-  | owed     // The claim has been confirmed.
+  | owed     // The claim has been confirmed, and there are seeds left to send.
   | replaced
   | removed
 
@@ -49,6 +49,7 @@ pub data ShownDelivery {
   status: Status,
   advance: ShownAdvance?,
   verdict: ShownVerdict?,
+  owed: Seedlings,
   has_changed_reports: Bool,  // This is never true for a buyer.
 }
 
@@ -66,7 +67,7 @@ fn status(db: State, id: DeliveryId, saved: Delivery) -> Status {
   if saved.seedlings is none { return :to_count }
   if saved.shortfall() == 0 { return :met }
   if saved.claimed_at is none { return :short }
-  if saved.replaced_at is not none { return :replaced }
+  if saved.is_replaced() { return :replaced }
   if saved.verdict is not none { return :owed }
   other_reports = db.report_count(id.batch) - 1
   if other_reports < reports_needed { :waiting } else { :ready }
@@ -103,6 +104,7 @@ pub fn one(db: State, user: User, id: DeliveryId) -> ShownDelivery {
       confirmed_at: it.confirmed_at,
       replaced_at: saved.replaced_at,
     }),
+    owed: saved.owed(),
     has_changed_reports: not changed_reports(db, user, id).is_empty(),
   }
 }
@@ -180,8 +182,9 @@ pub proof fn shows_what_is_saved(db: State, user: User, id: DeliveryId) {
       and it.verdict?.award == saved.verdict?.award
       and it.verdict?.seeds == saved.verdict?.seeds
       and (it.status is :short) == (it.shortfall > 0 and saved.claimed_at is none)
-      and (it.status is :owed) == (saved.verdict is not none and saved.replaced_at is none)
-      and (it.status is :replaced) == (saved.replaced_at is not none)
+      and it.owed == facts.seeds_owed(saved)
+      and (it.status is :owed) == (it.owed > 0)
+      and (it.status is :replaced) == (saved.verdict is not none and it.owed == 0)
   }
 }
 
@@ -208,6 +211,7 @@ pub proof fn shows_what_is_removed(db: State, user: User, id: DeliveryId) {
       and it.figures.seedlings is none
       and it.shortfall == 0
       and it.verdict is none
+      and it.owed == 0
   }
 }
 

@@ -64,14 +64,14 @@ pub type DeliveryIndexes {
   counted_batch: store.Index<Text>,
   uncounted: store.Index<(Int, Int)>,  // by its last day, and then when it was sent
   claimed: store.Index<Moment>,
-  unsettled: store.Index<Moment>,  // It has been claimed for, and no replacements have been sent.
+  unsettled: store.Index<Moment>,  // It has been claimed for, and isn't replaced yet.
 }
 
 pub DeliveryIndexes is store.Indexes<DeliveryKey, Private<Delivery>> {
   fn add_keys(edit self, key: DeliveryKey, stored: Private<Delivery>) {
     @nursery.add(stored.owner)
-    Delivery { sent_on, window, seedlings, claimed_at, replaced_at, .. } =
-      copy stored.read_for_index(@nursery)
+    saved = copy stored.read_for_index(@nursery)
+    Delivery { sent_on, window, seedlings, claimed_at, .. } = saved
     if seedlings is none {
       @uncounted.add((window?.last_day else Int.max_value(), sent_on.day_number()))
     } else {
@@ -80,7 +80,7 @@ pub DeliveryIndexes is store.Indexes<DeliveryKey, Private<Delivery>> {
 
     at = claimed_at else return
     @claimed.add(at)
-    if replaced_at is none { @unsettled.add(at) }
+    if not saved.is_replaced() { @unsettled.add(at) }
   }
 }
 

@@ -314,6 +314,11 @@ test "staff send the replacements that were granted, once" {
   expect broken_rule("clerk", owed, db => record(edit db, "clerk", :replaced, replaced)) == ""
   expect broken_rule("ann", owed, db => force(edit db, east, replaced)) == rule
   expect broken_rule("manager", replaced, db => force(edit db, east, owed)) == rule
+
+  (advance, expected) = each((49, ""), (50, rule), (51, rule))
+  expect broken_rule("clerk", advanced(owed, advance), db => {
+    record(edit db, "clerk", :replaced, advanced(replaced, advance))
+  }) == expected
 }
 
 test "only a manager sends an advance, once, and it's half of an open claim's shortfall" {

@@ -135,7 +135,10 @@ export mutation send_back(
 
 // Sends half of the shortfall ahead of the verdict. The claim stays open.
 export mutation send_advance(user: User, edit db: State, edit tx: Tx, seen: Seen<Figures>) {
-  claim if succeeds { facts.delivery(old db, seen.value.id)?.revision == seen.value.revision }
+  claim if succeeds {
+    facts.delivery(old db, seen.value.id)?.revision == seen.value.revision
+  }
+
   claim if succeeds { is_advanced_as_seen(db, seen.value) }
 
   id = seen.value.id
@@ -155,7 +158,7 @@ spec fn is_advanced_as_seen(db: State, figures: Figures) -> Bool {
   missing <= 2 * advance.seeds <= missing + 1
 }
 
-// A verdict never changes, so the id is enough to say which seeds were sent.
+// Neither a verdict nor its advance ever changes, so the id is enough to say which seeds were sent.
 export mutation mark_replaced(user: User, edit db: State, edit tx: Tx, id: DeliveryId) {
   saved = access.delivery_for_staff(db, user, id)
   db.save_delivery(tx, id, saved.with_replacements_sent(tx.now), :replaced)

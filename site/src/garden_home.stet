@@ -50,7 +50,7 @@ pub view GardenHome(overview: Overview) {
       deliveries={overview.owed}
     >
       view summary(it) {
-        <Summary delivery={it} details={["{seed_count(it.verdict?.seeds else 0)} owed"]}/>
+        <Summary delivery={it} details={["{seed_count(it.owed)} owed"]}/>
       }
     </WorkList>
   </div>

@@ -8,6 +8,7 @@ import ../../src/verdicts
 import ./claim_review { ChangedReports, ClaimReview, ComparisonChart }
 import ./delivery_forms { CorrectDeliveryDialog, MoreTimeButton }
 import ./verdict { VerdictNotice }
+import ./wording { seed_count }
 
 pub view GardenSteps(delivery: ShownDelivery, is_manager: Bool) {
   <section class="card stack next-step">
@@ -95,12 +96,18 @@ view Claim(delivery: ShownDelivery, is_manager: Bool) {
 }
 
 view MarkReplaced(delivery: ShownDelivery) {
+  live question: Text = if delivery.advance is none {
+    "Have the replacements gone to {delivery.nursery_name}?"
+  } else {
+    "Has the rest, {seed_count(delivery.owed)}, gone to {delivery.nursery_name}?"
+  }
+
   <div class="row">
     <button
       class="primary"
       on.click={
         if await dialog.confirm(
-          "Have the replacements gone to {delivery.nursery_name}?",
+          @question,
           detail: "Nothing will be owed after this, and it can't be undone.",
           accept: "Yes, they're sent",
         ) {

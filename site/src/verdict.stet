@@ -1,12 +1,15 @@
 // A confirmed verdict, in the same words for the buyer and the garden.
 import icons { Icon }
 import locale
+import ../../share/guarantee { Seedlings, left_to_send }
 import ../../src/shown { ShownDelivery }
 import ./wording { seed_count }
 
 pub view VerdictNotice(delivery: ShownDelivery) {
   verdict = delivery.verdict else return
   missing = delivery.shortfall.with_commas()
+  advance = delivery.advance?.seeds else 0
+  rest = left_to_send(verdict.seeds, advance)
 
   <div class="verdict">
     <Icon name={icons.sprout}/>
@@ -15,8 +18,13 @@ pub view VerdictNotice(delivery: ShownDelivery) {
         if verdict.award is :full { "Full replacement" } else { "Half replacement" }
       </h2>
       <p class="amount">
-        "{seed_count(verdict.seeds)} {if verdict.replaced_at is none { "owed" } else { "sent" }}"
+        if delivery.status is :owed {
+          "{seed_count(delivery.owed)} owed"
+        } else {
+          "{seed_count(advance + rest)} sent"
+        }
       </p>
+      if advance > 0 { <p class="lots">{lots(verdict.seeds, advance)}</p> }
     </div>
   </div>
   <p class="reason">
@@ -27,6 +35,16 @@ pub view VerdictNotice(delivery: ShownDelivery) {
   </p>
   <p class="muted">
     "Confirmed on {locale.moment_date(verdict.confirmed_at)}."
-    if verdict.replaced_at is some(at) { " Sent on {locale.moment_date(at)}." }
+    if verdict.replaced_at is some(at) {
+      " {if advance > 0 { "The rest was sent" } else { "Sent" }} on {locale.moment_date(at)}."
+    }
   </p>
+}
+
+fn lots(granted: Seedlings, advance: Seedlings) -> Text {
+  match left_to_send(granted, advance) {
+    0 => "{seed_count(granted)} granted, which the advance covers."
+    rest =>
+      "{seed_count(granted)} granted: {advance.with_commas()} in advance, and {rest.with_commas()} more."
+  }
 }

@@ -24,9 +24,7 @@ pub fn percent(tenths: Int?) -> Text {
 }
 
 // Those that have been granted, and not yet sent.
-pub fn seeds_still_owed(deliveries: [ShownDelivery]) -> Int {
-  deliveries.filter(it => it.status is :owed).sum(it => it.verdict?.seeds else 0)
-}
+pub fn seeds_still_owed(deliveries: [ShownDelivery]) -> Int { deliveries.sum(it => it.owed) }
 
 pub table reason_text(reason: Reason) -> Str {
   :recount        => "Please count again."
