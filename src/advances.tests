@@ -10,6 +10,7 @@ import ./people { invited }
 import ./shown { Status }
 import ./verdicts
 import ./deliveries
+import ./counts
 
 with scenarios
 
@@ -229,5 +230,57 @@ test "an advance changes no proposal, for its own nursery or another" {
       and e.code == "changed_elsewhere"
     for buyer in [ann, bo] { garden.confirm(buyer.id) }
     expect [ann, bo].map(it => it.sees().verdict?.seeds else 0) == [151, 350]
+  })
+}
+
+// ## Replacements never exceed the shortfall
+
+test "a count can't be corrected to a shortfall that's less than its advance" with test_tabs {
+  play(() => {
+    (garden, a, _) = garden_with_waiting_claim()
+    garden.advance(a)
+    a.withdraws()
+    refusal = "A count above 725 would leave a shortfall of less than the 125 seeds sent in advance. If more came up, please get in touch with the garden."
+    for count in [726, 850, 1_000] { expect a.reports(count) fails e and e.message == refusal }
+
+    tab = open_delivery(a.client, a.id)
+    tab.click("Correct the count")
+    tab.type("Seedlings that came up", "726")
+    tab.click("Report count")
+    expect tab.has_text(css("dialog"), refusal)
+    tab.type("Seedlings that came up", "725")
+    tab.click("Report count")
+    expect a.sees().shortfall == 125
+  })
+}
+
+test "a count with an advance can't be taken back, so its delivery can't start afresh"
+    with test_tabs {
+  play(() => {
+    (garden, a, _) = garden_with_waiting_claim()
+    garden.advance(a)
+    a.withdraws()
+    expect open_delivery(a.client, a.id).texts(css(".count-correction button"))
+      == ["Correct the count"]
+    expect a.client.send(Server.counts.take_back(a.seen())) fails e
+      and e.message
+        == "Seeds were sent in advance, so this count can be corrected but not taken back."
+    expect garden.manager.send(Server.deliveries.remove(a.seen())) fails e and e.kind is :invalid
+    expect a.sees().advance?.seeds == 125
+  })
+}
+
+test "a verdict that grants less than the advance leaves nothing owed" with test_tabs {
+  play(() => {
+    (garden, a, b) = garden_with_waiting_claim()
+    garden.advance(a)
+    a.withdraws()
+    a.reports(700)
+    a.claims()
+    others_count(garden, b, 900)
+    garden.confirm(a.id)
+    expect a.sees().status is :replaced and owed_on_pages(garden, a) == ["0", "0"]
+    expect open_delivery(a.client, a.id).texts(css(".verdict p"))
+      == ["125 seeds sent", "75 seeds granted, which the advance covers."]
   })
 }

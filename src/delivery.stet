@@ -46,13 +46,24 @@ pub data Delivery {
     claimed_at is none or (seedlings is some(count) and count * 100 < seeds * guarantee),
     verdict is none or claimed_at is not none,
     // With one replacement fewer, the buyer would still be below the guarantee.
-    verdict is none or ((seedlings else 0) + (verdict?.seeds else 0) - 1) * 100 < seeds * guarantee
+    verdict is none or ((seedlings else 0) + (verdict?.seeds else 0) - 1) * 100 < seeds * guarantee,
+    advance is none
+      or (seedlings is some(count) and (count + (advance?.seeds else 0) - 1) * 100 < seeds * guarantee)
 
 // These follow from the `where`, so this fails if that's ever loosened.
 pub proof fn every_delivery_is_sound(saved: Delivery) {
   claim if saved.seedlings is some(count) { count <= saved.seeds }
   claim if saved.claimed_at is not none { saved.shortfall() > 0 }
   claim if saved.verdict is some(verdict) { verdict.seeds <= saved.shortfall() }
+  claim if saved.advance is some(advance) { advance.seeds <= saved.shortfall() }
+}
+
+// The two lots together are never more than the shortfall, nor less than was granted.
+pub proof fn both_lots_are_within_the_shortfall(saved: Delivery) {
+  require saved.replaced_at is none
+
+  spec both = (saved.advance?.seeds else 0) + saved.owed()
+  claim (saved.verdict?.seeds else 0) <= both <= saved.shortfall()
 }
 
 // This is 0 until there's a count.
@@ -82,11 +93,15 @@ pub fn Delivery.check_not_counted(self) {
 }
 
 pub fn Delivery.with_count(self, seedlings: Seedlings?, today: Day) -> Delivery {
-  // The days refuse nothing from the first through the last.
+  // The days refuse nothing from the first through the last, and an advance refuses only what would
+  // leave a shortfall that's less than it.
   claim succeeds
     == (@claimed_at is none
       and (seedlings else 0) <= @seeds
-      and (if @window is some(days) { days.first_day <= today <= days.last_day }))
+      and (if @window is some(days) { days.first_day <= today <= days.last_day })
+      and (if @advance is some(sent) {
+        seedlings is some(count) and sent.seeds <= guarantee.shortfall(@seeds, @guarantee, count)
+      }))
 
   // This comes first, so that nobody withdraws a claim for a count that they then can't change.
   if @window is some(window) { check_open(window, today) }
@@ -105,7 +120,22 @@ pub fn Delivery.with_count(self, seedlings: Seedlings?, today: Day) -> Delivery 
     )
   }
 
+  if @advance is some(advance) { @check_covers(advance, seedlings) }
   Delivery { ..self, seedlings }
+}
+
+// Replacements never exceed the shortfall, and those that have gone can't be called back.
+fn Delivery.check_covers(self, advance: Advance, seedlings: Seedlings?) {
+  count = seedlings
+    else fail calls.invalid(
+      "Seeds were sent in advance, so this count can be corrected but not taken back."
+    )
+  most = guarantee.guaranteed(@seeds, @guarantee) - advance.seeds
+  if count > most {
+    fail calls.invalid(
+      "A count above {most.with_commas()} would leave a shortfall of less than the {advance.seeds.with_noun("seed", "seeds")} sent in advance. If more came up, please get in touch with the garden."
+    )
+  }
 }
 
 fn check_open(window: Window, today: Day) {

@@ -46,7 +46,7 @@ fn preview(figures: Figures, typed: Seedlings?) -> Text {
   }
 }
 
-pub view CountCorrection(figures: Figures, can_count: Bool) {
+pub view CountCorrection(figures: Figures, can_count: Bool, has_advance: Bool = false) {
   live decision = calls.deciding_on(figures)
   var is_correcting = false
 
@@ -58,9 +58,11 @@ pub view CountCorrection(figures: Figures, can_count: Bool) {
   }
   <div class="row count-correction">
     <button on.click={@is_correcting = true}>"Correct the count"</button>
-    <button class="ghost" on.click={await Server.counts.take_back(@decision.seen)}>
-      "Take the count back"
-    </button>
+    if not has_advance {
+      <button class="ghost" on.click={await Server.counts.take_back(@decision.seen)}>
+        "Take the count back"
+      </button>
+    }
   </div>
   if @is_correcting {
     <FormDialog title="Correct your count" on.close={@is_correcting = false}>
