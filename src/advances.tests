@@ -4,7 +4,7 @@ import tasks
 import test_tabs { css }
 import server/scenarios { Checkpoint, checkpoint, kill, start, wait }
 import ./account { signed_in }
-import ./helpers { Buyer, Garden, garden_with_claim, open_delivery, skip_to }
+import ./helpers { Buyer, Garden, garden_with_claim, open_delivery, skip_to, authors }
 import ./main { play }
 import ./people { invited }
 import ./shown { Status }
@@ -282,5 +282,89 @@ test "a verdict that grants less than the advance leaves nothing owed" with test
     expect a.sees().status is :replaced and owed_on_pages(garden, a) == ["0", "0"]
     expect open_delivery(a.client, a.id).texts(css(".verdict p"))
       == ["125 seeds sent", "75 seeds granted, which the advance covers."]
+  })
+}
+
+// ## Through the page
+
+test "a manager is asked before half is sent, and then the pages say that it was" with test_tabs {
+  play(() => {
+    (garden, a, b) = garden_with_waiting_claim()
+    (office, nursery) = (open_delivery(garden.manager, a.id), open_delivery(a.client, a.id))
+    desk = open_delivery(invited("di", :clerk).0, a.id)
+    expect not desk.is_visible("Send half now") and not nursery.is_visible("Send half now")
+    office.click("Send half now")
+    office.click("Cancel")
+    expect a.sees().advance is none
+
+    office.click("Send half now")
+    expect office.is_visible("Send 125 seeds to a's nursery in advance?")
+    office.set_network(each(:ok, :lost_reply(1), :repeat(5s)))
+    office.click("Send in advance")
+    wait(45s)
+    for tab in [office, desk, nursery] {
+      expect tab.texts(css(".advance")) == ["125 seeds sent in advance on Mar 1, 2027."]
+      expect tab.is_visible("Waiting for reports") and not tab.is_visible("Send half now")
+      expect tab.count(css(".history p", text: "Sent 125 seeds in advance")) == 1
+    }
+
+    expect authors(nursery).last() == "Garden manager"
+    expect nursery.is_visible("Either one includes the 125 seeds sent in advance.")
+    expect garden.manager.open_tab("/").texts(css("#waiting small"))
+      == ["Sent to too few nurseries to compare", "125 seeds sent in advance"]
+    expect not open_delivery(b.client, b.id).has_text(css("main"), "advance")
+
+    a.withdraws()
+    expect open_delivery(a.client, a.id).is_visible("125 seeds sent in advance")
+  })
+}
+
+test "the proposal and the question before confirming say what would be left" with test_tabs {
+  (others, award, seeds, left) = each((700, "full", 250, "125"), (900, "half", 125, "none"))
+  play(() => {
+    (garden, a, b) = garden_with_waiting_claim()
+    garden.advance(a)
+    others_count(garden, b, others)
+    office = garden.manager.open_tab("/")
+    expect office.texts(css("#ready small"))
+      == ["60.0% came up, 250 short", "125 seeds sent in advance"]
+    office.click(css("#ready a"))
+    expect office.is_visible(
+      "Proposed: {award} replacement, {seeds} seeds, with {left} left to send"
+    )
+    office.click("Confirm {award} replacement")
+    expect office.is_visible("Grant {seeds} seeds to a's nursery, with {left} left to send?")
+    office.click("Grant")
+    expect office.is_visible("125 seeds sent in advance")
+    office.visit("/")
+    expect office.texts(css("#owed small")).join(", ")
+      == if left == "none" { "" } else { "125 seeds owed, 125 seeds sent in advance" }
+  })
+}
+
+test "a claim that changes while the manager is being asked gets no advance unseen" with test_tabs {
+  is_page_told = each(true, false)
+  play(() => {
+    (garden, ann, _, _) = garden_with_claim()
+    office = open_delivery(garden.manager, ann.id)
+    office.click("Send half now")
+    expect office.is_visible("Send 76 seeds to ann's nursery in advance?")
+    if not is_page_told {
+      office.set_network(:lost_reply(1_000), only: "POST /_calls/live", optional: true)
+    }
+
+    ann.withdraws()
+    ann.reports(500)
+    ann.claims()
+    wait(15s)
+    if office.is_visible("Send in advance") { office.click("Send in advance") }
+    expect ann.sees().advance is none
+
+    office.set_network(:ok)
+    wait(1m)
+    office.click("Send half now")
+    expect office.is_visible("Send 175 seeds to ann's nursery in advance?")
+    office.click("Send in advance")
+    expect ann.sees().advance?.seeds == 175
   })
 }

@@ -6,7 +6,7 @@ import ../../src/delivery { Step }
 import ../../src/shown { ShownDelivery }
 import ./count_form { CountCorrection, CountForm }
 import ./verdict { VerdictNotice }
-import ./wording { reason_text, seed_count, seedling_count }
+import ./wording { advance_text, reason_text, seed_count, seedling_count }
 
 pub view BuyerSteps(delivery: ShownDelivery, can_count: Bool, last_step: Step?) {
   if last_step is some(:sent_back(reason)) {
@@ -110,4 +110,5 @@ view Outcomes(delivery: ShownDelivery) {
       " if it met the guarantee there"
     </li>
   </ul>
+  if delivery.advance is some(advance) { <p>"Either one includes the {advance_text(advance)}."</p> }
 }

@@ -1,9 +1,10 @@
 // A claim beside the batch's other results, which only the garden's staff see.
 import calls
 import widgets/dialog
-import ../../share/guarantee { Award, reports_needed, seeds_owed }
+import ../../share/guarantee { Award, left_to_send, reports_needed, seeds_owed }
 import ../../src/shown { ShownDelivery }
 import ../../src/verdicts { ChangedReport, Count, Proposal, Review }
+import ./advance { AdvanceButton }
 import ./send_back { SendBackButton }
 import ./share_chart { Bar, ShareChart }
 import ./wording { seed_count, share }
@@ -15,7 +16,7 @@ pub view ClaimReview(delivery: ShownDelivery, review: Review, is_manager: Bool) 
 
   if @others.award is some(award) {
     <h2>
-      "Proposed: {award.name} replacement, {seed_count(seeds_owed(delivery.shortfall, award))}"
+      "Proposed: {award.name} replacement, {seed_count(seeds_owed(delivery.shortfall, award))}{what_is_left(delivery, award)}"
     </h2>
     <p class="reason">{reason(review.proposal, award)}</p>
     <p>"Seeds still to be counted at the other nurseries: {review.seeds_to_come.with_commas()}"</p>
@@ -33,10 +34,20 @@ pub view ClaimReview(delivery: ShownDelivery, review: Review, is_manager: Bool) 
       if @others.award is some(award) {
         <ConfirmButton delivery={delivery} proposal={review.proposal} award={award}/>
       }
+      if delivery.advance is none { <AdvanceButton delivery={delivery}/> }
       <SendBackButton figures={delivery.figures}/>
     </div>
   } else if @others.award is not none {
     <p class="muted">"A manager has to confirm this."</p>
+  }
+}
+
+// As in ", with 125 left to send". It's empty if there's no advance.
+fn what_is_left(delivery: ShownDelivery, award: Award) -> Text {
+  advance = delivery.advance else return ""
+  match left_to_send(seeds_owed(delivery.shortfall, award), advance.seeds) {
+    0 => ", with none left to send"
+    left => ", with {left.with_commas()} left to send"
   }
 }
 
@@ -101,7 +112,7 @@ view ConfirmButton(delivery: ShownDelivery, proposal: Proposal, award: Award) {
     class="primary"
     on.click={
       if await dialog.confirm(
-        "Grant {@owed} to {delivery.nursery_name}?",
+        "Grant {@owed} to {delivery.nursery_name}{what_is_left(delivery, award)}?",
         detail: "{@warning}The buyer will see this verdict, and it can't be changed afterward.",
         accept: "Grant",
       ) {

@@ -5,6 +5,7 @@ import ../../src/account
 import ../../src/deliveries
 import ../../src/delivery { DeliveryId }
 import ../../src/shown { ShownDelivery }
+import ./advance { AdvanceNotice }
 import ./buyer_steps { BuyerSteps }
 import ./garden_steps { GardenSteps }
 import ./history { History, StaffHistory }
@@ -22,6 +23,7 @@ view DeliveryScreen(batch: Text, nursery: Text) at "/deliveries/{batch}/{nursery
   <Numbers delivery={@delivery}/>
   <div class="columns">
     <div class="wide stack">
+      if @delivery.advance is some(advance) { <AdvanceNotice advance={advance}/> }
       if @me.role is :buyer {
         <BuyerSteps
           delivery={@delivery}

@@ -3,7 +3,7 @@ import ../../src/home { Overview }
 import ../../src/shown { ShownDelivery }
 import ./delivery_table { DeliveryTable }
 import ./status { ChangedReportsBadge }
-import ./wording { seed_count, seeds_still_owed, share }
+import ./wording { advance_text, seed_count, seeds_still_owed, share }
 import ./work_list { WorkList }
 
 pub view GardenHome(overview: Overview) {
@@ -68,6 +68,7 @@ view Summary(delivery: ShownDelivery, details: List<Text>) {
   <b>{delivery.nursery_name}</b>
   <span>"{delivery.batch_code} · {delivery.variety}"</span>
   for detail in details { <small>{detail}</small> }
+  if delivery.advance is some(advance) { <small>{advance_text(advance)}</small> }
   if delivery.has_changed_reports { <span><ChangedReportsBadge/></span> }
 }
 

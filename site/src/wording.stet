@@ -2,11 +2,13 @@
 import locale
 import ../../share/counting { Day, date_of }
 import ../../src/delivery { Reason }
-import ../../src/shown { ShownDelivery }
+import ../../src/shown { ShownAdvance, ShownDelivery }
 
 pub fn seed_count(seeds: Int) -> Text { seeds.with_noun("seed", "seeds") }
 
 pub fn seedling_count(seedlings: Int) -> Text { seedlings.with_noun("seedling", "seedlings") }
+
+pub fn advance_text(advance: ShownAdvance) -> Text { "{seed_count(advance.seeds)} sent in advance" }
 
 pub fn day_text(day: Day) -> Text { locale.date(date_of(day)) }
 
