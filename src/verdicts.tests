@@ -275,6 +275,36 @@ test "a manager sends a claim back, and the buyer reads why and claims again" wi
   })
 }
 
+test "after the last day, sending back warns that a recount needs more time, and an advance can go"
+    with test_tabs {
+  play(() => {
+    a = dated_garden().supply("a")
+    skip_to("2027-05-24", "23:59")
+    a.buyer().reports(600)
+    a.buyer().claims()
+    office = open_delivery(signed_in("manager"), a.id)
+    office.click("Send back")
+    expect office.texts(css("dialog p"))
+      == ["Nothing is granted, and the buyer can correct their count and claim again."]
+
+    skip_to("2027-05-25", "00:00")
+    expect office.texts(css("dialog p")) == [
+      "Nothing is granted, and the buyer can claim again.",
+      "Counting has closed, so the buyer can't count again without more time.",
+    ]
+    office.click("Cancel")
+    office.click("Send half now")
+    office.click("Send in advance")
+    expect office.texts(css(".advance")) == ["125 seeds sent in advance on May 25, 2027."]
+
+    office.close()
+    a.extend("2027-05-25")
+    reopened = open_delivery(signed_in("manager"), a.id)
+    reopened.click("Send back")
+    expect not reopened.has_text(css("dialog"), "more time")
+  })
+}
+
 test "a clerk marks replacements as sent, once, and only after they're granted" with test_tabs {
   play(() => {
     (garden, ann, _, _) = garden_with_claim()

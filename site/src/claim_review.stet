@@ -1,6 +1,7 @@
 // A claim beside the batch's other results, which only the garden's staff see.
 import calls
 import widgets/dialog
+import ../../share/counting { Timing }
 import ../../share/guarantee { Award, left_to_send, reports_needed, seeds_owed }
 import ../../src/shown { ShownDelivery }
 import ../../src/verdicts { ChangedReport, Count, Proposal, Review }
@@ -11,7 +12,7 @@ import ./wording { seed_count, share }
 
 const could_change = "Counts still to come could change this."
 
-pub view ClaimReview(delivery: ShownDelivery, review: Review, is_manager: Bool) {
+pub view ClaimReview(delivery: ShownDelivery, timing: Timing, review: Review, is_manager: Bool) {
   live others = review.proposal.others
 
   if @others.award is some(award) {
@@ -35,7 +36,7 @@ pub view ClaimReview(delivery: ShownDelivery, review: Review, is_manager: Bool) 
         <ConfirmButton delivery={delivery} proposal={review.proposal} award={award}/>
       }
       if delivery.advance is none { <AdvanceButton delivery={delivery}/> }
-      <SendBackButton figures={delivery.figures}/>
+      <SendBackButton figures={delivery.figures} has_counting_closed={timing is :over}/>
     </div>
   } else if @others.award is not none {
     <p class="muted">"A manager has to confirm this."</p>

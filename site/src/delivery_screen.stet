@@ -31,7 +31,7 @@ view DeliveryScreen(batch: Text, nursery: Text) at "/deliveries/{batch}/{nursery
           last_step={@page.history.last_where(it => it.step is not :extended(_))?.step}
         />
       } else {
-        <GardenSteps delivery={@delivery} is_manager={@me.role is :manager}/>
+        <GardenSteps delivery={@delivery} timing={@page.timing} is_manager={@me.role is :manager}/>
       }
     </div>
     if @me.role is :buyer {

@@ -2,6 +2,7 @@
 import calls
 import router
 import widgets/dialog
+import ../../share/counting { Timing }
 import ../../src/deliveries
 import ../../src/shown { ShownDelivery }
 import ../../src/verdicts
@@ -10,7 +11,7 @@ import ./delivery_forms { CorrectDeliveryDialog, MoreTimeButton }
 import ./verdict { VerdictNotice }
 import ./wording { seed_count }
 
-pub view GardenSteps(delivery: ShownDelivery, is_manager: Bool) {
+pub view GardenSteps(delivery: ShownDelivery, timing: Timing, is_manager: Bool) {
   <section class="card stack next-step">
     match delivery.status {
       :too_early | :to_count | :missed => <AwaitingCount delivery={delivery}/>
@@ -22,7 +23,7 @@ pub view GardenSteps(delivery: ShownDelivery, is_manager: Bool) {
         <h2>"Below the guarantee, with no claim"</h2>
         <p>"The nursery can claim replacements whenever it chooses."</p>
       }
-      :waiting | :ready | :owed | :replaced => <Claim delivery={delivery} is_manager={is_manager}/>
+      :waiting | :ready | :owed | :replaced => <Claim delivery={delivery} timing={timing} is_manager={is_manager}/>
       :removed => {
         <h2>"This delivery was removed"</h2>
         <p>
@@ -74,7 +75,7 @@ view AwaitingCount(delivery: ShownDelivery) {
   }
 }
 
-view Claim(delivery: ShownDelivery, is_manager: Bool) {
+view Claim(delivery: ShownDelivery, timing: Timing, is_manager: Bool) {
   live loaded = Server.verdicts.review(delivery.figures.id)
 
   <VerdictNotice delivery={delivery}/>
@@ -84,7 +85,7 @@ view Claim(delivery: ShownDelivery, is_manager: Bool) {
   // figures and confirm the other's.
   if @loaded is some(review) and review.proposal.figures == delivery.figures {
     if delivery.verdict is none {
-      <ClaimReview delivery={delivery} review={review} is_manager={is_manager}/>
+      <ClaimReview delivery={delivery} timing={timing} review={review} is_manager={is_manager}/>
     } else {
       <ChangedReports changes={review.changes}/>
       <h3>"The counts when it was confirmed"</h3>

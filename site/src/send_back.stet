@@ -6,7 +6,7 @@ import ../../src/verdicts
 import ./forms { FormButtons, FormDialog }
 import ./wording { reason_text }
 
-pub view SendBackButton(figures: Figures) {
+pub view SendBackButton(figures: Figures, has_counting_closed: Bool) {
   live decision = calls.deciding_on(figures)
   var is_asking = false
 
@@ -14,7 +14,14 @@ pub view SendBackButton(figures: Figures) {
   if @is_asking {
     <FormDialog title="Send the claim back" on.close={@is_asking = false}>
       <form on.submit={await Server.verdicts.send_back(@decision.seen, form)}>
-        <p>"Nothing is granted, and the buyer can correct their count and claim again."</p>
+        if has_counting_closed {
+          <p>"Nothing is granted, and the buyer can claim again."</p>
+          <p class="alert warning">
+            "Counting has closed, so the buyer can't count again without more time."
+          </p>
+        } else {
+          <p>"Nothing is granted, and the buyer can correct their count and claim again."</p>
+        }
         <fieldset>
           <legend>"What should we tell them?"</legend>
           for reason in Reason.all key reason {
