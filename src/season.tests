@@ -10,7 +10,7 @@ import ./claims
 import ./comparison { Comparison }
 import ./counts
 import ./deliveries { Sending, day, send_seeds }
-import ./delivery { DeliveryId }
+import ./delivery { DeliveryId, Step }
 import ./home
 import ./main { play }
 import ./nurseries { add_nursery }
@@ -44,6 +44,7 @@ type Action =
   | make_claim
   | withdraw
   | send_back
+  | advance
   | confirm
   | replace
 
@@ -56,6 +57,7 @@ data Row {
   seeds: Int,
   count: Int? = none,
   has_claim: Bool = false,
+  advance: Int? = none,
   granted: Int? = none,
   granted_on: Comparison? = none,
   rested_on: Map<Int, (Int, Int)> = Map(),
@@ -69,6 +71,11 @@ data Model {
   removed: Map<(Int, Int), Row> = Map(),  // as they last were, until they're recorded again
   names: List<Text> = ["ann", "bo", "cy", "di", "clerk", "Garden manager"],
   authors: Map<(Int, Int), List<Text>> = Map(),  // of each change to a delivery, even if it's gone
+}
+
+fn Row.owed(self) -> Int {
+  granted = @granted else return 0
+  if @is_replaced { 0 } else { granted - (@advance else 0) }
 }
 
 // Their place in `Model.names`.
@@ -157,7 +164,7 @@ fn Model.person_for(self, turn: Turn) -> Person {
   turn.by else match turn.action {
     :report(_) | :take_back | :make_claim | :withdraw =>
       :buyer(@workplaces.find(turn.nursery) else turn.nursery)
-    :move_here(_) | :send_back | :confirm => :manager
+    :move_here(_) | :send_back | :advance | :confirm => :manager
     else => :clerk
   }
 }
@@ -169,7 +176,9 @@ fn Model.check_allowed(self, turn: Turn, person: Person) {
       :buyer(number) = person else fail Refusal.forbidden
       if @workplaces[number] != turn.nursery { fail Refusal.not_found }
     }
-    :move_here(_) | :send_back | :confirm => if person is not :manager { fail Refusal.forbidden }
+    :move_here(_) | :send_back | :advance | :confirm => if person is not :manager {
+      fail Refusal.forbidden
+    }
     :rename(_) => {}
     else => if person is :buyer(_) { fail Refusal.forbidden }
   }
@@ -198,7 +207,9 @@ fn Model.apply(edit self, turn: Turn, person: Person) {
     }
     else => {
       row = @rows.get(key) else fail Refusal.not_found
-      @rows[key] = @changed(row, turn) else fail Refusal.invalid
+      next = @changed(row, turn) else fail Refusal.invalid
+      if (next.advance else 0) > @missing(turn.batch, next) { fail Refusal.invalid }
+      @rows[key] = next
     }
   }
 
@@ -216,12 +227,15 @@ fn Model.changed(self, row: Row, turn: Turn) -> Row? {
     :take_back if not row.has_claim => Row { ..row, count: none }
     :make_claim if not row.has_claim and short > 0 => Row { ..row, has_claim: true }
     :withdraw | :send_back if is_open => Row { ..row, has_claim: false }
+    :advance if is_open and row.advance is none => Row { ..row, advance: short - short / 2 }
     :confirm if is_open => {
       others = @others(turn.batch, turn.nursery)
       award = try others.award
+      granted = if award is :full { short } else { short - short / 2 }
       Row {
         ..row,
-        granted: if award is :full { short } else { short - short / 2 },
+        granted,
+        is_replaced: granted <= (row.advance else 0),
         granted_on: others,
         rested_on: @other_reports(turn.batch, turn.nursery),
       }
@@ -301,6 +315,7 @@ fn Season.perform(self, model: Model, turn: Turn, person: Person, figures: Figur
     :make_claim => client.send(Server.claims.make(seen, ""))
     :withdraw => client.send(Server.claims.withdraw(seen))
     :send_back => client.send(Server.verdicts.send_back(seen, :recount))
+    :advance => client.send(Server.verdicts.send_advance(seen))
     :confirm => {
       proposal = Proposal {
         figures,
@@ -326,6 +341,7 @@ fn Season.expect_to_show(self, model: Model) {
       expect seen.figures == @figures(model, batch, nursery)
       expect seen.shortfall == model.missing(batch, row) and seen.verdict?.seeds == row.granted
       expect seen.verdict?.award == row.granted_on?.award
+      expect seen.advance?.seeds == row.advance and seen.owed == row.owed()
       expect seen.status == model.status(batch, nursery, row)
       expect not seen.has_changed_reports
     }
@@ -351,6 +367,8 @@ fn Season.expect_staff_lists(self, model: Model) {
 
   :garden(overview) = @clerk.send(Server.home.get()) else panic("staff got a buyer's home")
   expect overview.uncounted.size == model.rows.count((_, row) => row.count is none)
+  expect overview.owed.size == model.rows.count((_, row) => row.owed() > 0)
+  expect overview.owed.sum(it => it.owed) == model.rows.values().sum(it => it.owed())
 }
 
 fn Season.expect_list(
@@ -408,11 +426,13 @@ fn Season.expect_histories(self, model: Model) {
   }
 }
 
-// Random turns seldom get as far as a verdict. So a season opens with deliveries, and some counts
-// and claims. It tries to settle one nursery's claims halfway through, and all of them at the end.
+// Random turns seldom get as far as a verdict. So a season opens with deliveries, and some counts,
+// claims and advances. It tries to settle one nursery's claims halfway through, and all of them at
+// the end.
 fn whole_season(
   second_guarantee: Guarantee,
   first_losses: [Lost?; 8],
+  first_advances: [Bool; 8],
   middle: [Turn],
 ) -> List<Turn> {
   var turns: List<Turn> = [Turn { batch: 1, nursery: 0, action: :set_guarantee(second_guarantee) }]
@@ -425,45 +445,82 @@ fn whole_season(
       Turn { ..turn, action: :report(lost else continue) },
       Turn { ..turn, action: :make_claim },
     ])
+    if first_advances[i] { turns.push(Turn { ..turn, action: :advance }) }
   }
 
   half = middle.size / 2
   turns + middle[..half] + settling.filter(it => it.nursery == 0) + middle[half..] + settling
 }
 
+// Tries a turn on both, which have to give the same answer and then show buyers the same.
+fn Season.compare_turn(self, edit model: Model, turn: Turn) {
+  person = model.person_for(turn)
+  answer: Text = {
+    @perform(model, turn, person, @figures(model, turn.batch, turn.nursery))
+    ""
+  } catch e {
+    e.kind.name
+  }
+
+  expected: Text = {
+    model.apply(turn, person)
+    ""
+  } catch e {
+    e.name
+  }
+
+  expect answer == expected
+  @expect_to_show(model)
+}
+
 test "a season's refusals and grants are those of a plain model" (
   second_guarantee: Guarantee,
   first_losses: [Lost?; 8],
+  first_advances: [Bool; 8],
   middle: [Turn; 60],
 ) with scenarios, test_tabs {
   set_time_limit(5m)
   play(() => {
     season = Season()
     var model = Model {}
-    for turn in whole_season(second_guarantee, first_losses, middle) {
-      person = model.person_for(turn)
-      answer: Text = {
-        season.perform(model, turn, person, season.figures(model, turn.batch, turn.nursery))
-        ""
-      } catch e {
-        e.kind.name
-      }
-
-      expected: Text = {
-        model.apply(turn, person)
-        ""
-      } catch e {
-        e.name
-      }
-
-      expect answer == expected
-      season.expect_to_show(model)
+    for turn in whole_season(second_guarantee, first_losses, first_advances, middle) {
+      season.compare_turn(edit model, turn)
     }
 
     season.expect_reviews(model)
     season.expect_marks(model)
     season.expect_staff_lists(model)
     season.expect_histories(model)
+  })
+}
+
+// A season seldom comes back to one delivery, so this stays with one whose claim was withdrawn
+// after an advance of 2 seeds.
+test "whatever follows an advance, no more seeds are sent than the shortfall" (
+  others_lost: Lost,
+  actions: [Action; 12],
+  last_lost: Lost,
+) with scenarios {
+  set_time_limit(5m)
+  play(() => {
+    season = Season()
+    var model = Model {}
+    for nursery in 1..=2 {
+      for action in [Action.record(20), :report(others_lost)] {
+        season.compare_turn(edit model, Turn { batch: 0, nursery, action })
+      }
+    }
+
+    opening: List<Action> = [:record(20), :report(7), :make_claim, :advance, :withdraw]
+    ending: List<Action> = [:report(last_lost), :make_claim, :advance, :confirm, :replace]
+    for action in opening + actions[..] + ending {
+      season.compare_turn(edit model, Turn { batch: 0, nursery: 0, action })
+    }
+
+    page = season.clerk.send(Server.deliveries.one(season.figures(model, 0, 0).id))
+    expect page.history.map(it => it.step).filter(it => it is :advanced(_)) == [Step.advanced(2)]
+    expect max(2, page.delivery.verdict?.seeds else 0) <= page.delivery.shortfall
+    season.expect_staff_lists(model)
   })
 }
 
@@ -476,7 +533,7 @@ fn Season.try_turn(self, edit model: Model, turn: Turn) -> Bool {
 }
 
 const decisions: List<Action> = [
-  :remove, :report(3), :take_back, :make_claim, :withdraw, :send_back, :confirm,
+  :remove, :report(3), :take_back, :make_claim, :withdraw, :send_back, :advance, :confirm,
 ]
 
 test "nothing is decided from a screen that was drawn before the delivery's last change" (
