@@ -5,7 +5,7 @@ import test_tabs { css }
 import server/scenarios { Checkpoint, checkpoint, kill, start, wait }
 import ./account { signed_in }
 import ./helpers { Buyer, Garden, garden_with_claim, open_delivery, skip_to, authors }
-import ./main { play }
+import ./main { play, play_on }
 import ./people { invited }
 import ./shown { Status }
 import ./verdicts
@@ -366,5 +366,30 @@ test "a claim that changes while the manager is being asked gets no advance unse
     expect office.is_visible("Send 175 seeds to ann's nursery in advance?")
     office.click("Send in advance")
     expect ann.sees().advance?.seeds == 175
+  })
+}
+
+// ## Data from before advances
+
+// The last build without advances saved these in a scene. A is owed 250 seeds on SG-1, and B's
+// claim on SG-2 is waiting on a count of 600.
+const old_log: [u8] = embed "before_advances/state.0"
+const old_spare_log: [u8] = embed "before_advances/state.1"
+
+test "a claim that was saved before advances has none, and can be sent one" with test_tabs {
+  play_on([("data/state.0", old_log), ("data/state.1", old_spare_log)], () => {
+    skip_to("2027-03-02")
+    manager = signed_in("manager")
+    [waiting, owed] = manager.send(Server.verdicts.claims()) else panic("two claims were saved")
+    expect owed.advance is none and waiting.advance is none and waiting.status is :waiting
+
+    garden = Garden { manager, batch: waiting.figures.id.batch }
+    b = Buyer { client: signed_in("b"), id: waiting.figures.id }
+    garden.advance(b)
+    kill()
+    start([])
+    expect b.sees().advance?.seeds == 125 and b.sees().status is :waiting
+    a = Buyer { client: signed_in("a"), id: owed.figures.id }
+    expect owed_on_pages(garden, a) == ["250", "250", "250 seeds owed"]
   })
 }
