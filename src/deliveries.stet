@@ -7,6 +7,7 @@ import ../share/guarantee { Guarantee, Seeds }
 import ./access
 import ./account
 import ./delivery { Delivery, DeliveryId, Step }
+import ./facts
 import ./notices
 import ./shown
 import ./shown { Figures, ShownDelivery }
@@ -121,6 +122,13 @@ export mutation extend(
   extended = saved.with_more_time(day, day_of(tx.now))
   seen.check_unchanged(shown.figures(id, saved))
   db.save_delivery(tx, id, extended, :extended(day))
+  prove facts.delivery(db, id) == some(Delivery {
+    ..saved,
+    window: extended.window,
+    extended_to: day,
+    revision: db.history().count_under(id.key()),
+  })
+
   notices.tell_buyers(db, edit tx, id, :extended)
 }
 

@@ -6,7 +6,9 @@ import time
 import zone
 import ../share/counting { Day, Window, date_of, max_days_ahead }
 import ../share/guarantee
-import ../share/guarantee { Award, Guarantee, Seedlings, Seeds, left_to_send, seeds_in_advance, seeds_owed }
+import ../share/guarantee {
+  Award, Guarantee, Seedlings, Seeds, left_to_send, seeds_in_advance, seeds_owed,
+}
 
 // A nursery has one delivery of each batch, so these two ids identify it.
 pub data DeliveryId { batch: Text, nursery: Text }
@@ -35,8 +37,8 @@ pub data Delivery {
   claimed_at: Moment? = none,
   verdict: Verdict? = none,
   replaced_at: Moment? = none,  // when staff marked what was owed as sent
-  revision: Int = 0,       // `State.save_delivery` sets this.
-  window: Window? = none,  // It's none if the batch has no counting days.
+  revision: Int = 0,            // `State.save_delivery` sets this.
+  window: Window? = none,       // It's none if the batch has no counting days.
   // The last day that a manager gave it, which outlasts a correction.
   extended_to: Day? = none,
   advance: Advance? = none,  // This outlasts the claim that it was sent on.
@@ -48,7 +50,8 @@ pub data Delivery {
     // With one replacement fewer, the buyer would still be below the guarantee.
     verdict is none or ((seedlings else 0) + (verdict?.seeds else 0) - 1) * 100 < seeds * guarantee,
     advance is none
-      or (seedlings is some(count) and (count + (advance?.seeds else 0) - 1) * 100 < seeds * guarantee)
+      or (seedlings is some(count)
+        and (count + (advance?.seeds else 0) - 1) * 100 < seeds * guarantee)
 
 // These follow from the `where`, so this fails if that's ever loosened.
 pub proof fn every_delivery_is_sound(saved: Delivery) {
@@ -126,10 +129,9 @@ pub fn Delivery.with_count(self, seedlings: Seedlings?, today: Day) -> Delivery 
 
 // Replacements never exceed the shortfall, and those that have gone can't be called back.
 fn Delivery.check_covers(self, advance: Advance, seedlings: Seedlings?) {
-  count = seedlings
-    else fail calls.invalid(
-      "Seeds were sent in advance, so this count can be corrected but not taken back."
-    )
+  count = seedlings else fail calls.invalid(
+    "Seeds were sent in advance, so this count can be corrected but not taken back."
+  )
   most = guarantee.guaranteed(@seeds, @guarantee) - advance.seeds
   if count > most {
     fail calls.invalid(
@@ -206,9 +208,6 @@ pub fn Delivery.without_claim(self) -> Delivery {
 pub fn Delivery.with_advance(self, now: Moment) -> Delivery {
   claim succeeds == (@claimed_at is not none and @verdict is none and @advance is none)
 
-  // Nothing that a verdict goes by is changed, for this nursery or any other.
-  claim if succeeds { identical(result, Delivery { ..self, advance: result.advance }) }
-
   @check_claim_is_open()
   if @advance is not none {
     fail calls.invalid("Seeds have already been sent in advance for this delivery.")
@@ -235,6 +234,23 @@ pub proof fn no_seed_is_granted_beyond_the_guarantee(claimed: Delivery, award: A
   spec granted = seeds_owed(claimed.shortfall(), award)
   claim granted > 0
     and ((claimed.seedlings else 0) + granted - 1) * 100 < claimed.seeds * claimed.guarantee
+}
+
+// An advance leaves the rest of its row alone, including the count that other nurseries are
+// compared with, and either award then grants what it would have.
+pub proof fn an_advance_changes_no_verdict(
+  claimed: Delivery,
+  award: Award,
+  at: Moment,
+  later: Moment,
+) {
+  claim if claimed.with_advance(at) returns advanced {
+    claimed == Delivery { ..advanced, advance: none }
+      and (if advanced.with_verdict(award, later) returns one
+          and claimed.with_verdict(award, later) returns other {
+            one.verdict == other.verdict
+          })
+  }
 }
 
 pub fn Delivery.with_replacements_sent(self, now: Moment) -> Delivery {

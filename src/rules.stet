@@ -4,7 +4,7 @@ import server/private_rows { Private }
 import ../share/counting { Day, Window }
 import ../share/guarantee { seeds_owed }
 import ./comparison { Report }
-import ./delivery { Advance, Delivery, DeliveryId, Event, Step }
+import ./delivery { Delivery, DeliveryId, Event, Step }
 import ./facts
 import ./roles
 import ./state { State, garden }
@@ -379,7 +379,8 @@ fn is_step_taken(event: Event, was: Delivery?, now: Delivery?) -> Bool {
       and verdict.confirmed_at == event.at
     :replaced => was?.replaced_at is none and now?.replaced_at == event.at
     :extended(last_day) => was?.window != now?.window and now?.extended_to == last_day
-    :advanced(seeds) => was?.advance is none and now?.advance == Advance { seeds, sent_at: event.at }
+    :advanced(seeds) =>
+      was?.advance is none and now?.advance?.seeds == seeds and now?.advance?.sent_at == event.at
   }
 }
 

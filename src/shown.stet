@@ -165,7 +165,8 @@ pub fn totals(db: State, user: User, ids: [DeliveryId]) -> Totals {
 
 // ## Proofs
 
-// The count, the advance, the verdict and the seeds owed that someone is shown are those that are saved.
+// The count, the advance, the verdict and the seeds owed that someone is shown are those that are
+// saved.
 pub proof fn shows_what_is_saved(db: State, user: User, id: DeliveryId) {
   claim if one(db, user, id) returns it and it.status is not :removed {
     facts.delivery(db, id) is some(saved)

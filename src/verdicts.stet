@@ -147,6 +147,8 @@ export mutation send_advance(user: User, edit db: State, edit tx: Tx, seen: Seen
   seen.check_unchanged(shown.figures(id, saved))
   advance = advanced.advance else panic("it was just given one")
   db.save_delivery(tx, id, advanced, :advanced(advance.seeds))
+  prove facts.delivery(db, id)
+    == some(Delivery { ..saved, advance, revision: db.history().count_under(id.key()) })
   notices.tell_buyers(db, edit tx, id, :advanced)
 }
 

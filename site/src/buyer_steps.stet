@@ -40,7 +40,11 @@ pub view BuyerSteps(delivery: ShownDelivery, can_count: Bool, last_step: Step?) 
       }
       :short => {
         <ClaimForm delivery={delivery}/>
-        <CountCorrection figures={delivery.figures} can_count={can_count} has_advance={delivery.advance is not none}/>
+        <CountCorrection
+          figures={delivery.figures}
+          can_count={can_count}
+          has_advance={delivery.advance is not none}
+        />
       }
       :waiting | :ready => <OpenClaim delivery={delivery}/>
       :owed | :replaced => <VerdictNotice delivery={delivery}/>

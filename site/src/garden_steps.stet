@@ -23,7 +23,11 @@ pub view GardenSteps(delivery: ShownDelivery, timing: Timing, is_manager: Bool) 
         <h2>"Below the guarantee, with no claim"</h2>
         <p>"The nursery can claim replacements whenever it chooses."</p>
       }
-      :waiting | :ready | :owed | :replaced => <Claim delivery={delivery} timing={timing} is_manager={is_manager}/>
+      :waiting | :ready | :owed | :replaced => <Claim
+        delivery={delivery}
+        timing={timing}
+        is_manager={is_manager}
+      />
       :removed => {
         <h2>"This delivery was removed"</h2>
         <p>

@@ -44,7 +44,6 @@ pub view VerdictNotice(delivery: ShownDelivery) {
 fn lots(granted: Seedlings, advance: Seedlings) -> Text {
   match left_to_send(granted, advance) {
     0 => "{seed_count(granted)} granted, which the advance covers."
-    rest =>
-      "{seed_count(granted)} granted: {advance.with_commas()} in advance, and {rest.with_commas()} more."
+    rest => "{seed_count(granted)} granted: {advance.with_commas()} in advance, and {rest.with_commas()} more."
   }
 }
