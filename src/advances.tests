@@ -197,6 +197,19 @@ test "an advance on a claim that's ready is rounded up, and the rest is what's l
   })
 }
 
+test "the largest delivery is replaced in two lots" {
+  play(() => {
+    garden = Garden()
+    a = garden.sell("a", 10_000_000)
+    others_count(garden, garden.sell("b"), 700)
+    a.reports(0)
+    a.claims()
+    garden.advance(a)
+    garden.confirm(a.id)
+    expect a.sees().advance?.seeds == 4_250_000 and a.sees().owed == 4_250_000
+  })
+}
+
 test "an advance outlasts its claim, and comes off the verdict on the next" {
   (others, granted, owed) = each((700, 350, 225), (900, 175, 50))
   is_sent_back = each(false, true)
@@ -309,7 +322,7 @@ test "a manager is asked before half is sent, and then the pages say that it was
     }
 
     expect authors(nursery).last() == "Garden manager"
-    expect nursery.is_visible("Either one includes the 125 seeds sent in advance.")
+    expect nursery.is_visible("The 125 seeds sent in advance will come off either one.")
     expect garden.manager.open_tab("/").texts(css("#waiting small"))
       == ["Sent to too few nurseries to compare", "125 seeds sent in advance"]
     expect not open_delivery(b.client, b.id).has_text(css("main"), "advance")

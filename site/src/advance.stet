@@ -27,9 +27,9 @@ pub view AdvanceButton(delivery: ShownDelivery) {
 }
 
 pub view AdvanceNotice(advance: ShownAdvance) {
-  <p class="alert success advance">
+  <div class="alert success advance">
     <span>
       <strong>{advance_text(advance)}</strong>" on {locale.moment_date(advance.sent_at)}."
     </span>
-  </p>
+  </div>
 }

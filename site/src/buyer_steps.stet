@@ -114,5 +114,7 @@ view Outcomes(delivery: ShownDelivery) {
       " if it met the guarantee there"
     </li>
   </ul>
-  if delivery.advance is some(advance) { <p>"Either one includes the {advance_text(advance)}."</p> }
+  if delivery.advance is some(advance) {
+    <p>"The {advance_text(advance)} will come off either one."</p>
+  }
 }
