@@ -1,6 +1,6 @@
 # Seed or Nursery
 
-An oil palm seed garden's portal for replacement claims. The garden records which batch went to which nursery. Buyers report how many seedlings came up, within the batch's counting days, and are reminded by email. They claim if that's below the guarantee. The app compares each claim with the batch's other nurseries, and proposes to replace the whole shortfall if the batch did poorly there too, or else half. A manager confirms it, and the buyer sees the verdict and the seeds owed.
+An oil palm seed garden's portal for replacement claims. The garden records which batch went to which nursery. Buyers report how many seedlings came up, within the batch's counting days, and are reminded by email. They claim if that's below the guarantee. The app compares each claim with the batch's other nurseries, and proposes to replace the whole shortfall if the batch did poorly there too, or else half. A manager confirms it, and the buyer sees the verdict and the seeds owed. While a claim is open, a manager can send half of the shortfall in advance, which then comes off what's owed.
 
 NOTES.md has the rules, and the questions that are still open.
 
@@ -18,17 +18,21 @@ The proofs take Stet's store at its word, and trust sign-in to say who is callin
 
 Of the arithmetic and the comparison, for every input:
 - The shortfall is the fewest extra seedlings that would have met the guarantee. A grant is all of it or half of it, rounded up, and never more.
+- An advance and the rest together are never more than the shortfall, nor less than was granted. A count is refused because of an advance only if it's taken back, or would leave a shortfall that's less than the advance.
 - A comparison leaves out the buyer's own result, waits for two other reports, and proposes full replacement exactly when their combined share is below the guarantee.
 - Given the number of seeds still to be counted, a proposal has the warning "Counts still to come could change this" exactly when some count of them would give the other award. Finding those seeds is only tested.
 - The reports that it's given are the batch's saved counts, with none made up, left out or counted twice.
-- An open claim is sent to the page as waiting exactly when the comparison has no award for it, and otherwise as ready. The count, the shortfall and the verdict that go with it are the saved row's.
+- An open claim is sent to the page as waiting exactly when the comparison has no award for it, and otherwise as ready. The count, the shortfall, the advance and the verdict that go with it are the saved row's.
+- The seeds that are sent to the page as owed are the grant less any advance, or none once they're marked as sent. A confirmed claim is sent as Replaced exactly when none are owed. Adding them up, and what a proposal says would be left, are only tested.
 - A delivery that stands is never sent as removed. That every removed one is listed, with its last seeds and date, is only tested.
 - A claim is sent to staff with the mark "Reports changed since" exactly while another nursery's report that was saved with its verdict is different or gone, and never to a buyer. The list of those reports on its page is only tested.
 
 Of every change that this server can save:
 - Only a manager confirms a claim, and only with the award and the seeds that the comparison gives.
 - A verdict is saved with the batch's reports as they stood, and those never change. That the manager's review shows them afterward is only tested.
-- A verdict never changes, nor does the count that it rests on, or its batch's code and variety. Replacements are marked as sent at most once, by staff, after a verdict.
+- A verdict never changes, nor does the count that it rests on, or its batch's code and variety. Replacements are marked as sent at most once, by staff, after a verdict that grants more than any advance.
+- Only a manager sends an advance, on an open claim, and it's half of the shortfall, rounded up. It's never changed or dropped, so a delivery gets one at most, and can't then be removed.
+- An advance changes no count, claim or verdict, and a later verdict is worked out without it.
 - Only an account that's listed as a nursery's buyer reports its count or makes its claim. Staff never do, even if they were listed.
 - Only staff change batches, nurseries and the record of what was sent, and nobody changes the seeds or the date of a delivery that has a count.
 - No delivery is recorded or corrected to a day before 2000.
@@ -48,6 +52,8 @@ Of counting days:
 
 Of Confirm: it only works if the revision, the figures and the comparison that the page sends are the current ones, and it grants just what they show. That the page sends what's on the screen is only tested. So is that it's refused if the warning has come or gone, and that the other decisions refuse an old revision.
 
+Of Send half now: it only works if the revision that the page sends is the current one, and it records half of the shortfall in the figures that come with it. That the page asks about that number is only tested.
+
 Of accounts: only a manager invites anyone, invites them again or enables them.
 
 Of privacy:
@@ -55,7 +61,7 @@ Of privacy:
 - No reply or refusal to a buyer depends on which other nurseries there are, or on their names, seeds, dates, counts, claims, notes or verdicts, apart from whether the buyer's own claim is waiting. A buyer isn't refused their own deliveries.
 - That covers the queries and mutations that are listed in src/privacy.stet, which today are all but those for signing in and managing people. It compares gardens in which the buyer's own rows are the same, so a verdict still tells them whether the batch did poorly. It doesn't cover timing, a refusal by one of the checks below, or what someone types in a batch's details or their own name.
 - No export, whether it's listed or not, tells a buyer which other nurseries got a batch or how many did, beyond whether their claim is waiting. Outside src/state.stet, the compiler lets code reach the deliveries, their histories and the saved reports only for staff, or through the functions that src/main.stet names, and each of those is proved to answer a buyer the same in both gardens. A new method in src/state.stet that gave them out would only be caught by the tests.
-- The mail about a claim, a removal or more time, and each reminder, is written without opening any nursery's row. Who gets it is only tested, and so is that a reminder gives its own delivery's last day.
+- The mail about a claim, an advance, a removal or more time, and each reminder, is written without opening any nursery's row. Who gets it is only tested, and so is that a reminder gives its own delivery's last day.
 
 ## What's checked as it runs
 
@@ -65,15 +71,16 @@ A change that breaks one of these isn't saved.
 - Disabling or demoting a manager leaves none of their invitations open, apart from those sent before senders were saved. Recording who sent each one is only tested.
 - Only staff set someone else's name.
 - No buyer makes more than 100 changes to a delivery.
-- A count is no more than the seeds, and a claim rests on a count below the guarantee. That's checked whenever a row is made.
+- A count is no more than the seeds, a claim rests on a count below the guarantee, and an advance is no more than the shortfall. That's checked whenever a row is made.
 
 ## What's only tested
 
-- Privacy through the whole server, on every route. Scenes are played twice, changing another nursery's name, seeds, last day, count, claim or verdict, how many have reported, which nurseries got the batch, or whether a verdict rested on the buyer's count, and a buyer's replies are compared. Their mail is compared with its exact text.
-- What should be allowed is allowed. Generated seasons are compared with a plain model. They have two batches, any guarantee, deliveries that are corrected and removed, buyers who move, people who change their names, and people who try what isn't their job.
+- Privacy through the whole server, on every route. Scenes are played twice, changing another nursery's name, seeds, last day, count, claim, advance or verdict, how many have reported, which nurseries got the batch, or whether a verdict rested on the buyer's count, and a buyer's replies are compared. Their mail is compared with its exact text.
+- What should be allowed is allowed. Generated seasons are compared with a plain model. They have two batches, any guarantee, deliveries that are corrected and removed, advances, buyers who move, people who change their names, and people who try what isn't their job.
 - Counting days and reminders from end to end. Generated weeks of corrections, removals, counts, extra time, restarts and outages are compared with a plain model, email by email. If the server dies just as the relay takes a reminder, it's sent again with the same Message-ID, which many mailboxes hide.
 - Who can get in. Generated invitations, withdrawals, dismissals and restorations are compared with a plain model, by trying each link and a password reset.
 - Screens that are out of date, people who act at once, lost replies, crashes and restarts.
+- That data from before advances opens, with the same seeds owed. src/before_advances/ has a small store that the last build without them saved.
 - That no two batches or nurseries read the same. Letters that look alike, such as l and I, still count as different.
 - Accounts, email, totals, and the figures, lists and charts on the page. Nothing about the page is proved.
 
