@@ -14,54 +14,59 @@ Open http://127.0.0.1:8081 and sign in with those, as the manager. Add a nursery
 
 ## What's proved
 
-The proofs take Stet's store at its word, and trust sign-in to say who is calling. They say nothing of a call that panics.
+The proofs are about the server. They take Stet's store at its word, trust sign-in to say who is calling, and say nothing of a call that panics. They mostly say what can't happen. That each allowed step does work is only tested, except where this says otherwise.
 
 Of the arithmetic and the comparison, for every input:
 - The shortfall is the fewest extra seedlings that would have met the guarantee. A grant is all of it or half of it, rounded up, and never more.
-- An advance and the rest together are never more than the shortfall, nor less than was granted. A count is refused because of an advance only if it's taken back, or would leave a shortfall that's less than the advance.
+- An advance and the rest together are never less than was granted, nor more than the shortfall. That limit rests on the last of the checks under "What's checked as it runs". An advance can be more than the grant, if the count was raised afterward.
+- After an advance, a count can't be taken back, or raised so far that the shortfall is less than the advance. An advance blocks no other count.
 - A comparison leaves out the buyer's own result, waits for two other reports, and proposes full replacement exactly when their combined share is below the guarantee.
-- Given the number of seeds still to be counted, a proposal has the warning "Counts still to come could change this" exactly when some count of them would give the other award. Finding those seeds is only tested.
-- The reports that it's given are the batch's saved counts, with none made up, left out or counted twice.
-- An open claim is sent to the page as waiting exactly when the comparison has no award for it, and otherwise as ready. The count, the shortfall, the advance and the verdict that go with it are the saved row's.
-- The seeds that are sent to the page as owed are the grant less any advance, or none once they're marked as sent. A confirmed claim is sent as Replaced exactly when none are owed. Adding them up, and what a proposal says would be left, are only tested.
-- A delivery that stands is never sent as removed. That every removed one is listed, with its last seeds and date, is only tested.
-- A claim is sent to staff with the mark "Reports changed since" exactly while another nursery's report that was saved with its verdict is different or gone, and never to a buyer. The list of those reports on its page is only tested.
+- The reports that a verdict is reached on are the batch's saved counts, with none made up, left out or counted twice.
+- Given the number of seeds still to be counted, the test behind "Counts still to come could change this" says yes exactly when some count of them would give the other award. Finding those seeds, and putting the answer beside a proposal, are only tested.
 
-Of every change that this server can save:
+Of what the server tells the page about one delivery:
+- Its count, shortfall, advance and verdict are the saved ones.
+- An open claim is "Waiting for reports" exactly when too few other nurseries have reported, and otherwise "With the manager".
+- The seeds owed are what the grant leaves after any advance, or none once they're marked as sent. A confirmed claim is "Replaced" exactly when none are owed.
+- Given today's date, an uncounted delivery is "Too early to count" or "Count missed" exactly when it's so. That each screen goes by today's date is only tested.
+- A delivery that hasn't been removed is never "Removed".
+- Staff get the mark "Reports changed since" exactly while another nursery's report that the verdict rested on is different or gone. A buyer never gets it.
+
+The rest of what a screen shows is only tested. That includes which deliveries are in each list, such as "Replacements to send", every total, the history, a removed delivery's last figures, and the proposal and the reports that staff see beside a claim.
+
+Of every change that this server can save, though not of rows that a migration writes:
 - Only a manager confirms a claim, and only with the award and the seeds that the comparison gives.
-- A verdict is saved with the batch's reports as they stood, and those never change. That the manager's review shows them afterward is only tested.
-- A verdict never changes, nor does the count that it rests on, or its batch's code and variety. Replacements are marked as sent at most once, by staff, after a verdict that grants more than any advance.
+- A verdict is saved with a copy of the batch's reports as they stood. The verdict and that copy never change, nor do the claimant's count or the batch's code and variety. Other nurseries can still correct their own counts.
+- Replacements are marked as sent at most once, by staff, after a verdict that grants more than any advance.
 - Only a manager sends an advance, on an open claim, and it's half of the shortfall, rounded up. It's never changed or dropped, so a delivery gets one at most, and can't then be removed.
-- An advance changes no count, claim or verdict, and a later verdict is worked out without it.
-- Only an account that's listed as a nursery's buyer reports its count or makes its claim. Staff never do, even if they were listed.
+- Sending an advance changes no count, claim or verdict, and the same counts give the same verdicts with or without it. But it can stop a buyer from correcting a count that's too low, and that can change another nursery's verdict. See the first question in NOTES.md.
+- Only a nursery's own buyers report its count or make its claim. Staff never do.
 - Only staff change batches, nurseries and the record of what was sent, and nobody changes the seeds or the date of a delivery that has a count.
 - No delivery is recorded or corrected to a day before 2000.
 - A guarantee and counting days don't change while their batch has deliveries.
 - No count is reported, changed or taken back outside its delivery's counting days, by the server's clock.
-- Recording or correcting a delivery gives it the days that follow from its batch's, its sent date, that day and any last day that a manager gave it, and from nothing else. At least 14 of them are still to come.
+- Recording or correcting a delivery sets its counting days from its batch's days, its sent date, today's date and any last day that a manager gave it, and from nothing else. At least 14 of them are still to come.
 - Otherwise its days only change when a manager gives it a later last day, from today up to 60 days ahead, before it has a verdict.
-- Each change to a delivery adds to its history, and no entry is changed or removed. An entry names who made the change, under the name that they had then, and when. Its step and figures account for all that changed, including the guarantee that a delivery was recorded with and any last day that a manager gave. The days that recording or correcting gave aren't in the entry. A claim's note and the reason for sending one back are only tested, and so is showing the history.
-- Each change gives a delivery a revision that it hasn't had before.
+- Each change to a delivery adds an entry to its history, and no entry is changed or removed. An entry says who made the change, under the name that they had then, and when. It accounts for all that changed, except the counting days that recording or correcting gave. That it keeps a claim's note, or the reason for sending one back, is only tested.
 
-Those are about changes, so they don't cover rows that a migration writes.
+Of screens that are out of date:
+- Each change gives a delivery a new revision number, which the page sends back with a decision.
+- Confirm only works if the revision, the figures and the comparison that the page sends are the current ones, and it grants just what they show.
+- Send half now only works if the revision is the current one, and it records half of the shortfall in the figures that come with it.
+- It's only tested that the page sends what's on the screen, that Confirm is refused if the warning has come or gone, and that other decisions are refused from an old screen.
 
-Of counting days:
-- The days refuse no count from the first through the last, and a later last day that's within the limits isn't refused for its date.
-- Given today's date, an uncounted delivery is marked as too early or missed exactly when it is. That each query applies this is only tested, and so are the overview's lists.
-- A delivery's reminders go by its own days, and only while it has no count. When they're looked at, one is called for exactly if it's open and either is due and unsent, and that one does for both. That they're looked at in time, and that the mail then goes once, is only tested.
-
-Of Confirm: it only works if the revision, the figures and the comparison that the page sends are the current ones, and it grants just what they show. That the page sends what's on the screen is only tested. So is that it's refused if the warning has come or gone, and that the other decisions refuse an old revision.
-
-Of Send half now: it only works if the revision that the page sends is the current one, and it records half of the shortfall in the figures that come with it. That the page asks about that number is only tested.
+Of counting days and reminders:
+- No count is refused for its date from the first day through the last, nor is a later last day that's within the limits.
+- A delivery's reminders go by its own days, and only while it has no count. When the server looks at one that's open, it calls for a single email exactly if a reminder is due and isn't marked as sent. That it looks in time, marks the right reminders as sent, and then sends the email once, is only tested.
 
 Of accounts: only a manager invites anyone, invites them again or enables them.
 
 Of privacy:
-- A saved nursery, delivery or history entry can be opened only for staff, or for that nursery's own buyers. Only staff can search the indexes of names and dates, and the number of reports on a batch reaches a buyer only through a delivery's status.
-- No reply or refusal to a buyer depends on which other nurseries there are, or on their names, seeds, dates, counts, claims, notes or verdicts, apart from whether the buyer's own claim is waiting. A buyer isn't refused their own deliveries.
-- That covers the queries and mutations that are listed in src/privacy.stet, which today are all but those for signing in and managing people. It compares gardens in which the buyer's own rows are the same, so a verdict still tells them whether the batch did poorly. It doesn't cover timing, a refusal by one of the checks below, or what someone types in a batch's details or their own name.
-- No export, whether it's listed or not, tells a buyer which other nurseries got a batch or how many did, beyond whether their claim is waiting. Outside src/state.stet, the compiler lets code reach the deliveries, their histories and the saved reports only for staff, or through the functions that src/main.stet names, and each of those is proved to answer a buyer the same in both gardens. A new method in src/state.stet that gave them out would only be caught by the tests.
-- The mail about a claim, an advance, a removal or more time, and each reminder, is written without opening any nursery's row. Who gets it is only tested, and so is that a reminder gives its own delivery's last day.
+- A saved nursery, delivery or history entry can be opened only for staff, or for that nursery's own buyers.
+- No reply or refusal to a buyer depends on which other nurseries there are, or on their names, seeds, dates, counts, claims, notes or verdicts. There are two exceptions: whether the buyer's own claim is waiting, and its verdict, which says whether the batch did poorly. A buyer can always see their own deliveries.
+- That covers the calls that are listed in src/privacy.stet, which today are all but those for signing in and managing people. It doesn't cover timing, a refusal by one of the checks below, or what someone types in a batch's details or their own name.
+- Even a call that isn't listed can't tell a buyer which other nurseries got a batch, or how many did, beyond whether their claim is waiting. That holds while src/state.stet and src/access.stet offer no new way to those rows. Only the tests could catch one.
+- The mail about a claim, an advance, a removal or more time, and each reminder, is written without opening any nursery's row. What it says and who gets it are only tested.
 
 ## What's checked as it runs
 
