@@ -2,10 +2,7 @@
 
 ## Open questions
 
-Each has the answer that the app uses today.
-
-1. **What if a buyer finds, after an advance, that more came up than they reported?** The ticket lets them withdraw and correct the count, but rule 9 says that replacements never exceed the shortfall, so that rule wins. A count is refused if its shortfall would be less than the advance: after 125 seeds on 600 of 1,000, it can go up to 725 and no further. It can't be taken back either, so the delivery can't be corrected or removed. The cost is that a count which is too low may stay in other nurseries' comparisons. To allow more, the garden would need a way to take an advance back or write it off.
-2. **What if a verdict grants less than was sent in advance?** Nothing is owed either way, and the buyer keeps the difference. After those 125 seeds, a count corrected to 700 is granted 75 if the verdict is half. It's "Replaced" at once, and its page gives both figures.
+There are none.
 
 ## Rules that always hold
 
@@ -43,7 +40,9 @@ Whatever anyone does:
 23. A delivery's dates and reminders tell a buyer nothing about any other nursery.
 24. A disabled buyer gets no email, reminders included.
 25. Only a manager sends an advance, once for a delivery, on an open claim, and only for the figures that they saw. It's half of the shortfall, rounded up. It stays with the delivery if the claim is withdrawn or sent back.
-26. An advance changes no verdict, for this nursery or any other. It comes off what's owed, on every page and in every total.
+26. The same counts give the same verdicts, with or without an advance. It comes off what's owed, on every page and in every total.
+27. After an advance, a count can't be taken back, or raised so far that the shortfall is less than the advance: after 125 seeds on 600 of 1,000, it can go up to 725 and no further. So the delivery can't be corrected or removed, and a count that's too low may stay in other nurseries' comparisons.
+28. If a verdict grants less than was sent in advance, nothing is owed either way, and the buyer keeps the difference. The delivery's page gives both figures.
 
 ## Other rules that a user would notice
 
@@ -71,7 +70,7 @@ Whatever anyone does:
 - Buyers read a batch's code and variety, so nobody should type a nursery's name there.
 - A delivery has 1 to 10,000,000 seeds, and can't be recorded or corrected to a day before 1 January 2000, or one that hasn't begun anywhere. One that was saved with an earlier day keeps it until it's corrected. A guarantee is a whole percentage.
 - No two batches share a code, and no two nurseries a name, whatever the capitals, the spaces between words or any invisible characters.
-- A buyer can correct or take back a count, except while a claim rests on it. After an advance, they can't take it back, or correct it to a shortfall that's less than the advance. A correction can change the proposal for someone else's claim, but never a verdict.
+- A buyer can correct or take back a count, except while a claim rests on it, or as rule 27 limits it. A correction can change the proposal for someone else's claim, but never a verdict.
 - Each buyer can make 100 changes to one delivery. After that, a colleague has to go on.
 - A history entry has the name that its author had then, and staff also see their email address. Entries from before names were saved show today's name, and no guarantee.
 - A delivery can't be corrected or removed once it's counted. The buyer has to take the count back first.

@@ -2,7 +2,7 @@
 
 An oil palm seed garden's portal for replacement claims. The garden records which batch went to which nursery. Buyers report how many seedlings came up, within the batch's counting days, and are reminded by email. They claim if that's below the guarantee. The app compares each claim with the batch's other nurseries, and proposes to replace the whole shortfall if the batch did poorly there too, or else half. A manager confirms it, and the buyer sees the verdict and the seeds owed. While a claim is open, a manager can send half of the shortfall in advance, which then comes off what's owed.
 
-NOTES.md has the rules, and the questions that are still open.
+NOTES.md has the rules.
 
 ## Starting it
 
@@ -39,7 +39,7 @@ Of every change that this server can save, though not of rows that a migration w
 - A verdict is saved with a copy of the batch's reports as they stood. The verdict and that copy never change, nor do the claimant's count or the batch's code and variety. Other nurseries can still correct their own counts.
 - Replacements are marked as sent at most once, by staff, after a verdict that grants more than any advance.
 - Only a manager sends an advance, on an open claim, and it's half of the shortfall, rounded up. It's never changed or dropped, so a delivery gets one at most, and can't then be removed.
-- Sending an advance changes no count, claim or verdict, and the same counts give the same verdicts with or without it. But it can stop a buyer from correcting a count that's too low, and that can change another nursery's verdict. See the first question in NOTES.md.
+- Sending an advance changes no count, claim or verdict, and the same counts give the same verdicts with or without it. But it can stop a buyer from correcting a count that's too low, and that can change another nursery's verdict. See rule 27 in NOTES.md.
 - Only a nursery's own buyers report its count or make its claim. Staff never do.
 - Only staff change batches, nurseries and the record of what was sent, and nobody changes the seeds or the date of a delivery that has a count.
 - No delivery is recorded or corrected to a day before 2000.
