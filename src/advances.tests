@@ -1,7 +1,7 @@
 // Sending half of a shortfall ahead of the verdict.
-import calls { Seen }
+import calls { Edit, Seen }
 import tasks
-import test_tabs { css }
+import test_tabs { BrowserTab, css }
 import server/scenarios { Checkpoint, checkpoint, kill, start, wait }
 import ./account { signed_in }
 import ./helpers { Buyer, Garden, garden_with_claim, open_delivery, skip_to, authors }
@@ -9,7 +9,7 @@ import ./main { play, play_on }
 import ./people { invited }
 import ./shown { Status }
 import ./verdicts
-import ./deliveries
+import ./deliveries { Sending, garden_with_missed_count }
 import ./counts
 
 with scenarios
@@ -379,6 +379,109 @@ test "a claim that changes while the manager is being asked gets no advance unse
     expect office.is_visible("Send 175 seeds to ann's nursery in advance?")
     office.click("Send in advance")
     expect ann.sees().advance?.seeds == 175
+  })
+}
+
+// ## What the screens say of an advance
+
+// The cells under one heading of the page's table. There are none if it has no such column.
+fn cells_under(tab: BrowserTab, heading: Str) -> List<Text> {
+  position = tab.texts(css("thead th")).find(heading) else return []
+  tab.texts(css("tbody td:nth-child({position + 1})"))
+}
+
+// What the form for sending a claim back says, above its reasons.
+fn send_back_form(office: BrowserTab) -> List<Text> {
+  office.click("Send back")
+  office.texts(css("dialog form > p"))
+}
+
+const can_correct = "Nothing is granted, and the buyer can correct their count and claim again."
+
+test "a manager is told how high the count can go, and a claim that's sent back stays in sight"
+    with test_tabs {
+  play(() => {
+    garden = Garden()
+    (a, b) = (garden.sell("a"), garden.sell("b"))
+    a.reports(0)
+    a.claims()
+    (office, overview) = (open_delivery(garden.manager, a.id), garden.manager.open_tab("/"))
+    office.click("Send half now")
+    expect office.is_visible("Send 425 seeds to a's nursery in advance?")
+    expect office.has_text(css("dialog"), "The buyer's count can then go no higher than 425.")
+    office.click("Send in advance")
+    expect send_back_form(office)
+      == [can_correct, "With 425 seeds sent in advance, their count can go no higher than 425."]
+    expect not overview.is_visible("Advances with no claim")
+    office.click("Please count again.")
+    office.click("Send it back")
+
+    wait(5s)
+    expect overview.texts(css("#unclaimed :is(h2, b, span span, small)")) == [
+      "Advances with no claim",
+      "a's nursery",
+      "SG-1 · Deli × AVROS",
+      "425 seeds sent in advance",
+    ]
+    office.visit("/batches/{garden.batch}")
+    expect cells_under(office, "In advance") == ["425", "–"]
+    office.visit("/nurseries/{a.id.nursery}")
+    for tab in [office, a.client.open_tab("/")] { expect cells_under(tab, "In advance") == ["425"] }
+    for tab in [b.client.open_tab("/"), open_delivery(b.client, b.id)] {
+      expect not tab.screen().lower_ascii().contains("advance") and not tab.screen().contains("425")
+    }
+
+    expect a.reports(426) fails e and e.message.starts_with("A count above 425")
+    a.reports(425)
+    a.claims()
+    wait(5s)
+    expect not overview.is_visible("Advances with no claim")
+  })
+}
+
+test "staff who try to change a delivery that has an advance aren't told to have its count taken back" {
+  play(() => {
+    (garden, a, _) = garden_with_waiting_claim()
+    garden.advance(a)
+    if each(false, true) { a.withdraws() }
+    refusal = "The nursery has reported its count, and seeds were sent in advance, so this delivery can't be corrected or removed."
+    expect garden.manager.send(Server.deliveries.remove(a.seen())) fails e and e.message == refusal
+    was = Sending { seeds: 1_000, sent_on: a.sees().sent_on }
+    correcting = Server.deliveries.correct(a.id, Edit.of(was, Sending { ..was, seeds: 900 }))
+    expect garden.manager.send(correcting) fails e and e.message == refusal
+  })
+}
+
+test "a confirmed claim's row gives what was granted, and what was sent in advance" with test_tabs {
+  play(() => {
+    garden = Garden()
+    a = garden.sell("a", 1_001)
+    others_count(garden, garden.sell("b"), 700)
+    a.reports(700)
+    a.claims()
+    office = open_delivery(garden.manager, a.id)
+    expect send_back_form(office) == [can_correct]
+    office.click("Cancel")
+    office.click("Send half now")
+    expect office.is_visible("Send 76 seeds to a's nursery in advance?")
+    expect office.has_text(css("dialog"), "no higher than 775.")
+    office.click("Send in advance")
+    garden.confirm(a.id)
+    office.visit("/claims")
+    expect cells_under(office, "Granted") == ["151"] and cells_under(office, "In advance") == ["76"]
+    expect owed_on_pages(garden, a) == ["75", "75", "75 seeds owed"]
+  })
+}
+
+test "once counting has closed, the form for sending back says so beside the limit" with test_tabs {
+  play(() => {
+    (garden, a, _, _) = garden_with_missed_count()
+    garden.advance(a.buyer())
+    expect send_back_form(open_delivery(garden.manager, a.id)) == [
+      "Nothing is granted, and the buyer can claim again.",
+      "Counting has closed, so the buyer can't count again without more time.",
+      "With 125 seeds sent in advance, their count can go no higher than 725.",
+    ]
   })
 }
 
