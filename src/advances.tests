@@ -3,7 +3,9 @@ import calls { Edit, Seen }
 import tasks
 import test_tabs { BrowserTab, css }
 import server/scenarios { Checkpoint, checkpoint, kill, start, wait }
+import ../share/guarantee { Guarantee, Seedlings, Seeds, guaranteed }
 import ./account { signed_in }
+import ./batches { add_batch }
 import ./helpers { Buyer, Garden, garden_with_claim, open_delivery, skip_to, authors }
 import ./main { play, play_on }
 import ./people { invited }
@@ -482,6 +484,105 @@ test "once counting has closed, the form for sending back says so beside the lim
       "Counting has closed, so the buyer can't count again without more time.",
       "With 125 seeds sent in advance, their count can go no higher than 725.",
     ]
+  })
+}
+
+// The number that ends the open dialog's sentence about how high the count can go.
+fn limit_in_dialog(office: BrowserTab) -> Int {
+  said = office.texts(css("dialog")).join("").cut_text("no higher than ").1 else panic("no limit")
+  said.cut('.').0.replace(",", "").to_int() else panic("that isn't a number")
+}
+
+test "the limit that a manager is told is the highest count that the buyer can then report" (
+  seeds: Seeds,
+  guarantee: Guarantee,
+  drawn_count: Seedlings,
+) with test_tabs {
+  set_time_limit(2m)
+  play(() => {
+    manager = signed_in("manager")
+    garden = Garden { batch: add_batch(manager, "SG-1", guarantee), manager }
+    a = garden.sell("a", seeds)
+    a.reports(drawn_count % guaranteed(seeds, guarantee))
+    a.claims()
+    office = open_delivery(garden.manager, a.id)
+    office.click("Send half now")
+    limit = limit_in_dialog(office)
+    office.click("Send in advance")
+
+    // The second form is for a claim on the highest count, whose half is no longer the advance.
+    for _ in 0..2 {
+      office.click("Send back")
+      expect limit_in_dialog(office) == limit
+      office.click("Please count again.")
+      office.click("Send it back")
+      expect a.reports(limit + 1) fails e and e.message.starts_with("A count above")
+      a.reports(limit)
+      a.claims()
+      office.reload()
+    }
+  })
+}
+
+type Sequel = withdraw | send_back | recount | make_claim | others_count | confirm | replace
+
+fn Sequel.attempt(self, garden: Garden, a: Buyer, others: [Buyer]) {
+  match self {
+    :withdraw => a.withdraws()
+    :send_back => garden.manager.send(Server.verdicts.send_back(a.seen(), :recount))
+    :recount => a.reports(500)
+    :make_claim => a.claims()
+    :others_count => for other in others { other.reports(700) }
+    :confirm => garden.confirm(a.id)
+    :replace => garden.manager.send(Server.verdicts.mark_replaced(a.id))
+  }
+}
+
+test "whatever follows an advance, it's in each of its rows, and on the overview until it's settled" (
+  sequels: [Sequel; 6],
+) with test_tabs {
+  set_time_limit(5m)
+  play(() => {
+    (garden, a, b) = garden_with_waiting_claim()
+    others = [b, garden.sell("c")]
+    garden.advance(a)
+    (office, nursery) = (garden.manager.open_tab("/"), a.client.open_tab("/"))
+    for sequel in sequels {
+      sequel.attempt(garden, a, others) catch _ { continue }
+      status = a.sees().status
+      office.visit("/")
+      expect office.count(css("small", text: "125 seeds sent in advance"))
+        == if status is :replaced { 0 } else { 1 }
+      expect office.is_visible("Advances with no claim") == (status is :short)
+
+      office.visit("/batches/{garden.batch}")
+      expect cells_under(office, "In advance") == ["125", "–", "–"]
+      office.visit("/nurseries/{a.id.nursery}")
+      nursery.reload()
+      for tab in [office, nursery] { expect cells_under(tab, "In advance") == ["125"] }
+      office.visit("/claims")
+      expect cells_under(office, "In advance").join("") == if status is :short { "" } else { "125" }
+    }
+  })
+}
+
+test "staff are told to have a count taken back just when its buyer could do that" (
+  has_advance: Bool,
+  sequels: [Sequel; 4],
+) {
+  set_time_limit(2m)
+  play(() => {
+    (garden, a, b) = garden_with_waiting_claim()
+    others = [b, garden.sell("c")]
+    if has_advance { garden.advance(a) }
+    for sequel in [Sequel.others_count][..] + sequels[..] {
+      sequel.attempt(garden, a, others) catch _ {}
+    }
+
+    refusal = garden.manager.post_call(Server.deliveries.remove(a.seen())).text_at("message")
+    a.withdraws() catch _ {}
+    is_taken_back = a.client.post_call(Server.counts.take_back(a.seen())).status() < 300
+    expect refusal.contains("take it back") == is_taken_back
   })
 }
 
