@@ -59,6 +59,8 @@ Whatever anyone does:
 - A buyer's list shows the last day of each uncounted delivery. Their counts to report are those that can be reported today.
 - Beside a proposal, staff see how many of the other nurseries' seeds are still to be counted, leaving out missed and removed deliveries. If some counts of those would change the award, it says "Counts still to come could change this", and so does the question before confirming. The manager may still confirm, but has to look again if that warning has come or gone since they saw it.
 - A claim with an advance stays open, and is listed where it was. The delivery's page gives the advance and its date, and the claim's card on the overview gives its seeds. The proposal and the question before confirming say how many would be left to send.
+- The question before an advance, and the form for sending back a claim that has one, give the highest count that the buyer can then report.
+- A table of deliveries has a column "In advance" while any of its deliveries has an advance. The overview lists "Advances with no claim", oldest first, while there are any.
 - If an advance covers all that a verdict grants, the claim is "Replaced" as soon as it's confirmed, with only the confirmation's email. There's nothing to mark as sent.
 - A buyer who has moved reports for their new nursery, even on a batch that their old one has claimed for.
 - A guarantee and counting days can change while all of their batch's deliveries are removed. The history shows the guarantee that each was recorded with.
@@ -73,7 +75,7 @@ Whatever anyone does:
 - A buyer can correct or take back a count, except while a claim rests on it, or as rule 27 limits it. A correction can change the proposal for someone else's claim, but never a verdict.
 - Each buyer can make 100 changes to one delivery. After that, a colleague has to go on.
 - A history entry has the name that its author had then, and staff also see their email address. Entries from before names were saved show today's name, and no guarantee.
-- A delivery can't be corrected or removed once it's counted. The buyer has to take the count back first.
+- A delivery can't be corrected or removed once it's counted. The buyer has to take the count back first, and staff are told so unless an advance or a verdict rules that out.
 - A buyer sees whether their claim is waiting for other reports, but not what's proposed until it's confirmed.
 - A manager who sends a claim back picks the reason from a list, so that no remark about another nursery can reach a buyer. The buyer can claim again.
 - A nursery's buyers are emailed when their claim is confirmed or sent back, when an advance or the replacements are sent, and when a delivery is removed or given more time. The mail has a link and no figures.

@@ -48,6 +48,15 @@ pub fn seeds_owed(missing: Seedlings, award: Award) -> Seedlings {
 // An advance is the least that a verdict could grant.
 pub fn seeds_in_advance(missing: Seedlings) -> Seedlings { seeds_owed(missing, :half) }
 
+// How far a count can be raised once this many seeds have been sent in advance.
+pub fn highest_count(seeds: Seeds, guarantee: Guarantee, advance: Seedlings) -> Int {
+  claim every count: Seedlings {
+    if advance > 0 { (count <= result) == (advance <= shortfall(seeds, guarantee, count)) }
+  }
+
+  guaranteed(seeds, guarantee) - advance
+}
+
 // An advance can be more than the grant, if the count was corrected upward after it was sent.
 pub fn left_to_send(granted: Seedlings, advance: Seedlings) -> Seedlings {
   claim advance + result == max(granted, advance)

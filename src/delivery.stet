@@ -88,11 +88,17 @@ pub fn Delivery.is_replaced(self) -> Bool { @verdict is not none and @owed() == 
 
 // Otherwise the garden could make a shortfall disappear, or tilt someone else's comparison.
 pub fn Delivery.check_not_counted(self) {
-  if @seedlings is not none {
+  if @seedlings is none { return }
+  if @advance is none and @verdict is none {
     fail calls.invalid(
       "The nursery has reported its count. To change this, ask them to take it back."
     )
   }
+
+  lot = if @advance is none { "replacements were granted" } else { "seeds were sent in advance" }
+  fail calls.invalid(
+    "The nursery has reported its count, and {lot}, so this delivery can't be corrected or removed."
+  )
 }
 
 pub fn Delivery.with_count(self, seedlings: Seedlings?, today: Day) -> Delivery {
@@ -132,7 +138,7 @@ fn Delivery.check_covers(self, advance: Advance, seedlings: Seedlings?) {
   count = seedlings else fail calls.invalid(
     "Seeds were sent in advance, so this count can be corrected but not taken back."
   )
-  most = guarantee.guaranteed(@seeds, @guarantee) - advance.seeds
+  most = guarantee.highest_count(@seeds, @guarantee, advance.seeds)
   if count > most {
     fail calls.invalid(
       "A count above {most.with_commas()} would leave a shortfall of less than the {advance.seeds.with_noun("seed", "seeds")} sent in advance. If more came up, please get in touch with the garden."

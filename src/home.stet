@@ -12,6 +12,7 @@ pub data Overview {
   ready: List<ShownDelivery>,
   waiting: List<ShownDelivery>,
   owed: List<ShownDelivery>,
+  unclaimed_advances: List<ShownDelivery>,
   uncounted: List<ShownDelivery>,  // These can still be counted. The soonest last day is first.
   missed: List<ShownDelivery>,     // Only those of a batch that has a claim waiting.
   stuck_batches: List<Text>,       // Their claims would wait even if every nursery had counted.
@@ -38,6 +39,7 @@ fn overview(db: State, user: User, today: Day) -> Overview {
     ready: unsettled.filter(it => it.status is :ready),
     waiting,
     owed: unsettled.filter(it => it.status is :owed),
+    unclaimed_advances: shown.in_order(db, user, db.advances_with_no_claim(pass)),
     uncounted: shown.in_order(db, user, db.counts_to_come(pass, today)).map(it => it.as_of(today)),
     missed: shown.several(db, user, awaited, today).filter(it => it.status is :missed),
     stuck_batches: batch_ids.filter(id => db.delivery_count(pass, id) <= reports_needed),

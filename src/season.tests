@@ -367,6 +367,8 @@ fn Season.expect_staff_lists(self, model: Model) {
 
   :garden(overview) = @clerk.send(Server.home.get()) else panic("staff got a buyer's home")
   expect overview.uncounted.size == model.rows.count((_, row) => row.count is none)
+  expect overview.unclaimed_advances.size
+    == model.rows.count((_, row) => row.advance is not none and not row.has_claim)
   expect overview.owed.size == model.rows.count((_, row) => row.owed() > 0)
   expect overview.owed.sum(it => it.owed) == model.rows.values().sum(it => it.owed())
 }
@@ -411,8 +413,10 @@ fn Season.expect_reviews(self, model: Model) {
 
 // The list of claims marks just those whose verdict rested on a report that has changed.
 fn Season.expect_marks(self, model: Model) {
-  cells = @clerk.open_tab("/claims").texts(css("tbody td"))
-  marked = cells.chunks(6).filter(row => row[5].contains("Reports changed since"))
+  tab = @clerk.open_tab("/claims")
+  width = if model.rows.any((_, row) => row.has_claim and row.advance is not none) { 7 } else { 6 }
+  rows = tab.texts(css("tbody td")).chunks(width)
+  marked = rows.filter(row => row[width - 1].contains("Reports changed since"))
   expected = model.rows.filter((key, row) => model.changed_reports(key.0, key.1, row) > 0).keys()
   expect marked.map(row => "{row[0]} {row[1]}").sorted()
     == expected.map(key => "{nursery_names[key.1]} SG-{key.0}").sorted()

@@ -65,6 +65,7 @@ pub type DeliveryIndexes {
   uncounted: store.Index<(Int, Int)>,  // by its last day, and then when it was sent
   claimed: store.Index<Moment>,
   unsettled: store.Index<Moment>,  // It has been claimed for, and isn't replaced yet.
+  unclaimed_advance: store.Index<Moment>,  // Its claim was withdrawn or sent back.
 }
 
 pub DeliveryIndexes is store.Indexes<DeliveryKey, Private<Delivery>> {
@@ -77,6 +78,8 @@ pub DeliveryIndexes is store.Indexes<DeliveryKey, Private<Delivery>> {
     } else {
       @counted_batch.add(key.0)
     }
+
+    if claimed_at is none and saved.advance is some(advance) { @unclaimed_advance.add(advance.sent_at) }
 
     at = claimed_at else return
     @claimed.add(at)
@@ -396,6 +399,11 @@ pub fn State.claimed_deliveries(self, _: StaffPass) -> List<DeliveryId> {
 // The oldest claim is first.
 pub fn State.unsettled_deliveries(self, _: StaffPass) -> List<DeliveryId> {
   @deliveries.all_by(it => it.unsettled).keys().map(key => DeliveryId(key))
+}
+
+// The oldest advance is first.
+pub fn State.advances_with_no_claim(self, _: StaffPass) -> List<DeliveryId> {
+  @deliveries.all_by(it => it.unclaimed_advance).keys().map(key => DeliveryId(key))
 }
 
 // Those that are uncounted and not missed. The soonest last day is first, and the undated are last.

@@ -5,17 +5,17 @@ import widgets/dialog
 import ../../share/guarantee { seeds_in_advance }
 import ../../src/shown { ShownAdvance, ShownDelivery }
 import ../../src/verdicts
-import ./wording { advance_text, seed_count }
+import ./wording { advance_text, count_limit, seed_count }
 
 pub view AdvanceButton(delivery: ShownDelivery) {
   live decision = calls.deciding_on(delivery.figures)
-  live seeds = seed_count(seeds_in_advance(delivery.shortfall))
+  live seeds = seeds_in_advance(delivery.shortfall)
 
   <button
     on.click={
       if await dialog.confirm(
-        "Send {@seeds} to {delivery.nursery_name} in advance?",
-        detail: "The claim stays open, and this comes off what it's granted. A delivery gets one advance, and it can't be undone.",
+        "Send {seed_count(@seeds)} to {delivery.nursery_name} in advance?",
+        detail: "The claim stays open, and this comes off what it's granted. The buyer's count can then go {count_limit(delivery.figures, @seeds)}. A delivery gets one advance, and it can't be undone.",
         accept: "Send in advance",
       ) {
         await Server.verdicts.send_advance(@decision.seen)

@@ -36,7 +36,7 @@ pub view ClaimReview(delivery: ShownDelivery, timing: Timing, review: Review, is
         <ConfirmButton delivery={delivery} proposal={review.proposal} award={award}/>
       }
       if delivery.advance is none { <AdvanceButton delivery={delivery}/> }
-      <SendBackButton figures={delivery.figures} has_counting_closed={timing is :over}/>
+      <SendBackButton delivery={delivery} has_counting_closed={timing is :over}/>
     </div>
   } else if @others.award is not none {
     <p class="muted">"A manager has to confirm this."</p>

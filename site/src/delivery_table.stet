@@ -22,6 +22,7 @@ data DeliveryRow {
   came_up: Int?,
   shortfall: Int,
   granted: Int?,
+  advance: Int?,
   status: Status,
   has_changed_reports: Bool,
 }
@@ -44,6 +45,7 @@ fn DeliveryRow.new(delivery: ShownDelivery) -> DeliveryRow {
     came_up: per_mille(figures.seedlings, figures.seeds),
     shortfall: delivery.shortfall,
     granted: delivery.verdict?.seeds,
+    advance: delivery.advance?.seeds,
     status: delivery.status,
     has_changed_reports: delivery.has_changed_reports,
   }
@@ -51,7 +53,7 @@ fn DeliveryRow.new(delivery: ShownDelivery) -> DeliveryRow {
 
 pub fn address_of(id: DeliveryId) -> Href { "/deliveries/{id.batch}/{id.nursery}" }
 
-fn columns_for(listing: Listing, has_last_days: Bool) -> List<Column> {
+fn columns_for(listing: Listing, has_last_days: Bool, has_advances: Bool) -> List<Column> {
   (batch, nursery) = (column("batch", "Batch"), column("nursery", "Nursery"))
   (sent, seeds) = (column("sent_on", "Sent"), column("seeds", "Seeds"))
   came_up = column("came_up", "Came up", searchable: false)
@@ -59,18 +61,19 @@ fn columns_for(listing: Listing, has_last_days: Bool) -> List<Column> {
   options = Status.all.map(it => FilterOption { value: it.name, label: status_label(it) })
   status = column("status", "Status", options: options, cell_class: "card-top", searchable: false)
   dates: List<Column> = if has_last_days { [sent, column("last_day", "Last day")] } else { [sent] }
+  outcome: List<Column> = if has_advances { [granted, column("advance", "In advance"), status] } else { [granted, status] }
   match listing {
-    :of_batch => [nursery, sent, seeds, came_up, granted, status]
-    :of_nursery => [batch, sent, seeds, came_up, granted, status]
-    :own => [batch] + dates + [seeds, came_up, granted, status]
-    :claims => [nursery, batch, came_up, column("shortfall", "Shortfall"), granted, status]
+    :of_batch => [nursery, sent, seeds, came_up] + outcome
+    :of_nursery => [batch, sent, seeds, came_up] + outcome
+    :own => [batch] + dates + [seeds, came_up] + outcome
+    :claims => [nursery, batch, came_up, column("shortfall", "Shortfall")] + outcome
     :uncounted => [nursery, batch] + dates + [seeds]
   }
 }
 
 pub view DeliveryTable(deliveries: List<ShownDelivery>, listing: Listing, empty: Str) {
   live rows = deliveries.map(it => DeliveryRow(it))
-  live columns = columns_for(listing, @rows.any(it => it.last_day is not none))
+  live columns = columns_for(listing, @rows.any(it => it.last_day is not none), @rows.any(it => it.advance is not none))
   live table = data_table.table(@rows, row => "{row.id.batch}/{row.id.nursery}", @columns)
 
   // A few rows need no search or pages, unless a search is already hiding some.
@@ -106,6 +109,7 @@ fn cell_text(row: DeliveryRow, field: Str) -> Text {
     "came_up" => percent(row.came_up)
     "shortfall" => row.shortfall.with_commas()
     "granted" => row.granted?.with_commas() else "–"
+    "advance" => row.advance?.with_commas() else "–"
     else => panic("every column is listed here")
   }
 }

@@ -54,6 +54,13 @@ pub view GardenHome(overview: Overview) {
       }
     </WorkList>
   </div>
+  if not overview.unclaimed_advances.is_empty() {
+    <WorkList id="unclaimed" title="Advances with no claim" deliveries={overview.unclaimed_advances}>
+      view summary(it) {
+        <Summary delivery={it} details={[]}/>
+      }
+    </WorkList>
+  }
   <section>
     <h2>"Counts to come"</h2>
     <DeliveryTable

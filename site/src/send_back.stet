@@ -1,13 +1,13 @@
 // Sending a claim back to its buyer, with a reason.
 import calls
 import ../../src/delivery { Reason }
-import ../../src/shown { Figures }
+import ../../src/shown { ShownDelivery }
 import ../../src/verdicts
 import ./forms { FormButtons, FormDialog }
-import ./wording { reason_text }
+import ./wording { advance_text, count_limit, reason_text }
 
-pub view SendBackButton(figures: Figures, has_counting_closed: Bool) {
-  live decision = calls.deciding_on(figures)
+pub view SendBackButton(delivery: ShownDelivery, has_counting_closed: Bool) {
+  live decision = calls.deciding_on(delivery.figures)
   var is_asking = false
 
   <button on.click={@is_asking = true}>"Send back"</button>
@@ -21,6 +21,11 @@ pub view SendBackButton(figures: Figures, has_counting_closed: Bool) {
           </p>
         } else {
           <p>"Nothing is granted, and the buyer can correct their count and claim again."</p>
+        }
+        if delivery.advance is some(advance) {
+          <p class="alert warning">
+            "With {advance_text(advance)}, their count can go {count_limit(delivery.figures, advance.seeds)}."
+          </p>
         }
         <fieldset>
           <legend>"What should we tell them?"</legend>

@@ -1,14 +1,20 @@
 // How figures are put into words.
 import locale
 import ../../share/counting { Day, date_of }
+import ../../share/guarantee { Seedlings, highest_count }
 import ../../src/delivery { Reason }
-import ../../src/shown { ShownAdvance, ShownDelivery }
+import ../../src/shown { Figures, ShownAdvance, ShownDelivery }
 
 pub fn seed_count(seeds: Int) -> Text { seeds.with_noun("seed", "seeds") }
 
 pub fn seedling_count(seedlings: Int) -> Text { seedlings.with_noun("seedling", "seedlings") }
 
 pub fn advance_text(advance: ShownAdvance) -> Text { "{seed_count(advance.seeds)} sent in advance" }
+
+// As in "no higher than 425".
+pub fn count_limit(figures: Figures, advance: Seedlings) -> Text {
+  "no higher than {highest_count(figures.seeds, figures.guarantee, advance).with_commas()}"
+}
 
 pub fn day_text(day: Day) -> Text { locale.date(date_of(day)) }
 

@@ -5,7 +5,7 @@ import ./delivery_table { address_of }
 
 pub view WorkList(
   title: Str,
-  empty: Str,
+  empty: Str = "",
   deliveries: List<ShownDelivery>,
   summary: view(ShownDelivery),
   ...section,
