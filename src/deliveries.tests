@@ -222,6 +222,35 @@ test "a removed delivery isn't one of the three that a claim needs" with test_ta
   })
 }
 
+const no_such_nursery = "No such nursery. Add it under Nurseries first."
+
+test "a nursery that already has the batch isn't said to be missing" with test_tabs {
+  play(() => {
+    garden = Garden()
+    manager = garden.manager
+    id = send_seeds(manager, garden.batch, add_nursery(manager, "Sungai Baru"), 1_000)
+    _ = add_nursery(manager, "North")
+    tab = manager.open_tab("/batches/{garden.batch}")
+    tab.click("Record a delivery")
+    for typed in ["Sungai Baru", "sungai"] {
+      tab.type("Sent to", typed)
+      expect tab.is_visible("Sungai Baru already has a delivery of this batch.")
+      expect not tab.is_visible(no_such_nursery)
+    }
+
+    tab.type("Sent to", "Nor")
+    expect tab.texts(css("[role=option]")) == ["North"]
+    tab.type("Sent to", "Zed")
+    expect tab.is_visible(no_such_nursery)
+
+    seen = Seen.of(manager.send(Server.deliveries.one(id)).delivery.figures)
+    manager.send(Server.deliveries.remove(seen))
+    wait(5s)
+    tab.type("Sent to", "sungai")
+    expect tab.texts(css("[role=option]")) == ["Sungai Baru"]
+  })
+}
+
 const before_2000 = "Enter a day from 1 January 2000 onward."
 
 test "a delivery isn't recorded or corrected to a day before 2000" with test_tabs {
