@@ -1,8 +1,10 @@
 // Batch codes and nurseries' names, typed or pasted in ways that a reader can't tell apart.
 import calls { Edit }
+import test_tabs { css }
 import server/scenarios { TestClient }
 import ./account { signed_in }
 import ./batches { add_batch, BatchDetails }
+import ./deliveries { send_seeds }
 import ./main { play }
 import ./nurseries { NurseryDetails, add_nursery }
 
@@ -63,5 +65,30 @@ test "two records never read the same, and those that read differently are both 
     expect record.rename(manager, other, second.of_two_words()) fails e
       and e.message.starts_with("Another")
     record.rename(manager, id, second.of_two_words())
+  })
+}
+
+// Whoever is told to add a nursery that's there may add it under a second name.
+test "a nursery that exists is offered or said to have the batch, however its name is typed" (
+  saved: Spelling,
+  typed: Spelling,
+  is_served: [Bool; 2],
+) with scenarios, test_tabs {
+  set_time_limit(5m)
+  play(() => {
+    manager = signed_in("manager")
+    batch = add_batch(manager, "SG-1")
+    for i, name in [saved.of_two_words(), "Old Bukit Lima"] {
+      nursery = add_nursery(manager, name)
+      if is_served[i] { _ = send_seeds(manager, batch, nursery, 1_000) }
+    }
+
+    tab = manager.open_tab("/batches/{batch}")
+    tab.click("Record a delivery")
+    tab.type("Sent to", typed.of_two_words().replace("\n", ""))
+    expect not tab.screen().contains("No such nursery")
+    expect tab.count(css("[role=option]")) == is_served.count(it => not it)
+    expect tab.is_visible("All the nurseries that match already have a delivery of this batch.")
+      == is_served.all(it => it)
   })
 }
