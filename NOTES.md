@@ -68,7 +68,7 @@ Whatever anyone does:
 - A buyer's account never becomes a staff account, or the other way round. A manager can move a buyer to another nursery. Until an invitation is accepted, it can be sent again with another role or nursery.
 - Disabling someone who hasn't accepted ends their link, so they have to be invited again once they're enabled.
 - The screen warns of the invitations that will end, before a manager is disabled or demoted. Those from before senders were saved stay valid, unless they've been sent again since.
-- A nursery has one delivery of each batch. If more of it is sent before the count, a clerk corrects that delivery.
+- A nursery has one delivery of each batch. If more of it is sent before the count, a clerk corrects that delivery. "Record a delivery" doesn't offer such a nursery, and says why if no other matches what's typed.
 - Buyers read a batch's code and variety, so nobody should type a nursery's name there.
 - A delivery has 1 to 10,000,000 seeds, and can't be recorded or corrected to a day before 1 January 2000, or one that hasn't begun anywhere. One that was saved with an earlier day keeps it until it's corrected. A guarantee is a whole percentage.
 - No two batches share a code, and no two nurseries a name, whatever the capitals, the spaces between words or any invisible characters.

@@ -21,7 +21,7 @@ pub view RecordDeliveryDialog(batch_id: Text, served: List<Text>, on.close) {
         on.close()
       }
     >
-      <NurseryPicker label="Sent to" except={served}/>
+      <NurseryPicker label="Sent to" served={served}/>
       <Field label="Number of seeds" name="seeds" inputmode="numeric" required/>
       <Field label="Sent on" name="sent_on" type="date" value={@today} required/>
       <FormButtons submit="Record delivery" on.cancel={on.close()}/>

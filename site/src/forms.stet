@@ -2,7 +2,8 @@
 import text_search
 import widgets/combobox
 import widgets/dialog
-import ../../src/nurseries
+import ../../share/spacing { as_read }
+import ../../src/nurseries { NurserySummary }
 
 // An input and its label. If what's typed is refused, Stet puts the reason after the label, inside
 // the div.
@@ -29,13 +30,17 @@ pub view FormButtons(submit: Str, on.cancel) {
 }
 
 // A field named nursery_id, in which staff pick a nursery by typing part of its name. It doesn't
-// offer those whose ids are in `except`.
-pub view NurseryPicker(label: Str, except: List<Text> = []) {
+// offer those whose ids are in `served`, which already have the batch that's being recorded.
+pub view NurseryPicker(label: Str, served: List<Text> = []) {
   live nurseries = Server.nurseries.list()
   var typed = ""
-  live options = @nurseries.map(all => {
-    all
-      .filter(it => not except.has(it.id) and text_search.contains(it.details.name, @typed))
+  live wanted = as_read(@typed)
+  live matches = @nurseries.map(all => {
+    all.filter(it => text_search.contains(as_read(it.details.name), @wanted))
+  })
+  live options = @matches.map(found => {
+    found
+      .filter(it => not served.has(it.id))
       .map(it => combobox.Option { value: it.id, label: it.details.name })
   })
 
@@ -47,10 +52,18 @@ pub view NurseryPicker(label: Str, except: List<Text> = []) {
         placeholder="Type part of its name"
         options={@options}
         mode={:auto_highlight}
-        no_options="No such nursery. Add it under Nurseries first."
+        no_options={why_none_is_offered(@matches else [])}
         on.search={@typed = value}
         required
       />
     </label>
   </div>
+}
+
+fn why_none_is_offered(matches: [NurserySummary]) -> Text {
+  match matches {
+    [] => "No such nursery. Add it under Nurseries first."
+    [only] => "{only.details.name} already has a delivery of this batch."
+    else => "All the nurseries that match already have a delivery of this batch."
+  }
 }
