@@ -1,9 +1,12 @@
 // Mail that's held up while the relay is out of reach.
-import server/scenarios { Checkpoint, checkpoint, kill, set_peer, start, wait }
+import server/scenarios { Checkpoint, PeerResponse, checkpoint, kill, set_peer, start, wait }
 import ./account { signed_in }
-import ./helpers { Garden, dated_garden, skip_to }
+import ./batches { add_dated_batch }
+import ./deliveries { day, send_seeds }
+import ./helpers { Buyer, Garden, dated_garden, garden_with_claim, skip_to }
 import ./main { play }
 import ./people { invited }
+import ./verdicts
 
 with scenarios
 
@@ -40,5 +43,85 @@ test "a reminder and the mail about an advance outlast a long outage" {
       expect subjects(since, "a") == ["Seeds have been sent in advance"]
       expect subjects(since, "b") == reminders and subjects(since, "ex").is_empty()
     }
+  })
+}
+
+table Outage         | response: PeerResponse {
+  refuses_to_connect | :down
+  is_closing         | :status(421)
+  asks_for_later     | :status(451)
+  wants_a_login      | :status(530)
+}
+
+type Days = Int where 0 <= it <= 200
+
+// Queues one of each mail for A's buyer, and returns their subjects. The first is the reminder of a
+// count that stays open for 365 days.
+fn cause_every_mail(garden: Garden, a: Buyer) -> List<Text> {
+  manager = garden.manager
+  garden.advance(a)
+  manager.send(Server.verdicts.send_back(a.seen(), :recount))
+  a.claims()
+  garden.confirm(a.id)
+  manager.send(Server.verdicts.mark_replaced(a.id))
+
+  _ = send_seeds(manager, add_dated_batch(manager, "SG-2", 0, 365), a.id.nursery, 500, "2027-03-01")
+  id = send_seeds(manager, add_dated_batch(manager, "SG-3", 1, 15), a.id.nursery, 500, "2027-03-01")
+  manager.send(Server.deliveries.extend(Buyer { ..a, id }.seen(), day("2027-04-01")))
+  manager.send(Server.deliveries.remove(Buyer { ..a, id }.seen()))
+  [
+    "Please report your count by 29 February 2028",
+    "Seeds have been sent in advance",
+    "Your claim has been sent back",
+    "Your claim has been confirmed",
+    "Your replacements have been sent",
+    "You have more time to count",
+    "Your delivery has been removed",
+  ]
+}
+
+// In a spell that says so, the server is stopped too.
+data Spell { outage: Outage, days: Days, is_stopped: Bool }
+
+test "however long the relay is out of reach, each mail goes once, within an hour of its return" (
+  spells: [Spell; 3],
+) {
+  set_time_limit(5m)
+  play(() => {
+    (garden, ann, _, _) = garden_with_claim()
+    since = checkpoint()
+    set_peer("smtp", spells[0].outage.response)
+    caused = cause_every_mail(garden, ann)
+    for spell in spells {
+      set_peer("smtp", spell.outage.response, optional: true)
+      wait(1m)
+      if spell.is_stopped { kill() }
+      wait(24h * spell.days)
+      if spell.is_stopped { start([]) }
+      wait(1m)
+    }
+
+    expected = if spells.sum(it => it.days) <= 365 { caused[..] } else { caused[1..] }
+    set_peer("smtp", :ok)
+    for _ in 0..2 {
+      wait(1h)
+      expect subjects(since, "ann").sorted() == expected.sorted()
+    }
+  })
+}
+
+test "a mail that the relay refuses for good is given up, with or without an outage before" {
+  days_down = each(0, 5)
+  play(() => {
+    (garden, ann, _, _) = garden_with_claim()
+    since = checkpoint()
+    set_peer("smtp", :down)
+    _ = cause_every_mail(garden, ann)
+    wait(24h * days_down + 1s)
+    set_peer("smtp", :status(550))
+    wait(1h)
+    set_peer("smtp", :ok, optional: true)
+    wait(2h)
+    expect subjects(since, "ann").is_empty()
   })
 }
