@@ -43,6 +43,7 @@ Whatever anyone does:
 26. The same counts give the same verdicts, with or without an advance. It comes off what's owed, on every page and in every total.
 27. After an advance, a count can't be taken back, or raised so far that the shortfall is less than the advance: after 125 seeds on 600 of 1,000, it can go up to 725 and no further. So the delivery can't be corrected or removed, and a count that's too low may stay in other nurseries' comparisons.
 28. If a verdict grants less than was sent in advance, nothing is owed either way, and the buyer keeps the difference. The delivery's page gives both figures.
+29. No reminder or mail about a delivery is lost because the relay was out of reach, for however long. It goes within an hour of the relay's return, unless another rule here drops it.
 
 ## Other rules that a user would notice
 
@@ -55,6 +56,7 @@ Whatever anyone does:
 - Buyers are reminded once when counting opens, and once seven days before each last day that the delivery is given. A reminder that's due goes within an hour of the delivery being both open and uncounted, as when a count is taken back. If both are due, one email does for both. It gives the batch, the last day and a link.
 - A reminder goes once, to those of the nursery's buyers who can sign in then, so one who joins later doesn't get it. If a correction makes it too early again, the opening isn't announced a second time.
 - A reminder that the mail relay held up is dropped if the delivery has since been counted, missed or removed, or if the next one is due.
+- Mail about a delivery, or a reminder, is given up if the relay says that its address or message is bad. Any other refusal may only be a sending limit or a wrong setting, so that mail is tried until it goes. It's dropped if its buyer is disabled or moved meanwhile.
 - The overview's counts to come are in the order of their last days, with undated ones at the end, and leave out missed ones. Beside a waiting claim, it names the nurseries that missed their count apart from those that can still report.
 - A buyer's list shows the last day of each uncounted delivery. Their counts to report are those that can be reported today.
 - Beside a proposal, staff see how many of the other nurseries' seeds are still to be counted, leaving out missed and removed deliveries. If some counts of those would change the award, it says "Counts still to come could change this", and so does the question before confirming. The manager may still confirm, but has to look again if that warning has come or gone since they saw it.

@@ -45,10 +45,19 @@ pub fn buyers_of(db: State, nursery_id: Str) -> List<Text> {
   db.buyers.all().to_list().filter(it => it.1 == nursery_id).map(it => it.0)
 }
 
+// No mail is given up for how long it has waited. `mail_buyer` gives up one that's refused for
+// good.
+pub const until_sent: jobs.Options = jobs.Options { give_up: :not_ever }
+
 // Sends the notices until the server stops. account_mail.stet logs what's wrong with the settings.
 pub fn send_queued() {
   (mailer, site_url) = (mail_settings.mailer(), mail_settings.site_url()) catch _ { return }
-  Notices {}.run_calls(database, :one_peer, job => send(mailer, site_url, job.value))
+  Notices {}.run_calls(
+    database,
+    :one_peer,
+    job => send(mailer, site_url, job.value),
+    options: until_sent,
+  )
 }
 
 fn send(mailer: Mailer, site_url: Href, notice: Notice) {
@@ -83,5 +92,10 @@ pub fn mail_buyer(
     text: "{subject}, for batch {batch.code}.\n\nThe details are here:\n{link}\n",
   }
 
-  with mail.Transport = mailer.relay { jobs.require_sent(mail.try_send(key, message)) }
+  with mail.Transport = mailer.relay {
+    match mail.try_send(key, message) {
+      :give_up(refusal, _) => fail jobs.give_up(refusal)
+      verdict => jobs.require_sent(verdict)
+    }
+  }
 }

@@ -88,7 +88,12 @@ fn queue_due(edit db: State, edit tx: Tx, key: DeliveryKey) {
 // Sends them until the server stops. account_mail.stet logs what's wrong with the settings.
 pub fn send_queued() {
   (mailer, site_url) = (mail_settings.mailer(), mail_settings.site_url()) catch _ { return }
-  Reminders {}.run_calls(database, :one_peer, job => send(mailer, site_url, job))
+  Reminders {}.run_calls(
+    database,
+    :one_peer,
+    job => send(mailer, site_url, job),
+    options: notices.until_sent,
+  )
 }
 
 // If this fails, it's called again later, by when the count may be in, or the next reminder due.
