@@ -1,5 +1,5 @@
 import tasks
-import test_tabs { css }
+import test_tabs { BrowserTab, css }
 import server/scenarios { TestClient, checkpoint, wait }
 import ./account { joined, signed_in }
 import ./batches { add_batch }
@@ -9,6 +9,7 @@ import ./nurseries { add_nursery }
 import ./people { invited }
 import ./shown { Status }
 import ./verdicts
+import ./counts
 
 with scenarios
 
@@ -297,6 +298,74 @@ test "a delivery isn't recorded or corrected to a day before 2000" with test_tab
     tab.click(submit)
     expect garden.manager.send(Server.deliveries.of_nursery(east)).map(it => it.sent_on)
       == [day("2000-01-01")]
+  })
+}
+
+// ## Correcting from an old screen
+
+// A's delivery has 1,000 seeds, and a clerk has pressed Correct and typed 700.
+fn correction_in_progress() -> (Garden, Grower, BrowserTab) {
+  garden = dated_garden()
+  a = garden.supply("a", sent_on: "2027-01-04")
+  desk = open_delivery(invited("di", :clerk).0, a.id)
+  desk.click("Correct")
+  desk.type("Number of seeds", "700")
+  (garden, a, desk)
+}
+
+type Meanwhile = recorded_again | corrected_and_back | given_more_time | counted_and_taken_back
+
+fn Meanwhile.happen(self, garden: Garden, a: Grower) {
+  match self {
+    :recorded_again => {
+      garden.manager.send(Server.deliveries.remove(a.buyer().seen()))
+      _ = send_seeds(garden.manager, garden.batch, a.id.nursery, 1_000)
+    }
+    :corrected_and_back => for seeds in [1_200, 1_000] { a.correct("2027-01-04", seeds) }
+    :given_more_time => a.extend("2027-04-20")
+    :counted_and_taken_back => {
+      a.buyer().reports(900)
+      a.buyer().client.send(Server.counts.take_back(a.buyer().seen()))
+    }
+  }
+}
+
+test "a correction is refused after any change to its delivery, even one that was undone"
+    with test_tabs {
+  (meanwhile, is_offline) = (each(Meanwhile.all), each(true, false))
+  play(() => {
+    (garden, a, desk) = correction_in_progress()
+    if is_offline { desk.set_network(:offline) }
+    meanwhile.happen(garden, a)
+    wait(5s)
+    if not desk.is_visible("Save") {
+      // The page saw the removal or the count, and closed the form.
+      expect not is_offline
+      return
+    }
+
+    desk.click("Save")
+    desk.set_network(:ok)
+    wait(1m)
+    expect desk.has_text(css("dialog"), "changed")
+    expect a.buyer().sees().figures.seeds == 1_000 and not authors(a.page()).has("di")
+
+    desk.click("Cancel")
+    desk.click("Correct")
+    desk.type("Number of seeds", "700")
+    desk.click("Save")
+    expect a.buyer().sees().figures.seeds == 700
+  })
+}
+
+test "a correction whose reply is lost is saved once, and isn't refused" with test_tabs {
+  play(() => {
+    (_, a, desk) = correction_in_progress()
+    desk.set_network(each(:lost_reply(1), :repeat(5s)), only: "POST /_calls/deliveries/correct")
+    desk.click("Save")
+    wait(1m)
+    expect desk.count(css("dialog")) == 0 and not desk.screen().contains("changed")
+    expect a.buyer().sees().figures.seeds == 700 and authors(a.page()) == ["Garden manager", "di"]
   })
 }
 
