@@ -537,13 +537,18 @@ fn Season.try_turn(self, edit model: Model, turn: Turn) -> Bool {
 }
 
 const decisions: List<Action> = [
-  :remove, :report(3), :take_back, :make_claim, :withdraw, :send_back, :advance, :confirm,
+  :correct(21), :remove, :report(3), :take_back, :make_claim, :withdraw, :send_back, :advance,
+  :confirm,
 ]
 
 test "nothing is decided from a screen that was drawn before the delivery's last change" (
   actions: [Action; 20],
 ) with scenarios {
   set_time_limit(5m)
+
+  // The drawn actions go on from a claim, or from a delivery that's back as it was recorded.
+  opening: List<Action> =
+    each([:record(20), :report(7), :make_claim], [:record(20), :report(7), :take_back])
   play(() => {
     season = Season()
     var model = Model {}, old_screens = List<Figures>()
@@ -553,8 +558,7 @@ test "nothing is decided from a screen that was drawn before the delivery's last
       }
     }
 
-    // This opening gets as far as a claim, and the drawn actions go on from there.
-    for action in [Action.record(20), :report(7), :make_claim][..] + actions[..] {
+    for action in opening + actions[..] {
       id = season.figures(model, 0, 0).id
       screen = some(season.clerk.send(Server.deliveries.one(id)).delivery.figures) catch _ { none }
       if not season.try_turn(edit model, Turn { batch: 0, nursery: 0, action }) { continue }
