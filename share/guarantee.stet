@@ -51,7 +51,9 @@ pub fn seeds_in_advance(missing: Seedlings) -> Seedlings { seeds_owed(missing, :
 // How far a count can be raised once this many seeds have been sent in advance.
 pub fn highest_count(seeds: Seeds, guarantee: Guarantee, advance: Seedlings) -> Int {
   claim every count: Seedlings {
-    if advance > 0 { (count <= result) == (advance <= shortfall(seeds, guarantee, count)) }
+    if advance > 0 {
+      (count <= result) == (advance <= shortfall(seeds, guarantee, count))
+    }
   }
 
   guaranteed(seeds, guarantee) - advance

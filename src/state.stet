@@ -64,7 +64,7 @@ pub type DeliveryIndexes {
   counted_batch: store.Index<Text>,
   uncounted: store.Index<(Int, Int)>,  // by its last day, and then when it was sent
   claimed: store.Index<Moment>,
-  unsettled: store.Index<Moment>,  // It has been claimed for, and isn't replaced yet.
+  unsettled: store.Index<Moment>,          // It has been claimed for, and isn't replaced yet.
   unclaimed_advance: store.Index<Moment>,  // Its claim was withdrawn or sent back.
 }
 
@@ -79,7 +79,9 @@ pub DeliveryIndexes is store.Indexes<DeliveryKey, Private<Delivery>> {
       @counted_batch.add(key.0)
     }
 
-    if claimed_at is none and saved.advance is some(advance) { @unclaimed_advance.add(advance.sent_at) }
+    if claimed_at is none and saved.advance is some(advance) {
+      @unclaimed_advance.add(advance.sent_at)
+    }
 
     at = claimed_at else return
     @claimed.add(at)

@@ -61,7 +61,12 @@ fn columns_for(listing: Listing, has_last_days: Bool, has_advances: Bool) -> Lis
   options = Status.all.map(it => FilterOption { value: it.name, label: status_label(it) })
   status = column("status", "Status", options: options, cell_class: "card-top", searchable: false)
   dates: List<Column> = if has_last_days { [sent, column("last_day", "Last day")] } else { [sent] }
-  outcome: List<Column> = if has_advances { [granted, column("advance", "In advance"), status] } else { [granted, status] }
+  outcome: List<Column> = if has_advances {
+    [granted, column("advance", "In advance"), status]
+  } else {
+    [granted, status]
+  }
+
   match listing {
     :of_batch => [nursery, sent, seeds, came_up] + outcome
     :of_nursery => [batch, sent, seeds, came_up] + outcome
@@ -73,7 +78,11 @@ fn columns_for(listing: Listing, has_last_days: Bool, has_advances: Bool) -> Lis
 
 pub view DeliveryTable(deliveries: List<ShownDelivery>, listing: Listing, empty: Str) {
   live rows = deliveries.map(it => DeliveryRow(it))
-  live columns = columns_for(listing, @rows.any(it => it.last_day is not none), @rows.any(it => it.advance is not none))
+  live columns = columns_for(
+    listing,
+    @rows.any(it => it.last_day is not none),
+    @rows.any(it => it.advance is not none),
+  )
   live table = data_table.table(@rows, row => "{row.id.batch}/{row.id.nursery}", @columns)
 
   // A few rows need no search or pages, unless a search is already hiding some.

@@ -38,6 +38,7 @@ pub view NurseryPicker(label: Str, served: List<Text> = []) {
   live matches = @nurseries.map(all => {
     all.filter(it => text_search.contains(as_read(it.details.name), @wanted))
   })
+
   live options = @matches.map(found => {
     found
       .filter(it => not served.has(it.id))

@@ -55,7 +55,11 @@ pub view GardenHome(overview: Overview) {
     </WorkList>
   </div>
   if not overview.unclaimed_advances.is_empty() {
-    <WorkList id="unclaimed" title="Advances with no claim" deliveries={overview.unclaimed_advances}>
+    <WorkList
+      id="unclaimed"
+      title="Advances with no claim"
+      deliveries={overview.unclaimed_advances}
+    >
       view summary(it) {
         <Summary delivery={it} details={[]}/>
       }
