@@ -28,7 +28,7 @@ Whatever anyone does:
 11. A batch's guarantee and counting days don't change while it has deliveries, and the garden can't change a delivery that has been counted.
 12. Every change to a delivery is kept in its history, with who made it and when, and nobody can rewrite that.
 13. Staff are never a nursery's buyers.
-14. Nothing is decided about a delivery from a screen that was drawn before its last change.
+14. No delivery is corrected, and nothing is decided about one, from a screen that was drawn before its last change, even a change that was undone.
 15. Nobody gets in by an invitation that was withdrawn. Disabling or demoting a manager withdraws every unaccepted invitation that they were the last to send, and restoring them brings none back.
 16. While another nursery's report that a verdict rested on has different seeds or seedlings, or is gone, staff see the claim marked "Reports changed since", and its page gives each such report as it was and as it is. The mark goes when a count is put back, and a report that first came after the verdict marks nothing.
 17. A buyer can't tell whether their count was used in another nursery's verdict, and sees no sign of that mark.

@@ -6,12 +6,12 @@ import ./account { joined, signed_in }
 import ./batches { BatchDetails, add_batch, add_dated_batch }
 import ./claims
 import ./counts
-import ./deliveries { Sending, day, send_seeds }
+import ./deliveries { Sending, correction, day, send_seeds }
 import ./helpers { Buyer, Garden, dated_garden, garden_with_claim }
 import ./main { play }
 import ./nurseries { NurseryDetails, add_nursery }
 import ./people { invited }
-import ./shown { Figures }
+import ./shown { Figures, ShownDelivery }
 import ./verdicts { Proposal }
 
 with scenarios
@@ -123,11 +123,7 @@ test "a buyer can't tell how many seeds another nursery was sent" {
   two_worlds.run(play, worlds => {
     (garden, ann, _, _) = garden_with_claim()
     di = garden.sell("di")
-    was = Sending { seeds: 1_000, sent_on: day("2027-01-04") }
-    corrections = [
-      Sending { ..was, seeds: 500 },
-      Sending { seeds: 90_000, sent_on: day("2027-02-01") },
-    ].map(sending => Server.deliveries.correct(di.id, Edit.of(was, sending)))
+    corrections = [correction(di.sees(), 500), correction(di.sees(), 90_000, "2027-02-01")]
     _ = worlds.secretly_either(
       owner: garden.manager,
       outsiders: [ann.client],
@@ -362,8 +358,9 @@ fn guess_at(
   }
 
   guess = Seen.of(Figures { ..victim.sees().figures, seeds, seedlings })
-  sending = Sending { seeds, sent_on: day("2027-01-04") }
-  expect snoop.send(Server.deliveries.correct(victim.id, Edit.of(sending, sending))) fails _
+  expect snoop.send(
+    correction(ShownDelivery { ..victim.sees(), figures: guess.value }, seeds)
+  ) fails _
   batch = BatchDetails { code: "SG-1", variety: "Deli × AVROS", guarantee: 85 }
   expect snoop.send(Server.batches.update(victim.id.batch, Edit.of(batch, batch))) fails _
   for call in [

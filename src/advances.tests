@@ -1,5 +1,5 @@
 // Sending half of a shortfall ahead of the verdict.
-import calls { Edit, Seen }
+import calls { Seen }
 import tasks
 import test_tabs { BrowserTab, css }
 import server/scenarios { Checkpoint, checkpoint, kill, start, wait }
@@ -11,7 +11,7 @@ import ./main { play, play_on }
 import ./people { invited }
 import ./shown { Status }
 import ./verdicts
-import ./deliveries { Sending, garden_with_missed_count }
+import ./deliveries { correction, garden_with_missed_count }
 import ./counts
 
 with scenarios
@@ -448,9 +448,7 @@ test "staff who try to change a delivery that has an advance aren't told to have
     if each(false, true) { a.withdraws() }
     refusal = "The nursery has reported its count, and seeds were sent in advance, so this delivery can't be corrected or removed."
     expect garden.manager.send(Server.deliveries.remove(a.seen())) fails e and e.message == refusal
-    was = Sending { seeds: 1_000, sent_on: a.sees().sent_on }
-    correcting = Server.deliveries.correct(a.id, Edit.of(was, Sending { ..was, seeds: 900 }))
-    expect garden.manager.send(correcting) fails e and e.message == refusal
+    expect garden.manager.send(correction(a.sees(), 900)) fails e and e.message == refusal
   })
 }
 

@@ -1,12 +1,11 @@
 // Generated weeks in the life of two deliveries, beside a plain model of their days and reminders.
 // The model is worked out from NOTES.md, and shares no code with the server.
-import calls { Edit }
 import time
 import server/scenarios { checkpoint, kill, start, wait }
 import ./account { signed_in }
 import ./batches { add_dated_batch }
 import ./counts
-import ./deliveries { Sending, day, send_seeds }
+import ./deliveries { correction, day, send_seeds }
 import ./helpers { Garden, Grower, skip_to }
 import ./home
 import ./main { play }
@@ -114,11 +113,7 @@ fn perform(grower: Grower, action: Action, today: Int) {
   (id, buyer, clerk) = (grower.id, grower.buyer(), signed_in("di"))
   match action {
     :record(age) => _ = send_seeds(clerk, id.batch, id.nursery, 1_000, "{date(today - age)}")
-    :correct(age) => {
-      was = Sending { seeds: 1_000, sent_on: buyer.sees().sent_on }
-      change = Edit.of(was, Sending { ..was, sent_on: date(today - age) })
-      _ = clerk.send(Server.deliveries.correct(id, change))
-    }
+    :correct(age) => _ = clerk.send(correction(buyer.sees(), 1_000, "{date(today - age)}"))
     :remove => clerk.send(Server.deliveries.remove(buyer.seen()))
     :report => buyer.reports(900)
     :take_back => buyer.client.send(Server.counts.take_back(buyer.seen()))

@@ -1,10 +1,9 @@
-import calls { Edit }
 import test_tabs { BrowserTab, css }
 import server/scenarios { wait }
 import ./account { signed_in }
 import ./claims
 import ./verdicts
-import ./deliveries { Sending, day }
+import ./deliveries { correction }
 import ./helpers { Garden, dated_garden, open_delivery, skip_to }
 import ./main { play }
 import ./people { invited }
@@ -54,12 +53,7 @@ test "a count isn't saved over a colleague's, or against seeds that have been co
     ann = garden.sell("ann")
     (colleague, _) = invited("al", nursery_id: ann.id.nursery)
     first_seen = ann.seen()
-    was = Sending { seeds: 1_000, sent_on: day("2027-01-04") }
-    _ = garden.manager.send(Server.deliveries.correct(ann.id, Edit.of(was, Sending {
-      ..was,
-      seeds: 2_000,
-    })))
-
+    _ = garden.manager.send(correction(ann.sees(), 2_000))
     expect ann.client.send(Server.counts.report(first_seen, 900)) fails e
       and e.code == "changed_elsewhere"
 
@@ -78,14 +72,13 @@ test "the garden can't change a counted delivery until the buyer takes the count
     garden = Garden()
     ann = garden.sell("ann")
     ann.reports(0)
-    was = Sending { seeds: 1_000, sent_on: day("2027-01-04") }
-    correction = Server.deliveries.correct(ann.id, Edit.of(was, Sending { ..was, seeds: 10 }))
-    expect garden.manager.send(correction) fails e and e.message.contains("has reported its count")
+    expect garden.manager.send(correction(ann.sees(), 10)) fails e
+      and e.message.contains("has reported its count")
     expect garden.manager.send(Server.deliveries.remove(ann.seen())) fails e
       and e.message.contains("has reported its count")
 
     open_delivery(ann.client, ann.id).click("Take the count back")
-    _ = garden.manager.send(correction)
+    _ = garden.manager.send(correction(ann.sees(), 10))
   })
 }
 

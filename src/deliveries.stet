@@ -15,6 +15,14 @@ import ./state { State }
 
 pub data Sending { seeds: Seeds, sent_on: time.Date }
 
+// What the form for correcting edits. Nobody types `revision`, but with it any change to the
+// delivery puts the form out of date, even one that leaves the seeds and the date as they were.
+pub data Correction { revision: Int, seeds: Seeds, sent_on: time.Date }
+
+fn Correction.new(saved: Delivery) -> Correction {
+  Correction { revision: saved.revision, seeds: saved.seeds, sent_on: saved.sent_on }
+}
+
 pub data ShownEvent { at: Moment, user_id: Text, by: Text, step: Step, guarantee: Guarantee? }
 pub data DeliveryPage { delivery: ShownDelivery, timing: Timing, history: List<ShownEvent> }
 
@@ -83,20 +91,30 @@ export mutation correct(
   edit db: State,
   edit tx: Tx,
   id: DeliveryId,
-  change: Edit<Sending>,
-) -> Sending {
-  saved = access.delivery_for_staff(db, user, id)
-  saved.check_not_counted()
-  was = Sending { seeds: saved.seeds, sent_on: saved.sent_on }
-  sending = change.over(was)
-  if sending == was { return was }
+  change: Edit<Correction>,
+) -> Correction {
+  // Whatever the form began from has the current revision.
+  claim every shown_then: Correction {
+    if succeeds and change.over(shown_then) returns _ {
+      facts.delivery(old db, id)?.revision == shown_then.revision
+    }
+  }
 
-  Sending { seeds, sent_on } = sending
+  saved = access.delivery_for_staff(db, user, id)
+  was = Correction(saved)
+  Correction { seeds, sent_on, .. } = change.over(
+    was,
+    message: "This delivery has changed since you saw it. Look again before you correct it.",
+  )
+
+  saved.check_not_counted()
+  if seeds == saved.seeds and sent_on == saved.sent_on { return was }
+
   check_day(sent_on, tx.now)
   batch = db.batches.get(id.batch) else panic("a batch is never removed")
   window = batch.counting_days.map(days => days.window(sent_on, day_of(tx.now), saved.extended_to))
   db.save_delivery(tx, id, Delivery { ..saved, seeds, sent_on, window }, :corrected(seeds, sent_on))
-  sending
+  Correction(access.delivery(db, user, id))
 }
 
 export mutation remove(user: User, edit db: State, edit tx: Tx, seen: Seen<Figures>) {

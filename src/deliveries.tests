@@ -1,3 +1,4 @@
+import calls { ExportCall }
 import tasks
 import test_tabs { BrowserTab, css }
 import server/scenarios { TestClient, checkpoint, wait }
@@ -26,6 +27,18 @@ pub fn send_seeds(
   DeliveryId { batch, nursery }
 }
 
+// What the form for correcting sends, from a screen that shows this.
+pub fn correction(
+  seen: ShownDelivery,
+  seeds: Seeds,
+  sent_on: Str? = none,
+) -> ExportCall<Correction> {
+  Figures { id, revision, .. } = seen.figures
+  was = Correction { revision, seeds: seen.figures.seeds, sent_on: seen.sent_on }
+  typed = Correction { revision, seeds, sent_on: sent_on.map(it => day(it)) else was.sent_on }
+  Server.deliveries.correct(id, Edit.of(was, typed))
+}
+
 test "a nursery has one delivery of a batch, which can't be dated in the future" {
   play(() => {
     manager = signed_in("manager")
@@ -44,13 +57,10 @@ test "a delivery isn't corrected or removed from a screen that's out of date" {
   play(() => {
     manager = signed_in("manager")
     id = send_seeds(manager, add_batch(manager, "SG-1"), add_nursery(manager, "East"), 500)
-    seen = Seen.of(manager.send(Server.deliveries.of_nursery(id.nursery))[0].figures)
-    was = Sending { seeds: 500, sent_on: day("2027-01-04") }
-    _ = manager.send(Server.deliveries.correct(id, Edit.of(was, Sending { ..was, seeds: 600 })))
-    expect manager.send(Server.deliveries.correct(id, Edit.of(was, Sending {
-      ..was,
-      seeds: 700,
-    }))) fails e and e.code == "changed_elsewhere"
+    screen = manager.send(Server.deliveries.one(id)).delivery
+    seen = Seen.of(screen.figures)
+    _ = manager.send(correction(screen, 600))
+    expect manager.send(correction(screen, 700)) fails e and e.code == "changed_elsewhere"
 
     expect manager.send(Server.deliveries.remove(seen)) fails e and e.code == "changed_elsewhere"
 
@@ -92,11 +102,7 @@ test "a buyer sees their own delivery, and another's is as if it didn't exist" w
 
     expect ann.client.send(Server.deliveries.remove(Seen.of(ann.sees().figures))) fails e
       and e.kind is :forbidden
-    was = Sending { seeds: 1_001, sent_on: day("2027-01-04") }
-    expect ann.client.send(Server.deliveries.correct(ann.id, Edit.of(was, Sending {
-      ..was,
-      seeds: 9_000,
-    }))) fails e and e.kind is :forbidden
+    expect ann.client.send(correction(ann.sees(), 9_000)) fails e and e.kind is :forbidden
   })
 }
 
@@ -131,9 +137,8 @@ test "a clerk can't pass a correction off as the manager's by changing their nam
     garden = Garden()
     (ann, (clerk, _)) = (garden.sell("ann"), invited("di", :clerk))
     renaming = Server.account.rename(Edit.of("di", "Garden manager"))
-    was = Sending { seeds: 1_000, sent_on: day("2027-01-04") }
     if is_renamed_first { _ = clerk.send(renaming) }
-    _ = clerk.send(Server.deliveries.correct(ann.id, Edit.of(was, Sending { ..was, seeds: 600 })))
+    _ = clerk.send(correction(ann.sees(), 600))
     if not is_renamed_first { _ = clerk.send(renaming) }
 
     name_then = if is_renamed_first { "Garden manager" } else { "di" }
@@ -279,16 +284,13 @@ test "a delivery isn't recorded or corrected to a day before 2000" with test_tab
     expect tab.attribute("Sent on", "aria-invalid") == "true"
 
     // The field refuses a short year by itself, and the server has to as well.
-    was = Sending { seeds: 1_000, sent_on: day("2027-01-04") }
     refused = if is_correction {
       id = DeliveryId { batch: garden.batch, nursery: east }
-      garden.manager.post_call(Server.deliveries.correct(id, Edit.of(was, Sending {
-        ..was,
-        sent_on: day(too_early),
-      })))
+      screen = garden.manager.send(Server.deliveries.one(id)).delivery
+      garden.manager.post_call(correction(screen, 1_000, too_early))
     } else {
       garden.manager.post_call(Server.deliveries.record(garden.batch, east, Sending {
-        ..was,
+        seeds: 1_000,
         sent_on: day(too_early),
       }))
     }
@@ -338,21 +340,28 @@ test "a correction is refused after any change to its delivery, even one that wa
     if is_offline { desk.set_network(:offline) }
     meanwhile.happen(garden, a)
     wait(5s)
-    if not desk.is_visible("Save") {
-      // The page saw the removal or the count, and closed the form.
-      expect not is_offline
-      return
-    }
-
     desk.click("Save")
     desk.set_network(:ok)
     wait(1m)
     expect desk.has_text(css("dialog"), "changed")
     expect a.buyer().sees().figures.seeds == 1_000 and not authors(a.page()).has("di")
 
-    desk.click("Cancel")
+    if is_offline { desk.reload() } else { desk.click("Cancel") }
     desk.click("Correct")
     desk.type("Number of seeds", "700")
+    desk.click("Save")
+    expect a.buyer().sees().figures.seeds == 700
+  })
+}
+
+test "a clerk who is shown someone else's correction can still save their own" with test_tabs {
+  play(() => {
+    (_, a, desk) = correction_in_progress()
+    a.correct("2027-01-04", 1_200)
+    wait(5s)
+    desk.click("Save")
+    expect a.buyer().sees().figures.seeds == 1_200
+    desk.click("Keep mine")
     desk.click("Save")
     expect a.buyer().sees().figures.seeds == 700
   })

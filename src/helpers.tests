@@ -1,5 +1,5 @@
 // The garden that most scenes start from.
-import calls { Edit, Seen }
+import calls { Seen }
 import test_tabs { BrowserTab, css }
 import time
 import server/scenarios { TestClient, checkpoint, move_clock, wait }
@@ -9,7 +9,7 @@ import ./account { signed_in }
 import ./batches { add_batch, add_dated_batch }
 import ./claims
 import ./counts
-import ./deliveries { Sending, day, send_seeds }
+import ./deliveries { correction, day, send_seeds }
 import ./delivery { DeliveryId }
 import ./nurseries { add_nursery }
 import ./people { invited }
@@ -110,10 +110,7 @@ pub fn Grower.days(self) -> Text {
 }
 
 pub fn Grower.correct(self, sent_on: Str, seeds: Seeds) {
-  seen = @buyer().sees()
-  was = Sending { seeds: seen.figures.seeds, sent_on: seen.sent_on }
-  change = Edit.of(was, Sending { seeds, sent_on: day(sent_on) })
-  _ = signed_in("manager").send(Server.deliveries.correct(@id, change))
+  _ = signed_in("manager").send(correction(@buyer().sees(), seeds, sent_on))
 }
 
 pub fn Grower.extend(self, last_day: Str, by: Str = "manager") {

@@ -14,7 +14,7 @@ import ./account
 import ./batches { BatchDetails }
 import ./claims
 import ./counts
-import ./deliveries { Sending }
+import ./deliveries { Correction, Sending }
 import ./delivery { DeliveryId, DeliveryKey, Note, Reason }
 import ./facts
 import ./home
@@ -194,7 +194,7 @@ pub type Mutation =
   | add_nursery(NurseryDetails)
   | update_nursery(Text, Edit<NurseryDetails>)
   | record(DeliveryId, Sending)
-  | correct(DeliveryId, Edit<Sending>)
+  | correct(DeliveryId, Edit<Correction>)
   | remove(Seen<Figures>)
   | extend(Seen<Figures>, time.Date)
   | confirm(Seen<Proposal>)

@@ -9,7 +9,7 @@ import ./batches { BatchDetails, add_batch }
 import ./claims
 import ./comparison { Comparison }
 import ./counts
-import ./deliveries { Sending, day, send_seeds }
+import ./deliveries { Correction, day, send_seeds }
 import ./delivery { DeliveryId, Step }
 import ./home
 import ./main { play }
@@ -291,8 +291,13 @@ fn Season.perform(self, model: Model, turn: Turn, person: Person, figures: Figur
   match turn.action {
     :record(seeds) => _ = send_seeds(client, id.batch, id.nursery, seeds)
     :correct(seeds) => {
-      was = Sending { seeds: figures.seeds, sent_on: day("2027-01-04") }
-      _ = client.send(Server.deliveries.correct(id, Edit.of(was, Sending { ..was, seeds })))
+      was = Correction {
+        revision: figures.revision,
+        seeds: figures.seeds,
+        sent_on: day("2027-01-04"),
+      }
+
+      _ = client.send(Server.deliveries.correct(id, Edit.of(was, Correction { ..was, seeds })))
     }
     :remove => client.send(Server.deliveries.remove(seen))
     :set_guarantee(percent) => {

@@ -4,7 +4,7 @@ import editing { Draft }
 import locale
 import widgets/toasts
 import ../../share/counting { max_days_ahead }
-import ../../src/deliveries { Sending }
+import ../../src/deliveries { Correction }
 import ../../src/shown { ShownDelivery }
 import ./forms { Field, FormButtons, FormDialog, NurseryPicker }
 
@@ -30,7 +30,11 @@ pub view RecordDeliveryDialog(batch_id: Text, served: List<Text>, on.close) {
 }
 
 pub view CorrectDeliveryDialog(delivery: ShownDelivery, on.close) {
-  var draft = Draft.of(Sending { seeds: delivery.figures.seeds, sent_on: delivery.sent_on })
+  var draft = Draft.of(Correction {
+    revision: delivery.figures.revision,
+    seeds: delivery.figures.seeds,
+    sent_on: delivery.sent_on,
+  })
 
   <FormDialog title="Correct the delivery" on.close={on.close()}>
     <form
