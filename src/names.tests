@@ -5,7 +5,8 @@ import server/scenarios { TestClient }
 import ./account { signed_in }
 import ./batches { add_batch, BatchDetails }
 import ./deliveries { send_seeds }
-import ./main { play }
+import ./helpers { skip_to }
+import ./main { play, play_on }
 import ./nurseries { NurseryDetails, add_nursery }
 
 table Gap   | text: Str {
@@ -90,5 +91,81 @@ test "a nursery that exists is offered or said to have the batch, however its na
     expect tab.count(css("[role=option]")) == is_served.count(it => not it)
     expect tab.is_visible("All the nurseries that match already have a delivery of this batch.")
       == is_served.all(it => it)
+  })
+}
+
+// ## Characters that show nothing
+
+const refused_character =
+  "Use only letters, digits, punctuation and common symbols. If you pasted this, try typing it."
+
+test "a code or a name that has a blank character or a line break is refused" with scenarios {
+  (record, saved) = each((Record.batch, "SG-1"), (Record.nursery, "Sungai Baru"))
+  play(() => {
+    manager = signed_in("manager")
+    (_, other) = (record.add(manager, saved), record.add(manager, "North"))
+    twins = ["\u{2800}", "\u{fffc}", "\u{fff9}", "\u{1d159}"].map(blank => "{saved}{blank}")
+    for name in twins + ["\u{2800}", "X\nY"] {
+      expect record.add(manager, name) fails e and e.message == refused_character
+      expect record.rename(manager, other, name) fails e and e.message == refused_character
+    }
+  })
+}
+
+test "ordinary names in any script are accepted" with scenarios {
+  record = each(Record.all)
+  play(() => {
+    manager = signed_in("manager")
+    for name in [
+      "Vivero Peñón",
+      "Ladang Sawit (Blok 2)",
+      "สวนปาล์ม",
+      "Vivero N° 2",
+      "Питомник № 2",
+      "D×P 12/27 + O’Neil & Co.®",
+      "Vườn ươm Đắk Lắk",
+      "Ọ̀gbà Ọ̀pẹ",
+      "ताड़ नर्सरी",
+      "مشتل النخيل",
+      "نهال\u{200c}ستان",
+      "ශ්\u{200d}රී ලංකා",
+      "ចម្ការ\u{200b}ដូងប្រេង",
+      "㈱山田\u{3000}種苗・第１",
+      "㈜한국종묘",
+    ] {
+      expect record.add(manager, name) succeeds
+    }
+  })
+}
+
+// The last build that let these in saved them in a scene. Its batches are SG-1, SG-1 and U+2800,
+// SG-3 and U+FFFC, and X and Y on two lines. Its nurseries are Sungai Baru, that and U+2800, and
+// U+2800 alone.
+const old_log: [u8] = embed "with_twins/state.0"
+const old_spare_log: [u8] = embed "with_twins/state.1"
+
+test "twins that were already saved stay as they are, and can be edited or renamed" with scenarios {
+  play_on([("data/state.0", old_log), ("data/state.1", old_spare_log)], () => {
+    skip_to("2027-03-02")
+    manager = signed_in("manager")
+    (batches, nurseries) =
+      (manager.send(Server.batches.list()), manager.send(Server.nurseries.list()))
+    expect batches.map(it => it.details.code) == ["X\nY", "SG-3\u{fffc}", "SG-1\u{2800}", "SG-1"]
+    expect nurseries.map(it => it.details.name)
+      == ["Sungai Baru", "Sungai Baru\u{2800}", "\u{2800}"]
+    for it in batches {
+      change = Edit.of(it.details, BatchDetails { ..it.details, guarantee: 90 })
+      _ = manager.send(Server.batches.update(it.id, change))
+    }
+
+    for it in nurseries {
+      change = Edit.of(it.details, NurseryDetails { ..it.details, region: "Riau" })
+      _ = manager.send(Server.nurseries.update(it.id, change))
+    }
+
+    expect add_batch(manager, "SG-3") fails e and e.message == "Another batch has that code."
+    Record.batch.rename(manager, batches[2].id, "SG-2")
+    Record.batch.rename(manager, batches[1].id, "SG-3")
+    Record.nursery.rename(manager, nurseries[1].id, "Sungai Lama")
   })
 }
