@@ -112,6 +112,48 @@ test "a code or a name that has a blank character or a line break is refused" wi
   })
 }
 
+// Unicode's classes of characters that may show nothing.
+table Blank  | property: Str {
+  control    | "Cc"
+  format     | "Cf"
+  private    | "Co"
+  unassigned | "Cn"
+  separator  | "Z"
+  ignorable  | "Default_Ignorable_Code_Point"
+}
+
+fn Blank.character(self, pick: Int) -> Char {
+  ranges = (unicode.property_ranges(@property) else panic("there's no such class")).chunks(2).list()
+  range = ranges[pick % ranges.size]
+  Char.of(range[0] + pick % (range[1] - range[0] + 1)) else panic("none of these is a surrogate")
+}
+
+// These are drawn as blanks too, though Unicode calls them symbols or letters.
+const blank_glyphs: List<Char> = [
+  '\u{115f}', '\u{2800}', '\u{303f}', '\u{3164}', '\u{ffa0}', '\u{fffc}', '\u{1d159}',
+]
+
+test "no character that shows nothing makes a new name, wherever it's put" (
+  record: Record,
+  drawn: [(Blank, u16); 12],
+) with scenarios {
+  set_time_limit(5m)
+  play(() => {
+    manager = signed_in("manager")
+    _ = (record.add(manager, "Bukit Lima"), record.add(manager, "BukitLima"))
+    other = record.add(manager, "North")
+    var twins: List<Text> = ["\u{202e}amiL tikuB", "\u{2067}Lima \u{200f}Bukit"]  // drawn backward
+    for blank in blank_glyphs + drawn.map(((class, pick)) => class.character(pick))[..] {
+      twins.extend(["{blank}Bukit Lima", "Bukit{blank}Lima", "Bukit Lima{blank}", "{blank}"])
+    }
+
+    for name in twins.filter(it => not it.is_blank()) {
+      expect record.add(manager, name) fails e and e.kind is :invalid
+      expect record.rename(manager, other, name) fails e and e.kind is :invalid
+    }
+  })
+}
+
 test "ordinary names in any script are accepted" with scenarios {
   record = each(Record.all)
   play(() => {
