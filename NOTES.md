@@ -73,7 +73,7 @@ Whatever anyone does:
 - A nursery has one delivery of each batch. If more of it is sent before the count, a clerk corrects that delivery. "Record a delivery" doesn't offer such a nursery, and says why if no other matches what's typed.
 - Buyers read a batch's code and variety, so nobody should type a nursery's name there.
 - A delivery has 1 to 10,000,000 seeds, and can't be recorded or corrected to a day before 1 January 2000, or one that hasn't begun anywhere. One that was saved with an earlier day keeps it until it's corrected. A guarantee is a whole percentage.
-- No two batches share a code, and no two nurseries a name, whatever the capitals, the spaces between words or any invisible characters.
+- No two batches share a code, and no two nurseries a name, whatever the capitals, the spaces between words or any invisible characters. README.md says which characters a new code or name may have. One that's already saved stays as it is, even beside its twin, and the rest of its record can still be edited.
 - A buyer can correct or take back a count, except while a claim rests on it, or as rule 27 limits it. A correction can change the proposal for someone else's claim, but never a verdict.
 - Each buyer can make 100 changes to one delivery. After that, a colleague has to go on.
 - A history entry has the name that its author had then, and staff also see their email address. Entries from before names were saved show today's name, and no guarantee.

@@ -86,12 +86,18 @@ A change that breaks one of these isn't saved.
 - Who can get in. Generated invitations, withdrawals, dismissals and restorations are compared with a plain model, by trying each link and a password reset.
 - Screens that are out of date, people who act at once, lost replies, crashes and restarts.
 - That data from before advances opens, with the same seeds owed. src/before_advances/ has a small store that the last build without them saved.
-- That no two batches or nurseries read the same. Letters that look alike, such as l and I, still count as different.
+- That no two batches or nurseries read the same, within the limit under "Codes and names", and that twins which were already saved still open. src/with_twins/ has a small store of them.
 - Accounts, email, totals, and the figures, lists and charts on the page. Nothing about the page is proved.
 
 The app can't tell whether a count is honest. A false one that's never corrected is never marked, and a clerk can disable a nursery's buyers so that they get no email. Nor can it tell that the same seed was entered as a second batch under another code.
 
 Managers are trusted with inviting and enabling people, so one could invite an address of their own to a nursery and act as its buyer. An account that has accepted outlasts the manager who invited it, so look through People after dismissing one. Any manager can demote or disable any other. Nothing limits how much staff can save.
+
+## Codes and names
+
+A new batch code or nursery name may only have the kinds of character that text is written in: letters, marks, digits, punctuation, spaces and common symbols, in any script. Anything else is refused, such as a line break, a tab, a direction override, or what Unicode calls an "other symbol" from U+2800 up, which includes Braille and most emoji. Signs such as ㈱ are let in, and so are the zero-width characters that some scripts need, which don't count when two names are compared.
+
+The limit is that this goes by a character's kind, and not by how it's drawn. Characters that look alike, such as l and I, or a Latin and a Cyrillic A, still count as different. So does a rare letter or mark that a font leaves blank.
 
 ## Finding your way
 

@@ -13,8 +13,8 @@ table Gap   | text: Str {
   space     | " "
   two       | "  "
   no_break  | "\u{a0}"
-  tab       | "\t"
-  line      | " \n"
+  thin      | "\u{2009}"
+  wide      | "\u{3000}"
   broken_up | " \u{200b} "
 }
 
@@ -86,7 +86,7 @@ test "a nursery that exists is offered or said to have the batch, however its na
 
     tab = manager.open_tab("/batches/{batch}")
     tab.click("Record a delivery")
-    tab.type("Sent to", typed.of_two_words().replace("\n", ""))
+    tab.type("Sent to", typed.of_two_words())
     expect not tab.screen().contains("No such nursery")
     expect tab.count(css("[role=option]")) == is_served.count(it => not it)
     expect tab.is_visible("All the nurseries that match already have a delivery of this batch.")
@@ -105,7 +105,7 @@ test "a code or a name that has a blank character or a line break is refused" wi
     manager = signed_in("manager")
     (_, other) = (record.add(manager, saved), record.add(manager, "North"))
     twins = ["\u{2800}", "\u{fffc}", "\u{fff9}", "\u{1d159}"].map(blank => "{saved}{blank}")
-    for name in twins + ["\u{2800}", "X\nY"] {
+    for name in twins + ["\u{2800}", "X\nY", "X\tY"] {
       expect record.add(manager, name) fails e and e.message == refused_character
       expect record.rename(manager, other, name) fails e and e.message == refused_character
     }

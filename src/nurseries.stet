@@ -3,6 +3,7 @@ import calls { Edit }
 import server/backend { Tx, User }
 import server/private_rows { Private }
 import ./access { StaffPass }
+import ./names { check_readable }
 import ./shown
 import ./shown { Totals }
 import ./state { Name, Nursery, Region, State }
@@ -33,7 +34,8 @@ export query one(user: User, db: State, id: Text) -> NurserySummary {
 export mutation add(user: User, edit db: State, edit tx: Tx, details: NurseryDetails) -> Text {
   pass = access.staff_pass(user)
   id = tx.new_id()
-  save(edit db, pass, id, details)
+  check_new_name(db, pass, id, details.name)
+  save(edit db, id, details)
   id
 }
 
@@ -44,16 +46,21 @@ export mutation update(
   change: Edit<NurseryDetails>,
 ) -> NurseryDetails {
   pass = access.staff_pass(user)
-  details = change.over(summary(db, user, id).details)
-  save(edit db, pass, id, details)
+  was = summary(db, user, id).details
+  details = change.over(was)
+  if details.name != was.name { check_new_name(db, pass, id, details.name) }
+  save(edit db, id, details)
   details
 }
 
-fn save(edit db: State, pass: StaffPass, id: Str, details: NurseryDetails) {
-  NurseryDetails { name, region } = details
+fn check_new_name(db: State, pass: StaffPass, id: Str, name: Str) {
+  check_readable(name, "name")
   if db.nurseries_named(pass, name).any(other => other != id) {
     fail calls.invalid("Another nursery has that name.", field: "name")
   }
+}
 
+fn save(edit db: State, id: Str, details: NurseryDetails) {
+  NurseryDetails { name, region } = details
   db.nurseries.put(id, Private(id, Nursery { name, region }))
 }
