@@ -50,13 +50,18 @@ pub fn seeds_in_advance(missing: Seedlings) -> Seedlings { seeds_owed(missing, :
 
 // How far a count can be raised once this many seeds have been sent in advance.
 pub fn highest_count(seeds: Seeds, guarantee: Guarantee, advance: Seedlings) -> Int {
-  claim every count: Seedlings {
-    if advance > 0 {
-      (count <= result) == (advance <= shortfall(seeds, guarantee, count))
-    }
-  }
-
   guaranteed(seeds, guarantee) - advance
+}
+
+// A count leaves a shortfall that covers the advance exactly when it's no higher than that.
+pub proof fn the_highest_count_is_exact(
+  seeds: Seeds,
+  guarantee: Guarantee,
+  advance: Seeds,
+  count: Seedlings,
+) {
+  claim (count <= highest_count(seeds, guarantee, advance))
+    == (advance <= shortfall(seeds, guarantee, count))
 }
 
 // An advance can be more than the grant, if the count was corrected upward after it was sent.

@@ -93,13 +93,6 @@ export mutation correct(
   id: DeliveryId,
   change: Edit<Correction>,
 ) -> Correction {
-  // Whatever the form began from has the current revision.
-  claim every shown_then: Correction {
-    if succeeds and change.over(shown_then) returns _ {
-      facts.delivery(old db, id)?.revision == shown_then.revision
-    }
-  }
-
   saved = access.delivery_for_staff(db, user, id)
   was = Correction(saved)
   Correction { seeds, sent_on, .. } = change.over(
@@ -114,7 +107,29 @@ export mutation correct(
   batch = db.batches.get(id.batch) else panic("a batch is never removed")
   window = batch.counting_days.map(days => days.window(sent_on, day_of(tx.now), saved.extended_to))
   db.save_delivery(tx, id, Delivery { ..saved, seeds, sent_on, window }, :corrected(seeds, sent_on))
+  prove facts.delivery(db, id) == some(Delivery {
+    ..saved,
+    seeds,
+    sent_on,
+    window,
+    revision: db.history().count_under(id.key()),
+  })
+
   Correction(access.delivery(db, user, id))
+}
+
+// A correction only works if what its form began from has the current revision. Nothing calls this.
+pub fn no_old_form_corrects(
+  user: User,
+  edit db: State,
+  edit tx: Tx,
+  id: DeliveryId,
+  began_from: Correction,
+  typed: Correction,
+) {
+  claim if succeeds { facts.delivery(old db, id)?.revision == began_from.revision }
+
+  _ = correct(user, edit db, edit tx, id, Edit.of(began_from, typed))
 }
 
 export mutation remove(user: User, edit db: State, edit tx: Tx, seen: Seen<Figures>) {
