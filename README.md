@@ -10,7 +10,7 @@ NOTES.md has the rules.
 
 Open http://127.0.0.1:8081 and sign in with those, as the manager. Add a nursery and invite its buyer, then add a batch and record a delivery. To count it at once, give the batch a first day of 0. A claim needs three nurseries that have counted the same batch. `stet run` prints each email, with its link, in place of sending it. A built server does that if you set `SMTP=log`. The server also starts with no settings at all, but then nobody can sign in.
 
-`stet test` runs the tests, and `stet prove` the proofs. The tests and `--watch` need Node 22.15 or later.
+`stet test` runs the tests, and `stet prove` the proofs. The tests and `--watch` need Node 22.15 or later, and a few tests need Chromium.
 
 ## What's proved
 
@@ -19,7 +19,7 @@ The proofs are about the server. They take Stet's store at its word, trust sign-
 Of the arithmetic and the comparison, for every input:
 - The shortfall is the fewest extra seedlings that would have met the guarantee. A grant is all of it or half of it, rounded up, and never more.
 - An advance and the rest together are never less than was granted, nor more than the shortfall. That limit rests on the last of the checks under "What's checked as it runs". An advance can be more than the grant, if the count was raised afterward.
-- After an advance, a count can't be taken back, or raised so far that the shortfall is less than the advance. An advance blocks no other count.
+- After an advance, a count can't be taken back, or raised so far that the shortfall is less than the advance. An advance blocks no other count. The function that gives a manager the highest count is exact, and that the page shows its answer is only tested.
 - A comparison leaves out the buyer's own result, waits for two other reports, and proposes full replacement exactly when their combined share is below the guarantee.
 - The reports that a verdict is reached on are the batch's saved counts, with none made up, left out or counted twice.
 - Given the number of seeds still to be counted, the test behind "Counts still to come could change this" says yes exactly when some count of them would give the other award. Finding those seeds, and putting the answer beside a proposal, are only tested.
@@ -32,7 +32,7 @@ Of what the server tells the page about one delivery:
 - A delivery that hasn't been removed is never "Removed".
 - Staff get the mark "Reports changed since" exactly while another nursery's report that the verdict rested on is different or gone. A buyer never gets it.
 
-The rest of what a screen shows is only tested. That includes which deliveries are in each list, such as "Replacements to send", every total, the history, a removed delivery's last figures, and the proposal and the reports that staff see beside a claim.
+The rest of what a screen shows is only tested. That includes which deliveries are in each list, such as "Replacements to send" or "Advances with no claim", every total, the history, a removed delivery's last figures, and the proposal and the reports that staff see beside a claim.
 
 Of every change that this server can save, though not of rows that a migration writes:
 - Only a manager confirms a claim, and only with the award and the seeds that the comparison gives.
@@ -53,6 +53,7 @@ Of screens that are out of date:
 - Each change gives a delivery a new revision number, which the page sends back with a decision.
 - Confirm only works if the revision, the figures and the comparison that the page sends are the current ones, and it grants just what they show.
 - Send half now only works if the revision is the current one, and it records half of the shortfall in the figures that come with it.
+- Correct only works if the revision that its form began from is the current one.
 - It's only tested that the page sends what's on the screen, that Confirm is refused if the warning has come or gone, and that other decisions are refused from an old screen.
 
 Of counting days and reminders:
@@ -83,6 +84,7 @@ A change that breaks one of these isn't saved.
 - Privacy through the whole server, on every route. Scenes are played twice, changing another nursery's name, seeds, last day, count, claim, advance or verdict, how many have reported, which nurseries got the batch, or whether a verdict rested on the buyer's count, and a buyer's replies are compared. Their mail is compared with its exact text.
 - What should be allowed is allowed. Generated seasons are compared with a plain model. They have two batches, any guarantee, deliveries that are corrected and removed, advances, buyers who move, people who change their names, and people who try what isn't their job.
 - Counting days and reminders from end to end. Generated weeks of corrections, removals, counts, extra time, restarts and outages are compared with a plain model, email by email. If the server dies just as the relay takes a reminder, it's sent again with the same Message-ID, which many mailboxes hide.
+- That mail outlasts an outage. Each kind of mail about a delivery, and a reminder, is held up by generated outages of up to 600 days, with restarts, and has to go once, within an hour of the relay's return. One that the relay refuses for good is given up. Invitations and password resets aren't held like this.
 - Who can get in. Generated invitations, withdrawals, dismissals and restorations are compared with a plain model, by trying each link and a password reset.
 - Screens that are out of date, people who act at once, lost replies, crashes and restarts.
 - That data from before advances opens, with the same seeds owed. src/before_advances/ has a small store that the last build without them saved.
@@ -103,6 +105,7 @@ The limit is that this goes by a character's kind, and not by how it's drawn. Ch
 
 - share/guarantee.stet and src/comparison.stet have the arithmetic, and src/delivery.stet has the steps of a claim.
 - share/counting.stet works out a delivery's counting days, and src/reminders.stet sends its reminders.
+- src/notices.stet sends the mail about a delivery, and src/names.stet has the rule for codes and names.
 - src/state.stet has the tables, and with src/rules.stet the rules that every change follows. src/access.stet says who may see and do what.
 - src/privacy.stet has the proof of privacy, and src/facts.stet the words that claims use for what's saved. Neither runs.
 - The other files in src/ export what the screens in site/src/ call.
