@@ -39,7 +39,7 @@ Of every change that this server can save, though not of rows that a migration w
 - A verdict is saved with a copy of the batch's reports as they stood. The verdict and that copy never change, nor do the claimant's count or the batch's code and variety. Other nurseries can still correct their own counts.
 - Replacements are marked as sent at most once, by staff, after a verdict that grants more than any advance.
 - Only a manager sends an advance, on an open claim, and it's half of the shortfall, rounded up. It's never changed or dropped, so a delivery gets one at most, and can't then be removed.
-- Sending an advance changes no count, claim or verdict, and the same counts give the same verdicts with or without it. But it can stop a buyer from correcting a count that's too low, and that can change another nursery's verdict. See rule 27 in NOTES.md.
+- Sending an advance changes no count, claim or verdict, and the same counts give the same verdicts with or without it. But it can stop a buyer from correcting a count that's too low, and that can change another nursery's verdict. See rule 9 in NOTES.md.
 - Only a nursery's own buyers report its count or make its claim. Staff never do.
 - Only staff change batches, nurseries and the record of what was sent, and nobody changes the seeds or the date of a delivery that has a count.
 - No delivery is recorded or corrected to a day before 2000.
@@ -91,9 +91,28 @@ A change that breaks one of these isn't saved.
 - That no two batches or nurseries read the same, within the limit under "Codes and names", and that twins which were already saved still open. src/with_twins/ has a small store of them.
 - Accounts, email, totals, and the figures, lists and charts on the page. Nothing about the page is proved.
 
-The app can't tell whether a count is honest. A false one that's never corrected is never marked, and a clerk can disable a nursery's buyers so that they get no email. Nor can it tell that the same seed was entered as a second batch under another code.
+## Limits
 
-Managers are trusted with inviting and enabling people, so one could invite an address of their own to a nursery and act as its buyer. An account that has accepted outlasts the manager who invited it, so look through People after dismissing one. Any manager can demote or disable any other. Nothing limits how much staff can save.
+The rules allow each of these, so those who run the garden should know of them.
+
+**What staff can do**
+- A clerk can lower a guarantee or move a last day by removing a delivery and recording it again. The history shows that, but the buyer is only emailed about the removal. A correction can also reopen a missed count.
+- A clerk can keep a nursery from counting by disabling its buyers, and the delivery's history doesn't show that.
+- A batch's code and variety can be changed with no trace until its first verdict, even after an advance. Buyers read both, so nobody should type a nursery's name there.
+- A manager can invite addresses of their own as buyers, and so decide a waiting claim alone. Any manager can demote or disable any other. Nothing limits how much staff can save.
+- An account outlasts the manager who invited it, so look through People after dismissing one. So does an open invitation from before senders were saved. A People screen that still shows a new manager as a clerk disables them, and ends their invitations, with no warning.
+
+**What counts can't show**
+- The portal can't tell whether a count is honest, or whether the same seed was entered again under another code.
+- A buyer who is moved to another nursery can count on both sides of a claim, and its page doesn't show that.
+- After an advance, a count that's far too low can't be put right (rule 9 in NOTES.md). The buyer keeps the seeds, and the count stays in other nurseries' comparisons.
+- More time can reopen a count that another nursery's verdict rested on.
+
+**Dates and mail**
+- Staff can't see that an invitation has expired, or that the relay refused a mail. Only the server's log tells of a refusal.
+- A buyer who accepts their invitation after a reminder has gone doesn't get it. Nor is a buyer emailed when a correction moves their days, until the next reminder is due.
+- Days run by UTC, so a buyer west of it loses the last evening, and the reminder doesn't say so.
+- "Give more time" is offered even when the last day is already 60 or more days ahead, so that no day can be chosen.
 
 ## Codes and names
 
@@ -116,7 +135,7 @@ The page uses Stet's look, data tables, dialogs, menus, toasts, combobox and ico
 ## Putting it online
 Stet's pages are experimental.
 
-For a hosting service, run `stet release --verify --target x86_64-linux-gnu` and then `stet deploy docker`, which adds a Dockerfile and out/backup. Ship everything in out/, and give it these settings. `stet doc DEPLOY BACKUPS` has the rest.
+For a hosting service, run `stet release --verify --target x86_64-linux-gnu` and then `stet deploy docker`, which adds a Dockerfile and out/backup. Ship everything in out/, and give it these settings. `stet doc DEPLOY BACKUPS` has the rest. The Dockerfile and out/backup haven't been tried with this app.
 - HOST=0.0.0.0 serves other machines, and PORT is 8080 by default. HOSTS lists the names that people call it by, separated by commas, such as seeds.example.com or a router's nas.lan or nas.fritz.box. The server refuses any other, apart from an address or a local name such as localhost.
 - STET_BEHIND_PROXY=https says that a proxy in front of it handles TLS. With no proxy, as on a local network, set it to `none`. Passwords and cookies then travel unencrypted.
 - DATA is the folder that it saves in, which has to be on a disk that lasts. After the first start, set DATA_THERE=1, so that it won't start empty if that disk is missing. Back it up with `out/backup --from FOLDER --to NEW_FOLDER`, and never with cp.
