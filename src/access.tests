@@ -2,15 +2,18 @@ import calls { Edit, Seen }
 import server/access_test { Customer }
 import server/scenarios { TestClient, anonymous }
 import server/two_worlds
-import ./account { joined, signed_in }
-import ./batches { BatchDetails, add_batch, add_dated_batch }
+import ./account
+import ./batches { BatchDetails }
 import ./claims
 import ./counts
-import ./deliveries { Sending, correction, day, send_seeds }
-import ./helpers { Buyer, Garden, dated_garden, garden_with_claim }
+import ./deliveries { Sending }
+import ./helpers {
+  Buyer, Garden, add_batch, add_dated_batch, add_nursery, correction, dated_garden, day,
+  garden_with_claim, invited, send_seeds, signed_in,
+}
 import ./main { play }
-import ./nurseries { NurseryDetails, add_nursery }
-import ./people { invited }
+import ./nurseries { NurseryDetails }
+import ./people
 import ./shown { Figures, ShownDelivery }
 import ./verdicts { Proposal }
 
@@ -36,7 +39,7 @@ const only_for_managers = """
 // This is called for each of two nurseries, on one server. If the test can't make an export work,
 // it prints a line to add here, and a release waits for that.
 fn set_up_users(name: Str) -> Customer {
-  (signed_out, manager) = (joined("old-{name}"), signed_in("manager"))
+  (signed_out, manager) = (invited("old-{name}").0, signed_in("manager"))
   expect signed_out.post("/_calls/sign_out", "").status() == 204
   ((clerk, _), (leaver, leaver_id)) =
     (invited("clerk-{name}", :clerk), invited("left-{name}", :clerk))

@@ -4,14 +4,14 @@ import tasks
 import test_tabs { BrowserTab, css }
 import server/scenarios { Checkpoint, checkpoint, kill, start, wait }
 import ../share/guarantee { Guarantee, Seedlings, Seeds, guaranteed }
-import ./account { signed_in }
-import ./batches { add_batch }
-import ./helpers { Buyer, Garden, garden_with_claim, open_delivery, skip_to, authors }
+import ./helpers {
+  Buyer, Garden, add_batch, authors, correction, garden_with_claim, garden_with_missed_count,
+  invited, open_delivery, signed_in, skip_to,
+}
 import ./main { play, play_on }
-import ./people { invited }
 import ./shown { Status }
 import ./verdicts
-import ./deliveries { correction, garden_with_missed_count }
+import ./deliveries
 import ./counts
 
 with scenarios

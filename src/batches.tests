@@ -1,30 +1,11 @@
 import test_tabs { BrowserTab, css }
 import server/scenarios { TestClient }
-import ./account { joined, signed_in }
-import ./deliveries { send_seeds }
-import ./helpers { Buyer, Garden, garden_with_claim, open_delivery }
+import ./deliveries
+import ./helpers {
+  Buyer, Garden, add_batch, add_dated_batch, add_nursery, garden_with_claim, invited, open_delivery,
+  send_seeds, signed_in,
+}
 import ./main { play }
-import ./nurseries { add_nursery }
-import ./people { invited }
-
-pub fn add_batch(staff: TestClient, code: BatchCode, guarantee: Guarantee = 85) -> Text {
-  staff.send(Server.batches.add(BatchDetails { code, variety: "Deli × AVROS", guarantee }))
-}
-
-pub fn add_dated_batch(
-  staff: TestClient,
-  code: BatchCode,
-  first_day: DaysAfterSending = 28,
-  last_day: DaysAfterSending = 84,
-) -> Text {
-  staff.send(Server.batches.add(BatchDetails {
-    code,
-    variety: "Deli × AVROS",
-    guarantee: 85,
-    first_day,
-    last_day,
-  }))
-}
 
 test "staff add batches, and no two share a code" with scenarios, test_tabs {
   play(() => {
@@ -46,7 +27,7 @@ test "staff add batches, and no two share a code" with scenarios, test_tabs {
 
 test "a buyer can't list or add batches" with scenarios {
   play(() => {
-    ann = joined("ann")
+    ann = invited("ann").0
     details = BatchDetails { code: "SG-1", variety: "Deli × AVROS", guarantee: 85 }
     expect ann.send(Server.batches.list()) fails e and e.kind is :forbidden
     expect ann.send(Server.batches.add(details)) fails e

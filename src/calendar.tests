@@ -2,15 +2,14 @@
 // The model is worked out from NOTES.md, and shares no code with the server.
 import time
 import server/scenarios { checkpoint, kill, start, wait }
-import ./account { signed_in }
-import ./batches { add_dated_batch }
 import ./counts
-import ./deliveries { correction, day, send_seeds }
-import ./helpers { Garden, Grower, skip_to }
+import ./deliveries
+import ./helpers {
+  Garden, Grower, add_dated_batch, correction, day, invited, reminded, send_seeds, signed_in,
+  skip_to,
+}
 import ./home
 import ./main { play }
-import ./people { invited }
-import ./reminders { reminded }
 import ./shown { Status }
 import ./delivery
 

@@ -1,9 +1,8 @@
 import test_tabs { css }
 import server/scenarios { becomes_true }
 import ./counts
-import ./helpers { Buyer, Garden, garden_with_claim, open_delivery }
+import ./helpers { Buyer, Garden, garden_with_claim, invited, open_delivery }
 import ./main { play }
-import ./people { invited }
 import ./verdicts
 
 with scenarios

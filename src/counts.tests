@@ -1,12 +1,10 @@
 import test_tabs { BrowserTab, css }
 import server/scenarios { wait }
-import ./account { signed_in }
 import ./claims
+import ./helpers { Garden, correction, dated_garden, invited, open_delivery, signed_in, skip_to }
 import ./verdicts
-import ./deliveries { correction }
-import ./helpers { Garden, dated_garden, open_delivery, skip_to }
+import ./deliveries
 import ./main { play }
-import ./people { invited }
 
 with scenarios
 

@@ -2,42 +2,17 @@ import calls { ExportCall }
 import tasks
 import test_tabs { BrowserTab, css }
 import server/scenarios { TestClient, checkpoint, wait }
-import ./account { joined, signed_in }
-import ./batches { add_batch }
-import ./helpers { Garden, Grower, authors, dated_garden, open_delivery, skip_to }
+import ./account
+import ./helpers {
+  Garden, Grower, add_batch, add_nursery, authors, correction, dated_garden, day,
+  garden_with_missed_count, invited, open_delivery, send_seeds, signed_in, skip_to,
+}
 import ./main { play }
-import ./nurseries { add_nursery }
-import ./people { invited }
 import ./shown { Status }
 import ./verdicts
 import ./counts
 
 with scenarios
-
-pub fn day(text: Str) -> time.Date { time.Date.parse(text) else panic("that isn't a date") }
-
-pub fn send_seeds(
-  staff: TestClient,
-  batch: Str,
-  nursery: Str,
-  seeds: Seeds,
-  sent_on: Str = "2027-01-04",
-) -> DeliveryId {
-  staff.send(Server.deliveries.record(batch, nursery, Sending { seeds, sent_on: day(sent_on) }))
-  DeliveryId { batch, nursery }
-}
-
-// What the form for correcting sends, from a screen that shows this.
-pub fn correction(
-  seen: ShownDelivery,
-  seeds: Seeds,
-  sent_on: Str? = none,
-) -> ExportCall<Correction> {
-  Figures { id, revision, .. } = seen.figures
-  was = Correction { revision, seeds: seen.figures.seeds, sent_on: seen.sent_on }
-  typed = Correction { revision, seeds, sent_on: sent_on.map(it => day(it)) else was.sent_on }
-  Server.deliveries.correct(id, Edit.of(was, typed))
-}
 
 test "a nursery has one delivery of a batch, which can't be dated in the future" {
   play(() => {
@@ -77,7 +52,7 @@ test "a delivery isn't corrected or removed from a screen that's out of date" {
 
 test "a buyer can't record a delivery, or list a batch's" {
   play(() => {
-    (manager, ann) = (signed_in("manager"), joined("ann"))
+    (manager, ann) = (signed_in("manager"), invited("ann").0)
     (batch, east) = (add_batch(manager, "SG-1"), add_nursery(manager, "East"))
     expect send_seeds(ann, batch, east, 500) fails e and e.kind is :forbidden
     expect ann.send(Server.deliveries.of_batch(batch)) fails e and e.kind is :forbidden
@@ -379,18 +354,6 @@ test "a correction whose reply is lost is saved once, and isn't refused" with te
 }
 
 // ## More time
-
-// On 26 May, A has claimed for 600, C has counted 950, and B has missed its count.
-pub fn garden_with_missed_count() -> (Garden, Grower, Grower, Grower) {
-  garden = dated_garden()
-  (a, b, c) = (garden.supply("a"), garden.supply("b"), garden.supply("c"))
-  skip_to("2027-04-01")
-  a.buyer().reports(600)
-  a.buyer().claims()
-  c.buyer().reports(950)
-  skip_to("2027-05-26")
-  (Garden { ..garden, manager: signed_in("manager") }, a, b, c)
-}
 
 test "a manager gives a missed count more time, and a clerk can't" with test_tabs {
   play(() => {

@@ -1,9 +1,10 @@
 import test_tabs { BrowserTab, css }
 import server/scenarios { wait }
-import ./account { joined, signed_in }
-import ./batches { add_batch, add_dated_batch }
-import ./deliveries { send_seeds }
-import ./helpers { Buyer, Garden, Grower, dated_garden, garden_with_claim, skip_to }
+import ./deliveries
+import ./helpers {
+  Buyer, Garden, Grower, add_batch, add_dated_batch, dated_garden, garden_with_claim, invited,
+  send_seeds, signed_in, skip_to,
+}
 import ./main { play }
 import ./verdicts
 
@@ -122,7 +123,7 @@ test "a new garden and a new buyer are told that there's nothing yet" with test_
     office = signed_in("manager").open_tab("/")
     expect office.texts(css(".stats dd")) == ["0", "0", "0", "0"]
       and office.is_visible("No claim needs a verdict.")
-    expect joined("ann")
+    expect invited("ann").0
       .open_tab("/")
       .is_visible("The garden hasn't recorded a delivery to you yet.")
   })

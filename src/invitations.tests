@@ -1,10 +1,9 @@
 // Generated comings and goings, beside a plain model of who can get in. The model is worked out
 // from NOTES.md, and shares no code with the server.
 import server/scenarios { TestClient, checkpoint }
-import ./account { mailed_code, signed_in }
+import ./helpers { add_nursery, gets_in, invited, mailed_code, signed_in }
 import ./main { play }
-import ./nurseries { add_nursery }
-import ./people { gets_in, invited }
+import ./people
 import ./roles { Role }
 
 // The first three start out with accounts, and nobody acts on the first.

@@ -2,12 +2,10 @@
 import calls { Edit }
 import test_tabs { css }
 import server/scenarios { TestClient }
-import ./account { signed_in }
-import ./batches { add_batch, BatchDetails }
-import ./deliveries { send_seeds }
-import ./helpers { skip_to }
+import ./batches { BatchDetails }
+import ./helpers { add_batch, add_nursery, send_seeds, signed_in, skip_to }
 import ./main { play, play_on }
-import ./nurseries { NurseryDetails, add_nursery }
+import ./nurseries { NurseryDetails }
 
 table Gap   | text: Str {
   space     | " "

@@ -1,8 +1,7 @@
 import server/scenarios { Checkpoint, checkpoint, last_as_reply, set_peer, wait }
-import ./helpers { garden_with_claim }
+import ./helpers { add_nursery, garden_with_claim, invited }
 import ./main { play }
-import ./nurseries { add_nursery }
-import ./people { invited }
+import ./people
 import ./verdicts
 
 with scenarios

@@ -1,13 +1,9 @@
 import test_tabs { css }
 import server/scenarios { TestClient }
-import ./account { signed_in }
+import ./helpers { add_nursery, signed_in }
 import ./main { play }
 
 with scenarios
-
-pub fn add_nursery(staff: TestClient, name: Name) -> Text {
-  staff.send(Server.nurseries.add(NurseryDetails { name, region: "" }))
-}
 
 test "staff add nurseries and edit them, and no two share a name" with test_tabs {
   play(() => {

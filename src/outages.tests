@@ -1,11 +1,12 @@
 // Mail that's held up while the relay is out of reach.
 import server/scenarios { Checkpoint, PeerResponse, checkpoint, kill, set_peer, start, wait }
-import ./account { signed_in }
-import ./batches { add_dated_batch }
-import ./deliveries { day, send_seeds }
-import ./helpers { Buyer, Garden, dated_garden, garden_with_claim, skip_to }
+import ./deliveries
+import ./helpers {
+  Buyer, Garden, add_dated_batch, dated_garden, day, garden_with_claim, invited, send_seeds,
+  signed_in, skip_to,
+}
 import ./main { play }
-import ./people { invited }
+import ./people
 import ./verdicts
 
 with scenarios

@@ -1,34 +1,13 @@
 import tasks
 import test_tabs { css, open_tab }
 import server/scenarios { TestClient, anonymous, checkpoint, wait }
-import ./account { mailed_code, signed_in }
+import ./account
 import ./counts
-import ./helpers { Garden }
+import ./helpers { Garden, add_nursery, gets_in, id_of, invited, mailed_code, signed_in }
 import ./main { play }
-import ./nurseries { add_nursery }
 import ./people
 import ./reset
 import ./roles { Role }
-
-// Returns someone whom the manager has invited, and their account's id. Unless a buyer is given a
-// nursery, they get a new one that's named after them.
-pub fn invited(name: Str, role: Role = :buyer, nursery_id: Text? = none) -> (TestClient, Text) {
-  (manager, since) = (signed_in("manager"), checkpoint())
-  workplace = if role is :buyer and nursery_id is none {
-    some(add_nursery(manager, "{name}'s nursery"))
-  } else {
-    nursery_id
-  }
-
-  manager.send(Server.people.invite(role, workplace, name, "{name}@example.com"))
-  anonymous().send(Server.reset.set_password(mailed_code(name, since), "a-password"))
-  (signed_in(name), id_of(manager, name))
-}
-
-fn id_of(staff: TestClient, name: Str) -> Text {
-  everyone = staff.send(Server.people.list())
-  copy (everyone.first_where(it => it.email == "{name}@example.com") else panic("not listed")).id
-}
 
 test "a manager invites someone as a clerk, promotes them, and disables them"
     with scenarios, test_tabs {
@@ -177,20 +156,6 @@ fn send_invitation(sender: TestClient, name: Str, role: Role, nursery_id: Text? 
   since = checkpoint()
   sender.send(Server.people.invite(role, nursery_id, name, "{name}@example.com"))
   mailed_code(name, since)
-}
-
-// Whether they can sign in, after trying their link and then a password reset.
-pub fn gets_in(name: Str, code: Str) -> Bool {
-  _ = anonymous().post_call(Server.reset.set_password(code, "a-password"))
-  wait(11m)  // A reset isn't mailed within ten minutes of the last link.
-  since = checkpoint()
-  anonymous().send(Server.reset.send_link("{name}@example.com"))
-  wait(20s)
-  if not since.outgoing_calls("MAIL {name}@example.com").is_empty() {
-    anonymous().send(Server.reset.set_password(mailed_code(name, since), "a-password"))
-  }
-
-  anonymous().post_call(Server.account.sign_in("{name}@example.com", "a-password")).status() < 300
 }
 
 fn listed_names(staff: TestClient) -> List<Text> {

@@ -1,25 +1,16 @@
-import time
 import server/scenarios {
   Checkpoint, checkpoint, kill, power_loss, send_sigterm, set_peer, start, wait,
 }
-import ./account { signed_in }
 import ./counts
-import ./deliveries { day, garden_with_missed_count, send_seeds }
-import ./helpers { Garden, dated_garden, skip_to }
+import ./deliveries
+import ./helpers {
+  Garden, dated_garden, day, garden_with_missed_count, invited, reminded, send_seeds, signed_in,
+  skip_to,
+}
 import ./main { play }
-import ./people { invited }
+import ./people
 
 with scenarios
-
-// The day on which each of someone's reminders was sent, and the last day that it gave.
-pub fn reminded(since: Checkpoint, name: Str) -> List<Text> {
-  since.outgoing_calls("MAIL {name}@example.com").filter_map(mail => {
-    last_day = try mail.header("subject").strip_prefix("Please report your count by ")
-    sent = time.parse_http(mail.header("date").replace("+0000", "GMT"), Moment.epoch())
-      else panic("it has no date")
-    "{time.date(sent)}: {last_day}"
-  })
-}
 
 // Stops just before each of these days, and an hour into it.
 fn pass_through(days: [Str]) {

@@ -4,17 +4,18 @@ import calls { Edit, Seen }
 import test_tabs { css }
 import server/scenarios { TestClient }
 import ../share/guarantee { Award, Guarantee }
-import ./account { signed_in }
-import ./batches { BatchDetails, add_batch }
+import ./account
+import ./batches { BatchDetails }
 import ./claims
 import ./comparison { Comparison }
 import ./counts
-import ./deliveries { Correction, day, send_seeds }
+import ./deliveries { Correction }
 import ./delivery { DeliveryId, Step }
+import ./helpers { add_batch, add_nursery, day, invited, send_seeds, signed_in }
 import ./home
 import ./main { play }
-import ./nurseries { add_nursery }
-import ./people { invited }
+import ./nurseries
+import ./people
 import ./shown { Figures, ShownDelivery, Status, Totals }
 import ./verdicts { Proposal }
 

@@ -5,8 +5,8 @@ import time
 import server/password_reset
 import ../share/counting { Window }
 import ../share/guarantee { Award, Seeds }
-import ./deliveries { day }
 import ./delivery { Advance, Verdict }
+import ./helpers { day }
 import ./people
 
 const batch = Batch { code: "B1", variety: "Deli × AVROS", guarantee: 90 }

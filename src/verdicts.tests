@@ -2,15 +2,13 @@ import tasks
 import test_tabs { BrowserTab, css }
 import server/scenarios { TestClient, kill, start, wait }
 import ../share/guarantee { Award }
-import ./account { signed_in }
-import ./batches { add_batch }
 import ./counts
-import ./deliveries { send_seeds }
+import ./deliveries
 import ./helpers {
-  Buyer, Garden, Grower, authors, dated_garden, garden_with_claim, open_delivery, skip_to,
+  Buyer, Garden, Grower, add_batch, authors, dated_garden, garden_with_claim, invited,
+  open_delivery, send_seeds, signed_in, skip_to,
 }
 import ./main { play }
-import ./people { invited }
 import ./claims
 
 with scenarios
