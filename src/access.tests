@@ -9,7 +9,7 @@ import ./counts
 import ./deliveries { Sending }
 import ./helpers {
   Buyer, Garden, add_batch, add_dated_batch, add_nursery, correction, dated_garden, day,
-  garden_with_claim, invited, send_seeds, signed_in,
+  garden_with_claim, invited, send_seeds,
 }
 import ./main { play }
 import ./nurseries { NurseryDetails }
@@ -39,13 +39,13 @@ const only_for_managers = """
 // This is called for each of two nurseries, on one server. If the test can't make an export work,
 // it prints a line to add here, and a release waits for that.
 fn set_up_users(name: Str) -> Customer {
-  (signed_out, manager) = (invited("old-{name}").0, signed_in("manager"))
+  (signed_out, garden) = (invited("old-{name}").0, Garden("batch-{name}"))
   expect signed_out.post("/_calls/sign_out", "").status() == 204
   ((clerk, _), (leaver, leaver_id)) =
     (invited("clerk-{name}", :clerk), invited("left-{name}", :clerk))
-  buyer = buyer_at_each_stage(Garden { manager, batch: add_batch(manager, "batch-{name}") }, name)
+  (manager, buyer) = (garden.manager(), buyer_at_each_stage(garden, name))
   Customer {
-    people: [buyer.client],
+    people: [buyer.client()],
     staff: [copy manager, copy clerk],  // They may see every nursery's data.
     staff_only: [
       "/_calls/people/*",
@@ -61,12 +61,12 @@ fn set_up_users(name: Str) -> Customer {
 
 // They have a claim that's ready to confirm, a delivery that's short, and two to count.
 fn buyer_at_each_stage(garden: Garden, name: Str) -> Buyer {
-  (manager, buyer) = (garden.manager, garden.sell(name))
+  (manager, buyer) = (garden.manager(), garden.sell(name))
   buyer.reports(600)
-  buyer.client.send(Server.counts.take_back(buyer.seen()))
+  buyer.takes_count_back()
   buyer.reports(700)
   buyer.claims()
-  buyer.client.send(Server.claims.withdraw(buyer.seen()))
+  buyer.withdraws()
   buyer.claims()
   for other in ["first", "second"] { garden.sell("{other}-{name}").reports(900) }
 
@@ -94,13 +94,13 @@ test "a buyer can't tell another nursery's count, even if it turns their proposa
     (garden, ann, bo, cy) = garden_with_claim(bo: 850, cy: 850)
     (seen, proposal) = (bo.seen(), garden.proposal(ann.id))
     _ = worlds.secretly_either(
-      owner: bo.client,
-      outsiders: [ann.client, cy.client, anonymous()],
-      () => bo.client.post_call(Server.counts.report(seen, 100)),
-      () => bo.client.post_call(Server.counts.report(seen, 990)),
+      owner: bo.client(),
+      outsiders: [ann.client(), cy.client(), anonymous()],
+      () => bo.client().post_call(Server.counts.report(seen, 100)),
+      () => bo.client().post_call(Server.counts.report(seen, 990)),
     )
 
-    for snoop in [ann.client, cy.client] { guess_at(bo, 100, proposal, snoop) }
+    for snoop in [ann.client(), cy.client()] { guess_at(bo, 100, proposal, snoop) }
   })
 }
 
@@ -110,14 +110,14 @@ test "a verdict tells a buyer no more than whether the batch did poorly" {
     (garden, ann, bo, _) = garden_with_claim()
     (seen, proposal) = (bo.seen(), garden.proposal(ann.id))
     _ = worlds.secretly_either(
-      owner: bo.client,
-      outsiders: [ann.client],
-      () => bo.client.post_call(Server.counts.report(seen, 100)),
-      () => bo.client.post_call(Server.counts.report(seen, 990)),
+      owner: bo.client(),
+      outsiders: [ann.client()],
+      () => bo.client().post_call(Server.counts.report(seen, 100)),
+      () => bo.client().post_call(Server.counts.report(seen, 990)),
     )
 
     garden.confirm(ann.id)
-    guess_at(bo, 100, proposal, ann.client)
+    guess_at(bo, 100, proposal, ann.client())
   })
 }
 
@@ -128,15 +128,15 @@ test "a buyer can't tell how many seeds another nursery was sent" {
     di = garden.sell("di")
     corrections = [correction(di.sees(), 500), correction(di.sees(), 90_000, "2027-02-01")]
     _ = worlds.secretly_either(
-      owner: garden.manager,
-      outsiders: [ann.client],
-      () => garden.manager.post_call(corrections[0]),
-      () => garden.manager.post_call(corrections[1]),
+      owner: garden.manager(),
+      outsiders: [ann.client()],
+      () => garden.manager().post_call(corrections[0]),
+      () => garden.manager().post_call(corrections[1]),
     )
 
     di.reports(500)
     garden.confirm(ann.id)
-    guess_at(di, 500, garden.proposal(ann.id), ann.client, seeds: 500)
+    guess_at(di, 500, garden.proposal(ann.id), ann.client(), seeds: 500)
   })
 }
 
@@ -146,12 +146,12 @@ test "a buyer can't tell that another nursery has claimed, or what its note says
     (garden, ann, bo, cy) = garden_with_claim()
     claiming = Server.claims.make(bo.seen(), "Our pump failed in February.")
     _ = worlds.secretly(
-      owner: bo.client,
-      outsiders: [ann.client, cy.client],
-      () => bo.client.post_call(claiming),
+      owner: bo.client(),
+      outsiders: [ann.client(), cy.client()],
+      () => bo.client().post_call(claiming),
     )
 
-    for snoop in [ann.client, cy.client] { guess_at(bo, 500, garden.proposal(bo.id), snoop) }
+    for snoop in [ann.client(), cy.client()] { guess_at(bo, 500, garden.proposal(bo.id), snoop) }
   })
 }
 
@@ -162,13 +162,13 @@ test "a buyer can't tell whether another nursery's claim was confirmed or sent b
     bo.claims()
     (seen, proposal) = (bo.seen(), garden.proposal(bo.id))
     _ = worlds.secretly_either(
-      owner: garden.manager,
-      outsiders: [ann.client, cy.client],
-      () => garden.manager.post_call(Server.verdicts.confirm(Seen.of(proposal))),
-      () => garden.manager.post_call(Server.verdicts.send_back(seen, :recount)),
+      owner: garden.manager(),
+      outsiders: [ann.client(), cy.client()],
+      () => garden.manager().post_call(Server.verdicts.confirm(Seen.of(proposal))),
+      () => garden.manager().post_call(Server.verdicts.send_back(seen, :recount)),
     )
 
-    for snoop in [ann.client, cy.client] { guess_at(bo, 500, proposal, snoop) }
+    for snoop in [ann.client(), cy.client()] { guess_at(bo, 500, proposal, snoop) }
   })
 }
 
@@ -179,12 +179,12 @@ test "a buyer can't tell that another nursery was sent an advance" {
     bo.claims()
     (advancing, proposal) = (Server.verdicts.send_advance(bo.seen()), garden.proposal(bo.id))
     _ = worlds.secretly(
-      owner: garden.manager,
-      outsiders: [ann.client, cy.client],
-      () => garden.manager.post_call(advancing),
+      owner: garden.manager(),
+      outsiders: [ann.client(), cy.client()],
+      () => garden.manager().post_call(advancing),
     )
 
-    for snoop in [ann.client, cy.client] { guess_at(bo, 500, proposal, snoop) }
+    for snoop in [ann.client(), cy.client()] { guess_at(bo, 500, proposal, snoop) }
   })
 }
 
@@ -195,14 +195,14 @@ test "a buyer can't tell that a verdict rested on their count, even by correctin
     proposal = garden.proposal(ann.id)
     confirming = Server.verdicts.confirm(Seen.of(proposal))
     _ = worlds.secretly(
-      owner: garden.manager,
-      outsiders: [bo.client, cy.client],
-      () => garden.manager.post_call(confirming),
+      owner: garden.manager(),
+      outsiders: [bo.client(), cy.client()],
+      () => garden.manager().post_call(confirming),
     )
 
     bo.reports(950)
-    cy.client.send(Server.counts.take_back(cy.seen()))
-    for snoop in [bo.client, cy.client] { guess_at(ann, 699, proposal, snoop) }
+    cy.takes_count_back()
+    for snoop in [bo.client(), cy.client()] { guess_at(ann, 699, proposal, snoop) }
   })
 }
 
@@ -213,12 +213,12 @@ test "a buyer can't tell that a report which their verdict rested on has changed
     garden.confirm(ann.id)
     correcting = Server.counts.report(bo.seen(), 950)
     _ = worlds.secretly(
-      owner: bo.client,
-      outsiders: [ann.client],
-      () => bo.client.post_call(correcting),
+      owner: bo.client(),
+      outsiders: [ann.client()],
+      () => bo.client().post_call(correcting),
     )
 
-    guess_at(bo, 950, garden.proposal(ann.id), ann.client)
+    guess_at(bo, 950, garden.proposal(ann.id), ann.client())
   })
 }
 
@@ -234,12 +234,12 @@ test "a buyer can't tell one other report from none, or three from two" {
     for other in [cy, di][..earlier_reports] { other.reports(500) }
     (reporting, proposal) = (Server.counts.report(bo.seen(), 500), garden.proposal(ann.id))
     _ = worlds.secretly(
-      owner: bo.client,
-      outsiders: [ann.client],
-      () => bo.client.post_call(reporting),
+      owner: bo.client(),
+      outsiders: [ann.client()],
+      () => bo.client().post_call(reporting),
     )
 
-    guess_at(bo, 500, proposal, ann.client)
+    guess_at(bo, 500, proposal, ann.client())
   })
 }
 
@@ -247,19 +247,20 @@ test "a buyer can't tell another nursery's counting days, or that its count is s
   set_time_limit(5m)
   two_worlds.run(play, worlds => {
     garden = dated_garden()
-    [ann, bo, cy, di] =
-      ["ann", "bo", "cy", "di"].map(name => garden.sell(name)) else panic("there are four")
+    [ann, bo, cy, di] = ["ann", "bo", "cy", "di"].map(
+      name => garden.sell(name, sent_on: "2027-01-04")
+    ) else panic("there are four")
     for buyer in [ann, bo, cy] { buyer.reports(800) }
     ann.claims()
     (seen, proposal) = (di.seen(), garden.proposal(ann.id))
     _ = worlds.secretly_either(
-      owner: garden.manager,
-      outsiders: [ann.client, bo.client],
-      () => garden.manager.post_call(Server.deliveries.extend(seen, day("2027-04-20"))),
-      () => garden.manager.post_call(Server.deliveries.remove(seen)),
+      owner: garden.manager(),
+      outsiders: [ann.client(), bo.client()],
+      () => garden.manager().post_call(Server.deliveries.extend(seen, day("2027-04-20"))),
+      () => garden.manager().post_call(Server.deliveries.remove(seen)),
     )
 
-    for snoop in [ann.client, bo.client] { guess_at(di, 500, proposal, snoop) }
+    for snoop in [ann.client(), bo.client()] { guess_at(di, 500, proposal, snoop) }
   })
 }
 
@@ -276,14 +277,14 @@ test "a buyer can't tell which other nurseries got a batch, or how many" {
   )
   two_worlds.run(play, worlds => {
     garden = Garden()
-    (manager, ann, bo) = (garden.manager, garden.sell("ann"), garden.sell("bo"))
+    (manager, ann, bo) = (garden.manager(), garden.sell("ann"), garden.sell("bo"))
     sending = Sending { seeds: 1_000, sent_on: day("2027-01-04") }
     recording = ["Cy", "Di"].map(name => {
       Server.deliveries.record(garden.batch, add_nursery(manager, name), sending)
     })
 
     (removing, proposal) = (Server.deliveries.remove(bo.seen()), garden.proposal(ann.id))
-    outsiders = [ann.client, anonymous()]
+    outsiders = [ann.client(), anonymous()]
     _ = match secret {
       :how_many =>
         worlds.secretly(owner: manager, outsiders: outsiders, () => manager.post_call(recording[0]))
@@ -302,7 +303,7 @@ test "a buyer can't tell which other nurseries got a batch, or how many" {
       ann.claims()
     }
 
-    guess_at(bo, 500, proposal, ann.client)
+    guess_at(bo, 500, proposal, ann.client())
   })
 }
 
@@ -317,13 +318,13 @@ test "a buyer can't tell another nursery's name" {
     })
 
     _ = worlds.secretly_either(
-      owner: garden.manager,
-      outsiders: [ann.client, anonymous()],
-      () => garden.manager.post_call(renaming[0]),
-      () => garden.manager.post_call(renaming[1]),
+      owner: garden.manager(),
+      outsiders: [ann.client(), anonymous()],
+      () => garden.manager().post_call(renaming[0]),
+      () => garden.manager().post_call(renaming[1]),
     )
 
-    guess_at(bo, 500, proposal, ann.client)
+    guess_at(bo, 500, proposal, ann.client())
   })
 }
 
@@ -331,15 +332,15 @@ test "only staff can tell what someone's email address is" {
   set_time_limit(5m)
   two_worlds.run(play, worlds => {
     (garden, ann, bo, _) = garden_with_claim()
-    manager = garden.manager
+    manager = garden.manager()
     _ = worlds.secretly_either(
       owner: manager,
-      outsiders: [ann.client, anonymous()],
+      outsiders: [ann.client(), anonymous()],
       () => manager.post_call(Server.people.invite(:clerk, none, "Di", "di@example.com")),
       () => manager.post_call(Server.people.invite(:clerk, none, "Di", "do@example.com")),
     )
 
-    guess_at(bo, 500, garden.proposal(ann.id), ann.client)
+    guess_at(bo, 500, garden.proposal(ann.id), ann.client())
   })
 }
 

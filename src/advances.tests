@@ -5,8 +5,8 @@ import test_tabs { BrowserTab, css }
 import server/scenarios { Checkpoint, checkpoint, kill, start, wait }
 import ../share/guarantee { Guarantee, Seedlings, Seeds, guaranteed }
 import ./helpers {
-  Buyer, Garden, add_batch, authors, correction, garden_with_claim, garden_with_missed_count,
-  invited, open_delivery, signed_in, skip_to,
+  Buyer, Garden, Login, authors, correction, garden_with_claim, garden_with_missed_count, invited,
+  open_delivery, signed_in, skip_to,
 }
 import ./main { play, play_on }
 import ./shown { Status }
@@ -40,16 +40,16 @@ fn mail_to_a(since: Checkpoint) -> List<Text> {
 }
 
 fn advances_in_history(buyer: Buyer) -> Int {
-  buyer.client.send(Server.deliveries.one(buyer.id)).history.count(it => it.step is :advanced(_))
+  buyer.client().send(Server.deliveries.one(buyer.id)).history.count(it => it.step is :advanced(_))
 }
 
 test "an advance is half of the shortfall, leaves the claim waiting, and is sent once" {
   play(() => {
     (garden, a, b) = garden_with_waiting_claim()
-    (since, others_page) = (checkpoint(), b.client.send(Server.deliveries.one(b.id)))
+    (since, others_page) = (checkpoint(), b.client().send(Server.deliveries.one(b.id)))
     garden.advance(a)
     expect a.sees().advance?.seeds == 125 and a.sees().status is :waiting
-    expect b.client.send(Server.deliveries.one(b.id)) == others_page
+    expect b.client().send(Server.deliveries.one(b.id)) == others_page
     expect mail_to_a(since) == ["Seeds have been sent in advance"]
     expect since.outgoing_calls("MAIL a@example.com")[0].body.lines() == [
       "Seeds have been sent in advance, for batch SG-1.",
@@ -69,7 +69,7 @@ test "an advance is half of the shortfall, leaves the claim waiting, and is sent
 test "only a manager sends an advance, and only on an open claim" {
   play(() => {
     (garden, ann, bo, _) = garden_with_claim()
-    for other in [invited("di", :clerk).0, ann.client, bo.client] {
+    for other in [invited("di", :clerk).0, ann.client(), bo.client()] {
       expect other.send(Server.verdicts.send_advance(ann.seen())) fails e and e.kind is :forbidden
     }
 
@@ -87,7 +87,7 @@ test "an advance is refused from a screen that showed an earlier claim" {
     a.withdraws()
     a.reports(each(500, 600))
     a.claims()
-    expect garden.manager.send(advancing) fails e and e.code == "changed_elsewhere"
+    expect garden.manager().send(advancing) fails e and e.code == "changed_elsewhere"
     expect a.sees().advance is none
   })
 }
@@ -95,7 +95,7 @@ test "an advance is refused from a screen that showed an earlier claim" {
 test "if two managers send an advance at once, there's one, and one email for each buyer" {
   play(() => {
     (garden, a, _) = garden_with_waiting_claim()
-    managers = [garden.manager, invited("mo", :manager).0]
+    managers = [garden.manager(), invited("mo", :manager).0]
     (advancing, since) = (Server.verdicts.send_advance(a.seen()), checkpoint())
     simulate(only: [], () => {
       statuses = tasks.map_index(2, i => managers[i].post_call(advancing).status())
@@ -111,7 +111,7 @@ test "an advance is sent once, even if the server crashes or its disk fails" {
   play(() => {
     (garden, a, _) = garden_with_waiting_claim()
     advancing = Server.verdicts.send_advance(a.seen())
-    same_call = garden.manager.with_header("idempotency-key", "first-advance")
+    same_call = garden.manager().with_header("idempotency-key", "first-advance")
     _ = simulate(() => same_call.post_call(advancing))
     same_call.send(advancing)
     kill()
@@ -129,7 +129,7 @@ fn others_count(garden: Garden, b: Buyer, seedlings: Int) {
 
 // What the buyer's total, the overview's total and the overview's card each say is owed.
 fn owed_on_pages(garden: Garden, buyer: Buyer) -> List<Text> {
-  (home, overview) = (buyer.client.open_tab("/"), garden.manager.open_tab("/"))
+  (home, overview) = (buyer.client().open_tab("/"), garden.manager().open_tab("/"))
   totals = [home.texts(css(".stats dd"))[0], overview.texts(css(".stats dd"))[2]]
   totals + overview.texts(css("#owed small:first-of-type"))
 }
@@ -144,7 +144,7 @@ test "an advance comes off what's owed, and a clerk sends the rest" with test_ta
     garden.confirm(a.id)
     expect a.sees().verdict?.seeds == 250
     expect owed_on_pages(garden, a) == ["125", "125", "125 seeds owed"]
-    (desk, nursery) = (open_delivery(invited("di", :clerk).0, a.id), open_delivery(a.client, a.id))
+    (desk, nursery) = (open_delivery(invited("di", :clerk).0, a.id), a.page())
     for tab in [desk, nursery] {
       expect tab.texts(css(".verdict p"))
         == ["125 seeds owed", "250 seeds granted: 125 in advance, and 125 more."]
@@ -171,14 +171,14 @@ test "a claim that its advance covers is replaced as soon as it's confirmed" wit
     since = checkpoint()
     garden.confirm(a.id)
     expect a.sees().verdict?.seeds == 125 and owed_on_pages(garden, a) == ["0", "0"]
-    for tab in [open_delivery(garden.manager, a.id), open_delivery(a.client, a.id)] {
+    for tab in [open_delivery(garden.manager(), a.id), a.page()] {
       expect tab.is_visible("Replaced") and not tab.is_visible("Mark as sent")
       expect tab.texts(css(".verdict p"))
         == ["125 seeds sent", "125 seeds granted, which the advance covers."]
       expect tab.is_visible("Confirmed on Mar 1, 2027.")
     }
 
-    expect garden.manager.send(Server.verdicts.mark_replaced(a.id)) fails e
+    expect garden.manager().send(Server.verdicts.mark_replaced(a.id)) fails e
       and e.message == "These replacements have already been sent."
     expect mail_to_a(since) == ["Your claim has been confirmed"]
   })
@@ -219,7 +219,7 @@ test "an advance outlasts its claim, and comes off the verdict on the next" {
     (garden, a, b) = garden_with_waiting_claim()
     garden.advance(a)
     if is_sent_back {
-      garden.manager.send(Server.verdicts.send_back(a.seen(), :recount))
+      garden.manager().send(Server.verdicts.send_back(a.seen(), :recount))
     } else {
       a.withdraws()
     }
@@ -241,7 +241,7 @@ test "an advance changes no proposal, for its own nursery or another" {
     (own, other) = (garden.proposal(ann.id), garden.proposal(bo.id))
     garden.advance(ann)
     expect garden.proposal(ann.id).others == own.others and garden.proposal(bo.id) == other
-    expect garden.manager.send(Server.verdicts.confirm(Seen.of(own))) fails e
+    expect garden.manager().send(Server.verdicts.confirm(Seen.of(own))) fails e
       and e.code == "changed_elsewhere"
     for buyer in [ann, bo] { garden.confirm(buyer.id) }
     expect [ann, bo].map(it => it.sees().verdict?.seeds else 0) == [151, 350]
@@ -258,7 +258,7 @@ test "a count can't be corrected to a shortfall that's less than its advance" wi
     refusal = "A count above 725 would leave a shortfall of less than the 125 seeds sent in advance. If more came up, please get in touch with the garden."
     for count in [726, 850, 1_000] { expect a.reports(count) fails e and e.message == refusal }
 
-    tab = open_delivery(a.client, a.id)
+    tab = a.page()
     tab.click("Correct the count")
     tab.type("Seedlings that came up", "726")
     tab.click("Report count")
@@ -275,12 +275,11 @@ test "a count with an advance can't be taken back, so its delivery can't start a
     (garden, a, _) = garden_with_waiting_claim()
     garden.advance(a)
     a.withdraws()
-    expect open_delivery(a.client, a.id).texts(css(".count-correction button"))
-      == ["Correct the count"]
-    expect a.client.send(Server.counts.take_back(a.seen())) fails e
+    expect a.page().texts(css(".count-correction button")) == ["Correct the count"]
+    expect a.takes_count_back() fails e
       and e.message
         == "Seeds were sent in advance, so this count can be corrected but not taken back."
-    expect garden.manager.send(Server.deliveries.remove(a.seen())) fails e and e.kind is :invalid
+    expect garden.manager().send(Server.deliveries.remove(a.seen())) fails e and e.kind is :invalid
     expect a.sees().advance?.seeds == 125
   })
 }
@@ -295,7 +294,7 @@ test "a verdict that grants less than the advance leaves nothing owed" with test
     others_count(garden, b, 900)
     garden.confirm(a.id)
     expect a.sees().status is :replaced and owed_on_pages(garden, a) == ["0", "0"]
-    expect open_delivery(a.client, a.id).texts(css(".verdict p"))
+    expect a.page().texts(css(".verdict p"))
       == ["125 seeds sent", "75 seeds granted, which the advance covers."]
   })
 }
@@ -305,7 +304,7 @@ test "a verdict that grants less than the advance leaves nothing owed" with test
 test "a manager is asked before half is sent, and then the pages say that it was" with test_tabs {
   play(() => {
     (garden, a, b) = garden_with_waiting_claim()
-    (office, nursery) = (open_delivery(garden.manager, a.id), open_delivery(a.client, a.id))
+    (office, nursery) = (open_delivery(garden.manager(), a.id), a.page())
     desk = open_delivery(invited("di", :clerk).0, a.id)
     expect not desk.is_visible("Send half now") and not nursery.is_visible("Send half now")
     office.click("Send half now")
@@ -325,12 +324,12 @@ test "a manager is asked before half is sent, and then the pages say that it was
 
     expect authors(nursery).last() == "Garden manager"
     expect nursery.is_visible("The 125 seeds sent in advance will come off either one.")
-    expect garden.manager.open_tab("/").texts(css("#waiting small"))
+    expect garden.manager().open_tab("/").texts(css("#waiting small"))
       == ["Sent to too few nurseries to compare", "125 seeds sent in advance"]
-    expect not open_delivery(b.client, b.id).has_text(css("main"), "advance")
+    expect not b.page().has_text(css("main"), "advance")
 
     a.withdraws()
-    expect open_delivery(a.client, a.id).is_visible("125 seeds sent in advance")
+    expect a.page().is_visible("125 seeds sent in advance")
   })
 }
 
@@ -340,7 +339,7 @@ test "the proposal and the question before confirming say what would be left" wi
     (garden, a, b) = garden_with_waiting_claim()
     garden.advance(a)
     others_count(garden, b, others)
-    office = garden.manager.open_tab("/")
+    office = garden.manager().open_tab("/")
     expect office.texts(css("#ready small"))
       == ["60.0% came up, 250 short", "125 seeds sent in advance"]
     office.click(css("#ready a"))
@@ -361,7 +360,7 @@ test "a claim that changes while the manager is being asked gets no advance unse
   is_page_told = each(true, false)
   play(() => {
     (garden, ann, _, _) = garden_with_claim()
-    office = open_delivery(garden.manager, ann.id)
+    office = open_delivery(garden.manager(), ann.id)
     office.click("Send half now")
     expect office.is_visible("Send 76 seeds to ann's nursery in advance?")
     if not is_page_told {
@@ -407,7 +406,7 @@ test "a manager is told how high the count can go, and a claim that's sent back 
     (a, b) = (garden.sell("a"), garden.sell("b"))
     a.reports(0)
     a.claims()
-    (office, overview) = (open_delivery(garden.manager, a.id), garden.manager.open_tab("/"))
+    (office, overview) = (open_delivery(garden.manager(), a.id), garden.manager().open_tab("/"))
     office.click("Send half now")
     expect office.is_visible("Send 425 seeds to a's nursery in advance?")
     expect office.has_text(css("dialog"), "The buyer's count can then go no higher than 425.")
@@ -428,8 +427,11 @@ test "a manager is told how high the count can go, and a claim that's sent back 
     office.visit("/batches/{garden.batch}")
     expect cells_under(office, "In advance") == ["425", "–"]
     office.visit("/nurseries/{a.id.nursery}")
-    for tab in [office, a.client.open_tab("/")] { expect cells_under(tab, "In advance") == ["425"] }
-    for tab in [b.client.open_tab("/"), open_delivery(b.client, b.id)] {
+    for tab in [office, a.client().open_tab("/")] {
+      expect cells_under(tab, "In advance") == ["425"]
+    }
+
+    for tab in [b.client().open_tab("/"), b.page()] {
       expect not tab.screen().lower_ascii().contains("advance") and not tab.screen().contains("425")
     }
 
@@ -447,8 +449,9 @@ test "staff who try to change a delivery that has an advance aren't told to have
     garden.advance(a)
     if each(false, true) { a.withdraws() }
     refusal = "The nursery has reported its count, and seeds were sent in advance, so this delivery can't be corrected or removed."
-    expect garden.manager.send(Server.deliveries.remove(a.seen())) fails e and e.message == refusal
-    expect garden.manager.send(correction(a.sees(), 900)) fails e and e.message == refusal
+    expect garden.manager().send(Server.deliveries.remove(a.seen())) fails e
+      and e.message == refusal
+    expect garden.manager().send(correction(a.sees(), 900)) fails e and e.message == refusal
   })
 }
 
@@ -459,7 +462,7 @@ test "a confirmed claim's row gives what was granted, and what was sent in advan
     others_count(garden, garden.sell("b"), 700)
     a.reports(700)
     a.claims()
-    office = open_delivery(garden.manager, a.id)
+    office = open_delivery(garden.manager(), a.id)
     expect send_back_form(office) == [can_correct]
     office.click("Cancel")
     office.click("Send half now")
@@ -476,8 +479,8 @@ test "a confirmed claim's row gives what was granted, and what was sent in advan
 test "once counting has closed, the form for sending back says so beside the limit" with test_tabs {
   play(() => {
     (garden, a, _, _) = garden_with_missed_count()
-    garden.advance(a.buyer())
-    expect send_back_form(open_delivery(garden.manager, a.id)) == [
+    garden.advance(a)
+    expect send_back_form(open_delivery(garden.manager(), a.id)) == [
       "Nothing is granted, and the buyer can claim again.",
       "Counting has closed, so the buyer can't count again without more time.",
       "With 125 seeds sent in advance, their count can go no higher than 725.",
@@ -498,12 +501,11 @@ test "the limit that a manager is told is the highest count that the buyer can t
 ) with test_tabs {
   set_time_limit(2m)
   play(() => {
-    manager = signed_in("manager")
-    garden = Garden { batch: add_batch(manager, "SG-1", guarantee), manager }
+    garden = Garden(guarantee: guarantee)
     a = garden.sell("a", seeds)
     a.reports(drawn_count % guaranteed(seeds, guarantee))
     a.claims()
-    office = open_delivery(garden.manager, a.id)
+    office = open_delivery(garden.manager(), a.id)
     office.click("Send half now")
     limit = limit_in_dialog(office)
     office.click("Send in advance")
@@ -527,12 +529,12 @@ type Sequel = withdraw | send_back | recount | make_claim | others_count | confi
 fn Sequel.attempt(self, garden: Garden, a: Buyer, others: [Buyer]) {
   match self {
     :withdraw => a.withdraws()
-    :send_back => garden.manager.send(Server.verdicts.send_back(a.seen(), :recount))
+    :send_back => garden.manager().send(Server.verdicts.send_back(a.seen(), :recount))
     :recount => a.reports(500)
     :make_claim => a.claims()
     :others_count => for other in others { other.reports(700) }
     :confirm => garden.confirm(a.id)
-    :replace => garden.manager.send(Server.verdicts.mark_replaced(a.id))
+    :replace => garden.manager().send(Server.verdicts.mark_replaced(a.id))
   }
 }
 
@@ -544,7 +546,7 @@ test "whatever follows an advance, it's in each of its rows, and on the overview
     (garden, a, b) = garden_with_waiting_claim()
     others = [b, garden.sell("c")]
     garden.advance(a)
-    (office, nursery) = (garden.manager.open_tab("/"), a.client.open_tab("/"))
+    (office, nursery) = (garden.manager().open_tab("/"), a.client().open_tab("/"))
     for sequel in sequels {
       sequel.attempt(garden, a, others) catch _ { continue }
       status = a.sees().status
@@ -577,9 +579,9 @@ test "staff are told to have a count taken back just when its buyer could do tha
       sequel.attempt(garden, a, others) catch _ {}
     }
 
-    refusal = garden.manager.post_call(Server.deliveries.remove(a.seen())).text_at("message")
+    refusal = garden.manager().post_call(Server.deliveries.remove(a.seen())).text_at("message")
     a.withdraws() catch _ {}
-    is_taken_back = a.client.post_call(Server.counts.take_back(a.seen())).status() < 300
+    is_taken_back = a.client().post_call(Server.counts.take_back(a.seen())).status() < 300
     expect refusal.contains("take it back") == is_taken_back
   })
 }
@@ -594,17 +596,17 @@ const old_spare_log: [u8] = embed "before_advances/state.1"
 test "a claim that was saved before advances has none, and can be sent one" with test_tabs {
   play_on([("data/state.0", old_log), ("data/state.1", old_spare_log)], () => {
     skip_to("2027-03-02")
-    manager = signed_in("manager")
-    [waiting, owed] = manager.send(Server.verdicts.claims()) else panic("two claims were saved")
+    [waiting, owed] =
+      signed_in("manager").send(Server.verdicts.claims()) else panic("two claims were saved")
     expect owed.advance is none and waiting.advance is none and waiting.status is :waiting
 
-    garden = Garden { manager, batch: waiting.figures.id.batch }
-    b = Buyer { client: signed_in("b"), id: waiting.figures.id }
+    garden = Garden { login: Login("manager"), batch: waiting.figures.id.batch }
+    b = Buyer { login: Login("b"), id: waiting.figures.id }
     garden.advance(b)
     kill()
     start([])
     expect b.sees().advance?.seeds == 125 and b.sees().status is :waiting
-    a = Buyer { client: signed_in("a"), id: owed.figures.id }
+    a = Buyer { login: Login("a"), id: owed.figures.id }
     expect owed_on_pages(garden, a) == ["250", "250", "250 seeds owed"]
   })
 }

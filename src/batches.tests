@@ -2,8 +2,8 @@ import test_tabs { BrowserTab, css }
 import server/scenarios { TestClient }
 import ./deliveries
 import ./helpers {
-  Buyer, Garden, add_batch, add_dated_batch, add_nursery, garden_with_claim, invited, open_delivery,
-  send_seeds, signed_in,
+  Buyer, Garden, add_batch, add_nursery, dated_garden, garden_with_claim, invited, send_seeds,
+  signed_in,
 }
 import ./main { play }
 
@@ -90,14 +90,14 @@ test "a buyer can see that their delivery was recorded again with a lower guaran
     with scenarios, test_tabs {
   play(() => {
     garden = Garden()
-    (ann, manager) = (garden.sell("ann"), garden.manager)
+    (ann, manager) = (garden.sell("ann"), garden.manager())
     manager.send(Server.deliveries.remove(ann.seen()))
     was = manager.send(Server.batches.one(garden.batch)).details
     lowering = Edit.of(was, BatchDetails { ..was, guarantee: 50 })
     _ = manager.send(Server.batches.update(garden.batch, lowering))
     _ = send_seeds(manager, garden.batch, ann.id.nursery, 1_000)
 
-    expect open_delivery(ann.client, ann.id).texts(css(".history p")) == [
+    expect ann.page().texts(css(".history p")) == [
       "Recorded 1,000 seeds, sent on Jan 4, 2027, guaranteed at 85%",
       "Removed the delivery",
       "Recorded 1,000 seeds, sent on Jan 4, 2027, guaranteed at 50%",
@@ -110,8 +110,8 @@ test "a batch's code and variety are fixed by its first verdict" with scenarios,
   play(() => {
     (garden, ann, _, _) = garden_with_claim()
     garden.confirm(ann.id)
-    was = garden.manager.send(Server.batches.one(garden.batch)).details
-    for staff in [invited("di", :clerk).0, garden.manager] {
+    was = garden.manager().send(Server.batches.one(garden.batch)).details
+    for staff in [invited("di", :clerk).0, garden.manager()] {
       tab = staff.open_tab("/batches/{garden.batch}")
       tab.click("Edit")
       tab.type(label, typed)
@@ -123,16 +123,16 @@ test "a batch's code and variety are fixed by its first verdict" with scenarios,
       expect tab.attribute(label, "aria-invalid") == "true"
     }
 
-    expect garden.manager.send(Server.batches.update(garden.batch, Edit.of(was, was))) == was
+    expect garden.manager().send(Server.batches.update(garden.batch, Edit.of(was, was))) == was
 
     // Another batch has counts and an open claim, but no verdict.
-    other = add_batch(garden.manager, "SG-2")
-    claimant = Buyer { ..ann, id: send_seeds(garden.manager, other, ann.id.nursery, 1_000) }
+    other = add_batch(garden.manager(), "SG-2")
+    claimant = Buyer { ..ann, id: send_seeds(garden.manager(), other, ann.id.nursery, 1_000) }
     claimant.reports(600)
     claimant.claims()
     renamed = BatchDetails { ..was, code: "SG-3", variety: "Deli × Ghana" }
     renaming = Edit.of(BatchDetails { ..was, code: "SG-2" }, renamed)
-    expect garden.manager.send(Server.batches.update(other, renaming)) == renamed
+    expect garden.manager().send(Server.batches.update(other, renaming)) == renamed
   })
 }
 
@@ -184,9 +184,9 @@ test "counting days are changed, added or cleared only while a batch has no deli
   (is_dated, first_day, last_day): (Bool, DaysAfterSending?, DaysAfterSending?) =
     each((true, 27, 84), (true, 28, 85), (true, none, none), (false, 28, 84))
   play(() => {
-    manager = signed_in("manager")
-    batch = if is_dated { add_dated_batch(manager, "SG-1") } else { add_batch(manager, "SG-1") }
-    ann = Garden { manager, batch }.sell("ann")
+    garden = if is_dated { dated_garden() } else { Garden() }
+    (manager, batch, ann) =
+      (garden.manager(), garden.batch, garden.sell("ann", sent_on: "2027-01-04"))
     first = manager.send(Server.batches.one(batch)).details
     was = BatchDetails { ..first, code: "SG-2" }
     _ = manager.send(Server.batches.update(batch, Edit.of(first, was)))

@@ -2,11 +2,9 @@
 // The model is worked out from NOTES.md, and shares no code with the server.
 import time
 import server/scenarios { checkpoint, kill, start, wait }
-import ./counts
 import ./deliveries
 import ./helpers {
-  Garden, Grower, add_dated_batch, correction, day, invited, reminded, send_seeds, signed_in,
-  skip_to,
+  Buyer, correction, dated_garden, day, invited, reminded, send_seeds, signed_in, skip_to,
 }
 import ./home
 import ./main { play }
@@ -108,16 +106,16 @@ fn Model.remind(edit self) {
 
 // ## The server
 
-fn perform(grower: Grower, action: Action, today: Int) {
-  (id, buyer, clerk) = (grower.id, grower.buyer(), signed_in("di"))
+fn perform(buyer: Buyer, action: Action, today: Int) {
+  (id, clerk) = (buyer.id, signed_in("di"))
   match action {
     :record(age) => _ = send_seeds(clerk, id.batch, id.nursery, 1_000, "{date(today - age)}")
     :correct(age) => _ = clerk.send(correction(buyer.sees(), 1_000, "{date(today - age)}"))
     :remove => clerk.send(Server.deliveries.remove(buyer.seen()))
     :report => buyer.reports(900)
-    :take_back => buyer.client.send(Server.counts.take_back(buyer.seen()))
-    :extend(ahead) => grower.extend("{date(today + ahead)}")
-    :clerk_extends(ahead) => grower.extend("{date(today + ahead)}", by: "di")
+    :take_back => buyer.takes_count_back()
+    :extend(ahead) => buyer.gets_more_time("{date(today + ahead)}")
+    :clerk_extends(ahead) => buyer.gets_more_time("{date(today + ahead)}", by: "di")
     :restart => {
       kill()
       start([])
@@ -125,10 +123,10 @@ fn perform(grower: Grower, action: Action, today: Int) {
   }
 }
 
-fn expect_to_show(growers: [Grower], model: Model) {
+fn expect_to_show(buyers: [Buyer], model: Model) {
   var to_come = List<Int>()
-  for which, grower in growers {
-    seen = grower.buyer().sees()
+  for which, buyer in buyers {
+    seen = buyer.sees()
     row = model.rows[which] else {
       expect seen.status is :removed and seen.window is none
       continue
@@ -154,16 +152,16 @@ test "a delivery's days, refusals and reminders are those of a plain model" (
   set_time_limit(5m)
   play(() => {
     var model = Model { first, last: first + 14 + extra }
-    (manager, _, since) = (signed_in("manager"), invited("di", :clerk), checkpoint())
-    garden = Garden { batch: add_dated_batch(manager, "SG-1", first, first + 14 + extra), manager }
-    growers = ["a", "b"].map(name => garden.supply(name))
+    (_, since) = (invited("di", :clerk), checkpoint())
+    garden = dated_garden(first, first + 14 + extra)
+    buyers = ["a", "b"].map(name => garden.sell(name))
     for which in 0..2 { expect model.apply(which, :record(0)) }
 
     for turn in turns {
       wait(10s)
       model.remind()
       is_accepted = {
-        perform(growers[turn.which], turn.action, model.today)
+        perform(buyers[turn.which], turn.action, model.today)
         true
       } catch e {
         expect e.kind is :invalid | :not_found | :forbidden
@@ -182,7 +180,7 @@ test "a delivery's days, refusals and reminders are those of a plain model" (
         model.remind()
       }
 
-      expect_to_show(growers, model)
+      expect_to_show(buyers, model)
       expect ["a", "b"].map(name => reminded(since, name)) == model.mails
     }
   })

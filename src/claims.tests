@@ -1,7 +1,6 @@
 import test_tabs { css }
 import server/scenarios { becomes_true }
-import ./counts
-import ./helpers { Buyer, Garden, garden_with_claim, invited, open_delivery }
+import ./helpers { Buyer, Garden, Login, garden_with_claim, invited }
 import ./main { play }
 import ./verdicts
 
@@ -13,7 +12,7 @@ test "a buyer who is short claims, and waits until two other nurseries have repo
     garden = Garden()
     (ann, bo, cy) = (garden.sell("ann"), garden.sell("bo"), garden.sell("cy"))
     ann.reports(699)
-    tab = open_delivery(ann.client, ann.id)
+    tab = ann.page()
     expect tab.texts(css(".outcomes strong")) == ["151 seeds", "76 seeds"]
     tab.type("Note for the garden", "Many shoots were brown.")
     tab.click("Claim replacements")
@@ -24,7 +23,7 @@ test "a buyer who is short claims, and waits until two other nurseries have repo
     expect ann.sees().status is :waiting
     cy.reports(900)
     expect becomes_true(15s, () => tab.is_visible("With the manager"))
-    cy.client.send(Server.counts.take_back(cy.seen()))
+    cy.takes_count_back()
     expect ann.sees().status is :waiting
   })
 }
@@ -50,16 +49,15 @@ test "a count can't change under a claim, until the claim is withdrawn" with tes
     ann.claims()
     expect ann.reports(100) fails e
       and e.message == "Withdraw your claim before you change its count."
-    expect ann.client.send(Server.counts.take_back(ann.seen())) fails e and e.kind is :invalid
+    expect ann.takes_count_back() fails e and e.kind is :invalid
 
-    open_delivery(ann.client, ann.id).click("Withdraw the claim")
-    expect ann.client.send(Server.claims.withdraw(ann.seen())) fails e
-      and e.message.starts_with("There's no open claim")
+    ann.page().click("Withdraw the claim")
+    expect ann.withdraws() fails e and e.message.starts_with("There's no open claim")
     seen = ann.seen()
     ann.reports(100)
-    expect ann.client.send(Server.claims.make(seen, "")) fails e and e.code == "changed_elsewhere"
+    expect ann.client().send(Server.claims.make(seen, "")) fails e and e.code == "changed_elsewhere"
     ann.claims()
-    expect ann.client.send(Server.claims.withdraw(seen)) fails e and e.code == "changed_elsewhere"
+    expect ann.client().send(Server.claims.withdraw(seen)) fails e and e.code == "changed_elsewhere"
   })
 }
 
@@ -68,13 +66,13 @@ test "a screen that shows an earlier claim can't end the next one, though its co
   play(() => {
     (garden, ann, _, _) = garden_with_claim()
     first_claim = ann.seen()
-    garden.manager.send(Server.verdicts.send_back(first_claim, :recount))
-    ann.client.send(Server.claims.make(ann.seen(), "We counted again, and it's right."))
+    garden.manager().send(Server.verdicts.send_back(first_claim, :recount))
+    ann.client().send(Server.claims.make(ann.seen(), "We counted again, and it's right."))
 
     (client, call) = if by_manager {
-      (garden.manager, Server.verdicts.send_back(first_claim, :recount))
+      (garden.manager(), Server.verdicts.send_back(first_claim, :recount))
     } else {
-      (ann.client, Server.claims.withdraw(first_claim))
+      (ann.client(), Server.claims.withdraw(first_claim))
     }
 
     expect client.send(call) fails e and e.code == "changed_elsewhere"
@@ -90,9 +88,9 @@ test "neither the garden nor another nursery can make or withdraw a buyer's clai
     for is_making in [true, false] {
       seen = ann.seen()
       call = if is_making { Server.claims.make(seen, "") } else { Server.claims.withdraw(seen) }
-      expect garden.manager.send(call) fails e and e.kind is :forbidden
-      expect bo.client.send(call) fails e and e.kind is :not_found
-      ann.client.send(call)
+      expect garden.manager().send(call) fails e and e.kind is :forbidden
+      expect bo.client().send(call) fails e and e.kind is :not_found
+      ann.client().send(call)
     }
   })
 }
@@ -102,15 +100,16 @@ test "a buyer can't claim and withdraw without end, and a colleague can still cl
     ann = Garden().sell("ann")
     ann.reports(699)
     for _ in 0..49 {
-      ann.client.send(Server.claims.make(ann.seen(), "🌴".repeat(500)))
-      ann.client.send(Server.claims.withdraw(ann.seen()))
+      ann.client().send(Server.claims.make(ann.seen(), "🌴".repeat(500)))
+      ann.withdraws()
     }
 
     ann.reports(698)
     expect ann.claims() fails e
       and e.message
         == "You've changed this delivery 100 times, so someone else at your nursery has to take it from here."
-    Buyer { ..ann, client: invited("al", nursery_id: ann.id.nursery).0 }.claims()
+    _ = invited("al", nursery_id: ann.id.nursery)
+    Buyer { ..ann, login: Login("al") }.claims()
     expect ann.sees().status is :waiting
   })
 }

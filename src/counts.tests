@@ -1,6 +1,5 @@
 import test_tabs { BrowserTab, css }
 import server/scenarios { wait }
-import ./claims
 import ./helpers { Garden, correction, dated_garden, invited, open_delivery, signed_in, skip_to }
 import ./verdicts
 import ./deliveries
@@ -11,7 +10,7 @@ with scenarios
 test "a buyer sees what a count means as they type it, reports it and corrects it" with test_tabs {
   play(() => {
     ann = Garden().sell("ann", 2_500)
-    tab = open_delivery(ann.client, ann.id)
+    tab = ann.page()
     tab.type("Seedlings that came up", "2501")
     tab.click("Report count")
     expect tab.is_visible("Only 2,500 seeds were sent, so no more can have come up.")
@@ -38,9 +37,9 @@ test "neither the garden nor another nursery can report a count, or take it back
     (ann, bo) = (garden.sell("ann"), garden.sell("bo"))
     ann.reports(700)
     call = each(Server.counts.report(ann.seen(), 900), Server.counts.take_back(ann.seen()))
-    expect garden.manager.send(call) fails e
+    expect garden.manager().send(call) fails e
       and e.message == "Only the nursery's own buyers can do that."
-    expect bo.client.send(call) fails e and e.kind is :not_found
+    expect bo.client().send(call) fails e and e.kind is :not_found
     expect ann.sees().figures.seedlings == 700
   })
 }
@@ -51,15 +50,15 @@ test "a count isn't saved over a colleague's, or against seeds that have been co
     ann = garden.sell("ann")
     (colleague, _) = invited("al", nursery_id: ann.id.nursery)
     first_seen = ann.seen()
-    _ = garden.manager.send(correction(ann.sees(), 2_000))
-    expect ann.client.send(Server.counts.report(first_seen, 900)) fails e
+    _ = garden.manager().send(correction(ann.sees(), 2_000))
+    expect ann.client().send(Server.counts.report(first_seen, 900)) fails e
       and e.code == "changed_elsewhere"
 
     next_seen = ann.seen()
     colleague.send(Server.counts.report(next_seen, 1_800))
-    expect ann.client.send(Server.counts.report(next_seen, 900)) fails e
+    expect ann.client().send(Server.counts.report(next_seen, 900)) fails e
       and e.code == "changed_elsewhere"
-    expect ann.client.send(Server.counts.take_back(next_seen)) fails e
+    expect ann.client().send(Server.counts.take_back(next_seen)) fails e
       and e.code == "changed_elsewhere"
   })
 }
@@ -70,13 +69,13 @@ test "the garden can't change a counted delivery until the buyer takes the count
     garden = Garden()
     ann = garden.sell("ann")
     ann.reports(0)
-    expect garden.manager.send(correction(ann.sees(), 10)) fails e
+    expect garden.manager().send(correction(ann.sees(), 10)) fails e
       and e.message.contains("has reported its count")
-    expect garden.manager.send(Server.deliveries.remove(ann.seen())) fails e
+    expect garden.manager().send(Server.deliveries.remove(ann.seen())) fails e
       and e.message.contains("has reported its count")
 
-    open_delivery(ann.client, ann.id).click("Take the count back")
-    _ = garden.manager.send(correction(ann.sees(), 10))
+    ann.page().click("Take the count back")
+    _ = garden.manager().send(correction(ann.sees(), 10))
   })
 }
 
@@ -86,7 +85,7 @@ test "a batch's combined share leaves out the seed that hasn't been counted" wit
     garden.sell("ann", 1_000).reports(500)
     garden.sell("bo", 3_000).reports(2_700)
     _ = garden.sell("cy", 6_000)
-    tab = garden.manager.open_tab("/batches")
+    tab = garden.manager().open_tab("/batches")
     expect tab.texts(css("tbody td"))
       == ["SG-1", "Deli × AVROS", "85%", "2 of 3", "10,000", "80.0%"]
     expect tab.texts(css("tbody .danger")) == ["80.0%"]
@@ -103,42 +102,40 @@ test "a batch's combined share leaves out the seed that hasn't been counted" wit
 
 test "a count is taken from the first minute of the first day through the last of the last" {
   play(() => {
-    a = dated_garden().supply("a")
+    a = dated_garden().sell("a")
     skip_to("2027-03-28", "23:59")
-    expect a.buyer().reports(700) fails e
+    expect a.reports(700) fails e
       and e.message == "It's too early to count. The first day is 29 March 2027."
     skip_to("2027-03-29", "00:00")
-    a.buyer().reports(700)
+    a.reports(700)
     skip_to("2027-05-24", "23:59")
-    buyer = a.buyer()
-    buyer.reports(600)
-    seen = buyer.seen()
+    a.reports(600)
+    seen = a.seen()
 
     skip_to("2027-05-25", "00:00")
     for call in [Server.counts.report(seen, 500), Server.counts.take_back(seen)] {
-      expect buyer.client.send(call) fails e
-        and e.message == "The last day to count was 24 May 2027."
+      expect a.client().send(call) fails e and e.message == "The last day to count was 24 May 2027."
     }
 
-    expect buyer.sees().figures == seen.value
+    expect a.sees().figures == seen.value
   })
 }
 
 test "claiming, withdrawing, sending back and confirming have no time limit" {
   play(() => {
     garden = dated_garden()
-    growers = ["a", "b", "c"].map(name => garden.supply(name))
+    buyers = ["a", "b", "c"].map(name => garden.sell(name))
     skip_to("2027-04-01")
-    for grower in growers { grower.buyer().reports(600) }
+    for buyer in buyers { buyer.reports(600) }
 
     skip_to("2027-07-01")
-    (a, manager) = (growers[0].buyer(), signed_in("manager"))
+    (a, manager) = (buyers[0], garden.manager())
     a.claims()
-    a.client.send(Server.claims.withdraw(a.seen()))
+    a.withdraws()
     a.claims()
     manager.send(Server.verdicts.send_back(a.seen(), :call_us))
     a.claims()
-    Garden { ..garden, manager }.confirm(a.id)
+    garden.confirm(a.id)
     expect a.sees().verdict?.seeds == 250
   })
 }
@@ -148,8 +145,8 @@ fn badge(tab: BrowserTab) -> Text { tab.texts(css("main header .badge")).join(" 
 test "a delivery's page gives its days, and has a form only on those" with test_tabs {
   play(() => {
     garden = dated_garden()
-    (a, b) = (garden.supply("a"), garden.supply("b"))
-    for tab in [a.page(), open_delivery(garden.manager, a.id)] {
+    (a, b) = (garden.sell("a"), garden.sell("b"))
+    for tab in [a.page(), open_delivery(garden.manager(), a.id)] {
       expect tab.is_visible("Counting from Mar 29, 2027 through May 24, 2027 (UTC)")
     }
 
@@ -168,7 +165,7 @@ test "a delivery's page gives its days, and has a form only on those" with test_
     expect counted.texts(css("main button")) == ["Claim replacements"]
     expect badge(uncounted) == "Count missed" and uncounted.count(css("main form")) == 0
 
-    desk = open_delivery(signed_in("manager"), b.id)
+    desk = open_delivery(garden.manager(), b.id)
     expect desk.is_visible("The nursery missed its count") and desk.is_visible("Correct")
     desk.visit("/batches/{garden.batch}")
     expect desk.texts(css("tbody .badge")) == ["Below guarantee", "Count missed"]
@@ -179,20 +176,20 @@ test "a delivery's page gives its days, and has a form only on those" with test_
 
 test "a delivery that's recorded or corrected late gets 14 days from then" {
   play(() => {
-    a = dated_garden().supply("a", sent_on: "2026-11-01")
-    expect a.buyer().sees().status is :to_count
+    a = dated_garden().sell("a", sent_on: "2026-11-01")
+    expect a.sees().status is :to_count
     expect a.days() == "2026-11-29 to 2027-03-15"
 
     skip_to("2027-03-10")
-    a.correct("2026-11-01", 1_000)
+    a.gets_correction("2026-11-01", 1_000)
     expect a.days() == "2026-11-29 to 2027-03-15"
-    a.correct("2026-11-01", 900)
+    a.gets_correction("2026-11-01", 900)
     expect a.days() == "2026-11-29 to 2027-03-24"
 
     // What an earlier sent date gave isn't kept.
-    a.correct("2027-03-01", 900)
+    a.gets_correction("2027-03-01", 900)
     expect a.days() == "2027-03-29 to 2027-05-24"
-    a.correct("2027-02-01", 900)
+    a.gets_correction("2027-02-01", 900)
     expect a.days() == "2027-03-01 to 2027-04-26"
   })
 }

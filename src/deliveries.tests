@@ -4,13 +4,12 @@ import test_tabs { BrowserTab, css }
 import server/scenarios { TestClient, checkpoint, wait }
 import ./account
 import ./helpers {
-  Garden, Grower, add_batch, add_nursery, authors, correction, dated_garden, day,
+  Buyer, Garden, add_batch, add_nursery, authors, correction, dated_garden, day,
   garden_with_missed_count, invited, open_delivery, send_seeds, signed_in, skip_to,
 }
 import ./main { play }
 import ./shown { Status }
 import ./verdicts
-import ./counts
 
 with scenarios
 
@@ -64,27 +63,27 @@ test "a buyer sees their own delivery, and another's is as if it didn't exist" w
   play(() => {
     garden = Garden()
     (ann, bo) = (garden.sell("ann", 1_001), garden.sell("bo", 777))
-    tab = ann.client.open_tab("/")
+    tab = ann.client().open_tab("/")
     expect tab.texts(css("tbody td:nth-child(-n+3)")) == ["SG-1", "Jan 4, 2027", "1,001"]
     tab.click(css("tbody a"))
     expect tab.texts(css(".stats > :nth-child(-n+2) dd")) == ["1,001", "851", "85%"]
     expect not tab.is_visible("Correct")
 
     for id in [bo.id, DeliveryId { ..bo.id, nursery: "nowhere" }] {
-      expect ann.client.send(Server.deliveries.one(id)) fails e
+      expect ann.client().send(Server.deliveries.one(id)) fails e
         and e.message == "There's no such delivery. The garden may have removed it."
     }
 
-    expect ann.client.send(Server.deliveries.remove(Seen.of(ann.sees().figures))) fails e
+    expect ann.client().send(Server.deliveries.remove(Seen.of(ann.sees().figures))) fails e
       and e.kind is :forbidden
-    expect ann.client.send(correction(ann.sees(), 9_000)) fails e and e.kind is :forbidden
+    expect ann.client().send(correction(ann.sees(), 9_000)) fails e and e.kind is :forbidden
   })
 }
 
 test "staff correct a delivery, which its history shows, and then remove it" with test_tabs {
   play(() => {
     garden = Garden()
-    tab = open_delivery(garden.manager, garden.sell("ann").id)
+    tab = open_delivery(garden.manager(), garden.sell("ann").id)
     tab.click("Correct")
     tab.type("Number of seeds", "1200")
     tab.type("Sent on", "2027-04-01")
@@ -117,8 +116,8 @@ test "a clerk can't pass a correction off as the manager's by changing their nam
     if not is_renamed_first { _ = clerk.send(renaming) }
 
     name_then = if is_renamed_first { "Garden manager" } else { "di" }
-    expect authors(open_delivery(ann.client, ann.id)) == ["Garden manager", name_then]
-    expect authors(open_delivery(garden.manager, ann.id))
+    expect authors(ann.page()) == ["Garden manager", name_then]
+    expect authors(open_delivery(garden.manager(), ann.id))
       == ["Garden manager (manager@example.com)", "{name_then} (di@example.com)"]
   })
 }
@@ -128,13 +127,13 @@ test "a garden to the east can record today's delivery before that day begins in
     garden = Garden()
     wait(14h)  // It's 23:00 on March 1 in UTC, and 06:00 on March 2 in Sumatra.
     id = send_seeds(
-      garden.manager,
+      garden.manager(),
       garden.batch,
-      add_nursery(garden.manager, "East"),
+      add_nursery(garden.manager(), "East"),
       500,
       "2027-03-02",
     )
-    expect garden.manager.send(Server.deliveries.one(id)).delivery.sent_on == day("2027-03-02")
+    expect garden.manager().send(Server.deliveries.one(id)).delivery.sent_on == day("2027-03-02")
   })
 }
 
@@ -146,7 +145,7 @@ test "a removed delivery stays listed, and can be recorded again" with test_tabs
     since = checkpoint()
     clerk.send(Server.deliveries.remove(a.seen()))
 
-    tab = a.client.open_tab("/")
+    tab = a.client().open_tab("/")
     expect tab.texts(css("tbody td")) == ["SG-1", "Jan 4, 2027", "1,000", "–", "–", "Removed"]
     expect tab.texts(css(".stats dd")) == ["0", "0", "0"]
     tab.click(css("tbody a"))
@@ -161,8 +160,8 @@ test "a removed delivery stays listed, and can be recorded again" with test_tabs
     link: Text = "https://app.example/deliveries/{a.id.batch}/{a.id.nursery}"
     expect mails[0][0].body.lines().join("|")
       == "Your delivery has been removed, for batch SG-1.||The details are here:|{link}"
-    expect b.client.open_tab("/").texts(css("tbody .badge")) == ["Not counted yet"]
-    expect b.client.send(Server.deliveries.one(a.id)) fails e and e.kind is :not_found
+    expect b.client().open_tab("/").texts(css("tbody .badge")) == ["Not counted yet"]
+    expect b.client().send(Server.deliveries.one(a.id)) fails e and e.kind is :not_found
 
     desk = clerk.open_tab("/")
     expect desk.texts(css("tbody td:nth-child(1)")) == ["b's nursery"]
@@ -181,7 +180,7 @@ test "a removed delivery stays listed, and can be recorded again" with test_tabs
     desk.click("Record delivery")
     tab.visit("/")
     expect tab.texts(css("tbody td")) == ["SG-1", "Mar 1, 2027", "900", "–", "–", "Not counted yet"]
-    expect open_delivery(a.client, a.id).texts(css(".history p")) == [
+    expect a.page().texts(css(".history p")) == [
       "Recorded 1,000 seeds, sent on Jan 4, 2027, guaranteed at 85%",
       "Removed the delivery",
       "Recorded 900 seeds, sent on Mar 1, 2027, guaranteed at 85%",
@@ -195,8 +194,8 @@ test "a removed delivery isn't one of the three that a claim needs" with test_ta
     (ann, _, cy) = (garden.sell("ann"), garden.sell("bo"), garden.sell("cy"))
     ann.reports(699)
     ann.claims()
-    garden.manager.send(Server.deliveries.remove(cy.seen()))
-    office = garden.manager.open_tab("/")
+    garden.manager().send(Server.deliveries.remove(cy.seen()))
+    office = garden.manager().open_tab("/")
     expect office.texts(css("#waiting small")) == ["Sent to too few nurseries to compare"]
     office.visit("/batches/{garden.batch}")
     expect office.has_text(css("main"), "can't be decided")
@@ -208,7 +207,7 @@ const no_such_nursery = "No such nursery. Add it under Nurseries first."
 test "a nursery that already has the batch isn't said to be missing" with test_tabs {
   play(() => {
     garden = Garden()
-    manager = garden.manager
+    manager = garden.manager()
     id = send_seeds(manager, garden.batch, add_nursery(manager, "Sungai Baru"), 1_000)
     _ = add_nursery(manager, "North")
     tab = manager.open_tab("/batches/{garden.batch}")
@@ -239,10 +238,10 @@ test "a delivery isn't recorded or corrected to a day before 2000" with test_tab
   (too_early, said) = each(("1999-12-31", before_2000), ("0026-10-01", "Enter the year in full."))
   play(() => {
     garden = Garden()
-    east = add_nursery(garden.manager, "East")
-    tab = garden.manager.open_tab("/batches/{garden.batch}")
+    east = add_nursery(garden.manager(), "East")
+    tab = garden.manager().open_tab("/batches/{garden.batch}")
     if is_correction {
-      _ = send_seeds(garden.manager, garden.batch, east, 1_000)
+      _ = send_seeds(garden.manager(), garden.batch, east, 1_000)
       tab.visit("/deliveries/{garden.batch}/{east}")
       tab.click("Correct")
     } else {
@@ -261,10 +260,10 @@ test "a delivery isn't recorded or corrected to a day before 2000" with test_tab
     // The field refuses a short year by itself, and the server has to as well.
     refused = if is_correction {
       id = DeliveryId { batch: garden.batch, nursery: east }
-      screen = garden.manager.send(Server.deliveries.one(id)).delivery
-      garden.manager.post_call(correction(screen, 1_000, too_early))
+      screen = garden.manager().send(Server.deliveries.one(id)).delivery
+      garden.manager().post_call(correction(screen, 1_000, too_early))
     } else {
-      garden.manager.post_call(Server.deliveries.record(garden.batch, east, Sending {
+      garden.manager().post_call(Server.deliveries.record(garden.batch, east, Sending {
         seeds: 1_000,
         sent_on: day(too_early),
       }))
@@ -273,7 +272,7 @@ test "a delivery isn't recorded or corrected to a day before 2000" with test_tab
     expect refused.text_at("message") == before_2000 and refused.text_at("field") == "sent_on"
     tab.type("Sent on", "2000-01-01")
     tab.click(submit)
-    expect garden.manager.send(Server.deliveries.of_nursery(east)).map(it => it.sent_on)
+    expect garden.manager().send(Server.deliveries.of_nursery(east)).map(it => it.sent_on)
       == [day("2000-01-01")]
   })
 }
@@ -281,9 +280,9 @@ test "a delivery isn't recorded or corrected to a day before 2000" with test_tab
 // ## Correcting from an old screen
 
 // A's delivery has 1,000 seeds, and a clerk has pressed Correct and typed 700.
-fn correction_in_progress() -> (Garden, Grower, BrowserTab) {
+fn correction_in_progress() -> (Garden, Buyer, BrowserTab) {
   garden = dated_garden()
-  a = garden.supply("a", sent_on: "2027-01-04")
+  a = garden.sell("a", sent_on: "2027-01-04")
   desk = open_delivery(invited("di", :clerk).0, a.id)
   desk.click("Correct")
   desk.type("Number of seeds", "700")
@@ -292,17 +291,17 @@ fn correction_in_progress() -> (Garden, Grower, BrowserTab) {
 
 type Meanwhile = recorded_again | corrected_and_back | given_more_time | counted_and_taken_back
 
-fn Meanwhile.happen(self, garden: Garden, a: Grower) {
+fn Meanwhile.happen(self, garden: Garden, a: Buyer) {
   match self {
     :recorded_again => {
-      garden.manager.send(Server.deliveries.remove(a.buyer().seen()))
-      _ = send_seeds(garden.manager, garden.batch, a.id.nursery, 1_000)
+      garden.manager().send(Server.deliveries.remove(a.seen()))
+      _ = send_seeds(garden.manager(), garden.batch, a.id.nursery, 1_000)
     }
-    :corrected_and_back => for seeds in [1_200, 1_000] { a.correct("2027-01-04", seeds) }
-    :given_more_time => a.extend("2027-04-20")
+    :corrected_and_back => for seeds in [1_200, 1_000] { a.gets_correction("2027-01-04", seeds) }
+    :given_more_time => a.gets_more_time("2027-04-20")
     :counted_and_taken_back => {
-      a.buyer().reports(900)
-      a.buyer().client.send(Server.counts.take_back(a.buyer().seen()))
+      a.reports(900)
+      a.takes_count_back()
     }
   }
 }
@@ -319,26 +318,26 @@ test "a correction is refused after any change to its delivery, even one that wa
     desk.set_network(:ok)
     wait(1m)
     expect desk.has_text(css("dialog"), "changed")
-    expect a.buyer().sees().figures.seeds == 1_000 and not authors(a.page()).has("di")
+    expect a.sees().figures.seeds == 1_000 and not authors(a.page()).has("di")
 
     if is_offline { desk.reload() } else { desk.click("Cancel") }
     desk.click("Correct")
     desk.type("Number of seeds", "700")
     desk.click("Save")
-    expect a.buyer().sees().figures.seeds == 700
+    expect a.sees().figures.seeds == 700
   })
 }
 
 test "a clerk who is shown someone else's correction can still save their own" with test_tabs {
   play(() => {
     (_, a, desk) = correction_in_progress()
-    a.correct("2027-01-04", 1_200)
+    a.gets_correction("2027-01-04", 1_200)
     wait(5s)
     desk.click("Save")
-    expect a.buyer().sees().figures.seeds == 1_200
+    expect a.sees().figures.seeds == 1_200
     desk.click("Keep mine")
     desk.click("Save")
-    expect a.buyer().sees().figures.seeds == 700
+    expect a.sees().figures.seeds == 700
   })
 }
 
@@ -349,7 +348,7 @@ test "a correction whose reply is lost is saved once, and isn't refused" with te
     desk.click("Save")
     wait(1m)
     expect desk.count(css("dialog")) == 0 and not desk.screen().contains("changed")
-    expect a.buyer().sees().figures.seeds == 700 and authors(a.page()) == ["Garden manager", "di"]
+    expect a.sees().figures.seeds == 700 and authors(a.page()) == ["Garden manager", "di"]
   })
 }
 
@@ -358,15 +357,15 @@ test "a correction whose reply is lost is saved once, and isn't refused" with te
 test "a manager gives a missed count more time, and a clerk can't" with test_tabs {
   play(() => {
     (garden, a, b, c) = garden_with_missed_count()
-    expect a.buyer().sees().status is :waiting
-    expect garden.manager.open_tab("/").texts(css("#waiting small"))
+    expect a.sees().status is :waiting
+    expect garden.manager().open_tab("/").texts(css("#waiting small"))
       == ["Count missed by b's nursery"]
     expect not open_delivery(invited("di", :clerk).0, b.id).is_visible("Give more time")
     for name in ["di", "b"] {
-      expect b.extend("2027-06-05", by: name) fails e and e.kind is :forbidden
+      expect b.gets_more_time("2027-06-05", by: name) fails e and e.kind is :forbidden
     }
 
-    (tab, since) = (open_delivery(garden.manager, b.id), checkpoint())
+    (tab, since) = (open_delivery(garden.manager(), b.id), checkpoint())
     tab.click("Give more time")
     expect tab.is_visible("Give b's nursery more time to count")
     for refused in ["2027-05-25", "2027-07-26"] {
@@ -383,7 +382,7 @@ test "a manager gives a missed count more time, and a clerk can't" with test_tab
     expect page.texts(css(".history p")).last() == "Gave more time to count, through Jun 5, 2027"
     expect authors(page).last() == "Garden manager"
     for refused in ["2027-06-04", "2027-06-05"] {
-      expect b.extend(refused) fails e
+      expect b.gets_more_time(refused) fails e
         and e.message == "The last day is already 5 June 2027. Choose a later one."
     }
 
@@ -395,9 +394,8 @@ test "a manager gives a missed count more time, and a clerk can't" with test_tab
       ]
 
     skip_to("2027-06-05", "23:59")
-    b.buyer().reports(900)
-    expect open_delivery(signed_in("manager"), a.id)
-      .is_visible("Proposed: half replacement, 125 seeds")
+    b.reports(900)
+    expect open_delivery(garden.manager(), a.id).is_visible("Proposed: half replacement, 125 seeds")
     for other in [a, c] { expect other.days() == "2027-03-29 to 2027-05-24" }
   })
 }
@@ -406,17 +404,18 @@ test "more time can reopen a count that a verdict rested on, but not the verdict
     with test_tabs {
   play(() => {
     (garden, a, b, c) = garden_with_missed_count()
-    b.extend("2027-06-05")
-    b.buyer().reports(900)
+    b.gets_more_time("2027-06-05")
+    b.reports(900)
     garden.confirm(a.id)
-    expect not open_delivery(garden.manager, a.id).is_visible("Give more time")
-    expect a.extend("2027-06-10") fails e and e.message.starts_with("This claim has been confirmed")
+    expect not open_delivery(garden.manager(), a.id).is_visible("Give more time")
+    expect a.gets_more_time("2027-06-10") fails e
+      and e.message.starts_with("This claim has been confirmed")
 
     skip_to("2027-06-07")
-    c.extend("2027-06-10")
-    c.buyer().reports(700)
-    expect a.buyer().sees().verdict?.seeds == 125
-    expect open_delivery(garden.manager, a.id).is_visible("Reports changed since")
+    c.gets_more_time("2027-06-10")
+    c.reports(700)
+    expect a.sees().verdict?.seeds == 125
+    expect open_delivery(garden.manager(), a.id).is_visible("Reports changed since")
   })
 }
 
@@ -424,22 +423,22 @@ test "more time can end today, or 60 days from now" {
   last_day = each("2027-05-26", "2027-07-25")
   play(() => {
     (_, _, b, _) = garden_with_missed_count()
-    b.extend(last_day)
-    expect b.days() == "2027-03-29 to {last_day}" and b.buyer().sees().status is :to_count
+    b.gets_more_time(last_day)
+    expect b.days() == "2027-03-29 to {last_day}" and b.sees().status is :to_count
   })
 }
 
 test "more time outlasts a correction, but not a removal" {
   play(() => {
     (garden, _, b, _) = garden_with_missed_count()
-    b.extend("2027-07-01")
-    b.correct("2027-02-01", 900)
+    b.gets_more_time("2027-07-01")
+    b.gets_correction("2027-02-01", 900)
     expect b.days() == "2027-03-01 to 2027-07-01"
 
-    garden.manager.send(Server.deliveries.remove(b.buyer().seen()))
+    garden.manager().send(Server.deliveries.remove(b.seen()))
     expect b.days() == "none"
-    expect b.extend("2027-07-02") fails e and e.kind is :not_found
-    _ = send_seeds(garden.manager, garden.batch, b.id.nursery, 1_000, "2027-03-01")
+    expect b.gets_more_time("2027-07-02") fails e and e.kind is :not_found
+    _ = send_seeds(garden.manager(), garden.batch, b.id.nursery, 1_000, "2027-03-01")
     expect b.days() == "2027-03-29 to 2027-06-09"
   })
 }
@@ -447,19 +446,19 @@ test "more time outlasts a correction, but not a removal" {
 test "a delivery with no counting days can't be given more time" with test_tabs {
   play(() => {
     garden = Garden()
-    a = garden.supply("a", sent_on: "2026-10-01")
-    expect a.extend("2027-03-10") fails e
+    a = garden.sell("a", sent_on: "2026-10-01")
+    expect a.gets_more_time("2027-03-10") fails e
       and e.message.starts_with("This batch has no counting days")
-    expect not open_delivery(garden.manager, a.id).is_visible("Give more time")
+    expect not open_delivery(garden.manager(), a.id).is_visible("Give more time")
   })
 }
 
 test "a buyer who is given more time still sees why their claim was sent back" with test_tabs {
   play(() => {
     (garden, a, _, _) = garden_with_missed_count()
-    garden.manager.send(Server.verdicts.send_back(a.buyer().seen(), :recount))
+    garden.manager().send(Server.verdicts.send_back(a.seen(), :recount))
     expect not a.page().is_visible("Correct the count")
-    a.extend("2027-06-05")
+    a.gets_more_time("2027-06-05")
     tab = a.page()
     expect tab.has_text(css(".alert"), "Please count again.")
       and tab.is_visible("Correct the count")
@@ -469,7 +468,7 @@ test "a buyer who is given more time still sees why their claim was sent back" w
 test "of two managers who give more time at once, just one does" {
   play(() => {
     (garden, _, b, _) = garden_with_missed_count()
-    (managers, seen) = ([garden.manager, invited("mo", :manager).0], b.buyer().seen())
+    (managers, seen) = ([garden.manager(), invited("mo", :manager).0], b.seen())
     last_days = ["2027-06-05", "2027-06-10"]
     simulate(only: [], () => {
       statuses = tasks.map_index(2, i => {

@@ -29,12 +29,12 @@ import ./verdicts { Proposal }
 
 pub fn day(text: Str) -> time.Date { time.Date.parse(text) else panic("that isn't a date") }
 
+fn scene_time() -> Moment { Moment.from_ms(checkpoint().at) }
+
 // Moves the clock to a time in UTC, and gives the server's jobs a moment.
 pub fn skip_to(date: Str, at: Str = "12:00") {
-  move_clock(
-    (time.parse("{date}T{at}:00Z") else panic("that isn't a time"))
-      - Moment.from_ms(checkpoint().at)
-  )
+  wanted = time.parse("{date}T{at}:00Z") else panic("that isn't a time")
+  move_clock(wanted - scene_time())
   wait(5s)
 }
 
@@ -44,6 +44,18 @@ pub fn skip_to(date: Str, at: Str = "12:00") {
 pub fn signed_in(name: Str) -> TestClient {
   signing_in = Server.account.sign_in("{name}@example.com", "a-password")
   as_user(name).with_login(anonymous().post_call(signing_in))
+}
+
+// Someone who stays signed in, however far a scene moves the clock.
+pub data Login { name: Text, first_client: TestClient, at: Moment }
+
+pub fn Login.new(name: Str) -> Login {
+  Login { name, first_client: signed_in(name), at: scene_time() }
+}
+
+// A session ends after 30 days, so this signs them in again well before that.
+fn Login.client(self) -> TestClient {
+  if scene_time() - @at < 24h * 7 { @first_client } else { signed_in(@name) }
 }
 
 pub fn sign_in_by_form(tab: BrowserTab, name: Str, password: Str) {
@@ -145,35 +157,79 @@ pub fn correction(
 
 // ## A garden and its buyers
 
-// It has one batch, SG-1, which is guaranteed at 85%.
-pub data Garden { manager: TestClient, batch: Text }
+// The manager, the batch that `sell` sends, and the day that it's sent on unless a scene says.
+pub data Garden { login: Login, batch: Text, sent_on: Text = "2027-01-04" }
 
-pub fn Garden.new() -> Garden {
-  manager = signed_in("manager")
-  Garden { batch: add_batch(manager, "SG-1"), manager }
+// It has one batch, which can be counted on any day.
+pub fn Garden.new(code: BatchCode = "SG-1", guarantee: Guarantee = 85) -> Garden {
+  login = Login("manager")
+  Garden { batch: add_batch(login.client(), code, guarantee), login }
 }
 
-// A buyer, and their nursery's delivery of the batch.
-pub data Buyer { client: TestClient, id: DeliveryId }
+// It has one batch, SG-1, which is guaranteed at 85% and has these counting days. Its seed is sent
+// on the day that a scene starts.
+pub fn dated_garden(first_day: DaysAfterSending = 28, last_day: DaysAfterSending = 84) -> Garden {
+  login = Login("manager")
+  batch = add_dated_batch(login.client(), "SG-1", first_day, last_day)
+  Garden { login, batch, sent_on: "2027-03-01" }
+}
+
+pub fn Garden.manager(self) -> TestClient { @login.client() }
 
 // Adds a nursery such as "ann's nursery", invites its buyer, and sends them seed.
-pub fn Garden.sell(self, name: Str, seeds: Seeds = 1_000) -> Buyer {
-  nursery = add_nursery(@manager, "{name}'s nursery")
-  (client, _) = invited(name, nursery_id: nursery)
-  Buyer { client, id: send_seeds(@manager, @batch, nursery, seeds) }
+pub fn Garden.sell(self, name: Str, seeds: Seeds = 1_000, sent_on: Str? = none) -> Buyer {
+  nursery = add_nursery(@manager(), "{name}'s nursery")
+  login = Login { name, first_client: invited(name, nursery_id: nursery).0, at: scene_time() }
+  Buyer { login, id: send_seeds(@manager(), @batch, nursery, seeds, sent_on else @sent_on) }
 }
 
-pub fn Buyer.sees(self) -> ShownDelivery { @client.send(Server.deliveries.one(@id)).delivery }
+pub fn Garden.proposal(self, id: DeliveryId) -> Proposal {
+  @manager().send(Server.verdicts.review(id)).proposal
+}
+
+pub fn Garden.confirm(self, id: DeliveryId) {
+  @manager().send(Server.verdicts.confirm(Seen.of(@proposal(id))))
+}
+
+pub fn Garden.advance(self, buyer: Buyer) {
+  @manager().send(Server.verdicts.send_advance(buyer.seen()))
+}
+
+// A buyer, and one of their nursery's deliveries.
+pub data Buyer { login: Login, id: DeliveryId }
+
+pub fn Buyer.client(self) -> TestClient { @login.client() }
+
+pub fn Buyer.page(self) -> BrowserTab { open_delivery(@client(), @id) }
+
+pub fn Buyer.sees(self) -> ShownDelivery { @client().send(Server.deliveries.one(@id)).delivery }
 
 pub fn Buyer.seen(self) -> Seen<Figures> { Seen.of(@sees().figures) }
 
-pub fn Buyer.reports(self, seedlings: Seedlings) {
-  @client.send(Server.counts.report(@seen(), seedlings))
+// As in "2027-03-29 to 2027-05-24".
+pub fn Buyer.days(self) -> Text {
+  window = @sees().window else return "none"
+  "{date_of(window.first_day)} to {date_of(window.last_day)}"
 }
 
-pub fn Buyer.claims(self) { @client.send(Server.claims.make(@seen(), "")) }
+pub fn Buyer.reports(self, seedlings: Seedlings) {
+  @client().send(Server.counts.report(@seen(), seedlings))
+}
 
-pub fn Buyer.withdraws(self) { @client.send(Server.claims.withdraw(@seen())) }
+pub fn Buyer.takes_count_back(self) { @client().send(Server.counts.take_back(@seen())) }
+
+pub fn Buyer.claims(self) { @client().send(Server.claims.make(@seen(), "")) }
+
+pub fn Buyer.withdraws(self) { @client().send(Server.claims.withdraw(@seen())) }
+
+// The manager corrects their delivery.
+pub fn Buyer.gets_correction(self, sent_on: Str, seeds: Seeds) {
+  _ = signed_in("manager").send(correction(@sees(), seeds, sent_on))
+}
+
+pub fn Buyer.gets_more_time(self, last_day: Str, by: Str = "manager") {
+  signed_in(by).send(Server.deliveries.extend(@seen(), day(last_day)))
+}
 
 // Ann has claimed for 699 seedlings, which is 151 short. Bo and Cy have reported these counts. Each
 // was sent 1,000 seeds.
@@ -188,65 +244,16 @@ pub fn garden_with_claim(
   (garden, buyers[0], buyers[1], buyers[2])
 }
 
-pub fn Garden.proposal(self, id: DeliveryId) -> Proposal {
-  @manager.send(Server.verdicts.review(id)).proposal
-}
-
-pub fn Garden.confirm(self, id: DeliveryId) {
-  @manager.send(Server.verdicts.confirm(Seen.of(@proposal(id))))
-}
-
-pub fn Garden.advance(self, buyer: Buyer) {
-  @manager.send(Server.verdicts.send_advance(buyer.seen()))
-}
-
-// ## Counting days
-// Sessions end after 30 days, so these scenes sign people in as they need them.
-
-// It has one batch, SG-1, which is guaranteed at 85% and counted 28 to 84 days after it's sent.
-pub fn dated_garden() -> Garden {
-  manager = signed_in("manager")
-  Garden { batch: add_dated_batch(manager, "SG-1"), manager }
-}
-
-// A buyer's name, and their nursery's delivery.
-pub data Grower { name: Text, id: DeliveryId }
-
-// Adds a nursery such as "a's nursery", invites its buyer, and sends them 1,000 seeds.
-pub fn Garden.supply(self, name: Str, sent_on: Str = "2027-03-01") -> Grower {
-  nursery = add_nursery(@manager, "{name}'s nursery")
-  _ = invited(name, nursery_id: nursery)
-  Grower { name, id: send_seeds(@manager, @batch, nursery, 1_000, sent_on) }
-}
-
-pub fn Grower.buyer(self) -> Buyer { Buyer { client: signed_in(@name), id: @id } }
-
-pub fn Grower.page(self) -> BrowserTab { open_delivery(signed_in(@name), @id) }
-
-// As in "2027-03-29 to 2027-05-24".
-pub fn Grower.days(self) -> Text {
-  window = @buyer().sees().window else return "none"
-  "{date_of(window.first_day)} to {date_of(window.last_day)}"
-}
-
-pub fn Grower.correct(self, sent_on: Str, seeds: Seeds) {
-  _ = signed_in("manager").send(correction(@buyer().sees(), seeds, sent_on))
-}
-
-pub fn Grower.extend(self, last_day: Str, by: Str = "manager") {
-  signed_in(by).send(Server.deliveries.extend(@buyer().seen(), day(last_day)))
-}
-
 // On 26 May, A has claimed for 600, C has counted 950, and B has missed its count.
-pub fn garden_with_missed_count() -> (Garden, Grower, Grower, Grower) {
+pub fn garden_with_missed_count() -> (Garden, Buyer, Buyer, Buyer) {
   garden = dated_garden()
-  (a, b, c) = (garden.supply("a"), garden.supply("b"), garden.supply("c"))
+  (a, b, c) = (garden.sell("a"), garden.sell("b"), garden.sell("c"))
   skip_to("2027-04-01")
-  a.buyer().reports(600)
-  a.buyer().claims()
-  c.buyer().reports(950)
+  a.reports(600)
+  a.claims()
+  c.reports(950)
   skip_to("2027-05-26")
-  (Garden { ..garden, manager: signed_in("manager") }, a, b, c)
+  (garden, a, b, c)
 }
 
 // ## Mail

@@ -20,15 +20,15 @@ test "each step that the garden takes is mailed to that nursery's current buyers
     (garden, ann, _, _) = garden_with_claim()
     _ = invited("al", nursery_id: ann.id.nursery)
     (_, leaver_id) = invited("ex", nursery_id: ann.id.nursery)
-    garden.manager.send(Server.people.set_disabled(leaver_id, true))
+    garden.manager().send(Server.people.set_disabled(leaver_id, true))
     since = checkpoint()
 
-    garden.manager.send(Server.verdicts.send_back(ann.seen(), :recount))
+    garden.manager().send(Server.verdicts.send_back(ann.seen(), :recount))
     expect last_mail(since, "ann").starts_with("Your claim has been sent back, for batch SG-1.")
     ann.claims()
     garden.confirm(ann.id)
     expect last_mail(since, "ann").starts_with("Your claim has been confirmed")
-    garden.manager.send(Server.verdicts.mark_replaced(ann.id))
+    garden.manager().send(Server.verdicts.mark_replaced(ann.id))
     last = last_mail(since, "ann")
     expect last.starts_with("Your replacements have been sent")
     expect last.contains("https://app.example/deliveries/{ann.id.batch}/{ann.id.nursery}")
@@ -47,10 +47,10 @@ test "a buyer gets the same mail, whatever the other nurseries counted, claimed 
       garden.confirm(bo.id)
     }
 
-    garden.manager.send(Server.verdicts.send_back(ann.seen(), :recount))
+    garden.manager().send(Server.verdicts.send_back(ann.seen(), :recount))
     ann.claims()
     garden.confirm(ann.id)
-    garden.manager.send(Server.verdicts.mark_replaced(ann.id))
+    garden.manager().send(Server.verdicts.mark_replaced(ann.id))
     wait(1m)
 
     link: Text = "https://app.example/deliveries/{ann.id.batch}/{ann.id.nursery}"
@@ -75,7 +75,7 @@ test "mail that was held up isn't sent to a buyer who has moved since" {
     since = checkpoint()
     set_peer("smtp", :down)
     garden.confirm(ann.id)
-    garden.manager.send(Server.people.move_buyer(mover_id, add_nursery(garden.manager, "West")))
+    garden.manager().send(Server.people.move_buyer(mover_id, add_nursery(garden.manager(), "West")))
     set_peer("smtp", :ok)
     wait(1h)
     expect ["ann", "al"].map(name => mail_count(since, name)) == [1, 0]

@@ -20,18 +20,18 @@ test "a reminder and the mail about an advance outlast a long outage" {
     each((3, false, ["Please report your count by 24 May 2027"]), (34, true, []))
   play(() => {
     garden = dated_garden()
-    (a, _) = (garden.supply("a"), garden.supply("b"))
+    (a, _) = (garden.sell("a"), garden.sell("b"))
     (_, leaver_id) = invited("ex", nursery_id: a.id.nursery)
     skip_to("2027-04-01")
-    a.buyer().reports(600)
-    a.buyer().claims()
+    a.reports(600)
+    a.claims()
     skip_to("2027-05-16", "23:00")
 
     since = checkpoint()
     set_peer("smtp", :down)
-    Garden { ..garden, manager: signed_in("manager") }.advance(a.buyer())
+    garden.advance(a)
     wait(12h)
-    signed_in("manager").send(Server.people.set_disabled(leaver_id, true))
+    garden.manager().send(Server.people.set_disabled(leaver_id, true))
     if restarts {
       kill()
       start([])
@@ -59,7 +59,7 @@ type Days = Int where 0 <= it <= 200
 // Queues one of each mail for A's buyer, and returns their subjects. The first is the reminder of a
 // count that stays open for 365 days.
 fn cause_every_mail(garden: Garden, a: Buyer) -> List<Text> {
-  manager = garden.manager
+  manager = garden.manager()
   garden.advance(a)
   manager.send(Server.verdicts.send_back(a.seen(), :recount))
   a.claims()

@@ -143,11 +143,14 @@ test "a buyer who is moved can no longer see or count their old nursery's delive
     garden = Garden()
     ann = garden.sell("ann")
     seen = ann.seen()
-    garden.manager.send(
-      Server.people.move_buyer(id_of(garden.manager, "ann"), add_nursery(garden.manager, "West"))
+    garden.manager().send(
+      Server.people.move_buyer(
+        id_of(garden.manager(), "ann"),
+        add_nursery(garden.manager(), "West"),
+      )
     )
     expect ann.sees() fails e and e.kind is :not_found
-    expect ann.client.send(Server.counts.report(seen, 1)) fails e and e.kind is :not_found
+    expect ann.client().send(Server.counts.report(seen, 1)) fails e and e.kind is :not_found
   })
 }
 

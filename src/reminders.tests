@@ -1,7 +1,6 @@
 import server/scenarios {
   Checkpoint, checkpoint, kill, power_loss, send_sigterm, set_peer, start, wait,
 }
-import ./counts
 import ./deliveries
 import ./helpers {
   Garden, dated_garden, day, garden_with_missed_count, invited, reminded, send_seeds, signed_in,
@@ -23,13 +22,14 @@ fn pass_through(days: [Str]) {
 test "each buyer gets each reminder once, whenever the server is restarted" {
   play(() => {
     garden = dated_garden()
-    (b, c) = (garden.supply("b"), garden.supply("c"))
+    (b, c) = (garden.sell("b"), garden.sell("c"))
     _ = invited("bo", nursery_id: b.id.nursery)
-    garden.manager.send(Server.people.set_disabled(invited("ex", nursery_id: b.id.nursery).1, true))
-    (since, seen) = (checkpoint(), b.buyer().seen())
+    garden.manager()
+      .send(Server.people.set_disabled(invited("ex", nursery_id: b.id.nursery).1, true))
+    (since, seen) = (checkpoint(), b.seen())
     for today in ["2027-03-29", "2027-04-01", "2027-05-17", "2027-05-25"] {
       pass_through([today])
-      if today == "2027-04-01" { c.buyer().reports(900) }
+      if today == "2027-04-01" { c.reports(900) }
       start([])
       kill()
       start([])
@@ -39,7 +39,7 @@ test "each buyer gets each reminder once, whenever the server is restarted" {
     both: List<Text> = ["2027-03-29: 24 May 2027", "2027-05-17: 24 May 2027"]
     expect reminded(since, "b") == both and reminded(since, "bo") == both
     expect reminded(since, "c") == both[..1] and reminded(since, "ex").is_empty()
-    expect b.buyer().sees().figures == seen.value
+    expect b.sees().figures == seen.value
 
     link: Text = "https://app.example/deliveries/{b.id.batch}/{b.id.nursery}"
     for mail in since.outgoing_calls("MAIL b@example.com") {
@@ -59,7 +59,7 @@ test "after an outage one email does for both, and none goes once the count is m
   // The first may already have been queued when the server stopped.
   is_queued = each(false, true)
   play(() => {
-    _ = dated_garden().supply("b")
+    _ = dated_garden().sell("b")
     since = checkpoint()
     set_peer("smtp", :down, optional: true)
     skip_to(if is_queued { "2027-03-29" } else { "2027-03-28" })
@@ -75,12 +75,12 @@ test "after an outage one email does for both, and none goes once the count is m
 test "a reminder that's queued outlasts a crash, and is dropped if the count comes first" {
   play(() => {
     garden = dated_garden()
-    (_, c, d) = (garden.supply("b"), garden.supply("c"), garden.supply("d"))
+    (_, c, d) = (garden.sell("b"), garden.sell("c"), garden.sell("d"))
     since = checkpoint()
     set_peer("smtp", :down)
     skip_to("2027-03-29")
-    c.buyer().reports(900)
-    signed_in("manager").send(Server.deliveries.remove(d.buyer().seen()))
+    c.reports(900)
+    garden.manager().send(Server.deliveries.remove(d.seen()))
     power_loss()
     set_peer("smtp", :ok)
     start([])
@@ -91,7 +91,7 @@ test "a reminder that's queued outlasts a crash, and is dropped if the count com
 
 test "a queued reminder waits if the clock is set back to before the first day" {
   play(() => {
-    _ = dated_garden().supply("b")
+    _ = dated_garden().sell("b")
     since = checkpoint()
     set_peer("smtp", :down)
     skip_to("2027-03-29", "00:00")
@@ -106,7 +106,7 @@ test "a queued reminder waits if the clock is set back to before the first day" 
 test "whatever fails as a reminder falls due, it's sent, and any second try is the same email" {
   set_time_limit(2m)
   play(() => {
-    _ = dated_garden().supply("b")
+    _ = dated_garden().sell("b")
     since = checkpoint()
     skip_to("2027-03-28", "23:59")
     wait(50s)
@@ -120,10 +120,10 @@ test "whatever fails as a reminder falls due, it's sent, and any second try is t
 test "a delivery that's recorded late is reminded at once, and again for a corrected last day" {
   play(() => {
     since = checkpoint()
-    a = dated_garden().supply("a", sent_on: "2026-11-01")
+    a = dated_garden().sell("a", sent_on: "2026-11-01")
     wait(1h)
     pass_through(["2027-03-08", "2027-03-10"])
-    a.correct("2026-11-01", 900)
+    a.gets_correction("2026-11-01", 900)
     pass_through(["2027-03-17", "2027-03-25"])
     expect reminded(since, "a")
       == ["2027-03-01: 15 March 2027", "2027-03-08: 15 March 2027", "2027-03-17: 24 March 2027"]
@@ -134,7 +134,7 @@ test "more time earns the second reminder again, for that nursery alone" {
   play(() => {
     (_, _, b, _) = garden_with_missed_count()
     since = checkpoint()
-    b.extend("2027-06-05")
+    b.gets_more_time("2027-06-05")
     pass_through(["2027-05-29", "2027-06-06"])
     expect reminded(since, "b") == ["2027-05-29: 5 June 2027"]
     for other in ["a", "c"] {
@@ -145,13 +145,13 @@ test "more time earns the second reminder again, for that nursery alone" {
 
 test "a reminder that fell due during a count goes when that's taken back, but only once" {
   play(() => {
-    a = dated_garden().supply("a")
+    a = dated_garden().sell("a")
     pass_through(["2027-03-29"])
     since = checkpoint()
     for today in ["2027-04-01", "2027-05-20", "2027-05-21"] {
-      a.buyer().reports(900)
+      a.reports(900)
       pass_through([today])
-      a.buyer().client.send(Server.counts.take_back(a.buyer().seen()))
+      a.takes_count_back()
       wait(1h)
     }
 
@@ -162,11 +162,11 @@ test "a reminder that fell due during a count goes when that's taken back, but o
 test "a removed delivery gets no reminder, and starts afresh if it's recorded again" {
   play(() => {
     garden = dated_garden()
-    (a, since) = (garden.supply("a"), checkpoint())
+    (a, since) = (garden.sell("a"), checkpoint())
     pass_through(["2027-03-29"])
-    signed_in("manager").send(Server.deliveries.remove(a.buyer().seen()))
+    garden.manager().send(Server.deliveries.remove(a.seen()))
     pass_through(["2027-05-17"])
-    _ = send_seeds(signed_in("manager"), garden.batch, a.id.nursery, 1_000, "2027-03-01")
+    _ = send_seeds(garden.manager(), garden.batch, a.id.nursery, 1_000, "2027-03-01")
     pass_through(["2027-05-18", "2027-05-24"])
     expect reminded(since, "a")
       == ["2027-03-29: 24 May 2027", "2027-05-17: 31 May 2027", "2027-05-24: 31 May 2027"]
@@ -175,7 +175,7 @@ test "a removed delivery gets no reminder, and starts afresh if it's recorded ag
 
 test "a delivery with no counting days gets no reminder" {
   play(() => {
-    _ = Garden().supply("a", sent_on: "2026-10-01")
+    _ = Garden().sell("a", sent_on: "2026-10-01")
     since = checkpoint()
     pass_through(["2027-03-02", "2028-03-01"])
     expect since.outgoing_calls("MAIL").is_empty()

@@ -2,11 +2,10 @@ import tasks
 import test_tabs { BrowserTab, css }
 import server/scenarios { TestClient, kill, start, wait }
 import ../share/guarantee { Award }
-import ./counts
 import ./deliveries
 import ./helpers {
-  Buyer, Garden, Grower, add_batch, authors, dated_garden, garden_with_claim, invited,
-  open_delivery, send_seeds, signed_in, skip_to,
+  Buyer, Garden, add_batch, authors, dated_garden, garden_with_claim, invited, open_delivery,
+  send_seeds, signed_in, skip_to,
 }
 import ./main { play }
 import ./claims
@@ -28,8 +27,8 @@ test "a claim waits, whatever its own nursery and other batches have reported" {
   play(() => {
     garden = Garden()
     (ann, bo, cy) = (garden.sell("ann"), garden.sell("bo"), garden.sell("cy"))
-    other_batch = add_batch(garden.manager, "SG-2")
-    Buyer { ..cy, id: send_seeds(garden.manager, other_batch, cy.id.nursery, 1_000) }.reports(0)
+    other_batch = add_batch(garden.manager(), "SG-2")
+    Buyer { ..cy, id: send_seeds(garden.manager(), other_batch, cy.id.nursery, 1_000) }.reports(0)
     bo.reports(0)
     ann.reports(0)
     ann.claims()
@@ -43,14 +42,14 @@ test "only a manager confirms, only an open claim, and only the award that's pro
   play(() => {
     (garden, ann, bo, _) = garden_with_claim(bo: 800, cy: 1_000)
     proposal = garden.proposal(ann.id)
-    for other in [invited("di", :clerk).0, ann.client, bo.client] {
+    for other in [invited("di", :clerk).0, ann.client(), bo.client()] {
       expect other.send(Server.verdicts.confirm(Seen.of(proposal))) fails e and e.kind is :forbidden
     }
 
-    expect ann.client.send(Server.verdicts.review(ann.id)) fails e and e.kind is :forbidden
+    expect ann.client().send(Server.verdicts.review(ann.id)) fails e and e.kind is :forbidden
     expect garden.confirm(bo.id) fails e and e.message.starts_with("There's no open claim")
     forged = Proposal { ..proposal, others: Comparison { ..proposal.others, award: :full } }
-    expect garden.manager.send(Server.verdicts.confirm(Seen.of(forged))) fails e
+    expect garden.manager().send(Server.verdicts.confirm(Seen.of(forged))) fails e
       and e.code == "changed_elsewhere"
   })
 }
@@ -59,18 +58,17 @@ test "a verdict is final, and keeps the counts that it was reached on" {
   play(() => {
     (garden, ann, bo, _) = garden_with_claim(bo: 500, cy: 500)
     garden.confirm(ann.id)
-    (verdict, review) = (ann.sees().verdict, garden.manager.send(Server.verdicts.review(ann.id)))
+    (verdict, review) = (ann.sees().verdict, garden.manager().send(Server.verdicts.review(ann.id)))
     bo.reports(1_000)
     garden.sell("di", 90_000).reports(90_000)
 
     expect garden.confirm(ann.id) fails e and e.message == "This claim has already been confirmed."
-    expect ann.client.send(Server.claims.withdraw(ann.seen())) fails e
-      and e.message == "This claim has already been confirmed."
+    expect ann.withdraws() fails e and e.message == "This claim has already been confirmed."
     expect ann.reports(0) fails e
       and e.message == "Replacements were granted on this count, so it can't change."
     expect ann.claims() fails e and e.message.contains("already been claimed")
     expect ann.sees().verdict == verdict
-    later = garden.manager.send(Server.verdicts.review(ann.id))
+    later = garden.manager().send(Server.verdicts.review(ann.id))
     expect Review { ..later, changes: [] } == review
     expect later.changes.map(it => it.name) == ["bo's nursery"]
   })
@@ -80,7 +78,7 @@ test "of two managers who confirm while the buyer withdraws, just one gets their
   play(() => {
     (garden, ann, _, _) = garden_with_claim(bo: 500, cy: 500)
     confirming = Server.verdicts.confirm(Seen.of(garden.proposal(ann.id)))
-    people = [garden.manager, invited("mo", :manager).0, ann.client]
+    people = [garden.manager(), invited("mo", :manager).0, ann.client()]
     calls_made = [confirming, confirming, Server.claims.withdraw(ann.seen())]
     simulate(only: [], () => {
       statuses = tasks.map_index(3, i => people[i].post_call(calls_made[i]).status())
@@ -94,12 +92,12 @@ test "replacements are granted once, even if the server crashes or its disk fail
   play(() => {
     (garden, ann, _, _) = garden_with_claim(bo: 500, cy: 500)
     confirming = Server.verdicts.confirm(Seen.of(garden.proposal(ann.id)))
-    same_call = garden.manager.with_header("idempotency-key", "first-verdict")
+    same_call = garden.manager().with_header("idempotency-key", "first-verdict")
     _ = simulate(() => same_call.post_call(confirming))
     same_call.send(confirming)
     kill()
     start([])
-    page = ann.client.send(Server.deliveries.one(ann.id))
+    page = ann.client().send(Server.deliveries.one(ann.id))
     expect page.delivery.verdict?.seeds == 151
     expect page.history.count(event => event.step is :confirmed(_)) == 1
   })
@@ -111,7 +109,7 @@ test "a manager reads the comparison and confirms, and the buyer sees the verdic
   play(() => {
     (garden, ann, _, _) = garden_with_claim(bo: 500, cy: 700)
     garden.sell("di", 8_000).reports(7_400)
-    (office, nursery) = (open_delivery(garden.manager, ann.id), open_delivery(ann.client, ann.id))
+    (office, nursery) = (open_delivery(garden.manager(), ann.id), ann.page())
     expect office.is_visible("Proposed: half replacement, 76 seeds")
     expect office.texts(css(".reason")) == [
       "At the 3 other nurseries, 86.0% came up. That meets the guarantee, so the loss is shared.",
@@ -149,7 +147,7 @@ test "a manager reads the comparison and confirms, and the buyer sees the verdic
 test "a verdict that changes while the manager is deciding isn't granted unseen" with test_tabs {
   play(() => {
     (garden, ann, bo, _) = garden_with_claim(bo: 900, cy: 900)
-    office = open_delivery(garden.manager, ann.id)
+    office = open_delivery(garden.manager(), ann.id)
     office.click("Confirm half replacement")
     bo.reports(90)
     wait(15s)
@@ -169,7 +167,7 @@ test "a verdict that changes while the manager is deciding isn't granted unseen"
 // Opens the one claim that's ready, on a line so poor that the delivery has come, its comparison is
 // still on its way, and no news of other changes gets through.
 fn open_on_a_poor_line(garden: Garden) -> BrowserTab {
-  office = garden.manager.open_tab("/")
+  office = garden.manager().open_tab("/")
   office.set_network(:late_request(1500ms), only: "POST /_calls/verdicts/review")
   office.click(css("#ready a"))
   office.set_network(:lost_reply(1_000), only: "POST /_calls/live", optional: true)
@@ -177,7 +175,7 @@ fn open_on_a_poor_line(garden: Garden) -> BrowserTab {
 }
 
 fn claim_again(buyer: Buyer, seedlings: Int) {
-  buyer.client.send(Server.claims.withdraw(buyer.seen()))
+  buyer.withdraws()
   buyer.reports(seedlings)
   buyer.claims()
 }
@@ -241,8 +239,8 @@ test "there's no Confirm for a clerk, or while a claim waits" with test_tabs {
     desk = open_delivery(invited("di", :clerk).0, ann.id)
     expect desk.is_visible("A manager has to confirm this.")
       and desk.count(css(".next-step button")) == 0
-    bo.client.send(Server.counts.take_back(bo.seen()))
-    office = open_delivery(garden.manager, ann.id)
+    bo.takes_count_back()
+    office = open_delivery(garden.manager(), ann.id)
     expect office.has_text(css(".reason"), "Reports from other nurseries so far: 1 of the 2")
     expect not office.has_text(css("main"), "Confirm")
   })
@@ -253,22 +251,22 @@ test "a manager sends a claim back, and the buyer reads why and claims again" wi
     (garden, ann, _, _) = garden_with_claim()
     sending_back = Server.verdicts.send_back(ann.seen(), :recount)
     expect invited("di", :clerk).0.send(sending_back) fails e and e.kind is :forbidden
-    office = open_delivery(garden.manager, ann.id)
+    office = open_delivery(garden.manager(), ann.id)
     office.click("Send back")
     office.click("It's too early to count.")
     office.click("Send it back")
 
-    nursery = open_delivery(ann.client, ann.id)
+    nursery = ann.page()
     expect nursery.has_text(
       css(".alert"),
       "The garden sent your claim back. It's too early to count.",
     )
     ann.reports(800)
     ann.claims()
-    expect garden.manager.send(sending_back) fails e and e.code == "changed_elsewhere"
+    expect garden.manager().send(sending_back) fails e and e.code == "changed_elsewhere"
     garden.confirm(ann.id)
     expect ann.sees().verdict?.seeds == 50
-    expect garden.manager.send(sending_back) fails e
+    expect garden.manager().send(sending_back) fails e
       and e.message == "This claim has already been confirmed."
   })
 }
@@ -276,10 +274,10 @@ test "a manager sends a claim back, and the buyer reads why and claims again" wi
 test "after the last day, sending back warns that a recount needs more time, and an advance can go"
     with test_tabs {
   play(() => {
-    a = dated_garden().supply("a")
+    a = dated_garden().sell("a")
     skip_to("2027-05-24", "23:59")
-    a.buyer().reports(600)
-    a.buyer().claims()
+    a.reports(600)
+    a.claims()
     office = open_delivery(signed_in("manager"), a.id)
     office.click("Send back")
     expect office.texts(css("dialog p"))
@@ -296,7 +294,7 @@ test "after the last day, sending back warns that a recount needs more time, and
     expect office.texts(css(".advance")) == ["125 seeds sent in advance on May 25, 2027."]
 
     office.close()
-    a.extend("2027-05-25")
+    a.gets_more_time("2027-05-25")
     reopened = open_delivery(signed_in("manager"), a.id)
     reopened.click("Send back")
     expect not reopened.has_text(css("dialog"), "more time")
@@ -310,14 +308,14 @@ test "a clerk marks replacements as sent, once, and only after they're granted" 
     expect clerk.send(marking) fails e
       and e.message == "No replacements have been granted for this delivery."
     garden.confirm(ann.id)
-    expect ann.client.send(marking) fails e and e.kind is :forbidden
+    expect ann.client().send(marking) fails e and e.kind is :forbidden
 
     wait(48h)
     desk = open_delivery(clerk, ann.id)
     desk.click("Mark as sent")
     desk.click("Yes, they're sent")
     expect clerk.send(marking) fails e and e.message == "These replacements have already been sent."
-    nursery = open_delivery(ann.client, ann.id)
+    nursery = ann.page()
     expect nursery.is_visible("151 seeds sent")
     expect nursery.has_text(css("main"), "Confirmed on Mar 1, 2027. Sent on Mar 3, 2027.")
   })
@@ -352,10 +350,10 @@ test "staff see that a count was changed after a verdict rested on it, and buyer
 
     b.reports(950)
     expect b.sees().status is :met and a.sees() == granted
-    expect marks(clerk) == [true, true] and marks(garden.manager) == [true, true]
+    expect marks(clerk) == [true, true] and marks(garden.manager()) == [true, true]
     expect changes_shown(clerk, a.id) == ["b's nursery had 0 of 1,000, and now has 950 of 1,000."]
     for buyer in [a, b] {
-      for tab in [buyer.client.open_tab("/"), open_delivery(buyer.client, buyer.id)] {
+      for tab in [buyer.client().open_tab("/"), buyer.page()] {
         expect not tab.screen().contains(mark)
       }
     }
@@ -363,7 +361,7 @@ test "staff see that a count was changed after a verdict rested on it, and buyer
     b.reports(0)
     expect marks(clerk) == [false, false] and changes_shown(clerk, a.id).is_empty()
     clerk.send(Server.verdicts.mark_replaced(a.id))
-    c.client.send(Server.counts.take_back(c.seen()))
+    c.takes_count_back()
     expect marks(clerk) == [false, true]
     expect changes_shown(clerk, a.id) == ["c's nursery had 950 of 1,000, and now has no count."]
   })
@@ -374,13 +372,13 @@ test "a report has also changed if its seeds have, or if its delivery was remove
     (garden, ann, bo, cy) = garden_with_claim(bo: 500, cy: 600)
     garden.confirm(ann.id)
     for buyer in [bo, cy] {
-      buyer.client.send(Server.counts.take_back(buyer.seen()))
-      garden.manager.send(Server.deliveries.remove(buyer.seen()))
+      buyer.takes_count_back()
+      garden.manager().send(Server.deliveries.remove(buyer.seen()))
     }
 
-    _ = send_seeds(garden.manager, garden.batch, bo.id.nursery, 550)
+    _ = send_seeds(garden.manager(), garden.batch, bo.id.nursery, 550)
     bo.reports(500)
-    expect changes_shown(garden.manager, ann.id) == [
+    expect changes_shown(garden.manager(), ann.id) == [
       "bo's nursery had 500 of 1,000, and now has 500 of 550.",
       "cy's nursery had 600 of 1,000, and now has no count.",
     ]
@@ -392,13 +390,13 @@ test "a report has also changed if its seeds have, or if its delivery was remove
 const warning = "Counts still to come could change this"
 
 // On 1 April, A has claimed for 600, B and C have counted 775 each, and D hasn't counted.
-fn garden_with_count_to_come() -> (Garden, List<Grower>) {
+fn garden_with_count_to_come() -> (Garden, List<Buyer>) {
   garden = dated_garden()
-  growers = ["a", "b", "c", "d"].map(name => garden.supply(name))
+  buyers = ["a", "b", "c", "d"].map(name => garden.sell(name))
   skip_to("2027-04-01")
-  for i, count in [600, 775, 775] { growers[i].buyer().reports(count) }
-  growers[0].buyer().claims()
-  (Garden { ..garden, manager: signed_in("manager") }, growers)
+  for i, count in [600, 775, 775] { buyers[i].reports(count) }
+  buyers[0].claims()
+  (garden, buyers)
 }
 
 // What a manager is shown of a claim, both on its page and when they're asked to confirm it.
@@ -413,16 +411,16 @@ fn expect_outlook(id: DeliveryId, award: Str, to_come: Str, has_warning: Bool) {
 
 test "staff are warned while counts still to come could change a proposal" with test_tabs {
   play(() => {
-    (_, growers) = garden_with_count_to_come()
-    [a, b, c, _] = growers else panic("there are four")
+    (_, buyers) = garden_with_count_to_come()
+    [a, b, c, _] = buyers else panic("there are four")
     expect_outlook(a.id, "full", "1,000", true)
-    c.buyer().reports(774)
+    c.reports(774)
     expect_outlook(a.id, "full", "1,000", false)
-    for other in [b, c] { other.buyer().reports(900) }
+    for other in [b, c] { other.reports(900) }
     expect_outlook(a.id, "half", "1,000", true)
     expect open_delivery(invited("di", :clerk).0, a.id).has_text(css(".next-step"), warning)
-    for grower in growers {
-      screen = grower.page().screen()
+    for buyer in buyers {
+      screen = buyer.page().screen()
       expect not screen.contains("still to")
     }
 
@@ -435,11 +433,11 @@ test "staff are warned while counts still to come could change a proposal" with 
 
 test "seeds that are too early to count are still to come, and removed ones aren't" with test_tabs {
   play(() => {
-    (garden, growers) = garden_with_count_to_come()
-    garden.manager.send(Server.deliveries.remove(growers[3].buyer().seen()))
-    expect_outlook(growers[0].id, "full", "0", false)
-    _ = (garden.supply("e", sent_on: "2027-04-01"), garden.supply("f", sent_on: "2027-04-01"))
-    expect_outlook(growers[0].id, "full", "2,000", true)
+    (garden, buyers) = garden_with_count_to_come()
+    garden.manager().send(Server.deliveries.remove(buyers[3].seen()))
+    expect_outlook(buyers[0].id, "full", "0", false)
+    _ = (garden.sell("e", sent_on: "2027-04-01"), garden.sell("f", sent_on: "2027-04-01"))
+    expect_outlook(buyers[0].id, "full", "2,000", true)
   })
 }
 
@@ -447,10 +445,10 @@ test "a manager may confirm despite the warning, but not without having seen it"
   play(() => {
     (garden, ann, _, _) = garden_with_claim()
     unwarned = garden.proposal(ann.id)
-    tab = open_delivery(garden.manager, ann.id)
+    tab = open_delivery(garden.manager(), ann.id)
     tab.click("Confirm full replacement")
     _ = garden.sell("di", 90_000)
-    expect garden.manager.send(Server.verdicts.confirm(Seen.of(unwarned))) fails e
+    expect garden.manager().send(Server.verdicts.confirm(Seen.of(unwarned))) fails e
       and e.code == "changed_elsewhere"
 
     // The page has the warning by now, but the question that's open doesn't.
