@@ -5,8 +5,8 @@ import test_tabs { BrowserTab, css }
 import server/scenarios { Checkpoint, checkpoint, kill, start, wait }
 import ../share/guarantee { Guarantee, Seedlings, Seeds, guaranteed }
 import ./helpers {
-  Buyer, Garden, Login, authors, correction, garden_with_claim, garden_with_missed_count, invited,
-  open_delivery, signed_in, skip_to,
+  Buyer, Garden, Login, authors, correction, expected_lines, garden_with_claim,
+  garden_with_missed_count, invited, mail_since, open_delivery, signed_in, skip_to, table_in,
 }
 import ./main { play, play_on }
 import ./shown { Status }
@@ -28,15 +28,14 @@ fn garden_with_waiting_claim() -> (Garden, Buyer, Buyer) {
   (garden, a, b)
 }
 
-// The subjects of the mail that each of A's two buyers has had. B mustn't have had any.
-fn mail_to_a(since: Checkpoint) -> List<Text> {
+// Both of A's buyers have had this one mail, and B has had none.
+fn expect_only_a_is_told(since: Checkpoint, subject: Str) {
   wait(1m)
-  [a, al, b] = ["a", "al", "b"].map(name => {
-    since.outgoing_calls("MAIL {name}@example.com").map(it => it.header("subject"))
-  }) else panic("there are three")
+  for name in ["a", "al"] {
+    expect mail_since(since, to: name).map(it => it.subject) == [subject]
+  }
 
-  expect al == a and b.is_empty()
-  a
+  expect mail_since(since, to: "b").is_empty()
 }
 
 fn advances_in_history(buyer: Buyer) -> Int {
@@ -50,19 +49,16 @@ test "an advance is half of the shortfall, leaves the claim waiting, and is sent
     garden.advance(a)
     expect a.sees().advance?.seeds == 125 and a.sees().status is :waiting
     expect b.client().send(Server.deliveries.one(b.id)) == others_page
-    expect mail_to_a(since) == ["Seeds have been sent in advance"]
-    expect since.outgoing_calls("MAIL a@example.com")[0].body.lines() == [
-      "Seeds have been sent in advance, for batch SG-1.",
-      "",
-      "The details are here:",
-      "https://app.example/deliveries/{a.id.batch}/{a.id.nursery}",
-    ]
+    expect_only_a_is_told(since, "Seeds have been sent in advance")
+    expect mail_since(since, to: "a")[0].lines
+      == expected_lines("Seeds have been sent in advance", a.id)
 
     expect garden.advance(a) fails e and e.message == already_sent
     kill()
     start([])
     expect garden.advance(a) fails e and e.message == already_sent
-    expect mail_to_a(since).size == 1 and advances_in_history(a) == 1
+    expect_only_a_is_told(since, "Seeds have been sent in advance")
+    expect advances_in_history(a) == 1
   })
 }
 
@@ -103,7 +99,7 @@ test "if two managers send an advance at once, there's one, and one email for ea
     })
 
     expect a.sees().advance?.seeds == 125 and advances_in_history(a) == 1
-    expect mail_to_a(since) == ["Seeds have been sent in advance"]
+    expect_only_a_is_told(since, "Seeds have been sent in advance")
   })
 }
 
@@ -155,7 +151,7 @@ test "an advance comes off what's owed, and a clerk sends the rest" with test_ta
     desk.click("Mark as sent")
     expect desk.is_visible("Has the rest, 125 seeds, gone to a's nursery?")
     desk.click("Yes, they're sent")
-    expect mail_to_a(since) == ["Your replacements have been sent"]
+    expect_only_a_is_told(since, "Your replacements have been sent")
     expect nursery.is_visible("Replaced") and nursery.is_visible("250 seeds sent")
     expect nursery.is_visible("Confirmed on Mar 1, 2027. The rest was sent on Mar 3, 2027.")
     expect owed_on_pages(garden, a) == ["0", "0"]
@@ -180,7 +176,7 @@ test "a claim that its advance covers is replaced as soon as it's confirmed" wit
 
     expect garden.manager().send(Server.verdicts.mark_replaced(a.id)) fails e
       and e.message == "These replacements have already been sent."
-    expect mail_to_a(since) == ["Your claim has been confirmed"]
+    expect_only_a_is_told(since, "Your claim has been confirmed")
   })
 }
 
@@ -385,12 +381,6 @@ test "a claim that changes while the manager is being asked gets no advance unse
 
 // ## What the screens say of an advance
 
-// The cells under one heading of the page's table. There are none if it has no such column.
-fn cells_under(tab: BrowserTab, heading: Str) -> List<Text> {
-  position = tab.texts(css("thead th")).find(heading) else return []
-  tab.texts(css("tbody td:nth-child({position + 1})"))
-}
-
 // What the form for sending a claim back says, above its reasons.
 fn send_back_form(office: BrowserTab) -> List<Text> {
   office.click("Send back")
@@ -425,10 +415,10 @@ test "a manager is told how high the count can go, and a claim that's sent back 
       "425 seeds sent in advance",
     ]
     office.visit("/batches/{garden.batch}")
-    expect cells_under(office, "In advance") == ["425", "–"]
+    expect table_in(office).column("In advance") == ["425", "–"]
     office.visit("/nurseries/{a.id.nursery}")
     for tab in [office, a.client().open_tab("/")] {
-      expect cells_under(tab, "In advance") == ["425"]
+      expect table_in(tab).column("In advance") == ["425"]
     }
 
     for tab in [b.client().open_tab("/"), b.page()] {
@@ -471,7 +461,8 @@ test "a confirmed claim's row gives what was granted, and what was sent in advan
     office.click("Send in advance")
     garden.confirm(a.id)
     office.visit("/claims")
-    expect cells_under(office, "Granted") == ["151"] and cells_under(office, "In advance") == ["76"]
+    expect table_in(office).column("Granted") == ["151"]
+      and table_in(office).column("In advance") == ["76"]
     expect owed_on_pages(garden, a) == ["75", "75", "75 seeds owed"]
   })
 }
@@ -556,12 +547,13 @@ test "whatever follows an advance, it's in each of its rows, and on the overview
       expect office.is_visible("Advances with no claim") == (status is :short)
 
       office.visit("/batches/{garden.batch}")
-      expect cells_under(office, "In advance") == ["125", "–", "–"]
+      expect table_in(office).column("In advance") == ["125", "–", "–"]
       office.visit("/nurseries/{a.id.nursery}")
       nursery.reload()
-      for tab in [office, nursery] { expect cells_under(tab, "In advance") == ["125"] }
+      for tab in [office, nursery] { expect table_in(tab).column("In advance") == ["125"] }
       office.visit("/claims")
-      expect cells_under(office, "In advance").join("") == if status is :short { "" } else { "125" }
+      expect table_in(office).column("In advance").join("")
+        == if status is :short { "" } else { "125" }
     }
   })
 }

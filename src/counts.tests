@@ -1,6 +1,6 @@
 import test_tabs { BrowserTab, css }
 import server/scenarios { wait }
-import ./helpers { Garden, correction, dated_garden, invited, open_delivery, signed_in, skip_to }
+import ./helpers { Garden, correction, dated_garden, invited, open_delivery, skip_to }
 import ./verdicts
 import ./deliveries
 import ./main { play }

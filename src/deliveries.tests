@@ -4,8 +4,8 @@ import test_tabs { BrowserTab, css }
 import server/scenarios { TestClient, checkpoint, wait }
 import ./account
 import ./helpers {
-  Buyer, Garden, add_batch, add_nursery, authors, correction, dated_garden, day,
-  garden_with_missed_count, invited, open_delivery, send_seeds, signed_in, skip_to,
+  Buyer, Garden, add_batch, add_nursery, authors, correction, dated_garden, day, expected_lines,
+  garden_with_missed_count, invited, mail_since, open_delivery, send_seeds, signed_in, skip_to,
 }
 import ./main { play }
 import ./shown { Status }
@@ -155,11 +155,9 @@ test "a removed delivery stays listed, and can be recorded again" with test_tabs
     expect a.reports(0) fails e and e.kind is :not_found
 
     wait(1m)
-    mails = ["a", "al", "b"].map(name => since.outgoing_calls("MAIL {name}@example.com"))
+    mails = ["a", "al", "b"].map(name => mail_since(since, to: name))
     expect mails.map(it => it.size) == [1, 1, 0]
-    link: Text = "https://app.example/deliveries/{a.id.batch}/{a.id.nursery}"
-    expect mails[0][0].body.lines().join("|")
-      == "Your delivery has been removed, for batch SG-1.||The details are here:|{link}"
+    expect mails[0][0].lines == expected_lines("Your delivery has been removed", a.id)
     expect b.client().open_tab("/").texts(css("tbody .badge")) == ["Not counted yet"]
     expect b.client().send(Server.deliveries.one(a.id)) fails e and e.kind is :not_found
 
@@ -387,11 +385,9 @@ test "a manager gives a missed count more time, and a clerk can't" with test_tab
     }
 
     wait(1m)
-    link: Text = "https://app.example/deliveries/{b.id.batch}/{b.id.nursery}"
-    expect since.outgoing_calls("MAIL").map(it => "{it.header("to")}: {it.body.lines().join("|")}")
-      == [
-        "b@example.com: You have more time to count, for batch SG-1.||The details are here:|{link}",
-      ]
+    [mail] = mail_since(since) else panic("just one mail should have gone")
+    expect mail.to == "b@example.com"
+      and mail.lines == expected_lines("You have more time to count", b.id)
 
     skip_to("2027-06-05", "23:59")
     b.reports(900)

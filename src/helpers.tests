@@ -6,7 +6,7 @@ import calls { Edit, ExportCall, Seen }
 import test_tabs { BrowserTab, css }
 import time
 import server/scenarios {
-  Checkpoint, TestClient, anonymous, as_user, becomes_true, checkpoint, last_as_reply, move_clock,
+  Checkpoint, OutgoingCall, TestClient, anonymous, as_user, becomes_true, checkpoint, move_clock,
   wait,
 }
 import ../share/counting { DaysAfterSending, date_of }
@@ -84,15 +84,6 @@ pub fn id_of(staff: TestClient, name: Str) -> Text {
   copy (everyone.first_where(it => it.email == "{name}@example.com") else panic("not listed")).id
 }
 
-// Returns the code in the newest mail to them, which starts with that or with a link that ends in
-// it.
-pub fn mailed_code(name: Str, since: Checkpoint) -> Text {
-  to_them: Text = "MAIL {name.lower_ascii()}@example.com"
-  expect becomes_true(20s, () => not since.outgoing_calls(to_them).is_empty())
-  line = copy last_as_reply(since.outgoing_calls(to_them)).body.lines()[0]
-  Text(line.cut('#').1 else line)
-}
-
 // Whether they can sign in, after trying their link and then a password reset.
 pub fn gets_in(name: Str, code: Str) -> Bool {
   _ = anonymous().post_call(Server.reset.set_password(code, "a-password"))
@@ -100,7 +91,7 @@ pub fn gets_in(name: Str, code: Str) -> Bool {
   since = checkpoint()
   anonymous().send(Server.reset.send_link("{name}@example.com"))
   wait(20s)
-  if not since.outgoing_calls("MAIL {name}@example.com").is_empty() {
+  if not mail_since(since, to: name).is_empty() {
     anonymous().send(Server.reset.set_password(mailed_code(name, since), "a-password"))
   }
 
@@ -258,14 +249,49 @@ pub fn garden_with_missed_count() -> (Garden, Buyer, Buyer, Buyer) {
 
 // ## Mail
 
+pub data Mail { to: Text, subject: Text, lines: List<Text>, sent_on: time.Date, message_id: Text }
+
+fn Mail.new(call: OutgoingCall) -> Mail {
+  sent = time.parse_http(call.header("date").replace("+0000", "GMT"), Moment.epoch())
+    else panic("it has no date")
+  Mail {
+    to: call.header("to"),
+    subject: call.header("subject"),
+    lines: call.body.lines().map(line => Text(line)),
+    sent_on: time.date(sent),
+    message_id: call.header("message-id"),
+  }
+}
+
+// What the relay has taken for someone, or with no name for anyone. The oldest is first, and this
+// doesn't wait for any that's on its way.
+pub fn mail_since(since: Checkpoint, to: Str? = none) -> List<Mail> {
+  prefix: Text = if to is some(name) { "MAIL {name.lower_ascii()}@example.com" } else { "MAIL" }
+  since.outgoing_calls(prefix).map(call => Mail(call))
+}
+
+// Waits for a mail to them, and returns the code in the newest one's link.
+pub fn mailed_code(name: Str, since: Checkpoint) -> Text {
+  expect becomes_true(20s, () => not mail_since(since, to: name).is_empty())
+  newest = copy mail_since(since, to: name).last() else panic("one has come")
+  Text(newest.lines[0].cut('#').1 else panic("it has no link"))
+}
+
 // The day on which each of someone's reminders was sent, and the last day that it gave.
 pub fn reminded(since: Checkpoint, name: Str) -> List<Text> {
-  since.outgoing_calls("MAIL {name}@example.com").filter_map(mail => {
-    last_day = try mail.header("subject").strip_prefix("Please report your count by ")
-    sent = time.parse_http(mail.header("date").replace("+0000", "GMT"), Moment.epoch())
-      else panic("it has no date")
-    "{time.date(sent)}: {last_day}"
+  mail_since(since, to: name).filter_map(mail => {
+    "{mail.sent_on}: {try mail.subject.strip_prefix("Please report your count by ")}"
   })
+}
+
+// The whole of what a mail about a delivery of SG-1 should say.
+pub fn expected_lines(subject: Str, id: DeliveryId) -> List<Text> {
+  [
+    "{subject}, for batch SG-1.",
+    "",
+    "The details are here:",
+    "https://app.example/deliveries/{id.batch}/{id.nursery}",
+  ]
 }
 
 // ## The page
@@ -277,4 +303,22 @@ pub fn open_delivery(client: TestClient, id: DeliveryId) -> BrowserTab {
 // Who made each change, as the history on a delivery's screen has it.
 pub fn authors(tab: BrowserTab) -> List<Text> {
   tab.texts(css(".history small")).map(it => Text(it.cut_text(" · ").0))
+}
+
+// The text in the one table on a screen.
+pub data ShownTable { headings: List<Text>, rows: List<List<Text>> }
+
+pub fn table_in(tab: BrowserTab) -> ShownTable {
+  (headings, cells) = (tab.texts(css("thead th")), tab.texts(css("tbody td")))
+  if cells.is_empty() { return ShownTable { headings, rows: [] } }
+  ShownTable { rows: cells.chunks(headings.size).map(row => row.list()), headings }
+}
+
+// Each row, as in "SG-1 | Mar 1, 2027 | 1,000".
+pub fn ShownTable.lines(self) -> List<Text> { @rows.map(row => row.join(" | ")) }
+
+// The cells under a heading. There are none if it has no such column.
+pub fn ShownTable.column(self, heading: Str) -> List<Text> {
+  position = @headings.find(heading) else return []
+  @rows.map(row => row[position])
 }

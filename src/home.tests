@@ -3,7 +3,7 @@ import server/scenarios { wait }
 import ./deliveries
 import ./helpers {
   Buyer, Garden, add_batch, add_dated_batch, dated_garden, garden_with_claim, invited, send_seeds,
-  signed_in, skip_to,
+  signed_in, skip_to, table_in,
 }
 import ./main { play }
 import ./verdicts
@@ -53,7 +53,7 @@ test "the garden's overview and its register of claims" with test_tabs {
     ]
 
     tab.click("Claims")
-    expect tab.texts(css("tbody td")).chunks(6).map(row => row.join(" | ")) == [
+    expect table_in(tab).lines() == [
       "ann's nursery | SG-2 | 85.0% | 100 | – | Waiting for reports",
       "cy's nursery | SG-1 | 62.0% | 230 | – | With the manager",
       "bo's nursery | SG-1 | 50.0% | 350 | 350 | Replaced",
@@ -146,10 +146,6 @@ test "a long list of deliveries can be searched" with test_tabs {
 
 // ## Counting days
 
-fn rows(tab: BrowserTab) -> List<Text> {
-  tab.texts(css("tbody td")).chunks(tab.count(css("thead th"))).map(row => row.join(" | "))
-}
-
 test "the counts to come are in the order of their last days, until they're missed" with test_tabs {
   play(() => {
     garden = dated_garden()
@@ -164,16 +160,17 @@ test "the counts to come are in the order of their last days, until they're miss
       "b's nursery | SG-1 | Feb 1, 2027 | Apr 26, 2027 | 1,000",
       "a's nursery | Old | Oct 1, 2026 | – | 1,000",
     ]
-    expect rows(garden.manager().open_tab("/")) == all
+    expect table_in(garden.manager().open_tab("/")).lines() == all
 
     skip_to("2027-03-31", "23:59")
     tab = garden.manager().open_tab("/")
-    expect rows(tab) == all and tab.texts(css(".stats dd"))[3] == "3"
+    expect table_in(tab).lines() == all and tab.texts(css(".stats dd"))[3] == "3"
     wait(1m)
-    expect rows(tab) == all[1..] and tab.texts(css(".stats dd"))[3] == "2"
+    expect table_in(tab).lines() == all[1..] and tab.texts(css(".stats dd"))[3] == "2"
 
     skip_to("2028-03-01")
-    expect rows(garden.manager().open_tab("/")) == ["a's nursery | Old | Oct 1, 2026 | 1,000"]
+    expect table_in(garden.manager().open_tab("/")).lines()
+      == ["a's nursery | Old | Oct 1, 2026 | 1,000"]
     expect undated.page().is_visible("Not counted yet")
     undated.reports(900)
   })
@@ -229,7 +226,7 @@ test "a buyer's list has the last day of each uncounted delivery" with test_tabs
     Buyer { ..a, id: ids[1] }.reports(900)
     skip_to("2027-03-16")
     tab = a.client().open_tab("/")
-    expect rows(tab) == [
+    expect table_in(tab).lines() == [
       "SG-1 | Mar 1, 2027 | May 24, 2027 | 1,000 | – | – | Too early to count",
       "SG-2 | Feb 2, 2027 | Apr 27, 2027 | 1,000 | – | – | Not counted yet",
       "SG-3 | Feb 1, 2027 | – | 1,000 | 90.0% | – | Guarantee met",

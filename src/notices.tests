@@ -1,18 +1,14 @@
-import server/scenarios { Checkpoint, checkpoint, last_as_reply, set_peer, wait }
-import ./helpers { add_nursery, garden_with_claim, invited }
+import server/scenarios { Checkpoint, checkpoint, set_peer, wait }
+import ./helpers { add_nursery, expected_lines, garden_with_claim, invited, mail_since }
 import ./main { play }
 import ./people
 import ./verdicts
 
 with scenarios
 
-fn mail_count(since: Checkpoint, name: Str) -> Int {
-  since.outgoing_calls("MAIL {name}@example.com").size
-}
-
-fn last_mail(since: Checkpoint, name: Str) -> Text {
+fn expect_ann_is_told(since: Checkpoint, subject: Str, id: DeliveryId) {
   wait(20s)
-  last_as_reply(since.outgoing_calls("MAIL {name}@example.com")).body
+  expect mail_since(since, to: "ann").last()?.lines == expected_lines(subject, id)
 }
 
 test "each step that the garden takes is mailed to that nursery's current buyers, and nobody else" {
@@ -24,15 +20,13 @@ test "each step that the garden takes is mailed to that nursery's current buyers
     since = checkpoint()
 
     garden.manager().send(Server.verdicts.send_back(ann.seen(), :recount))
-    expect last_mail(since, "ann").starts_with("Your claim has been sent back, for batch SG-1.")
+    expect_ann_is_told(since, "Your claim has been sent back", ann.id)
     ann.claims()
     garden.confirm(ann.id)
-    expect last_mail(since, "ann").starts_with("Your claim has been confirmed")
+    expect_ann_is_told(since, "Your claim has been confirmed", ann.id)
     garden.manager().send(Server.verdicts.mark_replaced(ann.id))
-    last = last_mail(since, "ann")
-    expect last.starts_with("Your replacements have been sent")
-    expect last.contains("https://app.example/deliveries/{ann.id.batch}/{ann.id.nursery}")
-    expect ["ann", "al", "ex", "bo"].map(name => mail_count(since, name)) == [3, 3, 0, 0]
+    expect_ann_is_told(since, "Your replacements have been sent", ann.id)
+    expect ["ann", "al", "ex", "bo"].map(name => mail_since(since, to: name).size) == [3, 3, 0, 0]
   })
 }
 
@@ -53,18 +47,16 @@ test "a buyer gets the same mail, whatever the other nurseries counted, claimed 
     garden.manager().send(Server.verdicts.mark_replaced(ann.id))
     wait(1m)
 
-    link: Text = "https://app.example/deliveries/{ann.id.batch}/{ann.id.nursery}"
     headlines: List<Text> = [
       "Your claim has been sent back",
       "Your claim has been confirmed",
       "Your replacements have been sent",
     ]
-    mails = since.outgoing_calls("MAIL ann@example.com")
-    expect mails.map(it => it.header("subject")) == headlines
-    expect mails.map(it => it.header("to")).all(to => to == "ann@example.com")
-    expect mails.map(it => it.body.lines().join("|"))
-      == headlines.map(it => "{it}, for batch SG-1.||The details are here:|{link}")
-    expect mail_count(since, "bo") == if bo_claims { 1 } else { 0 }
+    mails = mail_since(since, to: "ann")
+    expect mails.map(it => it.subject) == headlines
+    expect mails.map(it => it.to).all(to => to == "ann@example.com")
+    expect mails.map(it => it.lines) == headlines.map(it => expected_lines(it, ann.id))
+    expect mail_since(since, to: "bo").size == if bo_claims { 1 } else { 0 }
   })
 }
 
@@ -78,6 +70,6 @@ test "mail that was held up isn't sent to a buyer who has moved since" {
     garden.manager().send(Server.people.move_buyer(mover_id, add_nursery(garden.manager(), "West")))
     set_peer("smtp", :ok)
     wait(1h)
-    expect ["ann", "al"].map(name => mail_count(since, name)) == [1, 0]
+    expect ["ann", "al"].map(name => mail_since(since, to: name).size) == [1, 0]
   })
 }

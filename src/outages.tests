@@ -1,19 +1,15 @@
 // Mail that's held up while the relay is out of reach.
-import server/scenarios { Checkpoint, PeerResponse, checkpoint, kill, set_peer, start, wait }
+import server/scenarios { PeerResponse, checkpoint, kill, set_peer, start, wait }
 import ./deliveries
 import ./helpers {
-  Buyer, Garden, add_dated_batch, dated_garden, day, garden_with_claim, invited, send_seeds,
-  signed_in, skip_to,
+  Buyer, Garden, add_dated_batch, dated_garden, day, garden_with_claim, invited, mail_since,
+  send_seeds, skip_to,
 }
 import ./main { play }
 import ./people
 import ./verdicts
 
 with scenarios
-
-fn subjects(since: Checkpoint, name: Str) -> List<Text> {
-  since.outgoing_calls("MAIL {name}@example.com").map(it => it.header("subject"))
-}
 
 test "a reminder and the mail about an advance outlast a long outage" {
   (days_down, restarts, reminders): (Int, Bool, List<Text>) =
@@ -41,8 +37,9 @@ test "a reminder and the mail about an advance outlast a long outage" {
     set_peer("smtp", :ok)
     for _ in 0..2 {
       wait(1h)
-      expect subjects(since, "a") == ["Seeds have been sent in advance"]
-      expect subjects(since, "b") == reminders and subjects(since, "ex").is_empty()
+      expect mail_since(since, to: "a").map(it => it.subject) == ["Seeds have been sent in advance"]
+      expect mail_since(since, to: "b").map(it => it.subject) == reminders
+        and mail_since(since, to: "ex").is_empty()
     }
   })
 }
@@ -106,7 +103,7 @@ test "however long the relay is out of reach, each mail goes once, within an hou
     set_peer("smtp", :ok)
     for _ in 0..2 {
       wait(1h)
-      expect subjects(since, "ann").sorted() == expected.sorted()
+      expect mail_since(since, to: "ann").map(it => it.subject).sorted() == expected.sorted()
     }
   })
 }
@@ -123,6 +120,6 @@ test "a mail that the relay refuses for good is given up, with or without an out
     wait(1h)
     set_peer("smtp", :ok, optional: true)
     wait(2h)
-    expect subjects(since, "ann").is_empty()
+    expect mail_since(since, to: "ann").is_empty()
   })
 }

@@ -3,8 +3,8 @@ import server/scenarios {
 }
 import ./deliveries
 import ./helpers {
-  Garden, dated_garden, day, garden_with_missed_count, invited, reminded, send_seeds, signed_in,
-  skip_to,
+  Garden, dated_garden, day, expected_lines, garden_with_missed_count, invited, mail_since,
+  reminded, send_seeds, skip_to,
 }
 import ./main { play }
 import ./people
@@ -41,10 +41,8 @@ test "each buyer gets each reminder once, whenever the server is restarted" {
     expect reminded(since, "c") == both[..1] and reminded(since, "ex").is_empty()
     expect b.sees().figures == seen.value
 
-    link: Text = "https://app.example/deliveries/{b.id.batch}/{b.id.nursery}"
-    for mail in since.outgoing_calls("MAIL b@example.com") {
-      expect mail.body.lines().join("|")
-        == "Please report your count by 24 May 2027, for batch SG-1.||The details are here:|{link}"
+    for mail in mail_since(since, to: "b") {
+      expect mail.lines == expected_lines("Please report your count by 24 May 2027", b.id)
     }
   })
 }
@@ -112,7 +110,7 @@ test "whatever fails as a reminder falls due, it's sent, and any second try is t
     wait(50s)
     simulate(() => wait(15s))
     wait(1h)
-    ids = since.outgoing_calls("MAIL b@example.com").map(it => it.header("message-id"))
+    ids = mail_since(since, to: "b").map(it => it.message_id)
     expect Set.of(ids).size == 1 and not ids[0].is_empty()
   })
 }
@@ -137,9 +135,7 @@ test "more time earns the second reminder again, for that nursery alone" {
     b.gets_more_time("2027-06-05")
     pass_through(["2027-05-29", "2027-06-06"])
     expect reminded(since, "b") == ["2027-05-29: 5 June 2027"]
-    for other in ["a", "c"] {
-      expect since.outgoing_calls("MAIL {other}@example.com").is_empty()
-    }
+    for other in ["a", "c"] { expect mail_since(since, to: other).is_empty() }
   })
 }
 
@@ -178,6 +174,6 @@ test "a delivery with no counting days gets no reminder" {
     _ = Garden().sell("a", sent_on: "2026-10-01")
     since = checkpoint()
     pass_through(["2027-03-02", "2028-03-01"])
-    expect since.outgoing_calls("MAIL").is_empty()
+    expect mail_since(since).is_empty()
   })
 }

@@ -11,7 +11,7 @@ import ./comparison { Comparison }
 import ./counts
 import ./deliveries { Correction }
 import ./delivery { DeliveryId, Step }
-import ./helpers { add_batch, add_nursery, day, invited, send_seeds, signed_in }
+import ./helpers { add_batch, add_nursery, day, invited, send_seeds, signed_in, table_in }
 import ./home
 import ./main { play }
 import ./nurseries
@@ -419,13 +419,18 @@ fn Season.expect_reviews(self, model: Model) {
 
 // The list of claims marks just those whose verdict rested on a report that has changed.
 fn Season.expect_marks(self, model: Model) {
-  tab = @clerk.open_tab("/claims")
-  width = if model.rows.any((_, row) => row.has_claim and row.advance is not none) { 7 } else { 6 }
-  rows = tab.texts(css("tbody td")).chunks(width)
-  marked = rows.filter(row => row[width - 1].contains("Reports changed since"))
+  listed = table_in(@clerk.open_tab("/claims"))
+  expect listed.headings.has("In advance")
+    == model.rows.any((_, row) => row.has_claim and row.advance is not none)
+  var marked = List<Text>()
+  for i, status in listed.column("Status") {
+    if status.contains("Reports changed since") {
+      marked.push("{listed.column("Nursery")[i]} {listed.column("Batch")[i]}")
+    }
+  }
+
   expected = model.rows.filter((key, row) => model.changed_reports(key.0, key.1, row) > 0).keys()
-  expect marked.map(row => "{row[0]} {row[1]}").sorted()
-    == expected.map(key => "{nursery_names[key.1]} SG-{key.0}").sorted()
+  expect marked.sorted() == expected.map(key => "{nursery_names[key.1]} SG-{key.0}").sorted()
 }
 
 // Each entry has the name that its author had at the time.
