@@ -9,7 +9,7 @@ import ./counts
 import ./deliveries { Sending }
 import ./helpers {
   Buyer, Garden, add_batch, add_dated_batch, add_nursery, correction, dated_garden, day,
-  garden_with_claim, invited, send_seeds,
+  garden_with_claim, id_of, invited, send_seeds,
 }
 import ./main { play }
 import ./nurseries { NurseryDetails }
@@ -82,6 +82,32 @@ fn buyer_at_each_stage(garden: Garden, name: Str) -> Buyer {
   manager.send(Server.deliveries.extend(Buyer { ..buyer, id: dated_id }.seen(), day("2027-03-20")))
   _ = add_batch(manager, "unsent-{name}")
   buyer
+}
+
+test "a clerk who tries a manager's job is told whose job it is" {
+  play(() => {
+    (garden, ann, bo, _) = garden_with_claim()
+    (clerk, clerk_id) = invited("di", :clerk)
+    (seen, ann_id) = (ann.seen(), id_of(clerk, "ann"))
+    deciding = "Only the garden's manager can decide a claim."
+    letting_in = "Only a manager can invite or enable someone."
+    appointing = "Only a manager can change who works where."
+    for (call, refusal) in [
+      (Server.verdicts.confirm(Seen.of(garden.proposal(ann.id))), deciding),
+      (Server.verdicts.send_back(seen, :recount), deciding),
+      (Server.verdicts.send_advance(seen), "Only the garden's manager can send an advance."),
+      (
+        Server.deliveries.extend(seen, day("2027-04-01")),
+        "Only the garden's manager can give more time.",
+      ),
+      (Server.people.invite(:buyer, ann.id.nursery, "Al", "al@example.com"), letting_in),
+      (Server.people.set_disabled(ann_id, false), letting_in),
+      (Server.people.move_buyer(ann_id, bo.id.nursery), appointing),
+      (Server.people.set_role(clerk_id, :manager), appointing),
+    ] {
+      expect clerk.send(call) fails e and e.kind is :forbidden and e.message == refusal
+    }
+  })
 }
 
 // ## Secrets

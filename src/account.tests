@@ -34,6 +34,14 @@ test "nobody joins without the code that was mailed to their address" with scena
   })
 }
 
+test "the sign-in form offers no way to create an account" with scenarios, test_tabs {
+  play(() => {
+    tab = open_tab("/")
+    expect tab.texts(css(".sign-in :is(button, a, p)"))
+      == ["Sign in", "Forgot your password?", "New here? Ask the seed garden to invite you."]
+  })
+}
+
 test "someone changes the name that they're shown by" with scenarios, test_tabs {
   play(() => {
     tab = signed_in("manager").open_tab("/account")

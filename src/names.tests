@@ -6,6 +6,7 @@ import ./batches { BatchDetails }
 import ./helpers { add_batch, add_nursery, send_seeds, signed_in, skip_to }
 import ./main { play, play_on }
 import ./nurseries { NurseryDetails }
+import ./account
 
 table Gap   | text: Str {
   space     | " "
@@ -175,6 +176,40 @@ test "ordinary names in any script are accepted" with scenarios {
     ] {
       expect record.add(manager, name) succeeds
     }
+  })
+}
+
+test "accents and capitals make no new name, and the rule is only for codes and nurseries' names"
+    with scenarios {
+  play(() => {
+    manager = signed_in("manager")
+    id = add_nursery(manager, "Peñón")
+    expect add_nursery(manager, "Pen\u{303}o\u{301}n") fails e
+      and e.message == "Another nursery has that name."
+    Record.nursery.rename(manager, id, "PEÑÓN")
+    _ = (add_batch(manager, "SG-1"), add_nursery(manager, "SG-1"))
+
+    expect add_nursery(manager, "Kebun 🌴") fails e and e.message == refused_character
+    _ = manager.send(Server.nurseries.add(NurseryDetails { name: "Kebun", region: "Riau 🌴" }))
+    _ = manager.send(Server.batches.add(BatchDetails {
+      code: "SG-2",
+      variety: "DxP 🌴",
+      guarantee: 85,
+    }))
+
+    expect manager.send(Server.account.rename(Edit.of("Garden manager", "Al 🌴"))) == "Al 🌴"
+  })
+}
+
+test "a code or a name is refused at its own field" with scenarios {
+  typed = each("SG-1", "SG 🌴")
+  play(() => {
+    manager = signed_in("manager")
+    _ = (add_batch(manager, "SG-1"), add_nursery(manager, "SG-1"))
+    batch = BatchDetails { code: typed, variety: "DxP", guarantee: 85 }
+    expect manager.post_call(Server.batches.add(batch)).text_at("field") == "code"
+    nursery = NurseryDetails { name: typed, region: "" }
+    expect manager.post_call(Server.nurseries.add(nursery)).text_at("field") == "name"
   })
 }
 

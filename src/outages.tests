@@ -1,12 +1,15 @@
 // Mail that's held up while the relay is out of reach.
-import server/scenarios { PeerResponse, checkpoint, kill, set_peer, start, wait }
+import server/scenarios {
+  Checkpoint, PeerResponse, anonymous, checkpoint, kill, set_peer, start, wait,
+}
 import ./deliveries
 import ./helpers {
-  Buyer, Garden, add_dated_batch, dated_garden, day, garden_with_claim, invited, mail_since,
-  send_seeds, skip_to,
+  Buyer, Garden, add_dated_batch, add_nursery, dated_garden, day, garden_with_claim, invited,
+  mail_since, send_seeds, skip_to,
 }
-import ./main { play }
+import ./main { play, play_on }
 import ./people
+import ./reset
 import ./verdicts
 
 with scenarios
@@ -121,5 +124,57 @@ test "a mail that the relay refuses for good is given up, with or without an out
     set_peer("smtp", :ok, optional: true)
     wait(2h)
     expect mail_since(since, to: "ann").is_empty()
+  })
+}
+
+// ## Mail that's queued across a restart
+
+// A is told of an advance and B is reminded, once each, and no more mail follows.
+fn expect_both_mails_once(since: Checkpoint) {
+  for _ in 0..2 {
+    wait(1h)
+    expect mail_since(since).map(it => "{it.to}: {it.subject}").sorted() == [
+      "a@example.com: Seeds have been sent in advance",
+      "b@example.com: Please report your count by 24 May 2027",
+    ]
+    start([])
+  }
+}
+
+// An earlier build saved these in a scene. With the relay down, A was sent an
+// advance and B's delivery was recorded.
+const old_log: [u8] = embed "with_queued_mail/state.0"
+const old_spare_log: [u8] = embed "with_queued_mail/state.1"
+
+test "mail that an earlier build queued goes once" {
+  play_on([("data/state.0", old_log), ("data/state.1", old_spare_log)], () => {
+    expect_both_mails_once(Checkpoint {})
+  })
+}
+
+test "with no sender's address, mail about deliveries waits and mail about accounts is refused" {
+  play(() => {
+    garden = dated_garden(0, 84)
+    (manager, a) = (garden.manager(), garden.sell("a"))
+    nursery = add_nursery(manager, "b's nursery")
+    _ = invited("b", nursery_id: nursery)
+    a.reports(600)
+    a.claims()
+    start(["MAIL_FROM="])
+
+    since = checkpoint()
+    for (client, call) in [
+      (manager, Server.people.invite(:clerk, none, "Di", "di@example.com")),
+      (anonymous(), Server.reset.send_link("a@example.com")),
+    ] {
+      expect client.send(call) fails e and e.message == "This site can't send email yet."
+    }
+
+    garden.advance(a)
+    _ = send_seeds(manager, garden.batch, nursery, 1_000, "2027-03-01")
+    wait(1h)
+    expect mail_since(since).is_empty()
+    start(["MAIL_FROM=app@example.com"])
+    expect_both_mails_once(since)
   })
 }
