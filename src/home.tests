@@ -129,6 +129,16 @@ test "a new garden and a new buyer are told that there's nothing yet" with test_
   })
 }
 
+test "the menu's first link leads back to each person's first page" with test_tabs {
+  play(() => {
+    for (client, link) in [(signed_in("manager"), "Overview"), (invited("ann").0, "Deliveries")] {
+      tab = client.open_tab("/account")
+      tab.click(link)
+      expect tab.address() == "/"
+    }
+  })
+}
+
 test "a long list of deliveries can be searched" with test_tabs {
   play(() => {
     garden = Garden()
