@@ -15,8 +15,8 @@ import ./roles
 import ./roles { Role }
 import ./state { database, Name, State }
 
-// If the role went to whoever joined first, a stranger could take over a new server. If no manager
-// can sign in, a new ADMIN_EMAIL adds another, who can then disable the old ones.
+// Only a manager can invite anyone, so the first comes from the settings. If no manager can sign
+// in, a new ADMIN_EMAIL adds another, who can then disable the old ones.
 pub fn add_first_manager() {
   members.add_admin_from_env_with(
     "ADMIN_EMAIL",

@@ -36,7 +36,6 @@ pub fn add(edit router: backend.Router) {
   reset.add_routes(edit router)
   verdicts.add_routes(edit router)
   backend.add_sign_out(edit router, database)
-  router.background(() => account_mail.send_codes(database))
   router.background(() => account_mail.send_links(database))
   router.background(() => notices.send_queued())
   router.background(() => reminders.queue_when_due())
