@@ -7,7 +7,10 @@ import ./batches { BatchDetails }
 import ./claims
 import ./counts
 import ./deliveries { Sending }
-import ./helpers { Buyer, Garden, add_batch, add_dated_batch, add_nursery, correction, dated_garden, day, garden_with_claim, id_of, invited, send_seeds }
+import ./helpers {
+  Buyer, Garden, add_batch, add_dated_batch, add_nursery, correction, dated_garden, day,
+  garden_with_claim, id_of, invited, send_seeds,
+}
 import ./main { play }
 import ./nurseries { NurseryDetails }
 import ./people

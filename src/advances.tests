@@ -4,7 +4,10 @@ import tasks
 import test_tabs { BrowserTab, css }
 import server/scenarios { Checkpoint, checkpoint, kill, start, wait }
 import ../share/guarantee { Guarantee, Seedlings, Seeds, guaranteed }
-import ./helpers { Buyer, Garden, Login, authors, correction, expected_lines, garden_with_claim, garden_with_missed_count, invited, mail_since, open_delivery, signed_in, skip_to, table_in }
+import ./helpers {
+  Buyer, Garden, Login, authors, correction, expected_lines, garden_with_claim,
+  garden_with_missed_count, invited, mail_since, open_delivery, signed_in, skip_to, table_in,
+}
 import ./main { play, play_on }
 import ./shown { Status }
 import ./verdicts

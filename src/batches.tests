@@ -1,7 +1,10 @@
 import test_tabs { BrowserTab, css }
 import server/scenarios { TestClient }
 import ./deliveries
-import ./helpers { Buyer, Garden, add_batch, add_nursery, dated_garden, garden_with_claim, invited, send_seeds, signed_in }
+import ./helpers {
+  Buyer, Garden, add_batch, add_nursery, dated_garden, garden_with_claim, invited, send_seeds,
+  signed_in,
+}
 import ./main { play }
 
 test "staff add batches, and no two share a code" with scenarios, test_tabs {

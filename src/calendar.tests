@@ -3,7 +3,9 @@
 import time
 import server/scenarios { checkpoint, kill, start, wait }
 import ./deliveries
-import ./helpers { Buyer, correction, dated_garden, day, invited, reminded, send_seeds, signed_in, skip_to }
+import ./helpers {
+  Buyer, correction, dated_garden, day, invited, reminded, send_seeds, signed_in, skip_to,
+}
 import ./home
 import ./main { play }
 import ./shown { Status }

@@ -3,7 +3,10 @@ import tasks
 import test_tabs { BrowserTab, css }
 import server/scenarios { TestClient, checkpoint, wait }
 import ./account
-import ./helpers { Buyer, Garden, add_batch, add_nursery, authors, correction, dated_garden, day, expected_lines, garden_with_missed_count, invited, mail_since, open_delivery, send_seeds, signed_in, skip_to }
+import ./helpers {
+  Buyer, Garden, add_batch, add_nursery, authors, correction, dated_garden, day, expected_lines,
+  garden_with_missed_count, invited, mail_since, open_delivery, send_seeds, signed_in, skip_to,
+}
 import ./main { play }
 import ./shown { Status }
 import ./verdicts

@@ -1,7 +1,10 @@
 import test_tabs { BrowserTab, css }
 import server/scenarios { wait }
 import ./deliveries
-import ./helpers { Buyer, Garden, add_batch, add_dated_batch, dated_garden, garden_with_claim, invited, send_seeds, signed_in, skip_to, table_in }
+import ./helpers {
+  Buyer, Garden, add_batch, add_dated_batch, dated_garden, garden_with_claim, invited, send_seeds,
+  signed_in, skip_to, table_in,
+}
 import ./main { play }
 import ./verdicts
 

@@ -49,7 +49,8 @@ claim never uses state.State.history except [
 
 claim never uses state.State.evidence except [access.evidence, state.State.rules]
 
-// Only the two jobs that send reminders can reach them, and neither answers anyone.
+// Besides the rules, only the jobs in reminders.stet can reach the schedules, and they answer
+// nobody.
 claim never uses state.State.reminders except [
   reminders.queue_when_due,
   reminders.send,

@@ -3,7 +3,10 @@ import server/scenarios {
   Checkpoint, PeerResponse, anonymous, checkpoint, kill, set_peer, start, wait,
 }
 import ./deliveries
-import ./helpers { Buyer, Garden, add_dated_batch, add_nursery, dated_garden, day, garden_with_claim, invited, mail_since, send_seeds, skip_to }
+import ./helpers {
+  Buyer, Garden, add_dated_batch, add_nursery, dated_garden, day, garden_with_claim, invited,
+  mail_since, send_seeds, skip_to,
+}
 import ./main { play, play_on }
 import ./people
 import ./reset

@@ -2,7 +2,10 @@ import server/scenarios {
   Checkpoint, checkpoint, kill, power_loss, send_sigterm, set_peer, start, wait,
 }
 import ./deliveries
-import ./helpers { Garden, dated_garden, day, expected_lines, garden_with_missed_count, invited, mail_since, reminded, send_seeds, skip_to }
+import ./helpers {
+  Garden, dated_garden, day, expected_lines, garden_with_missed_count, invited, mail_since,
+  reminded, send_seeds, skip_to,
+}
 import ./main { play }
 import ./people
 

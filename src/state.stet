@@ -1,5 +1,5 @@
-// What the server saves, and the rules that it follows. Rows are held in memory, and each change is
-// synced to a log on disk before the reply is sent.
+// The tables that the server saves. Rows are held in memory, and each change is synced to a log on
+// disk before the reply is sent.
 import unicode
 import server/members
 import server/private_rows { Private }
@@ -15,6 +15,8 @@ import ./reminders { Schedule }
 import ./roles
 import ./roles { Role }
 import ./rules
+
+part state/indexes, state/lookups, state/saving
 
 // A form shows the message that follows each `where`.
 pub type Name = Text
@@ -32,81 +34,9 @@ pub data Batch {
   counting_days: CountingDays? = none,
 }
 
-// `reading` isn't unique, here or for nurseries, since a server wouldn't start on rows that an
-// earlier release let in.
-pub data BatchIndexes { code: store.Index<Text>, reading: store.Index<Text> }
-
-pub BatchIndexes is store.Indexes<Text, Batch> {
-  fn add_keys(edit self, _id: Text, batch: Batch) {
-    @code.add_unique(unicode.name_key(batch.code))
-    @reading.add(reading_key(batch.code))
-  }
-}
-
 pub type Region = Text where it.char_count() <= 100, "Enter a region of up to 100 characters."
 
 pub data Nursery { name: Name, region: Region }
-
-// An index's keys aren't private, so these fields are. Other modules ask a method of State.
-pub type NurseryIndexes { name: store.Index<Text>, reading: store.Index<Text> }
-
-pub NurseryIndexes is store.Indexes<Text, Private<Nursery>> {
-  fn add_keys(edit self, _id: Text, stored: Private<Nursery>) {
-    nursery = copy stored.read_for_index(@name)
-    @name.add_unique(unicode.name_key(nursery.name))
-    @reading.add(reading_key(nursery.name))
-  }
-}
-
-// `nursery` only repeats a part of the key. The rest tell of what's in a row, so they're private.
-pub type DeliveryIndexes {
-  pub nursery: store.Index<Text>,
-  counted_batch: store.Index<Text>,
-  uncounted: store.Index<(Int, Int)>,  // by its last day, and then when it was sent
-  claimed: store.Index<Moment>,
-  unsettled: store.Index<Moment>,          // It has been claimed for, and isn't replaced yet.
-  unclaimed_advance: store.Index<Moment>,  // Its claim was withdrawn or sent back.
-}
-
-pub DeliveryIndexes is store.Indexes<DeliveryKey, Private<Delivery>> {
-  fn add_keys(edit self, key: DeliveryKey, stored: Private<Delivery>) {
-    @nursery.add(stored.owner)
-    saved = copy stored.read_for_index(@nursery)
-    Delivery { sent_on, window, seedlings, claimed_at, .. } = saved
-    if seedlings is none {
-      @uncounted.add((window?.last_day else Int.max_value(), sent_on.day_number()))
-    } else {
-      @counted_batch.add(key.0)
-    }
-
-    if claimed_at is none and saved.advance is some(advance) {
-      @unclaimed_advance.add(advance.sent_at)
-    }
-
-    at = claimed_at else return
-    @claimed.add(at)
-    if not saved.is_replaced() { @unsettled.add(at) }
-  }
-}
-
-// These have the first entry of each history, so they find a delivery even once it's removed.
-pub data HistoryIndexes { batch: store.Index<Text>, nursery: store.Index<Text> }
-
-pub HistoryIndexes is store.Indexes<(Text, Text, Int), Private<Event>> {
-  fn add_keys(edit self, key: (Text, Text, Int), _stored: Private<Event>) {
-    if key.2 != 0 { return }
-    @batch.add(key.0)
-    @nursery.add(key.1)
-  }
-}
-
-pub data ScheduleIndexes { due: store.Due }
-
-pub ScheduleIndexes is store.Indexes<DeliveryKey, Schedule> {
-  fn add_keys(edit self, _key: DeliveryKey, schedule: Schedule) {
-    @due.add(schedule.due_on().map(day => date_of(day).start_of_day()))
-  }
-}
 
 pub type Deliveries = store.Table<DeliveryKey, Private<Delivery>, store.InMemory, DeliveryIndexes>
 pub type Evidence = store.Table<DeliveryKey, Private<List<Report>>>
@@ -115,8 +45,9 @@ pub type Schedules = store.Table<DeliveryKey, Schedule, store.InMemory, Schedule
 
 pub const garden = "garden"
 
-// A private row's owner is the id of its nursery, or else `garden`. Only access.stet can look
-// inside one.
+// A private row's owner is the id of its nursery, or else `garden`. The rules and the indexes look
+// inside these rows for themselves. A query or a mutation has to ask access.stet, as main.stet
+// claims.
 pub type State {
   // By user id. Show these to others, and not email addresses.
   pub names: store.Table<Text, Name> = store.Table(),
@@ -128,7 +59,7 @@ pub type State {
   pub nurseries: store.Table<Text, Private<Nursery>, store.InMemory, NurseryIndexes> =
     store.Table(),
 
-  // The keys of these four say which nurseries got a batch, so the fields are private.
+  // A field that isn't `pub` has keys that say which nurseries got a batch.
   deliveries: Deliveries = store.Table(),
 
   // The batch's reports, as they were when each claim was confirmed. These are the garden's.
@@ -340,128 +271,4 @@ pub State is saved_state.Stored {
       message: "You've changed this delivery 100 times, so someone else at your nursery has to take it from here.",
     )
   }
-}
-
-// ## Nurseries
-
-// Their ids, in the order of their names.
-pub fn State.nurseries_by_name(self, _: StaffPass) -> List<Text> {
-  @nurseries.all_by(it => it.name).keys()
-}
-
-// The ids of those whose names read the same as this one.
-pub fn State.nurseries_named(self, _: StaffPass, name: Str) -> List<Text> {
-  @nurseries.all_with_key(it => it.reading, reading_key(name)).keys()
-}
-
-// ## Deliveries
-// A method that tells of other nurseries' deliveries takes a StaffPass, or else main.stet says who
-// may call it, as it does for these five.
-
-pub fn State.deliveries(self) -> read Deliveries { @deliveries }
-
-pub fn State.evidence(self) -> read Evidence { @evidence }
-
-pub fn State.history(self) -> read History { @history }
-
-pub fn State.reminders(self) -> read Schedules { @reminders }
-
-pub fn State.save_reminders(edit self, key: DeliveryKey, schedule: Schedule) {
-  @reminders.put(key, schedule)
-}
-
-pub fn State.has_delivery(self, _: StaffPass, id: DeliveryId) -> Bool { @deliveries.has(id.key()) }
-
-pub fn State.delivery_count(self, _: StaffPass, batch_id: Str) -> Int {
-  @deliveries.count_under(batch_id)
-}
-
-pub fn State.has_verdict(self, _: StaffPass, batch_id: Str) -> Bool {
-  @evidence.count_under(batch_id) > 0
-}
-
-pub fn State.deliveries_of_batch(self, _: StaffPass, batch_id: Str) -> List<DeliveryId> {
-  @deliveries.all().under(batch_id).keys().map(key => DeliveryId(key))
-}
-
-pub fn State.deliveries_to(self, _: StaffPass, nursery_id: Str) -> List<DeliveryId> {
-  @deliveries.all_with_key(it => it.nursery, nursery_id).keys().map(key => DeliveryId(key))
-}
-
-// This has the removed deliveries too.
-pub fn State.ever_recorded_of_batch(self, _: StaffPass, batch_id: Str) -> List<DeliveryId> {
-  @history.all_with_key(it => it.batch, batch_id).keys().map(key => DeliveryId((key.0, key.1)))
-}
-
-// The newest claim is first.
-pub fn State.claimed_deliveries(self, _: StaffPass) -> List<DeliveryId> {
-  @deliveries.all_by(it => it.claimed).reversed().keys().map(key => DeliveryId(key))
-}
-
-// The oldest claim is first.
-pub fn State.unsettled_deliveries(self, _: StaffPass) -> List<DeliveryId> {
-  @deliveries.all_by(it => it.unsettled).keys().map(key => DeliveryId(key))
-}
-
-// The oldest advance is first.
-pub fn State.advances_with_no_claim(self, _: StaffPass) -> List<DeliveryId> {
-  @deliveries.all_by(it => it.unclaimed_advance).keys().map(key => DeliveryId(key))
-}
-
-// Those that are uncounted and not missed. The soonest last day is first, and the undated are last.
-pub fn State.counts_to_come(self, _: StaffPass, today: Day) -> List<DeliveryId> {
-  @deliveries
-    .all_by(it => it.uncounted)
-    .from((today, Int.min_value()))
-    .keys()
-    .map(key => DeliveryId(key))
-}
-
-// main.stet says who may call this and `report_count`.
-pub fn State.counted_deliveries(self, batch_id: Str) -> List<DeliveryKey> {
-  @deliveries.all_with_key(it => it.counted_batch, batch_id).keys()
-}
-
-// How many nurseries have reported on a batch. This doesn't open their rows.
-pub fn State.report_count(self, batch_id: Str) -> Int {
-  @deliveries.count_by(it => it.counted_batch, batch_id)
-}
-
-pub fn State.save_delivery(
-  edit self,
-  tx: saved_state.Tx,
-  id: DeliveryId,
-  delivery: Delivery,
-  step: Step,
-) {
-  @add_event(tx, id, step, delivery.guarantee)
-  revision = @history.count_under(id.key())
-  @deliveries.put(id.key(), Private(id.nursery, Delivery { ..delivery, revision }))
-  if delivery.window is none { return }
-  awaited = if delivery.seedlings is none { delivery.window } else { none }
-  @reminders.put(id.key(), Schedule { ..(@reminders.get(id.key()) else Schedule {}), awaited })
-}
-
-pub fn State.remove_delivery(edit self, tx: saved_state.Tx, id: DeliveryId) {
-  @deliveries.remove(id.key())
-  @reminders.remove(id.key())
-  @add_event(tx, id, :removed, none)
-}
-
-pub fn State.save_evidence(edit self, id: DeliveryId, reports: List<Report>) {
-  @evidence.insert(id.key(), Private(garden, reports))
-}
-
-fn State.add_event(
-  edit self,
-  tx: saved_state.Tx,
-  id: DeliveryId,
-  step: Step,
-  guarantee: Guarantee?,
-) {
-  event = Event { at: tx.now, user_id: tx.user_id, step, name: @names.get(tx.user_id), guarantee }
-  @history.insert(
-    (id.batch, id.nursery, @history.count_under(id.key())),
-    Private(id.nursery, event),
-  )
 }

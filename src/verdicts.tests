@@ -3,7 +3,10 @@ import test_tabs { BrowserTab, css }
 import server/scenarios { TestClient, kill, start, wait }
 import ../share/guarantee { Award }
 import ./deliveries
-import ./helpers { Buyer, Garden, add_batch, authors, dated_garden, garden_with_claim, invited, open_delivery, send_seeds, signed_in, skip_to }
+import ./helpers {
+  Buyer, Garden, add_batch, authors, dated_garden, garden_with_claim, invited, open_delivery,
+  send_seeds, signed_in, skip_to,
+}
 import ./main { play }
 import ./claims
 

@@ -61,7 +61,9 @@ pub view Shell(children: view()) in Layout {
 
 view NavLink(section: Str, icon: icons.Drawing, children: view()) {
   live is_current = (router.segments().first() else "") == section
-  live address: Href = if section.is_empty() { "/" } else { "/{section}" }  // A hole can't be empty.
+
+  // A hole can't be empty.
+  live address: Href = if section.is_empty() { "/" } else { "/{section}" }
 
   <a href={@address} aria-current={if @is_current { "page" }}>
     <Icon name={icon}/>children()
