@@ -5,7 +5,7 @@ import server/members
 import server/private_rows { Private }
 import server/saved_state
 import server/store
-import ../share/counting { CountingDays, Day, date_of, day_of }
+import ../share/counting { CountingDays, Day, date_of }
 import ../share/guarantee { Guarantee }
 import ./access { StaffPass }
 import ./comparison { Report }
@@ -91,184 +91,62 @@ pub State is saved_state.Stored {
   staff_role = Role.clerk.rank()
 
   // This runs after every change, whichever mutation or job made it. If a rule is broken, nothing
-  // is saved. A rule that has a `proved require` is also proved of every mutation.
+  // is saved.
   fn rules(before: State, after: State, edit tx: saved_state.Tx) {
+    // A new table won't compile until it's listed here, as a prompt to give it rules.
     State {
-      names,
-      buyers,
-      inviters,
-      batches,
-      nurseries,
+      names: _,
+      buyers: _,
+      inviters: _,
+      batches: _,
+      nurseries: _,
       deliveries: _,
       evidence: _,
       history: _,
       reminders: _,
     } = after
 
-    (is_staff, is_manager) = (roles.is_staff(tx.role), roles.is_manager(tx.role))
-    own_nursery = if is_staff { none } else { before.buyers.get(tx.user_id) }
+    // This rule is stated here because a function needs a `proved require` of its own to pass on
+    // those of the functions that it calls.
+    holds = rules.private_rows_belong_to_their_nursery(before, after)
+    kept = tx.keeps_rule("a private row belongs to its own nursery", holds)
+    proved require kept
 
-    only_own_name = names.all_changes(before.names, (user_id, _, _) => user_id == tx.user_id)
-    tx.guard_rule("only staff can set someone else's name", only_own_name or is_staff)
+    // The garden's records
+    rules.only_staff_keep_the_gardens_records(before, after, edit tx)
+    rules.a_guarantee_doesnt_change(before, after, edit tx)
+    rules.no_delivery_is_recorded_before_2000(before, after, edit tx)
+    rules.a_counted_delivery_isnt_corrected_or_removed(before, after, edit tx)
 
-    same_records = buyers.all_changes(before.buyers, (_, _, _) => false)
-      and inviters.all_changes(before.inviters, (_, _, _) => false)
-      and batches.all_changes(before.batches, (_, _, _) => false)
-      and nurseries.all_changes(before.nurseries, (_, _, _) => false)
-      and rules.what_was_sent_is_unchanged(before, after)
-    staff_keep_records =
-      tx.keeps_rule("only staff keep the garden's records", is_staff or same_records)
-    proved require staff_keep_records
+    // People
+    rules.only_staff_can_set_someone_elses_name(before, after, edit tx)
+    rules.staff_are_never_listed_as_buyers(before, after, edit tx)
+    rules.only_a_manager_gives_a_role_or_a_nursery(before, after, edit tx)
+    rules.nobody_who_has_accepted_changes_sides(before, after, edit tx)
+    rules.no_invitation_outlives_its_senders_job(after, edit tx)
 
-    // A proof knows too little about the library's accounts, so these four are only checked.
-    tx.guard_rule(
-      "staff are never listed as buyers",
-      rules.staff_are_not_buyers(before, after, tx.members),
-    )
-    tx.guard_rule(
-      "only a manager gives anyone a role or a nursery",
-      is_manager or rules.nobody_is_appointed_or_moved(before, after, tx.members),
-    )
-    tx.guard_rule(
-      "nobody who has accepted changes sides",
-      rules.sides_are_kept(before, after, tx.members),
-    )
+    // Counting days
+    rules.counting_days_dont_change(before, after, edit tx)
+    rules.a_count_only_changes_on_counting_days(before, after, edit tx)
+    rules.recording_or_correcting_leaves_14_days(before, after, edit tx)
+    rules.counting_days_follow_from_the_batch(before, after, edit tx)
+    rules.only_a_manager_gives_more_time(before, after, edit tx)
+    rules.reminders_go_by_their_own_delivery(before, after, edit tx)
 
-    // This walks a whole table, so it's kept to the changes of those who can dismiss a manager.
-    tx.guard_rule(
-      "no invitation outlives its sender's job",
-      not is_manager or rules.inviters_are_managers(after, tx.members),
-    )
+    // Claims
+    rules.only_its_own_buyers_report_a_count(before, after, edit tx)
+    rules.only_its_own_buyers_claim(before, after, edit tx)
+    rules.replacements_are_granted_once(before, after, edit tx)
+    rules.a_batch_keeps_its_code_and_variety(before, after, edit tx)
+    rules.a_verdict_is_saved_with_its_reports(before, after, edit tx)
+    rules.only_a_manager_confirms_a_claim(before, after, edit tx)
+    rules.staff_send_the_replacements_once(before, after, edit tx)
+    rules.only_a_manager_sends_an_advance(before, after, edit tx)
 
-    rows_have_owners = tx.keeps_rule(
-      "a private row belongs to its own nursery",
-      rules.rows_belong_to_their_nursery(before, after),
-    )
-    proved require rows_have_owners
-
-    guarantee_is_kept = tx.keeps_rule(
-      "a guarantee doesn't change while its batch has deliveries",
-      rules.guarantee_is_kept(before, after),
-    )
-    proved require guarantee_is_kept
-
-    counting_days_are_kept = tx.keeps_rule(
-      "counting days don't change while their batch has deliveries",
-      rules.counting_days_are_kept(before, after),
-    )
-    proved require counting_days_are_kept
-
-    dates_are_recent = tx.keeps_rule(
-      "no delivery is recorded or corrected to a day before 2000",
-      rules.nothing_is_sent_before_2000(before, after),
-    )
-    proved require dates_are_recent
-
-    only_buyers_count = tx.keeps_rule(
-      "only a nursery's own buyers report its count",
-      rules.only_buyers_count(before, after, own_nursery),
-    )
-    proved require only_buyers_count
-
-    counts_are_in_time = tx.keeps_rule(
-      "a count only changes on its delivery's counting days",
-      rules.counts_are_in_time(before, after, day_of(tx.now)),
-    )
-    proved require counts_are_in_time
-
-    time_is_left = tx.keeps_rule(
-      "recording or correcting a delivery leaves 14 days in which to count",
-      rules.time_to_count_is_left(before, after, day_of(tx.now)),
-    )
-    proved require time_is_left
-
-    windows_follow_batch = tx.keeps_rule(
-      "a delivery's counting days follow from its batch's and its own dates",
-      rules.windows_follow_the_batch(before, after, day_of(tx.now)),
-    )
-    proved require windows_follow_batch
-
-    managers_give_time = tx.keeps_rule(
-      "only a manager gives more time, up to 60 days ahead and before a verdict",
-      rules.only_managers_give_time(before, after, is_manager, day_of(tx.now)),
-    )
-    proved require managers_give_time
-
-    counted_is_fixed = tx.keeps_rule(
-      "a counted delivery isn't corrected or removed",
-      rules.counted_seeds_are_fixed(before, after),
-    )
-    proved require counted_is_fixed
-
-    claims_are_buyers = tx.keeps_rule(
-      "only a nursery's own buyers claim, and a claim fixes its count",
-      rules.only_buyers_claim(before, after, own_nursery, is_manager),
-    )
-    proved require claims_are_buyers
-
-    granted_once =
-      tx.keeps_rule("replacements are granted once", rules.verdicts_are_final(before, after))
-    proved require granted_once
-
-    batch_is_fixed = tx.keeps_rule(
-      "a batch keeps the code and variety that a verdict was reached under",
-      rules.decided_batches_are_fixed(before, after),
-    )
-    proved require batch_is_fixed
-
-    evidence_is_saved = tx.keeps_rule(
-      "a verdict is saved with the reports that it was reached on",
-      rules.verdicts_have_their_evidence(before, after),
-    )
-    proved require evidence_is_saved
-
-    verdicts_are_fair = tx.keeps_rule(
-      "only a manager confirms a claim, and only as the other nurseries' counts call for",
-      rules.verdicts_follow_the_comparison(before, after, is_manager),
-    )
-    proved require verdicts_are_fair
-
-    sent_once = tx.keeps_rule(
-      "staff send the replacements that were granted, once",
-      rules.replacements_are_sent_once(before, after, is_staff),
-    )
-    proved require sent_once
-
-    managers_send_advances = tx.keeps_rule(
-      "only a manager sends an advance, once, and it's half of an open claim's shortfall",
-      rules.only_managers_send_advances(before, after, is_manager),
-    )
-    proved require managers_send_advances
-
-    history_is_complete = tx.keeps_rule(
-      "every change to a delivery stays in its history",
-      rules.history_is_complete(before, after),
-    )
-    proved require history_is_complete
-
-    history_is_true = tx.keeps_rule(
-      "a history entry says who did what, and when",
-      rules.history_is_true(before, after, tx.user_id, is_manager, tx.now),
-    )
-    proved require history_is_true
-
-    revisions_are_new = tx.keeps_rule(
-      "each change to a delivery gives it a new revision",
-      rules.revisions_are_new(before, after),
-    )
-    proved require revisions_are_new
-
-    reminders_follow = tx.keeps_rule(
-      "reminders go by their own delivery's days, while it has no count",
-      rules.reminders_follow_their_delivery(before, after),
-    )
-    proved require reminders_follow
-
-    // No mutation tests this one for itself, so it has a message.
-    tx.guard_rule(
-      "a buyer can't fill the server with history",
-      is_staff or rules.is_within_change_limit(before, after, tx.user_id),
-      message: "You've changed this delivery 100 times, so someone else at your nursery has to take it from here.",
-    )
+    // History
+    rules.every_change_stays_in_the_history(before, after, edit tx)
+    rules.a_history_entry_says_who_did_what(before, after, edit tx)
+    rules.each_change_gives_a_new_revision(before, after, edit tx)
+    rules.a_buyer_cant_fill_the_server(before, after, edit tx)
   }
 }
