@@ -1,7 +1,7 @@
 // Who may see and do what. Queries and mutations get their rows from these functions, and don't
 // test the user themselves.
 import calls
-import server/backend { Staff, User }
+import server/backend { User }
 import server/private_rows { Private }
 import ./comparison { Report }
 import ./delivery { Delivery, DeliveryId, Event }
@@ -28,17 +28,18 @@ pub fn staff_pass(user: User) -> StaffPass {
   StaffPass { role: user.role }
 }
 
-// Whoever can invite an address of their own can act as any nursery's buyer.
-pub fn check_may_let_in(staff: Staff) {
-  if not roles.is_manager(staff.role) {
-    fail calls.forbidden("Only a manager can invite or enable someone.")
-  }
+// What only a manager may do, and what anyone else is told. Letting people in is among them because
+// whoever can invite an address of their own can act as any nursery's buyer.
+pub table ManagersJob | refusal: Str {
+  decide_claim        | "Only the garden's manager can decide a claim."
+  send_advance        | "Only the garden's manager can send an advance."
+  give_time           | "Only the garden's manager can give more time."
+  let_in              | "Only a manager can invite or enable someone."
+  appoint             | "Only a manager can change who works where."
 }
 
-pub fn check_may_appoint(staff: Staff) {
-  if not roles.is_manager(staff.role) {
-    fail calls.forbidden("Only a manager can change who works where.")
-  }
+pub fn check_manager(rank: Int, job: ManagersJob) {
+  if not roles.is_manager(rank) { fail calls.forbidden(job.refusal) }
 }
 
 // ## Private rows
@@ -100,28 +101,18 @@ pub fn delivery_for_staff(db: State, user: User, id: DeliveryId) -> Delivery {
   delivery(db, user, id)
 }
 
-pub fn delivery_for_manager(db: State, user: User, id: DeliveryId) -> Delivery {
-  if not roles.is_manager(user.role) {
-    fail calls.forbidden("Only the garden's manager can decide a claim.")
-  }
-
+pub fn delivery_for_manager(db: State, user: User, id: DeliveryId, job: ManagersJob) -> Delivery {
+  check_manager(user.role, job)
   delivery(db, user, id)
 }
 
-pub fn delivery_to_extend(db: State, user: User, id: DeliveryId) -> Delivery {
-  if not roles.is_manager(user.role) {
-    fail calls.forbidden("Only the garden's manager can give more time.")
+pub fn delivery_for_buyer(db: State, user: User, id: DeliveryId) -> Delivery {
+  saved = delivery(db, user, id)
+  if not buys_for(db, user, id.nursery) {
+    fail calls.forbidden("Only the nursery's own buyers can do that.")
   }
 
-  delivery(db, user, id)
-}
-
-pub fn delivery_to_advance(db: State, user: User, id: DeliveryId) -> Delivery {
-  if not roles.is_manager(user.role) {
-    fail calls.forbidden("Only the garden's manager can send an advance.")
-  }
-
-  delivery(db, user, id)
+  saved
 }
 
 // Returns none for the garden's staff, who have no nursery of their own.
@@ -146,15 +137,6 @@ pub fn history(db: State, user: User, id: DeliveryId) -> List<Event> {
 pub fn event(db: State, user: User, key: (Text, Text, Int)) -> Event? {
   stored = try db.history().get(key)
   open(db, user, stored)
-}
-
-pub fn delivery_for_buyer(db: State, user: User, id: DeliveryId) -> Delivery {
-  saved = delivery(db, user, id)
-  if not buys_for(db, user, id.nursery) {
-    fail calls.forbidden("Only the nursery's own buyers can do that.")
-  }
-
-  saved
 }
 
 // Every nursery's count for a batch.

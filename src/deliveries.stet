@@ -150,7 +150,7 @@ export mutation extend(
   last_day: time.Date,
 ) {
   id = seen.value.id
-  saved = access.delivery_to_extend(db, user, id)
+  saved = access.delivery_for_manager(db, user, id, :give_time)
   day = last_day.day_number()
   extended = saved.with_more_time(day, day_of(tx.now))
   seen.check_unchanged(shown.figures(id, saved))

@@ -77,7 +77,7 @@ Invitation is backend.Change {
   fn save(self, staff: Staff, edit db: State, edit tx: Tx) {
     claim before password_reset.invite(_, _, _, _) { staff.role >= Role.manager.rank() }
 
-    access.check_may_let_in(staff)
+    access.check_manager(staff.role, :let_in)
     member = password_reset.invite(edit tx, @email, members.as_staff(staff), database)
     members.set_role(edit tx, member.id, @role.rank(), members.as_staff(staff), database)
     db.names.put(member.id, @name)
@@ -121,14 +121,14 @@ fn end_invitations_from(staff: Staff, edit db: State, edit tx: Tx, manager_id: S
 
 // A buyer who became a manager could confirm their own claim, so nobody changes sides.
 export mutation set_role(staff: Staff, edit db: State, edit tx: Tx, id: Text, role: Role) {
-  access.check_may_appoint(staff)
+  access.check_manager(staff.role, :appoint)
   if role is :buyer or role_of(tx, id) is :buyer { fail calls.invalid(changing_sides) }
   members.set_role(edit tx, id, role.rank(), members.as_staff(staff), database)
   if role is not :manager { end_invitations_from(staff, edit db, edit tx, id) }
 }
 
 export mutation move_buyer(staff: Staff, edit db: State, edit tx: Tx, id: Text, nursery_id: Text) {
-  access.check_may_appoint(staff)
+  access.check_manager(staff.role, :appoint)
   if role_of(tx, id) is not :buyer { fail calls.invalid(changing_sides) }
   place_buyer(edit db, id, nursery_id)
 
@@ -157,7 +157,7 @@ export mutation set_disabled(
     members.disable(edit tx, id, members.as_staff(staff), database)
     end_invitations_from(staff, edit db, edit tx, id)
   } else {
-    access.check_may_let_in(staff)
+    access.check_manager(staff.role, :let_in)
     members.enable(edit tx, id, members.as_staff(staff), database)
   }
 }

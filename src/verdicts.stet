@@ -82,7 +82,7 @@ export mutation confirm(user: User, edit db: State, edit tx: Tx, seen: Seen<Prop
   claim if succeeds { is_granted_as_seen(db, seen.value) }
 
   id = seen.value.figures.id
-  saved = access.delivery_for_manager(db, user, id)
+  saved = access.delivery_for_manager(db, user, id, :decide_claim)
   saved.check_claim_is_open()
   reports = access.reports(db, user, id.batch)
   others = comparison.compare(id.nursery, saved.guarantee, reports)
@@ -126,7 +126,7 @@ export mutation send_back(
   reason: Reason,
 ) {
   id = seen.value.id
-  saved = access.delivery_for_manager(db, user, id)
+  saved = access.delivery_for_manager(db, user, id, :decide_claim)
   unclaimed = saved.without_claim()
   seen.check_unchanged(shown.figures(id, saved))
   db.save_delivery(tx, id, unclaimed, :sent_back(reason))
@@ -142,7 +142,7 @@ export mutation send_advance(user: User, edit db: State, edit tx: Tx, seen: Seen
   claim if succeeds { is_advanced_as_seen(db, seen.value) }
 
   id = seen.value.id
-  saved = access.delivery_to_advance(db, user, id)
+  saved = access.delivery_for_manager(db, user, id, :send_advance)
   advanced = saved.with_advance(tx.now)
   seen.check_unchanged(shown.figures(id, saved))
   advance = advanced.advance else panic("it was just given one")
