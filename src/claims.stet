@@ -1,4 +1,5 @@
-// A buyer's claim for replacements.
+// A buyer's claim for replacements. `Figures` says why making one checks the screen before its
+// step, and withdrawing checks it after.
 import calls { Seen }
 import server/backend { Tx, User }
 import ./access

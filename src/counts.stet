@@ -1,4 +1,5 @@
-// A buyer's report of how many seedlings came up.
+// A buyer's report of how many seedlings came up. `Figures` says why the screen is checked before
+// the step.
 import calls { Seen }
 import server/backend { Tx, User }
 import ../share/counting { day_of }

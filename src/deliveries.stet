@@ -1,4 +1,5 @@
-// The garden's record of which batch went to which nursery.
+// The garden's record of which batch went to which nursery. `Figures` says why correcting checks
+// the screen before its step, and removing and giving time check it after.
 import calls { Edit, Seen }
 import time
 import server/backend { Now, Tx, User }
@@ -118,20 +119,6 @@ export mutation correct(
   Correction(access.delivery(db, user, id))
 }
 
-// A correction only works if what its form began from has the current revision. Nothing calls this.
-pub fn no_old_form_corrects(
-  user: User,
-  edit db: State,
-  edit tx: Tx,
-  id: DeliveryId,
-  began_from: Correction,
-  typed: Correction,
-) {
-  claim if succeeds { facts.delivery(old db, id)?.revision == began_from.revision }
-
-  _ = correct(user, edit db, edit tx, id, Edit.of(began_from, typed))
-}
-
 export mutation remove(user: User, edit db: State, edit tx: Tx, seen: Seen<Figures>) {
   id = seen.value.id
   saved = access.delivery_for_staff(db, user, id)
@@ -174,4 +161,21 @@ fn check_day(day: time.Date, now: Moment) {
   if day > time.date(now + 14h) {
     fail calls.invalid("That day hasn't come yet.", field: "sent_on")
   }
+}
+
+// ## Proofs
+
+// A correction only works if what its form began from has the current revision. A claim on
+// `correct` can't look inside its Edit, so this makes one. It never runs.
+pub fn no_old_form_corrects(
+  user: User,
+  edit db: State,
+  edit tx: Tx,
+  id: DeliveryId,
+  began_from: Correction,
+  typed: Correction,
+) {
+  claim if succeeds { facts.delivery(old db, id)?.revision == began_from.revision }
+
+  _ = correct(user, edit db, edit tx, id, Edit.of(began_from, typed))
 }

@@ -1,4 +1,5 @@
-// Which refusal a screen gets when its delivery has changed since it was drawn.
+// Which refusal a screen gets when its delivery has changed since it was drawn. `Figures`, in
+// shown.stet, gives the reasons.
 import calls { Seen }
 import server/scenarios
 import ./claims

@@ -14,6 +14,14 @@ import ./state { State }
 // The numbers that a decision about a delivery rests on. A screen may be out of date, so the page
 // passes these back in place of an id, and the call is refused if they've changed. `revision`
 // tells one claim from the next, and any other change that leaves the numbers as they were.
+//
+// A mutation asks access.stet first, so that nobody else can test a guess at these. Whether it then
+// compares them before its step or after decides what an old screen is told:
+// - Counting, taking a count back, claiming and correcting compare first. What the person wants
+//   depends on the figures, so they're asked to look again, and not refused over ones they never
+//   saw.
+// - Withdrawing, removing, giving time, sending back, advancing and confirming try the step first.
+//   If it can no longer be taken, the person is told why, and isn't asked to try again in vain.
 pub data Figures {
   id: DeliveryId,
   revision: Int,

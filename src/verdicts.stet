@@ -1,4 +1,5 @@
-// The garden's side of a claim.
+// The garden's side of a claim. `Figures` says why the screen is checked only once the claim is
+// known to be open.
 import calls { Seen }
 import server/backend { Now, Tx, User }
 import ../share/counting { Day, day_of }
@@ -103,20 +104,6 @@ export mutation confirm(user: User, edit db: State, edit tx: Tx, seen: Seen<Prop
   notices.tell_buyers(db, edit tx, id, :confirmed)
 }
 
-// Whether a delivery has these very figures, was decided on this very comparison, and was granted
-// the award and the seeds that they show.
-spec fn is_granted_as_seen(db: State, proposal: Proposal) -> Bool {
-  Proposal { figures, others, .. } = proposal
-  saved = facts.delivery(db, figures.id) else return false
-  reports = facts.inside(db.evidence().row(figures.id.key())) else return false
-  verdict = saved.verdict else return false
-  count = saved.seedlings else return false
-  figures == Figures { ..figures, seeds: saved.seeds, guarantee: saved.guarantee, seedlings: count }
-    and others == comparison.compare(figures.id.nursery, saved.guarantee, reports)
-    and others.award == some(verdict.award)
-    and verdict.seeds == seeds_owed(shortfall(saved.seeds, saved.guarantee, count), verdict.award)
-}
-
 // This grants nothing, and the buyer can claim again.
 export mutation send_back(
   user: User,
@@ -152,17 +139,33 @@ export mutation send_advance(user: User, edit db: State, edit tx: Tx, seen: Seen
   notices.tell_buyers(db, edit tx, id, :advanced)
 }
 
+// Neither a verdict nor its advance ever changes, so the id is enough to say which seeds were sent.
+export mutation mark_replaced(user: User, edit db: State, edit tx: Tx, id: DeliveryId) {
+  saved = access.delivery_for_staff(db, user, id)
+  db.save_delivery(tx, id, saved.with_replacements_sent(tx.now), :replaced)
+  notices.tell_buyers(db, edit tx, id, :replaced)
+}
+
+// ## What the claims mean
+
+// Whether a delivery has these very figures, was decided on this very comparison, and was granted
+// the award and the seeds that they show.
+spec fn is_granted_as_seen(db: State, proposal: Proposal) -> Bool {
+  Proposal { figures, others, .. } = proposal
+  saved = facts.delivery(db, figures.id) else return false
+  reports = facts.inside(db.evidence().row(figures.id.key())) else return false
+  verdict = saved.verdict else return false
+  count = saved.seedlings else return false
+  figures == Figures { ..figures, seeds: saved.seeds, guarantee: saved.guarantee, seedlings: count }
+    and others == comparison.compare(figures.id.nursery, saved.guarantee, reports)
+    and others.award == some(verdict.award)
+    and verdict.seeds == seeds_owed(shortfall(saved.seeds, saved.guarantee, count), verdict.award)
+}
+
 // Whether a delivery's advance is half of the shortfall that these figures show, rounded up.
 spec fn is_advanced_as_seen(db: State, figures: Figures) -> Bool {
   advance = facts.delivery(db, figures.id)?.advance else return false
   count = figures.seedlings else return false
   missing = shortfall(figures.seeds, figures.guarantee, count)
   missing <= 2 * advance.seeds <= missing + 1
-}
-
-// Neither a verdict nor its advance ever changes, so the id is enough to say which seeds were sent.
-export mutation mark_replaced(user: User, edit db: State, edit tx: Tx, id: DeliveryId) {
-  saved = access.delivery_for_staff(db, user, id)
-  db.save_delivery(tx, id, saved.with_replacements_sent(tx.now), :replaced)
-  notices.tell_buyers(db, edit tx, id, :replaced)
 }
