@@ -4,18 +4,16 @@ import logging
 import server/mail
 import server/members
 import server/password_reset
-import ./mail_settings { Mailer }
+import ./mail_settings
 
 // Keeps someone from waiting for a mail that can't come.
 pub fn check_can_send() {
-  _ = read_settings() catch _ { fail calls.forbidden("This site can't send email yet.") }
+  _ = mail_settings.mailer() catch _ { fail calls.forbidden("This site can't send email yet.") }
 }
-
-fn read_settings() -> (Mailer, Href) { (mail_settings.mailer(), mail_settings.site_url()) }
 
 // Sends the links to choose a password until the server stops.
 pub fn send_links<D: members.Database>(database: D) {
-  (mailer, site_url) = read_settings() catch e {
+  mailer = mail_settings.mailer() catch e {
     logging.warn("nobody can be invited or reset a password, since mail can't be sent: {e}")
     return
   }
@@ -24,9 +22,9 @@ pub fn send_links<D: members.Database>(database: D) {
     password_reset.mail_codes(
       mailer.sender.as_str(),
       database,
-      code => link_text(site_url, code, "an hour"),
+      code => link_text(mailer.site_url, code, "an hour"),
       subject: "Reset your password",
-      invitation_text: code => link_text(site_url, code, "a week of being invited"),
+      invitation_text: code => link_text(mailer.site_url, code, "a week of being invited"),
       invitation_subject: "You're invited",
     )
   }

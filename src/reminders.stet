@@ -5,9 +5,9 @@ import server/backend { Tx }
 import server/jobs
 import server/private_rows
 import ../share/counting { Day, Window, day_of }
+import ./buyer_mail
 import ./delivery { DeliveryId, DeliveryKey, in_words }
 import ./mail_settings { Mailer }
-import ./notices
 import ./state { database, State }
 
 // One delivery's reminders. They're kept apart from it, since sending one isn't a change that
@@ -80,24 +80,16 @@ fn queue_due(edit db: State, edit tx: Tx, key: DeliveryKey) {
   (batch_id, nursery_id) = key
   owner: Text = "{batch_id}/{nursery_id}"
   Reminders {}.remove_for(edit tx, owner)  // This one does for any that's still held up.
-  for buyer_id in notices.buyers_of(db, nursery_id) {
+  for buyer_id in buyer_mail.buyers_of(db, nursery_id) {
     Reminders {}.add(edit tx, owner, Reminder { buyer_id, batch_id, nursery_id })
   }
 }
 
-// Sends them until the server stops. account_mail.stet logs what's wrong with the settings.
-pub fn send_queued() {
-  (mailer, site_url) = (mail_settings.mailer(), mail_settings.site_url()) catch _ { return }
-  Reminders {}.run_calls(
-    database,
-    :one_peer,
-    job => send(mailer, site_url, job),
-    options: notices.until_sent,
-  )
-}
+// Sends the reminders until the server stops.
+pub fn send_queued() { buyer_mail.run_queue(Reminders {}, send) }
 
 // If this fails, it's called again later, by when the count may be in, or the next reminder due.
-fn send(mailer: Mailer, site_url: Href, job: jobs.Job<Reminder>) {
+fn send(mailer: Mailer, job: jobs.Job<Reminder>) {
   // A reminder is written without opening any nursery's row, so it can't have a name or a figure.
   claim never uses private_rows.read_as
 
@@ -111,9 +103,8 @@ fn send(mailer: Mailer, site_url: Href, job: jobs.Job<Reminder>) {
   if today < window.first_day { fail jobs.again_in(10m) }
 
   // If the server dies just as the relay takes this, the key lets a mailbox drop the second copy.
-  notices.mail_buyer(
+  buyer_mail.send(
     mailer,
-    site_url,
     job.value.buyer_id,
     id,
     "Please report your count by {in_words(window.last_day)}",
