@@ -1,5 +1,6 @@
 // When a delivery may be counted. Days run by UTC.
 import time
+import zone
 
 // Buyers always get at least this many days in which to count.
 pub const min_days = 14
@@ -23,6 +24,10 @@ pub fn day_of(now: Moment) -> Day {
 }
 
 pub fn date_of(day: Day) -> time.Date { time.Date.from_day_number(day) }
+
+// As in 24 May 2027. This is for refusals and mail, since the page writes dates in the reader's
+// way.
+pub fn in_words(day: Day) -> Text { zone.format("%-d %B %Y", date_of(day).start_of_day()) }
 
 // A delivery's own first and last day to count. It can be counted on both.
 pub data Window { first_day: Day, last_day: Day } where last_day >= first_day + min_days

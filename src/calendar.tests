@@ -2,6 +2,7 @@
 // The model is worked out from NOTES.md, and shares no code with the server.
 import time
 import server/scenarios { checkpoint, kill, start, wait }
+import ../share/counting { in_words }
 import ./deliveries
 import ./helpers {
   Buyer, correction, dated_garden, day, invited, reminded, send_seeds, signed_in, skip_to,
@@ -9,7 +10,6 @@ import ./helpers {
 import ./home
 import ./main { play }
 import ./shown { Status }
-import ./delivery
 
 // The model's days are numbered from 1 March.
 fn date(number: Int) -> time.Date { day("2027-03-01").plus_days(number) else panic("it's near") }
@@ -100,7 +100,7 @@ fn Model.remind(edit self) {
     row.has_had_first = true
     if is_second_due { row.had_second_for.push(last) }
     @rows[which] = row
-    @mails[which].push("{date(@today)}: {delivery.in_words(date(last).day_number())}")
+    @mails[which].push("{date(@today)}: {in_words(date(last).day_number())}")
   }
 }
 

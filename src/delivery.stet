@@ -3,8 +3,7 @@
 import calls
 import json { Json }
 import time
-import zone
-import ../share/counting { Day, Window, date_of, max_days_ahead }
+import ../share/counting { Day, Window, in_words, max_days_ahead }
 import ../share/guarantee
 import ../share/guarantee {
   Award, Guarantee, Seedlings, Seeds, left_to_send, seeds_in_advance, seeds_owed,
@@ -185,9 +184,6 @@ pub fn Delivery.with_more_time(self, last_day: Day, today: Day) -> Delivery {
 
   Delivery { ..self, window: Window { ..window, last_day }, extended_to: last_day }
 }
-
-// As in 24 May 2027.
-pub fn in_words(day: Day) -> Text { zone.format("%-d %B %Y", date_of(day).start_of_day()) }
 
 pub fn Delivery.with_claim(self, now: Moment) -> Delivery {
   // Every count that's below the guaranteed share can be claimed for, once, and no other can.

@@ -4,9 +4,9 @@ import json { Json }
 import server/backend { Tx }
 import server/jobs
 import server/private_rows
-import ../share/counting { Day, Window, day_of }
+import ../share/counting { Day, Window, day_of, in_words }
 import ./buyer_mail
-import ./delivery { DeliveryId, DeliveryKey, in_words }
+import ./delivery { DeliveryId, DeliveryKey }
 import ./mail_settings { Mailer }
 import ./state { database, State }
 
