@@ -124,7 +124,7 @@ The limit is that this goes by a character's kind, and not by how it's drawn. Ch
 
 - share/guarantee.stet and src/comparison.stet have the arithmetic, and src/delivery.stet has the steps of a claim.
 - share/counting.stet works out a delivery's counting days, and src/reminders.stet sends its reminders.
-- src/notices.stet sends the mail about a delivery, and src/names.stet has the rule for codes and names.
+- src/notices.stet sends the mail about a delivery, and share/spelling.stet has the rule for codes and names.
 - src/state.stet has the tables, and with src/rules.stet the rules that every change follows. src/access.stet says who may see and do what.
 - src/privacy.stet has the proof of privacy, and src/facts.stet the words that claims use for what's saved. Neither runs.
 - The other files in src/ export what the screens in site/src/ call.

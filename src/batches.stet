@@ -3,8 +3,8 @@ import calls { Edit }
 import server/backend { Tx, User }
 import ../share/counting { CountingDays, DaysAfterSending, min_days }
 import ../share/guarantee { Guarantee }
+import ../share/spelling
 import ./access
-import ./names { check_readable, reading_key }
 import ./shown
 import ./shown { Totals }
 import ./state { Batch, BatchCode, Name, State }
@@ -86,15 +86,11 @@ export mutation update(
 
 fn checked(db: State, id: Str, details: BatchDetails) -> Batch {
   BatchDetails { code, variety, guarantee, first_day, last_day } = details
-  if db.batches.get(id)?.code != code { check_new_code(db, id, code) }
-  Batch { code, variety, guarantee, counting_days: checked_days(first_day, last_day) }
-}
-
-fn check_new_code(db: State, id: Str, code: Str) {
-  check_readable(code, "code")
-  if db.batches.all_with_key(it => it.reading, reading_key(code)).keys().any(other => other != id) {
-    fail calls.invalid("Another batch has that code.", field: "code")
+  if db.batches.get(id)?.code != code {
+    spelling.check_new(:batch_code, code, id, db.batches_coded(code))
   }
+
+  Batch { code, variety, guarantee, counting_days: checked_days(first_day, last_day) }
 }
 
 fn checked_days(first_day: DaysAfterSending?, last_day: DaysAfterSending?) -> CountingDays? {

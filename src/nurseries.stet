@@ -2,8 +2,8 @@
 import calls { Edit }
 import server/backend { Tx, User }
 import server/private_rows { Private }
-import ./access { StaffPass }
-import ./names { check_readable }
+import ../share/spelling
+import ./access
 import ./shown
 import ./shown { Totals }
 import ./state { Name, Nursery, Region, State }
@@ -34,7 +34,7 @@ export query one(user: User, db: State, id: Text) -> NurserySummary {
 export mutation add(user: User, edit db: State, edit tx: Tx, details: NurseryDetails) -> Text {
   pass = access.staff_pass(user)
   id = tx.new_id()
-  check_new_name(db, pass, id, details.name)
+  spelling.check_new(:nursery_name, details.name, id, db.nurseries_named(pass, details.name))
   save(edit db, id, details)
   id
 }
@@ -48,16 +48,12 @@ export mutation update(
   pass = access.staff_pass(user)
   was = summary(db, user, id).details
   details = change.over(was)
-  if details.name != was.name { check_new_name(db, pass, id, details.name) }
+  if details.name != was.name {
+    spelling.check_new(:nursery_name, details.name, id, db.nurseries_named(pass, details.name))
+  }
+
   save(edit db, id, details)
   details
-}
-
-fn check_new_name(db: State, pass: StaffPass, id: Str, name: Str) {
-  check_readable(name, "name")
-  if db.nurseries_named(pass, name).any(other => other != id) {
-    fail calls.invalid("Another nursery has that name.", field: "name")
-  }
 }
 
 fn save(edit db: State, id: Str, details: NurseryDetails) {

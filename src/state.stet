@@ -7,10 +7,10 @@ import server/saved_state
 import server/store
 import ../share/counting { CountingDays, Day, date_of }
 import ../share/guarantee { Guarantee }
+import ../share/spelling { reading_key }
 import ./access { StaffPass }
 import ./comparison { Report }
 import ./delivery { Delivery, DeliveryId, DeliveryKey, Event, Step }
-import ./names { reading_key }
 import ./reminders { Schedule }
 import ./roles
 import ./roles { Role }

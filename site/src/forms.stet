@@ -2,7 +2,7 @@
 import text_search
 import widgets/combobox
 import widgets/dialog
-import ../../share/spacing { as_read }
+import ../../share/spelling { as_read }
 import ../../src/nurseries { NurserySummary }
 
 // An input and its label. If what's typed is refused, Stet puts the reason after the label, inside

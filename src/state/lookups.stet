@@ -1,6 +1,13 @@
-// What other modules may ask of the tables and indexes that are private. A method that tells of
+// What other modules may ask of the indexes and the private tables. A method that tells of
 // other nurseries takes a StaffPass, or else main.stet lists who may call it.
 part of state
+
+// ## Batches
+
+// The ids of those whose codes read the same as this one.
+pub fn State.batches_coded(self, code: Str) -> List<Text> {
+  @batches.all_with_key(it => it.reading, reading_key(code)).keys()
+}
 
 // ## Nurseries, for staff
 

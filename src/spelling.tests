@@ -1,6 +1,7 @@
 // Batch codes and nurseries' names, typed or pasted in ways that a reader can't tell apart.
 import calls { Edit }
 import test_tabs { css }
+import unicode
 import server/scenarios { TestClient }
 import ./batches { BatchDetails }
 import ./helpers { add_batch, add_nursery, send_seeds, signed_in, skip_to }
