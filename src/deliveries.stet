@@ -46,12 +46,12 @@ export query one(user: User, db: State, now: Now, id: DeliveryId) -> DeliveryPag
 
 export query of_batch(user: User, db: State, now: Now, batch_id: Text) -> List<ShownDelivery> {
   ids = db.ever_recorded_of_batch(access.staff_pass(user), batch_id)
-  shown.several(db, user, ids, day_of(now))
+  shown.newest_first_as_of(db, user, ids, day_of(now))
 }
 
 export query of_nursery(user: User, db: State, now: Now, nursery_id: Text) -> List<ShownDelivery> {
   access.check_staff(user)
-  shown.several(db, user, access.ever_recorded_to(db, user, nursery_id), day_of(now))
+  shown.newest_first_as_of(db, user, access.ever_recorded_to(db, user, nursery_id), day_of(now))
 }
 
 export mutation record(

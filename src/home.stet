@@ -23,7 +23,7 @@ pub type Home = garden(Overview) | nursery(List<ShownDelivery>)
 export query get(user: User, db: State, now: Now) -> Home {
   today = day_of(now)
   if access.own_deliveries(db, user) is some(ids) {
-    return :nursery(shown.several(db, user, ids, today))
+    return :nursery(shown.newest_first_as_of(db, user, ids, today))
   }
 
   :garden(overview(db, user, today))
@@ -31,7 +31,7 @@ export query get(user: User, db: State, now: Now) -> Home {
 
 fn overview(db: State, user: User, today: Day) -> Overview {
   pass = access.staff_pass(user)
-  unsettled = shown.in_order(db, user, db.unsettled_deliveries(pass))
+  unsettled = shown.list_ignoring_today(db, user, db.unsettled_deliveries(pass))
   waiting = unsettled.filter(it => it.status is :waiting)
   batch_ids = waiting.map(it => it.figures.id.batch)
   awaited = Set.of(batch_ids).keys().flat_map(id => db.deliveries_of_batch(pass, id))
@@ -39,9 +39,10 @@ fn overview(db: State, user: User, today: Day) -> Overview {
     ready: unsettled.filter(it => it.status is :ready),
     waiting,
     owed: unsettled.filter(it => it.status is :owed),
-    unclaimed_advances: shown.in_order(db, user, db.advances_with_no_claim(pass)),
-    uncounted: shown.in_order(db, user, db.counts_to_come(pass, today)).map(it => it.as_of(today)),
-    missed: shown.several(db, user, awaited, today).filter(it => it.status is :missed),
+    unclaimed_advances: shown.list_ignoring_today(db, user, db.advances_with_no_claim(pass)),
+    uncounted: shown.list_ignoring_today(db, user, db.counts_to_come(pass, today))
+      .map(it => it.as_of(today)),
+    missed: shown.newest_first_as_of(db, user, awaited, today).filter(it => it.status is :missed),
     stuck_batches: batch_ids.filter(id => db.delivery_count(pass, id) <= reports_needed),
   }
 }

@@ -286,7 +286,7 @@ proof fn same_home(a: State, b: State, user: User, own: Text, now: Now) {
 
   same_list(a, b, user, own)
   if access.ever_recorded_to(a, user, own) returns ids {
-    same_several(a, b, user, own, ids, day_of(now))
+    same_newest_first(a, b, user, own, ids, day_of(now))
   }
 }
 
@@ -305,14 +305,22 @@ proof fn same_list(a: State, b: State, user: User, own: Text) {
   }
 }
 
-proof fn same_several(a: State, b: State, user: User, own: Text, ids: [DeliveryId], today: Day) {
+proof fn same_newest_first(
+  a: State,
+  b: State,
+  user: User,
+  own: Text,
+  ids: [DeliveryId],
+  today: Day,
+) {
   require look_alike(a, b, user, own)
-  claim if shown.several(a, user, ids, today) returns x
-      and shown.several(b, user, ids, today) returns y {
+  claim if shown.newest_first_as_of(a, user, ids, today) returns x
+      and shown.newest_first_as_of(b, user, ids, today) returns y {
     identical(x, y)
   }
 
-  if shown.in_order(a, user, ids) returns x and shown.in_order(b, user, ids) returns y {
+  if shown.list_ignoring_today(a, user, ids) returns x
+      and shown.list_ignoring_today(b, user, ids) returns y {
     prove every i in 0..ids.size { identical(x[i], y[i]) } by {
       same_delivery(a, b, user, own, ids[i])
     }

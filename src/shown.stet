@@ -130,7 +130,9 @@ pub fn ShownDelivery.as_of(take self, today: Day) -> ShownDelivery {
   ShownDelivery { ..self, status }
 }
 
-pub fn in_order(db: State, user: User, ids: [DeliveryId]) -> List<ShownDelivery> {
+// These are in the order of `ids`. One with no count is `to_count`, even if it's too early or
+// missed.
+pub fn list_ignoring_today(db: State, user: User, ids: [DeliveryId]) -> List<ShownDelivery> {
   claim if succeeds {
     result.size == ids.size and every i, id in ids { is_shown_as(db, user, id, result[i]) }
   }
@@ -142,9 +144,16 @@ pub spec fn is_shown_as(db: State, user: User, id: DeliveryId, shown: ShownDeliv
   one(db, user, id) returns _ and (if one(db, user, id) returns it { identical(it, shown) })
 }
 
-// The one that was sent last comes first.
-pub fn several(db: State, user: User, ids: [DeliveryId], today: Day) -> List<ShownDelivery> {
-  in_order(db, user, ids).map(it => it.as_of(today)).sorted_by(it => -it.sent_on.day_number())
+// Each has today's status, and the one that was sent last comes first.
+pub fn newest_first_as_of(
+  db: State,
+  user: User,
+  ids: [DeliveryId],
+  today: Day,
+) -> List<ShownDelivery> {
+  list_ignoring_today(db, user, ids)
+    .map(it => it.as_of(today))
+    .sorted_by(it => -it.sent_on.day_number())
 }
 
 // Several deliveries, added up. `reports` and `counted_seeds` are of those that have a count.

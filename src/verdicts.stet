@@ -36,7 +36,7 @@ pub data Review {
 
 // The newest claim is first.
 export query claims(user: User, db: State) -> List<ShownDelivery> {
-  shown.in_order(db, user, db.claimed_deliveries(access.staff_pass(user)))
+  shown.list_ignoring_today(db, user, db.claimed_deliveries(access.staff_pass(user)))
 }
 
 // Once a claim is confirmed, this gives the counts as they were then.
