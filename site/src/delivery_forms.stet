@@ -5,8 +5,10 @@ import locale
 import widgets/toasts
 import ../../share/counting { max_days_ahead }
 import ../../src/deliveries { Correction }
+import ../../src/nurseries { NurserySummary }
 import ../../src/shown { ShownDelivery }
-import ./forms { Field, FormButtons, FormDialog, NurseryPicker }
+import ./forms { Field, FormButtons, FormDialog }
+import ./nursery_picker { NurseryField, matching, no_such_nursery }
 
 // `served` has the ids of the nurseries that already have this batch.
 pub view RecordDeliveryDialog(batch_id: Text, served: List<Text>, on.close) {
@@ -21,12 +23,35 @@ pub view RecordDeliveryDialog(batch_id: Text, served: List<Text>, on.close) {
         on.close()
       }
     >
-      <NurseryPicker label="Sent to" served={served}/>
+      <RecipientPicker served={served}/>
       <Field label="Number of seeds" name="seeds" inputmode="numeric" required/>
       <Field label="Sent on" name="sent_on" type="date" value={@today} required/>
       <FormButtons submit="Record delivery" on.cancel={on.close()}/>
     </form>
   </FormDialog>
+}
+
+// A nursery has one delivery of each batch, so this leaves out those that already have theirs.
+view RecipientPicker(served: List<Text>) {
+  live nurseries = Server.nurseries.list()
+  var typed = ""
+  live matches = @nurseries.map(all => matching(all, @typed))
+  live offered = @matches.map(found => found.filter(it => not served.has(it.id)))
+
+  <NurseryField
+    label="Sent to"
+    offered={@offered}
+    if_none={why_none_is_offered(@matches else [])}
+    on.search={@typed = value}
+  />
+}
+
+fn why_none_is_offered(matches: [NurserySummary]) -> Text {
+  match matches {
+    [] => no_such_nursery
+    [only] => "{only.details.name} already has a delivery of this batch."
+    else => "All the nurseries that match already have a delivery of this batch."
+  }
 }
 
 pub view CorrectDeliveryDialog(delivery: ShownDelivery, on.close) {

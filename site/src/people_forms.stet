@@ -2,7 +2,8 @@
 import widgets/toasts
 import ../../src/people { Person }
 import ../../src/roles { Role }
-import ./forms { Field, FormButtons, FormDialog, NurseryPicker }
+import ./forms { Field, FormButtons, FormDialog }
+import ./nursery_picker { NurseryPicker }
 
 pub view InviteDialog(on.close) {
   var role = Role.buyer
