@@ -1,95 +1,61 @@
 # Seed or Nursery
 
-An oil palm seed garden's portal for replacement claims. The garden records which batch went to which nursery. Buyers report how many seedlings came up, within the batch's counting days, and are reminded by email. They claim if that's below the guarantee. The app compares each claim with the batch's other nurseries, and proposes to replace the whole shortfall if the batch did poorly there too, or else half. A manager confirms it, and the buyer sees the verdict and the seeds owed. While a claim is open, a manager can send half of the shortfall in advance, which then comes off what's owed.
+This is a portal in which an oil palm seed garden settles its buyers' claims for replacement seed. When too few seedlings come up, either the seed or the nursery is to blame, and the portal tells which by how the same batch did elsewhere.
 
-NOTES.md has the rules.
+The garden records which batch went to which nursery. Each buyer reports how many seedlings came up, and can claim if that's below the guarantee. Once two other nurseries have reported, the portal proposes to replace the whole shortfall if the batch did poorly there too, and otherwise half. A manager confirms that, and the buyer sees the verdict and the seeds owed. While a claim is open, a manager can send half of the shortfall in advance.
 
-## Starting it
+SPEC.md is the owner's brief, and NOTES.md has the rules.
 
-    ADMIN_EMAIL=you@example.com ADMIN_PASSWORD=choose-a-long-one stet run --watch
+## From starting the server to a verdict
 
-Open http://127.0.0.1:8081 and sign in with those, as the manager. Add a nursery and invite its buyer, then add a batch and record a delivery. To count it at once, give the batch a first day of 0. A claim needs three nurseries that have counted the same batch. `stet run` prints each email, with its link, in place of sending it. A built server does that if you set `SMTP=log`. The server also starts with no settings at all, but then nobody can sign in.
+Run this in the project's folder. It saves its data in data/, and prints each email in place of sending it.
 
-`stet test` runs the tests, and `stet prove` the proofs. The tests and `--watch` need Node 22.15 or later, and a few tests need Chromium.
+    ADMIN_EMAIL=you@example.com ADMIN_PASSWORD=choose-a-long-one stet run
+
+1. Open http://127.0.0.1:8080 and sign in with that address and password. You're the garden's manager.
+2. Under **Nurseries**, add a nursery named A. On its page, press **Invite a buyer**, and give any name and a@example.com. The server prints the invitation, with its link between quotation marks. Do the same for B and C, with b@example.com and c@example.com.
+3. Under **Batches**, add a batch with the code SG-1, any variety and a guarantee of 85. Change its first day to count to 0, so that it can be counted at once.
+4. On the batch's page, press **Record a delivery**, and send 1000 seeds to each of A, B and C. Days run by UTC, so if today hasn't begun there yet, date them yesterday.
+5. Open A's link, choose a password, press **Sign in with it**, and sign in as a@example.com. Open SG-1, report 600 seedlings, and press **Claim replacements**. The claim is "Waiting for reports".
+6. In the same way, report 700 as B's buyer and 900 as C's.
+7. Sign out, sign in as the manager, and open A's claim on the overview. At the other nurseries 80.0% came up, which is below the guarantee too. Press **Confirm full replacement**, and then **Grant**.
+8. Sign in as a@example.com again, and open SG-1. It says "250 seeds owed".
 
 ## What's proved
 
-The proofs are about the server. They take Stet's store at its word, trust sign-in to say who is calling, and say nothing of a call that panics. They mostly say what can't happen. That each allowed step does work is only tested, except where this says otherwise.
+`stet prove` proves these things of the server, for every input. The proofs trust Stet's store and its sign-in, and don't cover a call that panics or rows that a migration writes. They mostly say what can't happen, and the tests show that what's allowed does work.
 
-Of the arithmetic and the comparison, for every input:
-- The shortfall is the fewest extra seedlings that would have met the guarantee. A grant is all of it or half of it, rounded up, and never more.
-- An advance and the rest together are never less than was granted, nor more than the shortfall. That limit rests on the last of the checks under "What's checked as it runs". An advance can be more than the grant, if the count was raised afterward.
-- After an advance, a count can't be taken back, or raised so far that the shortfall is less than the advance. An advance blocks no other count. The function that gives a manager the highest count is exact, and that the page shows its answer is only tested.
-- A comparison leaves out the buyer's own result, waits for two other reports, and proposes full replacement exactly when their combined share is below the guarantee.
-- The reports that a verdict is reached on are the batch's saved counts, with none made up, left out or counted twice.
-- Given the number of seeds still to be counted, the test behind "Counts still to come could change this" says yes exactly when some count of them would give the other award. Finding those seeds, and putting the answer beside a proposal, are only tested.
+- A comparison uses exactly the batch's saved counts, without the claimant's own. It waits for two of them, and proposes full replacement exactly when their combined share is below the guarantee.
+- Only a manager confirms a claim, and only as that comparison calls for. The grant is the whole shortfall, or half of it rounded up. It never changes, and it's marked as sent at most once.
+- Only a manager sends an advance, once for a delivery, and it's half of an open claim's shortfall. The same counts give the same verdict with or without it.
+- Only a nursery's own buyers count or claim for it. Only staff change batches, nurseries and what was sent, and only a manager invites or enables anyone.
+- Nobody changes the seeds or the date of a counted delivery, or the guarantee of a batch that has deliveries.
+- A count changes only on its delivery's counting days, and recording or correcting a delivery leaves at least 14 of those.
+- Each change to a delivery adds an entry to its history, which says who made it and when. No entry is changed or removed.
+- Each change also gives the delivery a new revision number. Confirming, sending an advance and correcting work only with the current one.
+- The count, advance and verdict that the server sends for a delivery are the saved ones, and the seeds owed are what the grant leaves to send.
+- No reply or refusal to a buyer depends on another nursery, apart from whether their own claim is waiting, and its verdict. That covers the calls listed in src/privacy.stet, which are all but those for signing in and managing people. It doesn't cover timing, a refusal by one of the checks below, or what people type in a batch's details or their own name.
 
-Of what the server tells the page about one delivery:
-- Its count, shortfall, advance and verdict are the saved ones.
-- An open claim is "Waiting for reports" exactly when too few other nurseries have reported, and otherwise "With the manager".
-- The seeds owed are what the grant leaves after any advance, or none once they're marked as sent. A confirmed claim is "Replaced" exactly when none are owed.
-- Given today's date, an uncounted delivery is "Too early to count" or "Count missed" exactly when it's so. That each screen goes by today's date is only tested.
-- A delivery that hasn't been removed is never "Removed".
-- Staff get the mark "Reports changed since" exactly while another nursery's report that the verdict rested on is different or gone. A buyer never gets it.
-
-The rest of what a screen shows is only tested. That includes which deliveries are in each list, such as "Replacements to send" or "Advances with no claim", every total, the history, a removed delivery's last figures, and the proposal and the reports that staff see beside a claim.
-
-Of every change that this server can save, though not of rows that a migration writes:
-- Only a manager confirms a claim, and only with the award and the seeds that the comparison gives.
-- A verdict is saved with a copy of the batch's reports as they stood. The verdict and that copy never change, nor do the claimant's count or the batch's code and variety. Other nurseries can still correct their own counts.
-- Replacements are marked as sent at most once, by staff, after a verdict that grants more than any advance.
-- Only a manager sends an advance, on an open claim, and it's half of the shortfall, rounded up. It's never changed or dropped, so a delivery gets one at most, and can't then be removed.
-- Sending an advance changes no count, claim or verdict, and the same counts give the same verdicts with or without it. But it can stop a buyer from correcting a count that's too low, and that can change another nursery's verdict. See rule 9 in NOTES.md.
-- Only a nursery's own buyers report its count or make its claim. Staff never do.
-- Only staff change batches, nurseries and the record of what was sent, and nobody changes the seeds or the date of a delivery that has a count.
-- No delivery is recorded or corrected to a day before 2000.
-- A guarantee and counting days don't change while their batch has deliveries.
-- No count is reported, changed or taken back outside its delivery's counting days, by the server's clock.
-- Recording or correcting a delivery sets its counting days from its batch's days, its sent date, today's date and any last day that a manager gave it, and from nothing else. At least 14 of them are still to come.
-- Otherwise its days only change when a manager gives it a later last day, from today up to 60 days ahead, before it has a verdict.
-- Each change to a delivery adds an entry to its history, and no entry is changed or removed. An entry says who made the change, under the name that they had then, and when. It accounts for all that changed, except the counting days that recording or correcting gave. That it keeps a claim's note, or the reason for sending one back, is only tested.
-
-Of screens that are out of date:
-- Each change gives a delivery a new revision number, which the page sends back with a decision.
-- Confirm only works if the revision, the figures and the comparison that the page sends are the current ones, and it grants just what they show.
-- Send half now only works if the revision is the current one, and it records half of the shortfall in the figures that come with it.
-- Correct only works if the revision that its form began from is the current one.
-- It's only tested that the page sends what's on the screen, that Confirm is refused if the warning has come or gone, and that other decisions are refused from an old screen.
-
-Of counting days and reminders:
-- No count is refused for its date from the first day through the last, nor is a later last day that's within the limits.
-- A delivery's reminders go by its own days, and only while it has no count. When the server looks at one that's open, it calls for a single email exactly if a reminder is due and isn't marked as sent. That it looks in time, marks the right reminders as sent, and then sends the email once, is only tested.
-
-Of accounts: only a manager invites anyone, invites them again or enables them.
-
-Of privacy:
-- A saved nursery, delivery or history entry can be opened only for staff, or for that nursery's own buyers.
-- No reply or refusal to a buyer depends on which other nurseries there are, or on their names, seeds, dates, counts, claims, notes or verdicts. There are two exceptions: whether the buyer's own claim is waiting, and its verdict, which says whether the batch did poorly. A buyer can always see their own deliveries.
-- That covers the calls that are listed in src/privacy.stet, which today are all but those for signing in and managing people. It doesn't cover timing, a refusal by one of the checks below, or what someone types in a batch's details or their own name.
-- Even a call that isn't listed can't tell a buyer which other nurseries got a batch, or how many did, beyond whether their claim is waiting. That holds while src/state.stet and src/access.stet offer no new way to those rows. Only the tests could catch one.
-- The mail about a claim, an advance, a removal or more time, and each reminder, is written without opening any nursery's row. What it says and who gets it are only tested.
+`stet prove --list-claims` lists every claim, including smaller ones that are left out here.
 
 ## What's checked as it runs
 
-A change that breaks one of these isn't saved.
-- Staff are never listed as buyers, and nobody who has accepted their invitation changes sides.
-- Only a manager gives anyone a role or a nursery.
-- Disabling or demoting a manager leaves none of their invitations open, apart from those sent before senders were saved. Recording who sent each one is only tested.
-- Only staff set someone else's name.
-- No buyer makes more than 100 changes to a delivery.
-- A count is no more than the seeds, a claim rests on a count below the guarantee, and an advance is no more than the shortfall. That's checked whenever a row is made.
+These rules aren't proved, but a change that breaks one isn't saved.
+
+- A count is no more than the seeds, a claim rests on a count below the guarantee, and neither a grant nor an advance is more than the shortfall.
+- Staff are never buyers, nobody changes sides once they've accepted, and only a manager gives anyone a role or a nursery.
+- No open invitation is recorded as sent by someone who is no longer a working manager.
+- Only staff set someone else's name, and no buyer makes more than 100 changes to a delivery.
 
 ## What's only tested
 
-- Privacy through the whole server, on every route. Scenes are played twice, changing another nursery's name, seeds, last day, count, claim, advance or verdict, how many have reported, which nurseries got the batch, or whether a verdict rested on the buyer's count, and a buyer's replies are compared. Their mail is compared with its exact text.
-- What should be allowed is allowed. Generated seasons are compared with a plain model. They have two batches, any guarantee, deliveries that are corrected and removed, advances, buyers who move, people who change their names, and people who try what isn't their job.
-- Counting days and reminders from end to end. Generated weeks of corrections, removals, counts, extra time, restarts and outages are compared with a plain model, email by email. If the server dies just as the relay takes a reminder, it's sent again with the same Message-ID, which many mailboxes hide.
-- That mail outlasts an outage. Each kind of mail about a delivery, and a reminder, is held up by generated outages of up to 600 days, with restarts, and has to go once, within an hour of the relay's return. One that the relay refuses for good is given up. Invitations and password resets aren't held like this.
-- Who can get in. Generated invitations, withdrawals, dismissals and restorations are compared with a plain model, by trying each link and a password reset.
-- Screens that are out of date, people who act at once, lost replies, crashes and restarts.
-- That data from before advances opens, with the same seeds owed. src/before_advances/ has a small store that the last build without them saved.
-- That no two batches or nurseries read the same, within the limit under "Codes and names", and that twins which were already saved still open. src/with_twins/ has a small store of them.
-- Accounts, email, totals, and the figures, lists and charts on the page. Nothing about the page is proved.
+Everything else is only tested, by `stet test`. The tests need Node 22.15 or later, and a few need Chromium.
+
+- Nothing about the page is proved, including that it sends back the revision that's on the screen. The tests read back its figures, lists and totals, and play the example above.
+- Generated seasons of claims, weeks of counting days, and comings and goings of staff are each compared with a plain model.
+- The tests check what each email says, who gets it and when, and that mail about a delivery outlasts a long outage. If the server dies just as the relay takes one, it can go twice.
+- They try privacy on every route, by changing another nursery's secrets and comparing what a buyer is sent.
+- They try the other decisions from old screens, people who act at once, lost replies, crashes, repeated codes and names, and data that earlier builds saved.
 
 ## Limits
 
@@ -116,18 +82,23 @@ The rules allow each of these, so those who run the garden should know of them.
 
 ## Codes and names
 
-A new batch code or nursery name may only have the kinds of character that text is written in: letters, marks, digits, punctuation, spaces and common symbols, in any script. Anything else is refused, such as a line break, a tab, a direction override, or what Unicode calls an "other symbol" from U+2800 up, which includes Braille and most emoji. Signs such as ㈱ are let in, and so are the zero-width characters that some scripts need, which don't count when two names are compared.
+A new batch code or nursery name may only have letters, marks, digits, punctuation, spaces and common symbols, in any script. Line breaks, tabs, direction overrides, Braille and most emoji are refused. The zero-width characters that some scripts need are let in, but don't count when two names are compared.
 
-The limit is that this goes by a character's kind, and not by how it's drawn. Characters that look alike, such as l and I, or a Latin and a Cyrillic A, still count as different. So does a rare letter or mark that a font leaves blank.
+This goes by a character's kind, and not by how it's drawn. So characters that look alike, such as l and I, still count as different, and so does a rare one that a font leaves blank.
 
-## Finding your way
+## Working on it
 
-- share/guarantee.stet and src/comparison.stet have the arithmetic, and src/delivery.stet has the steps of a claim.
-- share/counting.stet works out a delivery's counting days, and src/reminders.stet sends its reminders.
-- src/notices.stet sends the mail about a delivery, and share/spelling.stet has the rule for codes and names.
-- src/state.stet has the tables, and with src/rules.stet the rules that every change follows. src/access.stet says who may see and do what.
+To have the page follow your edits, start the server this way, and open http://127.0.0.1:8081. `SITE_URL` makes the printed links lead there too.
+
+    ADMIN_EMAIL=you@example.com ADMIN_PASSWORD=choose-a-long-one SMTP=log SITE_URL=http://127.0.0.1:8081 stet run --watch
+
+- share/ has what both the server and the page use: the arithmetic of the guarantee, counting days, and the spelling of codes and names.
+- src/delivery.stet has the steps of a claim, src/comparison.stet works out a proposal, and src/access.stet says who may see and do what.
+- src/state.stet has the tables, and src/state/ their indexes, lookups and saving. src/rules/ has the rules that every change follows.
+- src/notices.stet and src/reminders.stet decide what to mail about a delivery, and src/buyer_mail.stet sends it.
 - src/privacy.stet has the proof of privacy, and src/facts.stet the words that claims use for what's saved. Neither runs.
-- The other files in src/ export what the screens in site/src/ call.
+- src/routes.stet lists the files whose queries and mutations the screens in site/src/ call.
+- src/helpers.tests has the helpers that the tests share.
 - After changing a saved type, run `stet accept` and commit what it writes.
 
 The page uses Stet's look, data tables, dialogs, menus, toasts, combobox and icons. The bar chart is written by hand, since there's no part for charts. Tabs and tooltips were left out, since each screen fits on one page and every figure is written out.
