@@ -108,14 +108,6 @@ export mutation correct(
   batch = db.batches.get(id.batch) else panic("a batch is never removed")
   window = batch.counting_days.map(days => days.window(sent_on, day_of(tx.now), saved.extended_to))
   db.save_delivery(tx, id, Delivery { ..saved, seeds, sent_on, window }, :corrected(seeds, sent_on))
-  prove facts.delivery(db, id) == some(Delivery {
-    ..saved,
-    seeds,
-    sent_on,
-    window,
-    revision: db.history().count_under(id.key()),
-  })
-
   Correction(access.delivery(db, user, id))
 }
 
@@ -142,13 +134,6 @@ export mutation extend(
   extended = saved.with_more_time(day, day_of(tx.now))
   seen.check_unchanged(shown.figures(id, saved))
   db.save_delivery(tx, id, extended, :extended(day))
-  prove facts.delivery(db, id) == some(Delivery {
-    ..saved,
-    window: extended.window,
-    extended_to: day,
-    revision: db.history().count_under(id.key()),
-  })
-
   notices.tell_buyers(db, edit tx, id, :extended)
 }
 

@@ -210,6 +210,12 @@ pub fn Delivery.without_claim(self) -> Delivery {
 pub fn Delivery.with_advance(self, now: Moment) -> Delivery {
   claim succeeds == (@claimed_at is not none and @verdict is none and @advance is none)
 
+  // It changes nothing else, so one history entry tells the whole of it.
+  claim if succeeds {
+    result.advance?.sent_at == now
+      and identical(result, Delivery { ..self, advance: result.advance })
+  }
+
   @check_claim_is_open()
   if @advance is not none {
     fail calls.invalid("Seeds have already been sent in advance for this delivery.")

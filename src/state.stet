@@ -11,6 +11,7 @@ import ../share/spelling { reading_key }
 import ./access { StaffPass }
 import ./comparison { Report }
 import ./delivery { Delivery, DeliveryId, DeliveryKey, Event, Step }
+import ./facts
 import ./reminders { Schedule }
 import ./roles
 import ./roles { Role }

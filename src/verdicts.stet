@@ -98,9 +98,10 @@ export mutation confirm(user: User, edit db: State, edit tx: Tx, seen: Seen<Prop
   confirmed = saved.with_verdict(award, tx.now)
   db.save_delivery(tx, id, confirmed, :confirmed(award))
   db.save_evidence(id, reports)
-  prove facts.delivery(db, id)
-    == some(Delivery { ..confirmed, revision: db.history().count_under(id.key()) })
+
+  // This never runs. It shows the proof of `is_granted_as_seen` that the evidence is these reports.
   prove identical(facts.inside(db.evidence().row(id.key())), some(reports))
+
   notices.tell_buyers(db, edit tx, id, :confirmed)
 }
 
@@ -134,8 +135,6 @@ export mutation send_advance(user: User, edit db: State, edit tx: Tx, seen: Seen
   seen.check_unchanged(shown.figures(id, saved))
   advance = advanced.advance else panic("it was just given one")
   db.save_delivery(tx, id, advanced, :advanced(advance.seeds))
-  prove facts.delivery(db, id)
-    == some(Delivery { ..saved, advance, revision: db.history().count_under(id.key()) })
   notices.tell_buyers(db, edit tx, id, :advanced)
 }
 

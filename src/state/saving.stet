@@ -10,6 +10,10 @@ pub fn State.save_delivery(
   delivery: Delivery,
   step: Step,
 ) {
+  // This tells the proofs of the rules what a mutation has saved.
+  claim facts.delivery(self, id)
+    == some(Delivery { ..delivery, revision: @history.count_under(id.key()) })
+
   @add_event(tx, id, step, delivery.guarantee)
   revision = @history.count_under(id.key())
   @deliveries.put(id.key(), Private(id.nursery, Delivery { ..delivery, revision }))
