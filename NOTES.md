@@ -22,7 +22,7 @@ Whatever anyone does:
 5. **The comparison.** A claim waits until two other nurseries have reported on the batch, and the claimant's own result is left out. The whole shortfall is replaced if the others' seedlings, added up, are below the guaranteed share of their seeds, added up. Otherwise half of it is.
 6. **Verdicts.** Only a manager confirms a claim. They can send it back, but can't overrule the proposal or settle a claim that's waiting. A verdict is saved with the reports that it was reached on. It never changes, nor do the figures that it rests on, or its batch's code and variety.
 7. **Replacements** are granted once, and never exceed the shortfall from the guarantee, even with an advance. No seed is sent twice: they go in at most two lots, an advance and the rest. Rounding is for the buyer: 85% of 1,001 seeds is 851 seedlings, and half of an odd shortfall is rounded up.
-8. **Advances.** Only a manager sends an advance, once for a delivery, on an open claim. It's half of the shortfall, and stays with the delivery if the claim is withdrawn or sent back. The same counts give the same verdicts with or without it. It comes off what's owed, on every page and in every total, and if a verdict grants less, the buyer keeps the difference.
+8. **Advances.** Only a manager sends an advance, once for a delivery, on an open claim, which stays open. It's half of the shortfall, and stays with the delivery if the claim is withdrawn or sent back. The same counts give the same verdicts with or without it. It comes off what's owed, on every page and in every total, and if a verdict grants less, the buyer keeps the difference.
 9. **The count behind an advance** can't be taken back, or raised so far that the shortfall is less than the advance. After 125 seeds on 600 of 1,000, at 85%, it can go up to 725 and no further.
 10. **What was sent.** A batch's guarantee and counting days don't change while it has deliveries, not counting removed ones. The garden can't correct or remove a delivery that has a count.
 11. **Removals.** A removed delivery stays listed as Removed, for its own buyers and on staff's pages of the batch and the nursery, with its last seeds, date and history. It's in no total, comparison or list of counts to come, and can only be recorded again, which starts its days afresh.

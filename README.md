@@ -25,7 +25,7 @@ Run this in the project's folder. It saves its data in data/, and prints each em
 
 `stet prove` proves these things of the server, for every input. The proofs trust Stet's store and its sign-in, and don't cover a call that panics or rows that a migration writes. They mostly say what can't happen, and the tests show that what's allowed does work.
 
-- A comparison uses exactly the batch's saved counts, without the claimant's own. It waits for two of them, and proposes full replacement exactly when their combined share is below the guarantee.
+- A verdict rests on a comparison of exactly the batch's saved counts, without the claimant's own. The comparison needs two of them, and calls for full replacement exactly when their combined share is below the guarantee.
 - Only a manager confirms a claim, and only as that comparison calls for. The grant is the whole shortfall, or half of it rounded up. It never changes, and it's marked as sent at most once.
 - Only a manager sends an advance, once for a delivery, and it's half of an open claim's shortfall. The same counts give the same verdict with or without it.
 - Only a nursery's own buyers count or claim for it. Only staff change batches, nurseries and what was sent, and only a manager invites or enables anyone.
@@ -49,9 +49,9 @@ These rules aren't proved, but a change that breaks one isn't saved.
 
 ## What's only tested
 
-Everything else is only tested, by `stet test`. The tests need Node 22.15 or later, and a few need Chromium.
+Whatever has no claim is only tested, by `stet test`. The tests need Node 22.15 or later, and a few need Chromium.
 
-- Nothing about the page is proved, including that it sends back the revision that's on the screen. The tests read back its figures, lists and totals, and play the example above.
+- Nothing about the page is proved, including that it sends back the revision that's on the screen. Nor is it proved which deliveries are in each list, what they add up to, or which proposal staff are shown. The tests read those back from the page, and play the example above.
 - Generated seasons of claims, weeks of counting days, and comings and goings of staff are each compared with a plain model.
 - The tests check what each email says, who gets it and when, and that mail about a delivery outlasts a long outage. If the server dies just as the relay takes one, it can go twice.
 - They try privacy on every route, by changing another nursery's secrets and comparing what a buyer is sent.
@@ -111,4 +111,4 @@ For a hosting service, run `stet release --verify --target x86_64-linux-gnu` and
 - STET_BEHIND_PROXY=https says that a proxy in front of it handles TLS. With no proxy, as on a local network, set it to `none`. Passwords and cookies then travel unencrypted.
 - DATA is the folder that it saves in, which has to be on a disk that lasts. After the first start, set DATA_THERE=1, so that it won't start empty if that disk is missing. Back it up with `out/backup --from FOLDER --to NEW_FOLDER`, and never with cp.
 - ADMIN_EMAIL and ADMIN_PASSWORD add the first manager. Use an address that's yours, since its mail can reset the password. If no manager can sign in, a new address adds another.
-- SMTP is the mail relay's HOST:PORT, and SMTP_LOGIN is user:password@HOST if it needs a login. MAIL_FROM is the sender's address, and SITE_URL is where a mail's links lead.
+- SMTP is the mail relay's HOST:PORT, and SMTP_LOGIN is user:password@HOST if it needs a login. `SMTP=log` prints each email in place of sending it. MAIL_FROM is the sender's address, and SITE_URL is where a mail's links lead.
